@@ -1,0 +1,67 @@
+// What the family tells us: their nights, what the shop sells, what they have and what they cook.
+
+pub const max_nights = 7
+
+// These two limits are far beyond any household's needs, and keep a week's sums within an Int.
+pub const max_grams = 1_000_000
+pub const max_cents = 100_000_000
+
+pub type Grams = Int where 0 <= it <= max_grams
+pub type PackageGrams = Int where 1 <= it <= max_grams
+pub type Cents = Int where 0 <= it <= max_cents
+
+pub data Night { name: Text, minutes: Size }
+
+pub data Ingredient {
+  name: Text,
+  package: PackageGrams,
+  price: Cents,  // for one package
+  stock: Grams = 0,
+  keeps: Bool = false,  // Its leftovers are still good next week.
+  is_excluded: Bool = false,
+}
+
+// `ingredient` is a position in the kitchen's ingredients.
+pub data Portion { ingredient: Size, grams: Grams }
+pub data Recipe { name: Text, minutes: Size, portions: List<Portion> }
+pub data Kitchen { nights: List<Night>, ingredients: List<Ingredient>, recipes: List<Recipe> }
+
+// The dinners for a run of nights, in order, as positions in the kitchen's recipes.
+pub type Menu = List<Size>
+
+// Returns how many nights are in the first half of the week. It gets the odd one.
+pub fn Kitchen.first_half_size(self) -> Size { @nights.size.ceil_div(2) }
+
+pub spec fn Recipe.exact_grams(self, ingredient: Int) -> Int {
+  @portions.sum(portion => if portion.ingredient == ingredient { portion.grams } else { 0 })
+}
+
+// The amount of one ingredient that these dinners call for.
+pub spec fn Kitchen.exact_grams(self, dinners: [Size], ingredient: Int) -> Int {
+  dinners.sum(dinner => {
+    if dinner < @recipes.size { @recipes[dinner].exact_grams(ingredient) } else { 0 }
+  })
+}
+
+// Returns the grams that the dinners use of each of the kitchen's ingredients.
+pub fn Kitchen.grams_used(self, dinners: [Size]) -> List<Size> {
+  claim result.size == @ingredients.size
+  claim every i in 0..result.size { result[i] == @exact_grams(dinners, i) }
+
+  var used = List.filled(@ingredients.size, Size(0))
+  for at, dinner in dinners {
+    invariant used.size == @ingredients.size
+    invariant every i in 0..used.size { used[i] == @exact_grams(dinners[..at], i) }
+
+    @recipes[dinner].add_grams(edit used)
+  }
+
+  used
+}
+
+fn Recipe.add_grams(self, edit used: List<Size>) {
+  claim used.size == (old used).size
+  claim every i in 0..used.size { used[i] == (old used)[i] + @exact_grams(i) }
+
+  for portion in @portions { used[portion.ingredient] += portion.grams }
+}
