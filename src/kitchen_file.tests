@@ -1,0 +1,83 @@
+const sample = """
+  # The ingredients needn't come first.
+  [recipe Rice pudding: 40 min]
+  Cream: 100 g  # for the pan
+  rice: 150 g
+  cream: 50 g
+
+  [Nights]
+  Monday: 45 min
+
+  [pantry]
+  rice: 0.2 kg
+
+  [exclude]
+  PEANUTS
+
+  [ingredients]
+  cream: 300 g for 2.40
+  rice: 1 kg for 2.2, keeps
+  peanuts: 200g for 1
+
+  [pantry]
+  rice: 30 g
+  """
+
+test "reads every kind of section, with either line ending" {
+  portions = [Portion { ingredient: 0, grams: 150 }, Portion { ingredient: 1, grams: 150 }]
+  expect parse(sample.replace("\n", each("\n", "\r\n"))) == Kitchen {
+    nights: [Night { name: "Monday", minutes: 45 }],
+    ingredients: [
+      Ingredient { name: "cream", package: 300, price: 240 },
+      Ingredient { name: "rice", package: 1000, price: 220, stock: 230, keeps: true },
+      Ingredient { name: "peanuts", package: 200, price: 100, is_excluded: true },
+    ],
+    recipes: [Recipe { name: "Rice pudding", minutes: 40, portions: copy portions[..] }],
+  }
+}
+
+// Adds lines to the sample, and returns which of them is refused, counting from 1, and why.
+fn refusal(added: Str) -> (Int, Problem)? {
+  _ = parse("{sample}\n{added}") catch e { return (e.number - sample.lines().size, e.problem) }
+  none
+}
+
+test "a mistake is reported with its line" {
+  expect parse("\nMonday: 30 min") fails BadLine { number: 2, problem: :no_heading, .. }
+  expect refusal(each("[fridge]", "[nights", "[recipe]", "[recipe Soup]")) == (1, :bad_heading)
+  expect refusal("[nights]\nTuesday") == (2, :bad_night)
+  expect refusal("[nights]\nTuesday: soon") == (2, :bad_minutes)
+  expect refusal("[nights]\n{each("", "a\u{1b}b")}: 5 min") == (2, :bad_name)
+  expect refusal("[ingredients]\nham: {each("100 g", "100 g for 2,40")}") == (2, :bad_ingredient)
+  expect refusal("[ingredients]\nham: 0 g for 1") == (2, :empty_package)
+  expect refusal("[ingredients]\nham: 1 lb for 1") == (2, :bad_grams)
+  expect refusal("[ingredients]\nham: 1 g for -1") == (2, :bad_price)
+  expect refusal("[pantry]\nrice") == (2, :bad_portion)
+  expect refusal("[pantry]\nrice: 1000 kg") == (2, :too_heavy)
+  expect refusal("[recipe Air: 5 min]") == (1, :empty_recipe)
+}
+
+test "a misspelled ingredient is refused, so that an exclusion can't silently miss" {
+  expect refusal("[exclude]\npeanut") == (2, :unknown_ingredient)
+  expect refusal("[pantry]\nrise: 5 g") == (2, :unknown_ingredient)
+  expect refusal("[recipe Soup: 5 min]\ncreem: 5 g") == (2, :unknown_ingredient)
+}
+
+test "a name can't be listed twice, even in another case" {
+  expect refusal("[nights]\nMONDAY: 5 min") == (2, :repeated_name)
+  expect refusal("[ingredients]\nRice: 1 g for 1") == (2, :repeated_name)
+  expect refusal("[recipe rice Pudding: 5 min]\nrice: 5 g") == (1, :repeated_name)
+}
+
+test "a week has up to seven nights" {
+  six_more = "[nights]\n" + List.filled_by(6, i => "night {i}: 5 min\n").join("")
+  expect refusal(six_more) is none
+  expect refusal(six_more + "another: 5 min") == (8, :too_many_nights)
+}
+
+test "a damaged file is read or refused, and never panics" (position: u16, new_byte: u8?) {
+  var input = copy sample.bytes
+  at = Int(position) % input.size
+  if new_byte is some(byte) { input[at] = byte } else { input.truncate(at) }
+  _ = parse(input.utf8_lossy()) catch e { expect 1 <= e.number <= sample.lines().size + 1 }
+}
