@@ -1,0 +1,86 @@
+// Kitchens for the tests of several modules.
+import random
+import ./kitchen { Ingredient, Kitchen, Night, Portion, Recipe }
+import ./kitchen_file
+
+// The soup and the pasta share a tub of cream exactly, and the soup finishes the cabbage.
+pub const small_text = """
+  [nights]
+  Monday: 20 min
+  Tuesday: 45 min
+
+  [ingredients]
+  cream: 300 g for 2.40
+  cabbage: 900 g for 1.80
+  pasta: 500 g for 1.00, keeps
+  peanuts: 200 g for 0.50
+
+  [pantry]
+  cabbage: 400 g
+  peanuts: 100 g
+
+  [exclude]
+  peanuts
+
+  [recipe Cabbage soup: 40 min]
+  cabbage: 400 g
+  cream: 100 g
+
+  [recipe Creamy pasta: 20 min]
+  pasta: 400 g
+  cream: 200 g
+
+  [recipe Slaw: 10 min]
+  cabbage: 500 g
+
+  [recipe Peanut noodles: 10 min]
+  pasta: 300 g
+  peanuts: 100 g
+  """
+
+pub const soup = 0
+pub const pasta = 1
+pub const slaw = 2
+pub const noodles = 3
+
+pub fn small() -> Kitchen {
+  kitchen_file.parse(small_text) catch e { panic("line {e.number} of the sample is wrong") }
+}
+
+// Round amounts make packages come out even, and the others land on either side of that.
+fn any_grams(edit rng: random.Rng) -> Int {
+  match rng.below(4) {
+    0 => rng.below(4)
+    1 => rng.below(1500)
+    2 => 64 * rng.between(1, 8) + rng.between(-1, 1)
+    else => 50 * rng.below(10)
+  }
+}
+
+fn any_ingredient(edit rng: random.Rng, name: Text) -> Ingredient {
+  Ingredient {
+    name,
+    package: max(1, any_grams(edit rng)),
+    price: if rng.chance(0.1) { 0 } else { rng.below(900) },
+    stock: if rng.chance(0.5) { 0 } else { any_grams(edit rng) },
+    keeps: rng.chance(0.3),
+    is_excluded: rng.chance(0.05),
+  }
+}
+
+// Makes a kitchen with few ingredients and few cooking times, so that they often overlap or tie.
+pub fn any_kitchen(seed: u32, night_count: Size, recipe_count: Size) -> Kitchen {
+  var rng = random.new(seed)
+  ingredients = List.filled_by(rng.between(1, 10), i => any_ingredient(edit rng, "food {i}"))
+  nights =
+    List.filled_by(night_count, i => Night { name: "night {i}", minutes: 10 * rng.between(2, 6) })
+  recipes = List.filled_by(recipe_count, i => {
+    portions = List.filled_by(rng.between(1, 4), _ => {
+      Portion { ingredient: rng.below(ingredients.size), grams: any_grams(edit rng) }
+    })
+
+    Recipe { name: "dinner {i}", minutes: 10 * rng.between(1, 5), portions }
+  })
+
+  Kitchen { nights, ingredients, recipes }
+}
