@@ -1,0 +1,73 @@
+// The rules that a week has to keep. Only this module can make a Week, and only a Week is printed,
+// so the search that proposes the dinners needn't be trusted.
+import ./kitchen { Kitchen, Menu, Recipe }
+import ./ledger { Account }
+
+pub type Week {
+  pub readonly dinners: Menu,
+  pub readonly accounts: List<Account>,  // one for each of the kitchen's ingredients
+}
+
+pub fn is_allowed(kitchen: Kitchen, recipe: Recipe) -> Bool {
+  recipe.portions.all(portion => not kitchen.ingredients[portion.ingredient].is_excluded)
+}
+
+pub fn fits(kitchen: Kitchen, dinner: Size, night: Size) -> Bool {
+  kitchen.recipes[dinner].minutes <= kitchen.nights[night].minutes
+}
+
+// The rules in SPEC.md's words. This shares nothing with the code that tests them.
+spec fn keeps_rules(kitchen: Kitchen, dinners: [Size]) -> Bool {
+  dinners.size == kitchen.nights.size and every night, dinner in dinners {
+    dinner < kitchen.recipes.size
+      and kitchen.recipes[dinner].minutes <= kitchen.nights[night].minutes
+      and not dinners[..night].has(dinner)
+      and every portion in kitchen.recipes[dinner].portions {
+        portion.ingredient < kitchen.ingredients.size
+          and not kitchen.ingredients[portion.ingredient].is_excluded
+      }
+  }
+}
+
+fn is_valid(kitchen: Kitchen, dinners: [Size]) -> Bool {
+  claim result == keeps_rules(kitchen, dinners)
+
+  if dinners.size != kitchen.nights.size { return false }
+  for night, dinner in dinners {
+    if not fits(kitchen, dinner, night) or dinners[..night].has(dinner) { return false }
+    if not is_allowed(kitchen, kitchen.recipes[dinner]) { return false }
+  }
+
+  true
+}
+
+// Returns none if these dinners break a rule.
+pub fn Week.of(kitchen: Kitchen, dinners: [Size]) -> Week? {
+  claim (result is not none) == keeps_rules(kitchen, dinners)
+  claim if result is some(week) {
+    week.dinners == dinners and week.accounts.size == kitchen.ingredients.size
+  }
+
+  claim if result is some(week) {
+    every i, ingredient in kitchen.ingredients {
+      first = kitchen.exact_grams(dinners[..kitchen.first_half_size()], i)
+      second = kitchen.exact_grams(dinners[kitchen.first_half_size()..], i)
+      week.accounts[i].is_right(ingredient, first, second)
+    }
+  }
+
+  // Nobody eats a gram of an excluded ingredient, and none is bought.
+  claim if result is some(week) {
+    every i, ingredient in kitchen.ingredients {
+      if ingredient.is_excluded {
+        week.accounts[i].used == 0
+          and week.accounts[i].first_packages == 0
+          and week.accounts[i].second_packages == 0
+      }
+    }
+  }
+
+  if not is_valid(kitchen, dinners) { return none }
+  half = kitchen.first_half_size()
+  Week { dinners, accounts: ledger.accounts(kitchen, dinners[..half], dinners[half..]) }
+}
