@@ -1,6 +1,6 @@
 // Kitchens for the tests of several modules.
 import random
-import ./kitchen { Ingredient, Kitchen, Night, Portion, Recipe }
+import ./kitchen { Ingredient, Kitchen, Menu, Night, Portion, Recipe }
 import ./kitchen_file
 
 // The soup and the pasta share a tub of cream exactly, and the soup finishes the cabbage.
@@ -83,4 +83,21 @@ pub fn any_kitchen(seed: u32, night_count: Size, recipe_count: Size) -> Kitchen 
   })
 
   Kitchen { nights, ingredients, recipes }
+}
+
+// Lists every menu for these nights, in every order, by trying each recipe on each night.
+pub fn every_menu(kitchen: Kitchen, nights: [Night]) -> List<Menu> {
+  night = nights.last() else return [[]]
+  var menus = List<Menu>()
+  for earlier in every_menu(kitchen, nights[..nights.size - 1]) {
+    for dinner, recipe in kitchen.recipes {
+      if recipe.minutes > night.minutes or earlier.has(dinner) { continue }
+      if recipe.portions.any(each => kitchen.ingredients[each.ingredient].is_excluded) { continue }
+      var menu = copy earlier
+      menu.push(dinner)
+      menus.push(menu)
+    }
+  }
+
+  menus
 }

@@ -1,0 +1,41 @@
+import ./samples { pasta, slaw }
+
+test "the quickest dinner goes on the tightest night" {
+  var kitchen = samples.small()
+  kitchen.nights.reverse()
+  expect Choices(kitchen, 0, 2).quickest() == [pasta, slaw]
+}
+
+test "says which nights are short of dinners" {
+  var kitchen = samples.small()
+  for edit night in kitchen.nights { night.minutes = 19 }
+  expect Choices(kitchen, 0, 2).quickest() fails TooFewDinners {
+    minutes: 19,
+    nights: 2,
+    dinners: 1,
+  }
+}
+
+test "generates different valid menus, and misses none if there's room" (
+  seed: u32,
+  nights: u8,
+  recipes: u8,
+  count: u8,
+) {
+  kitchen = samples.any_kitchen(seed, 1 + nights % 5, recipes % 9)
+  valid = Set.of(samples.every_menu(kitchen, kitchen.nights[1..]))
+  set_count = Set.of(valid.map(menu => menu.sorted())).size
+  choices = Choices(kitchen, 1, kitchen.nights.size)
+
+  var rng = random.new(seed)
+  generated = choices.generate(count % 80, edit rng)
+  expect generated.all(menu => valid.has(menu))
+  expect generated.size == min(count % 80, set_count)
+  expect Set.of(generated.map(menu => menu.sorted())).size == generated.size
+
+  if valid.is_empty() {
+    expect choices.quickest() fails TooFewDinners { .. }
+  } else {
+    expect valid.has(choices.quickest())
+  }
+}
