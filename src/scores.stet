@@ -28,6 +28,21 @@ pub fn waste(ingredient: Ingredient, account: Account) -> Int {
   if can_spoil(ingredient) { value_of(ingredient, account.left) } else { 0 }
 }
 
+// A week's cents, over all of its ingredients.
+pub data Totals { spend: Int, waste: Int }
+
+pub fn Totals.score(self, weight: WasteWeight) -> Int { @spend + weight * @waste }
+
+pub fn totals(kitchen: Kitchen, accounts: [Account]) -> Totals {
+  var sums = Totals { spend: 0, waste: 0 }
+  for i, ingredient in kitchen.ingredients {
+    sums.spend += spend(ingredient, accounts[i])
+    sums.waste += waste(ingredient, accounts[i])
+  }
+
+  sums
+}
+
 fn pair_score(
   kitchen: Kitchen,
   weight: WasteWeight,

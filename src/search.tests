@@ -1,0 +1,77 @@
+import ./kitchen { Ingredient, Portion }
+import ./samples { pasta, slaw, soup }
+
+const roomy = Settings { weeks: 5, menus: 1000, waste_weight: 3, seed: 1 }
+
+test "the week that finishes the cream and the cabbage comes first" {
+  outcome = best_weeks(samples.small(), roomy)
+  found = outcome.weeks.map(week => week.dinners)
+  expect found.size == 3 and found[0] == [pasta, soup] and found[1] == [slaw, soup]
+  expect found[2].sorted() == [pasta, slaw]  // These two fit in either order.
+}
+
+// Scores a week from SPEC.md's words, with none of the program's code: the whole week's needs are
+// met by buying one package at a time.
+fn model_score(kitchen: Kitchen, weight: Int, dinners: Menu) -> Int {
+  var score = 0
+  for i, food in kitchen.ingredients {
+    var left: Int = food.stock
+    for dinner in dinners {
+      for portion in kitchen.recipes[dinner].portions {
+        if portion.ingredient == i { left -= portion.grams }
+      }
+    }
+
+    while left < 0 {
+      left += food.package
+      score += food.price
+    }
+
+    if food.keeps or food.is_excluded { continue }
+    score += weight * ((left * food.price + food.package - 1) / food.package)
+  }
+
+  score
+}
+
+test "with room for every menu, it finds the best weeks that exist" (
+  seed: u32,
+  nights: u8,
+  spare_recipes: u8,
+  waste_weight: WasteWeight,
+) {
+  night_count = 1 + nights % 5
+  kitchen = samples.any_kitchen(seed, night_count, night_count + spare_recipes % 4)
+  possible = samples.every_menu(kitchen, kitchen.nights)
+  settings = Settings { ..roomy, waste_weight, seed }
+  if possible.is_empty() {
+    expect best_weeks(kitchen, settings) fails menus.TooFewDinners { .. }
+    return
+  }
+
+  sets = Set.of(possible.map(menu => menu.sorted()))
+  expected = sets.map(dinners => model_score(kitchen, waste_weight, dinners)).sorted()
+  found = best_weeks(kitchen, settings).weeks.map(week => week.dinners)
+  expect found.map(dinners => model_score(kitchen, waste_weight, dinners))
+    == expected.first_items(5)
+  expect found.all(dinners => possible.has(dinners))
+  expect Set.of(found.map(dinners => dinners.sorted())).size == found.size
+}
+
+test "if any week exists, one is found even with one menu for each half" (seed: u32, recipes: u8) {
+  kitchen = samples.any_kitchen(seed, 7, 7 + recipes % 9)
+  _ = Choices(kitchen, 0, 7).quickest() catch _ { return }
+  expect not best_weeks(kitchen, Settings { ..roomy, menus: 1, seed }).weeks.is_empty()
+}
+
+test "a kitchen with no nights is refused" {
+  expect best_weeks(Kitchen { ..samples.small(), nights: [] }, roomy) fails Refusal.no_nights
+}
+
+test "a kitchen whose scores might overflow is refused" {
+  var kitchen = samples.small()
+  saffron = Ingredient { name: "saffron", package: 1, price: 100_000_000, stock: 1_000_000 }
+  kitchen.ingredients.grow_by(1000, saffron)
+  expect best_weeks(kitchen, Settings { ..roomy, waste_weight: 100 }) fails Refusal.too_costly
+  expect best_weeks(kitchen, roomy).weeks[0].dinners == [pasta, soup]
+}
