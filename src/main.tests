@@ -1,0 +1,99 @@
+// These tests run the real main on a simulated machine.
+import server/scenarios { CommandResult, run_command }
+import ./samples { small_text }
+
+fn with_kitchen(text: Str, scene: fn()) {
+  scenarios.run(main, autostart: false, files: [("kitchen", text)], scene)
+}
+
+const best_small_week = """
+  Pairings scored: 6. A score is spend + 3 x waste, and lower is better.
+
+  == Choice 1: spend 3.40, waste 0.00, score 3.40 ==
+
+  Dinners
+    Monday   Creamy pasta  20 of 20 min
+    Tuesday  Cabbage soup  40 of 45 min
+
+  Buy before Monday: 3.40
+    cream  1 x 300 g  2.40
+    pasta  1 x 500 g  1.00
+
+  Buy before Tuesday: nothing
+
+  What will remain, in grams
+             stock  bought  used  left
+    pasta        0     500   400   100  keeps
+    cream        0     300   300     0  finished
+    cabbage    400       0   400     0  finished
+
+  """
+
+test "prints the best week, and never mentions the excluded peanuts" with scenarios {
+  with_kitchen(small_text, () => {
+    expect run_command("kitchen -n 1") == CommandResult { stdout: best_small_week }
+    expect not run_command("kitchen -n 100").stdout.lower_ascii().contains("peanut")
+  })
+}
+
+const week_without_pasta = """
+  Pairings scored: 2. A score is spend + 10 x waste, and lower is better.
+
+  == Choice 1: spend 4.20, waste 2.40, score 28.20 ==
+
+  Dinners
+    Monday   Slaw          10 of 20 min
+    Tuesday  Cabbage soup  40 of 45 min
+
+  Buy before Monday: 1.80
+    cabbage  1 x 900 g  1.80
+
+  Buy before Tuesday: 2.40
+    cream  1 x 300 g  2.40
+
+  What will remain, in grams
+             stock  bought  used  left
+    cream        0     300   100   200  spoils, worth 1.60
+    cabbage    400     900   900   400  spoils, worth 0.80
+
+  """
+
+test "options exclude more, and change what waste counts for" with scenarios {
+  with_kitchen(small_text, () => {
+    expect run_command("kitchen -x Pasta --waste-weight 10").stdout == week_without_pasta
+  })
+}
+
+test "a week of one night has one shopping list" with scenarios {
+  with_kitchen(small_text.replace("Tuesday: 45 min", ""), () => {
+    expect run_command("kitchen -n 1").stdout.count("Buy before") == 1
+  })
+}
+
+fn refused(exit_code: u8, message: Str) -> CommandResult {
+  CommandResult { exit_code, stderr: "dinners: {message}\n" }
+}
+
+test "an impossible week exits with 1" with scenarios {
+  with_kitchen(small_text, () => {
+    expect run_command("kitchen -x pasta -x cabbage") == refused(
+      1,
+      "no week is possible: 1 night has 20 min or less, and 0 allowed recipes are that quick",
+    )
+  })
+}
+
+test "a mistake in the command or the file exits with 2" with scenarios {
+  with_kitchen(small_text, () => {
+    expect run_command("pantry") == refused(2, "\"pantry\": no such file or folder")
+    expect run_command("kitchen -x nuts")
+      == refused(2, "can't exclude 'nuts', which isn't listed under [ingredients]")
+    expect run_command("kitchen --weeks 0").exit_code == 2
+
+    scenarios.write_file("kitchen", "[nights]\nMonday")
+    expect run_command("kitchen")
+      == refused(2, "line 2, 'Monday': expected a night, as in 'Monday: 30 min'")
+    scenarios.write_file("kitchen", "")
+    expect run_command("kitchen") == refused(2, "no nights are listed under [nights]")
+  })
+}
