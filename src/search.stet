@@ -5,9 +5,8 @@ import ./kitchen { Kitchen, Menu }
 import ./menus { Choices }
 import ./ranking { Candidate, Ranking }
 import ./scores { WasteWeight }
+import ./vector_scores { Scorer, lanes }
 import ./weeks { Week }
-
-const block_size = 32
 
 pub type WeekCount = Int where 1 <= it <= 100
 pub type MenuCount = Int where 1 <= it <= 100_000
@@ -45,9 +44,11 @@ fn rank_pairings(
   seconds: [Menu],
   edit ranking: Ranking,
 ) {
-  block_rankings = parallel.filled_by(seconds.size.ceil_div(block_size), index => {
-    block = seconds[index * block_size..].first_items(block_size)
-    pair_scores = scores.pair_scores(kitchen, settings.waste_weight, firsts, block)
+  scorer = Scorer.new(kitchen, settings.waste_weight, firsts)
+  block_rankings = parallel.filled_by(seconds.size.ceil_div(lanes), index => {
+    block = seconds[index * lanes..].first_items(lanes)
+    pair_scores = scorer?.pair_scores(block)
+      else scores.pair_scores(kitchen, settings.waste_weight, firsts, block)
     rank_block(firsts, block, pair_scores, settings.weeks)
   })
 
