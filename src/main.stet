@@ -7,7 +7,7 @@ import ./kitchen_file { BadLine }
 import ./menus { TooFewDinners }
 import ./report
 import ./scores { WasteWeight }
-import ./search { MenuCount, Refusal, Settings, WeekCount }
+import ./search { MenuCount, Refusal, RoundCount, Settings, WeekCount }
 
 // Plans a week of dinners that use up the packages that they open.
 data Options {
@@ -16,6 +16,7 @@ data Options {
   exclude: List<Text>,            // also exclude this ingredient
   waste_weight: WasteWeight = 3,  // how many times its price spoiled food counts for
   menus: MenuCount = 4000,        // how many menus to make for each half of the week
+  rounds: RoundCount = 10,        // how many times to make menus and pair them
   seed: u32 = 1,                  // another seed tries other menus
 }
 
@@ -39,6 +40,7 @@ fn plan(options: Options) -> Text {
   settings = Settings {
     weeks: options.weeks,
     menus: options.menus,
+    rounds: options.rounds,
     waste_weight: options.waste_weight,
     seed: options.seed,
   }

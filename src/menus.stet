@@ -44,6 +44,20 @@ fn Choices.menu(self, ranks: [Size]) -> Menu {
   menu
 }
 
+fn Choices.ranks(self, menu: Menu) -> Ranks {
+  menu
+    .map(dinner => Size(@dinners.find(dinner) else panic("a menu has only allowed dinners")))
+    .sorted()
+}
+
+fn Choices.has_time_for(self, ranks: [Size]) -> Bool {
+  for i, slot in @slots {
+    if ranks[i] >= slot.fitting { return false }
+  }
+
+  true
+}
+
 // Returns the menu of the quickest dinners. If that doesn't fit the nights, then no menu does.
 pub fn Choices.quickest(self) -> Menu {
   for rank, slot in @slots {
@@ -98,4 +112,25 @@ pub fn Choices.generate(self, count: Size, edit rng: random.Rng) -> List<Menu> {
   var drawn = Set<Ranks>()
   while drawn.size < count { _ = drawn.add(@random_ranks(edit rng)) }
   drawn.map(each => @menu(each))
+}
+
+// Returns up to `count` menus that are like `parents`: those themselves, and then others that have
+// one dinner changed. The parents have to be menus that these choices gave.
+pub fn Choices.vary(self, parents: [Menu], count: Size, edit rng: random.Rng) -> List<Menu> {
+  require not parents.is_empty()
+
+  parent_ranks = parents.map(menu => @ranks(menu))
+  var found = Set.of(parent_ranks.first_items(count))
+  attempts = if @slots.is_empty() { 0 } else { 3 * count }
+  for _ in 0..attempts {
+    if found.size == count { break }
+    var ranks = copy parent_ranks[rng.below(parents.size)]
+    rank = Size(rng.below(@dinners.size))
+    if ranks.has(rank) { continue }
+    ranks[rng.below(ranks.size)] = rank
+    ranks.sort()
+    if @has_time_for(ranks) { _ = found.add(ranks) }
+  }
+
+  found.map(each => @menu(each))
 }

@@ -39,3 +39,17 @@ test "generates different valid menus, and misses none if there's room" (
     expect valid.has(choices.quickest())
   }
 }
+
+test "variations are valid, and change at most one dinner" (seed: u32, nights: u8, count: u8) {
+  kitchen = samples.any_kitchen(seed, nights % 5, 8)
+  valid = Set.of(samples.every_menu(kitchen, kitchen.nights))
+  if valid.is_empty() { return }
+  choices = Choices(kitchen, 0, kitchen.nights.size)
+  parent = choices.quickest()
+
+  var rng = random.new(seed)
+  varied = choices.vary([parent], 1 + count % 30, edit rng)
+  expect varied[0] == parent and varied.size <= 1 + count % 30
+  expect varied.all(menu => valid.has(menu) and menu.count(dinner => not parent.has(dinner)) <= 1)
+  expect Set.of(varied.map(menu => menu.sorted())).size == varied.size
+}

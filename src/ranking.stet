@@ -4,7 +4,8 @@ import ./kitchen { Menu }
 pub data Candidate { score: Int, dinners: Menu }
 
 // `best` has the lowest score first. Of two weeks that tie, the one that was offered first wins.
-pub type Ranking { capacity: Int, pub readonly best: List<Candidate> } where capacity >= 1
+pub type Ranking { pub readonly capacity: Int, pub readonly best: List<Candidate> }
+  where capacity >= 1
 
 pub fn Ranking.new(capacity: Int) -> Ranking { Ranking { capacity, best: [] } }
 

@@ -1,4 +1,5 @@
 // Finds good weeks, by making menus for each half of the week and scoring every pairing.
+// The first round's menus are random, and each later round varies the halves of the best weeks.
 import parallel
 import random
 import ./kitchen { Kitchen, Menu }
@@ -8,10 +9,20 @@ import ./scores { WasteWeight }
 import ./vector_scores { Scorer, lanes }
 import ./weeks { Week }
 
+// How many of the best weeks are kept from round to round, unless more are to be printed.
+const parent_count = 32
+
+pub type RoundCount = Int where 1 <= it <= 100
 pub type WeekCount = Int where 1 <= it <= 100
 pub type MenuCount = Int where 1 <= it <= 100_000
 
-pub data Settings { weeks: WeekCount, menus: MenuCount, waste_weight: WasteWeight, seed: u32 }
+pub data Settings {
+  weeks: WeekCount,
+  menus: MenuCount,
+  rounds: RoundCount,
+  waste_weight: WasteWeight,
+  seed: u32,
+}
 
 pub data Outcome {
   weeks: List<Week>,  // best first
@@ -39,17 +50,17 @@ fn rank_block(firsts: [Menu], seconds: [Menu], pair_scores: [Int], capacity: Int
 // answer doesn't depend on the number of cores.
 fn rank_pairings(
   kitchen: Kitchen,
-  settings: Settings,
+  weight: WasteWeight,
   firsts: [Menu],
   seconds: [Menu],
   edit ranking: Ranking,
 ) {
-  scorer = Scorer.new(kitchen, settings.waste_weight, firsts)
+  capacity = ranking.capacity
+  scorer = Scorer.new(kitchen, weight, firsts)
   block_rankings = parallel.filled_by(seconds.size.ceil_div(lanes), index => {
     block = seconds[index * lanes..].first_items(lanes)
-    pair_scores = scorer?.pair_scores(block)
-      else scores.pair_scores(kitchen, settings.waste_weight, firsts, block)
-    rank_block(firsts, block, pair_scores, settings.weeks)
+    pair_scores = scorer?.pair_scores(block) else scores.pair_scores(kitchen, weight, firsts, block)
+    rank_block(firsts, block, pair_scores, capacity)
   })
 
   for block_ranking in block_rankings {
@@ -57,15 +68,14 @@ fn rank_pairings(
   }
 }
 
-// Returns up to `count` menus for the nights that begin at `start`. `required` is one of them.
+// Returns up to `count` random menus, with `required` among them.
 fn menus_with(
-  kitchen: Kitchen,
-  start: Size,
+  choices: Choices,
   required: Menu,
   count: MenuCount,
   edit rng: random.Rng,
 ) -> List<Menu> {
-  var found = Choices(kitchen, start, start + required.size).generate(count, edit rng)
+  var found = choices.generate(count, edit rng)
   if not found.has(required) { found[0] = required }
   found
 }
@@ -91,13 +101,25 @@ pub fn best_weeks(kitchen: Kitchen, settings: Settings) -> Outcome {
   // Random halves might all clash, so the halves of one week that's known to work are among them.
   quickest = Choices(kitchen, 0, kitchen.nights.size).quickest()
   half = kitchen.first_half_size()
+  early = Choices(kitchen, 0, half)
+  late = Choices(kitchen, half, kitchen.nights.size)
   var rng = random.new(settings.seed)
-  firsts = menus_with(kitchen, 0, quickest[..half], settings.menus, edit rng)
-  seconds = menus_with(kitchen, half, quickest[half..], settings.menus, edit rng)
+  var firsts = menus_with(early, quickest[..half], settings.menus, edit rng)
+  var seconds = menus_with(late, quickest[half..], settings.menus, edit rng)
+  has_every_menu = firsts.size < settings.menus and seconds.size < settings.menus
 
-  var ranking = Ranking(settings.weeks)
-  rank_pairings(kitchen, settings, firsts, seconds, edit ranking)
+  var ranking = Ranking(max(settings.weeks, parent_count)), pairings = 0
+  for round in 1..=settings.rounds {
+    rank_pairings(kitchen, settings.waste_weight, firsts, seconds, edit ranking)
+    pairings += firsts.size * seconds.size
+    if has_every_menu or round == settings.rounds { break }
 
-  weeks = ranking.best.map(candidate => checked_week(kitchen, settings.waste_weight, candidate))
-  Outcome { weeks, pairings: firsts.size * seconds.size }
+    firsts =
+      early.vary(ranking.best.map(week => copy week.dinners[..half]), settings.menus, edit rng)
+    seconds =
+      late.vary(ranking.best.map(week => copy week.dinners[half..]), settings.menus, edit rng)
+  }
+
+  best = ranking.best.first_items(settings.weeks)
+  Outcome { weeks: best.map(each => checked_week(kitchen, settings.waste_weight, each)), pairings }
 }

@@ -1,7 +1,7 @@
 import ./kitchen { Ingredient, Portion }
 import ./samples { pasta, slaw, soup }
 
-const roomy = Settings { weeks: 5, menus: 1000, waste_weight: 3, seed: 1 }
+const roomy = Settings { weeks: 5, menus: 1000, rounds: 3, waste_weight: 3, seed: 1 }
 
 test "the week that finishes the cream and the cabbage comes first" {
   outcome = best_weeks(samples.small(), roomy)
@@ -74,4 +74,21 @@ test "a kitchen whose scores might overflow is refused" {
   kitchen.ingredients.grow_by(1000, saffron)
   expect best_weeks(kitchen, Settings { ..roomy, waste_weight: 100 }) fails Refusal.too_costly
   expect best_weeks(kitchen, roomy).weeks[0].dinners == [pasta, soup]
+}
+
+fn best_score(kitchen: Kitchen, settings: Settings) -> Int {
+  model_score(kitchen, settings.waste_weight, best_weeks(kitchen, settings).weeks[0].dinners)
+}
+
+test "later rounds never lose the best week, and mostly improve on it" {
+  var improved = 0
+  for seed in 0..10 {
+    kitchen = samples.any_kitchen(u32(seed), 7, 60)
+    once = best_score(kitchen, Settings { ..roomy, menus: 50, rounds: 1 })
+    refined = best_score(kitchen, Settings { ..roomy, menus: 50, rounds: 4 })
+    expect refined <= once
+    improved += Int(refined < once)
+  }
+
+  expect improved > 5
 }
