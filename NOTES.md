@@ -15,3 +15,21 @@
 5. We never run short, in either half of the week, and never buy a package that we don't open.
 6. The fast scores are exactly the plain version's.
 7. If any week can be made from our recipes, we're shown one.
+
+# Other rules
+- The first half gets the odd night, so a full week is four nights and then three.
+- An ingredient has one package size. Everything is weighed, so eggs and milk are given in grams.
+- Names match whole, in any case. Excluding "peanuts" doesn't exclude "peanut butter".
+- A name that isn't under [ingredients] is an error, even in an exclusion, so a typo can't let an
+  ingredient through. So is a night, an ingredient or a recipe that's listed twice, and a recipe
+  with no ingredients.
+- An ingredient that's on several lines of a recipe or of the pantry is added up.
+- Stock is free to use. Stock that spoils counts as waste, even if no recipe could use it.
+- Each ingredient's waste is valued at its package's price, and rounded up to a cent. Food with a
+  price of 0 therefore never counts as waste.
+- The same dinners in another order are the same week, and are printed once. In each half, the
+  quickest dinner goes on the tightest night.
+- The same file and options always print the same weeks, on any number of cores.
+- A weight is at most 1000 kg, and a price at most 1,000,000.00. If a week's score might pass
+  42,949,672.95, the plain version scores it, which is slower. If it might pass 2^63 cents, the
+  kitchen is refused.
