@@ -49,12 +49,7 @@ pub fn Kitchen.grams_used(self, dinners: [Size]) -> List<Size> {
   claim every i in 0..result.size { result[i] == @exact_grams(dinners, i) }
 
   var used = List.filled(@ingredients.size, Size(0))
-  for at, dinner in dinners {
-    invariant used.size == @ingredients.size
-    invariant every i in 0..used.size { used[i] == @exact_grams(dinners[..at], i) }
-
-    @recipes[dinner].add_grams(edit used)
-  }
+  for dinner in dinners { @recipes[dinner].add_grams(edit used) }
 
   used
 }
