@@ -47,6 +47,14 @@ pub fn small() -> Kitchen {
   kitchen_file.parse(small_text) catch e { panic("line {e.number} of the sample is wrong") }
 }
 
+const demo_bytes: [u8] = embed "../demo/kitchen.txt"
+
+pub fn demo() -> Kitchen {
+  kitchen_file.parse(demo_bytes.utf8_lossy()) catch e {
+    panic("line {e.number} of the demo is wrong")
+  }
+}
+
 // Round amounts make packages come out even, and the others land on either side of that.
 fn any_grams(edit rng: random.Rng) -> Int {
   match rng.below(4) {

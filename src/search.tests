@@ -1,4 +1,5 @@
 import ./kitchen { Ingredient, Portion }
+import ./plain_search { plain_best_weeks }
 import ./samples { pasta, slaw, soup }
 
 const roomy = Settings { weeks: 5, menus: 1000, rounds: 3, waste_weight: 3, seed: 1 }
@@ -91,4 +92,45 @@ test "later rounds never lose the best week, and mostly improve on it" {
   }
 
   expect improved > 5
+}
+
+fn expect_plain_weeks(kitchen: Kitchen, settings: Settings) {
+  plain = plain_best_weeks(kitchen, settings) catch shortage {
+    _ = best_weeks(kitchen, settings) catch menus.TooFewDinners(found) {
+      expect found == shortage
+      return
+    }
+
+    panic("only the plain search says that no week is possible")
+  }
+
+  outcome = best_weeks(kitchen, settings)
+  expect (outcome.weeks.map(week => week.dinners), outcome.pairings) == plain
+}
+
+test "it finds the plain search's weeks, in the same order" (
+  seed: u32,
+  nights: u8,
+  recipes: u8,
+  menu_count: u8,
+  waste_weight: WasteWeight,
+) {
+  kitchen = samples.any_kitchen(seed, 7 - nights % 7, 30 - recipes % 30)
+  expect_plain_weeks(kitchen, Settings {
+    weeks: 1 + seed % 40,
+    menus: 50 - menu_count % 50,
+    rounds: 3,
+    waste_weight,
+    seed,
+  })
+}
+
+test "it finds the plain search's weeks in the demo, with hundreds of menus" {
+  expect_plain_weeks(samples.demo(), Settings { ..roomy, weeks: 40, menus: 270, rounds: 2 })
+}
+
+test "ties go the plain search's way, even if every week is free" {
+  var kitchen = samples.any_kitchen(1, 7, 40)
+  for edit food in kitchen.ingredients { food.price = 0 }
+  expect_plain_weeks(kitchen, Settings { ..roomy, weeks: 100, menus: each(3, 40, 270), rounds: 2 })
 }

@@ -1,0 +1,27 @@
+#!/usr/bin/env python3
+"""Times the built program, $PROGRAM, on the keen cook's ten best weeks with the seeds 1 to 20.
+
+It also prints a digest of the output, which tuning mustn't change. Run it in an empty folder.
+"""
+import hashlib
+import os
+import pathlib
+import subprocess
+import sys
+import time
+
+sys.dont_write_bytecode = True
+sys.path.append(str(pathlib.Path(__file__).resolve().parent.parent / "test"))
+from kitchens import keen_cook
+
+
+def run_seeds():
+    command = [os.environ["PROGRAM"], "kitchen.txt", "--weeks", "10", "--seed"]
+    start = time.perf_counter()
+    outputs = [subprocess.check_output([*command, str(seed)]) for seed in range(1, 21)]
+    return time.perf_counter() - start, hashlib.sha256(b"".join(outputs)).hexdigest()[:16]
+
+
+pathlib.Path("kitchen.txt").write_text(keen_cook())
+seconds, digest = sorted(run_seeds() for _ in range(5))[2]
+print(f"{seconds:.3f} s for 20 seeds (the median of 5 tries), output {digest}")
