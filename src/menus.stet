@@ -4,6 +4,7 @@
 // of nights exactly if it does with the quickest on the tightest night, the next quickest on the
 // next tightest, and so on. Menus are made in that order, so that each set of dinners has one menu.
 import random
+import ./batches { Batch, Dinner }
 import ./kitchen { Kitchen, Menu }
 import ./weeks
 
@@ -12,22 +13,30 @@ pub data TooFewDinners { minutes: Size, nights: Size, dinners: Size }
 
 // The dinners that a run of nights can choose from.
 pub type Choices {
-  dinners: List<Size>,  // the allowed recipes, quickest first
-  slots: List<Slot>,    // the nights, tightest first
+  dinners: List<Dinner>,  // the allowed recipes, quickest first
+  rank_of: List<Rank>,    // for each of the kitchen's recipes
+  slots: List<Slot>,      // the nights, tightest first
 }
 
 // A night, which has time for the first `fitting` of the dinners. `night` is its place in a menu.
 type Slot { night: Size, minutes: Size, fitting: Size }
 
-// A position in `Choices.dinners` for each slot, in rising order.
-type Ranks = List<Size>
+// A position in `Choices.dinners`.
+type Rank = u32
+const no_rank = u32.max_value()
+
+// A rank for each slot of a half week, in rising order, and then `no_rank` in any spare places.
+type Ranks = [Rank; 4]
 
 // Covers the kitchen's nights from `start` up to but not including `end`.
 pub fn Choices.new(kitchen: Kitchen, start: Size, end: Size) -> Choices {
   dinners = List
-    .filled_by(kitchen.recipes.size, dinner => Size(dinner))
+    .filled_by(kitchen.recipes.size, dinner => Dinner(dinner))
     .filter(dinner => weeks.is_allowed(kitchen, kitchen.recipes[dinner]))
     .sorted_by(dinner => kitchen.recipes[dinner].minutes)
+
+  var rank_of = List.filled(kitchen.recipes.size, no_rank)
+  for rank, dinner in dinners { rank_of[dinner] = Rank(rank) }
 
   var slots = List<Slot>()
   for night in start..end {
@@ -35,27 +44,14 @@ pub fn Choices.new(kitchen: Kitchen, start: Size, end: Size) -> Choices {
     slots.push(Slot { night: night - start, minutes: kitchen.nights[night].minutes, fitting })
   }
 
-  Choices { dinners, slots: slots.sorted_by(slot => slot.minutes) }
+  Choices { dinners, rank_of, slots: slots.sorted_by(slot => slot.minutes) }
 }
 
-fn Choices.menu(self, ranks: [Size]) -> Menu {
+// Puts each of these dinners on its night.
+pub fn Choices.arrange(self, dinners: [Size]) -> Menu {
   var menu = List.filled(@slots.size, Size(0))
-  for i, slot in @slots { menu[slot.night] = @dinners[ranks[i]] }
+  for i, dinner in dinners.sorted_by(each => @rank_of[each]) { menu[@slots[i].night] = dinner }
   menu
-}
-
-fn Choices.ranks(self, menu: Menu) -> Ranks {
-  menu
-    .map(dinner => Size(@dinners.find(dinner) else panic("a menu has only allowed dinners")))
-    .sorted()
-}
-
-fn Choices.has_time_for(self, ranks: [Size]) -> Bool {
-  for i, slot in @slots {
-    if ranks[i] >= slot.fitting { return false }
-  }
-
-  true
 }
 
 // Returns the menu of the quickest dinners. If that doesn't fit the nights, then no menu does.
@@ -67,70 +63,201 @@ pub fn Choices.quickest(self) -> Menu {
     }
   }
 
-  @menu(List.filled_by(@slots.size, rank => Size(rank)))
+  @arrange(@dinners[..@slots.size].map(dinner => Size(dinner)))
 }
 
-// Adds each way of completing `ranks` to `found`, and stops when that has `limit` items.
-fn Choices.list_ranks(self, edit ranks: Ranks, edit found: List<Ranks>, limit: Size) {
-  if ranks.size == @slots.size {
+// These two run for every random draw, so they're written to need no branches.
+inline fn in_order(ranks: Ranks) -> Ranks {
+  (a, b) = (min(ranks[0], ranks[1]), max(ranks[0], ranks[1]))
+  (c, d) = (min(ranks[2], ranks[3]), max(ranks[2], ranks[3]))
+  (middle, other_middle) = (max(a, c), min(b, d))
+  [min(a, c), min(middle, other_middle), max(middle, other_middle), max(b, d)]
+}
+
+inline fn has_rank(ranks: Ranks, rank: Rank) -> Bool {
+  (ranks[0] == rank) | (ranks[1] == rank) | (ranks[2] == rank) | (ranks[3] == rank)
+}
+
+fn replaced(ranks: Ranks, at: Size, rank: Rank) -> Ranks {
+  var changed = ranks
+  changed[at] = rank
+  in_order(changed)
+}
+
+fn Choices.ranks(self, menu: [Size]) -> Ranks {
+  var ranks = [no_rank; 4]
+  for i, dinner in menu { ranks[i] = @rank_of[dinner] }
+  in_order(ranks)
+}
+
+// Returns how many menus exist, or `limit` if that's fewer.
+fn Choices.menu_count(self, limit: Size) -> Size {
+  // `below[n]` counts the ways to fill the slots so far from the first n dinners.
+  var below = List.filled(@dinners.size + 1, Size(1))
+  for slot in @slots {
+    var total: Size = 0
+    for rank, edit ways in below {
+      before = replace(edit ways, total)
+      if rank < slot.fitting { total = min(total + before, limit) }
+    }
+  }
+
+  below[@dinners.size]
+}
+
+// Adds each way of completing the first `filled` of `ranks` to `found`.
+fn Choices.list_ranks(self, edit ranks: Ranks, filled: Size, edit found: List<Ranks>) {
+  if filled == @slots.size {
     found.push(ranks)
     return
   }
 
-  lowest = if ranks.last() is some(last) { last + 1 } else { 0 }
-  for rank in lowest..@slots[ranks.size].fitting {
-    if found.size >= limit { return }
-    ranks.push(rank)
-    @list_ranks(edit ranks, edit found, limit)
-    _ = ranks.pop()
+  lowest = if filled == 0 { 0 } else { Int(ranks[filled - 1]) + 1 }
+  for rank in lowest..@slots[filled].fitting {
+    ranks[filled] = Rank(rank)
+    @list_ranks(edit ranks, filled + 1, edit found)
   }
 }
 
 // This only ends if some menu exists.
-fn Choices.random_ranks(self, edit rng: random.Rng) -> Ranks {
-  var ranks = List<Size>()
-  while ranks.size < @slots.size {
-    rank = Size(rng.below(@slots[ranks.size].fitting))
-    if not ranks.has(rank) { ranks.push(rank) }
+inline fn Choices.random_ranks(self, edit rng: random.Rng) -> Ranks {
+  var ranks = [no_rank; 4]
+  for i in 0..4 {
+    if i >= @slots.size { continue }
+    var rank = Rank(rng.below(@slots[i].fitting))
+    while has_rank(ranks, rank) { rank = Rank(rng.below(@slots[i].fitting)) }
+    ranks[i] = rank
   }
 
-  ranks.sort()
-  ranks
+  in_order(ranks)
+}
+
+inline fn hash(ranks: Ranks) -> Int {
+  var mixed: u64 = 0
+  for rank in ranks { mixed = (mixed +% u64(rank)) *% 0x9e37_79b9_7f4a_7c15 }
+  Int(mixed >> 32)
+}
+
+// Draws `count` different menus. This only ends if so many exist.
+fn Choices.draw(self, count: Size, edit rng: random.Rng) -> List<Ranks> {
+  // A hash table with linear probing. Each entry is 0, or one more than a position in `drawn`.
+  var entries = List.filled(2 << count.bit_width(), u32(0)), drawn = List<Ranks>()
+  drawn.reserve(count)
+  mask = entries.size - 1
+  while drawn.size < count {
+    ranks = @random_ranks(edit rng)
+    var at = hash(ranks) & mask
+    while entries[at] != 0 and drawn[entries[at] - 1] != ranks { at = (at + 1) & mask }
+    if entries[at] != 0 { continue }
+    drawn.push(ranks)
+    entries[at] = u32(drawn.size)
+  }
+
+  drawn
 }
 
 // Returns `count` menus with different sets of dinners, or all that exist if there aren't so many.
-pub fn Choices.generate(self, count: Size, edit rng: random.Rng) -> List<Menu> {
+// If there's a `required` menu, it's among them.
+pub fn Choices.generate(self, count: Size, required: Menu?, edit rng: random.Rng) -> Batch {
+  require @slots.size <= 4
+
   // Drawing at random is slow to find the last few menus, so it's only done if there are plenty.
   plenty = 2 * count + 1
-  var found = List<Ranks>(), ranks = List<Size>()
-  @list_ranks(edit ranks, edit found, plenty)
-  if found.size < plenty {
+  var found = List<Ranks>()
+  if @menu_count(plenty) < plenty {
+    var ranks = [no_rank; 4]
+    @list_ranks(edit ranks, 0, edit found)
     rng.shuffle(edit found)
-    return found.first_items(count).map(each => @menu(each))
+    found.truncate(count)
+  } else {
+    found = @draw(count, edit rng)
   }
 
-  var drawn = Set<Ranks>()
-  while drawn.size < count { _ = drawn.add(@random_ranks(edit rng)) }
-  drawn.map(each => @menu(each))
+  if required is some(menu) and not found.has(@ranks(menu)) { found[0] = @ranks(menu) }
+
+  var batch = Batch(@slots.size)
+  batch.core_of.grow_by(found.size, 0)
+  batch.extras.reserve(found.size * @slots.size)
+  for ranks in found {
+    for rank in ranks[..@slots.size] { batch.extras.push(@dinners[rank]) }
+  }
+
+  batch
 }
 
-// Returns up to `count` menus that are like `parents`: those themselves, and then others that have
-// one dinner changed. The parents have to be menus that these choices gave.
-pub fn Choices.vary(self, parents: [Menu], count: Size, edit rng: random.Rng) -> List<Menu> {
-  require not parents.is_empty()
+// A menu with one dinner taken out. Any other of the first `fitting` dinners can take its place.
+type Core { ranks: Ranks, fitting: Size }
 
-  parent_ranks = parents.map(menu => @ranks(menu))
-  var found = Set.of(parent_ranks.first_items(count))
-  attempts = if @slots.is_empty() { 0 } else { 3 * count }
-  for _ in 0..attempts {
-    if found.size == count { break }
-    var ranks = copy parent_ranks[rng.below(parents.size)]
-    rank = Size(rng.below(@dinners.size))
-    if ranks.has(rank) { continue }
-    ranks[rng.below(ranks.size)] = rank
-    ranks.sort()
-    if @has_time_for(ranks) { _ = found.add(ranks) }
+// A menu to vary. `cores[i]` is the position of the core that's left without `ranks[i]`.
+type Parent { ranks: Ranks, cores: [u16; 4] }
+
+// The new dinner has to go no later than the first slot that the core's dinners are too slow for.
+fn Choices.core(self, ranks: Ranks) -> Core {
+  var slot = 0
+  while ranks[slot] < @slots[slot].fitting { slot += 1 }
+  Core { ranks, fitting: @slots[slot].fitting }
+}
+
+// Returns the menus as parents, and each of their cores once.
+fn Choices.split(self, menus: [Menu]) -> (List<Parent>, List<Core>) {
+  var positions = Map<Ranks, u16>()
+  parents = menus.map(menu => {
+    var parent = Parent { ranks: @ranks(menu), cores: [0; 4] }
+    for i in 0..@slots.size {
+      next = u16(positions.size)
+      parent.cores[i] = positions.get_or_insert(replaced(parent.ranks, i, no_rank), next)
+    }
+
+    parent
+  })
+
+  (parents, positions.map((ranks, _) => @core(ranks)))
+}
+
+// Returns up to `count` menus that are like `menus`: those themselves, and then others that have
+// one dinner changed. They have to be menus that these choices gave.
+pub fn Choices.vary(self, menus: [Menu], count: Size, edit rng: random.Rng) -> Batch {
+  require not menus.is_empty(), @slots.size <= 4
+
+  if @slots.is_empty() { return Batch { ..Batch(0), core_of: [0] } }
+  (parents, cores) = @split(menus)
+
+  // A bit for each core and dinner says whether they've been tried together. Two cores can only
+  // give the same menu if each gains a dinner of the other's, so few menus need to be in the Set.
+  var tried = List.filled((cores.size * @dinners.size).ceil_div(64), u64(0))
+  var of_parents_dinners = Set<Ranks>(), is_in_a_parent = List.filled(@dinners.size, false)
+  for parent in parents {
+    for rank in parent.ranks[..@slots.size] { is_in_a_parent[rank] = true }
   }
 
-  found.map(each => @menu(each))
+  var core_of = List.filled(count, u16(0)), extras = List.filled(count, Dinner(0)), size: Size = 0
+  for parent in parents.first_items(count) {
+    (core_of[size], extras[size]) = (parent.cores[0], @dinners[parent.ranks[0]])
+    size += Int(of_parents_dinners.add(parent.ranks))
+  }
+
+  for _ in 0..3 * count {
+    if size == count { break }
+    parent = parents[rng.below(parents.size)]
+    rank = Rank(rng.below(@dinners.size))
+    if has_rank(parent.ranks, rank) { continue }
+    core = parent.cores[rng.below(@slots.size)]
+
+    at = Int(core) * @dinners.size + rank
+    bit = u64(1) << (at & 63)
+    var is_new = (rank < cores[core].fitting) & (tried[at >> 6] & bit == 0)
+    tried[at >> 6] |= bit
+    if is_new & is_in_a_parent[rank] {
+      is_new = of_parents_dinners.add(replaced(cores[core].ranks, 3, rank))
+    }
+
+    // Whether a menu is new can't be predicted, so it's always written, and only then counted.
+    (core_of[size], extras[size]) = (core, @dinners[rank])
+    size += Int(is_new)
+  }
+
+  core_of.truncate(size)
+  extras.truncate(size)
+  core_dinners = cores.map(core => core.ranks[..@slots.size - 1].map(rank => @dinners[rank]))
+  Batch { cores: core_dinners, core_of, extra_count: 1, extras }
 }

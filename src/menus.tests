@@ -1,4 +1,9 @@
+import ./plain_search { PlainChoices }
 import ./samples { pasta, slaw }
+
+fn Choices.listed(self, batch: Batch) -> List<Menu> {
+  List.filled_by(batch.size(), menu => @arrange(batch.dinners(menu)))
+}
 
 test "the quickest dinner goes on the tightest night" {
   var kitchen = samples.small()
@@ -28,7 +33,7 @@ test "generates different valid menus, and misses none if there's room" (
   choices = Choices(kitchen, 1, kitchen.nights.size)
 
   var rng = random.new(seed)
-  generated = choices.generate(count % 80, edit rng)
+  generated = choices.listed(choices.generate(count % 80, none, edit rng))
   expect generated.all(menu => valid.has(menu))
   expect generated.size == min(count % 80, set_count)
   expect Set.of(generated.map(menu => menu.sorted())).size == generated.size
@@ -48,8 +53,35 @@ test "variations are valid, and change at most one dinner" (seed: u32, nights: u
   parent = choices.quickest()
 
   var rng = random.new(seed)
-  varied = choices.vary([parent], 1 + count % 30, edit rng)
+  varied = choices.listed(choices.vary([parent], 1 + count % 30, edit rng))
   expect varied[0] == parent and varied.size <= 1 + count % 30
   expect varied.all(menu => valid.has(menu) and menu.count(dinner => not parent.has(dinner)) <= 1)
   expect Set.of(varied.map(menu => menu.sorted())).size == varied.size
+}
+
+test "it gives the plain version's menus, and draws the same random numbers" (
+  seed: u32,
+  nights: u8,
+  recipes: u8,
+  count: u8,
+  picks: List<u8>,
+) {
+  kitchen = samples.any_kitchen(seed, 4 - nights % 5, 24 - recipes % 24)
+  choices = Choices(kitchen, 0, kitchen.nights.size)
+  plain = PlainChoices(kitchen, 0, kitchen.nights.size)
+  wanted = 256 - Int(count)
+
+  var rng = random.new(seed), plain_rng = random.new(seed)
+  generated = plain.generate(wanted, edit plain_rng)
+  expect choices.listed(choices.generate(wanted, none, edit rng)) == generated
+  if generated.is_empty() { return }
+
+  // The parents may repeat, and may outnumber the menus that are wanted.
+  parents = generated.first_items(1) + picks.map(pick => generated[pick % generated.size])
+  for size in [wanted, 1 + wanted % 8] {
+    expect choices.listed(choices.vary(parents, size, edit rng))
+      == plain.vary(parents, size, edit plain_rng)
+  }
+
+  expect rng.next() == plain_rng.next()
 }

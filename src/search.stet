@@ -2,6 +2,7 @@
 // The first round's menus are random, and each later round varies the halves of the best weeks.
 import parallel
 import random
+import ./batches { Batch }
 import ./kitchen { Kitchen, Menu }
 import ./menus { Choices }
 import ./ranking { Candidate, Ranking }
@@ -68,16 +69,8 @@ fn rank_pairings(
   }
 }
 
-// Returns up to `count` random menus, with `required` among them.
-fn menus_with(
-  choices: Choices,
-  required: Menu,
-  count: MenuCount,
-  edit rng: random.Rng,
-) -> List<Menu> {
-  var found = choices.generate(count, edit rng)
-  if not found.has(required) { found[0] = required }
-  found
+fn listed(choices: Choices, batch: Batch) -> List<Menu> {
+  List.filled_by(batch.size(), menu => choices.arrange(batch.dinners(menu)))
 }
 
 // The search is never trusted: each week that it returns has its rules and its score checked.
@@ -104,14 +97,20 @@ pub fn best_weeks(kitchen: Kitchen, settings: Settings) -> Outcome {
   early = Choices(kitchen, 0, half)
   late = Choices(kitchen, half, kitchen.nights.size)
   var rng = random.new(settings.seed)
-  var firsts = menus_with(early, quickest[..half], settings.menus, edit rng)
-  var seconds = menus_with(late, quickest[half..], settings.menus, edit rng)
-  has_every_menu = firsts.size < settings.menus and seconds.size < settings.menus
+  var firsts = early.generate(settings.menus, copy quickest[..half], edit rng)
+  var seconds = late.generate(settings.menus, copy quickest[half..], edit rng)
+  has_every_menu = firsts.size() < settings.menus and seconds.size() < settings.menus
 
   var ranking = Ranking(max(settings.weeks, parent_count)), pairings = 0
   for round in 1..=settings.rounds {
-    rank_pairings(kitchen, settings.waste_weight, firsts, seconds, edit ranking)
-    pairings += firsts.size * seconds.size
+    rank_pairings(
+      kitchen,
+      settings.waste_weight,
+      listed(early, firsts),
+      listed(late, seconds),
+      edit ranking,
+    )
+    pairings += firsts.size() * seconds.size()
     if has_every_menu or round == settings.rounds { break }
 
     firsts =

@@ -1,0 +1,32 @@
+// Holds thousands of menus for one half of the week, in a few bytes each.
+//
+// Menus that are varied from the same parent have all but one dinner in common. Those dinners are
+// their *core*, which is stored once and can be scored once. The rest are a menu's *extras*.
+
+// A position in the kitchen's recipes.
+pub type Dinner = u32
+
+pub data Batch {
+  cores: List<List<Dinner>>,
+  core_of: List<u16>,    // for each menu, a position in `cores`
+  extra_count: Size,     // how many extras each menu has
+  extras: List<Dinner>,  // one menu's after another
+}
+
+// Starts a batch of menus that have no dinners in common.
+pub fn Batch.new(dinners_in_a_menu: Size) -> Batch {
+  Batch { cores: [[]], core_of: [], extra_count: dinners_in_a_menu, extras: [] }
+}
+
+pub fn Batch.size(self) -> Size { @core_of.size }
+
+pub fn Batch.core(self, menu: Size) -> [Dinner] { @cores[@core_of[menu]] }
+
+pub fn Batch.extras_of(self, menu: Size) -> [Dinner] {
+  @extras[menu * @extra_count..(menu + 1) * @extra_count]
+}
+
+// Returns a menu's dinners, in no particular order.
+pub fn Batch.dinners(self, menu: Size) -> List<Size> {
+  (@core(menu) + @extras_of(menu)).map(dinner => Size(dinner))
+}
