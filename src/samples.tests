@@ -1,6 +1,6 @@
 // Kitchens for the tests of several modules.
 import random
-import ./kitchen { Ingredient, Kitchen, Menu, Night, Portion, Recipe }
+import ./kitchen { Grams, Ingredient, Kitchen, Menu, Night, Portion, Recipe }
 import ./kitchen_file
 
 // The soup and the pasta share a tub of cream exactly, and the soup finishes the cabbage.
@@ -91,6 +91,17 @@ pub fn any_kitchen(seed: u32, night_count: Size, recipe_count: Size) -> Kitchen 
   })
 
   Kitchen { nights, ingredients, recipes }
+}
+
+// A kitchen with one ingredient, and a recipe for each of these amounts of it.
+pub fn one_food(food: Ingredient, amounts: [Grams], nights: Size) -> Kitchen {
+  Kitchen {
+    nights: List.filled(nights, Night { name: "", minutes: 0 }),
+    ingredients: [food],
+    recipes: amounts.map(grams => {
+      Recipe { name: "", minutes: 0, portions: [Portion { ingredient: 0, grams }] }
+    }),
+  }
 }
 
 // Lists every menu for these nights, in every order, by trying each recipe on each night.

@@ -80,9 +80,12 @@ pub fn pair_scores(
 // Returns a number that no score can exceed, for any dinners on the kitchen's nights.
 pub fn upper_bound(kitchen: Kitchen, weight: WasteWeight) -> i128 {
   var most_in_a_dinner = List.filled(kitchen.ingredients.size, 0)
-  for dinner in 0..kitchen.recipes.size {
-    for i, grams in kitchen.grams_used([dinner]) {
-      most_in_a_dinner[i] = max(most_in_a_dinner[i], grams)
+  var in_this_dinner = List.filled(kitchen.ingredients.size, 0)
+  for recipe in kitchen.recipes {
+    for portion in recipe.portions { in_this_dinner[portion.ingredient] += portion.grams }
+    for portion in recipe.portions {
+      i = portion.ingredient
+      most_in_a_dinner[i] = max(most_in_a_dinner[i], replace(edit in_this_dinner[i], 0))
     }
   }
 

@@ -1,6 +1,6 @@
 import random
-import ./kitchen { Cents, Grams, Night, PackageGrams, Portion, Recipe, max_cents, max_grams }
-import ./samples
+import ./kitchen { Cents, Grams, PackageGrams, max_cents, max_grams }
+import ./samples { one_food }
 
 fn expect_plain_scores(kitchen: Kitchen, weight: WasteWeight, firsts: [Menu], seconds: [Menu]) {
   scorer = Scorer.new(kitchen, weight, firsts) else panic("these scores fit in a lane")
@@ -20,17 +20,6 @@ test "every score is the plain version's, in full and partial blocks" (
   firsts = any_menus(edit rng, 6, 4)
   seconds = any_menus(edit rng, lanes - width % (lanes + 1), 3)
   expect_plain_scores(samples.any_kitchen(seed, 7, 12), weight, firsts, seconds)
-}
-
-// A kitchen with one ingredient, and a recipe for each of these amounts of it.
-fn one_food(food: Ingredient, amounts: [Grams], nights: Size) -> Kitchen {
-  Kitchen {
-    nights: List.filled(nights, Night { name: "", minutes: 0 }),
-    ingredients: [food],
-    recipes: amounts.map(grams => {
-      Recipe { name: "", minutes: 0, portions: [Portion { ingredient: 0, grams }] }
-    }),
-  }
 }
 
 test "every small amount, stock and package" {

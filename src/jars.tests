@@ -1,0 +1,48 @@
+import ./kitchen { Cents, Grams, Menu, PackageGrams }
+import ./samples
+
+fn expect_plain_score(kitchen: Kitchen, weight: WasteWeight, dinners: Menu) {
+  jars = Jars.new(kitchen, weight) else panic("these scores are far from overflowing")
+  var score = jars.constant, levels = jars.all.map(jar => jar.stock)
+  for dinner in dinners {
+    var bought = 0
+    for draw in jars.draws(Dinner(dinner)) {
+      jar = jars.all[draw.jar]
+      bought += Int(levels[draw.jar].draw(jar.size, draw)) * jar.price
+    }
+
+    expect bought <= jars.costs[dinner].most
+    score += jars.costs[dinner].fixed + bought
+  }
+
+  expect [score] == scores.pair_scores(kitchen, weight, [dinners], [[]])
+}
+
+test "drawing from the jars gives the plain score" (
+  seed: u32,
+  weight: WasteWeight,
+  picks: [u8; 7],
+) {
+  expect_plain_score(samples.any_kitchen(seed, 7, 9), weight, picks.map(pick => Size(pick % 9)))
+}
+
+test "amounts and prices of any size are exact, or else refused" (
+  package: PackageGrams,
+  price: Cents,
+  stock: Grams,
+  amounts: [Grams; 2],
+  keeps: Bool,
+  weight: WasteWeight,
+) {
+  kitchen = samples.one_food(Ingredient { name: "", package, price, stock, keeps }, amounts, 7)
+  fits = scores.upper_bound(kitchen, weight) < 1 << 52
+  expect (Jars.new(kitchen, weight) is not none) == fits
+  if fits { expect_plain_score(kitchen, weight, [0, 1, 1, 0, 1, 0, 0]) }
+}
+
+test "the dearest food that's accepted is exact" {
+  saffron = Ingredient { name: "", package: 1, price: 100_000_000, stock: each(0, 300_000) }
+  expect_plain_score(samples.one_food(saffron, [1_000_000], 7), 100, [0, 0, 0, 0, 0, 0, 0])
+  too_dear = Ingredient { ..saffron, stock: 1_000_000 }
+  expect Jars.new(samples.one_food(too_dear, [1_000_000], 7), 100) is none
+}
