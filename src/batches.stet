@@ -30,3 +30,11 @@ pub fn Batch.extras_of(self, menu: Size) -> [Dinner] {
 pub fn Batch.dinners(self, menu: Size) -> List<Size> {
   (@core(menu) + @extras_of(menu)).map(dinner => Size(dinner))
 }
+
+pub fn Batch.has(self, menu: Size, dinner: Dinner) -> Bool {
+  @core(menu).has(dinner) or @extras_of(menu).has(dinner)
+}
+
+pub fn Batch.all(self, menu: Size, test: fn(Dinner) -> Bool) -> Bool {
+  @core(menu).all(test) and @extras_of(menu).all(test)
+}

@@ -1,4 +1,4 @@
-import ./kitchen { Ingredient, Portion }
+import ./kitchen { Ingredient, Menu, Portion }
 import ./plain_search { plain_best_weeks }
 import ./samples { pasta, slaw, soup }
 
@@ -133,4 +133,21 @@ test "ties go the plain search's way, even if every week is free" {
   var kitchen = samples.any_kitchen(1, 7, 40)
   for edit food in kitchen.ingredients { food.price = 0 }
   expect_plain_weeks(kitchen, Settings { ..roomy, weeks: 100, menus: each(3, 40, 270), rounds: 2 })
+}
+
+test "it finds the plain search's weeks at any prices" {
+  var kitchen = samples.any_kitchen(each(1, 2, 3), 7, 30)
+  scale = each(100, 100_000)
+  for edit food in kitchen.ingredients { food.price *= scale }
+  expect_plain_weeks(kitchen, Settings { ..roomy, menus: 40, waste_weight: 100 })
+
+  // This is too much for the vector scorer.
+  kitchen.ingredients.push(Ingredient {
+    name: "",
+    package: 1,
+    price: 100_000_000,
+    stock: 1_000_000,
+  })
+
+  expect_plain_weeks(kitchen, Settings { ..roomy, menus: 40, waste_weight: 100 })
 }

@@ -1,166 +1,213 @@
-// Gives the same scores as `scores.pair_scores`, with one second half in each vector lane.
-//
-// Take an ingredient whose packages hold P grams. If the second half starts with `have` grams and
-// uses `need`, then the ingredient adds this to the first half's purchases:
-//
-//     packages = max(0, ceil((need - have) / P))
-//     score    = packages * price + weight * ceil((have + packages * P - need) * price / P)
-//
-// Vectors can't divide, so each half is divided by P beforehand, on its own. Write `have * price`
-// as `u * P + x`, and `need * price` as `v * P + y`. Then, exactly:
-//
-//     score = packages * (1 + weight) * price + (weight if x > y) + weight * u - weight * v
-//
-// The last two parts each depend on one half only. The first two are the `joint_score`.
-//
-// A first half only touches a few ingredients, and `have` is just the stock for all the others. So
-// a pair starts from the second half's score on the stock alone, and corrects it for those few.
-import parallel
-import ./kitchen { Ingredient, Kitchen, Menu }
-import ./ledger
-import ./scores { WasteWeight }
+// Gives the same scores as `scores.pair_scores`, with one first half in each vector lane.
+// jars.stet explains the arithmetic, and plans.stet how second halves share their work.
+import hint
+import masks
+import cpu/simd512
+import ./batches { Batch }
+import ./jars { Jars, Level }
+import ./lanes { Lane }
+import ./plans { CoreTerm, Plan, Term }
 
-// How many second halves are scored at once: four vectors with AVX2.
-pub const lanes = 32
+// How many first halves are scored at once. With AVX-512, their sums stay in eight registers.
+pub const block_size = 256
+const width = 32
+const vectors = block_size / width
 
-// Part of a score, modulo 2^32. Parts may be negative or large, and so are meant to wrap. A whole
-// score is still exact, because `Scorer.new` refuses a kitchen where one might not fit.
-type Part = u32
+// A number for each of a block's first halves.
+type Row<T> = [[T; width]; vectors]
 
-// An amount of an ingredient, already divided by the size of its package.
-type Divided {
-  // The whole packages, shifted left, with the remaining grams in the bits below them. Subtracting
-  // two of these and shifting right divides their difference by the package's size.
-  packed: i32,
-  cents: Int,     // u or v, above
-  fraction: i32,  // x or y, above
+inline fn filled<T: Lane>(n: Int) -> Row<T> { [[T.low_bits(n); width]; vectors] }
+
+// Draws each first half's dinners from its lane of the columns, and returns what that scores.
+// Lanes that have no menu repeat the last one.
+inline fn draw_firsts<T: Lane>(
+  jars: Jars,
+  plan: Plan<T>,
+  firsts: Batch,
+  start: Size,
+  edit columns: [Row<T>],
+) -> Row<Int> {
+  var scores = filled<Int>(jars.constant)
+  for v in 0..vectors {
+    for k in 0..width {
+      menu = min(start + v * width + k, firsts.size() - 1)
+      var score = 0
+      for dinners in [firsts.core(menu), firsts.extras_of(menu)] {
+        for dinner in dinners {
+          score += jars.costs[dinner].fixed
+          for draw in jars.draws(dinner) {
+            jar = jars.all[draw.jar]
+            column = plan.column_of[draw.jar]
+            var level = Level { rest: u32.wrap(columns[column][v][k].int()), spare: 0 }
+            if jar.stock.spare > 0 {
+              level.spare = u32.wrap(columns[column + 1][v][k].int())
+              score += Int(level.draw(jar.size, draw)) * jar.price
+              columns[column + 1][v][k] = T.low_bits(level.spare)
+            } else {
+              score += Int(level.draw(jar.size, draw)) * jar.price
+            }
+
+            columns[column][v][k] = T.low_bits(level.rest)
+          }
+        }
+      }
+
+      scores[v][k] += score
+    }
+  }
+
+  scores
 }
 
-// What the second half starts with, for one ingredient.
-type Supply {
-  ingredient: u32,
-  shift: u32,
-  offset: i32,  // This subtracts the packed amount, and makes the shift round up.
-  fraction: i32,
-  package_score: Part,
+// Returns how many jars a term opens, in a lane that has `rest` in the open one.
+inline fn opened<T: Lane>(term: Term<T>, rest: T) -> T {
+  if rest < term.part { term.opened } else { term.opened.wrapping_sub(T.low_bits(1)) }
 }
 
-type FirstHalf { score: Part, supplies: List<Supply> }
-
-// What the second halves need of one ingredient.
-type Column { packed: [i32; lanes], fraction: [i32; lanes], joint_on_stock: [Part; lanes] }
-type Block { scores_on_stock: [Part; lanes], columns: List<Column> }
-
-// First halves that are ready to be paired.
-pub type Scorer { kitchen: Kitchen, weight: WasteWeight, firsts: List<FirstHalf> }
-
-fn remainder_bits(ingredient: Ingredient) -> Int { u32(ingredient.package - 1).bit_width() }
-
-fn spoiling_price(ingredient: Ingredient) -> Int {
-  if scores.can_spoil(ingredient) { ingredient.price } else { 0 }
-}
-
-fn divide(ingredient: Ingredient, grams: Size) -> Divided {
-  if grams == 0 { return Divided { packed: 0, cents: 0, fraction: 0 } }
-  size = ingredient.package
-  value = grams * spoiling_price(ingredient)
-  packed = ((grams / size) << remainder_bits(ingredient)) + grams % size
-  Divided { packed: i32(packed), cents: value / size, fraction: i32(value % size) }
-}
-
-fn Supply.new(
-  position: Size,
-  ingredient: Ingredient,
-  weight: WasteWeight,
-  have: Divided,
-) -> Supply {
-  shift = remainder_bits(ingredient)
-  Supply {
-    ingredient: u32(position),
-    shift: u32(shift),
-    offset: i32((1 << shift) - 1 - have.packed),
-    fraction: have.fraction,
-    package_score: u32.wrap(ingredient.price + weight * spoiling_price(ingredient)),
+// The hot loop. Sums may wrap on the way, since a term can take back another, but a whole sum fits.
+inline fn add_term<T: Lane>(edit sums: Row<T>, columns: [Row<T>], term: Term<T>) {
+  rests = columns[term.column.int()]
+  if term.opened == 0 {
+    for v in 0..vectors {
+      for k in 0..width {
+        sums[v][k] = if rests[v][k] < term.part {
+          sums[v][k].wrapping_add(term.price)
+        } else {
+          sums[v][k]
+        }
+      }
+    }
+  } else {
+    spares = columns[term.column.int() + 1]
+    for v in 0..vectors {
+      for k in 0..width {
+        bought = max(opened(term, rests[v][k]), spares[v][k]).wrapping_sub(spares[v][k])
+        sums[v][k] = sums[v][k].wrapping_add(bought.wrapping_mul(term.price))
+      }
+    }
   }
 }
 
-// `packed` is under 2^23 for four dinners of 1000 kg each, so the sum here is far from wrapping.
-inline fn Supply.joint_score(self, weight: Part, packed: i32, fraction: i32) -> Part {
-  packages = max(packed +% @offset, 0) >> Int(@shift & 31)
-  u32.wrap(packages) *% @package_score +% if @fraction > fraction { weight } else { 0 }
-}
-
-fn FirstHalf.new(kitchen: Kitchen, weight: WasteWeight, menu: Menu) -> FirstHalf {
-  var score = 0, supplies = List<Supply>()
-  for i, grams in kitchen.grams_used(menu) {
-    ingredient = kitchen.ingredients[i]
-    account = ledger.account(ingredient, grams, 0)
-    have = divide(ingredient, account.carried)
-    score += scores.spend(ingredient, account) + weight * have.cents
-    if account.carried != ingredient.stock { supplies.push(Supply(i, ingredient, weight, have)) }
+// Writes the levels that a core's term leaves.
+inline fn write_levels<T: Lane>(edit columns: [Row<T>], core: CoreTerm<T>) {
+  term = core.term
+  var levels = filled<T>(0)
+  rests = columns[term.column.int()]
+  for v in 0..vectors {
+    for k in 0..width {
+      left = rests[v][k].wrapping_sub(term.part)
+      levels[v][k] = if rests[v][k] < term.part { left.wrapping_add(core.size) } else { left }
+    }
   }
 
-  FirstHalf { score: u32.wrap(score), supplies }
+  columns[core.to] = levels
+  if term.opened == 0 { return }
+  for v in 0..vectors {
+    for k in 0..width {
+      count = opened(term, columns[term.column.int()][v][k])
+      levels[v][k] = max(columns[term.column.int() + 1][v][k], count).wrapping_sub(count)
+    }
+  }
+
+  columns[core.to + 1] = levels
 }
 
-// Lanes that have no menu are left at zero, and their scores are dropped.
-fn Block.new(kitchen: Kitchen, weight: WasteWeight, seconds: [Menu]) -> Block {
-  used = seconds.map(menu => kitchen.grams_used(menu))
-  var block = Block { scores_on_stock: [0; lanes], columns: [] }
-  for i, ingredient in kitchen.ingredients {
-    stock = Supply(i, ingredient, weight, divide(ingredient, ingredient.stock))
-    var column = Column { packed: [0; lanes], fraction: [0; lanes], joint_on_stock: [0; lanes] }
-    for lane, grams in used {
-      need = divide(ingredient, grams[i])
-      joint = stock.joint_score(u32(weight), need.packed, need.fraction)
-      column.packed[lane] = need.packed
-      column.fraction[lane] = need.fraction
-      column.joint_on_stock[lane] = joint
-      block.scores_on_stock[lane] +%= joint -% u32.wrap(weight * need.cents)
+// Scores every pairing of the plan's second halves with a block of `firsts`, from `start` on.
+// Those that score at most `limit` are passed to `found`, as two positions and a score, and it
+// returns the limit from then on.
+pub simd fn score_block<T: Lane>(
+  jars: Jars,
+  plan: Plan<T>,
+  firsts: Batch,
+  start: Size,
+  first_limit: Int,
+  found: fn(Size, Size, Int) -> Int,
+) {
+  simd512.enable()
+  var columns = List<Row<T>>()
+  columns.reserve_exact(plan.column_count)
+  for jar in jars.all {
+    columns.push(filled(jar.stock.rest))
+    if jar.stock.spare > 0 { columns.push(filled(jar.stock.spare)) }
+  }
+
+  columns.grow_to(plan.column_count, filled(0))
+  first_scores = draw_firsts(jars, plan, firsts, start, edit columns)
+
+  var rows = List<Row<T>>()
+  rows.reserve_exact(plan.rows.size)
+  for terms in plan.rows {
+    var sums = filled<T>(0)
+    for term in terms { add_term(edit sums, columns, term) }
+    rows.push(sums)
+  }
+
+  var limit = first_limit
+  var scores = filled<Int>(0), above_least = filled<T>(0), spilled = filled<T>(0)
+  for group in plan.groups {
+    var core_sums = filled<T>(0)
+    for core in group.core {
+      add_term(edit core_sums, columns, core.term)
+      write_levels(edit columns, core)
     }
 
-    block.columns.push(column)
-  }
+    // These scores may not fit in a lane. So to pick out the low ones, lanes hold how far each is
+    // above the least. Capping that can only let a pairing through to the exact test.
+    spilled = core_sums
+    var least = Int.max_value()
+    for v in 0..vectors {
+      for k in 0..width { scores[v][k] = first_scores[v][k] +% spilled[v][k].int() }
+    }
 
-  block
-}
+    for v in 0..vectors {
+      for k in 0..width { least = min(least, scores[v][k]) }
+    }
 
-// The hot loop. The block's columns stay in the cache while every first half streams past them.
-simd fn score_block(firsts: [FirstHalf], block: Block, weight: Part, width: Size) -> List<Int> {
-  require width <= lanes
-
-  var out = List<Int>()
-  out.reserve(firsts.size * width)
-  for first in firsts {
-    var sums = [Part(0); lanes]
-    for k in 0..lanes { sums[k] = block.scores_on_stock[k] +% first.score }
-    for supply in first.supplies {
-      column = block.columns[supply.ingredient]
-      for k in 0..lanes {
-        joint = supply.joint_score(weight, column.packed[k], column.fraction[k])
-        sums[k] = sums[k] +% joint -% column.joint_on_stock[k]
+    for v in 0..vectors {
+      for k in 0..width {
+        above_least[v][k] = T.low_bits(min(scores[v][k] -% least, T.largest))
       }
     }
 
-    var wide = [0; lanes]
-    for k in 0..lanes { wide[k] = Int(sums[k]) }
-    out.extend(wide[..width])
+    var first_term: Size = 0, next_row: Size = 0
+    for entry in group.entries {
+      var sums = filled<T>(0)
+      if plan.rows_in_an_entry > 0 { sums = rows[group.rows[next_row]] }
+      for i in 1..plan.rows_in_an_entry {
+        row = rows[group.rows[next_row + i]]
+        for v in 0..vectors {
+          for k in 0..width { sums[v][k] = sums[v][k].wrapping_add(row[v][k]) }
+        }
+      }
+
+      for term in group.terms[first_term..entry.end_term] { add_term(edit sums, columns, term) }
+      (first_term, next_row) = (entry.end_term, next_row + plan.rows_in_an_entry)
+
+      var lowest = [T.low_bits(T.largest); width]
+      for v in 0..vectors {
+        for k in 0..width {
+          lowest[k] = min(lowest[k], sums[v][k].capped_add(above_least[v][k]))
+        }
+      }
+
+      room = T.low_bits((limit - entry.fixed - least).clamp(0, T.largest))
+      if masks.bitmask_x32(k => lowest[k] <= room) == 0 { continue }
+
+      hint.cold_path()
+      spilled = sums
+      var v = 0
+      while v < vectors {
+        var low = u64(masks.bitmask_x32(k => spilled[v][k].capped_add(above_least[v][k]) <= room))
+        while low != 0 {
+          k = masks.first_set_bit(low)
+          low = masks.clear_first_set_bit(low)
+          first = start + v * width + k
+          score = scores[v][k] + entry.fixed + spilled[v][k].int()
+          if score <= limit and first < firsts.size() { limit = found(first, entry.menu, score) }
+        }
+
+        v += 1
+      }
+    }
   }
-
-  out
-}
-
-// Returns none if a score might not fit in a lane, which takes a week of over 42 million.
-pub fn Scorer.new(kitchen: Kitchen, weight: WasteWeight, menus: [Menu]) -> Scorer? {
-  if scores.upper_bound(kitchen, weight) > u32.max_value() { return none }
-  firsts = parallel.map(menus, menu => FirstHalf(kitchen, weight, menu))
-  Scorer { kitchen, weight, firsts }
-}
-
-// Scores each first half with each of `seconds`. A pair mustn't have more dinners than the week
-// has nights.
-pub fn Scorer.pair_scores(self, seconds: [Menu]) -> List<Int> {
-  require seconds.size <= lanes
-
-  score_block(@firsts, Block(@kitchen, @weight, seconds), u32(@weight), seconds.size)
 }

@@ -1,30 +1,78 @@
 import random
-import ./kitchen { Cents, Grams, PackageGrams, max_cents, max_grams }
+import ./batches { Dinner }
+import ./kitchen { Cents, Grams, Ingredient, Kitchen, Menu, PackageGrams, max_cents, max_grams }
 import ./samples { one_food }
+import ./scores { WasteWeight }
 
-fn expect_plain_scores(kitchen: Kitchen, weight: WasteWeight, firsts: [Menu], seconds: [Menu]) {
-  scorer = Scorer.new(kitchen, weight, firsts) else panic("these scores fit in a lane")
-  expect scorer.pair_scores(seconds) == scores.pair_scores(kitchen, weight, firsts, seconds)
+// Returns each pairing's score, or none if it's over the limit, laid out like the plain scores.
+fn scores_up_to<T: Lane>(jars: Jars, firsts: Batch, seconds: Batch, limit: Int) -> List<Int?> {
+  plan = Plan<T>.new(jars, seconds)
+  var found = List<Int?>.filled(firsts.size() * seconds.size(), none)
+  for start in 0..firsts.size() by block_size {
+    score_block(jars, plan, firsts, start, limit, (first, second, score) => {
+      expect replace(edit found[first * seconds.size() + second], score) is none
+      limit
+    })
+  }
+
+  found
 }
 
-fn any_menus(edit rng: random.Rng, count: Size, nights: Size) -> List<Menu> {
-  List.filled_by(count, _ => List.filled_by(nights, _ => Size(rng.below(12))))
+fn listed(batch: Batch) -> List<Menu> { List.filled_by(batch.size(), menu => batch.dinners(menu)) }
+
+// Tries each kind of lane that's wide enough, with no limit and with one that only some scores
+// meet.
+fn expect_plain_scores(kitchen: Kitchen, weight: WasteWeight, firsts: Batch, seconds: Batch) {
+  jars = Jars.new(kitchen, weight) else panic("these scores are far from overflowing")
+  plain = scores.pair_scores(kitchen, weight, listed(firsts), listed(seconds))
+  largest = plans.largest_lane(jars, seconds)
+  for limit in [Int(scores.upper_bound(kitchen, weight)), plain.last() else 0] {
+    expected = plain.map(score => if score <= limit { score } else { none })
+    expect scores_up_to<Int>(jars, firsts, seconds, limit) == expected
+    if largest < 1 << 32 {
+      expect scores_up_to<u32>(jars, firsts, seconds, limit) == expected
+    }
+
+    if largest < 1 << 16 {
+      expect scores_up_to<u16>(jars, firsts, seconds, limit) == expected
+    }
+  }
+}
+
+fn batch_of(menus: [List<Dinner>]) -> Batch {
+  Batch { ..Batch(menus[0].size), core_of: menus.map(_ => u16(0)), extras: menus.flatten() }
+}
+
+fn any_batch(edit rng: random.Rng, count: Size, nights: Size) -> Batch {
+  extra_count = rng.between(0, nights)
+  Batch {
+    cores: List.filled_by(3, _ => List.filled_by(nights - extra_count, _ => Dinner(rng.below(12)))),
+    core_of: List.filled_by(count, _ => u16(rng.below(3))),
+    extra_count,
+    extras: List.filled_by(count * extra_count, _ => Dinner(rng.below(12))),
+  }
 }
 
 test "every score is the plain version's, in full and partial blocks" (
   seed: u32,
   weight: WasteWeight,
-  width: u8,
+  count: u16,
 ) {
   var rng = random.new(seed)
-  firsts = any_menus(edit rng, 6, 4)
-  seconds = any_menus(edit rng, lanes - width % (lanes + 1), 3)
+  firsts = any_batch(edit rng, block_size + 40 - count % (block_size + 41), 4)
+  seconds = any_batch(edit rng, 8, 3)
   expect_plain_scores(samples.any_kitchen(seed, 7, 12), weight, firsts, seconds)
+}
+
+test "a core may have more menus than fit in a group" {
+  var rng = random.new(each(1..5))
+  firsts = any_batch(edit rng, 3, 4)
+  expect_plain_scores(samples.any_kitchen(1, 7, 12), 3, firsts, any_batch(edit rng, 1700, 3))
 }
 
 test "every small amount, stock and package" {
   amounts = List.filled_by(20, grams => Grams(grams))
-  menus: List<Menu> = List.filled_by(20, dinner => [Size(dinner)])
+  menus = batch_of(List.filled_by(20, dinner => [Dinner(dinner)]))
   for package in 1..=9 {
     for stock in 0..=2 * package {
       food = Ingredient { name: "", package, price: 7, stock }
@@ -33,7 +81,7 @@ test "every small amount, stock and package" {
   }
 }
 
-test "amounts and prices of any size are exact, or else refused" (
+test "amounts and prices of any size are exact" (
   package: PackageGrams,
   price: Cents,
   stock: Grams,
@@ -42,24 +90,36 @@ test "amounts and prices of any size are exact, or else refused" (
   weight: WasteWeight,
 ) {
   kitchen = one_food(Ingredient { name: "", package, price, stock, keeps }, amounts, 7)
-  firsts: List<Menu> = [[0, 0, 0, 0], [0, 1, 0, 1], [1, 1, 1, 1]]
-  if scores.upper_bound(kitchen, weight) < 1 << 32 {
-    expect_plain_scores(kitchen, weight, firsts, [[0, 0, 0], [1, 1, 1]])
-  } else {
-    expect Scorer.new(kitchen, weight, firsts) is none
+  firsts = batch_of([[0, 0, 0, 0], [0, 1, 0, 1], [1, 1, 1, 1]])
+  varied = Batch { cores: [[0, 0], [1, 0]], core_of: [0, 1], extra_count: 1, extras: [0, 1] }
+  if Jars.new(kitchen, weight) is not none {
+    expect_plain_scores(kitchen, weight, firsts, batch_of([[0, 0, 0], [1, 1, 1]]))
+    expect_plain_scores(kitchen, weight, firsts, varied)
   }
 }
 
 test "the largest amounts, in the smallest and largest packages" {
-  package = each(1, 2, 3, 1 << 19, (1 << 19) + 1, max_grams)
+  package = each(1, 2, 3, 0xffff, 0x1_0000, 1 << 19, (1 << 19) + 1, max_grams)
   food = Ingredient { name: "", package, price: 400, stock: each(0, max_grams) }
-  kitchen = one_food(food, [max_grams, 1], 7)
-  expect_plain_scores(kitchen, 3, [[0, 0, 0, 0], [0, 0, 0, 1]], [[0, 0, 0], [1, 0, 0]])
+  firsts = batch_of([[0, 0, 0, 0], [0, 0, 0, 1]])
+  expect_plain_scores(one_food(food, [max_grams, 1], 7), 3, firsts, batch_of([
+    [0, 0, 0],
+    [1, 0, 0],
+  ]))
 }
 
-test "a score may use all 32 bits of a lane, and no more" {
-  kitchen = one_food(Ingredient { name: "", package: 1000, price: max_cents }, [1], 2)
-  expect scores.pair_scores(kitchen, 41, [[0]], [[0]]) == [4_191_800_000]
-  expect_plain_scores(kitchen, 41, [[0]], [[0]])
-  expect Scorer.new(kitchen, 43, [[0]]) is none
+test "a sum may use every bit of a lane, and one cent more takes a wider lane" {
+  (price, weight, largest) = each(
+    (0xffff, 0, 0xffff),
+    (0x1_0000, 0, 0x1_0000),
+    (50_529_027, 84, 0xffff_ffff),
+    (0x400_0000, 63, 0x1_0000_0000),
+    (max_cents, 41, 4_200_000_000),
+  )
+
+  kitchen = one_food(Ingredient { name: "", package: 1000, price }, [0, 1, 1000], 2)
+  menus = batch_of([[0], [1], [2]])
+  jars = Jars.new(kitchen, weight) else panic("these scores are far from overflowing")
+  expect largest <= plans.largest_lane(jars, menus) <= largest + weight
+  expect_plain_scores(kitchen, weight, menus, menus)
 }
