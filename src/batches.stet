@@ -20,6 +20,9 @@ pub fn Batch.new(dinners_in_a_menu: Size) -> Batch {
 
 pub fn Batch.size(self) -> Size { @core_of.size }
 
+// Returns how many extras a menu has after its first.
+pub fn Batch.more_extras(self) -> Size { max(@extra_count - 1, 0) }
+
 pub fn Batch.core(self, menu: Size) -> [Dinner] { @cores[@core_of[menu]] }
 
 pub fn Batch.extras_of(self, menu: Size) -> [Dinner] {
@@ -37,4 +40,19 @@ pub fn Batch.has(self, menu: Size, dinner: Dinner) -> Bool {
 
 pub fn Batch.all(self, menu: Size, test: fn(Dinner) -> Bool) -> Bool {
   @core(menu).all(test) and @extras_of(menu).all(test)
+}
+
+// Returns the position of each menu, with those that have the same core together.
+pub fn Batch.by_core(self) -> List<u32> {
+  var next = List.filled(@cores.size, Size(0)), total: Size = 0
+  for core in @core_of { next[core] += 1 }
+  for edit count in next { total += replace(edit count, total) }
+
+  var menus = List.filled(@size(), u32(0))
+  for menu, core in @core_of {
+    menus[next[core]] = u32(menu)
+    next[core] += 1
+  }
+
+  menus
 }

@@ -1,6 +1,16 @@
 import ./kitchen { Cents, Grams, Menu, PackageGrams }
 import ./samples
 
+// Returns how many jars had to be bought.
+fn Level.draw(edit self, size: u32, draw: Draw) -> u32 {
+  runs_out = u32(@rest < draw.part)
+  opened = draw.whole + runs_out
+  from_stock = min(opened, @spare)
+  @rest = @rest + runs_out * size - draw.part
+  @spare -= from_stock
+  opened - from_stock
+}
+
 fn expect_plain_score(kitchen: Kitchen, weight: WasteWeight, dinners: Menu) {
   jars = Jars.new(kitchen, weight) else panic("these scores are far from overflowing")
   var score = jars.constant, levels = jars.all.map(jar => jar.stock)

@@ -58,18 +58,12 @@ fn vector_leaders<T: Lane>(
   wanted: Wanted,
 ) -> List<List<Pairing>> {
   plan = Plan<T>.new(jars, seconds)
-  parallel.filled_by(firsts.size().ceil_div(block_size), block => {
+  menus = firsts.by_core()
+  parallel.map(menus.chunks(block_size).list(), block => {
     var leaders = Leaders { firsts, seconds, wanted, best: [] }
-    vector_scores.score_block(
-      jars,
-      plan,
-      firsts,
-      block * block_size,
-      wanted.limit,
-      (first, second, score) => {
-        leaders.offer(Pairing { score, first: u32(first), second: u32(second) })
-      },
-    )
+    vector_scores.score_block(jars, plan, firsts, block, wanted.limit, (first, second, score) => {
+      leaders.offer(Pairing { score, first, second })
+    })
 
     leaders.best
   })

@@ -3,60 +3,35 @@
 import hint
 import masks
 import cpu/simd512
-import ./batches { Batch }
-import ./jars { Jars, Level }
+import ./batches { Batch, Dinner }
+import ./jars { Jars }
 import ./lanes { Lane }
-import ./plans { CoreTerm, Plan, Term }
+import ./plans { CoreTerm, Dinners, Group, Plan, Term }
 
 // How many first halves are scored at once. With AVX-512, their sums stay in eight registers.
 pub const block_size = 256
 const width = 32
 const vectors = block_size / width
 
-// A number for each of a block's first halves.
-type Row<T> = [[T; width]; vectors]
+// A number for each of a block's first halves, in memory or in registers.
+type Row<T> = [T; block_size]
+type Sums<T> = [[T; width]; vectors]
+type LaneIndex = Int where 0 <= it < block_size
 
-inline fn filled<T: Lane>(n: Int) -> Row<T> { [[T.low_bits(n); width]; vectors] }
+inline fn filled<T: Lane>(n: Int) -> Row<T> { [T.low_bits(n); block_size] }
 
-// Draws each first half's dinners from its lane of the columns, and returns what that scores.
-// Lanes that have no menu repeat the last one.
-inline fn draw_firsts<T: Lane>(
-  jars: Jars,
-  plan: Plan<T>,
-  firsts: Batch,
-  start: Size,
-  edit columns: [Row<T>],
-) -> Row<Int> {
-  var scores = filled<Int>(jars.constant)
+inline fn no_sums<T: Lane>() -> Sums<T> { [[T.low_bits(0); width]; vectors] }
+
+inline fn store<T: Lane>(edit row: Row<T>, sums: Sums<T>) {
   for v in 0..vectors {
-    for k in 0..width {
-      menu = min(start + v * width + k, firsts.size() - 1)
-      var score = 0
-      for dinners in [firsts.core(menu), firsts.extras_of(menu)] {
-        for dinner in dinners {
-          score += jars.costs[dinner].fixed
-          for draw in jars.draws(dinner) {
-            jar = jars.all[draw.jar]
-            column = plan.column_of[draw.jar]
-            var level = Level { rest: u32.wrap(columns[column][v][k].int()), spare: 0 }
-            if jar.stock.spare > 0 {
-              level.spare = u32.wrap(columns[column + 1][v][k].int())
-              score += Int(level.draw(jar.size, draw)) * jar.price
-              columns[column + 1][v][k] = T.low_bits(level.spare)
-            } else {
-              score += Int(level.draw(jar.size, draw)) * jar.price
-            }
-
-            columns[column][v][k] = T.low_bits(level.rest)
-          }
-        }
-      }
-
-      scores[v][k] += score
-    }
+    for k in 0..width { row[v * width + k] = sums[v][k] }
   }
+}
 
-  scores
+inline fn add_row<T: Lane>(edit sums: Sums<T>, row: Row<T>) {
+  for v in 0..vectors {
+    for k in 0..width { sums[v][k] = sums[v][k].wrapping_add(row[v * width + k]) }
+  }
 }
 
 // Returns how many jars a term opens, in a lane that has `rest` in the open one.
@@ -64,16 +39,22 @@ inline fn opened<T: Lane>(term: Term<T>, rest: T) -> T {
   if rest < term.part { term.opened } else { term.opened.wrapping_sub(T.low_bits(1)) }
 }
 
-// The hot loop. Sums may wrap on the way, since a term can take back another, but a whole sum fits.
-inline fn add_term<T: Lane>(edit sums: Row<T>, columns: [Row<T>], term: Term<T>) {
+inline fn rest_after<T: Lane>(term: Term<T>, rest: T, size: T) -> T {
+  left = rest.wrapping_sub(term.part)
+  if rest < term.part { left.wrapping_add(size) } else { left }
+}
+
+// Sums may wrap on the way, since a term can take back another, but a whole sum fits in its lane.
+inline fn add_term<T: Lane>(edit sums: Sums<T>, columns: [Row<T>], term: Term<T>) {
   rests = columns[term.column.int()]
   if term.opened == 0 {
     for v in 0..vectors {
       for k in 0..width {
-        sums[v][k] = if rests[v][k] < term.part {
-          sums[v][k].wrapping_add(term.price)
+        sum = sums[v][k]
+        sums[v][k] = if rests[v * width + k] < term.part {
+          sum.wrapping_add(term.price)
         } else {
-          sums[v][k]
+          sum
         }
       }
     }
@@ -81,132 +62,255 @@ inline fn add_term<T: Lane>(edit sums: Row<T>, columns: [Row<T>], term: Term<T>)
     spares = columns[term.column.int() + 1]
     for v in 0..vectors {
       for k in 0..width {
-        bought = max(opened(term, rests[v][k]), spares[v][k]).wrapping_sub(spares[v][k])
+        spare = spares[v * width + k]
+        bought = max(opened(term, rests[v * width + k]), spare).wrapping_sub(spare)
         sums[v][k] = sums[v][k].wrapping_add(bought.wrapping_mul(term.price))
       }
     }
   }
 }
 
-// Writes the levels that a core's term leaves.
-inline fn write_levels<T: Lane>(edit columns: [Row<T>], core: CoreTerm<T>) {
-  term = core.term
-  var levels = filled<T>(0)
-  rests = columns[term.column.int()]
-  for v in 0..vectors {
-    for k in 0..width {
-      left = rests[v][k].wrapping_sub(term.part)
-      levels[v][k] = if rests[v][k] < term.part { left.wrapping_add(core.size) } else { left }
-    }
-  }
-
-  columns[core.to] = levels
-  if term.opened == 0 { return }
-  for v in 0..vectors {
-    for k in 0..width {
-      count = opened(term, columns[term.column.int()][v][k])
-      levels[v][k] = max(columns[term.column.int() + 1][v][k], count).wrapping_sub(count)
-    }
-  }
-
-  columns[core.to + 1] = levels
-}
-
-// Scores every pairing of the plan's second halves with a block of `firsts`, from `start` on.
-// Those that score at most `limit` are passed to `found`, as two positions and a score, and it
-// returns the limit from then on.
-pub simd fn score_block<T: Lane>(
-  jars: Jars,
-  plan: Plan<T>,
-  firsts: Batch,
-  start: Size,
-  first_limit: Int,
-  found: fn(Size, Size, Int) -> Int,
-) {
+simd fn stock_columns<T: Lane>(jars: Jars, count: Size) -> List<Row<T>> {
   simd512.enable()
   var columns = List<Row<T>>()
-  columns.reserve_exact(plan.column_count)
+  columns.reserve_exact(count)
   for jar in jars.all {
     columns.push(filled(jar.stock.rest))
     if jar.stock.spare > 0 { columns.push(filled(jar.stock.spare)) }
   }
 
-  columns.grow_to(plan.column_count, filled(0))
-  first_scores = draw_firsts(jars, plan, firsts, start, edit columns)
+  columns.grow_to(count, filled(0))
+  columns
+}
 
-  var rows = List<Row<T>>()
-  rows.reserve_exact(plan.rows.size)
-  for terms in plan.rows {
-    var sums = filled<T>(0)
-    for term in terms { add_term(edit sums, columns, term) }
-    rows.push(sums)
+// Draws dinners from one lane of the columns, and returns what they add to its score.
+inline fn draw_in_lane<T: Lane>(
+  all: Dinners<T>,
+  dinners: [Dinner],
+  lane: LaneIndex,
+  edit columns: [Row<T>],
+) -> Int {
+  var score = 0
+  for dinner in dinners {
+    span = all.spans[dinner]
+    score += span.fixed
+    for term in all.terms[span.start..span.end] {
+      column = term.column.int()
+      rest = columns[column][lane]
+      size = all.sizes[column]
+      var bought = Int(rest < term.part)
+      columns[column][lane] = T.low_bits(rest.int() - term.part.int() + bought * size.int())
+      if term.opened != 0 {
+        hint.cold_path()
+        left = columns[column + 1][lane].int() - opened(term, rest).int()
+        columns[column + 1][lane] = T.low_bits(max(left, 0))
+        bought = max(-left, 0)
+      }
+
+      score += bought * term.price.int()
+    }
   }
 
-  var limit = first_limit
-  var scores = filled<Int>(0), above_least = filled<T>(0), spilled = filled<T>(0)
-  for group in plan.groups {
-    var core_sums = filled<T>(0)
-    for core in group.core {
-      add_term(edit core_sums, columns, core.term)
-      write_levels(edit columns, core)
+  score
+}
+
+// Copies one lane to those after it, up to `end`.
+inline fn spread<T: Lane>(edit row: Row<T>, lane: LaneIndex, end: Size) {
+  level = row[lane]
+  row[lane..end].fill(level)
+}
+
+// Draws each of the first halves from its lane of the columns, and returns what they score.
+// Neighbors that have the same core draw it once.
+simd fn draw_firsts<T: Lane>(
+  all: Dinners<T>,
+  firsts: Batch,
+  menus: [u32],
+  edit columns: [Row<T>],
+) -> Row<Int> {
+  simd512.enable()
+  var scores = filled<Int>(0), start = 0
+  for same_core in menus.chunks_by(menu => firsts.core_of[menu]) {
+    end = start + same_core.size
+    core = firsts.core(same_core[0])
+    core_score = draw_in_lane(all, core, start, edit columns)
+    for dinner in core {
+      for term in all.terms[all.spans[dinner].start..all.spans[dinner].end] {
+        spread(edit columns[term.column.int()], start, end)
+        if term.opened != 0 { spread(edit columns[term.column.int() + 1], start, end) }
+      }
     }
 
-    // These scores may not fit in a lane. So to pick out the low ones, lanes hold how far each is
-    // above the least. Capping that can only let a pairing through to the exact test.
-    spilled = core_sums
-    var least = Int.max_value()
+    for lane in start..end {
+      scores[lane] =
+        core_score + draw_in_lane(all, firsts.extras_of(menus[lane]), lane, edit columns)
+    }
+
+    start = end
+  }
+
+  // Lanes that have no menu score more than any limit, so that they're passed over.
+  scores[menus.size..].fill(1 << 62)
+  scores
+}
+
+simd fn add_up_rows<T: Lane>(all: Dinners<T>, columns: [Row<T>]) -> List<Row<T>> {
+  simd512.enable()
+  var rows = List<Row<T>>()
+  rows.reserve_exact(all.with_rows.size + 1)
+  rows.push(filled(0))
+  for dinner in all.with_rows {
+    var sums = no_sums<T>()
+    span = all.spans[dinner]
+    for term in all.terms[span.middle..span.end] { add_term(edit sums, columns, term) }
+    var row = filled<T>(0)
+    store(edit row, sums)
+    rows.push(row)
+  }
+
+  rows
+}
+
+// What the first halves score with a core. That may not fit in a lane, so to pick out the low
+// scores, lanes hold how far each is above the least. Capping that can only let a pairing through
+// to the exact test.
+type CoreScores<T> { exact: Row<Int>, above_least: Row<T>, least: Int }
+
+simd fn draw_core<T: Lane>(
+  core: [CoreTerm<T>],
+  sizes: [T],
+  first_scores: Row<Int>,
+  edit columns: [Row<T>],
+  edit scores: CoreScores<T>,
+) {
+  simd512.enable()
+  var sums = no_sums<T>()
+  for CoreTerm { term, to } in core {
+    add_term(edit sums, columns, term)
+    from = term.column.int()
+    size = sizes[from]
+    var levels = no_sums<T>()
+    rests = columns[from]
     for v in 0..vectors {
-      for k in 0..width { scores[v][k] = first_scores[v][k] +% spilled[v][k].int() }
+      for k in 0..width { levels[v][k] = rest_after(term, rests[v * width + k], size) }
     }
 
-    for v in 0..vectors {
-      for k in 0..width { least = min(least, scores[v][k]) }
-    }
-
+    store(edit columns[to], levels)
+    if term.opened == 0 { continue }
     for v in 0..vectors {
       for k in 0..width {
-        above_least[v][k] = T.low_bits(min(scores[v][k] -% least, T.largest))
+        count = opened(term, columns[from][v * width + k])
+        levels[v][k] = max(columns[from + 1][v * width + k], count).wrapping_sub(count)
       }
     }
 
-    var first_term: Size = 0, next_row: Size = 0
-    for entry in group.entries {
-      var sums = filled<T>(0)
-      if plan.rows_in_an_entry > 0 { sums = rows[group.rows[next_row]] }
-      for i in 1..plan.rows_in_an_entry {
-        row = rows[group.rows[next_row + i]]
-        for v in 0..vectors {
-          for k in 0..width { sums[v][k] = sums[v][k].wrapping_add(row[v][k]) }
-        }
+    store(edit columns[to + 1], levels)
+  }
+
+  store(edit scores.above_least, sums)
+  var least = Int.max_value()
+  for lane in 0..block_size {
+    scores.exact[lane] = first_scores[lane] +% scores.above_least[lane].int()
+    least = min(least, scores.exact[lane])
+  }
+
+  scores.least = least
+  for lane in 0..block_size {
+    scores.above_least[lane] = T.low_bits(min(scores.exact[lane] -% least, T.largest))
+  }
+}
+
+// An entry's sums, and a bit for each lane in which it may score within the limit.
+type Hit<T> { sums: Row<T>, lanes: [u32; vectors] }
+
+// The hot loop. It scores the group's entries from `start` on, and stops at the first that's a hit.
+simd fn next_hit<T: Lane>(
+  group: Group<T>,
+  more_rows: Size,
+  start: Size,
+  columns: [Row<T>],
+  rows: [Row<T>],
+  core: CoreScores<T>,
+  limit: Int,
+  edit hit: Hit<T>,
+) -> Int? {
+  simd512.enable()
+  limit_above_least = limit - core.least
+  for at in start..group.entries.size {
+    entry = group.entries[at]
+    var sums = no_sums<T>()
+    add_row(edit sums, rows[entry.row])
+    if more_rows > 0 {
+      for row in group.more_rows.chunk(at, more_rows) { add_row(edit sums, rows[row]) }
+    }
+
+    for term in group.terms[entry.first_term..entry.end_term] { add_term(edit sums, columns, term) }
+
+    var lowest = [T.low_bits(0); width]
+    for k in 0..width { lowest[k] = sums[0][k].capped_add(core.above_least[k]) }
+    for v in 1..vectors {
+      for k in 0..width {
+        lowest[k] = min(lowest[k], sums[v][k].capped_add(core.above_least[v * width + k]))
       }
+    }
 
-      for term in group.terms[first_term..entry.end_term] { add_term(edit sums, columns, term) }
-      (first_term, next_row) = (entry.end_term, next_row + plan.rows_in_an_entry)
+    room = T.low_bits((limit_above_least - entry.fixed).clamp(0, T.largest))
+    if masks.bitmask_x32(k => lowest[k] <= room) == 0 { continue }
+    for v in 0..vectors {
+      hit.lanes[v] =
+        masks.bitmask_x32(k => sums[v][k].capped_add(core.above_least[v * width + k]) <= room)
+    }
 
-      var lowest = [T.low_bits(T.largest); width]
+    store(edit hit.sums, sums)
+    return at
+  }
+
+  none
+}
+
+// Scores every pairing of the plan's second halves with `menus`, which are positions in `firsts`.
+// Those that score at most the limit are passed to `found`, as two positions and a score, and it
+// returns the limit from then on.
+pub fn score_block<T: Lane>(
+  jars: Jars,
+  plan: Plan<T>,
+  firsts: Batch,
+  menus: [u32],
+  first_limit: Int,
+  found: fn(u32, u32, Int) -> Int,
+) {
+  require menus.size <= block_size
+
+  var columns = stock_columns<T>(jars, plan.column_count)
+  first_scores = draw_firsts(plan.dinners, firsts, menus, edit columns)
+  rows = add_up_rows(plan.dinners, columns)
+
+  var limit = first_limit
+  var core = CoreScores { exact: filled<Int>(0), above_least: filled<T>(0), least: 0 }
+  var hit = Hit { sums: filled<T>(0), lanes: [0; vectors] }
+  for group in plan.groups {
+    draw_core(group.core, plan.dinners.sizes, first_scores, edit columns, edit core)
+    var next: Size = 0
+    while next_hit(
+      group,
+      plan.more_rows,
+      next,
+      columns,
+      rows,
+      core,
+      limit - jars.constant,
+      edit hit,
+    ) is some(at) {
+      entry = group.entries[at]
+      next = at + 1
       for v in 0..vectors {
-        for k in 0..width {
-          lowest[k] = min(lowest[k], sums[v][k].capped_add(above_least[v][k]))
+        var lanes = u64(hit.lanes[v])
+        while lanes != 0 {
+          lane = v * width + masks.first_set_bit(lanes)
+          lanes = masks.clear_first_set_bit(lanes)
+          score = jars.constant + core.exact[lane] + entry.fixed + hit.sums[lane].int()
+          if score <= limit { limit = found(menus[lane], entry.menu, score) }
         }
-      }
-
-      room = T.low_bits((limit - entry.fixed - least).clamp(0, T.largest))
-      if masks.bitmask_x32(k => lowest[k] <= room) == 0 { continue }
-
-      hint.cold_path()
-      spilled = sums
-      var v = 0
-      while v < vectors {
-        var low = u64(masks.bitmask_x32(k => spilled[v][k].capped_add(above_least[v][k]) <= room))
-        while low != 0 {
-          k = masks.first_set_bit(low)
-          low = masks.clear_first_set_bit(low)
-          first = start + v * width + k
-          score = scores[v][k] + entry.fixed + spilled[v][k].int()
-          if score <= limit and first < firsts.size() { limit = found(first, entry.menu, score) }
-        }
-
-        v += 1
       }
     }
   }

@@ -1,5 +1,4 @@
 import random
-import ./batches { Dinner }
 import ./kitchen { Cents, Grams, Ingredient, Kitchen, Menu, PackageGrams, max_cents, max_grams }
 import ./samples { one_food }
 import ./scores { WasteWeight }
@@ -8,9 +7,10 @@ import ./scores { WasteWeight }
 fn scores_up_to<T: Lane>(jars: Jars, firsts: Batch, seconds: Batch, limit: Int) -> List<Int?> {
   plan = Plan<T>.new(jars, seconds)
   var found = List<Int?>.filled(firsts.size() * seconds.size(), none)
-  for start in 0..firsts.size() by block_size {
-    score_block(jars, plan, firsts, start, limit, (first, second, score) => {
-      expect replace(edit found[first * seconds.size() + second], score) is none
+  menus = firsts.by_core()
+  for block in menus.chunks(block_size) {
+    score_block(jars, plan, firsts, block, limit, (first, second, score) => {
+      expect replace(edit found[Int(first) * seconds.size() + second], score) is none
       limit
     })
   }
