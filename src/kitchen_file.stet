@@ -1,6 +1,8 @@
 // Reads the file in which the family describes their kitchen. README.md gives its format.
 import unicode
-import ./kitchen { Grams, Ingredient, Kitchen, Night, PackageGrams, Portion, Recipe, max_nights }
+import ./kitchen {
+  Grams, Ingredient, Kitchen, Night, PackageGrams, Portion, Recipe, max_grams, max_nights,
+}
 import ./values
 
 pub table Problem    | message: Str {
@@ -23,16 +25,39 @@ pub table Problem    | message: Str {
 
 pub data BadLine { number: Int, text: Text, problem: Problem }
 
-// A line without its comment, or the space around it.
-type Line { number: Int, text: Str }
+// A line without its comment, or the space around it. `start` is the byte at which the line starts.
+type Line { start: Size, text: Str }
+type Mistake { start: Size, text: Text, problem: Problem }
+
+// The lines from the byte `start` up to `end`.
+type Lines { file: Str, start: Size, end: Size }
+
 type Heading = nights | ingredients | pantry | exclude | recipe(Str)
-type Section { heading: Heading, start: Line, lines: List<Line> }
+type Section { heading: Heading, start: Line, lines: Lines }
 
-// The positions of the ingredients, by their `unicode.name_key`.
-type Positions = Map<Text, Size>
+fn Line.new(start: Size, whole_line: Str) -> Line {
+  Line { start, text: unicode.trim(whole_line.cut('#').0) }
+}
 
-fn Line.error(self, problem: Problem) -> BadLine {
-  BadLine { number: @number, text: @text, problem }
+fn Line.error(self, problem: Problem) -> Mistake { Mistake { start: @start, text: @text, problem } }
+
+// Returns the next line as it's written, even if that's blank.
+inline fn Lines.next_whole(edit self) -> Str? {
+  if @start >= @end { return none }
+  rest = @file[@start..@end]
+  whole_line = rest[..rest.find_or_end('\n')]
+  @start += whole_line.size + 1
+  whole_line
+}
+
+// Skips blank lines.
+fn Lines.each_line<E>(self, handle: fn(Line) fails E) {
+  var rest = self
+  loop {
+    start = rest.start
+    line = Line(start, rest.next_whole() else return)
+    if not line.text.is_empty() { handle(line) }
+  }
 }
 
 fn read_heading(text: Str) -> Heading? {
@@ -48,29 +73,39 @@ fn read_heading(text: Str) -> Heading? {
   }
 }
 
-fn read_sections(text: Str) -> List<Section> {
-  var sections = List<Section>()
-  for index, whole_line in text.lines() {
-    line = Line { number: index + 1, text: unicode.trim(whole_line.cut('#').0) }
-    if line.text.is_empty() { continue }
-    if line.text.starts_with("[") {
-      heading = read_heading(line.text) else fail line.error(:bad_heading)
-      sections.push(Section { heading, start: line, lines: [] })
-    } else {
-      if sections.is_empty() { fail line.error(:no_heading) }
-      sections[sections.size - 1].lines.push(line)
-    }
+// Returns the first line from the byte `from` on that begins with a bracket, and where it ends.
+fn find_heading(file: Str, from: Size) -> (Line, Size)? {
+  var start = from
+  loop {
+    bracket = start + try file[start..].find('[')
+    if file[start..bracket].find_last('\n') is some(before) { start += before + 1 }
+    end = bracket + file[bracket..].find_or_end('\n')
+    if unicode.trim(file[start..bracket]).is_empty() { return (Line(start, file[start..end]), end) }
+    start = end
+  }
+}
+
+fn read_sections(file: Str) -> List<Section> {
+  var sections = List<Section>(), next = find_heading(file, 0)
+  above = Lines { file, start: 0, end: next?.0.start else file.size }
+  above.each_line(line => fail line.error(:no_heading))
+  while next is some((line, end)) {
+    heading = read_heading(line.text) else fail line.error(:bad_heading)
+    next = find_heading(file, end)
+    lines = Lines { file, start: end + 1, end: next?.0.start else file.size }
+    sections.push(Section { heading, start: line, lines })
   }
 
   sections
 }
 
 // Splits "name: value", which is all or part of `line`. Fails with `problem` if there's no colon.
-fn name_and_value(line: Line, text: Str, problem: Problem) -> (Text, Text) {
+fn name_and_value(line: Line, text: Str, problem: Problem) -> (Str, Str) {
   (before, some(after)) = text.cut_last(':') else fail line.error(problem)
   name = unicode.trim(before)
-  if name.is_empty() or name.char_list().any(c => c.is_unsafe_to_print()) {
-    fail line.error(:bad_name)
+  if name.is_empty() { fail line.error(:bad_name) }
+  for c in name.chars {
+    if c.is_unsafe_to_print() { fail line.error(:bad_name) }
   }
 
   (name, unicode.trim(after))
@@ -93,74 +128,133 @@ fn read_ingredient(line: Line) -> Ingredient {
   Ingredient { name, package, price, keeps: remark is not none }
 }
 
-fn find_ingredient(line: Line, name: Str, positions: Positions) -> Size {
-  positions.get(unicode.name_key(name)) else fail line.error(:unknown_ingredient)
+// The same as `unicode.name_key` for a trimmed name, and quicker if it's ASCII.
+fn name_key(name: Str) -> Text {
+  if name.bytes.is_ascii() { name.lower_ascii() } else { unicode.name_key(name) }
+}
+
+// Finds the ingredients by name, and adds up portions of them.
+type Portions {
+  by_key: Map<Text, Size> = Map(),
+  by_spelling: Map<List<u8>, Size> = Map(),  // each name as it's written under [ingredients]
+  listed: List<Portion> = [],                // the portions so far
+  place: List<Size> = [],                    // for each ingredient, where it was last in `listed`
+}
+
+fn Portions.add_ingredient(edit self, line: Line, name: Str) {
+  position = @place.size
+  if @by_key.get_or_insert(name_key(name), position) != position { fail line.error(:repeated_name) }
+  @by_spelling[copy name.bytes] = position
+  @place.push(0)
+}
+
+fn Portions.find(self, line: Line, name: Str) -> Size {
+  @by_key.get(name_key(name)) else fail line.error(:unknown_ingredient)
+}
+
+fn Portions.read_any(self, line: Line) -> Portion {
+  (name, weight) = name_and_value(line, line.text, :bad_portion)
+  grams = values.read_grams(weight) else fail line.error(:bad_grams)
+  Portion { ingredient: @find(line, name), grams }
+}
+
+// Most of a large file's lines are just like "cream: 150 g". Returns none for any other.
+inline fn Portions.read_usual(self, whole_line: [u8]) -> Portion? {
+  var end = whole_line.size - Int(whole_line.ends_with("\r"))
+  if end < 5 or whole_line[end - 1] != 'g' or whole_line[end - 2] != ' ' { return none }
+  end -= 2
+
+  var grams = 0, scale = 1
+  while end > 2 and scale <= max_grams and whole_line[end - 1].is_digit() {
+    grams += Int(whole_line[end - 1] - '0') * scale
+    (scale, end) = (scale * 10, end - 1)
+  }
+
+  if scale == 1 or whole_line[end - 1] != ' ' or whole_line[end - 2] != ':' { return none }
+  Portion { ingredient: try @by_spelling.get(whole_line[..end - 2]), grams: try Grams.of(grams) }
 }
 
 // An ingredient that's on several lines is added up.
-fn read_portions(lines: [Line], positions: Positions) -> List<Portion> {
-  var totals = Map<Size, Grams>()
-  for line in lines {
-    (name, weight) = name_and_value(line, line.text, :bad_portion)
-    grams = values.read_grams(weight) else fail line.error(:bad_grams)
-    edit total = totals.get_or_insert(find_ingredient(line, name, positions), 0)
-    total = Grams.of(total + grams) else fail line.error(:too_heavy)
-  }
+fn Portions.read(edit self, lines: Lines) {
+  var rest = lines
+  loop {
+    start = rest.start
+    whole_line = rest.next_whole() else return
+    portion = @read_usual(whole_line) else {
+      line = Line(start, whole_line)
+      if line.text.is_empty() { continue }
+      @read_any(line)
+    }
 
-  totals.map((ingredient, grams) => Portion { ingredient, grams })
-}
-
-fn read_recipe(section: Section, title: Str, positions: Positions) -> Recipe {
-  (name, time) = name_and_value(section.start, title, :bad_heading)
-  minutes = values.read_minutes(time) else fail section.start.error(:bad_minutes)
-  if section.lines.is_empty() { fail section.start.error(:empty_recipe) }
-  Recipe { name, minutes, portions: read_portions(section.lines, positions) }
-}
-
-// Sections may come in any order, and more than once.
-pub fn parse(text: Str) -> Kitchen {
-  sections = read_sections(text)
-
-  // The other sections refer to the ingredients, so those are read first.
-  var ingredients = List<Ingredient>(), positions = Map<Text, Size>()
-  for section in sections {
-    if section.heading is not :ingredients { continue }
-    for line in section.lines {
-      ingredient = read_ingredient(line)
-      key = unicode.name_key(ingredient.name)
-      if positions.has(key) { fail line.error(:repeated_name) }
-      positions[key] = ingredients.size
-      ingredients.push(ingredient)
+    edit place = @place[portion.ingredient]
+    if edit @listed.get(place) is some(total) and total.ingredient == portion.ingredient {
+      total.grams =
+        Grams.of(total.grams + portion.grams) else fail Line(start, whole_line).error(:too_heavy)
+    } else {
+      place = @listed.size
+      @listed.push(portion)
     }
   }
+}
 
-  var nights = List<Night>(), recipes = List<Recipe>(), pantry = List<Line>()
+fn read_recipe(section: Section, title: Str, edit portions: Portions) -> Recipe {
+  (name, time) = name_and_value(section.start, title, :bad_heading)
+  minutes = values.read_minutes(time) else fail section.start.error(:bad_minutes)
+  portions.read(section.lines)
+  if portions.listed.is_empty() { fail section.start.error(:empty_recipe) }
+  recipe = Recipe { name, minutes, portions: copy portions.listed }
+  portions.listed.clear()
+  recipe
+}
+
+fn read_kitchen(file: Str) -> Kitchen {
+  sections = read_sections(file)
+
+  // The other sections refer to the ingredients, so those are read first.
+  var ingredients = List<Ingredient>(), portions = Portions {}
+  for section in sections {
+    if section.heading is not :ingredients { continue }
+    section.lines.each_line(line => {
+      ingredient = read_ingredient(line)
+      portions.add_ingredient(line, ingredient.name)
+      ingredients.push(ingredient)
+    })
+  }
+
+  var nights = List<Night>(), recipes = List<Recipe>()
   var night_names = Set<Text>(), recipe_names = Set<Text>()
   for section in sections {
     match section.heading {
-      :ingredients => {}
-      :pantry => pantry.extend(section.lines)
-      :exclude => for line in section.lines {
-        ingredients[find_ingredient(line, line.text, positions)].is_excluded = true
-      }
-      :nights => for line in section.lines {
+      :ingredients | :pantry => {}
+      :exclude => section.lines.each_line(line => {
+        ingredients[portions.find(line, line.text)].is_excluded = true
+      })
+      :nights => section.lines.each_line(line => {
         night = read_night(line)
-        if not night_names.add(unicode.name_key(night.name)) { fail line.error(:repeated_name) }
+        if not night_names.add(name_key(night.name)) { fail line.error(:repeated_name) }
         if nights.size == max_nights { fail line.error(:too_many_nights) }
         nights.push(night)
-      }
+      })
       :recipe(title) => {
-        recipe = read_recipe(section, title, positions)
-        is_new = recipe_names.add(unicode.name_key(recipe.name))
-        if not is_new { fail section.start.error(:repeated_name) }
+        recipe = read_recipe(section, title, edit portions)
+        if not recipe_names.add(name_key(recipe.name)) { fail section.start.error(:repeated_name) }
         recipes.push(recipe)
       }
     }
   }
 
-  for portion in read_portions(pantry, positions) {
-    ingredients[portion.ingredient].stock = portion.grams
+  for section in sections {
+    if section.heading is :pantry { portions.read(section.lines) }
   }
 
+  for portion in portions.listed { ingredients[portion.ingredient].stock = portion.grams }
   Kitchen { nights, ingredients, recipes }
+}
+
+// Sections may come in any order, and more than once.
+pub fn parse(file: Str) -> Kitchen {
+  read_kitchen(file) catch mistake {
+    number = file[..mistake.start].count("\n") + 1
+    fail BadLine { number, text: mistake.text, problem: mistake.problem }
+  }
 }

@@ -1,3 +1,6 @@
+import random
+import ./plain_file { plain_parse }
+
 const sample = """
   # The ingredients needn't come first.
   [recipe Rice pudding: 40 min]
@@ -80,4 +83,75 @@ test "a damaged file is read or refused, and never panics" (position: u16, new_b
   at = Int(position) % input.size
   if new_byte is some(byte) { input[at] = byte } else { input.truncate(at) }
   _ = parse(input.utf8_lossy()) catch e { expect 1 <= e.number <= sample.lines().size + 1 }
+}
+
+fn expect_plain_reading(text: Str) {
+  plain = plain_parse(text) catch plain_error {
+    _ = parse(text) catch error {
+      expect error == plain_error
+      return
+    }
+
+    panic("only the plain reader refuses this")
+  }
+
+  expect parse(text) == plain
+}
+
+const pieces: List<Text> = [
+  "\n",
+  "\r\n",
+  "\r",
+  " ",
+  "\t",
+  "\u{a0}",
+  "\u{1b}",
+  "#",
+  "[",
+  "]",
+  ":",
+  ": ",
+  " g",
+  " kg",
+  "0",
+  "+",
+  "-",
+  "7",
+  "é",
+  "999999",
+  "rice",
+  "RICE",
+  "\nrice: 999900 g\n",
+  "\ncream: 1 g\n",
+  "\n[pantry]\n",
+  "\n\u{2003}[exclude]\n",
+  "\n[recipe Soup: 5 min]\n",
+  "\n[ingredients]\nCrème [b]: 2: 5 g for 1\n[pantry]\nCRÈME [B]: 2: 5 g\n",
+]
+
+test "an edited file is read or refused just as the plain reader does it" (seed: u32) {
+  var rng = random.new(seed)
+  var text = sample.replace("\n", if rng.chance(0.2) { "\r\n" } else { "\n" })
+  for _ in 0..rng.between(1, 3) {
+    chars = text.char_list()
+    at = rng.between(0, chars.size)
+    end = min(at + rng.below(2) * rng.below(6), chars.size)
+    text =
+      Text.from_chars(chars[..at]) + pieces[rng.below(pieces.size)] + Text.from_chars(chars[end..])
+  }
+
+  expect_plain_reading(text)
+}
+
+test "any amount is read just as the plain reader does it" {
+  amount =
+    each("", "0", "007", "+5", "-0", "1000000", "1000001", "9999999", "00000000005", "1 2", "1_0")
+  expect_plain_reading(
+    "{sample}\n[recipe Soup: 5 min]\n{each("rice", "", "r")}:{each("", " ")}{amount} g"
+  )
+}
+
+test "an ASCII name has the usual key" {
+  name = "a{Char(u8(each(0..128)))}Z"
+  expect name_key(name) == unicode.name_key(name)
 }

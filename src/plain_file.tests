@@ -1,0 +1,148 @@
+// Reads the kitchen file in the plain way. The fast reader has to give the same kitchen, or blame
+// the same line for the same problem.
+import unicode
+import ./kitchen { Grams, Ingredient, Kitchen, Night, PackageGrams, Portion, Recipe, max_nights }
+import ./kitchen_file { BadLine, Problem }
+import ./values
+
+// A line without its comment, or the space around it.
+type Line { number: Int, text: Str }
+type Heading = nights | ingredients | pantry | exclude | recipe(Str)
+type Section { heading: Heading, start: Line, lines: List<Line> }
+
+// The positions of the ingredients, by their `unicode.name_key`.
+type Positions = Map<Text, Size>
+
+fn Line.error(self, problem: Problem) -> BadLine {
+  BadLine { number: @number, text: @text, problem }
+}
+
+fn read_heading(text: Str) -> Heading? {
+  inside = unicode.trim(try (try text.strip_prefix("[")).strip_suffix("]"))
+  (word, rest) = inside.cut(' ')
+  if word.equals_no_case_ascii("recipe") { return :recipe(try rest) }
+  match inside.lower_ascii() {
+    "nights" => :nights
+    "ingredients" => :ingredients
+    "pantry" => :pantry
+    "exclude" => :exclude
+    else => none
+  }
+}
+
+fn read_sections(text: Str) -> List<Section> {
+  var sections = List<Section>()
+  for index, whole_line in text.lines() {
+    line = Line { number: index + 1, text: unicode.trim(whole_line.cut('#').0) }
+    if line.text.is_empty() { continue }
+    if line.text.starts_with("[") {
+      heading = read_heading(line.text) else fail line.error(:bad_heading)
+      sections.push(Section { heading, start: line, lines: [] })
+    } else {
+      if sections.is_empty() { fail line.error(:no_heading) }
+      sections[sections.size - 1].lines.push(line)
+    }
+  }
+
+  sections
+}
+
+// Splits "name: value", which is all or part of `line`. Fails with `problem` if there's no colon.
+fn name_and_value(line: Line, text: Str, problem: Problem) -> (Text, Text) {
+  (before, some(after)) = text.cut_last(':') else fail line.error(problem)
+  name = unicode.trim(before)
+  if name.is_empty() or name.char_list().any(c => c.is_unsafe_to_print()) {
+    fail line.error(:bad_name)
+  }
+
+  (name, unicode.trim(after))
+}
+
+fn read_night(line: Line) -> Night {
+  (name, time) = name_and_value(line, line.text, :bad_night)
+  Night { name, minutes: values.read_minutes(time) else fail line.error(:bad_minutes) }
+}
+
+fn read_ingredient(line: Line) -> Ingredient {
+  (name, value) = name_and_value(line, line.text, :bad_ingredient)
+  (weight, some(rest)) = value.cut_text(" for ") else fail line.error(:bad_ingredient)
+  (cost, remark) = rest.cut(',')
+  if remark is some(word) and unicode.trim(word) != "keeps" { fail line.error(:bad_ingredient) }
+
+  grams = values.read_grams(unicode.trim(weight)) else fail line.error(:bad_grams)
+  package = PackageGrams.of(grams) else fail line.error(:empty_package)
+  price = values.read_price(unicode.trim(cost)) else fail line.error(:bad_price)
+  Ingredient { name, package, price, keeps: remark is not none }
+}
+
+fn find_ingredient(line: Line, name: Str, positions: Positions) -> Size {
+  positions.get(unicode.name_key(name)) else fail line.error(:unknown_ingredient)
+}
+
+// An ingredient that's on several lines is added up.
+fn read_portions(lines: [Line], positions: Positions) -> List<Portion> {
+  var totals = Map<Size, Grams>()
+  for line in lines {
+    (name, weight) = name_and_value(line, line.text, :bad_portion)
+    grams = values.read_grams(weight) else fail line.error(:bad_grams)
+    edit total = totals.get_or_insert(find_ingredient(line, name, positions), 0)
+    total = Grams.of(total + grams) else fail line.error(:too_heavy)
+  }
+
+  totals.map((ingredient, grams) => Portion { ingredient, grams })
+}
+
+fn read_recipe(section: Section, title: Str, positions: Positions) -> Recipe {
+  (name, time) = name_and_value(section.start, title, :bad_heading)
+  minutes = values.read_minutes(time) else fail section.start.error(:bad_minutes)
+  if section.lines.is_empty() { fail section.start.error(:empty_recipe) }
+  Recipe { name, minutes, portions: read_portions(section.lines, positions) }
+}
+
+// Sections may come in any order, and more than once.
+pub fn plain_parse(text: Str) -> Kitchen {
+  sections = read_sections(text)
+
+  // The other sections refer to the ingredients, so those are read first.
+  var ingredients = List<Ingredient>(), positions = Map<Text, Size>()
+  for section in sections {
+    if section.heading is not :ingredients { continue }
+    for line in section.lines {
+      ingredient = read_ingredient(line)
+      key = unicode.name_key(ingredient.name)
+      if positions.has(key) { fail line.error(:repeated_name) }
+      positions[key] = ingredients.size
+      ingredients.push(ingredient)
+    }
+  }
+
+  var nights = List<Night>(), recipes = List<Recipe>(), pantry = List<Line>()
+  var night_names = Set<Text>(), recipe_names = Set<Text>()
+  for section in sections {
+    match section.heading {
+      :ingredients => {}
+      :pantry => pantry.extend(section.lines)
+      :exclude => for line in section.lines {
+        ingredients[find_ingredient(line, line.text, positions)].is_excluded = true
+      }
+      :nights => for line in section.lines {
+        night = read_night(line)
+        if not night_names.add(unicode.name_key(night.name)) { fail line.error(:repeated_name) }
+        if nights.size == max_nights { fail line.error(:too_many_nights) }
+        nights.push(night)
+      }
+      :recipe(title) => {
+        recipe = read_recipe(section, title, positions)
+        is_new = recipe_names.add(unicode.name_key(recipe.name))
+        if not is_new { fail section.start.error(:repeated_name) }
+        recipes.push(recipe)
+      }
+    }
+  }
+
+  for portion in read_portions(pantry, positions) {
+    ingredients[portion.ingredient].stock = portion.grams
+  }
+
+  Kitchen { nights, ingredients, recipes }
+}
