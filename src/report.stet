@@ -1,10 +1,10 @@
 // Writes out the weeks that were found: the dinners, the shopping and what will remain.
-import unicode
 import ./kitchen { Ingredient, Kitchen }
 import ./ledger { Account }
 import ./scores { WasteWeight }
 import ./search { Outcome }
-import ./values { money }
+import ./tables { Table }
+import ./values { add_money, money }
 import ./weeks { Week }
 
 // What becomes of an ingredient, in the order in which they're listed.
@@ -14,81 +14,87 @@ fn fate(ingredient: Ingredient, account: Account) -> Fate {
   if account.left == 0 { :finished } else if ingredient.keeps { :keeps } else { :spoils }
 }
 
-fn section(title: Str, rows: [List<Text>], alignments: [unicode.Align]) -> Text {
-  var text = "\n{title}\n"
-  for line in unicode.format_table(rows, alignments).lines() { text.add("  {line}\n") }
-  text
+fn add_section(edit out: Text, title: Str, rows: Table) {
+  out.add("\n{title}\n")
+  rows.write(edit out)
 }
 
-fn dinners_section(kitchen: Kitchen, week: Week) -> Text {
-  var rows = List<List<Text>>()
+fn add_dinners(edit out: Text, kitchen: Kitchen, week: Week) {
+  var rows = Table([:left, :left, :right])
   for i, night in kitchen.nights {
     recipe = kitchen.recipes[week.dinners[i]]
-    rows.push([night.name, recipe.name, "{recipe.minutes} of {night.minutes} min"])
+    rows.add(night.name)
+    rows.add(recipe.name)
+    rows.add_ascii((edit cell) => cell.add("{recipe.minutes} of {night.minutes} min"))
   }
 
-  section("Dinners", rows, [:left, :left, :right])
+  add_section(edit out, "Dinners", rows)
 }
 
 // `packages` has the number to buy of each of the kitchen's ingredients.
-fn shopping_section(kitchen: Kitchen, night: Size, packages: [Size]) -> Text {
-  var rows = List<List<Text>>(), total = 0
+fn add_shopping(edit out: Text, kitchen: Kitchen, night: Size, packages: [Size]) {
+  var rows = Table([:left, :right, :right]), total = 0
   for i, ingredient in kitchen.ingredients {
     if packages[i] == 0 { continue }
     cost = packages[i] * ingredient.price
     total += cost
-    rows.push([ingredient.name, "{packages[i]} x {ingredient.package} g", money(cost)])
+    rows.add(ingredient.name)
+    rows.add_ascii((edit cell) => cell.add("{packages[i]} x {ingredient.package} g"))
+    rows.add_ascii((edit cell) => add_money(edit cell, cost))
   }
 
   amount = if rows.is_empty() { "nothing" } else { money(total) }
-  section("Buy before {kitchen.nights[night].name}: {amount}", rows, [:left, :right, :right])
+  add_section(edit out, "Buy before {kitchen.nights[night].name}: {amount}", rows)
 }
 
-fn remains_row(ingredient: Ingredient, account: Account) -> List<Text> {
+fn add_remains_row(edit rows: Table, ingredient: Ingredient, account: Account) {
   bought = account.packages() * ingredient.package
-  remark = match fate(ingredient, account) {
-    :spoils => "spoils, worth {money(scores.waste(ingredient, account))}"
-    :keeps => "keeps"
-    :finished => "finished"
-  }
-
-  [ingredient.name, "{ingredient.stock}", "{bought}", "{account.used}", "{account.left}", remark]
+  rows.add(ingredient.name)
+  for grams in [ingredient.stock, bought, account.used, account.left] { rows.add_number(grams) }
+  rows.add_ascii((edit cell) => match fate(ingredient, account) {
+    :spoils => {
+      cell.add("spoils, worth ")
+      add_money(edit cell, scores.waste(ingredient, account))
+    }
+    :keeps => cell.add("keeps")
+    :finished => cell.add("finished")
+  })
 }
 
-fn remains_section(kitchen: Kitchen, week: Week) -> Text {
-  var rows: List<List<Text>> = [["", "stock", "bought", "used", "left"]]
+fn add_remains(edit out: Text, kitchen: Kitchen, week: Week) {
+  var rows = Table([:left, :right, :right, :right, :right, :left])
+  for heading in ["", "stock", "bought", "used", "left", ""] { rows.add(heading) }
   for wanted in Fate.all {
     for i, ingredient in kitchen.ingredients {
       account = week.accounts[i]
       is_in_the_house = ingredient.stock > 0 or account.packages() > 0
       if is_in_the_house and not ingredient.is_excluded and fate(ingredient, account) == wanted {
-        rows.push(remains_row(ingredient, account))
+        add_remains_row(edit rows, ingredient, account)
       }
     }
   }
 
-  section("What will remain, in grams", rows, [:left, :right, :right, :right, :right])
+  add_section(edit out, "What will remain, in grams", rows)
 }
 
-fn week_text(kitchen: Kitchen, weight: WasteWeight, number: Int, week: Week) -> Text {
+fn add_week(edit out: Text, kitchen: Kitchen, weight: WasteWeight, number: Int, week: Week) {
   totals = scores.totals(kitchen, week.accounts)
   summary = "spend {money(totals.spend)}, waste {money(totals.waste)}"
-  var text = "\n== Choice {number}: {summary}, score {money(totals.score(weight))} ==\n"
-  text.add(dinners_section(kitchen, week))
-  text.add(shopping_section(kitchen, 0, week.accounts.map(account => account.first_packages)))
+  out.add("\n== Choice {number}: {summary}, score {money(totals.score(weight))} ==\n")
+  add_dinners(edit out, kitchen, week)
+  add_shopping(edit out, kitchen, 0, week.accounts.map(account => account.first_packages))
 
   half = kitchen.first_half_size()
   if half < kitchen.nights.size {
-    text.add(shopping_section(kitchen, half, week.accounts.map(account => account.second_packages)))
+    add_shopping(edit out, kitchen, half, week.accounts.map(account => account.second_packages))
   }
 
-  text.add(remains_section(kitchen, week))
-  text
+  add_remains(edit out, kitchen, week)
 }
 
 pub fn outcome_text(kitchen: Kitchen, weight: WasteWeight, outcome: Outcome) -> Text {
   var text = "Pairings scored: {outcome.pairings.with_commas()}. "
   text.add("A score is spend + {weight} x waste, and lower is better.\n")
-  for i, week in outcome.weeks { text.add(week_text(kitchen, weight, i + 1, week)) }
+  for i, week in outcome.weeks { add_week(edit text, kitchen, weight, i + 1, week) }
   text
 }

@@ -26,7 +26,19 @@ pub fn read_minutes(text: Str) -> Size? {
   Size.of(try unicode.trim(try text.strip_suffix("min")).to_int())
 }
 
-pub fn money(cents: Int) -> Text { Money.units(cents).text() }
+pub fn add_money(edit out: Text, cents: Int) {
+  require cents >= 0
+
+  out.add_int(cents / 100)
+  out.push('.')
+  out.add_padded(cents % 100, 2)
+}
+
+pub fn money(cents: Int) -> Text {
+  var text = ""
+  add_money(edit text, cents)
+  text
+}
 
 expect read_grams("300 g") == 300 and read_grams("300g") == 300 and read_grams("1.5 kg") == 1500
 expect read_grams("1000 kg") == 1_000_000
@@ -35,3 +47,7 @@ expect read_price("2.4") == 240 and read_price("0") == 0
 expect read_price(each("", "2.405", "-1", "$2", "2,40", "1000000.01")) is none
 expect read_minutes("30 min") == 30 and read_minutes(each("30", "-1 min", "1 h")) is none
 expect money(5) == "0.05" and money(123_450) == "1234.50"
+
+test "money is written as a Decimal is" (cents: Size) {
+  expect money(cents) == Money.units(cents).text()
+}
