@@ -19,8 +19,7 @@ import ./scores { WasteWeight }
 // How much there is on hand: `rest` in the open jar, which is never full, and `spare` full ones.
 pub data Level { rest: u32, spare: u32 }
 
-// The scorer keeps `rest` in the jar's column. If the stock has spare ones, they're in the next.
-pub data Jar { size: u32, column: u32, price: Int, stock: Level }
+pub data Jar { size: u32, price: Int, stock: Level }
 
 // Takes `whole` jars, and then `part` of one, which is less than its size.
 pub data Draw { jar: u32, whole: u32, part: u32 }
@@ -37,7 +36,6 @@ pub type Jars {
   pub readonly all: List<Jar>,
   pub readonly costs: List<Cost>,  // one for each of the kitchen's recipes
   pub readonly every_draw: List<Draw>,
-  pub readonly column_count: Size,
 }
 
 // A dinner never draws twice from one jar.
@@ -54,8 +52,7 @@ fn rounded_value(ingredient: Ingredient, grams: Int) -> (Int, Int) {
 
 fn Jars.add_jar(edit self, size: Int, price: Int, stock: Int) -> u32 {
   level = Level { rest: u32(stock % size), spare: u32(stock / size) }
-  @all.push(Jar { size: u32(size), column: u32(@column_count), price, stock: level })
-  @column_count += if level.spare > 0 { 2 } else { 1 }
+  @all.push(Jar { size: u32(size), price, stock: level })
   u32(@all.size - 1)
 }
 
@@ -74,7 +71,7 @@ fn Jars.add_draw(edit self, edit cost: Cost, position: u32, amount: Int) {
 pub fn Jars.new(kitchen: Kitchen, weight: WasteWeight) -> Jars? {
   if scores.upper_bound(kitchen, weight) >= 1 << 52 { return none }
 
-  var jars = Jars { constant: 0, all: [], costs: [], every_draw: [], column_count: 0 }
+  var jars = Jars { constant: 0, all: [], costs: [], every_draw: [] }
   weights = kitchen.ingredients.map(each => if scores.can_spoil(each) { weight } else { 0 })
   for i, ingredient in kitchen.ingredients {
     jars.constant += weights[i] * rounded_value(ingredient, ingredient.stock).0

@@ -7,6 +7,7 @@ import ./kitchen { Kitchen }
 import ./lanes { Lane }
 import ./plans { Plan }
 import ./scores { WasteWeight }
+import ./terms { Terms, largest_lane }
 import ./vector_scores { block_size }
 
 // `first` and `second` are positions in their batches.
@@ -52,16 +53,16 @@ fn Leaders.offer(edit self, pairing: Pairing) -> Int {
 }
 
 fn vector_leaders<T: Lane>(
-  jars: Jars,
+  terms: Terms<T>,
   firsts: Batch,
   seconds: Batch,
   wanted: Wanted,
 ) -> List<List<Pairing>> {
-  plan = Plan<T>.new(jars, seconds)
+  plan = Plan<T>.new(terms, seconds)
   menus = firsts.by_core()
   parallel.map(menus.chunks(block_size).list(), block => {
     var leaders = Leaders { firsts, seconds, wanted, best: [] }
-    vector_scores.score_block(jars, plan, firsts, block, wanted.limit, (first, second, score) => {
+    vector_scores.score_block(terms, plan, firsts, block, wanted.limit, (first, second, score) => {
       leaders.offer(Pairing { score, first, second })
     })
 
@@ -94,22 +95,25 @@ fn plain_leaders(
   })
 }
 
-// `jars` is none for a kitchen that's so costly that it has to be scored in the plain way.
-pub type Scorer { kitchen: read Kitchen, weight: WasteWeight, jars: Jars? }
+// `jars` is none for a kitchen that's so costly that it has to be scored in the plain way. Most
+// kitchens only need the narrowest terms, so those are kept from round to round.
+pub type Scorer { kitchen: read Kitchen, weight: WasteWeight, jars: (Jars, Terms<u16>)? }
 
 pub fn Scorer.new(kitchen: Kitchen, weight: WasteWeight) -> Scorer {
-  Scorer { kitchen, weight, jars: Jars.new(kitchen, weight) }
+  jars = Jars.new(kitchen, weight) else return Scorer { kitchen, weight, jars: none }
+  narrow = Terms<u16>.new(jars)
+  Scorer { kitchen, weight, jars: (jars, narrow) }
 }
 
 fn Scorer.leaders(self, firsts: Batch, seconds: Batch, wanted: Wanted) -> List<List<Pairing>> {
-  some(jars) = @jars else return plain_leaders(@kitchen, @weight, firsts, seconds, wanted)
-  largest = plans.largest_lane(jars, seconds)
+  some((jars, narrow)) = @jars else return plain_leaders(@kitchen, @weight, firsts, seconds, wanted)
+  largest = largest_lane(jars, seconds)
   if largest <= u16.max_value() {
-    vector_leaders<u16>(jars, firsts, seconds, wanted)
+    vector_leaders(narrow, firsts, seconds, wanted)
   } else if largest <= u32.max_value() {
-    vector_leaders<u32>(jars, firsts, seconds, wanted)
+    vector_leaders(Terms<u32>.new(jars), firsts, seconds, wanted)
   } else {
-    vector_leaders<Int>(jars, firsts, seconds, wanted)
+    vector_leaders(Terms<Int>.new(jars), firsts, seconds, wanted)
   }
 }
 

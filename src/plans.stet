@@ -1,89 +1,60 @@
 // Turns a batch of second halves into the steps that score them against any first halves.
 //
-// The scorer has a *column* for each jar, which holds its level after each first half. A *term*
-// draws from one column without changing it, and gives the price of what had to be bought. A second
-// half is a sum of terms, and most of those can be shared:
+// A second half is a sum of terms, and most of those can be shared with other second halves:
 //
 // - A core is drawn once for all of its menus, into columns of its own.
 // - A dinner's terms are added up once, as its *row*, for all the menus that have it as an extra.
 //   A row is wrong about a jar that the menu's other dinners draw from too. So for those few jars,
 //   the menu takes the row's term back and adds the right one.
 // - *Common* jars, which most menus would have to take back, are left out of the rows.
+//
+// Which terms are kept can't be predicted, so several loops here write every one, and then only
+// count those that they keep.
 import parallel
 import ./batches { Batch, Dinner }
-import ./jars { Jars }
 import ./lanes { Lane }
+import ./terms { Term, Terms }
 
-// A core with more menus than this gets several groups, so that threads can share the planning.
-const group_size = 512
-
-// `opened` is 0 if the jar has no spare ones in stock. Otherwise it's how many jars the term opens
-// if it empties the open one, and the next column has the spare ones.
-pub data Term<T> { column: T, part: T, price: T, opened: T }
+// About how many menus a thread plans at a time.
+const part_size = 250
 
 // A core's term, which also writes the level that it leaves to the column `to`.
-pub data CoreTerm<T> { term: Term<T>, to: Size }
+pub data CoreTerm<T> { term: Term<T>, to: u32 }
 
 // A second half. Its score is `fixed`, plus its core, its rows and its terms.
 pub data Entry { menu: u32, row: u32, first_term: u32, end_term: u32, fixed: Int }
 
-// Second halves that have the same core.
-pub data Group<T> {
-  core: List<CoreTerm<T>>,
+// A core, and the entries that have it.
+pub data Group<T> { core: List<CoreTerm<T>>, first_entry: Size, end_entry: Size }
+
+pub data Part<T> {
+  groups: List<Group<T>>,
   entries: List<Entry>,
   more_rows: List<u32>,  // for each entry's extras after the first
   terms: List<Term<T>>,
 }
 
-// A dinner's terms run from `start` to `end`, with those for common jars before `middle`.
-pub data Span { start: u32, middle: u32, end: u32, row: u32, fixed: Int }
-
-// The terms of every dinner.
-pub data Dinners<T> {
-  terms: List<Term<T>>,
-  spans: List<Span>,        // for each of the kitchen's recipes
-  with_rows: List<Dinner>,  // Row 0 is empty, and these have the rest.
-  sizes: List<T>,           // of the jar in each column
-}
+// Each row's terms end at its item of `ends`, and start where the row before it ends.
+pub data Rows<T> { terms: List<Term<T>>, ends: List<u32> }
 
 pub data Plan<T> {
-  dinners: Dinners<T>,
-  groups: List<Group<T>>,
+  rows: Rows<T>,
+  parts: List<Part<T>>,
   more_rows: Size,     // how many each entry has
-  column_count: Size,  // including those that the cores write
+  core_columns: Size,  // the most that a core writes
 }
 
-// Returns the largest number that a lane has to hold, to score these second halves.
-pub fn largest_lane(jars: Jars, seconds: Batch) -> Int {
-  var largest = 2 * jars.column_count  // A core may copy every column.
-  for jar in jars.all {
-    largest = max(largest, max(jar.price, Int(max(jar.size, jar.stock.spare + 1))))
-  }
-
-  for core in seconds.cores {
-    largest = max(largest, core.sum(dinner => jars.costs[dinner].most))
-  }
-
-  for menu in 0..seconds.size() {
-    largest = max(largest, seconds.extras_of(menu).sum(dinner => jars.costs[dinner].most))
-  }
-
-  largest
-}
-
-// Says which jars are common, from a sample of the menus. This only affects the speed. Leaving a
+// Says which columns are common, from a sample of the menus. This only affects the speed. Leaving a
 // jar out of the rows costs each of its draws one term, and putting it in costs two whenever
 // another of the menu's dinners draws from it.
-fn common_jars(jars: Jars, seconds: Batch, menus: [u32]) -> List<Bool> {
-  var draws = List.filled(jars.all.size, 0), samples = 0
-  for i in 0..menus.size by 1 + menus.size / 100 {
+fn common_columns<T: Lane>(terms: Terms<T>, seconds: Batch, menus: [u32]) -> List<Bool> {
+  var draws = List.filled(terms.columns.size, 0), samples = 0
+  for i in 0..menus.size by 1 + menus.size / 64 {
     samples += 1
-    for dinners in [
-      seconds.core(menus[i]),
-      seconds.extras_of(menus[i]).last_items(seconds.more_extras()),
-    ] {
+    others = seconds.extras_of(menus[i]).last_items(seconds.more_extras())
+    for dinners in [seconds.core(menus[i]), others] {
       for dinner in dinners {
-        for draw in jars.draws(dinner) { draws[draw.jar] += 1 }
+        for term in terms.of(dinner) { draws[term.column.int()] += 1 }
       }
     }
   }
@@ -91,181 +62,267 @@ fn common_jars(jars: Jars, seconds: Batch, menus: [u32]) -> List<Bool> {
   draws.map(count => 2 * count > samples)
 }
 
-fn Dinners.new<T: Lane>(jars: Jars, is_common: [Bool], extras: [Dinner]) -> Dinners<T> {
-  var sizes = List.filled(jars.column_count, T.low_bits(0))
-  for jar in jars.all { sizes[jar.column] = T.low_bits(jar.size) }
-
-  zero = T.low_bits(0)
-  var terms =
-    List.filled(jars.every_draw.size, Term { column: zero, part: zero, price: zero, opened: zero })
-  var spans = jars.costs.map(cost => {
-    var front = cost.first_draw, back = cost.end_draw
-    for draw in jars.every_draw[cost.first_draw..cost.end_draw] {
-      jar = jars.all[draw.jar]
-      term = Term {
-        column: T.low_bits(jar.column),
-        part: T.low_bits(draw.part),
-        price: T.low_bits(jar.price),
-        opened: T.low_bits(Int(jar.stock.spare > 0) * (Int(draw.whole) + 1)),
-      }
-
-      // Writing it at both ends needs no branch. The wrong one is overwritten later.
-      (terms[front], terms[back - 1]) = (term, term)
-      front += Int(is_common[draw.jar])
-      back -= Int(not is_common[draw.jar])
-    }
-
-    Span {
-      start: u32(cost.first_draw),
-      middle: u32(front),
-      end: u32(cost.end_draw),
-      row: 0,
-      fixed: cost.fixed,
-    }
-  })
-
-  for dinner in extras { spans[dinner].row = 1 }
-  var with_rows = List<Dinner>()
-  for dinner, edit span in spans {
-    if span.row == 0 { continue }
-    with_rows.push(Dinner(dinner))
-    span.row = u32(with_rows.size)
+// Gives a row to each of the extras, in order. The other dinners get row 0, which is empty.
+fn number_rows(dinner_count: Size, extras: [Dinner]) -> List<u32> {
+  var row_of = List.filled(dinner_count, u32(0)), count: u32 = 0
+  for dinner in extras { row_of[dinner] = 1 }
+  for edit row in row_of {
+    count += row
+    row *= count
   }
 
-  Dinners { terms, spans, with_rows, sizes }
+  row_of
 }
 
-// What a group's planner knows about the jar in one column.
-type Usage {
-  column: u32,     // where its level is, once the core has been drawn
-  last_menu: u32,  // the last to have it in a row, counting from 1, or `in_core`
-  in_row: u32,     // that row's term, or `taken_back`
-  end_term: u32,   // just past the last term that draws from it
-}
+fn Rows.new<T: Lane>(terms: Terms<T>, is_common: [Bool], row_of: [u32]) -> Rows<T> {
+  var kept = List<Term<T>>.filled(terms.all.size, Term.zero()), ends: List<u32> = [0], size = 0
+  for dinner, row in row_of {
+    if row == 0 { continue }
+    for term in terms.of(Dinner(dinner)) {
+      kept[size] = term
+      size += Int(not is_common[term.column.int()])
+    }
 
-const in_core = u32.max_value()
-const taken_back = u32.max_value()
-
-// Collects the terms of one menu after another.
-type Planner<T> { usages: List<Usage>, terms: List<Term<T>>, first_term: u32, fixed: Int }
-
-// Two draws from one jar become a single term.
-inline fn Planner.add<T: Lane>(edit self, sizes: [T], term: Term<T>) {
-  edit usage = @usages[term.column.int()]
-  if usage.end_term <= @first_term {
-    @terms.push(Term { ..term, column: T.low_bits(usage.column) })
-    usage.end_term = u32(@terms.size)
-    return
+    ends.push(u32(size))
   }
 
-  edit other = @terms[usage.end_term - 1]
-  size = sizes[term.column.int()].int()
+  kept.truncate(size)
+  Rows { terms: kept, ends }
+}
+
+// How the menus of a group use the jar in one column.
+type Usage<T> {
+  column: T,        // where its level is, once the core has been drawn
+  is_common: Bool,  // It's in no row.
+  terms: u8,        // how many it takes for a menu's only extra to draw from it
+}
+
+// What's known of one column while a menu with several extras is being planned.
+type Mark {
+  menu: u32,      // the last to draw from it, counting from 1
+  in_row: u32,    // that menu's first draw, while it's still left to a row
+  end_term: u32,  // just past the last term that draws from it
+}
+
+const not_in_row = u32.max_value()
+
+// Collects the terms of one menu after another. Only the first `size` of `terms` are in use.
+type Planner<T> {
+  usages: List<Usage<T>>,
+  marks: List<Mark>,
+  shared: List<u32>,
+  terms: List<Term<T>>,
+  size: Size,
+}
+
+inline fn Planner.make_room<T: Lane>(edit self, draws: Size) {
+  if @terms.size < @size + 2 * draws { @terms.grow_to(@size + 2 * draws + 200, Term.zero()) }
+}
+
+inline fn Planner.push<T: Lane>(edit self, term: Term<T>) {
+  @terms[@size] = term
+  @size += 1
+}
+
+// Adds a term, or merges it with one from `first` on that draws from the same jar. Returns any
+// fixed cost that this reveals.
+inline fn Planner.merge<T: Lane>(edit self, terms: Terms<T>, first: Size, term: Term<T>) -> Int {
+  column = term.column.int()
+  if @marks[column].end_term <= first {
+    @push(Term { ..term, column: @usages[column].column })
+    @marks[column].end_term = u32(@size)
+    return 0
+  }
+
+  edit other = @terms[@marks[column].end_term - 1]
+  size = terms.columns[column].size.int()
   part = other.part.int() + term.part.int()
   carry = Int(part >= size)
   other.part = T.low_bits(part - carry * size)
-  if term.opened == 0 {
-    @fixed += carry * term.price.int()
-  } else {
-    other.opened = T.low_bits(other.opened.int() + term.opened.int() - 1 + carry)
+  if term.opened == 0 { return carry * term.price.int() }
+  other.opened = T.low_bits(other.opened.int() + term.opened.int() - 1 + carry)
+  0
+}
+
+// Adds the terms of a menu that has one extra, and returns its fixed cost.
+inline fn Planner.add_one<T: Lane>(edit self, terms: Terms<T>, dinner: Dinner) -> Int {
+  draws = terms.of(dinner)
+  @make_room(draws.size)
+  var size = @size
+  for term in draws {
+    usage = @usages[term.column.int()]
+    @terms[size + 1] = term.negated()
+    @terms[size] = Term { ..term, column: usage.column }
+    size += usage.terms
   }
+
+  @size = size
+  terms.spans[dinner].fixed
 }
 
-// Takes back a term that's in a row, and adds it again with the menu's other draws from its jar.
-inline fn Planner.correct<T: Lane>(edit self, sizes: [T], term: Term<T>) {
-  @terms.push(Term { ..term, price: T.low_bits(-term.price.int()) })
-  @add(sizes, term)
+// The same for any number of extras, which may share jars with each other too.
+fn Planner.add_many<T: Lane>(edit self, terms: Terms<T>, dinners: [Dinner], menu: u32) -> Int {
+  draws = dinners.sum(dinner => terms.of(dinner).size)
+  @make_room(draws)
+  @shared.grow_to(draws, 0)
+  var fixed = 0, count = 0
+  for dinner in dinners {
+    span = terms.spans[dinner]
+    fixed += span.fixed
+    for i in span.start..span.end {
+      column = terms.all[i].column.int()
+      edit mark = @marks[column]
+      is_first = mark.menu != menu + 1
+      in_row = if @usages[column].terms == 0 { u32.wrap(i) } else { not_in_row }
+      @shared[count] = u32.wrap(i)
+      count += Int((not is_first) | (in_row == not_in_row))
+      (mark.menu, mark.in_row) = (menu + 1, if is_first { in_row } else { mark.in_row })
+    }
+  }
+
+  first = @size
+  for i in 0..count {
+    term = terms.all[@shared[i]]
+    if not @usages[term.column.int()].is_common {
+      earlier = replace(edit @marks[term.column.int()].in_row, not_in_row)
+      if earlier != not_in_row {
+        @push(terms.all[earlier].negated())
+        fixed += @merge(terms, first, terms.all[earlier])
+      }
+
+      @push(term.negated())
+    }
+
+    fixed += @merge(terms, first, term)
+  }
+
+  fixed
 }
 
-inline fn Planner.add_extra<T: Lane>(edit self, dinners: Dinners<T>, span: Span, menu: u32) {
-  @fixed += span.fixed
-  for term in dinners.terms[span.start..span.middle] { @add(dinners.sizes, term) }
-  for i in span.middle..span.end {
-    term = dinners.terms[i]
+// Moves the columns that a core draws from, and returns its terms and its fixed cost.
+fn Planner.enter_core<T: Lane>(
+  edit self,
+  terms: Terms<T>,
+  dinners: [Dinner],
+) -> (List<CoreTerm<T>>, Int) {
+  first = @size
+  var fixed = 0
+  for dinner in dinners {
+    fixed += terms.spans[dinner].fixed
+    @make_room(terms.of(dinner).size)
+    for term in terms.of(dinner) { fixed += @merge(terms, first, term) }
+  }
+
+  var core = List<CoreTerm<T>>(), to = terms.columns.size
+  core.reserve(@size - first)
+  for i in first..@size {
+    term = @terms[i]
+    core.push(CoreTerm { term, to: u32(to) })
     edit usage = @usages[term.column.int()]
-    if usage.last_menu < menu {
-      (usage.last_menu, usage.in_row) = (menu, u32(i))
-      continue
-    }
+    (usage.column, usage.terms) = (T.low_bits(to), if usage.is_common { 1 } else { 2 })
+    @marks[term.column.int()].end_term = 0
+    to += if term.opened == 0 { 1 } else { 2 }
+  }
 
-    earlier = replace(edit usage.in_row, taken_back)
-    if earlier != taken_back { @correct(dinners.sizes, dinners.terms[earlier]) }
-    @correct(dinners.sizes, term)
+  @size = first
+  (core, fixed)
+}
+
+fn Planner.leave_core<T: Lane>(edit self, core: [CoreTerm<T>]) {
+  for CoreTerm { term, .. } in core {
+    edit usage = @usages[term.column.int()]
+    (usage.column, usage.terms) = (term.column, u8(usage.is_common))
   }
 }
 
-fn Planner.draw_core<T: Lane>(edit self, dinners: Dinners<T>, core: [Dinner]) -> List<CoreTerm<T>> {
-  for dinner in core {
-    span = dinners.spans[dinner]
-    @fixed += span.fixed
-    for term in dinners.terms[span.start..span.end] { @add(dinners.sizes, term) }
+fn Part.new<T: Lane>(
+  terms: Terms<T>,
+  is_common: [Bool],
+  row_of: [u32],
+  seconds: Batch,
+  menus: [u32],
+) -> Part<T> {
+  var planner = Planner<T> {
+    usages: List.filled_by(is_common.size, column => {
+      Usage {
+        column: T.low_bits(column),
+        is_common: is_common[column],
+        terms: u8(is_common[column]),
+      }
+    }),
+    marks: List.filled(is_common.size, Mark { menu: 0, in_row: not_in_row, end_term: 0 }),
+    shared: [],
+    terms: [],
+    size: 0,
   }
 
-  var free = dinners.sizes.size
-  @terms.take().map(term => {
-    to = free
-    free += if term.opened == 0 { 1 } else { 2 }
-    @usages[term.column.int()] = Usage {
-      column: u32(to),
-      last_menu: in_core,
-      in_row: taken_back,
-      end_term: 0,
-    }
-
-    CoreTerm { term, to }
-  })
-}
-
-fn Group.new<T: Lane>(dinners: Dinners<T>, seconds: Batch, menus: [u32]) -> Group<T> {
-  usages = List.filled_by(dinners.sizes.size, column => {
-    Usage { column: u32.wrap(column), last_menu: 0, in_row: taken_back, end_term: 0 }
-  })
-
-  var planner = Planner<T> { usages, terms: [], first_term: 0, fixed: 0 }
-  core = planner.draw_core(dinners, seconds.core(menus[0]))
-  core_fixed = planner.fixed
-
-  var more_rows = List<u32>()
-  planner.terms.reserve(menus.size * (2 + 5 * seconds.extra_count))
-  var entries = menus.map(menu => {
-    (planner.first_term, planner.fixed) = (u32(planner.terms.size), core_fixed)
-    var row: u32 = 0
-    for i, dinner in seconds.extras_of(menu) {
-      span = dinners.spans[dinner]
-      planner.add_extra(dinners, span, menu + 1)
-      if i == 0 { row = span.row } else { more_rows.push(span.row) }
-    }
-
-    Entry {
-      menu,
-      row,
-      first_term: planner.first_term,
-      end_term: u32(planner.terms.size),
-      fixed: planner.fixed,
-    }
-  })
-
-  // The scorer's loop over an entry's terms is only predicted if it's as long as the last one was.
-  if more_rows.is_empty() {
-    entries.sort_by_int(entry => entry.end_term - entry.first_term)
-  }
-
-  Group { core, entries, more_rows, terms: planner.terms }
-}
-
-// `largest_lane` has to fit in a T.
-pub fn Plan.new<T: Lane>(jars: Jars, seconds: Batch) -> Plan<T> {
-  menus = seconds.by_core()
-  dinners = Dinners<T>.new(jars, common_jars(jars, seconds, menus), seconds.extras)
-  var parts = List<[u32]>()
+  var groups = List<Group<T>>(), entries = List<Entry>(), more_rows = List<u32>()
+  planner.terms.reserve(menus.size * (3 + 5 * seconds.extra_count))
+  entries.reserve(menus.size)
   for same_core in menus.chunks_by(menu => seconds.core_of[menu]) {
-    for part in same_core.chunks(group_size) { parts.push(part) }
+    (core, core_fixed) = planner.enter_core(terms, seconds.core(same_core[0]))
+    for menu in same_core {
+      first_term = u32(planner.size)
+      var fixed = core_fixed, row: u32 = 0
+      if seconds.extra_count == 1 {
+        row = row_of[seconds.extras[menu]]
+        fixed += planner.add_one(terms, seconds.extras[menu])
+      } else {
+        extras = seconds.extras_of(menu)
+        fixed += planner.add_many(terms, extras, menu)
+        for i, dinner in extras {
+          if i == 0 { row = row_of[dinner] } else { more_rows.push(row_of[dinner]) }
+        }
+      }
+
+      entries.push(Entry { menu, row, first_term, end_term: u32(planner.size), fixed })
+    }
+
+    planner.leave_core(core)
+    groups.push(Group { core, first_entry: entries.size - same_core.size, end_entry: entries.size })
   }
 
-  groups = parallel.map(parts, part => Group<T>.new(dinners, seconds, part))
-  var column_count = jars.column_count
-  for group in groups {
-    if group.core.last() is some(last) { column_count = max(column_count, last.to + 2) }
+  planner.terms.truncate(planner.size)
+  Part { groups, entries, more_rows, terms: planner.terms }
+}
+
+// A core is drawn again in each part that it's in, so parts end between cores if they can.
+fn split_in_parts(seconds: Batch, menus: [u32]) -> List<[u32]> {
+  from menus
+
+  var parts = List<[u32]>(), start = 0
+  while start < menus.size {
+    var end = min(start + part_size, menus.size)
+    core = seconds.core_of[menus[end - 1]]
+    after = menus[end..].first_items(part_size)
+    end += after.find_where(menu => seconds.core_of[menu] != core) else 0
+    parts.push(menus[start..end])
+    start = end
   }
 
-  Plan { dinners, groups, more_rows: seconds.more_extras(), column_count }
+  parts
+}
+
+pub fn Plan.new<T: Lane>(terms: Terms<T>, seconds: Batch) -> Plan<T> {
+  menus = seconds.by_core()
+  is_common = common_columns(terms, seconds, menus)
+  row_of = number_rows(terms.spans.size, seconds.extras)
+  (parts, rows) = parallel.both_complete(
+    () => parallel.map(
+      split_in_parts(seconds, menus),
+      part => Part<T>.new(terms, is_common, row_of, seconds, part),
+    ),
+    () => Rows<T>.new(terms, is_common, row_of),
+  )
+
+  var core_columns = 0
+  for part in parts {
+    for group in part.groups {
+      if group.core.last() is some(last) {
+        core_columns = max(core_columns, Int(last.to) + 2 - terms.columns.size)
+      }
+    }
+  }
+
+  Plan { rows, parts, more_rows: seconds.more_extras(), core_columns }
 }

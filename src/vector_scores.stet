@@ -4,9 +4,9 @@ import hint
 import masks
 import cpu/simd512
 import ./batches { Batch, Dinner }
-import ./jars { Jars }
 import ./lanes { Lane }
-import ./plans { CoreTerm, Dinners, Group, Plan, Term }
+import ./plans { CoreTerm, Part, Plan, Rows }
+import ./terms { Term, Terms }
 
 // How many first halves are scored at once. With AVX-512, their sums stay in eight registers.
 pub const block_size = 256
@@ -70,34 +70,29 @@ inline fn add_term<T: Lane>(edit sums: Sums<T>, columns: [Row<T>], term: Term<T>
   }
 }
 
-simd fn stock_columns<T: Lane>(jars: Jars, count: Size) -> List<Row<T>> {
+simd fn stock_columns<T: Lane>(terms: Terms<T>, plan: Plan<T>) -> List<Row<T>> {
   simd512.enable()
   var columns = List<Row<T>>()
-  columns.reserve_exact(count)
-  for jar in jars.all {
-    columns.push(filled(jar.stock.rest))
-    if jar.stock.spare > 0 { columns.push(filled(jar.stock.spare)) }
-  }
-
-  columns.grow_to(count, filled(0))
+  columns.reserve_exact(terms.columns.size + plan.core_columns)
+  for column in terms.columns { columns.push([column.stock; block_size]) }
+  columns.grow_by(plan.core_columns, filled(0))
   columns
 }
 
 // Draws dinners from one lane of the columns, and returns what they add to its score.
 inline fn draw_in_lane<T: Lane>(
-  all: Dinners<T>,
+  terms: Terms<T>,
   dinners: [Dinner],
   lane: LaneIndex,
   edit columns: [Row<T>],
 ) -> Int {
   var score = 0
   for dinner in dinners {
-    span = all.spans[dinner]
-    score += span.fixed
-    for term in all.terms[span.start..span.end] {
+    score += terms.spans[dinner].fixed
+    for term in terms.of(dinner) {
       column = term.column.int()
       rest = columns[column][lane]
-      size = all.sizes[column]
+      size = terms.columns[column].size
       var bought = Int(rest < term.part)
       columns[column][lane] = T.low_bits(rest.int() - term.part.int() + bought * size.int())
       if term.opened != 0 {
@@ -123,7 +118,7 @@ inline fn spread<T: Lane>(edit row: Row<T>, lane: LaneIndex, end: Size) {
 // Draws each of the first halves from its lane of the columns, and returns what they score.
 // Neighbors that have the same core draw it once.
 simd fn draw_firsts<T: Lane>(
-  all: Dinners<T>,
+  terms: Terms<T>,
   firsts: Batch,
   menus: [u32],
   edit columns: [Row<T>],
@@ -133,9 +128,9 @@ simd fn draw_firsts<T: Lane>(
   for same_core in menus.chunks_by(menu => firsts.core_of[menu]) {
     end = start + same_core.size
     core = firsts.core(same_core[0])
-    core_score = draw_in_lane(all, core, start, edit columns)
+    core_score = terms.constant + draw_in_lane(terms, core, start, edit columns)
     for dinner in core {
-      for term in all.terms[all.spans[dinner].start..all.spans[dinner].end] {
+      for term in terms.of(dinner) {
         spread(edit columns[term.column.int()], start, end)
         if term.opened != 0 { spread(edit columns[term.column.int() + 1], start, end) }
       }
@@ -143,7 +138,7 @@ simd fn draw_firsts<T: Lane>(
 
     for lane in start..end {
       scores[lane] =
-        core_score + draw_in_lane(all, firsts.extras_of(menus[lane]), lane, edit columns)
+        core_score + draw_in_lane(terms, firsts.extras_of(menus[lane]), lane, edit columns)
     }
 
     start = end
@@ -154,15 +149,14 @@ simd fn draw_firsts<T: Lane>(
   scores
 }
 
-simd fn add_up_rows<T: Lane>(all: Dinners<T>, columns: [Row<T>]) -> List<Row<T>> {
+simd fn add_up_rows<T: Lane>(planned: Rows<T>, columns: [Row<T>]) -> List<Row<T>> {
   simd512.enable()
-  var rows = List<Row<T>>()
-  rows.reserve_exact(all.with_rows.size + 1)
-  rows.push(filled(0))
-  for dinner in all.with_rows {
+  var rows = List<Row<T>>(), start: u32 = 0
+  rows.reserve_exact(planned.ends.size)
+  for end in planned.ends {
     var sums = no_sums<T>()
-    span = all.spans[dinner]
-    for term in all.terms[span.middle..span.end] { add_term(edit sums, columns, term) }
+    for term in planned.terms[start..end] { add_term(edit sums, columns, term) }
+    start = end
     var row = filled<T>(0)
     store(edit row, sums)
     rows.push(row)
@@ -178,7 +172,7 @@ type CoreScores<T> { exact: Row<Int>, above_least: Row<T>, least: Int }
 
 simd fn draw_core<T: Lane>(
   core: [CoreTerm<T>],
-  sizes: [T],
+  terms: Terms<T>,
   first_scores: Row<Int>,
   edit columns: [Row<T>],
   edit scores: CoreScores<T>,
@@ -188,7 +182,7 @@ simd fn draw_core<T: Lane>(
   for CoreTerm { term, to } in core {
     add_term(edit sums, columns, term)
     from = term.column.int()
-    size = sizes[from]
+    size = terms.columns[from].size
     var levels = no_sums<T>()
     rests = columns[from]
     for v in 0..vectors {
@@ -221,30 +215,41 @@ simd fn draw_core<T: Lane>(
 }
 
 // An entry's sums, and a bit for each lane in which it may score within the limit.
-type Hit<T> { sums: Row<T>, lanes: [u32; vectors] }
+type Hit<T> { entry: Size, sums: Row<T>, lanes: [u32; vectors] }
 
-// The hot loop. It scores the group's entries from `start` on, and stops at the first that's a hit.
+fn Hit.each_lane(self, visit: fn(Int)) {
+  for v, mask in @lanes {
+    var left = u64(mask)
+    while left != 0 {
+      visit(v * width + masks.first_set_bit(left))
+      left = masks.clear_first_set_bit(left)
+    }
+  }
+}
+
+// The hot loop. It scores the entries from `start` to `end`, and stops at the first that's a hit.
 simd fn next_hit<T: Lane>(
-  group: Group<T>,
+  part: Part<T>,
   more_rows: Size,
   start: Size,
+  end: Size,
   columns: [Row<T>],
   rows: [Row<T>],
   core: CoreScores<T>,
   limit: Int,
   edit hit: Hit<T>,
-) -> Int? {
+) -> Bool {
   simd512.enable()
   limit_above_least = limit - core.least
-  for at in start..group.entries.size {
-    entry = group.entries[at]
+  for at in start..end {
+    entry = part.entries[at]
     var sums = no_sums<T>()
     add_row(edit sums, rows[entry.row])
     if more_rows > 0 {
-      for row in group.more_rows.chunk(at, more_rows) { add_row(edit sums, rows[row]) }
+      for row in part.more_rows.chunk(at, more_rows) { add_row(edit sums, rows[row]) }
     }
 
-    for term in group.terms[entry.first_term..entry.end_term] { add_term(edit sums, columns, term) }
+    for term in part.terms[entry.first_term..entry.end_term] { add_term(edit sums, columns, term) }
 
     var lowest = [T.low_bits(0); width]
     for k in 0..width { lowest[k] = sums[0][k].capped_add(core.above_least[k]) }
@@ -262,17 +267,18 @@ simd fn next_hit<T: Lane>(
     }
 
     store(edit hit.sums, sums)
-    return at
+    hit.entry = at
+    return true
   }
 
-  none
+  false
 }
 
 // Scores every pairing of the plan's second halves with `menus`, which are positions in `firsts`.
 // Those that score at most the limit are passed to `found`, as two positions and a score, and it
 // returns the limit from then on.
 pub fn score_block<T: Lane>(
-  jars: Jars,
+  terms: Terms<T>,
   plan: Plan<T>,
   firsts: Batch,
   menus: [u32],
@@ -281,36 +287,34 @@ pub fn score_block<T: Lane>(
 ) {
   require menus.size <= block_size
 
-  var columns = stock_columns<T>(jars, plan.column_count)
-  first_scores = draw_firsts(plan.dinners, firsts, menus, edit columns)
-  rows = add_up_rows(plan.dinners, columns)
+  var columns = stock_columns(terms, plan)
+  first_scores = draw_firsts(terms, firsts, menus, edit columns)
+  rows = add_up_rows(plan.rows, columns)
 
   var limit = first_limit
   var core = CoreScores { exact: filled<Int>(0), above_least: filled<T>(0), least: 0 }
-  var hit = Hit { sums: filled<T>(0), lanes: [0; vectors] }
-  for group in plan.groups {
-    draw_core(group.core, plan.dinners.sizes, first_scores, edit columns, edit core)
-    var next: Size = 0
-    while next_hit(
-      group,
-      plan.more_rows,
-      next,
-      columns,
-      rows,
-      core,
-      limit - jars.constant,
-      edit hit,
-    ) is some(at) {
-      entry = group.entries[at]
-      next = at + 1
-      for v in 0..vectors {
-        var lanes = u64(hit.lanes[v])
-        while lanes != 0 {
-          lane = v * width + masks.first_set_bit(lanes)
-          lanes = masks.clear_first_set_bit(lanes)
-          score = jars.constant + core.exact[lane] + entry.fixed + hit.sums[lane].int()
+  var hit = Hit { entry: 0, sums: filled<T>(0), lanes: [0; vectors] }
+  for part in plan.parts {
+    for group in part.groups {
+      draw_core(group.core, terms, first_scores, edit columns, edit core)
+      var start = group.first_entry
+      while next_hit(
+        part,
+        plan.more_rows,
+        start,
+        group.end_entry,
+        columns,
+        rows,
+        core,
+        limit,
+        edit hit,
+      ) {
+        entry = part.entries[hit.entry]
+        start = hit.entry + 1
+        hit.each_lane(lane => {
+          score = core.exact[lane] + entry.fixed + hit.sums[lane].int()
           if score <= limit { limit = found(menus[lane], entry.menu, score) }
-        }
+        })
       }
     }
   }

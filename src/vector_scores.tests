@@ -1,15 +1,18 @@
 import random
+import ./jars { Jars }
 import ./kitchen { Cents, Grams, Ingredient, Kitchen, Menu, PackageGrams, max_cents, max_grams }
 import ./samples { one_food }
 import ./scores { WasteWeight }
+import ./terms { largest_lane }
 
 // Returns each pairing's score, or none if it's over the limit, laid out like the plain scores.
 fn scores_up_to<T: Lane>(jars: Jars, firsts: Batch, seconds: Batch, limit: Int) -> List<Int?> {
-  plan = Plan<T>.new(jars, seconds)
+  terms = Terms<T>.new(jars)
+  plan = Plan<T>.new(terms, seconds)
   var found = List<Int?>.filled(firsts.size() * seconds.size(), none)
   menus = firsts.by_core()
   for block in menus.chunks(block_size) {
-    score_block(jars, plan, firsts, block, limit, (first, second, score) => {
+    score_block(terms, plan, firsts, block, limit, (first, second, score) => {
       expect replace(edit found[Int(first) * seconds.size() + second], score) is none
       limit
     })
@@ -25,7 +28,7 @@ fn listed(batch: Batch) -> List<Menu> { List.filled_by(batch.size(), menu => bat
 fn expect_plain_scores(kitchen: Kitchen, weight: WasteWeight, firsts: Batch, seconds: Batch) {
   jars = Jars.new(kitchen, weight) else panic("these scores are far from overflowing")
   plain = scores.pair_scores(kitchen, weight, listed(firsts), listed(seconds))
-  largest = plans.largest_lane(jars, seconds)
+  largest = largest_lane(jars, seconds)
   for limit in [Int(scores.upper_bound(kitchen, weight)), plain.last() else 0] {
     expected = plain.map(score => if score <= limit { score } else { none })
     expect scores_up_to<Int>(jars, firsts, seconds, limit) == expected
@@ -64,7 +67,7 @@ test "every score is the plain version's, in full and partial blocks" (
   expect_plain_scores(samples.any_kitchen(seed, 7, 12), weight, firsts, seconds)
 }
 
-test "a core may have more menus than fit in a group" {
+test "a core may have more menus than fit in a part" {
   var rng = random.new(each(1..5))
   firsts = any_batch(edit rng, 3, 4)
   expect_plain_scores(samples.any_kitchen(1, 7, 12), 3, firsts, any_batch(edit rng, 1700, 3))
@@ -120,6 +123,6 @@ test "a sum may use every bit of a lane, and one cent more takes a wider lane" {
   kitchen = one_food(Ingredient { name: "", package: 1000, price }, [0, 1, 1000], 2)
   menus = batch_of([[0], [1], [2]])
   jars = Jars.new(kitchen, weight) else panic("these scores are far from overflowing")
-  expect largest <= plans.largest_lane(jars, menus) <= largest + weight
+  expect largest <= largest_lane(jars, menus) <= largest + weight
   expect_plain_scores(kitchen, weight, menus, menus)
 }
