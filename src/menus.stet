@@ -3,6 +3,7 @@
 // A dinner that fits one night fits every night that has more time. So a set of dinners fits a set
 // of nights exactly if it does with the quickest on the tightest night, the next quickest on the
 // next tightest, and so on. Menus are made in that order, so that each set of dinners has one menu.
+import hint
 import random
 import ./batches { Batch, Dinner }
 import ./kitchen { Kitchen, Menu }
@@ -214,6 +215,60 @@ fn Choices.split(self, menus: [Menu]) -> (List<Parent>, List<Core>) {
   (parents, positions.map((ranks, _) => @core(ranks)))
 }
 
+// The variations that have been found, as cores and the ranks that were added to them.
+type Variations {
+  core_of: List<u16>,
+  ranks: List<Rank>,
+  size: Size,  // how many of those are in use
+
+  // A bit for each core and rank, which is set if they don't fit the nights or have been tried.
+  closed: List<u64>,
+  words_for_a_core: u32,
+}
+
+// Tries random changes to the parents until it runs out of `attempts`, or of room. It also stops
+// after a change that gives a dinner of any parent's, and returns that without counting it.
+fn Variations.try_changes(
+  edit self,
+  parents: [Parent],
+  slot_count: Size,
+  is_in_a_parent: [Bool],
+  edit attempts: Size,
+  edit shared_rng: random.Rng,
+) -> Ranks? {
+  require parents.size > 0, 1 <= slot_count <= 4, is_in_a_parent.size > 0
+  require @core_of.size == @ranks.size
+
+  hint.no_inline()
+
+  // These copies can stay in registers.
+  var rng = shared_rng, size = @size, left = attempts, doubtful: Ranks? = none
+  while left > 0 and size < @ranks.size {
+    left -= 1
+    parent = parents[rng.below(parents.size)]
+    rank = rng.below(is_in_a_parent.size)
+    if is_in_a_parent[rank] and has_rank(parent.ranks, Rank(rank)) { continue }
+    slot = rng.below(slot_count)
+    core = parent.cores[slot]
+
+    edit word = @closed[Int(core) * @words_for_a_core + (rank >> 6)]
+    is_new = Int((~word >> (rank & 63)) & 1)
+    word |= u64(1) << (rank & 63)
+
+    // Whether a menu is new can't be predicted, so it's always written, and only then counted.
+    (@core_of[size], @ranks[size]) = (core, u32.wrap(rank))
+    if is_in_a_parent[rank] and is_new == 1 {
+      doubtful = replaced(parent.ranks, slot, Rank(rank))
+      break
+    }
+
+    size += is_new
+  }
+
+  (shared_rng, @size, attempts) = (rng, size, left)
+  doubtful
+}
+
 // Returns up to `count` menus that are like `menus`: those themselves, and then others that have
 // one dinner changed. They have to be menus that these choices gave.
 pub fn Choices.vary(self, menus: [Menu], count: Size, edit rng: random.Rng) -> Batch {
@@ -221,43 +276,42 @@ pub fn Choices.vary(self, menus: [Menu], count: Size, edit rng: random.Rng) -> B
 
   if @slots.is_empty() { return Batch { ..Batch(0), core_of: [0] } }
   (parents, cores) = @split(menus)
+  words = @dinners.size / 64 + 1
+  var found = Variations {
+    core_of: List.filled(count, u16(0)),
+    ranks: List.filled(count, Rank(0)),
+    size: 0,
+    closed: List.filled(cores.size * words, u64(0)),
+    words_for_a_core: u32(words),
+  }
 
-  // A bit for each core and dinner says whether they've been tried together. Two cores can only
-  // give the same menu if each gains a dinner of the other's, so few menus need to be in the Set.
-  var tried = List.filled((cores.size * @dinners.size).ceil_div(64), u64(0))
+  for i, core in cores {
+    edit closed = found.closed.chunk(i, words)
+    closed[core.fitting / 64..].fill(u64.max_value())
+    closed[core.fitting / 64] = u64.max_value() <<% (core.fitting % 64)
+  }
+
+  // Two cores can only give the same menu if each gains a dinner of the other's. So only the few
+  // menus that are made of the parents' dinners have to be looked up.
   var of_parents_dinners = Set<Ranks>(), is_in_a_parent = List.filled(@dinners.size, false)
-  for parent in parents {
+  for i, parent in parents {
     for rank in parent.ranks[..@slots.size] { is_in_a_parent[rank] = true }
+    if i >= count { continue }
+    (found.core_of[found.size], found.ranks[found.size]) = (parent.cores[0], parent.ranks[0])
+    found.size += Int(of_parents_dinners.add(parent.ranks))
   }
 
-  var core_of = List.filled(count, u16(0)), extras = List.filled(count, Dinner(0)), size: Size = 0
-  for parent in parents.first_items(count) {
-    (core_of[size], extras[size]) = (parent.cores[0], @dinners[parent.ranks[0]])
-    size += Int(of_parents_dinners.add(parent.ranks))
+  var attempts: Size = 3 * count
+  while found.try_changes(parents, @slots.size, is_in_a_parent, edit attempts, edit rng)
+      is some(ranks) {
+    found.size += Int(of_parents_dinners.add(ranks))
   }
 
-  for _ in 0..3 * count {
-    if size == count { break }
-    parent = parents[rng.below(parents.size)]
-    rank = Rank(rng.below(@dinners.size))
-    if has_rank(parent.ranks, rank) { continue }
-    core = parent.cores[rng.below(@slots.size)]
-
-    at = Int(core) * @dinners.size + rank
-    bit = u64(1) << (at & 63)
-    var is_new = (rank < cores[core].fitting) & (tried[at >> 6] & bit == 0)
-    tried[at >> 6] |= bit
-    if is_new & is_in_a_parent[rank] {
-      is_new = of_parents_dinners.add(replaced(cores[core].ranks, 3, rank))
-    }
-
-    // Whether a menu is new can't be predicted, so it's always written, and only then counted.
-    (core_of[size], extras[size]) = (core, @dinners[rank])
-    size += Int(is_new)
+  found.core_of.truncate(found.size)
+  Batch {
+    cores: cores.map(core => core.ranks[..@slots.size - 1].map(rank => @dinners[rank])),
+    core_of: found.core_of,
+    extra_count: 1,
+    extras: found.ranks[..found.size].map(rank => @dinners[rank]),
   }
-
-  core_of.truncate(size)
-  extras.truncate(size)
-  core_dinners = cores.map(core => core.ranks[..@slots.size - 1].map(rank => @dinners[rank]))
-  Batch { cores: core_dinners, core_of, extra_count: 1, extras }
 }

@@ -235,13 +235,24 @@ fn Planner.leave_core<T: Lane>(edit self, core: [CoreTerm<T>]) {
   }
 }
 
-fn Part.new<T: Lane>(
+// Parts are allocated before the threads start, so that they don't break up the memory that each
+// thread reuses for its blocks.
+fn Part.with_room<T: Lane>(menus: Size, seconds: Batch) -> Part<T> {
+  var part = Part<T> { groups: [], entries: [], more_rows: [], terms: [] }
+  part.entries.reserve_exact(menus)
+  part.more_rows.reserve_exact(menus * seconds.more_extras())
+  part.terms.reserve_exact(menus * (5 + 4 * seconds.extra_count))
+  part
+}
+
+fn Part.plan<T: Lane>(
+  edit self,
   terms: Terms<T>,
   is_common: [Bool],
   row_of: [u32],
   seconds: Batch,
   menus: [u32],
-) -> Part<T> {
+) {
   var planner = Planner<T> {
     usages: List.filled_by(is_common.size, column => {
       Usage {
@@ -252,13 +263,10 @@ fn Part.new<T: Lane>(
     }),
     marks: List.filled(is_common.size, Mark { menu: 0, in_row: not_in_row, end_term: 0 }),
     shared: [],
-    terms: [],
+    terms: @terms.take(),
     size: 0,
   }
 
-  var groups = List<Group<T>>(), entries = List<Entry>(), more_rows = List<u32>()
-  planner.terms.reserve(menus.size * (3 + 5 * seconds.extra_count))
-  entries.reserve(menus.size)
   for same_core in menus.chunks_by(menu => seconds.core_of[menu]) {
     (core, core_fixed) = planner.enter_core(terms, seconds.core(same_core[0]))
     for menu in same_core {
@@ -271,19 +279,23 @@ fn Part.new<T: Lane>(
         extras = seconds.extras_of(menu)
         fixed += planner.add_many(terms, extras, menu)
         for i, dinner in extras {
-          if i == 0 { row = row_of[dinner] } else { more_rows.push(row_of[dinner]) }
+          if i == 0 { row = row_of[dinner] } else { @more_rows.push(row_of[dinner]) }
         }
       }
 
-      entries.push(Entry { menu, row, first_term, end_term: u32(planner.size), fixed })
+      @entries.push(Entry { menu, row, first_term, end_term: u32(planner.size), fixed })
     }
 
     planner.leave_core(core)
-    groups.push(Group { core, first_entry: entries.size - same_core.size, end_entry: entries.size })
+    @groups.push(Group {
+      core,
+      first_entry: @entries.size - same_core.size,
+      end_entry: @entries.size,
+    })
   }
 
   planner.terms.truncate(planner.size)
-  Part { groups, entries, more_rows, terms: planner.terms }
+  @terms = planner.terms
 }
 
 // A core is drawn again in each part that it's in, so parts end between cores if they can.
@@ -307,12 +319,13 @@ pub fn Plan.new<T: Lane>(terms: Terms<T>, seconds: Batch) -> Plan<T> {
   menus = seconds.by_core()
   is_common = common_columns(terms, seconds, menus)
   row_of = number_rows(terms.spans.size, seconds.extras)
-  (parts, rows) = parallel.both_complete(
-    () => parallel.map(
-      split_in_parts(seconds, menus),
-      part => Part<T>.new(terms, is_common, row_of, seconds, part),
-    ),
+  menus_of = split_in_parts(seconds, menus)
+  var parts = menus_of.map(its_menus => Part<T>.with_room(its_menus.size, seconds))
+  (rows, _) = parallel.both_complete(
     () => Rows<T>.new(terms, is_common, row_of),
+    () => parts.parallel_each(
+      (i, edit part) => part.plan(terms, is_common, row_of, seconds, menus_of[i])
+    ),
   )
 
   var core_columns = 0

@@ -70,13 +70,9 @@ inline fn add_term<T: Lane>(edit sums: Sums<T>, columns: [Row<T>], term: Term<T>
   }
 }
 
-simd fn stock_columns<T: Lane>(terms: Terms<T>, plan: Plan<T>) -> List<Row<T>> {
+simd fn push_stock<T: Lane>(terms: Terms<T>, edit columns: List<Row<T>>) {
   simd512.enable()
-  var columns = List<Row<T>>()
-  columns.reserve_exact(terms.columns.size + plan.core_columns)
   for column in terms.columns { columns.push([column.stock; block_size]) }
-  columns.grow_by(plan.core_columns, filled(0))
-  columns
 }
 
 // Draws dinners from one lane of the columns, and returns what they add to its score.
@@ -149,20 +145,17 @@ simd fn draw_firsts<T: Lane>(
   scores
 }
 
-simd fn add_up_rows<T: Lane>(planned: Rows<T>, columns: [Row<T>]) -> List<Row<T>> {
+// The rows go after the columns, in the same list.
+simd fn push_rows<T: Lane>(planned: Rows<T>, edit columns: List<Row<T>>) {
   simd512.enable()
-  var rows = List<Row<T>>(), start: u32 = 0
-  rows.reserve_exact(planned.ends.size)
+  var start: u32 = 0
   for end in planned.ends {
-    var sums = no_sums<T>()
+    var sums = no_sums<T>(), row = filled<T>(0)
     for term in planned.terms[start..end] { add_term(edit sums, columns, term) }
-    start = end
-    var row = filled<T>(0)
     store(edit row, sums)
-    rows.push(row)
+    columns.push(row)
+    start = end
   }
-
-  rows
 }
 
 // What the first halves score with a core. That may not fit in a lane, so to pick out the low
@@ -287,24 +280,28 @@ pub fn score_block<T: Lane>(
 ) {
   require menus.size <= block_size
 
-  var columns = stock_columns(terms, plan)
-  first_scores = draw_firsts(terms, firsts, menus, edit columns)
-  rows = add_up_rows(plan.rows, columns)
+  column_count = terms.columns.size + plan.core_columns
+  var memory = List<Row<T>>()
+  memory.reserve_exact(column_count + plan.rows.ends.size)
+  push_stock(terms, edit memory)
+  memory.grow_to(column_count, filled(0))
+  first_scores = draw_firsts(terms, firsts, menus, edit memory)
+  push_rows(plan.rows, edit memory)
 
   var limit = first_limit
   var core = CoreScores { exact: filled<Int>(0), above_least: filled<T>(0), least: 0 }
   var hit = Hit { entry: 0, sums: filled<T>(0), lanes: [0; vectors] }
   for part in plan.parts {
     for group in part.groups {
-      draw_core(group.core, terms, first_scores, edit columns, edit core)
+      draw_core(group.core, terms, first_scores, edit memory, edit core)
       var start = group.first_entry
       while next_hit(
         part,
         plan.more_rows,
         start,
         group.end_entry,
-        columns,
-        rows,
+        memory[..column_count],
+        memory[column_count..],
         core,
         limit,
         edit hit,
