@@ -16,8 +16,9 @@ pub data Pairing { score: Int, first: u32, second: u32 }
 // Which pairings to keep: the best `count` different weeks that score at most `limit`.
 pub data Wanted { count: Int, limit: Int }
 
-// Ties are broken in this order. It's arbitrary, but another would change which weeks are printed.
-fn Pairing.place(self) -> (Int, u32, u32, u32) { (@score, @second / 32, @first, @second) }
+// Orders pairings that have the same score. Any order would do, but another would change which
+// weeks are printed.
+fn Pairing.tie_break(self) -> (u32, u32, u32) { (@second / 32, @first, @second) }
 
 // The best pairings so far, best first.
 type Leaders { firsts: read Batch, seconds: read Batch, wanted: Wanted, best: List<Pairing> }
@@ -27,29 +28,42 @@ fn Leaders.has_dinner(self, pairing: Pairing, dinner: u32) -> Bool {
 }
 
 fn Leaders.is_same_week(self, a: Pairing, b: Pairing) -> Bool {
-  a.score == b.score
-    and @firsts.all(a.first, dinner => @has_dinner(b, dinner))
+  @firsts.all(a.first, dinner => @has_dinner(b, dinner))
     and @seconds.all(a.second, dinner => @has_dinner(b, dinner))
 }
 
-// Pairings can be offered in any order. Returns the highest score that might still be kept.
-fn Leaders.offer(edit self, pairing: Pairing) -> Int {
+fn Leaders.repeats_a_dinner(self, pairing: Pairing) -> Bool {
+  not @seconds.all(pairing.second, dinner => not @firsts.has(pairing.first, dinner))
+}
+
+// If a kitchen has many ties, most pairings are turned away by this.
+fn Leaders.is_too_late(self, pairing: Pairing) -> Bool {
+  last = @best.get(@wanted.count - 1) else return false
+  last.score == pairing.score and last.tie_break() < pairing.tie_break()
+}
+
+// Pairings can be offered in any order, with the same result.
+fn Leaders.offer(edit self, pairing: Pairing) {
   hint.no_inline()
-  at = @best.partition_point(other => other.place() < pairing.place())
-  if at >= @wanted.count { return @wanted.limit }
-  if not @seconds.all(pairing.second, dinner => not @firsts.has(pairing.first, dinner)) {
-    return @wanted.limit
+  if pairing.score > @wanted.limit or @is_too_late(pairing) or @repeats_a_dinner(pairing) { return }
+
+  // The same week always has the same score, so it can only be among the ties.
+  var at = @best.count(other => other.score < pairing.score)
+  while at < @best.size
+      and @best[at].score == pairing.score
+      and @best[at].tie_break() < pairing.tie_break() {
+    if @is_same_week(@best[at], pairing) { return }
+    at += 1
   }
 
-  if @best.find_where(other => @is_same_week(other, pairing)) is some(twin) {
-    if twin < at { return @wanted.limit }
-    @best.remove(twin)
+  var later = at
+  while later < @best.size and @best[later].score == pairing.score {
+    if @is_same_week(@best[later], pairing) { @best.remove(later) } else { later += 1 }
   }
 
   @best.insert(at, pairing)
   @best.truncate(@wanted.count)
   if @best.size == @wanted.count { @wanted.limit = @best[@best.size - 1].score }
-  @wanted.limit
 }
 
 fn vector_leaders<T: Lane>(
@@ -64,6 +78,7 @@ fn vector_leaders<T: Lane>(
     var leaders = Leaders { firsts, seconds, wanted, best: [] }
     vector_scores.score_block(terms, plan, firsts, block, wanted.limit, (first, second, score) => {
       leaders.offer(Pairing { score, first, second })
+      leaders.wanted.limit
     })
 
     leaders.best
@@ -84,7 +99,7 @@ fn plain_leaders(
     var leaders = Leaders { firsts, seconds, wanted, best: [] }
     for at, score in scores.pair_scores(kitchen, weight, first_menus, menus) {
       if score > leaders.wanted.limit { continue }
-      _ = leaders.offer(Pairing {
+      leaders.offer(Pairing {
         score,
         first: u32(at / menus.size),
         second: u32(start + at % menus.size),
@@ -121,9 +136,7 @@ fn Scorer.leaders(self, firsts: Batch, seconds: Batch, wanted: Wanted) -> List<L
 pub fn Scorer.best_pairings(self, firsts: Batch, seconds: Batch, wanted: Wanted) -> List<Pairing> {
   var leaders = Leaders { firsts, seconds, wanted, best: [] }
   for part in @leaders(firsts, seconds, wanted) {
-    for pairing in part {
-      if pairing.score <= leaders.wanted.limit { _ = leaders.offer(pairing) }
-    }
+    for pairing in part { leaders.offer(pairing) }
   }
 
   leaders.best
