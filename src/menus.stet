@@ -256,7 +256,7 @@ fn Variations.try_changes(
     word |= u64(1) << (rank & 63)
 
     // Whether a menu is new can't be predicted, so it's always written, and only then counted.
-    (@core_of[size], @ranks[size]) = (core, u32.wrap(rank))
+    (@core_of[size], @ranks[size]) = (core, Rank(rank))
     if is_in_a_parent[rank] and is_new == 1 {
       doubtful = replaced(parent.ranks, slot, Rank(rank))
       break

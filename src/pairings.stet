@@ -110,30 +110,43 @@ fn plain_leaders(
   })
 }
 
-// `jars` is none for a kitchen that's so costly that it has to be scored in the plain way. Most
-// kitchens only need the narrowest terms, so those are kept from round to round.
-pub type Scorer { kitchen: read Kitchen, weight: WasteWeight, jars: (Jars, Terms<u16>)? }
+// The terms that the last round used. The next one usually needs lanes of the same width.
+type LastTerms = not_made | narrow(Terms<u16>) | wide(Terms<u32>) | widest(Terms<Int>)
+
+// `jars` is none for a kitchen that's so costly that it has to be scored in the plain way.
+pub type Scorer { kitchen: read Kitchen, weight: WasteWeight, jars: Jars?, terms: LastTerms }
 
 pub fn Scorer.new(kitchen: Kitchen, weight: WasteWeight) -> Scorer {
-  jars = Jars.new(kitchen, weight) else return Scorer { kitchen, weight, jars: none }
-  narrow = Terms<u16>.new(jars)
-  Scorer { kitchen, weight, jars: (jars, narrow) }
+  Scorer { kitchen, weight, jars: Jars.new(kitchen, weight), terms: :not_made }
 }
 
-fn Scorer.leaders(self, firsts: Batch, seconds: Batch, wanted: Wanted) -> List<List<Pairing>> {
-  some((jars, narrow)) = @jars else return plain_leaders(@kitchen, @weight, firsts, seconds, wanted)
-  largest = largest_lane(jars, seconds)
+fn LastTerms.fit(edit self, jars: Jars, largest: Int) {
   if largest <= u16.max_value() {
-    vector_leaders(narrow, firsts, seconds, wanted)
+    if self is not :narrow(_) { self = :narrow(Terms<u16>.new(jars)) }
   } else if largest <= u32.max_value() {
-    vector_leaders(Terms<u32>.new(jars), firsts, seconds, wanted)
-  } else {
-    vector_leaders(Terms<Int>.new(jars), firsts, seconds, wanted)
+    if self is not :wide(_) { self = :wide(Terms<u32>.new(jars)) }
+  } else if self is not :widest(_) {
+    self = :widest(Terms<Int>.new(jars))
+  }
+}
+
+fn Scorer.leaders(edit self, firsts: Batch, seconds: Batch, wanted: Wanted) -> List<List<Pairing>> {
+  if @jars is some(jars) { @terms.fit(jars, largest_lane(jars, seconds)) }
+  match @terms {
+    :not_made => plain_leaders(@kitchen, @weight, firsts, seconds, wanted)
+    :narrow(terms) => vector_leaders(terms, firsts, seconds, wanted)
+    :wide(terms) => vector_leaders(terms, firsts, seconds, wanted)
+    :widest(terms) => vector_leaders(terms, firsts, seconds, wanted)
   }
 }
 
 // Returns the wanted pairings that repeat no dinner, best first.
-pub fn Scorer.best_pairings(self, firsts: Batch, seconds: Batch, wanted: Wanted) -> List<Pairing> {
+pub fn Scorer.best_pairings(
+  edit self,
+  firsts: Batch,
+  seconds: Batch,
+  wanted: Wanted,
+) -> List<Pairing> {
   var leaders = Leaders { firsts, seconds, wanted, best: [] }
   for part in @leaders(firsts, seconds, wanted) {
     for pairing in part { leaders.offer(pairing) }

@@ -75,7 +75,12 @@ fn number_rows(dinner_count: Size, extras: [Dinner]) -> List<u32> {
 }
 
 fn Rows.new<T: Lane>(terms: Terms<T>, is_common: [Bool], row_of: [u32]) -> Rows<T> {
-  var kept = List<Term<T>>.filled(terms.all.size, Term.zero()), ends: List<u32> = [0], size = 0
+  var most = 0
+  for dinner, row in row_of {
+    if row != 0 { most += terms.of(Dinner(dinner)).size }
+  }
+
+  var kept = List<Term<T>>.filled(most, Term.zero()), ends: List<u32> = [0], size = 0
   for dinner, row in row_of {
     if row == 0 { continue }
     for term in terms.of(Dinner(dinner)) {
@@ -173,8 +178,8 @@ fn Planner.add_many<T: Lane>(edit self, terms: Terms<T>, dinners: [Dinner], menu
       column = terms.all[i].column.int()
       edit mark = @marks[column]
       is_first = mark.menu != menu + 1
-      in_row = if @usages[column].terms == 0 { u32.wrap(i) } else { not_in_row }
-      @shared[count] = u32.wrap(i)
+      in_row = if @usages[column].terms == 0 { u32(i) } else { not_in_row }
+      @shared[count] = u32(i)
       count += Int((not is_first) | (in_row == not_in_row))
       (mark.menu, mark.in_row) = (menu + 1, if is_first { in_row } else { mark.in_row })
     }

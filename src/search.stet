@@ -57,7 +57,7 @@ pub fn best_weeks(kitchen: Kitchen, settings: Settings) -> Outcome {
   var seconds = late.generate(settings.menus, copy quickest[half..], edit rng)
   has_every_menu = firsts.size() < settings.menus and seconds.size() < settings.menus
 
-  scorer = Scorer(kitchen, settings.waste_weight)
+  var scorer = Scorer(kitchen, settings.waste_weight)
   var ranking = Ranking(max(settings.weeks, parent_count)), pairings = 0
   for round in 1..=settings.rounds {
     wanted = Wanted { count: ranking.capacity, limit: min(ranking.cutoff() - 1, highest_score) }

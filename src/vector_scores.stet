@@ -197,13 +197,13 @@ simd fn draw_core<T: Lane>(
   store(edit scores.above_least, sums)
   var least = Int.max_value()
   for lane in 0..block_size {
-    scores.exact[lane] = first_scores[lane] +% scores.above_least[lane].int()
+    scores.exact[lane] = first_scores[lane] + scores.above_least[lane].int()
     least = min(least, scores.exact[lane])
   }
 
   scores.least = least
   for lane in 0..block_size {
-    scores.above_least[lane] = T.low_bits(min(scores.exact[lane] -% least, T.largest))
+    scores.above_least[lane] = T.low_bits(min(scores.exact[lane] - least, T.largest))
   }
 }
 

@@ -1,5 +1,7 @@
 #!/usr/bin/env python3
 """Audits the built program on a large and a huge cookbook, and with the most weeks and rounds."""
+import os
+import subprocess
 import sys
 
 sys.dont_write_bytecode = True
@@ -7,5 +9,11 @@ from audit import DEMO, audit, random_kitchen
 from kitchens import keen_cook
 
 audit(keen_cook(), 10)
+
+# `stet test` has only one thread, so this is where threads are tried, on the file that audit wrote.
+command = [os.environ["PROGRAM"], "kitchen.txt", "--weeks", "100"]
+outputs = {subprocess.check_output(command, env={**os.environ, "STET_CORES": n}) for n in "134"}
+assert len(outputs) == 1, "the weeks depend on the number of cores"
+
 audit(random_kitchen(1000, 5000), 100)
 audit(DEMO.read_text(), 3, "--rounds", "100")
