@@ -3,7 +3,6 @@
 // A dinner that fits one night fits every night that has more time. So a set of dinners fits a set
 // of nights exactly if it does with the quickest on the tightest night, the next quickest on the
 // next tightest, and so on. Menus are made in that order, so that each set of dinners has one menu.
-import hint
 import random
 import ./batches { Batch, Dinner }
 import ./kitchen { Kitchen, Menu }
@@ -238,8 +237,6 @@ fn Variations.try_changes(
 ) -> Ranks? {
   require parents.size > 0, 1 <= slot_count <= 4, is_in_a_parent.size > 0
   require @core_of.size == @ranks.size
-
-  hint.no_inline()
 
   // These copies can stay in registers.
   var rng = shared_rng, size = @size, left = attempts, doubtful: Ranks? = none

@@ -1,5 +1,4 @@
 // Scores every pairing of a round's first and second halves, and keeps the best.
-import hint
 import parallel
 import ./batches { Batch }
 import ./jars { Jars }
@@ -44,7 +43,6 @@ fn Leaders.is_too_late(self, pairing: Pairing) -> Bool {
 
 // Pairings can be offered in any order, with the same result.
 fn Leaders.offer(edit self, pairing: Pairing) {
-  hint.no_inline()
   if pairing.score > @wanted.limit or @is_too_late(pairing) or @repeats_a_dinner(pairing) { return }
 
   // The same week always has the same score, so it can only be among the ties.

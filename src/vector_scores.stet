@@ -1,6 +1,5 @@
 // Gives the same scores as `scores.pair_scores`, with one first half in each vector lane.
 // jars.stet explains the arithmetic, and plans.stet how second halves share their work.
-import hint
 import masks
 import cpu/simd512
 import ./batches { Batch, Dinner }
@@ -92,7 +91,6 @@ inline fn draw_in_lane<T: Lane>(
       var bought = Int(rest < term.part)
       columns[column][lane] = T.low_bits(rest.int() - term.part.int() + bought * size.int())
       if term.opened != 0 {
-        hint.cold_path()
         left = columns[column + 1][lane].int() - opened(term, rest).int()
         columns[column + 1][lane] = T.low_bits(max(left, 0))
         bought = max(-left, 0)

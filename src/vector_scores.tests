@@ -1,6 +1,8 @@
 import random
 import ./jars { Jars }
-import ./kitchen { Cents, Grams, Ingredient, Kitchen, Menu, PackageGrams, max_cents, max_grams }
+import ./kitchen {
+  Cents, Grams, Ingredient, Kitchen, Menu, PackageGrams, Portion, max_cents, max_grams,
+}
 import ./samples { one_food }
 import ./scores { WasteWeight }
 import ./terms { largest_lane }
@@ -125,4 +127,23 @@ test "a sum may use every bit of a lane, and one cent more takes a wider lane" {
   jars = Jars.new(kitchen, weight) else panic("these scores are far from overflowing")
   expect largest <= largest_lane(jars, menus) <= largest + weight
   expect_plain_scores(kitchen, weight, menus, menus)
+}
+
+test "a stock of many packages, or a costly core, takes a wider lane" {
+  food = Ingredient {
+    name: "",
+    package: 1,
+    price: 1,
+    stock: each(0xfffe, 0xffff, 0x1_0000, 0x1_0001),
+  }
+
+  menus = batch_of([[0], [1]])
+  expect_plain_scores(one_food(food, [1, 5], 2), 0, menus, menus)
+
+  dear = Ingredient { name: "", package: 10, price: 40_000 }
+  varied = Batch { cores: [[1, 1]], core_of: [0], extra_count: 1, extras: [0] }
+  var kitchen = one_food(dear, [0, 6], 4)
+  kitchen.ingredients.push(dear)
+  kitchen.recipes[1].portions.push(Portion { ingredient: 1, grams: 3 })
+  expect_plain_scores(kitchen, 0, menus, varied)
 }
