@@ -31,5 +31,5 @@
   quickest dinner goes on the tightest night.
 - The same file and options always print the same weeks, on any number of cores.
 - A weight is at most 1000 kg, and a price at most 1,000,000.00. If a week's score might pass
-  42,949,672.95, the plain version scores it, which is slower. If it might pass 2^63 cents, the
-  kitchen is refused.
+  2^52 cents, the plain version scores it, which is slower. If it might pass 2^63 cents, the kitchen
+  is refused.

@@ -47,8 +47,19 @@ spoil. The first round pairs up to 4,000 random menus for each half (`--menus`).
 has fewer possible menus than `--menus`, every week is tried. Otherwise a better one may exist, and
 another `--seed` may find it.
 
-On four cores, the demo takes 0.04 s, and 5,000 recipes with 1,000 ingredients take 0.4 s. Vector
-scoring makes the demo about 60 times as fast as the plain version does.
+## Speed
+
+Every pairing is scored exactly, 256 at a time. src/jars.stet explains how a score is added up with
+no division, and src/plans.stet how menus that have dinners in common share that work.
+
+| On four cores with AVX-512 | Time | Memory |
+|-|-|-|
+| The demo | 13 ms | 3 MB |
+| 500 recipes and 250 ingredients, for the best 10 weeks | 24 ms | 6 MB |
+| 5,000 recipes and 1,000 ingredients | 100 ms | 28 MB |
+
+The second takes about half as long again with only AVX2, or if high prices or a high
+`--waste-weight` need more than 16 bits for a lane. slow/timing.py times it.
 
 ## What's proved, and what's tested
 
@@ -63,7 +74,10 @@ scoring makes the demo about 60 times as fast as the plain version does.
 it's printed, and its score has to match the one from its accounts. Otherwise the program panics.
 
 **Only tested:**
-- Vector scores equal the plain version's, on generated kitchens and at the limits.
+- Vector scores equal the plain version's, in lanes of each width, on generated kitchens and at the
+  limits.
+- The menus, the best weeks and their order are those of a plain search, and a file is read or
+  refused as a plain reader does it. Both are kept in the tests.
 - A week is found whenever one exists, and small kitchens get the same best scores as trying every
   week.
 - Reading the file, matching the names of exclusions, adding up money and printing. test/audit.py

@@ -115,7 +115,7 @@ const not_in_row = u32.max_value()
 type Planner<T> {
   usages: List<Usage<T>>,
   marks: List<Mark>,
-  shared: List<u32>,
+  shared: List<u32>,  // the draws of this menu's that can't be left to a row
   terms: List<Term<T>>,
   size: Size,
 }
@@ -185,6 +185,7 @@ fn Planner.add_many<T: Lane>(edit self, terms: Terms<T>, dinners: [Dinner], menu
     }
   }
 
+  // A jar that two extras share is taken back from both of their rows.
   first = @size
   for i in 0..count {
     term = terms.all[@shared[i]]
