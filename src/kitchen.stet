@@ -54,9 +54,47 @@ pub fn Kitchen.grams_used(self, dinners: [Size]) -> List<Size> {
   used
 }
 
-fn Recipe.add_grams(self, edit used: List<Size>) {
+pub fn Recipe.add_grams(self, edit used: List<Size>) {
   claim used.size == (old used).size
   claim every i in 0..used.size { used[i] == (old used)[i] + @exact_grams(i) }
 
   for portion in @portions { used[portion.ingredient] += portion.grams }
+}
+
+// Returns the most grams of each of the kitchen's ingredients that any one recipe uses.
+pub fn Kitchen.most_in_a_dinner(self) -> List<Size> {
+  claim result.size == @ingredients.size
+  claim every i, most in result {
+    every recipe in @recipes { recipe.exact_grams(i) <= most }
+  }
+
+  var most = List.filled(@ingredients.size, Size(0)), used = List.filled(@ingredients.size, Size(0))
+  for r, recipe in @recipes {
+    invariant every i in 0..used.size { used[i] == 0 }
+    invariant every i in 0..used.size {
+      every k in 0..r { @recipes[k].exact_grams(i) <= most[i] }
+    }
+
+    recipe.add_grams(edit used)
+    for at, portion in recipe.portions {
+      invariant every i in 0..used.size {
+        every k in 0..r { @recipes[k].exact_grams(i) <= most[i] }
+      }
+
+      invariant every i in 0..used.size { recipe.exact_grams(i) <= max(most[i], used[i]) }
+      invariant every i in 0..used.size {
+        used[i] == 0 or recipe.portions[at..].any(each => each.ingredient == i)
+      }
+
+      i = portion.ingredient
+      most[i] = max(most[i], replace(edit used[i], 0))
+    }
+  }
+
+  most
+}
+
+pub proof fn Kitchen.grams_are_limited(self, dinners: [Size], ingredient: Int, most: Size) {
+  require every recipe in @recipes { recipe.exact_grams(ingredient) <= most }
+  claim 0 <= @exact_grams(dinners, ingredient) <= most * dinners.size
 }

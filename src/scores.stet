@@ -5,6 +5,63 @@ import ./ledger { Account }
 // How many cents of purchases are as bad as one cent of food that spoils.
 pub type WasteWeight = Int where 0 <= it <= 100
 
+// The rules in README.md's words. These share nothing with the code, and don't split the week.
+
+// The fewest packages that make up for what the stock lacks.
+pub spec fn exact_packages(food: Ingredient, used: Int) -> Int {
+  max(used - food.stock, 0).ceil_div(food.package)
+}
+
+pub spec fn exact_spend(food: Ingredient, used: Int) -> Int {
+  exact_packages(food, used) * food.price
+}
+
+pub spec fn exact_waste(food: Ingredient, used: Int) -> Int {
+  left = food.stock + exact_packages(food, used) * food.package - used
+  if food.keeps or food.is_excluded { 0 } else { (left * food.price).ceil_div(food.package) }
+}
+
+pub spec fn food_score(food: Ingredient, weight: Int, used: Int) -> Int {
+  exact_spend(food, used) + weight * exact_waste(food, used)
+}
+
+pub spec fn exact_score(kitchen: Kitchen, weight: Int, dinners: [Size]) -> Int {
+  range_list(0, kitchen.ingredients.size).sum(i => {
+    food_score(kitchen.ingredients[i], weight, kitchen.exact_grams(dinners, i))
+  })
+}
+
+pub spec fn week_spend(kitchen: Kitchen, dinners: [Size]) -> Int {
+  range_list(0, kitchen.ingredients.size).sum(i => {
+    exact_spend(kitchen.ingredients[i], kitchen.exact_grams(dinners, i))
+  })
+}
+
+pub spec fn week_waste(kitchen: Kitchen, dinners: [Size]) -> Int {
+  range_list(0, kitchen.ingredients.size).sum(i => {
+    exact_waste(kitchen.ingredients[i], kitchen.exact_grams(dinners, i))
+  })
+}
+
+// A week's score is what it spends, plus the weighted value of what it wastes.
+pub proof fn score_is_spend_and_waste(kitchen: Kitchen, weight: Int, dinners: [Size]) {
+  claim exact_score(kitchen, weight, dinners)
+    == week_spend(kitchen, dinners) + weight * week_waste(kitchen, dinners)
+
+  foods = kitchen.ingredients
+  sum_scaled(
+    range_list(0, foods.size),
+    weight,
+    i => exact_waste(foods[i], kitchen.exact_grams(dinners, i)),
+    i => weight * exact_waste(foods[i], kitchen.exact_grams(dinners, i)),
+  )
+}
+
+// Nobody pays for a package that isn't needed, and nothing runs short.
+pub proof fn packages_are_fewest(food: Ingredient, used: Size, packages: Size) {
+  claim (food.stock + packages * food.package >= used) == (packages >= exact_packages(food, used))
+}
+
 // An excluded ingredient doesn't count, since no choice of dinners could save it.
 pub fn can_spoil(ingredient: Ingredient) -> Bool {
   not ingredient.keeps and not ingredient.is_excluded
@@ -15,13 +72,30 @@ fn value_of(ingredient: Ingredient, grams: Size) -> Int {
   (grams * ingredient.price).ceil_div(ingredient.package)
 }
 
+// The account balances, and has no package that wasn't needed.
+pub spec fn is_settled(food: Ingredient, account: Account) -> Bool {
+  packages = account.first_packages + account.second_packages
+  packages == exact_packages(food, account.used)
+    and account.left == food.stock + packages * food.package - account.used
+}
+
+pub spec fn are_accounts_of(kitchen: Kitchen, dinners: [Size], accounts: [Account]) -> Bool {
+  accounts.size == kitchen.ingredients.size and every i, food in kitchen.ingredients {
+    accounts[i].used == kitchen.exact_grams(dinners, i) and is_settled(food, accounts[i])
+  }
+}
+
 // Returns the cents spent on an ingredient.
 pub fn spend(ingredient: Ingredient, account: Account) -> Int {
+  claim if is_settled(ingredient, account) { result == exact_spend(ingredient, account.used) }
+
   account.packages() * ingredient.price
 }
 
 // Returns the cents' worth of an ingredient that's left to spoil.
 pub fn waste(ingredient: Ingredient, account: Account) -> Int {
+  claim if is_settled(ingredient, account) { result == exact_waste(ingredient, account.used) }
+
   // Food that was paid for is never thrown out for free.
   claim (result > 0) == (can_spoil(ingredient) and account.left > 0 and ingredient.price > 0)
 
@@ -34,6 +108,12 @@ pub data Totals { spend: Int, waste: Int }
 pub fn Totals.score(self, weight: WasteWeight) -> Int { @spend + weight * @waste }
 
 pub fn totals(kitchen: Kitchen, accounts: [Account]) -> Totals {
+  claim every dinners: Menu {
+    if are_accounts_of(kitchen, dinners, accounts) {
+      result.spend == week_spend(kitchen, dinners) and result.waste == week_waste(kitchen, dinners)
+    }
+  }
+
   var sums = Totals { spend: 0, waste: 0 }
   for i, ingredient in kitchen.ingredients {
     sums.spend += spend(ingredient, accounts[i])
@@ -49,6 +129,11 @@ fn pair_score(
   first_used: [Size],
   second_used: [Size],
 ) -> Int {
+  proved require first_used.size == kitchen.ingredients.size == second_used.size
+  claim result == range_list(0, kitchen.ingredients.size).sum(i => {
+    food_score(kitchen.ingredients[i], weight, first_used[i] + second_used[i])
+  })
+
   var score = 0
   for i, ingredient in kitchen.ingredients {
     account = ledger.account(ingredient, first_used[i], second_used[i])
@@ -58,6 +143,22 @@ fn pair_score(
   score
 }
 
+// These are the scores of the first so many pairings.
+pub spec fn has_scores(
+  kitchen: Kitchen,
+  weight: Int,
+  firsts: [Menu],
+  seconds: [Menu],
+  scores: [Int],
+) -> Bool {
+  every at, score in scores {
+    seconds.size > 0
+      and at / seconds.size < firsts.size
+      and score
+        == exact_score(kitchen, weight, firsts[at / seconds.size] + seconds[at % seconds.size])
+  }
+}
+
 // Scores every pairing. The score of `firsts[a]` with `seconds[b]` is at `a * seconds.size + b`.
 pub fn pair_scores(
   kitchen: Kitchen,
@@ -65,35 +166,65 @@ pub fn pair_scores(
   firsts: [Menu],
   seconds: [Menu],
 ) -> List<Int> {
+  claim result.size == firsts.size * seconds.size
+  claim has_scores(kitchen, weight, firsts, seconds, result)
+
   seconds_used = seconds.map(menu => kitchen.grams_used(menu))
   var scores = List<Int>()
-  for menu in firsts {
+  for a, menu in firsts {
+    invariant scores.size == a * seconds.size
+    invariant has_scores(kitchen, weight, firsts, seconds, scores)
+
     first_used = kitchen.grams_used(menu)
-    for second_used in seconds_used {
-      scores.push(pair_score(kitchen, weight, first_used, second_used))
+    for b, second_used in seconds_used {
+      invariant scores.size == a * seconds.size + b
+      invariant has_scores(kitchen, weight, firsts, seconds, scores)
+
+      score = pair_score(kitchen, weight, first_used, second_used)
+      prove score == exact_score(kitchen, weight, menu + seconds[b])
+      prove scores.size / seconds.size == a and scores.size % seconds.size == b
+      scores.push(score)
     }
   }
 
   scores
 }
 
+// Returns a number that an ingredient's score can't exceed, if at most `most_used` grams are used.
+fn food_bound(food: Ingredient, weight: WasteWeight, most_used: Size) -> Int {
+  claim every used in 0..=most_used { 0 <= food_score(food, weight, used) <= result }
+
+  most_packages = most_used.ceil_div(food.package)
+  most_left = max(food.stock, food.package)
+  most_packages * food.price + weight * value_of(food, most_left)
+}
+
 // Returns a number that no score can exceed, for any dinners on the kitchen's nights.
 pub fn upper_bound(kitchen: Kitchen, weight: WasteWeight) -> i128 {
-  var most_in_a_dinner = List.filled(kitchen.ingredients.size, 0)
-  var in_this_dinner = List.filled(kitchen.ingredients.size, 0)
-  for recipe in kitchen.recipes {
-    for portion in recipe.portions { in_this_dinner[portion.ingredient] += portion.grams }
-    for portion in recipe.portions {
-      i = portion.ingredient
-      most_in_a_dinner[i] = max(most_in_a_dinner[i], replace(edit in_this_dinner[i], 0))
-    }
+  claim every dinners: Menu {
+    if dinners.size <= kitchen.nights.size { 0 <= exact_score(kitchen, weight, dinners) <= result }
   }
 
+  most_in_a_dinner = kitchen.most_in_a_dinner()
   var bound: i128 = 0
   for i, ingredient in kitchen.ingredients {
-    most_packages = (most_in_a_dinner[i] * kitchen.nights.size).ceil_div(ingredient.package)
-    most_left = max(ingredient.stock, ingredient.package)
-    bound += i128(most_packages * ingredient.price + weight * value_of(ingredient, most_left))
+    invariant every dinners: Menu {
+      if dinners.size <= kitchen.nights.size {
+        0
+          <= range_list(0, i)
+            .sum(k => food_score(kitchen.ingredients[k], weight, kitchen.exact_grams(dinners, k)))
+          <= bound
+      }
+    }
+
+    most_used = most_in_a_dinner[i] * kitchen.nights.size
+    prove every dinners: Menu {
+      if dinners.size <= kitchen.nights.size { 0 <= kitchen.exact_grams(dinners, i) <= most_used }
+    } by {
+      kitchen.grams_are_limited(dinners, i, most_in_a_dinner[i])
+    }
+
+    bound += food_bound(ingredient, weight, most_used)
   }
 
   bound

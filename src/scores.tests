@@ -25,3 +25,12 @@ test "a week scores the same however it's split, and stays within the bound" (
   expect pair_scores(kitchen, weight, [copy dinners[..4]], [copy dinners[4..]]) == whole
   expect 0 <= whole[0] <= upper_bound(kitchen, weight)
 }
+
+test "the bound holds for a recipe that lists an ingredient twice, and for a large stock" {
+  food = Ingredient { name: "", package: 10, price: 100, stock: each(0, 1000) }
+  var kitchen = samples.one_food(food, [11, 0], 2)
+  kitchen.recipes[0].portions.push(kitchen.recipes[0].portions[0])
+  expect upper_bound(kitchen, 3) == 5 * 100 + 3 * max(food.stock, 10) * 10
+  expect pair_scores(kitchen, 3, [[0], [1]], [[0], [1]])
+    .all(score => score <= upper_bound(kitchen, 3))
+}

@@ -5,8 +5,8 @@ import ./kitchen { Kitchen }
 import ./menus { Choices }
 import ./pairings { Scorer, Wanted }
 import ./ranking { Candidate, Ranking }
-import ./scores { WasteWeight }
-import ./weeks { Week }
+import ./scores { WasteWeight, exact_score }
+import ./weeks { Week, keeps_rules }
 
 // How many of the best weeks are kept from round to round, unless more are to be printed.
 const parent_count = 32
@@ -32,8 +32,13 @@ pub type Refusal = no_nights | too_costly
 
 // The search is never trusted: each week that it returns has its rules and its score checked.
 fn checked_week(kitchen: Kitchen, weight: WasteWeight, candidate: Candidate) -> Week {
+  claim result.dinners == candidate.dinners and keeps_rules(kitchen, result.dinners)
+  claim scores.are_accounts_of(kitchen, result.dinners, result.accounts)
+  claim candidate.score == exact_score(kitchen, weight, result.dinners)
+
   week =
     Week.of(kitchen, candidate.dinners) else panic("the search proposed a week that breaks a rule")
+  proof scores.score_is_spend_and_waste(kitchen, weight, week.dinners)
   if scores.totals(kitchen, week.accounts).score(weight) != candidate.score {
     panic("the search's score differs from the week's accounts")
   }

@@ -2,6 +2,7 @@
 // so the search that proposes the dinners needn't be trusted.
 import ./kitchen { Kitchen, Menu, Recipe }
 import ./ledger { Account }
+import ./scores
 
 pub type Week {
   pub readonly dinners: Menu,
@@ -17,7 +18,7 @@ pub fn fits(kitchen: Kitchen, dinner: Size, night: Size) -> Bool {
 }
 
 // The rules in SPEC.md's words. This shares nothing with the code that tests them.
-spec fn keeps_rules(kitchen: Kitchen, dinners: [Size]) -> Bool {
+pub spec fn keeps_rules(kitchen: Kitchen, dinners: [Size]) -> Bool {
   dinners.size == kitchen.nights.size and every night, dinner in dinners {
     dinner < kitchen.recipes.size
       and kitchen.recipes[dinner].minutes <= kitchen.nights[night].minutes
@@ -55,6 +56,8 @@ pub fn Week.of(kitchen: Kitchen, dinners: [Size]) -> Week? {
       week.accounts[i].is_right(ingredient, first, second)
     }
   }
+
+  claim if result is some(week) { scores.are_accounts_of(kitchen, dinners, week.accounts) }
 
   // Nobody eats a gram of an excluded ingredient, and none is bought.
   claim if result is some(week) {
