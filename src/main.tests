@@ -97,3 +97,13 @@ test "a mistake in the command or the file exits with 2" with scenarios {
     expect run_command("kitchen") == refused(2, "no nights are listed under [nights]")
   })
 }
+
+test "a kitchen whose scores might overflow exits with 2" with scenarios {
+  names = List.filled_by(1000, i => "saffron {i}")
+  ingredients = names.map(name => "{name}: 1 g for 1000000\n").join("")
+  pantry = names.map(name => "{name}: 1000 kg\n").join("")
+  with_kitchen("{small_text}\n[ingredients]\n{ingredients}[pantry]\n{pantry}", () => {
+    expect run_command("kitchen --waste-weight 100")
+      == refused(2, "the prices and weights are too large to add up")
+  })
+}

@@ -3,6 +3,8 @@
 // A dinner that fits one night fits every night that has more time. So a set of dinners fits a set
 // of nights exactly if it does with the quickest on the tightest night, the next quickest on the
 // next tightest, and so on. Menus are made in that order, so that each set of dinners has one menu.
+part proofs/menus
+
 import random
 import ./batches { Batch, Dinner }
 import ./kitchen { Kitchen, Menu }
@@ -30,21 +32,48 @@ type Ranks = [Rank; 4]
 
 // Covers the kitchen's nights from `start` up to but not including `end`.
 pub fn Choices.new(kitchen: Kitchen, start: Size, end: Size) -> Choices {
+  claim if start == 0 and end == kitchen.nights.size { result.is_whole_week(kitchen) }
+
   dinners = List
     .filled_by(kitchen.recipes.size, dinner => Dinner(dinner))
     .filter(dinner => weeks.is_allowed(kitchen, kitchen.recipes[dinner]))
     .sorted_by(dinner => kitchen.recipes[dinner].minutes)
+
+  prove are_allowed_dinners(kitchen, dinners)
 
   var rank_of = List.filled(kitchen.recipes.size, no_rank)
   for rank, dinner in dinners { rank_of[dinner] = Rank(rank) }
 
   var slots = List<Slot>()
   for night in start..end {
+    invariant slots.size == night - start
+    invariant if start == 0 {
+      every i, slot in slots { slot.night == i and slot.is_right(kitchen, dinners) }
+    }
+
     fitting = dinners.count(dinner => weeks.fits(kitchen, dinner, night))
     slots.push(Slot { night: night - start, minutes: kitchen.nights[night].minutes, fitting })
   }
 
   Choices { dinners, rank_of, slots: slots.sorted_by(slot => slot.minutes) }
+}
+
+// Returns the week of the quickest dinners. It only fails if no week keeps the rules.
+pub fn quickest_week(kitchen: Kitchen) -> Menu {
+  claim if fails {
+    every dinners: Menu { not weeks.keeps_rules(kitchen, dinners) }
+  }
+
+  choices = Choices(kitchen, 0, kitchen.nights.size)
+  prove every dinners: Menu {
+    every rank, slot in choices.slots {
+      if weeks.keeps_rules(kitchen, dinners) { rank < slot.fitting }
+    }
+  } by {
+    if weeks.keeps_rules(kitchen, dinners) { slot_has_enough(choices, kitchen, dinners, rank) }
+  }
+
+  choices.quickest()
 }
 
 // Puts each of these dinners on its night.
@@ -56,6 +85,10 @@ pub fn Choices.arrange(self, dinners: [Size]) -> Menu {
 
 // Returns the menu of the quickest dinners. If that doesn't fit the nights, then no menu does.
 pub fn Choices.quickest(self) -> Menu {
+  claim if fails {
+    any rank, slot in @slots { rank >= slot.fitting }
+  }
+
   for rank, slot in @slots {
     if rank >= slot.fitting {
       nights = @slots.count(other => other.minutes <= slot.minutes)

@@ -201,6 +201,7 @@ fn food_bound(food: Ingredient, weight: WasteWeight, most_used: Size) -> Int {
 
 // Returns a number that no score can exceed, for any dinners on the kitchen's nights.
 pub fn upper_bound(kitchen: Kitchen, weight: WasteWeight) -> i128 {
+  claim result >= 0
   claim every dinners: Menu {
     if dinners.size <= kitchen.nights.size { 0 <= exact_score(kitchen, weight, dinners) <= result }
   }

@@ -1,7 +1,7 @@
 // Finds good weeks, by making menus for each half of the week and scoring every pairing.
 // The first round's menus are random, and each later round varies the halves of the best weeks.
 import random
-import ./kitchen { Kitchen }
+import ./kitchen { Kitchen, Menu }
 import ./menus { Choices }
 import ./pairings { Scorer, Wanted }
 import ./ranking { Candidate, Ranking }
@@ -48,12 +48,30 @@ fn checked_week(kitchen: Kitchen, weight: WasteWeight, candidate: Candidate) -> 
 
 // Returns at least one week, or else fails with a Refusal or `menus.TooFewDinners`.
 pub fn best_weeks(kitchen: Kitchen, settings: Settings) -> Outcome {
+  claim if succeeds { 1 <= result.weeks.size <= settings.weeks }
+  claim if succeeds {
+    every week in result.weeks {
+      keeps_rules(kitchen, week.dinners)
+        and scores.are_accounts_of(kitchen, week.dinners, week.accounts)
+    }
+  }
+
+  // We're only told that no week is possible if that's true.
+  claim if fails menus.TooFewDinners { .. } {
+    every dinners: Menu { not keeps_rules(kitchen, dinners) }
+  }
+
+  claim (fails Refusal.no_nights) == kitchen.nights.is_empty()
+  claim if fails Refusal.too_costly {
+    scores.upper_bound(kitchen, settings.waste_weight) >= Int.max_value()
+  }
+
   if kitchen.nights.is_empty() { fail Refusal.no_nights }
   highest_score = Int.of(scores.upper_bound(kitchen, settings.waste_weight)) else Int.max_value()
   if highest_score == Int.max_value() { fail Refusal.too_costly }
 
   // Random halves might all clash, so the halves of one week that's known to work are among them.
-  quickest = Choices(kitchen, 0, kitchen.nights.size).quickest()
+  quickest = menus.quickest_week(kitchen)
   half = kitchen.first_half_size()
   early = Choices(kitchen, 0, half)
   late = Choices(kitchen, half, kitchen.nights.size)
@@ -81,6 +99,7 @@ pub fn best_weeks(kitchen: Kitchen, settings: Settings) -> Outcome {
       late.vary(ranking.best.map(week => copy week.dinners[half..]), settings.menus, edit rng)
   }
 
+  if ranking.best.is_empty() { panic("the search lost the week that it started with") }
   best = ranking.best.first_items(settings.weeks)
   Outcome { weeks: best.map(each => checked_week(kitchen, settings.waste_weight, each)), pairings }
 }

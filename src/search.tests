@@ -61,7 +61,7 @@ test "with room for every menu, it finds the best weeks that exist" (
 
 test "if any week exists, one is found even with one menu for each half" (seed: u32, recipes: u8) {
   kitchen = samples.any_kitchen(seed, 7, 7 + recipes % 9)
-  _ = Choices(kitchen, 0, 7).quickest() catch _ { return }
+  _ = menus.quickest_week(kitchen) catch _ { return }
   expect not best_weeks(kitchen, Settings { ..roomy, menus: 1, seed }).weeks.is_empty()
 }
 

@@ -9,7 +9,16 @@ pub type Week {
   pub readonly accounts: List<Account>,  // one for each of the kitchen's ingredients
 }
 
+pub spec fn has_nothing_excluded(kitchen: Kitchen, recipe: Recipe) -> Bool {
+  every portion in recipe.portions {
+    portion.ingredient < kitchen.ingredients.size
+      and not kitchen.ingredients[portion.ingredient].is_excluded
+  }
+}
+
 pub fn is_allowed(kitchen: Kitchen, recipe: Recipe) -> Bool {
+  claim result == has_nothing_excluded(kitchen, recipe)
+
   recipe.portions.all(portion => not kitchen.ingredients[portion.ingredient].is_excluded)
 }
 
@@ -23,10 +32,7 @@ pub spec fn keeps_rules(kitchen: Kitchen, dinners: [Size]) -> Bool {
     dinner < kitchen.recipes.size
       and kitchen.recipes[dinner].minutes <= kitchen.nights[night].minutes
       and not dinners[..night].has(dinner)
-      and every portion in kitchen.recipes[dinner].portions {
-        portion.ingredient < kitchen.ingredients.size
-          and not kitchen.ingredients[portion.ingredient].is_excluded
-      }
+      and has_nothing_excluded(kitchen, kitchen.recipes[dinner])
   }
 }
 
