@@ -1,0 +1,193 @@
+// What draws from jars cost, in any order. The claims about vectors are all in these terms.
+part of jars
+
+// How many of a jar have to be bought, if `used` is drawn from it in all.
+pub spec fn Jar.bought(self, used: Int) -> Int {
+  opaque
+
+  claim result >= 0
+
+  max(used - @on_hand(), 0).ceil_div(@size)
+}
+
+pub spec fn Jar.on_hand(self) -> Int { @stock.spare * @size + @stock.rest }
+
+// What's then in the open jar, and how many full ones are left.
+pub spec fn Jar.rest(self, used: Int) -> Int {
+  opaque
+
+  claim 0 <= result < @size
+
+  (@on_hand() + @bought(used) * @size - used).floor_mod(@size)
+}
+
+pub spec fn Jar.spare(self, used: Int) -> Int {
+  opaque
+
+  claim 0 <= result and (used < 0 or result <= @stock.spare)
+
+  (@on_hand() + @bought(used) * @size - used).floor_div(@size)
+}
+
+pub proof fn Jar.starts_at_stock(self) {
+  claim @bought(0) == 0 and @rest(0) == @stock.rest and @spare(0) == @stock.spare
+}
+
+// One more draw takes no division, if the jar's level is known.
+pub proof fn Jar.step(self, used: Int, whole: Int, part: Int) {
+  require used >= 0, whole >= 0, 0 <= part < @size
+
+  spec after = used + whole * @size + part
+  spec runs_out = @rest(used) < part
+  spec opened = if runs_out { whole + 1 } else { whole }
+  claim @bought(after) == @bought(used) + max(opened - @spare(used), 0)
+  claim @rest(after) == @rest(used) - part + if runs_out { @size } else { 0 }
+  claim @spare(after) == max(@spare(used) - opened, 0)
+
+  @level_is_right(used)
+  rest = @rest(used) - part + if runs_out { @size } else { 0 }
+  @level_is_unique(
+    after,
+    @bought(used) + max(opened - @spare(used), 0),
+    max(@spare(used) - opened, 0),
+    rest,
+  )
+}
+
+spec fn Jar.is_level(self, used: Int, bought: Int, spare: Int, rest: Int) -> Bool {
+  bought >= 0
+    and spare >= 0
+    and (bought == 0 or spare == 0)
+    and 0 <= rest < @size
+    and @on_hand() + bought * @size == used + spare * @size + rest
+}
+
+proof fn Jar.level_is_right(self, used: Int) {
+  claim @is_level(used, @bought(used), @spare(used), @rest(used))
+}
+
+proof fn Jar.level_is_unique(self, used: Int, bought: Int, spare: Int, rest: Int) {
+  require @is_level(used, bought, spare, rest)
+  claim bought == @bought(used) and spare == @spare(used) and rest == @rest(used)
+
+  @level_is_right(used)
+  prove bought - spare == @bought(used) - @spare(used)
+}
+
+pub spec fn amount(jars: [Jar], draw: Draw) -> Int {
+  claim result >= 0
+
+  if draw.jar < jars.size { draw.whole * jars[draw.jar].size + draw.part } else { 0 }
+}
+
+// How much these draws take from one jar.
+pub spec fn drawn(jars: [Jar], draws: [Draw], jar: Int) -> Int {
+  claim result >= 0
+
+  draws.sum(draw => if draw.jar == jar { amount(jars, draw) } else { 0 })
+}
+
+// The price of all the jars that have to be bought for these draws.
+pub spec fn price_of(jars: [Jar], draws: [Draw]) -> Int {
+  opaque
+  range_list(0, jars.size).sum(j => jars[j].price * jars[j].bought(drawn(jars, draws, j)))
+}
+
+// The most that these draws can add to that price.
+pub spec fn most_of(jars: [Jar], draws: [Draw]) -> Int {
+  claim result >= 0
+
+  draws.sum(draw => if draw.jar < jars.size { (draw.whole + 1) * jars[draw.jar].price } else { 0 })
+}
+
+pub spec fn is_draw(jars: [Jar], draw: Draw) -> Bool {
+  draw.jar < jars.size
+    and draw.part < jars[draw.jar].size
+    and draw.whole <= jars[draw.jar].stock.spare
+}
+
+// A dinner never draws twice from one jar.
+pub spec fn are_one_dinner(jars: [Jar], draws: [Draw], most: Int) -> Bool {
+  opaque
+  most == most_of(jars, draws) and every k, draw in draws {
+    is_draw(jars, draw) and drawn(jars, draws[..k], draw.jar) == 0
+  }
+}
+
+pub spec fn Jars.is_valid(self) -> Bool {
+  opaque
+  (every draw in @every_draw { is_draw(@all, draw) }) and every cost in @costs {
+    cost.first_draw <= cost.end_draw <= @every_draw.size
+      and are_one_dinner(@all, @every_draw[cost.first_draw..cost.end_draw], cost.most)
+  }
+}
+
+// A position that isn't a recipe's stands for a dinner that uses nothing.
+pub spec fn Jars.dinner_draws(self, dinner: Int) -> [Draw] {
+  if not (0 <= dinner < @costs.size) { return [] }
+  cost = @costs[dinner]
+  if cost.first_draw <= cost.end_draw <= @every_draw.size {
+    @every_draw[cost.first_draw..cost.end_draw]
+  } else {
+    []
+  }
+}
+
+pub spec fn Jars.menu_draws(self, dinners: [Dinner]) -> [Draw] {
+  opaque
+  dinners.flat_map(dinner => @dinner_draws(dinner))
+}
+
+pub spec fn Jars.menu_fixed(self, dinners: [Dinner]) -> Int {
+  dinners.sum(dinner => if dinner < @costs.size { @costs[dinner].fixed } else { 0 })
+}
+
+pub spec fn Jars.score(self, dinners: [Dinner]) -> Int {
+  @constant + @menu_fixed(dinners) + price_of(@all, @menu_draws(dinners))
+}
+
+pub spec fn as_menu(dinners: [Dinner]) -> [Size] { dinners.map(dinner => Size(dinner)) }
+
+// Any dinners score the same from the jars as they do in the plain way.
+pub spec fn Jars.gives_scores_of(self, kitchen: Kitchen, weight: Int) -> Bool {
+  opaque
+  every run: Run {
+    @score(run.dinners) == scores.exact_score(kitchen, weight, as_menu(run.dinners))
+  }
+}
+
+// Any number of dinners.
+pub spec data Run { dinners: List<Dinner> }
+
+pub proof fn price_step(jars: [Jar], before: [Draw], draw: Draw) {
+  require draw.jar < jars.size
+
+  spec jar = jars[draw.jar]
+  spec used = drawn(jars, before, draw.jar)
+  claim price_of(jars, before + [draw]) - price_of(jars, before)
+    == jar.price * (jar.bought(used + amount(jars, draw)) - jar.bought(used))
+
+  unfold price_of(jars, before + [draw])
+  unfold price_of(jars, before)
+  sum_differs_at(
+    range_list(0, jars.size),
+    draw.jar,
+    j => jars[j].price * jars[j].bought(drawn(jars, before + [draw], j)),
+    j => jars[j].price * jars[j].bought(drawn(jars, before, j)),
+  )
+}
+
+pub proof fn nothing_is_free(jars: [Jar]) {
+  claim price_of(jars, []) == 0
+
+  prove every jar in jars { jar.bought(0) == 0 } by { jar.starts_at_stock() }
+}
+
+pub proof fn Jars.draws_join(self, a: [Dinner], b: [Dinner]) {
+  claim @menu_draws(a + b) == @menu_draws(a) + @menu_draws(b)
+}
+
+pub proof fn Jars.draws_step(self, dinners: [Dinner], at: Int) {
+  require 0 <= at < dinners.size
+  claim @menu_draws(dinners[..at + 1]) == @menu_draws(dinners[..at]) + @dinner_draws(dinners[at])
+}
