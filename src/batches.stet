@@ -23,9 +23,34 @@ pub fn Batch.size(self) -> Size { @core_of.size }
 // Returns how many extras a menu has after its first.
 pub fn Batch.more_extras(self) -> Size { max(@extra_count - 1, 0) }
 
-pub fn Batch.core(self, menu: Size) -> [Dinner] { @cores[@core_of[menu]] }
+// What a menu is, for claims. These are empty wherever the code would panic.
+pub spec fn Batch.exact_core(self, menu: Int) -> [Dinner] {
+  if 0 <= menu < @core_of.size and @core_of[menu] < @cores.size {
+    @cores[@core_of[menu]]
+  } else {
+    []
+  }
+}
+
+pub spec fn Batch.exact_extras(self, menu: Int) -> [Dinner] {
+  opaque
+  (start, end) = (menu * @extra_count, (menu + 1) * @extra_count)
+  if 0 <= start <= end <= @extras.size { @extras[start..end] } else { [] }
+}
+
+pub spec fn Batch.exact_dinners(self, menu: Int) -> [Dinner] {
+  @exact_core(menu) + @exact_extras(menu)
+}
+
+pub fn Batch.core(self, menu: Size) -> [Dinner] {
+  claim result == @exact_core(menu)
+
+  @cores[@core_of[menu]]
+}
 
 pub fn Batch.extras_of(self, menu: Size) -> [Dinner] {
+  claim result == @exact_extras(menu) and result.size == @extra_count
+
   @extras[menu * @extra_count..(menu + 1) * @extra_count]
 }
 

@@ -45,6 +45,13 @@ pub fn Jars.draws(self, dinner: Dinner) -> [Draw] {
   @every_draw[@costs[dinner].first_draw..@costs[dinner].end_draw]
 }
 
+// Returns the most that these dinners' draws can add to a score.
+pub inline fn Jars.most(self, dinners: [Dinner]) -> Int {
+  claim result == @menu_most(dinners)
+
+  dinners.sum(dinner => @costs[dinner].most)
+}
+
 // Returns what grams of an ingredient are worth in cents, rounded up, and how many parts of a cent
 // the rounding added.
 fn rounded_value(ingredient: Ingredient, grams: Size) -> (Int, Size) {

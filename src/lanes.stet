@@ -13,6 +13,11 @@ pub trait Lane: Number {
   capped_add(self, n: Self) -> Self
 }
 
+// A lane has the low bits of `n`.
+pub spec fn wraps<T: Lane>(n: Int, lane: T) -> Bool {
+  (n - lane.int()) % (if T.largest > 0xffff_ffff { 1 << 64 } else { T.largest + 1 }) == 0
+}
+
 pub u16 is Lane {
   largest = 0xffff
   inline fn low_bits(n: Int) -> u16 { u16.wrap(n) }

@@ -6,7 +6,7 @@ import ./kitchen { Kitchen }
 import ./lanes { Lane }
 import ./plans { Plan }
 import ./scores { WasteWeight }
-import ./terms { Terms, largest_lane }
+import ./terms { Terms, jars_fit, largest_lane, menus_fit }
 import ./vector_scores { block_size }
 
 // `first` and `second` are positions in their batches.
@@ -70,6 +70,8 @@ fn vector_leaders<T: Lane>(
   seconds: Batch,
   wanted: Wanted,
 ) -> List<List<Pairing>> {
+  proved require terms.is_valid() and menus_fit(terms.jars, seconds, T.largest)
+
   plan = Plan<T>.new(terms, seconds)
   menus = firsts.by_core()
   parallel.map(menus.chunks(block_size).list(), block => {
@@ -111,14 +113,30 @@ fn plain_leaders(
 // The terms that the last round used. The next one usually needs lanes of the same width.
 type LastTerms = not_made | narrow(Terms<u16>) | wide(Terms<u32>) | widest(Terms<Int>)
 
+spec fn LastTerms.are_for(self, jars: Jars?) -> Bool {
+  match self {
+    :not_made => true
+    :narrow(terms) => terms.is_valid() and jars == terms.jars
+    :wide(terms) => terms.is_valid() and jars == terms.jars
+    :widest(terms) => terms.is_valid() and jars == terms.jars
+  }
+}
+
 // `jars` is none for a kitchen that's so costly that it has to be scored in the plain way.
 pub type Scorer { kitchen: read Kitchen, weight: WasteWeight, jars: Jars?, terms: LastTerms }
+  claim if @jars is some(jars) { jars.is_valid() and jars.gives_scores_of(@kitchen, @weight) }
+  claim @terms.are_for(@jars)
 
 pub fn Scorer.new(kitchen: Kitchen, weight: WasteWeight) -> Scorer {
   Scorer { kitchen, weight, jars: Jars.new(kitchen, weight), terms: :not_made }
 }
 
 fn LastTerms.fit(edit self, jars: Jars, largest: Int) {
+  proved require @are_for(jars) and jars.is_valid() and jars_fit(jars, largest)
+  claim @are_for(jars) and self is not :not_made
+  claim if self is :narrow(_) { largest <= u16.max_value() }
+  claim if self is :wide(_) { largest <= u32.max_value() }
+
   if largest <= u16.max_value() {
     if self is not :narrow(_) { self = :narrow(Terms<u16>.new(jars)) }
   } else if largest <= u32.max_value() {

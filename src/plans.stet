@@ -19,15 +19,15 @@ import ./terms { Term, Terms }
 const part_size = 250
 
 // A core's term, which also writes the level that it leaves to the column `to`.
-pub data CoreTerm<T> { term: Term<T>, to: u32 }
+pub data CoreTerm<T: Lane> { term: Term<T>, to: u32 }
 
 // A second half. Its score is `fixed`, plus its core, its rows and its terms.
 pub data Entry { menu: u32, row: u32, first_term: u32, end_term: u32, fixed: Int }
 
 // A core, and the entries that have it.
-pub data Group<T> { core: List<CoreTerm<T>>, first_entry: Size, end_entry: Size }
+pub data Group<T: Lane> { core: List<CoreTerm<T>>, first_entry: Size, end_entry: Size }
 
-pub data Part<T> {
+pub data Part<T: Lane> {
   groups: List<Group<T>>,
   entries: List<Entry>,
   more_rows: List<u32>,  // for each entry's extras after the first
@@ -35,9 +35,9 @@ pub data Part<T> {
 }
 
 // Each row's terms end at its item of `ends`, and start where the row before it ends.
-pub data Rows<T> { terms: List<Term<T>>, ends: List<u32> }
+pub data Rows<T: Lane> { terms: List<Term<T>>, ends: List<u32> }
 
-pub data Plan<T> {
+pub data Plan<T: Lane> {
   rows: Rows<T>,
   parts: List<Part<T>>,
   more_rows: Size,     // how many each entry has
@@ -112,7 +112,7 @@ type Mark {
 const not_in_row = u32.max_value()
 
 // Collects the terms of one menu after another. Only the first `size` of `terms` are in use.
-type Planner<T> {
+type Planner<T: Lane> {
   usages: List<Usage<T>>,
   marks: List<Mark>,
   shared: List<u32>,  // the draws of this menu's that can't be left to a row
@@ -134,19 +134,12 @@ inline fn Planner.push<T: Lane>(edit self, term: Term<T>) {
 inline fn Planner.merge<T: Lane>(edit self, terms: Terms<T>, first: Size, term: Term<T>) -> Int {
   column = term.column.int()
   if @marks[column].end_term <= first {
-    @push(Term { ..term, column: @usages[column].column })
+    @push(term.moved(@usages[column].column))
     @marks[column].end_term = u32(@size)
     return 0
   }
 
-  edit other = @terms[@marks[column].end_term - 1]
-  size = terms.columns[column].size.int()
-  part = other.part.int() + term.part.int()
-  carry = Int(part >= size)
-  other.part = T.low_bits(part - carry * size)
-  if term.opened == 0 { return carry * term.price.int() }
-  other.opened = T.low_bits(other.opened.int() + term.opened.int() - 1 + carry)
-  0
+  @terms[@marks[column].end_term - 1].absorb(term, terms.columns[column].size.int())
 }
 
 // Adds the terms of a menu that has one extra, and returns its fixed cost.
@@ -157,7 +150,7 @@ inline fn Planner.add_one<T: Lane>(edit self, terms: Terms<T>, dinner: Dinner) -
   for term in draws {
     usage = @usages[term.column.int()]
     @terms[size + 1] = term.negated()
-    @terms[size] = Term { ..term, column: usage.column }
+    @terms[size] = term.moved(usage.column)
     size += usage.terms
   }
 

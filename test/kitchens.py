@@ -27,3 +27,16 @@ def keen_cook(seed=1):
             amounts[name] = rng.randint(5, packages[name])
         lines += [f"{name}: {grams} g" for name, grams in amounts.items()]
     return "\n".join(lines) + "\n"
+
+
+def many_foods(count):
+    """Each of `count` cheap ingredients is in one recipe, so only their number needs a wide lane."""
+    rng = random.Random(count)
+    lines = ["[nights]"] + [f"{night}: {minutes} min" for night, minutes in NIGHTS.items()]
+    lines.append("[ingredients]")
+    lines += [f"food {i}: {rng.randint(50, 99)} g for 0.{rng.randint(10, 99)}" for i in range(count)]
+    for i in range(count):
+        if i % 5 == 0:
+            lines.append(f"[recipe dinner {i}: 20 min]")
+        lines.append(f"food {i}: {rng.randint(1, 99)} g")
+    return "\n".join(lines) + "\n"

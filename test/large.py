@@ -6,7 +6,7 @@ import sys
 
 sys.dont_write_bytecode = True
 from audit import DEMO, audit, random_kitchen
-from kitchens import keen_cook
+from kitchens import keen_cook, many_foods
 
 audit(keen_cook(), 10)
 
@@ -17,3 +17,6 @@ assert len(outputs) == 1, "the weeks depend on the number of cores"
 
 audit(random_kitchen(1000, 5000), 100)
 audit(DEMO.read_text(), 3, "--rounds", "100")
+
+# The jars of these ingredients take more columns than a 16-bit lane can number.
+audit(many_foods(40_000), 3, "--menus", "300", "--rounds", "2")

@@ -29,6 +29,23 @@ pub spec fn Jar.spare(self, used: Int) -> Int {
   (@on_hand() + @bought(used) * @size - used).floor_div(@size)
 }
 
+// What drawing `more` adds to the price.
+pub spec fn Jar.gain(self, used: Int, more: Int) -> Int {
+  opaque
+  @price * (@bought(used + more) - @bought(used))
+}
+
+// The part of that which is certain, and so is kept out of the lanes.
+pub spec fn Jar.carried(self, more: Int) -> Int {
+  opaque
+  if @stock.spare > 0 { 0 } else { @price * (more / @size) }
+}
+
+// How many columns it takes.
+pub spec fn Jar.width(self) -> Int {
+  if @stock.spare > 0 { 2 } else { 1 }
+}
+
 pub proof fn Jar.starts_at_stock(self) {
   claim @bought(0) == 0 and @rest(0) == @stock.rest and @spare(0) == @stock.spare
 }
@@ -140,6 +157,10 @@ pub spec fn Jars.menu_draws(self, dinners: [Dinner]) -> [Draw] {
 
 pub spec fn Jars.menu_fixed(self, dinners: [Dinner]) -> Int {
   dinners.sum(dinner => if dinner < @costs.size { @costs[dinner].fixed } else { 0 })
+}
+
+pub spec fn Jars.menu_most(self, dinners: [Dinner]) -> Int {
+  dinners.sum(dinner => if dinner < @costs.size { @costs[dinner].most } else { 0 })
 }
 
 pub spec fn Jars.score(self, dinners: [Dinner]) -> Int {
