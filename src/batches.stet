@@ -3,6 +3,8 @@
 // Menus that are varied from the same parent have all but one dinner in common. Those dinners are
 // their *core*, which is stored once and can be scored once. The rest are a menu's *extras*.
 
+part proofs/batches
+
 // A position in the kitchen's recipes.
 pub type Dinner = u32
 
@@ -67,14 +69,63 @@ pub fn Batch.all(self, menu: Size, test: fn(Dinner) -> Bool) -> Bool {
   @core(menu).all(test) and @extras_of(menu).all(test)
 }
 
+pub spec fn Batch.have_one_core(self, menus: [u32]) -> Bool {
+  menus.size > 0 and every menu in menus {
+    menu < @core_of.size and menus[0] < @core_of.size and @core_of[menu] == @core_of[menus[0]]
+  }
+}
+
+// Returns where the run of menus ends that have the same core as `menus[start]`.
+pub inline fn Batch.end_of_core(self, menus: [u32], start: Size) -> Size {
+  claim start < result <= menus.size and @have_one_core(menus[start..result])
+
+  core = @core_of[menus[start]]
+  var end = start + 1
+  while end < menus.size and @core_of[menus[end]] == core {
+    invariant start < end <= menus.size
+      and every i in start..end { menus[i] < @core_of.size and @core_of[menus[i]] == core }
+
+    end += 1
+  }
+
+  end
+}
+
 // Returns the position of each menu, with those that have the same core together.
 pub fn Batch.by_core(self) -> List<u32> {
+  claim result.size == @size() and every menu in 0..@size() { result.any(each => each == menu) }
+
   var next = List.filled(@cores.size, Size(0)), total: Size = 0
-  for core in @core_of { next[core] += 1 }
-  for edit count in next { total += replace(edit count, total) }
+  for menu, core in @core_of {
+    invariant every c, count in next { count == count_with(@core_of, c, menu) }
+
+    next[core] += 1
+  }
+
+  for core, edit count in next {
+    invariant total == count_below(@core_of, core)
+    invariant every c in 0..next.size {
+      next[c] == if c < core { count_below(@core_of, c) } else { count_with(@core_of, c, @size()) }
+    }
+
+    total += replace(edit count, total)
+  }
 
   var menus = List.filled(@size(), u32(0))
   for menu, core in @core_of {
+    invariant every c, place in next {
+      place == count_below(@core_of, c) + count_with(@core_of, c, menu)
+    }
+
+    invariant every earlier in 0..menu {
+      menus.get(place_of(@core_of, earlier)) is some(each) and each == earlier
+    }
+
+    prove next.get(core) is none or next[core] == place_of(@core_of, menu)
+    prove every earlier in 0..menu { place_of(@core_of, earlier) != place_of(@core_of, menu) } by {
+      places_differ(@core_of, earlier, menu)
+    }
+
     menus[next[core]] = u32(menu)
     next[core] += 1
   }

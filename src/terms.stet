@@ -5,7 +5,7 @@
 part proofs/terms
 
 import ./batches { Batch, Dinner }
-import ./jars { Draw, Jar, Jars, amount, is_draw, most_of }
+import ./jars { Draw, Jar, Jars, amount, drawn, is_draw }
 import ./lanes { Lane, wraps }
 
 // `opened` is 0 if the jar has no spare ones in stock. Otherwise it's how many jars the term opens
@@ -121,6 +121,14 @@ pub inline fn Terms.of<T: Lane>(self, dinner: Dinner) -> [Term<T>] {
   @all[@spans[dinner].start..@spans[dinner].end]
 }
 
+// Returns what these dinners cost, apart from their terms.
+pub inline fn Terms.fixed<T: Lane>(self, dinners: [Dinner]) -> Int {
+  claim if @has_dinners() { result == @jars.menu_fixed(dinners) }
+
+  proof unfold @has_dinners()
+  dinners.sum(dinner => @spans[dinner].fixed)
+}
+
 pub inline fn Term.zero<T: Lane>() -> Term<T> {
   zero = T.low_bits(0)
   Term {
@@ -135,15 +143,36 @@ pub inline fn Term.zero<T: Lane>() -> Term<T> {
 
 // Returns the term that cancels this one.
 pub inline fn Term.negated<T: Lane>(self) -> Term<T> {
+  claim if @cents >= 0 { result.cancels(self) }
+
   Term { ..self, price: T.low_bits(-@price.int()), cents: proof_only(0 -% @cents) }
 }
 
 // Returns the same draw from another column.
-pub inline fn Term.moved<T: Lane>(self, column: T) -> Term<T> { Term { ..self, column } }
+pub inline fn Term.moved<T: Lane>(self, column: T) -> Term<T> {
+  claim result.is_moved(self, column)
+
+  Term { ..self, column }
+}
 
 // Adds another draw from the same jar, which holds `size`. Returns any fixed cost that this
 // reveals.
-pub inline fn Term.absorb<T: Lane>(edit self, other: Term<T>, size: Int) -> Int {
+pub inline fn Term.absorb<T: Lane>(
+  edit self,
+  other: Term<T>,
+  size: Int,
+  jar: ProofOnly<Jar>,
+  had: ProofOnly<Load>,
+) -> Int {
+  spec sum = had.amount + other.draw.whole * jar.size + other.draw.part
+  proved require size == jar.size <= T.largest and sum < T.largest * jar.size
+  proved require @takes(jar, had.amount)
+    and other.takes(jar, other.draw.whole * jar.size + other.draw.part)
+  proved require other.draw.part < jar.size and other.draw.whole <= jar.stock.spare
+  claim @column == old @column and @draw == old @draw
+  claim @takes(jar, sum) and result == jar.carried(sum) - jar.carried(had.amount)
+
+  proof amounts_add_up(jar, had.amount, other.draw.whole, other.draw.part, T.largest)
   part = @part.int() + other.part.int()
   carry = Int(part >= size)
   @part = T.low_bits(part - carry * size)

@@ -212,3 +212,214 @@ pub proof fn Jars.draws_step(self, dinners: [Dinner], at: Int) {
   require 0 <= at < dinners.size
   claim @menu_draws(dinners[..at + 1]) == @menu_draws(dinners[..at]) + @dinner_draws(dinners[at])
 }
+
+pub proof fn same_price(jars: [Jar], a: [Draw], b: [Draw]) {
+  require every j in 0..jars.size { drawn(jars, a, j) == drawn(jars, b, j) }
+  claim price_of(jars, a) == price_of(jars, b)
+
+  unfold price_of(jars, a)
+  unfold price_of(jars, b)
+}
+
+// What these draws add to the price, after those `before` them.
+pub spec fn gain_of(jars: [Jar], before: [Draw], draws: [Draw]) -> Int {
+  price_of(jars, before + draws) - price_of(jars, before)
+}
+
+// *Loads* say how much is drawn from each jar, so they're the same for draws in any order.
+pub spec fn loads_of(jars: [Jar], draws: [Draw]) -> [Int] {
+  opaque
+
+  claim result.size == jars.size and every j, load in result { load == drawn(jars, draws, j) }
+
+  range_list(0, jars.size).map(j => drawn(jars, draws, j))
+}
+
+// What some loads add to the price, in two parts: the one that's certain, and the one in a lane.
+pub spec fn carried_of(jars: [Jar], loads: [Int]) -> Int {
+  opaque
+  range_list(0, jars.size).sum(j => jars[j].carried(loads.get(j) else 0))
+}
+
+pub spec fn lane_gain_of(jars: [Jar], before: [Draw], loads: [Int]) -> Int {
+  opaque
+  range_list(0, jars.size).sum(j => jars[j].lane_gain(drawn(jars, before, j), loads.get(j) else 0))
+}
+
+pub spec fn Jar.lane_gain(self, used: Int, more: Int) -> Int { @gain(used, more) - @carried(more) }
+
+pub proof fn Jar.nothing_is_gained(self, used: Int) {
+  claim @gain(used, 0) == 0 and @carried(0) == 0
+}
+
+pub proof fn no_loads(jars: [Jar], before: [Draw]) {
+  claim carried_of(jars, loads_of(jars, [])) == 0
+    and lane_gain_of(jars, before, loads_of(jars, [])) == 0
+
+  prove every j, jar in jars {
+    jar.gain(drawn(jars, before, j), 0) == 0 and jar.carried(0) == 0
+  } by {
+    jar.nothing_is_gained(drawn(jars, before, j))
+  }
+
+  unfold carried_of(jars, loads_of(jars, []))
+  unfold lane_gain_of(jars, before, loads_of(jars, []))
+}
+
+pub proof fn load_changes(jars: [Jar], before: [Draw], loads: [Int], j: Int, load: Int) {
+  require 0 <= j < jars.size == loads.size
+
+  spec after = loads.with_item_at(j, load)
+  spec used = drawn(jars, before, j)
+  claim carried_of(jars, after) - jars[j].carried(load)
+    == carried_of(jars, loads) - jars[j].carried(loads[j])
+  claim lane_gain_of(jars, before, after) - jars[j].lane_gain(used, load)
+    == lane_gain_of(jars, before, loads) - jars[j].lane_gain(used, loads[j])
+
+  unfold carried_of(jars, after)
+  unfold carried_of(jars, loads)
+  unfold lane_gain_of(jars, before, after)
+  unfold lane_gain_of(jars, before, loads)
+  sum_differs_at(
+    range_list(0, jars.size),
+    j,
+    k => jars[k].carried(after.get(k) else 0),
+    k => jars[k].carried(loads.get(k) else 0),
+  )
+
+  sum_differs_at(
+    range_list(0, jars.size),
+    j,
+    k => jars[k].lane_gain(drawn(jars, before, k), after.get(k) else 0),
+    k => jars[k].lane_gain(drawn(jars, before, k), loads.get(k) else 0),
+  )
+}
+
+proof fn Jar.gain_is_limited(self, used: Int, more: Int) {
+  require used >= 0, more >= 0
+  claim 0 <= @carried(more) <= @gain(used, more)
+
+  @step(used, more / @size, more % @size)
+  unfold @gain(used, more)
+  unfold @carried(more)
+  prove @stock.spare > 0 or @bought(used + more) - @bought(used) >= more / @size
+}
+
+pub proof fn draw_is_limited(jars: [Jar], draw: Draw) {
+  require is_draw(jars, draw)
+  claim jars[draw.jar].carried(amount(jars, draw)) == 0
+}
+
+pub proof fn gain_step(jars: [Jar], before: [Draw], draw: Draw) {
+  require draw.jar < jars.size
+  claim price_of(jars, before + [draw]) - price_of(jars, before)
+    == jars[draw.jar].gain(drawn(jars, before, draw.jar), amount(jars, draw))
+
+  price_step(jars, before, draw)
+  unfold jars[draw.jar].gain(drawn(jars, before, draw.jar), amount(jars, draw))
+}
+
+proof fn gain_is_at_most(jars: [Jar], before: [Draw], draws: [Draw]) {
+  require every draw in draws { is_draw(jars, draw) }
+  claim gain_of(jars, before, draws) <= most_of(jars, draws)
+
+  if draws.last() is some(last) {
+    earlier = draws[..draws.size - 1]
+    jar = jars[last.jar]
+    used = drawn(jars, before + earlier, last.jar)
+    gain_is_at_most(jars, before, earlier)
+    price_step(jars, before + earlier, last)
+    jar.step(used, last.whole, last.part)
+    prove before + draws == (before + earlier) + [last]
+    prove jar.price * (jar.bought(used + amount(jars, last)) - jar.bought(used))
+      <= (last.whole + 1) * jar.price
+  } else {
+    prove before + draws == before
+  }
+}
+
+proof fn gain_is_split(jars: [Jar], before: [Draw], draws: [Draw]) {
+  spec loads = loads_of(jars, draws)
+  claim gain_of(jars, before, draws) == lane_gain_of(jars, before, loads) + carried_of(jars, loads)
+
+  unfold price_of(jars, before + draws)
+  unfold price_of(jars, before)
+  unfold lane_gain_of(jars, before, loads)
+  unfold carried_of(jars, loads)
+  prove every j, jar in jars {
+    jar.price * jar.bought(drawn(jars, before + draws, j))
+      == jar.price * jar.bought(drawn(jars, before, j))
+        + jar.lane_gain(drawn(jars, before, j), loads.get(j) else 0)
+        + jar.carried(loads.get(j) else 0)
+  } by {
+    unfold jar.gain(drawn(jars, before, j), loads[j])
+  }
+
+  prove price_of(jars, before + draws) == range_list(0, jars.size).sum(j => {
+    jars[j].price * jars[j].bought(drawn(jars, before, j))
+      + jars[j].lane_gain(drawn(jars, before, j), loads.get(j) else 0)
+      + jars[j].carried(loads.get(j) else 0)
+  })
+}
+
+pub proof fn Jars.menu_is_valid(self, dinners: [Dinner]) {
+  require @is_valid()
+  claim every draw in @menu_draws(dinners) { is_draw(@all, draw) }
+  claim most_of(@all, @menu_draws(dinners)) == @menu_most(dinners)
+
+  if dinners.last() is some(last) {
+    @menu_is_valid(dinners[..dinners.size - 1])
+    @draws_step(dinners, dinners.size - 1)
+    unfold @is_valid()
+    if last < @costs.size {
+      unfold are_one_dinner(@all, @dinner_draws(last), @costs[last].most)
+    }
+  } else {
+    prove @menu_draws(dinners) == []
+  }
+}
+
+// The part of a menu's price that a lane adds up is never negative, and never above `menu_most`.
+pub proof fn Jars.lane_gain_fits(self, before: [Draw], dinners: [Dinner]) {
+  require @is_valid()
+
+  spec draws = @menu_draws(dinners)
+  spec loads = loads_of(@all, draws)
+  claim gain_of(@all, before, draws) == lane_gain_of(@all, before, loads) + carried_of(@all, loads)
+  claim 0 <= lane_gain_of(@all, before, loads) <= @menu_most(dinners)
+
+  @menu_is_valid(dinners)
+  gain_is_at_most(@all, before, draws)
+  gain_is_split(@all, before, draws)
+  prove every j, jar in @all {
+    0 <= jar.carried(loads[j]) <= jar.gain(drawn(@all, before, j), loads[j])
+  } by {
+    jar.gain_is_limited(drawn(@all, before, j), loads[j])
+  }
+
+  prove carried_of(@all, loads) >= 0 by { unfold carried_of(@all, loads) }
+  prove lane_gain_of(@all, before, loads) >= 0 by { unfold lane_gain_of(@all, before, loads) }
+}
+
+proof fn drawn_is_limited(jars: [Jar], draws: [Draw], j: Int) {
+  require 0 <= j < jars.size, every draw in draws { is_draw(jars, draw) }
+  claim drawn(jars, draws, j) == 0 or drawn(jars, draws, j) < most_of(jars, draws) * jars[j].size
+
+  if draws.last() is some(last) {
+    earlier = draws[..draws.size - 1]
+    drawn_is_limited(jars, earlier, j)
+    prove most_of(jars, draws) >= most_of(jars, earlier) + last.whole + 1
+    prove most_of(jars, draws) * jars[j].size
+      >= (most_of(jars, earlier) + last.whole + 1) * jars[j].size
+    prove drawn(jars, earlier, j) <= most_of(jars, earlier) * jars[j].size
+  }
+}
+
+// So a lane can also count the jars that the menu opens.
+pub proof fn Jars.loads_fit(self, dinners: [Dinner], largest: Int) {
+  require @is_valid(), @menu_most(dinners) <= largest, largest >= 1
+  claim every j, jar in @all { drawn(@all, @menu_draws(dinners), j) < largest * jar.size } by {
+    @menu_is_valid(dinners)
+    drawn_is_limited(@all, @menu_draws(dinners), j)
+  }
+}

@@ -139,3 +139,120 @@ pub proof fn Term.is_worth_its_jars<T: Lane>(
   @draws_exactly(jar, wanted, used)
   unfold @worth(levels)
 }
+
+// One lane, at some point in its scoring: the draws so far, and what's in each column.
+pub spec data World { before: List<Draw>, levels: List<Int> }
+
+// Each jar's own column has its level.
+pub spec fn Terms.is_home<T: Lane>(self, world: World) -> Bool {
+  opaque
+  every j, jar in @jars.all {
+    j < @column_of.size
+      and holds(world.levels, @column_of[j], jar, drawn(@jars.all, world.before, j))
+  }
+}
+
+// These are the same draw, from the same column or another.
+pub spec fn Term.is_like<T: Lane>(self, other: Term<T>) -> Bool {
+  @part == other.part and @opened == other.opened and @draw == other.draw
+}
+
+pub spec fn Term.cancels<T: Lane>(self, other: Term<T>) -> Bool {
+  @is_like(other) and @column == other.column and @cents == -other.cents
+}
+
+pub spec fn Term.is_moved<T: Lane>(self, other: Term<T>, column: T) -> Bool {
+  @is_like(other) and @column == column and @cents == other.cents and @price == other.price
+}
+
+pub proof fn Term.canceled_is_worthless<T: Lane>(self, other: Term<T>, levels: [Int]) {
+  require @cancels(other)
+  claim @worth(levels) + other.worth(levels) == 0
+}
+
+pub proof fn Term.moved_takes_the_same<T: Lane>(self, other: Term<T>, jar: Jar, wanted: Int) {
+  require @is_moved(other, @column), other.takes(jar, wanted)
+  claim @takes(jar, wanted)
+}
+
+// How much these terms' draws take from one jar.
+pub spec fn taken<T: Lane>(jars: [Jar], terms: [Term<T>], jar: Int) -> Int {
+  claim result >= 0
+
+  terms.sum(term => if term.draw.jar == jar { amount(jars, term.draw) } else { 0 })
+}
+
+pub spec fn Terms.menu_terms<T: Lane>(self, dinners: [Dinner]) -> [Term<T>] {
+  opaque
+
+  claim if dinners.is_empty() { result.is_empty() }
+
+  dinners.flat_map(dinner => @exact_terms(dinner))
+}
+
+pub proof fn Terms.terms_step<T: Lane>(self, dinners: [Dinner], at: Int) {
+  require 0 <= at < dinners.size
+  claim @menu_terms(dinners[..at + 1]) == @menu_terms(dinners[..at]) + @exact_terms(dinners[at])
+}
+
+pub proof fn taken_is_drawn<T: Lane>(jars: [Jar], terms: [Term<T>], draws: [Draw], jar: Int) {
+  require terms.size == draws.size, every i, term in terms { term.draw == draws[i] }
+  claim taken(jars, terms, jar) == drawn(jars, draws, jar)
+
+  if terms.size > 0 {
+    taken_is_drawn(jars, terms[..terms.size - 1], draws[..terms.size - 1], jar)
+  }
+}
+
+pub proof fn Terms.menu_is_taken<T: Lane>(self, dinners: [Dinner], jar: Int) {
+  require @has_dinners()
+  claim taken(@jars.all, @menu_terms(dinners), jar)
+    == drawn(@jars.all, @jars.menu_draws(dinners), jar)
+
+  if dinners.last() is some(last) {
+    @menu_is_taken(dinners[..dinners.size - 1], jar)
+    @terms_step(dinners, dinners.size - 1)
+    @jars.draws_step(dinners, dinners.size - 1)
+    if last < @spans.size { @dinner_is_right(last) } else { unfold @has_dinners() }
+    taken_is_drawn(@jars.all, @exact_terms(last), @jars.dinner_draws(last), jar)
+  } else {
+    prove @jars.menu_draws(dinners) == []
+  }
+}
+
+pub proof fn Terms.has_valid_jars<T: Lane>(self) {
+  require @has_dinners()
+  claim @jars.is_valid() and every term in @all { @has_term(term) }
+
+  unfold @has_dinners()
+}
+
+pub proof fn Terms.never_draws_twice<T: Lane>(self, dinner: Dinner, at: Int) {
+  require @has_dinners(), 0 <= at < @exact_terms(dinner).size
+  claim taken(@jars.all, @exact_terms(dinner)[..at], @exact_terms(dinner)[at].draw.jar) == 0
+
+  draws = @jars.dinner_draws(dinner)
+  @dinner_is_right(dinner)
+  unfold jars.are_one_dinner(@jars.all, draws, @jars.costs[dinner].most)
+  taken_is_drawn(@jars.all, @exact_terms(dinner)[..at], draws[..at], draws[at].jar)
+}
+
+// An amount that may not fit in an Int.
+pub spec data Load { amount: Int }
+
+proof fn amounts_add_up(jar: Jar, had: Int, whole: Int, part: Int, largest: Int) {
+  require whole >= 0, 0 <= part < jar.size
+
+  spec more = whole * jar.size + part
+  spec carry = if had % jar.size + part >= jar.size { 1 } else { 0 }
+  claim more / jar.size == whole and more % jar.size == part
+  claim if had >= 0 {
+    (had + more) / jar.size == had / jar.size + whole + carry
+      and (had + more) % jar.size == had % jar.size + part - carry * jar.size
+      and (had + more >= largest * jar.size or (had + more) / jar.size < largest)
+  }
+}
+
+pub proof fn Terms.terms_join<T: Lane>(self, a: [Dinner], b: [Dinner]) {
+  claim @menu_terms(a + b) == @menu_terms(a) + @menu_terms(b)
+}

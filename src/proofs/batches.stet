@@ -1,0 +1,52 @@
+// Why sorting by core gives each menu a place of its own.
+part of batches
+
+// How many of the menus before `end` have this core.
+spec fn count_with(core_of: [u16], core: Int, end: Int) -> Int {
+  claim result >= 0
+
+  if end <= 0 { return 0 }
+  count_with(core_of, core, end - 1)
+    + if end <= core_of.size and core_of[end - 1] == core { 1 } else { 0 }
+}
+
+// How many menus have an earlier core.
+spec fn count_below(core_of: [u16], core: Int) -> Int {
+  if core <= 0 {
+    0
+  } else {
+    count_below(core_of, core - 1) + count_with(core_of, core - 1, core_of.size)
+  }
+}
+
+spec fn place_of(core_of: [u16], menu: Int) -> Int {
+  core = core_of.get(menu) else 0
+  count_below(core_of, core) + count_with(core_of, core, menu)
+}
+
+proof fn count_with_grows(core_of: [u16], core: Int, a: Int, b: Int) {
+  require 0 <= a <= b
+  claim count_with(core_of, core, a) <= count_with(core_of, core, b)
+}
+
+proof fn count_below_grows(core_of: [u16], a: Int, b: Int) {
+  require 0 <= a <= b
+  claim count_below(core_of, a) <= count_below(core_of, b)
+}
+
+proof fn places_differ(core_of: [u16], a: Int, b: Int) {
+  require 0 <= a < b < core_of.size
+  claim place_of(core_of, a) != place_of(core_of, b)
+
+  (low, high) = if core_of[a] <= core_of[b] { (a, b) } else { (b, a) }
+  core = Int(core_of[low])
+  prove count_with(core_of, core, low + 1) == count_with(core_of, core, low) + 1
+  if core == core_of[high] {
+    count_with_grows(core_of, core, low + 1, high)
+  } else {
+    count_with_grows(core_of, core, low + 1, core_of.size)
+    count_below_grows(core_of, core + 1, core_of[high])
+    prove count_below(core_of, core + 1)
+      == count_below(core_of, core) + count_with(core_of, core, core_of.size)
+  }
+}
