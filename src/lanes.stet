@@ -18,6 +18,15 @@ pub spec fn wraps<T: Lane>(n: Int, lane: T) -> Bool {
   (n - lane.int()) % (if T.largest > 0xffff_ffff { 1 << 64 } else { T.largest + 1 }) == 0
 }
 
+// The number that such a lane holds.
+pub spec fn wrapped<T: Lane>(n: Int) -> Int {
+  if T.largest > 0xffff_ffff {
+    (n + (1 << 63)).floor_mod(1 << 64) - (1 << 63)
+  } else {
+    n.floor_mod(T.largest + 1)
+  }
+}
+
 pub u16 is Lane {
   largest = 0xffff
   inline fn low_bits(n: Int) -> u16 { u16.wrap(n) }

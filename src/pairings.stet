@@ -4,83 +4,29 @@ import ./batches { Batch }
 import ./jars { Jars }
 import ./kitchen { Kitchen }
 import ./lanes { Lane }
+import ./leaders { Leaders, Pairing, Truth, Wanted }
 import ./plans { Plan }
 import ./scores { WasteWeight }
 import ./terms { Terms, jars_fit, largest_lane, menus_fit }
 import ./vector_scores { block_size }
-
-// `first` and `second` are positions in their batches.
-pub data Pairing { score: Int, first: u32, second: u32 }
-
-// Which pairings to keep: the best `count` different weeks that score at most `limit`.
-pub data Wanted { count: Int, limit: Int }
-
-// Orders pairings that have the same score. Any order would do, but another would change which
-// weeks are printed.
-fn Pairing.tie_break(self) -> (u32, u32, u32) { (@second / 32, @first, @second) }
-
-// The best pairings so far, best first.
-type Leaders { firsts: read Batch, seconds: read Batch, wanted: Wanted, best: List<Pairing> }
-
-fn Leaders.has_dinner(self, pairing: Pairing, dinner: u32) -> Bool {
-  @firsts.has(pairing.first, dinner) or @seconds.has(pairing.second, dinner)
-}
-
-fn Leaders.is_same_week(self, a: Pairing, b: Pairing) -> Bool {
-  @firsts.all(a.first, dinner => @has_dinner(b, dinner))
-    and @seconds.all(a.second, dinner => @has_dinner(b, dinner))
-}
-
-fn Leaders.repeats_a_dinner(self, pairing: Pairing) -> Bool {
-  not @seconds.all(pairing.second, dinner => not @firsts.has(pairing.first, dinner))
-}
-
-// If a kitchen has many ties, most pairings are turned away by this.
-fn Leaders.is_too_late(self, pairing: Pairing) -> Bool {
-  last = @best.get(@wanted.count - 1) else return false
-  last.score == pairing.score and last.tie_break() < pairing.tie_break()
-}
-
-// Pairings can be offered in any order, with the same result.
-fn Leaders.offer(edit self, pairing: Pairing) {
-  if pairing.score > @wanted.limit or @is_too_late(pairing) or @repeats_a_dinner(pairing) { return }
-
-  // The same week always has the same score, so it can only be among the ties.
-  var at = @best.count(other => other.score < pairing.score)
-  while at < @best.size
-      and @best[at].score == pairing.score
-      and @best[at].tie_break() < pairing.tie_break() {
-    if @is_same_week(@best[at], pairing) { return }
-    at += 1
-  }
-
-  var later = at
-  while later < @best.size and @best[later].score == pairing.score {
-    if @is_same_week(@best[later], pairing) { @best.remove(later) } else { later += 1 }
-  }
-
-  @best.insert(at, pairing)
-  @best.truncate(@wanted.count)
-  if @best.size == @wanted.count { @wanted.limit = @best[@best.size - 1].score }
-}
 
 fn vector_leaders<T: Lane>(
   terms: Terms<T>,
   firsts: Batch,
   seconds: Batch,
   wanted: Wanted,
+  truth: ProofOnly<Truth>,
 ) -> List<List<Pairing>> {
   proved require terms.is_valid() and menus_fit(terms.jars, seconds, T.largest)
+  proved require terms.jars.gives_scores_of(truth.kitchen, truth.weight)
+    and truth.firsts == firsts
+    and truth.seconds == seconds
 
   plan = Plan<T>.new(terms, seconds)
   menus = firsts.by_core()
   parallel.map(menus.chunks(block_size).list(), block => {
-    var leaders = Leaders { firsts, seconds, wanted, best: [] }
-    vector_scores.score_block(terms, plan, firsts, block, wanted.limit, (first, second, score) => {
-      leaders.offer(Pairing { score, first, second })
-      leaders.wanted.limit
-    })
-
+    var leaders = Leaders(firsts, seconds, wanted)
+    vector_scores.score_block(terms, plan, firsts, block, edit leaders, truth)
     leaders.best
   })
 }
@@ -96,7 +42,7 @@ fn plain_leaders(
   parallel.filled_by(seconds.size().ceil_div(32), block => {
     start = block * 32
     menus = List.filled_by(min(32, seconds.size() - start), i => seconds.dinners(start + i))
-    var leaders = Leaders { firsts, seconds, wanted, best: [] }
+    var leaders = Leaders(firsts, seconds, wanted)
     for at, score in scores.pair_scores(kitchen, weight, first_menus, menus) {
       if score > leaders.wanted.limit { continue }
       leaders.offer(Pairing {
@@ -148,11 +94,13 @@ fn LastTerms.fit(edit self, jars: Jars, largest: Int) {
 
 fn Scorer.leaders(edit self, firsts: Batch, seconds: Batch, wanted: Wanted) -> List<List<Pairing>> {
   if @jars is some(jars) { @terms.fit(jars, largest_lane(jars, seconds)) }
+  truth: ProofOnly<Truth> =
+    proof_only(Truth { kitchen: @kitchen, weight: @weight, firsts, seconds })
   match @terms {
     :not_made => plain_leaders(@kitchen, @weight, firsts, seconds, wanted)
-    :narrow(terms) => vector_leaders(terms, firsts, seconds, wanted)
-    :wide(terms) => vector_leaders(terms, firsts, seconds, wanted)
-    :widest(terms) => vector_leaders(terms, firsts, seconds, wanted)
+    :narrow(terms) => vector_leaders(terms, firsts, seconds, wanted, truth)
+    :wide(terms) => vector_leaders(terms, firsts, seconds, wanted, truth)
+    :widest(terms) => vector_leaders(terms, firsts, seconds, wanted, truth)
   }
 }
 
@@ -163,7 +111,7 @@ pub fn Scorer.best_pairings(
   seconds: Batch,
   wanted: Wanted,
 ) -> List<Pairing> {
-  var leaders = Leaders { firsts, seconds, wanted, best: [] }
+  var leaders = Leaders(firsts, seconds, wanted)
   for part in @leaders(firsts, seconds, wanted) {
     for pairing in part { leaders.offer(pairing) }
   }

@@ -3,7 +3,8 @@
 import random
 import ./kitchen { Kitchen, Menu }
 import ./menus { Choices }
-import ./pairings { Scorer, Wanted }
+import ./leaders { Wanted }
+import ./pairings { Scorer }
 import ./ranking { Candidate, Ranking }
 import ./scores { WasteWeight, exact_score }
 import ./weeks { Week, keeps_rules }

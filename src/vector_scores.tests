@@ -7,20 +7,40 @@ import ./samples { one_food }
 import ./scores { WasteWeight }
 import ./terms { largest_lane }
 
+// Keeps every score that it's offered.
+type Recorder { highest: Int, second_count: Size, found: List<Int?> }
+
+Recorder is Collector {
+  fn limit(self) -> Int { @highest }
+
+  fn offer(edit self, pairing: Pairing) {
+    at = Int(pairing.first) * @second_count + pairing.second
+    expect replace(edit @found[at], pairing.score) is none
+  }
+
+  spec fn offered(self) -> [Pairing] { [] }
+}
+
 // Returns each pairing's score, or none if it's over the limit, laid out like the plain scores.
 fn scores_up_to<T: Lane>(jars: Jars, firsts: Batch, seconds: Batch, limit: Int) -> List<Int?> {
   terms = Terms<T>.new(jars)
   plan = Plan<T>.new(terms, seconds)
-  var found = List<Int?>.filled(firsts.size() * seconds.size(), none)
+  found = List<Int?>.filled(firsts.size() * seconds.size(), none)
+  var recorder = Recorder { highest: limit, second_count: seconds.size(), found }
+  kitchen = Kitchen { nights: [], ingredients: [], recipes: [] }  // Only proofs read this.
   menus = firsts.by_core()
   for block in menus.chunks(block_size) {
-    score_block(terms, plan, firsts, block, limit, (first, second, score) => {
-      expect replace(edit found[Int(first) * seconds.size() + second], score) is none
-      limit
-    })
+    score_block(
+      terms,
+      plan,
+      firsts,
+      block,
+      edit recorder,
+      proof_only(Truth { kitchen, weight: 0, firsts, seconds }),
+    )
   }
 
-  found
+  recorder.found
 }
 
 fn listed(batch: Batch) -> List<Menu> { List.filled_by(batch.size(), menu => batch.dinners(menu)) }

@@ -423,3 +423,12 @@ pub proof fn Jars.loads_fit(self, dinners: [Dinner], largest: Int) {
     drawn_is_limited(@all, @menu_draws(dinners), j)
   }
 }
+
+pub proof fn Jars.gives_score(self, kitchen: Kitchen, weight: Int, dinners: [Dinner]) {
+  require @gives_scores_of(kitchen, weight)
+  claim @score(dinners) == scores.exact_score(kitchen, weight, as_menu(dinners))
+
+  unfold @gives_scores_of(kitchen, weight)
+  run = Run { dinners }
+  prove @score(run.dinners) == scores.exact_score(kitchen, weight, as_menu(run.dinners))
+}

@@ -55,6 +55,26 @@ pub spec fn scores_extras<T: Lane>(
   }
 }
 
+pub proof fn extras_are_exact<T: Lane>(
+  terms: Terms<T>,
+  usages: [Usage<T>],
+  emitted: [Term<T>],
+  extras: [Dinner],
+  fixed: Int,
+  world: World,
+) {
+  require scores_extras(terms, usages, emitted, extras, fixed), fits(terms, usages, world)
+
+  spec sum = total(emitted, world.levels)
+    + row_total(commons(usages), terms.menu_terms(extras), world.levels)
+  claim 0 <= sum <= T.largest
+  claim sum + fixed
+    == terms.jars.menu_fixed(extras)
+      + gain_of(terms.jars.all, world.before, terms.jars.menu_draws(extras))
+
+  unfold scores_extras(terms, usages, emitted, extras, fixed)
+}
+
 // How far a menu has got. `counted` has the terms whose rows have been allowed for, `loads` how
 // much has been drawn from each jar, and `fixed` the cost that merging has revealed.
 spec data Tally<T: Lane> { counted: List<Term<T>>, loads: List<Int>, fixed: Int }
