@@ -58,6 +58,8 @@ pub fn Batch.extras_of(self, menu: Size) -> [Dinner] {
 
 // Returns a menu's dinners, in no particular order.
 pub fn Batch.dinners(self, menu: Size) -> List<Size> {
+  claim result == @exact_dinners(menu).map(dinner => Size(dinner))
+
   (@core(menu) + @extras_of(menu)).map(dinner => Size(dinner))
 }
 

@@ -8,7 +8,7 @@ import ./scores { exact_score }
 pub data Pairing { score: Int, first: u32, second: u32 }
 
 // Which pairings to keep: the best `count` different weeks that score at most `limit`.
-pub data Wanted { count: Int, limit: Int }
+pub data Wanted { count: Int, limit: Int } where count >= 1
 
 // Takes the pairings that a scorer finds.
 pub trait Collector {
@@ -16,6 +16,9 @@ pub trait Collector {
   limit(self) -> Int
   offer(edit self, pairing: Pairing)
   spec offered(self) -> [Pairing]
+
+  // Nothing else about it has changed since it `was`.
+  spec continues(self, was: Self) -> Bool
 }
 
 // What a round's pairings really score.
@@ -32,7 +35,8 @@ pub spec fn Truth.score(self, first: Int, second: Int) -> Int {
 
 // The collector has only been offered exact scores since it `was`, and its limit hasn't risen.
 pub spec fn Truth.goes_on<C: Collector>(self, was: C, now: C) -> Bool {
-  now.limit() <= was.limit()
+  now.continues(was)
+    and now.limit() <= was.limit()
     and was.offered().is_prefix_of(now.offered())
     and every at in was.offered().size..now.offered().size {
       pairing = now.offered()[at]
@@ -55,47 +59,89 @@ pub spec fn Truth.has_offered<C: Collector>(
   every first in firsts { @has_pairing(collector, first, second) }
 }
 
+// The two menus have a dinner in common.
+pub spec fn clash(firsts: Batch, first: Int, seconds: Batch, second: Int) -> Bool {
+  opaque
+  seconds.exact_dinners(second).any(dinner => firsts.exact_dinners(first).has(dinner))
+}
+
+// Each of these has its exact score, which is within the limit, and repeats no dinner.
+pub spec fn Truth.are_exact(self, found: [Pairing], limit: Int) -> Bool {
+  every pairing in found {
+    pairing.score == @score(pairing.first, pairing.second) <= limit
+      and not clash(@firsts, pairing.first, @seconds, pairing.second)
+  }
+}
+
+// One that was found is as good as this pairing, unless this is over the limit or repeats a dinner.
+pub spec fn Truth.is_matched(self, found: [Pairing], limit: Int, first: Int, second: Int) -> Bool {
+  @score(first, second) > limit
+    or clash(@firsts, first, @seconds, second)
+    or found.any(pairing => pairing.score <= @score(first, second))
+}
+
+pub spec fn are_in_order(pairings: [Pairing]) -> Bool {
+  every j, later in pairings {
+    every i in 0..j { pairings[i].score <= later.score }
+  }
+}
+
 // Orders pairings that have the same score. Any order would do, but another would change which
 // weeks are printed.
 fn Pairing.tie_break(self) -> (u32, u32, u32) { (@second / 32, @first, @second) }
 
-// The best pairings so far, best first.
-pub type Leaders {
-  pub readonly firsts: read Batch,
-  pub readonly seconds: read Batch,
-  pub readonly wanted: Wanted,
-  pub readonly best: List<Pairing>,
-  pub readonly log: ProofOnly<List<Pairing>>,  // all that have been offered
-}
+// The two batches that a round pairs.
+type Halves { firsts: read Batch, seconds: read Batch }
 
-pub fn Leaders.new(firsts: Batch, seconds: Batch, wanted: Wanted) -> Leaders {
-  Leaders { firsts, seconds, wanted, best: [], log: proof_only([]) }
-}
-
-pub Leaders is Collector {
-  inline fn limit(self) -> Int { @wanted.limit }
-
-  fn offer(edit self, pairing: Pairing) {
-    claim @log == old @log + [pairing] and @wanted.limit <= old @wanted.limit
-
-    @log = proof_only(@log + [pairing])
-    @keep(pairing)
-  }
-
-  spec fn offered(self) -> [Pairing] { @log }
-}
-
-fn Leaders.has_dinner(self, pairing: Pairing, dinner: u32) -> Bool {
+fn Halves.has_dinner(self, pairing: Pairing, dinner: u32) -> Bool {
   @firsts.has(pairing.first, dinner) or @seconds.has(pairing.second, dinner)
 }
 
-fn Leaders.is_same_week(self, a: Pairing, b: Pairing) -> Bool {
+fn Halves.is_same_week(self, a: Pairing, b: Pairing) -> Bool {
   @firsts.all(a.first, dinner => @has_dinner(b, dinner))
     and @seconds.all(a.second, dinner => @has_dinner(b, dinner))
 }
 
-fn Leaders.repeats_a_dinner(self, pairing: Pairing) -> Bool {
+fn Halves.repeats_a_dinner(self, pairing: Pairing) -> Bool {
+  claim result == clash(@firsts, pairing.first, @seconds, pairing.second)
+
   not @seconds.all(pairing.second, dinner => not @firsts.has(pairing.first, dinner))
+}
+
+// The best pairings so far, best first.
+pub type Leaders {
+  halves: Halves,
+  wanted: Wanted,
+  pub readonly best: List<Pairing>,
+  first_limit: ProofOnly<Int>,
+  log: ProofOnly<List<Pairing>>,  // all that have been offered
+}
+  claim @wanted.limit == @first_limit or @wanted.limit < @first_limit and not @best.is_empty()
+  claim are_in_order(@best) and every pairing in @best {
+    pairing.score <= @wanted.limit
+      and @log.has(pairing)
+      and not clash(@halves.firsts, pairing.first, @halves.seconds, pairing.second)
+  }
+
+  // The best that was offered is never lost.
+  claim every pairing in @log {
+    pairing.score > @first_limit
+      or clash(@halves.firsts, pairing.first, @halves.seconds, pairing.second)
+      or not @best.is_empty() and @best[0].score <= pairing.score
+  }
+
+pub spec fn Leaders.are_for(self, truth: Truth, limit: Int) -> Bool {
+  @halves.firsts == truth.firsts and @halves.seconds == truth.seconds and @first_limit == limit
+}
+
+pub fn Leaders.new(firsts: Batch, seconds: Batch, wanted: Wanted) -> Leaders {
+  Leaders {
+    halves: Halves { firsts, seconds },
+    wanted,
+    best: [],
+    first_limit: proof_only(wanted.limit),
+    log: proof_only([]),
+  }
 }
 
 // If a kitchen has many ties, most pairings are turned away by this.
@@ -104,29 +150,78 @@ fn Leaders.is_too_late(self, pairing: Pairing) -> Bool {
   last.score == pairing.score and last.tie_break() < pairing.tie_break()
 }
 
-// Pairings can be offered in any order, with the same result.
-fn Leaders.keep(edit self, pairing: Pairing) {
-  claim @wanted.limit <= old @wanted.limit
-
-  if pairing.score > @wanted.limit or @is_too_late(pairing) or @repeats_a_dinner(pairing) { return }
+// Adds a pairing to those that are in order, unless its week comes earlier among them.
+fn Halves.insert(self, edit best: List<Pairing>, pairing: Pairing) {
+  proved require are_in_order(best)
+  claim are_in_order(best) and every each in best { each == pairing or (old best).has(each) }
+  claim not best.is_empty() and best[0].score <= pairing.score
+  claim (old best).is_empty() or best[0].score <= (old best)[0].score
 
   // The same week always has the same score, so it can only be among the ties.
-  var at = @best.count(other => other.score < pairing.score)
-  while at < @best.size
-      and @best[at].score == pairing.score
-      and @best[at].tie_break() < pairing.tie_break() {
-    if @is_same_week(@best[at], pairing) { return }
+  var at = 0
+  while at < best.size and best[at].score < pairing.score {
+    invariant 0 <= at <= best.size and every i in 0..at { best[i].score <= pairing.score }
+
+    at += 1
+  }
+
+  while at < best.size
+      and best[at].score == pairing.score
+      and best[at].tie_break() < pairing.tie_break() {
+    invariant 0 <= at <= best.size and every i in 0..at { best[i].score <= pairing.score }
+    invariant at == best.size or best[at].score >= pairing.score
+
+    if @is_same_week(best[at], pairing) { return }
     at += 1
   }
 
   var later = at
-  while later < @best.size and @best[later].score == pairing.score {
-    if @is_same_week(@best[later], pairing) { @best.remove(later) } else { later += 1 }
+  while later < best.size and best[later].score == pairing.score {
+    invariant at <= later <= best.size and best[..at] == (old best)[..at] and are_in_order(best)
+    invariant every i in at..best.size {
+      best[i].score >= pairing.score and (old best).has(best[i])
+    }
+
+    if @is_same_week(best[later], pairing) { best.remove(later) } else { later += 1 }
   }
 
-  @best.insert(at, pairing)
-  @best.truncate(@wanted.count)
-  if @best.size == @wanted.count {
-    @wanted.limit = min(@wanted.limit, @best[@best.size - 1].score)
+  best.insert(at, pairing)
+}
+
+pub Leaders is Collector {
+  inline fn limit(self) -> Int { @wanted.limit }
+
+  // Pairings can be offered in any order, with the same result.
+  fn offer(edit self, pairing: Pairing) {
+    claim @log == old @log + [pairing]
+      and @wanted.limit <= old @wanted.limit
+      and @continues(old self)
+
+    is_wanted = pairing.score <= @wanted.limit
+      and not @is_too_late(pairing)
+      and not @halves.repeats_a_dinner(pairing)
+    @log = proof_only(@log + [pairing])
+    if not is_wanted { return }
+    @halves.insert(edit @best, pairing)
+    @best.truncate(@wanted.count)
+    if @best.size == @wanted.count { @wanted.limit = @best[@best.size - 1].score }
+  }
+
+  spec fn offered(self) -> [Pairing] { @log }
+
+  spec fn continues(self, was: Leaders) -> Bool {
+    @halves == was.halves and @first_limit == was.first_limit
+  }
+}
+
+// So what's kept is exact, and matches any pairing that was offered or passed over.
+pub proof fn Leaders.are_right(self, truth: Truth, limit: Int) {
+  require @are_for(truth, limit),
+    every pairing in @log { pairing.score == truth.score(pairing.first, pairing.second) }
+  claim truth.are_exact(@best, limit) and are_in_order(@best)
+  claim every first: u32 {
+    every second: u32 {
+      if truth.has_pairing(self, first, second) { truth.is_matched(@best, limit, first, second) }
+    }
   }
 }

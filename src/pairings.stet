@@ -1,14 +1,55 @@
 // Scores every pairing of a round's first and second halves, and keeps the best.
-import parallel
 import ./batches { Batch }
 import ./jars { Jars }
 import ./kitchen { Kitchen }
 import ./lanes { Lane }
-import ./leaders { Leaders, Pairing, Truth, Wanted }
+import ./leaders { Leaders, Pairing, Truth, Wanted, are_in_order }
 import ./plans { Plan }
 import ./scores { WasteWeight }
 import ./terms { Terms, jars_fit, largest_lane, menus_fit }
 import ./vector_scores { block_size }
+
+// How many second halves the plain scorer takes at a time.
+const plain_block_size = 32
+
+// The blocks' leaders have exact scores, and every pairing is matched by one of them.
+spec fn are_leaders(truth: Truth, limit: Int, blocks: [List<Pairing>]) -> Bool {
+  (every found in blocks { truth.are_exact(found, limit) })
+    and every first in 0..truth.firsts.core_of.size {
+      every second in 0..truth.seconds.core_of.size {
+        blocks.any(found => truth.is_matched(found, limit, first, second))
+      }
+    }
+}
+
+fn vector_block<T: Lane>(
+  terms: Terms<T>,
+  plan: Plan<T>,
+  firsts: Batch,
+  seconds: Batch,
+  menus: [u32],
+  wanted: Wanted,
+  truth: ProofOnly<Truth>,
+) -> List<Pairing> {
+  proved require terms.is_valid() and terms.jars.gives_scores_of(truth.kitchen, truth.weight)
+  proved require truth.firsts == firsts
+    and truth.seconds == seconds
+    and plan.is_right(terms, seconds)
+  proved require every second in 0..seconds.size() { plan.has_menu(second) }
+  claim truth.are_exact(result, wanted.limit)
+  claim every first in menus {
+    every second in 0..seconds.size() { truth.is_matched(result, wanted.limit, first, second) }
+  }
+
+  var leaders = Leaders(firsts, seconds, wanted)
+  vector_scores.score_block(terms, plan, firsts, menus, edit leaders, truth)
+  proof leaders.are_right(truth, wanted.limit)
+  prove every second in 0..seconds.size() {
+    second <= u32.max_value() and truth.has_offered(leaders, menus, u32(second))
+  }
+
+  leaders.best
+}
 
 fn vector_leaders<T: Lane>(
   terms: Terms<T>,
@@ -19,16 +60,74 @@ fn vector_leaders<T: Lane>(
 ) -> List<List<Pairing>> {
   proved require terms.is_valid() and menus_fit(terms.jars, seconds, T.largest)
   proved require terms.jars.gives_scores_of(truth.kitchen, truth.weight)
-    and truth.firsts == firsts
-    and truth.seconds == seconds
+  proved require truth.firsts == firsts and truth.seconds == seconds
+  claim are_leaders(truth, wanted.limit, result)
 
   plan = Plan<T>.new(terms, seconds)
   menus = firsts.by_core()
-  parallel.map(menus.chunks(block_size).list(), block => {
-    var leaders = Leaders(firsts, seconds, wanted)
-    vector_scores.score_block(terms, plan, firsts, block, edit leaders, truth)
-    leaders.best
+  var blocks = List.filled(menus.size.ceil_div(block_size), List<Pairing>())
+  blocks.parallel_each((block, edit found) => {
+    invariant every b in 0..block { truth.are_exact(blocks[b], wanted.limit) }
+    invariant every at in 0..min(block * block_size, menus.size) {
+      every second in 0..seconds.size() {
+        truth.is_matched(blocks[at / block_size], wanted.limit, menus[at], second)
+      }
+    }
+
+    found = vector_block(
+      terms,
+      plan,
+      firsts,
+      seconds,
+      menus[block * block_size..].first_items(block_size),
+      wanted,
+      truth,
+    )
   })
+
+  blocks
+}
+
+// Pairs all the first halves with the second halves from `start` to `end`.
+fn plain_block(
+  kitchen: Kitchen,
+  weight: WasteWeight,
+  firsts: Batch,
+  seconds: Batch,
+  start: Size,
+  end: Size,
+  wanted: Wanted,
+) -> List<Pairing> {
+  spec truth = Truth { kitchen, weight, firsts, seconds }
+  require start < end <= u32.max_value() and firsts.size() <= u32.max_value()
+  claim truth.are_exact(result, wanted.limit)
+  claim every first in 0..firsts.size() {
+    every second in start..end { truth.is_matched(result, wanted.limit, first, second) }
+  }
+
+  first_menus = List.filled_by(firsts.size(), first => firsts.dinners(first))
+  menus = List.filled_by(end - start, i => seconds.dinners(start + i))
+  var leaders = Leaders(firsts, seconds, wanted)
+  spec new = leaders
+  for at, score in scores.pair_scores(kitchen, weight, first_menus, menus) {
+    invariant truth.goes_on(new, leaders)
+    invariant every first in 0..firsts.size() {
+      every second in start..end {
+        first * menus.size + second - start >= at
+          or truth.has_pairing(leaders, u32(first), u32(second))
+      }
+    }
+
+    pairing = Pairing { score, first: u32(at / menus.size), second: u32(start + at % menus.size) }
+    prove score == truth.score(pairing.first, pairing.second) by {
+      unfold truth.score(pairing.first, pairing.second)
+    }
+
+    if score <= leaders.limit() { leaders.offer(pairing) }
+  }
+
+  proof leaders.are_right(truth, wanted.limit)
+  leaders.best
 }
 
 fn plain_leaders(
@@ -38,22 +137,31 @@ fn plain_leaders(
   seconds: Batch,
   wanted: Wanted,
 ) -> List<List<Pairing>> {
-  first_menus = List.filled_by(firsts.size(), first => firsts.dinners(first))
-  parallel.filled_by(seconds.size().ceil_div(32), block => {
-    start = block * 32
-    menus = List.filled_by(min(32, seconds.size() - start), i => seconds.dinners(start + i))
-    var leaders = Leaders(firsts, seconds, wanted)
-    for at, score in scores.pair_scores(kitchen, weight, first_menus, menus) {
-      if score > leaders.wanted.limit { continue }
-      leaders.offer(Pairing {
-        score,
-        first: u32(at / menus.size),
-        second: u32(start + at % menus.size),
-      })
+  spec truth = Truth { kitchen, weight, firsts, seconds }
+  claim are_leaders(truth, wanted.limit, result)
+
+  var blocks = List.filled(seconds.size().ceil_div(plain_block_size), List<Pairing>())
+  blocks.parallel_each((block, edit found) => {
+    invariant every b in 0..block { truth.are_exact(blocks[b], wanted.limit) }
+    invariant every second in 0..min(block * plain_block_size, seconds.size()) {
+      every first in 0..firsts.size() {
+        truth.is_matched(blocks[second / plain_block_size], wanted.limit, first, second)
+      }
     }
 
-    leaders.best
+    start = block * plain_block_size
+    found = plain_block(
+      kitchen,
+      weight,
+      firsts,
+      seconds,
+      start,
+      min(start + plain_block_size, seconds.size()),
+      wanted,
+    )
   })
+
+  blocks
 }
 
 // The terms that the last round used. The next one usually needs lanes of the same width.
@@ -69,7 +177,12 @@ spec fn LastTerms.are_for(self, jars: Jars?) -> Bool {
 }
 
 // `jars` is none for a kitchen that's so costly that it has to be scored in the plain way.
-pub type Scorer { kitchen: read Kitchen, weight: WasteWeight, jars: Jars?, terms: LastTerms }
+pub type Scorer {
+  pub readonly kitchen: read Kitchen,
+  pub readonly weight: WasteWeight,
+  jars: Jars?,
+  terms: LastTerms,
+}
   claim if @jars is some(jars) { jars.is_valid() and jars.gives_scores_of(@kitchen, @weight) }
   claim @terms.are_for(@jars)
 
@@ -93,6 +206,12 @@ fn LastTerms.fit(edit self, jars: Jars, largest: Int) {
 }
 
 fn Scorer.leaders(edit self, firsts: Batch, seconds: Batch, wanted: Wanted) -> List<List<Pairing>> {
+  claim are_leaders(
+    Truth { kitchen: @kitchen, weight: @weight, firsts, seconds },
+    wanted.limit,
+    result,
+  )
+
   if @jars is some(jars) { @terms.fit(jars, largest_lane(jars, seconds)) }
   truth: ProofOnly<Truth> =
     proof_only(Truth { kitchen: @kitchen, weight: @weight, firsts, seconds })
@@ -111,9 +230,38 @@ pub fn Scorer.best_pairings(
   seconds: Batch,
   wanted: Wanted,
 ) -> List<Pairing> {
+  spec truth = Truth { kitchen: old @kitchen, weight: old @weight, firsts, seconds }
+
+  // Whichever scorer and lanes are used, each score is exact.
+  claim truth.are_exact(result, wanted.limit) and are_in_order(result)
+
+  // No better pairing is hidden by a score that came out too high, or was never worked out.
+  claim every first in 0..firsts.size() {
+    every second in 0..seconds.size() { truth.is_matched(result, wanted.limit, first, second) }
+  }
+
+  blocks = @leaders(firsts, seconds, wanted)
   var leaders = Leaders(firsts, seconds, wanted)
-  for part in @leaders(firsts, seconds, wanted) {
-    for pairing in part { leaders.offer(pairing) }
+  spec new = leaders
+  for b, block in blocks {
+    invariant truth.goes_on(new, leaders) and every k in 0..b {
+      every each in blocks[k] { leaders.offered().has(each) }
+    }
+
+    for at, pairing in block {
+      invariant truth.goes_on(new, leaders) and every k in 0..b {
+        every each in blocks[k] { leaders.offered().has(each) }
+      }
+
+      invariant every k in 0..at { leaders.offered().has(block[k]) }
+
+      leaders.offer(pairing)
+    }
+  }
+
+  proof leaders.are_right(truth, wanted.limit)
+  prove every block in blocks {
+    every each in block { leaders.best.any(pairing => pairing.score <= each.score) }
   }
 
   leaders.best

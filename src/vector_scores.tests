@@ -19,6 +19,7 @@ Recorder is Collector {
   }
 
   spec fn offered(self) -> [Pairing] { [] }
+  spec fn continues(self, _was: Recorder) -> Bool { true }
 }
 
 // Returns each pairing's score, or none if it's over the limit, laid out like the plain scores.
