@@ -30,19 +30,39 @@ const no_rank = u32.max_value()
 // A rank for each slot of a half week, in rising order, and then `no_rank` in any spare places.
 type Ranks = [Rank; 4]
 
+pub spec fn Choices.night_count(self) -> Int { @slots.size }
+
+// It's one of the dinners to choose from.
+pub spec fn Choices.has(self, dinner: Int) -> Bool {
+  @rank_of.get(dinner) is some(rank) and @dinners.get(rank) is some(found) and found == dinner
+}
+
+// A batch's menu has no more dinners than `menu`, and no others.
+pub spec fn is_among(dinners: [Dinner], menu: [Size]) -> Bool {
+  dinners.size <= menu.size and every dinner in dinners { menu.has(Size(dinner)) }
+}
+
 // Covers the kitchen's nights from `start` up to but not including `end`.
 pub fn Choices.new(kitchen: Kitchen, start: Size, end: Size) -> Choices {
   claim if start == 0 and end == kitchen.nights.size { result.is_whole_week(kitchen) }
+  claim result.night_count() == max(end - start, 0)
+  claim every dinner, recipe in kitchen.recipes {
+    if weeks.has_nothing_excluded(kitchen, recipe) { result.has(dinner) }
+  }
 
   dinners = List
     .filled_by(kitchen.recipes.size, dinner => Dinner(dinner))
     .filter(dinner => weeks.is_allowed(kitchen, kitchen.recipes[dinner]))
     .sorted_by(dinner => kitchen.recipes[dinner].minutes)
 
-  prove are_allowed_dinners(kitchen, dinners)
+  prove are_allowed_dinners(kitchen, dinners) and are_quickest_first(kitchen, dinners)
 
   var rank_of = List.filled(kitchen.recipes.size, no_rank)
-  for rank, dinner in dinners { rank_of[dinner] = Rank(rank) }
+  for rank, dinner in dinners {
+    invariant every earlier in 0..rank { rank_of[dinners[earlier]] == earlier }
+
+    rank_of[dinner] = Rank(rank)
+  }
 
   var slots = List<Slot>()
   for night in start..end {
@@ -60,6 +80,7 @@ pub fn Choices.new(kitchen: Kitchen, start: Size, end: Size) -> Choices {
 
 // Returns the week of the quickest dinners. It only fails if no week keeps the rules.
 pub fn quickest_week(kitchen: Kitchen) -> Menu {
+  claim if succeeds { weeks.keeps_rules(kitchen, result) }
   claim if fails {
     every dinners: Menu { not weeks.keeps_rules(kitchen, dinners) }
   }
@@ -73,18 +94,31 @@ pub fn quickest_week(kitchen: Kitchen) -> Menu {
     if weeks.keeps_rules(kitchen, dinners) { slot_has_enough(choices, kitchen, dinners, rank) }
   }
 
-  choices.quickest()
+  week = choices.quickest()
+  proof quickest_keeps_rules(choices, kitchen, week)
+  week
 }
 
 // Puts each of these dinners on its night.
 pub fn Choices.arrange(self, dinners: [Size]) -> Menu {
+  @fill_slots(dinners.sorted_by(each => @rank_of[each]))
+}
+
+// The same for dinners that are in order, quickest first.
+fn Choices.fill_slots(self, dinners: [Size]) -> Menu {
+  claim result.size == @slots.size
+  claim if @slots.all_distinct(slot => slot.night) {
+    every i, dinner in dinners { i < @slots.size and result.get(@slots[i].night) == dinner }
+  }
+
   var menu = List.filled(@slots.size, Size(0))
-  for i, dinner in dinners.sorted_by(each => @rank_of[each]) { menu[@slots[i].night] = dinner }
+  for i, dinner in dinners { menu[@slots[i].night] = dinner }
   menu
 }
 
 // Returns the menu of the quickest dinners. If that doesn't fit the nights, then no menu does.
 pub fn Choices.quickest(self) -> Menu {
+  claim if succeeds and @slots.all_distinct(slot => slot.night) { @is_quickest(result) }
   claim if fails {
     any rank, slot in @slots { rank >= slot.fitting }
   }
@@ -96,7 +130,7 @@ pub fn Choices.quickest(self) -> Menu {
     }
   }
 
-  @arrange(@dinners[..@slots.size].map(dinner => Size(dinner)))
+  @fill_slots(@dinners[..@slots.size].map(dinner => Size(dinner)))
 }
 
 // These two run for every random draw, so they're written to need no branches.
@@ -118,8 +152,18 @@ fn replaced(ranks: Ranks, at: Size, rank: Rank) -> Ranks {
 }
 
 fn Choices.ranks(self, menu: [Size]) -> Ranks {
+  claim menu.size <= 4
+    and every rank in result[..menu.size] { menu.any(dinner => @rank_of.get(dinner) == rank) }
+
   var ranks = [no_rank; 4]
-  for i, dinner in menu { ranks[i] = @rank_of[dinner] }
+  for i, dinner in menu {
+    invariant i <= 4 and every k in 0..4 {
+      if k < i { @rank_of.get(menu[k]) == ranks[k] } else { ranks[k] == no_rank }
+    }
+
+    ranks[i] = @rank_of[dinner]
+  }
+
   in_order(ranks)
 }
 
@@ -193,6 +237,11 @@ fn Choices.draw(self, count: Size, edit rng: random.Rng) -> List<Ranks> {
 // If there's a `required` menu, it's among them.
 pub fn Choices.generate(self, count: Size, required: Menu?, edit rng: random.Rng) -> Batch {
   require @slots.size <= 4
+  claim if required is some(menu)
+      and menu.size == @night_count()
+      and menu.all(dinner => @has(dinner)) {
+    any at in 0..result.size() { is_among(result.exact_dinners(at), menu) }
+  }
 
   // Drawing at random is slow to find the last few menus, so it's only done if there are plenty.
   plenty = 2 * count + 1
@@ -207,12 +256,41 @@ pub fn Choices.generate(self, count: Size, required: Menu?, edit rng: random.Rng
   }
 
   if required is some(menu) and not found.has(@ranks(menu)) { found[0] = @ranks(menu) }
+  batch = @batch_of(found)
+  proof if required is some(menu)
+      and menu.size == @night_count()
+      and menu.all(dinner => @has(dinner)) {
+    if found.find(@ranks(menu)) is some(at) { prove is_among(batch.exact_dinners(at), menu) }
+  }
+
+  batch
+}
+
+fn Choices.batch_of(self, found: [Ranks]) -> Batch {
+  require @slots.size <= 4
+  claim result.size() == found.size
+  claim every at, ranks in found { @are_dinners(ranks, result.exact_dinners(at)) }
 
   var batch = Batch(@slots.size)
   batch.core_of.grow_by(found.size, 0)
   batch.extras.reserve(found.size * @slots.size)
-  for ranks in found {
-    for rank in ranks[..@slots.size] { batch.extras.push(@dinners[rank]) }
+  for at, ranks in found {
+    invariant batch.extras.size == at * @slots.size and @have_dinners(found[..at], batch.extras)
+
+    spec earlier = batch.extras
+    for i, rank in ranks[..@slots.size] {
+      invariant batch.extras.size == earlier.size + i and earlier.is_prefix_of(batch.extras)
+      invariant every k in 0..i { @dinners.get(ranks[k]) == batch.extras[earlier.size + k] }
+
+      batch.extras.push(@dinners[rank])
+    }
+
+    proof @one_more_menu(found, at, earlier, batch.extras)
+  }
+
+  prove found[..found.size] == found
+  prove every at, ranks in found { @are_dinners(ranks, batch.exact_dinners(at)) } by {
+    @menu_is_in_batch(found, batch, at)
   }
 
   batch

@@ -6,6 +6,9 @@ pub data Candidate { score: Int, dinners: Menu }
 // `best` has the lowest score first. Of two weeks that tie, the one that was offered first wins.
 pub type Ranking { pub readonly capacity: Int, pub readonly best: List<Candidate> }
   where capacity >= 1
+  claim every j, later in @best {
+    every i in 0..j { @best[i].score <= later.score }
+  }
 
 pub fn Ranking.new(capacity: Int) -> Ranking { Ranking { capacity, best: [] } }
 
@@ -16,6 +19,15 @@ pub fn Ranking.cutoff(self) -> Int {
 
 // The same dinners on other nights have the same score, and don't count as another week.
 pub fn Ranking.offer(edit self, candidate: Candidate) {
+  // The best score so far is never lost.
+  claim if candidate.score < Int.max_value() {
+    not @best.is_empty() and @best[0].score <= candidate.score
+  }
+
+  claim if (old @best).first() is some(first) {
+    not @best.is_empty() and @best[0].score <= first.score
+  }
+
   if candidate.score >= @cutoff() { return }
   is_known = @best.any(other => {
     other.score == candidate.score and other.dinners.all(dinner => candidate.dinners.has(dinner))

@@ -1,9 +1,12 @@
 // Finds good weeks, by making menus for each half of the week and scoring every pairing.
 // The first round's menus are random, and each later round varies the halves of the best weeks.
+part proofs/search
+
 import random
+import ./jars { as_menu }
 import ./kitchen { Kitchen, Menu }
-import ./menus { Choices }
-import ./leaders { Wanted }
+import ./menus { Choices, is_among }
+import ./leaders { Truth, Wanted, clash }
 import ./pairings { Scorer }
 import ./ranking { Candidate, Ranking }
 import ./scores { WasteWeight, exact_score }
@@ -57,6 +60,16 @@ pub fn best_weeks(kitchen: Kitchen, settings: Settings) -> Outcome {
     }
   }
 
+  // The best comes first.
+  claim if succeeds {
+    every j, later in result.weeks {
+      every i in 0..j {
+        exact_score(kitchen, settings.waste_weight, result.weeks[i].dinners)
+          <= exact_score(kitchen, settings.waste_weight, later.dinners)
+      }
+    }
+  }
+
   // We're only told that no week is possible if that's true.
   claim if fails menus.TooFewDinners { .. } {
     every dinners: Menu { not keeps_rules(kitchen, dinners) }
@@ -83,9 +96,21 @@ pub fn best_weeks(kitchen: Kitchen, settings: Settings) -> Outcome {
 
   var scorer = Scorer(kitchen, settings.waste_weight)
   var ranking = Ranking(max(settings.weeks, parent_count)), pairings = 0
+  spec truth = Truth { kitchen, weight: settings.waste_weight, firsts, seconds }
+  prove has_a_week(truth, highest_score) by {
+    halves_make_a_week(truth, quickest, half, highest_score)
+  }
+
   for round in 1..=settings.rounds {
+    invariant not ranking.best.is_empty()
+      or round == 1 and firsts == truth.firsts and seconds == truth.seconds
+
     wanted = Wanted { count: ranking.capacity, limit: min(ranking.cutoff() - 1, highest_score) }
-    for pairing in scorer.best_pairings(firsts, seconds, wanted) {
+    found = scorer.best_pairings(firsts, seconds, wanted)
+    prove not ranking.best.is_empty() or not found.is_empty()
+    for at, pairing in found {
+      invariant not ranking.best.is_empty() or at == 0 and not found.is_empty()
+
       dinners =
         early.arrange(firsts.dinners(pairing.first)) + late.arrange(seconds.dinners(pairing.second))
       ranking.offer(Candidate { score: pairing.score, dinners })
@@ -100,7 +125,6 @@ pub fn best_weeks(kitchen: Kitchen, settings: Settings) -> Outcome {
       late.vary(ranking.best.map(week => copy week.dinners[half..]), settings.menus, edit rng)
   }
 
-  if ranking.best.is_empty() { panic("the search lost the week that it started with") }
   best = ranking.best.first_items(settings.weeks)
   Outcome { weeks: best.map(each => checked_week(kitchen, settings.waste_weight, each)), pairings }
 }

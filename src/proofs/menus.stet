@@ -1,4 +1,4 @@
-// Why no week exists if the quickest dinners don't fit.
+// Why the quickest dinners make a week if any do, and why a batch has the menu that it's asked for.
 part of menus
 
 // These are all the recipes that have nothing excluded.
@@ -7,6 +7,18 @@ spec fn are_allowed_dinners(kitchen: Kitchen, dinners: [Dinner]) -> Bool {
     and every dinner, recipe in kitchen.recipes {
       if weeks.has_nothing_excluded(kitchen, recipe) {
         any other in dinners { other == dinner }
+      }
+    }
+}
+
+spec fn are_quickest_first(kitchen: Kitchen, dinners: [Dinner]) -> Bool {
+  (every dinner in dinners {
+    dinner < kitchen.recipes.size and weeks.has_nothing_excluded(kitchen, kitchen.recipes[dinner])
+  })
+    and dinners.all_distinct(dinner => dinner)
+    and every j, later in dinners {
+      every i in 0..j {
+        kitchen.recipes[dinners[i]].minutes <= kitchen.recipes[later].minutes
       }
     }
 }
@@ -22,11 +34,14 @@ spec fn Slot.is_right(self, kitchen: Kitchen, dinners: [Dinner]) -> Bool {
 }
 
 spec fn Choices.is_whole_week(self, kitchen: Kitchen) -> Bool {
-  are_allowed_dinners(kitchen, @dinners) and every j, slot in @slots {
-    slot.is_right(kitchen, @dinners) and every i in 0..j {
-      @slots[i].minutes <= slot.minutes and @slots[i].night != slot.night
+  @slots.size == kitchen.nights.size
+    and are_quickest_first(kitchen, @dinners)
+    and are_allowed_dinners(kitchen, @dinners)
+    and every j, slot in @slots {
+      slot.is_right(kitchen, @dinners) and every i in 0..j {
+        @slots[i].minutes <= slot.minutes and @slots[i].night != slot.night
+      }
     }
-  }
 }
 
 // A week has a different dinner for each slot up to this one, and they all fit this one.
@@ -40,4 +55,67 @@ proof fn slot_has_enough(choices: Choices, kitchen: Kitchen, week: [Size], rank:
   quick =
     choices.dinners.filter(dinner => is_within(kitchen, dinner, minutes)).map(dinner => Int(dinner))
   pigeonhole(choices.slots[..rank + 1], slot => Int(week.get(slot.night) else 0), quick)
+}
+
+spec fn Choices.is_quickest(self, menu: [Size]) -> Bool {
+  menu.size == @slots.size <= @dinners.size and every rank, slot in @slots {
+    rank < slot.fitting and slot.night < menu.size and menu[slot.night] == @dinners[rank]
+  }
+}
+
+proof fn fitting_are_first(kitchen: Kitchen, dinners: [Dinner], minutes: Int, rank: Size) {
+  require are_quickest_first(kitchen, dinners),
+    rank < dinners.count(dinner => is_within(kitchen, dinner, minutes))
+  claim rank < dinners.size and is_within(kitchen, dinners[rank], minutes)
+
+  if rank < dinners.size and not is_within(kitchen, dinners[rank], minutes) {
+    prove dinners[rank..].count(dinner => is_within(kitchen, dinner, minutes)) == 0
+    prove dinners == dinners[..rank] + dinners[rank..]
+  }
+}
+
+proof fn quickest_keeps_rules(choices: Choices, kitchen: Kitchen, week: [Size]) {
+  require choices.is_whole_week(kitchen), choices.is_quickest(week)
+  claim weeks.keeps_rules(kitchen, week)
+
+  pigeonhole_in_range(choices.slots, slot => Int(slot.night), 0, week.size)
+  prove every rank, slot in choices.slots {
+    is_within(kitchen, choices.dinners[rank], slot.minutes)
+  } by {
+    fitting_are_first(kitchen, choices.dinners, slot.minutes, rank)
+  }
+
+  prove every night in 0..week.size {
+    every earlier in 0..night { week[earlier] != week[night] }
+  }
+}
+
+spec fn Choices.are_dinners(self, ranks: Ranks, dinners: [Dinner]) -> Bool {
+  dinners.size == @slots.size <= 4
+    and every i, dinner in dinners { @dinners.get(ranks[i]) == dinner }
+}
+
+// `extras` has the dinners of these menus, one after another.
+spec fn Choices.have_dinners(self, found: [Ranks], extras: [Dinner]) -> Bool {
+  every at, ranks in found {
+    extras.slice(at * @slots.size, (at + 1) * @slots.size) is some(dinners)
+      and @are_dinners(ranks, dinners)
+  }
+}
+
+proof fn Choices.one_more_menu(self, found: [Ranks], at: Int, earlier: [Dinner], extras: [Dinner]) {
+  require 0 <= at < found.size,
+    earlier.size == at * @slots.size,
+    @have_dinners(found[..at], earlier)
+  require earlier.is_prefix_of(extras), @are_dinners(found[at], extras[earlier.size..])
+  claim @have_dinners(found[..at + 1], extras)
+}
+
+proof fn Choices.menu_is_in_batch(self, found: [Ranks], batch: Batch, at: Int) {
+  require 0 <= at < found.size, @have_dinners(found, batch.extras), batch.extra_count == @slots.size
+  require every core in batch.cores { core.is_empty() }
+  claim @are_dinners(found[at], batch.exact_dinners(at))
+
+  unfold batch.exact_extras(at)
+  prove batch.exact_dinners(at) == batch.exact_extras(at)
 }
