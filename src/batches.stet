@@ -83,12 +83,7 @@ pub inline fn Batch.end_of_core(self, menus: [u32], start: Size) -> Size {
 
   core = @core_of[menus[start]]
   var end = start + 1
-  while end < menus.size and @core_of[menus[end]] == core {
-    invariant start < end <= menus.size
-      and every i in start..end { menus[i] < @core_of.size and @core_of[menus[i]] == core }
-
-    end += 1
-  }
+  while end < menus.size and @core_of[menus[end]] == core { end += 1 }
 
   end
 }
@@ -98,11 +93,7 @@ pub fn Batch.by_core(self) -> List<u32> {
   claim result.size == @size() and every menu in 0..@size() { result.any(each => each == menu) }
 
   var next = List.filled(@cores.size, Size(0)), total: Size = 0
-  for menu, core in @core_of {
-    invariant every c, count in next { count == count_with(@core_of, c, menu) }
-
-    next[core] += 1
-  }
+  for core in @core_of { next[core] += 1 }
 
   for core, edit count in next {
     invariant total == count_below(@core_of, core)
@@ -123,7 +114,6 @@ pub fn Batch.by_core(self) -> List<u32> {
       menus.get(place_of(@core_of, earlier)) is some(each) and each == earlier
     }
 
-    prove next.get(core) is none or next[core] == place_of(@core_of, menu)
     prove every earlier in 0..menu { place_of(@core_of, earlier) != place_of(@core_of, menu) } by {
       places_differ(@core_of, earlier, menu)
     }

@@ -106,15 +106,8 @@ fn Shelf.new(kitchen: Kitchen, weight: WasteWeight) -> Shelf {
     food_in: proof_only([]),
   }
 
-  for r, recipe in kitchen.recipes {
-    invariant shelf.is_right(kitchen, weight)
-    invariant every k in 0..r { shelf.has_jars_for(kitchen, kitchen.recipes[k].portions) }
-
-    for at, portion in recipe.portions {
-      invariant shelf.is_right(kitchen, weight)
-      invariant every k in 0..r { shelf.has_jars_for(kitchen, kitchen.recipes[k].portions) }
-      invariant shelf.has_jars_for(kitchen, recipe.portions[..at])
-
+  for recipe in kitchen.recipes {
+    for portion in recipe.portions {
       i = portion.ingredient
       if shelf.jar_of[i] is none and kitchen.ingredients[i].price > 0 {
         shelf.add(kitchen, weight, i)
@@ -146,7 +139,6 @@ inline fn Bill.add_draw(edit self, jars: [Jar], position: u32, amount: Size) {
   if uncertain == 0 and part == 0 { return }
   @most += (uncertain + 1) * jar.price
   draw = Draw { jar: position, whole: u32(uncertain), part: u32(part) }
-  proof one_more_draw(jars, @draws, draw, old @most)
   @draws.push(draw)
 }
 
@@ -181,7 +173,6 @@ inline fn Bill.add_food(
     }
   }
 
-  proof if food.price == 0 { zero_grams_cost_nothing(food, weight, grams) }
   proof food_is_added(kitchen, weight, shelf, old self, self, added, i, grams)
 }
 
@@ -206,9 +197,6 @@ fn Bill.start_over(
   spec var added = range_list(0, totals.size).map(_ => 0)
   proof empty_bill(kitchen, weight, shelf, added)
   for at, portion in recipe.portions {
-    invariant are_one_dinner(shelf.jars, @draws, @most)
-    invariant is_bill_for(kitchen, weight, shelf, @draws, @fixed, added)
-    invariant added.size == totals.size == kitchen.ingredients.size
     invariant every i, total in totals {
       added[i] + total == recipe.exact_grams(i)
         and 0 <= added[i] <= 1 << 56
@@ -246,7 +234,6 @@ pub fn Jars.new(kitchen: Kitchen, weight: WasteWeight) -> Jars? {
   var bill = Bill { fixed: 0, most: 0, draws: [] }
   var totals = List.filled(kitchen.ingredients.size, Size(0))
   for r, recipe in kitchen.recipes {
-    invariant totals.size == kitchen.ingredients.size and every total in totals { total == 0 }
     invariant costs.size == r and are_costs_for(kitchen, weight, shelf, costs, every_draw)
 
     bill.start_over(kitchen, weight, shelf, recipe, edit totals)
@@ -258,7 +245,6 @@ pub fn Jars.new(kitchen: Kitchen, weight: WasteWeight) -> Jars? {
       end_draw: first_draw + bill.draws.size,
     }
 
-    proof one_more_cost(kitchen, weight, shelf, costs, every_draw, cost, bill.draws)
     every_draw.extend(bill.draws)
     costs.push(cost)
   }

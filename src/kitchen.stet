@@ -71,9 +71,6 @@ pub fn Kitchen.most_in_a_dinner(self) -> List<Size> {
   var most = List.filled(@ingredients.size, Size(0)), used = List.filled(@ingredients.size, Size(0))
   for r, recipe in @recipes {
     invariant every i in 0..used.size { used[i] == 0 }
-    invariant every i in 0..used.size {
-      every k in 0..r { @recipes[k].exact_grams(i) <= most[i] }
-    }
 
     recipe.add_grams(edit used)
     for at, portion in recipe.portions {

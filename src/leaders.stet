@@ -168,20 +168,12 @@ fn Halves.insert(self, edit best: List<Pairing>, pairing: Pairing) {
   while at < best.size
       and best[at].score == pairing.score
       and best[at].tie_break() < pairing.tie_break() {
-    invariant 0 <= at <= best.size and every i in 0..at { best[i].score <= pairing.score }
-    invariant at == best.size or best[at].score >= pairing.score
-
     if @is_same_week(best[at], pairing) { return }
     at += 1
   }
 
   var later = at
   while later < best.size and best[later].score == pairing.score {
-    invariant at <= later <= best.size and best[..at] == (old best)[..at] and are_in_order(best)
-    invariant every i in at..best.size {
-      best[i].score >= pairing.score and (old best).has(best[i])
-    }
-
     if @is_same_week(best[later], pairing) { best.remove(later) } else { later += 1 }
   }
 

@@ -279,18 +279,10 @@ fn Choices.batch_of(self, found: [Ranks]) -> Batch {
 
     spec earlier = batch.extras
     for i, rank in ranks[..@slots.size] {
-      invariant batch.extras.size == earlier.size + i and earlier.is_prefix_of(batch.extras)
       invariant every k in 0..i { @dinners.get(ranks[k]) == batch.extras[earlier.size + k] }
 
       batch.extras.push(@dinners[rank])
     }
-
-    proof @one_more_menu(found, at, earlier, batch.extras)
-  }
-
-  prove found[..found.size] == found
-  prove every at, ranks in found { @are_dinners(ranks, batch.exact_dinners(at)) } by {
-    @menu_is_in_batch(found, batch, at)
   }
 
   batch

@@ -44,9 +44,6 @@ fn vector_block<T: Lane>(
   var leaders = Leaders(firsts, seconds, wanted)
   vector_scores.score_block(terms, plan, firsts, menus, edit leaders, truth)
   proof leaders.are_right(truth, wanted.limit)
-  prove every second in 0..seconds.size() {
-    second <= u32.max_value() and truth.has_offered(leaders, menus, u32(second))
-  }
 
   leaders.best
 }
@@ -108,9 +105,7 @@ fn plain_block(
   first_menus = List.filled_by(firsts.size(), first => firsts.dinners(first))
   menus = List.filled_by(end - start, i => seconds.dinners(start + i))
   var leaders = Leaders(firsts, seconds, wanted)
-  spec new = leaders
   for at, score in scores.pair_scores(kitchen, weight, first_menus, menus) {
-    invariant truth.goes_on(new, leaders)
     invariant every first in 0..firsts.size() {
       every second in start..end {
         first * menus.size + second - start >= at
@@ -119,9 +114,7 @@ fn plain_block(
     }
 
     pairing = Pairing { score, first: u32(at / menus.size), second: u32(start + at % menus.size) }
-    prove score == truth.score(pairing.first, pairing.second) by {
-      unfold truth.score(pairing.first, pairing.second)
-    }
+    prove score == truth.score(pairing.first, pairing.second)
 
     if score <= leaders.limit() { leaders.offer(pairing) }
   }
@@ -142,7 +135,6 @@ fn plain_leaders(
 
   var blocks = List.filled(seconds.size().ceil_div(plain_block_size), List<Pairing>())
   blocks.parallel_each((block, edit found) => {
-    invariant every b in 0..block { truth.are_exact(blocks[b], wanted.limit) }
     invariant every second in 0..min(block * plain_block_size, seconds.size()) {
       every first in 0..firsts.size() {
         truth.is_matched(blocks[second / plain_block_size], wanted.limit, first, second)
@@ -244,10 +236,6 @@ pub fn Scorer.best_pairings(
   var leaders = Leaders(firsts, seconds, wanted)
   spec new = leaders
   for b, block in blocks {
-    invariant truth.goes_on(new, leaders) and every k in 0..b {
-      every each in blocks[k] { leaders.offered().has(each) }
-    }
-
     for at, pairing in block {
       invariant truth.goes_on(new, leaders) and every k in 0..b {
         every each in blocks[k] { leaders.offered().has(each) }
@@ -259,7 +247,6 @@ pub fn Scorer.best_pairings(
     }
   }
 
-  proof leaders.are_right(truth, wanted.limit)
   prove every block in blocks {
     every each in block { leaders.best.any(pairing => pairing.score <= each.score) }
   }

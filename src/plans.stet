@@ -102,8 +102,6 @@ fn number_rows(dinner_count: Size, extras: [Dinner]) -> List<u32> {
     row *= count
   }
 
-  proof numbering_keeps_rows(marked, row_of)
-
   row_of
 }
 
@@ -121,11 +119,10 @@ fn Rows.new<T: Lane>(terms: Terms<T>, is_common: [Bool], row_of: [u32]) -> Rows<
     invariant 0 <= size <= kept.size
       and ends.size == rows_before(row_of, dinner) + 1
       and ends[ends.size - 1] == size
-    invariant are_rows(terms, is_common, row_of[..dinner], kept[..size], ends)
 
     if row == 0 { continue }
     draws = terms.of(Dinner(dinner))
-    spec (earlier, earlier_ends) = (kept[..size], ends)
+    spec earlier = kept[..size]
     for at, term in draws {
       invariant 0 <= size <= kept.size and kept[..size] == earlier + in_rows(is_common, draws[..at])
 
@@ -134,8 +131,6 @@ fn Rows.new<T: Lane>(terms: Terms<T>, is_common: [Bool], row_of: [u32]) -> Rows<
     }
 
     ends.push(u32(size))
-    prove draws[..draws.size] == draws
-    proof one_more_row(terms, is_common, row_of, dinner, earlier, earlier_ends, u32(size))
   }
 
   kept.truncate(size)
@@ -186,7 +181,6 @@ inline fn Planner.start<T: Lane>(edit self, terms: Terms<T>, draws: Size) {
   @stamp += 1
   @tally = proof_only(Tally<T>.empty(terms))
   proof nothing_balances(terms, @usages)
-  prove @terms[@size..@size] == []
 }
 
 inline fn Planner.push<T: Lane>(edit self, term: Term<T>) {
@@ -244,9 +238,7 @@ inline fn Planner.add_one<T: Lane>(edit self, terms: Terms<T>, dinner: Dinner) -
   spec var tally = Tally<T>.empty(terms)
   proof terms.dinner_is_right(dinner)
   proof nothing_balances(terms, @usages)
-  prove @terms[@size..size] == []
   for at, term in draws {
-    invariant @size <= size <= @terms.size and @terms[..@size] == (old @terms)[..@size]
     invariant balances(terms, @usages, @terms[@size..size], tally)
     invariant tally.counted == draws[..at]
       and tally.fixed == 0
@@ -260,11 +252,9 @@ inline fn Planner.add_one<T: Lane>(edit self, terms: Terms<T>, dinner: Dinner) -
     size += usage.terms
     proof terms.never_draws_twice(dinner, at)
     proof only_extra_balances(terms, @usages, emitted, tally, term, moved, negated)
-    prove @terms[@size..size] == emitted + [moved, negated][..usage.terms]
     spec tally = tally.with_term(terms, term)
   }
 
-  proof terms.terms_step([dinner], 0)
   proof extras_are_scored(terms, @usages, @terms[@size..size], tally, [dinner])
   @size = size
   terms.spans[dinner].fixed
@@ -282,7 +272,6 @@ inline fn Planner.is_shared<T: Lane>(edit self, terms: Terms<T>, position: u32) 
   claim @shared == old @shared and @is_marked(term)
   claim @tally == if result { old @tally } else { (old @tally).with_term(terms, term) }
 
-  proof terms.has_valid_jars()
   column = terms.all[position].column.int()
   edit mark = @marks[column]
   is_first = mark.stamp != @stamp
@@ -310,11 +299,9 @@ inline fn Planner.move_from_row<T: Lane>(
     and @tally.fixed == old @tally.fixed + result
 
   spec j = term.draw.jar
-  proof @describe(terms, first, j)
   position = @marks[term.column.int()].in_row
   if position == not_in_row { return 0 }
   earlier = terms.all[position]
-  proof terms.has_valid_jars()
   @marks[term.column.int()].in_row = not_in_row
   @push(earlier.negated())
   @tally = proof_only(@tally.with_load(j, 0, 0))
@@ -347,7 +334,6 @@ inline fn Planner.find_shared<T: Lane>(edit self, terms: Terms<T>, dinners: [Din
   claim @has_shared(terms, result, terms.menu_terms(dinners))
 
   var count: Size = 0
-  proof @nothing_is_shared(terms)
   for d, dinner in dinners {
     invariant @is_tallied(terms, @size)
       and @size == old @size
@@ -357,9 +343,6 @@ inline fn Planner.find_shared<T: Lane>(edit self, terms: Terms<T>, dinners: [Din
 
     span = terms.spans[dinner]
     proof terms.dinner_is_right(dinner)
-    proof terms.terms_step(dinners, d)
-    prove terms.menu_terms(dinners[..d]) + terms.all[span.start..span.start]
-      == terms.menu_terms(dinners[..d])
     for position in span.start..span.end {
       invariant @is_tallied(terms, @size)
         and @size == old @size
@@ -374,11 +357,8 @@ inline fn Planner.find_shared<T: Lane>(edit self, terms: Terms<T>, dinners: [Din
       spec was = self
       spec seen = terms.menu_terms(dinners[..d]) + terms.all[span.start..position]
       @shared[count] = u32(position)
-      proof was.shared_is_ignored(self, terms, @size)
       is_shared = @is_shared(terms, u32(position))
       proof was.draw_is_sorted(self, terms, count, seen, u32(position), is_shared)
-      prove seen + [terms.all[position]]
-        == terms.menu_terms(dinners[..d]) + terms.all[span.start..position + 1]
       count += Int(is_shared)
     }
   }
@@ -402,24 +382,18 @@ fn Planner.add_many<T: Lane>(edit self, terms: Terms<T>, dinners: [Dinner]) -> I
   var fixed = 0
   spec waiting = shared_terms(terms, @shared[..count])
   spec left_in_rows = @tally.counted
-  proof @shared_is_described(terms, count, dinners)
   for i in 0..count {
     invariant @is_tallied(terms, first) and @follows(old self, first) and @tally.fixed == fixed
-    invariant count <= @shared.size
-      and waiting == shared_terms(terms, @shared[..count])
-      and every term in waiting { @is_marked(term) }
     invariant @tally.counted == left_in_rows + waiting[..i]
       and @tally.has_loads_of(terms, @tally.counted)
 
     term = terms.all[@shared[i]]
-    prove term == waiting[i]
     proof load_fits(terms, @tally, left_in_rows, waiting, i, dinners)
     fixed += @move_from_row(terms, first, term)
     @take_back(terms, first, term)
     fixed += @merge(terms, first, term)
   }
 
-  prove waiting[..count] == waiting
   proof extras_are_scored(terms, @usages, @terms[first..@size], @tally, dinners)
   terms.fixed(dinners) + fixed
 }
@@ -498,7 +472,6 @@ fn Planner.enter_core<T: Lane>(
     invariant have_moved(terms, @usages, core, emitted, to)
 
     term = @terms[i]
-    prove term == emitted[i - first]
     spec (usages, moved) = (@usages, core)
     proof next_column_fits(terms, @usages, core, emitted, to, dinners)
     core.push(CoreTerm { term, to: u32(to) })
@@ -518,9 +491,7 @@ fn Planner.leave_core<T: Lane>(edit self, core: [CoreTerm<T>]) {
   proved require are_home_except(@usages, core)
   claim are_home(@usages) and commons(@usages) == commons(old @usages)
 
-  for at, core_term in core {
-    invariant are_home_except(@usages, core[at..]) and commons(@usages) == commons(old @usages)
-
+  for core_term in core {
     column = core_term.term.column
     edit usage = @usages[column.int()]
     (usage.column, usage.terms) = (column, u8(usage.is_common))
@@ -596,7 +567,6 @@ inline fn Part.add_entry<T: Lane>(
   extras = seconds.extras_of(menu)
   var fixed = core_fixed, row: u32 = 0
   if extras.size == 1 {
-    prove extras == [extras[0]]
     row = row_of[extras[0]]
     fixed += planner.add_one(terms, extras[0])
   } else {
@@ -610,8 +580,6 @@ inline fn Part.add_entry<T: Lane>(
   }
 
   @entries.push(Entry { menu, row, first_term, end_term: u32(planner.size), fixed })
-  prove planner.emitted()[first_term..planner.size] == planner.terms[first_term..planner.size]
-  prove @more_rows[(old @more_rows).size..] == rows_of(row_of, extras)[min(extras.size, 1)..]
 }
 
 // Adds menus that have the same core.
@@ -639,15 +607,8 @@ inline fn Part.add_group<T: Lane>(
   (core, fixed) = planner.enter_core(terms, dinners)
   spec entered = planner
   for at, menu in menus {
-    invariant planner.is_ready(terms)
-      and planner.follows(entered, entered.size)
-      and @extends(old self)
-    invariant @more_rows.size == @entries.size * seconds.more_extras()
     invariant @entries.size == first_entry + at
       and every k in 0..at { @entries[first_entry + k].menu == menus[k] }
-    invariant every k in first_entry..@entries.size {
-      @has_entry(terms, row_of, seconds, entered.usages, fixed, planner.emitted(), k)
-    }
 
     spec (was, emitted) = (self, planner.emitted())
     @add_entry(edit planner, terms, row_of, seconds, menu, fixed)
@@ -703,10 +664,6 @@ fn Part.plan<T: Lane>(
 
   var planner = Planner<T>.new(terms, is_common, @terms.take()), start: Size = 0
   while start < menus.size {
-    invariant planner.is_ready(terms)
-      and are_home(planner.usages)
-      and commons(planner.usages) == is_common
-    invariant @is_right(terms, is_common, row_of, seconds, planner.emitted())
     invariant start <= menus.size and @menus() == menus[..start]
 
     end = seconds.end_of_core(menus, start)
@@ -727,9 +684,6 @@ fn split_in_parts(seconds: Batch, menus: [u32]) -> List<[u32]> {
 
   var parts = List<[u32]>(), start = 0
   while start < menus.size {
-    invariant 0 <= start <= menus.size
-      and every i in 0..start { parts.any(part => part.has(menus[i])) }
-
     var end = min(start + part_size, menus.size)
     core = seconds.core_of[menus[end - 1]]
     after = menus[end..].first_items(part_size)
@@ -759,10 +713,6 @@ pub fn Plan.new<T: Lane>(terms: Terms<T>, seconds: Batch) -> Plan<T> {
       (i, edit part) => part.plan(terms, is_common, row_of, seconds, menus_of[i])
     ),
   )
-
-  prove every i, part in parts {
-    part.is_right(terms, is_common, row_of, seconds, part.terms) and part.menus() == menus_of[i]
-  }
 
   var core_columns = 0
   for part in parts {

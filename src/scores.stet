@@ -177,12 +177,8 @@ pub fn pair_scores(
 
     first_used = kitchen.grams_used(menu)
     for b, second_used in seconds_used {
-      invariant scores.size == a * seconds.size + b
-      invariant has_scores(kitchen, weight, firsts, seconds, scores)
-
       score = pair_score(kitchen, weight, first_used, second_used)
       prove score == exact_score(kitchen, weight, menu + seconds[b])
-      prove scores.size / seconds.size == a and scores.size % seconds.size == b
       scores.push(score)
     }
   }

@@ -107,7 +107,6 @@ pub fn best_weeks(kitchen: Kitchen, settings: Settings) -> Outcome {
 
     wanted = Wanted { count: ranking.capacity, limit: min(ranking.cutoff() - 1, highest_score) }
     found = scorer.best_pairings(firsts, seconds, wanted)
-    prove not ranking.best.is_empty() or not found.is_empty()
     for at, pairing in found {
       invariant not ranking.best.is_empty() or at == 0 and not found.is_empty()
 

@@ -96,7 +96,6 @@ pub fn Terms.new<T: Lane>(jars: Jars) -> Terms<T> {
     }
   }
 
-  proof unfold jars.is_valid()
   all = jars.every_draw.map(draw => Term<T>.new(jars.all[draw.jar], column_of[draw.jar], draw))
   spans = jars.costs.map(cost => Span {
     start: u32(cost.first_draw),
@@ -125,7 +124,6 @@ pub inline fn Terms.of<T: Lane>(self, dinner: Dinner) -> [Term<T>] {
 pub inline fn Terms.fixed<T: Lane>(self, dinners: [Dinner]) -> Int {
   claim if @has_dinners() { result == @jars.menu_fixed(dinners) }
 
-  proof unfold @has_dinners()
   dinners.sum(dinner => @spans[dinner].fixed)
 }
 
@@ -172,7 +170,6 @@ pub inline fn Term.absorb<T: Lane>(
   claim @column == old @column and @draw == old @draw
   claim @takes(jar, sum) and result == jar.carried(sum) - jar.carried(had.amount)
 
-  proof amounts_add_up(jar, had.amount, other.draw.whole, other.draw.part, T.largest)
   part = @part.int() + other.part.int()
   carry = Int(part >= size)
   @part = T.low_bits(part - carry * size)

@@ -110,12 +110,6 @@ inline fn add_term<T: Lane>(edit sums: Sums<T>, columns: [Row<T>], term: Term<T>
     spares = columns[term.column.int() + 1]
     update(edit sums, (lane, sum) => plus_many(sum, term, rests[lane], spares[lane]))
   }
-
-  prove every lane in 0..block_size {
-    wraps(in_lane(old sums, lane).int() + term.worth(levels_in(columns, lane)), in_lane(sums, lane))
-  } by {
-    term_is_added(in_lane(old sums, lane), term, columns, lane, in_lane(sums, lane))
-  }
 }
 
 inline fn add_terms<T: Lane>(edit sums: Sums<T>, columns: [Row<T>], added: [Term<T>]) {
@@ -194,19 +188,14 @@ inline fn draw_in_lane<T: Lane>(
 
   var score = 0
   spec var done = before
-  prove terms.jars.menu_draws(dinners[..0]) == []
   for d, dinner in dinners {
     invariant done == before + terms.jars.menu_draws(dinners[..d])
-    invariant has_drawn(terms, columns, lane, done)
-      and only_changes(old columns, columns, lane, lane + 1)
     invariant score
       == terms.jars.menu_fixed(dinners[..d])
         + price_of(terms.jars.all, done)
         - price_of(terms.jars.all, before)
 
     score += terms.spans[dinner].fixed
-    proof terms.dinner_is_right(dinner)
-    proof terms.jars.draws_step(dinners, d)
     for at, term in terms.of(dinner) {
       invariant done
         == before + terms.jars.menu_draws(dinners[..d]) + terms.jars.dinner_draws(dinner)[..at]
@@ -222,7 +211,6 @@ inline fn draw_in_lane<T: Lane>(
     }
   }
 
-  prove dinners[..dinners.size] == dinners
   score
 }
 
@@ -253,19 +241,13 @@ inline fn spread_core<T: Lane>(
   claim every lane in start..end { has_drawn(terms, columns, lane, draws) }
 
   proof nothing_is_spread(terms, columns, start, end, draws)
-  prove terms.menu_terms(core[..0]) == []
   for d, dinner in core {
-    invariant only_changes(old columns, columns, start, end)
-    invariant is_spread(terms, columns, start, end, draws, terms.menu_terms(core[..d]))
-
     dinner_terms = terms.of(dinner)
-    proof terms.dinner_is_right(dinner)
     proof terms.terms_step(core, d)
     spec var seen = terms.menu_terms(core[..d])
-    for at, term in dinner_terms {
+    for term in dinner_terms {
       invariant only_changes(old columns, columns, start, end)
         and is_spread(terms, columns, start, end, draws, seen)
-      invariant seen == terms.menu_terms(core[..d]) + dinner_terms[..at]
 
       spec was = columns
       spread(edit columns[term.column.int()], start, end)
@@ -275,7 +257,6 @@ inline fn spread_core<T: Lane>(
     }
   }
 
-  prove core[..core.size] == core
   proof core_is_spread(terms, columns, start, end, core)
 }
 
@@ -294,7 +275,6 @@ simd fn draw_firsts<T: Lane>(
 
   simd512.enable()
   var scores = filled<Int>(0), start: Size = 0
-  proof stock_is_drawn(terms, columns)
   while start < menus.size {
     invariant start <= menus.size
       and every lane in start..block_size { has_drawn(terms, columns, lane, []) }
@@ -308,7 +288,6 @@ simd fn draw_firsts<T: Lane>(
     spec untouched = columns
     core_score = terms.constant + draw_in_lane(terms, core, start, edit columns, proof_only([]))
     proof other_lanes_stay(untouched, columns, start, start + 1)
-    prove [] + draws == draws
     spread_core(terms, core, start, end, edit columns)
     proof other_lanes_stay(untouched, columns, start, end)
     for lane in start..end {
@@ -317,7 +296,6 @@ simd fn draw_firsts<T: Lane>(
       }
 
       invariant every other in lane..end { has_drawn(terms, columns, other, draws) }
-      invariant every other in end..block_size { has_drawn(terms, columns, other, []) }
 
       spec was = columns
       extras = firsts.extras_of(menus[lane])
@@ -325,8 +303,6 @@ simd fn draw_firsts<T: Lane>(
       proof other_lanes_stay(was, columns, lane, lane + 1)
       proof terms.jars.draws_join(core, extras)
       proof jars.nothing_is_free(terms.jars.all)
-      prove menus[start..end][lane - start] == menus[lane]
-      prove firsts.exact_dinners(menus[lane]) == core + extras
     }
 
     start = end
@@ -349,19 +325,10 @@ simd fn push_rows<T: Lane>(planned: Rows<T>, count: Size, edit columns: List<Row
     invariant start == (planned.ends.get(at - 1) else 0)
       and columns.size == (old columns).size + at
       and (old columns).is_prefix_of(columns)
-    invariant every r in 0..at {
-      is_summed(
-        row_terms(planned.terms, planned.ends, r),
-        (old columns)[..count],
-        columns[(old columns).size + r],
-      )
-    }
 
     var sums = no_sums<T>(), row = filled<T>(0)
-    prove columns[..count] == (old columns)[..count]
     add_terms(edit sums, columns[..count], planned.terms[start..end])
     store(edit row, sums)
-    prove is_summed(row_terms(planned.terms, planned.ends, at), (old columns)[..count], row)
     columns.push(row)
     start = end
   }
@@ -411,8 +378,6 @@ inline fn CoreScores.set<T: Lane>(edit self, first_scores: Row<Int>, sums: Sums<
 
   @least = least
   for lane in 0..block_size {
-    invariant every other in 0..lane { 0 <= @above_least[other].int() <= @exact[other] - least }
-
     @above_least[lane] = T.low_bits(min(@exact[lane] - least, T.largest))
   }
 }
@@ -442,15 +407,10 @@ simd fn draw_core<T: Lane>(
       wraps(total(core_terms(core)[..at], levels_in(base, lane)), in_lane(sums, lane))
     }
 
-    spec was = columns
     add_term(edit sums, columns[..terms.columns.size], core_term.term)
     write_levels(terms, core_term, edit columns)
-    prove every k in 0..at { is_written(terms, core[k], columns) } by {
-      stays_written(terms, core[k], was, columns)
-    }
   }
 
-  prove core_terms(core)[..core.size] == core_terms(core)
   scores.set(first_scores, sums)
 }
 
@@ -484,15 +444,6 @@ inline fn entry_sums<T: Lane>(
 
       add_row(edit sums, rows[row])
     }
-
-    prove others[..others.size] == other_rows(part, more_rows, at)
-  }
-
-  prove every lane in 0..block_size {
-    wraps(
-      rows[entry.row][lane].int() + rows_total(other_rows(part, more_rows, at), rows, lane),
-      in_lane(sums, lane),
-    )
   }
 
   add_terms(edit sums, columns, part.terms[entry.first_term..entry.end_term])
@@ -542,12 +493,6 @@ simd fn next_hit<T: Lane>(
   simd512.enable()
   limit_above_least = limit - core.least
   for at in start..end {
-    invariant every earlier in start..at {
-      every lane in 0..block_size {
-        lane_score(part, more_rows, earlier, columns, rows, core, lane) > limit
-      }
-    }
-
     sums = entry_sums(part, more_rows, at, columns, rows)
     room = T.low_bits((limit_above_least - part.entries[at].fixed).clamp(0, T.largest))
     prove every lane in 0..block_size {
@@ -591,7 +536,6 @@ inline fn Hit.offer<T: Lane, C: Collector>(
   claim truth.goes_on(old collector, collector) and truth.has_offered(collector, menus, entry.menu)
 
   for v, mask in @lanes {
-    invariant truth.goes_on(old collector, collector)
     invariant every lane, menu in menus {
       lane >= v * width or truth.has_pairing(collector, menu, entry.menu)
     }
@@ -698,24 +642,14 @@ pub fn score_block<T: Lane, C: Collector>(
   memory.grow_to(column_count, filled(0))
   push_rows(plan.rows, terms.columns.size, edit memory)
   spec rows = memory[column_count..]
-  prove are_summed(plan.rows, base, rows)
 
   var core = CoreScores { exact: filled<Int>(0), above_least: filled<T>(0), least: 0 }
   var hit = Hit { entry: 0, sums: filled<T>(0), lanes: [0; vectors] }
   for p, part in plan.parts {
-    invariant column_count <= memory.size
-      and memory[..base.size] == base
-      and memory[column_count..] == rows
-    invariant truth.goes_on(old collector, collector)
-    invariant every k in 0..p {
-      every second in plan.parts[k].menus() { truth.has_offered(collector, menus, second) }
-    }
-
     for g, group in part.groups {
       invariant column_count <= memory.size
         and memory[..base.size] == base
         and memory[column_count..] == rows
-      invariant truth.goes_on(old collector, collector)
       invariant every k in 0..p {
         every second in plan.parts[k].menus() { truth.has_offered(collector, menus, second) }
       }
@@ -730,7 +664,6 @@ pub fn score_block<T: Lane, C: Collector>(
 
       proof group_is_drawable(terms, plan, truth.seconds, part, group)
       draw_core(group.core, terms, first_scores, edit memory[..column_count], edit core)
-      prove memory[..column_count][..base.size] == memory[..base.size]
       proof group_is_exact(
         terms,
         plan,

@@ -24,16 +24,6 @@ spec fn place_of(core_of: [u16], menu: Int) -> Int {
   count_below(core_of, core) + count_with(core_of, core, menu)
 }
 
-proof fn count_with_grows(core_of: [u16], core: Int, a: Int, b: Int) {
-  require 0 <= a <= b
-  claim count_with(core_of, core, a) <= count_with(core_of, core, b)
-}
-
-proof fn count_below_grows(core_of: [u16], a: Int, b: Int) {
-  require 0 <= a <= b
-  claim count_below(core_of, a) <= count_below(core_of, b)
-}
-
 proof fn places_differ(core_of: [u16], a: Int, b: Int) {
   require 0 <= a < b < core_of.size
   claim place_of(core_of, a) != place_of(core_of, b)
@@ -41,12 +31,4 @@ proof fn places_differ(core_of: [u16], a: Int, b: Int) {
   (low, high) = if core_of[a] <= core_of[b] { (a, b) } else { (b, a) }
   core = Int(core_of[low])
   prove count_with(core_of, core, low + 1) == count_with(core_of, core, low) + 1
-  if core == core_of[high] {
-    count_with_grows(core_of, core, low + 1, high)
-  } else {
-    count_with_grows(core_of, core, low + 1, core_of.size)
-    count_below_grows(core_of, core + 1, core_of[high])
-    prove count_below(core_of, core + 1)
-      == count_below(core_of, core) + count_with(core_of, core, core_of.size)
-  }
 }

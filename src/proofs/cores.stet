@@ -38,24 +38,6 @@ pub spec fn scores_core<T: Lane>(
   are_worth(terms, core_terms(core), dinners, fixed)
 }
 
-pub proof fn core_is_scored<T: Lane>(
-  terms: Terms<T>,
-  core: [CoreTerm<T>],
-  dinners: [Dinner],
-  fixed: Int,
-  world: World,
-) {
-  require scores_core(terms, core, dinners, fixed), terms.is_home(world)
-
-  spec sum = total(core_terms(core), world.levels)
-  claim 0 <= sum <= T.largest
-  claim sum + fixed
-    == terms.jars.menu_fixed(dinners)
-      + gain_of(terms.jars.all, world.before, terms.jars.menu_draws(dinners))
-
-  unfold are_worth(terms, core_terms(core), dinners, fixed)
-}
-
 // The term draws all that the dinners do from its jar's own column.
 pub spec fn is_whole<T: Lane>(terms: Terms<T>, term: Term<T>, dinners: [Dinner]) -> Bool {
   j = term.draw.jar
@@ -119,23 +101,6 @@ pub spec fn is_core<T: Lane>(
     and are_home_except(usages, core)
 }
 
-// All that the scorer has to know, to draw a core.
-pub proof fn core_is_drawable<T: Lane>(
-  terms: Terms<T>,
-  usages: [Usage<T>],
-  core: [CoreTerm<T>],
-  dinners: [Dinner],
-) {
-  require is_core(terms, usages, core, dinners)
-  claim every k, each in core {
-    is_whole(terms, each.term, dinners)
-      and each.to >= terms.columns.size
-      and every earlier in 0..k { core[earlier].end() <= each.to }
-  }
-
-  unfold is_core(terms, usages, core, dinners)
-}
-
 // The core term's new columns have its jar's level, after these draws.
 pub spec fn CoreTerm.is_drawn<T: Lane>(self, jars: [Jar], draws: [Draw], levels: [Int]) -> Bool {
   j = @term.draw.jar
@@ -157,22 +122,6 @@ pub proof fn drawn_core_fits<T: Lane>(
   claim fits(terms, usages, World { before: after, levels: world.levels })
 
   unfold is_core(terms, usages, core, dinners)
-  unfold terms.is_home(world)
-  prove every j, jar in terms.jars.all {
-    holds(
-      world.levels,
-      usages[terms.column_of[j]].column.int(),
-      jar,
-      drawn(terms.jars.all, after, j),
-    )
-  } by {
-    if core_terms(core).find_where(term => term.draw.jar == j) is some(k) {
-      prove core[k].is_drawn(terms.jars.all, after, world.levels)
-    } else {
-      prove every each in core { each.term.column.int() != terms.column_of[j] }
-      prove drawn(terms.jars.all, terms.jars.menu_draws(dinners), j) == 0
-    }
-  }
 }
 
 proof fn Planner.nothing_is_merged<T: Lane>(self, terms: Terms<T>) {
@@ -205,20 +154,7 @@ proof fn core_load_fits<T: Lane>(
   waiting = draws + terms.menu_terms(dinners[d + 1..])
   terms.terms_step(dinners, d)
   terms.terms_join(dinners[..d + 1], dinners[d + 1..])
-  prove dinners[..d + 1] + dinners[d + 1..] == dinners
-  prove terms.menu_terms(dinners[..d]) + waiting == terms.menu_terms(dinners)
-  prove waiting[..at] == draws[..at]
   load_fits(terms, tally, terms.menu_terms(dinners[..d]), waiting, at, dinners)
-}
-
-proof fn home_fits<T: Lane>(terms: Terms<T>, usages: [Usage<T>], world: World) {
-  require terms.has_layout(),
-    usages.size == terms.columns.size,
-    are_home(usages),
-    terms.is_home(world)
-  claim fits(terms, usages, world)
-
-  unfold terms.is_home(world)
 }
 
 proof fn Planner.core_is_merged<T: Lane>(self, terms: Terms<T>, first: Size, dinners: [Dinner]) {
@@ -233,26 +169,8 @@ proof fn Planner.core_is_merged<T: Lane>(self, terms: Terms<T>, first: Size, din
     mark.end_term <= first or @terms[mark.end_term - 1].column.int() == column
   }
 
-  draws = terms.jars.menu_draws(dinners)
-  terms.has_valid_jars()
   has_loads_of_menu(terms, @tally, terms.menu_terms(dinners), dinners)
   balanced_core_is_worth(terms, @usages, emitted, @tally, dinners)
-  unfold @has_only_merged(terms, first)
-  prove every i in first..@size { is_whole(terms, @terms[i], dinners) } by {
-    @describe(terms, first, @terms[i].draw.jar)
-  }
-
-  prove every i in first..@size {
-    every k in first..i { @terms[k].draw.jar != @terms[i].draw.jar }
-  }
-
-  prove every j in 0..terms.jars.all.size {
-    drawn(terms.jars.all, draws, j) == 0 or emitted.any(term => term.draw.jar == j)
-  } by {
-    @describe(terms, first, j)
-    end = @marks[terms.column_of[j]].end_term
-    prove end <= first or emitted[end - 1 - first].draw.jar == j
-  }
 }
 
 proof fn balanced_core_is_worth<T: Lane>(
@@ -281,7 +199,6 @@ proof fn balanced_core_is_worth<T: Lane>(
           == gain_of(terms.jars.all, world.before, terms.jars.menu_draws(dinners))
     }
   } by {
-    if terms.is_home(world) { home_fits(terms, usages, world) }
     terms.jars.lane_gain_fits(world.before, dinners)
   }
 }
@@ -316,7 +233,6 @@ proof fn next_column_fits<T: Lane>(
     have_moved(terms, usages, core, emitted, to)
   claim 0 <= to <= T.largest
 
-  unfold have_moved(terms, usages, core, emitted, to)
   pigeonhole_in_range(emitted, term => Int(term.draw.jar), 0, terms.jars.all.size)
 }
 
@@ -345,14 +261,6 @@ proof fn one_more_has_moved<T: Lane>(
     now_usages[column].column.int() == to
 
   claim have_moved(terms, now_usages, now, emitted, next.end())
-
-  unfold have_moved(terms, usages, core, emitted, to)
-  prove every k in 0..core.size { now[k] == core[k] and core[k].term.column.int() != column } by {
-    prove emitted[k].draw.jar != emitted[core.size].draw.jar
-  }
-
-  prove have_new_columns(terms, now_usages, now)
-  prove are_home_except(now_usages, now)
 }
 
 proof fn all_have_moved<T: Lane>(
@@ -368,7 +276,4 @@ proof fn all_have_moved<T: Lane>(
   claim core_terms(core) == emitted
     and is_core(terms, usages, core, dinners)
     and are_home_except(usages, core)
-
-  unfold have_moved(terms, usages, core, emitted, to)
-  prove core_terms(core) == emitted
 }

@@ -46,10 +46,6 @@ pub spec fn Jar.width(self) -> Int {
   if @stock.spare > 0 { 2 } else { 1 }
 }
 
-pub proof fn Jar.starts_at_stock(self) {
-  claim @bought(0) == 0 and @rest(0) == @stock.rest and @spare(0) == @stock.spare
-}
-
 // One more draw takes no division, if the jar's level is known.
 pub proof fn Jar.step(self, used: Int, whole: Int, part: Int) {
   require used >= 0, whole >= 0, 0 <= part < @size
@@ -61,7 +57,6 @@ pub proof fn Jar.step(self, used: Int, whole: Int, part: Int) {
   claim @rest(after) == @rest(used) - part + if runs_out { @size } else { 0 }
   claim @spare(after) == max(@spare(used) - opened, 0)
 
-  @level_is_right(used)
   rest = @rest(used) - part + if runs_out { @size } else { 0 }
   @level_is_unique(
     after,
@@ -79,16 +74,9 @@ spec fn Jar.is_level(self, used: Int, bought: Int, spare: Int, rest: Int) -> Boo
     and @on_hand() + bought * @size == used + spare * @size + rest
 }
 
-proof fn Jar.level_is_right(self, used: Int) {
-  claim @is_level(used, @bought(used), @spare(used), @rest(used))
-}
-
 proof fn Jar.level_is_unique(self, used: Int, bought: Int, spare: Int, rest: Int) {
   require @is_level(used, bought, spare, rest)
   claim bought == @bought(used) and spare == @spare(used) and rest == @rest(used)
-
-  @level_is_right(used)
-  prove bought - spare == @bought(used) - @spare(used)
 }
 
 pub spec fn amount(jars: [Jar], draw: Draw) -> Int {
@@ -188,8 +176,6 @@ pub proof fn price_step(jars: [Jar], before: [Draw], draw: Draw) {
   claim price_of(jars, before + [draw]) - price_of(jars, before)
     == jar.price * (jar.bought(used + amount(jars, draw)) - jar.bought(used))
 
-  unfold price_of(jars, before + [draw])
-  unfold price_of(jars, before)
   sum_differs_at(
     range_list(0, jars.size),
     draw.jar,
@@ -201,7 +187,7 @@ pub proof fn price_step(jars: [Jar], before: [Draw], draw: Draw) {
 pub proof fn nothing_is_free(jars: [Jar]) {
   claim price_of(jars, []) == 0
 
-  prove every jar in jars { jar.bought(0) == 0 } by { jar.starts_at_stock() }
+  prove every jar in jars { jar.bought(0) == 0 }
 }
 
 pub proof fn Jars.draws_join(self, a: [Dinner], b: [Dinner]) {
@@ -211,14 +197,6 @@ pub proof fn Jars.draws_join(self, a: [Dinner], b: [Dinner]) {
 pub proof fn Jars.draws_step(self, dinners: [Dinner], at: Int) {
   require 0 <= at < dinners.size
   claim @menu_draws(dinners[..at + 1]) == @menu_draws(dinners[..at]) + @dinner_draws(dinners[at])
-}
-
-pub proof fn same_price(jars: [Jar], a: [Draw], b: [Draw]) {
-  require every j in 0..jars.size { drawn(jars, a, j) == drawn(jars, b, j) }
-  claim price_of(jars, a) == price_of(jars, b)
-
-  unfold price_of(jars, a)
-  unfold price_of(jars, b)
 }
 
 // What these draws add to the price, after those `before` them.
@@ -248,22 +226,13 @@ pub spec fn lane_gain_of(jars: [Jar], before: [Draw], loads: [Int]) -> Int {
 
 pub spec fn Jar.lane_gain(self, used: Int, more: Int) -> Int { @gain(used, more) - @carried(more) }
 
-pub proof fn Jar.nothing_is_gained(self, used: Int) {
-  claim @gain(used, 0) == 0 and @carried(0) == 0
-}
-
 pub proof fn no_loads(jars: [Jar], before: [Draw]) {
   claim carried_of(jars, loads_of(jars, [])) == 0
     and lane_gain_of(jars, before, loads_of(jars, [])) == 0
 
   prove every j, jar in jars {
     jar.gain(drawn(jars, before, j), 0) == 0 and jar.carried(0) == 0
-  } by {
-    jar.nothing_is_gained(drawn(jars, before, j))
   }
-
-  unfold carried_of(jars, loads_of(jars, []))
-  unfold lane_gain_of(jars, before, loads_of(jars, []))
 }
 
 pub proof fn load_changes(jars: [Jar], before: [Draw], loads: [Int], j: Int, load: Int) {
@@ -276,38 +245,17 @@ pub proof fn load_changes(jars: [Jar], before: [Draw], loads: [Int], j: Int, loa
   claim lane_gain_of(jars, before, after) - jars[j].lane_gain(used, load)
     == lane_gain_of(jars, before, loads) - jars[j].lane_gain(used, loads[j])
 
-  unfold carried_of(jars, after)
-  unfold carried_of(jars, loads)
-  unfold lane_gain_of(jars, before, after)
-  unfold lane_gain_of(jars, before, loads)
   sum_differs_at(
     range_list(0, jars.size),
     j,
     k => jars[k].carried(after.get(k) else 0),
     k => jars[k].carried(loads.get(k) else 0),
   )
-
-  sum_differs_at(
-    range_list(0, jars.size),
-    j,
-    k => jars[k].lane_gain(drawn(jars, before, k), after.get(k) else 0),
-    k => jars[k].lane_gain(drawn(jars, before, k), loads.get(k) else 0),
-  )
 }
 
 proof fn Jar.gain_is_limited(self, used: Int, more: Int) {
   require used >= 0, more >= 0
   claim 0 <= @carried(more) <= @gain(used, more)
-
-  @step(used, more / @size, more % @size)
-  unfold @gain(used, more)
-  unfold @carried(more)
-  prove @stock.spare > 0 or @bought(used + more) - @bought(used) >= more / @size
-}
-
-pub proof fn draw_is_limited(jars: [Jar], draw: Draw) {
-  require is_draw(jars, draw)
-  claim jars[draw.jar].carried(amount(jars, draw)) == 0
 }
 
 pub proof fn gain_step(jars: [Jar], before: [Draw], draw: Draw) {
@@ -316,7 +264,6 @@ pub proof fn gain_step(jars: [Jar], before: [Draw], draw: Draw) {
     == jars[draw.jar].gain(drawn(jars, before, draw.jar), amount(jars, draw))
 
   price_step(jars, before, draw)
-  unfold jars[draw.jar].gain(drawn(jars, before, draw.jar), amount(jars, draw))
 }
 
 proof fn gain_is_at_most(jars: [Jar], before: [Draw], draws: [Draw]) {
@@ -330,11 +277,6 @@ proof fn gain_is_at_most(jars: [Jar], before: [Draw], draws: [Draw]) {
     gain_is_at_most(jars, before, earlier)
     price_step(jars, before + earlier, last)
     jar.step(used, last.whole, last.part)
-    prove before + draws == (before + earlier) + [last]
-    prove jar.price * (jar.bought(used + amount(jars, last)) - jar.bought(used))
-      <= (last.whole + 1) * jar.price
-  } else {
-    prove before + draws == before
   }
 }
 
@@ -342,17 +284,11 @@ proof fn gain_is_split(jars: [Jar], before: [Draw], draws: [Draw]) {
   spec loads = loads_of(jars, draws)
   claim gain_of(jars, before, draws) == lane_gain_of(jars, before, loads) + carried_of(jars, loads)
 
-  unfold price_of(jars, before + draws)
-  unfold price_of(jars, before)
-  unfold lane_gain_of(jars, before, loads)
-  unfold carried_of(jars, loads)
   prove every j, jar in jars {
     jar.price * jar.bought(drawn(jars, before + draws, j))
       == jar.price * jar.bought(drawn(jars, before, j))
         + jar.lane_gain(drawn(jars, before, j), loads.get(j) else 0)
         + jar.carried(loads.get(j) else 0)
-  } by {
-    unfold jar.gain(drawn(jars, before, j), loads[j])
   }
 
   prove price_of(jars, before + draws) == range_list(0, jars.size).sum(j => {
@@ -367,16 +303,7 @@ pub proof fn Jars.menu_is_valid(self, dinners: [Dinner]) {
   claim every draw in @menu_draws(dinners) { is_draw(@all, draw) }
   claim most_of(@all, @menu_draws(dinners)) == @menu_most(dinners)
 
-  if dinners.last() is some(last) {
-    @menu_is_valid(dinners[..dinners.size - 1])
-    @draws_step(dinners, dinners.size - 1)
-    unfold @is_valid()
-    if last < @costs.size {
-      unfold are_one_dinner(@all, @dinner_draws(last), @costs[last].most)
-    }
-  } else {
-    prove @menu_draws(dinners) == []
-  }
+  if dinners.last() is some(last) { @menu_is_valid(dinners[..dinners.size - 1]) }
 }
 
 // The part of a menu's price that a lane adds up is never negative, and never above `menu_most`.
@@ -396,9 +323,6 @@ pub proof fn Jars.lane_gain_fits(self, before: [Draw], dinners: [Dinner]) {
   } by {
     jar.gain_is_limited(drawn(@all, before, j), loads[j])
   }
-
-  prove carried_of(@all, loads) >= 0 by { unfold carried_of(@all, loads) }
-  prove lane_gain_of(@all, before, loads) >= 0 by { unfold lane_gain_of(@all, before, loads) }
 }
 
 proof fn drawn_is_limited(jars: [Jar], draws: [Draw], j: Int) {
@@ -408,10 +332,6 @@ proof fn drawn_is_limited(jars: [Jar], draws: [Draw], j: Int) {
   if draws.last() is some(last) {
     earlier = draws[..draws.size - 1]
     drawn_is_limited(jars, earlier, j)
-    prove most_of(jars, draws) >= most_of(jars, earlier) + last.whole + 1
-    prove most_of(jars, draws) * jars[j].size
-      >= (most_of(jars, earlier) + last.whole + 1) * jars[j].size
-    prove drawn(jars, earlier, j) <= most_of(jars, earlier) * jars[j].size
   }
 }
 
@@ -422,13 +342,4 @@ pub proof fn Jars.loads_fit(self, dinners: [Dinner], largest: Int) {
     @menu_is_valid(dinners)
     drawn_is_limited(@all, @menu_draws(dinners), j)
   }
-}
-
-pub proof fn Jars.gives_score(self, kitchen: Kitchen, weight: Int, dinners: [Dinner]) {
-  require @gives_scores_of(kitchen, weight)
-  claim @score(dinners) == scores.exact_score(kitchen, weight, as_menu(dinners))
-
-  unfold @gives_scores_of(kitchen, weight)
-  run = Run { dinners }
-  prove @score(run.dinners) == scores.exact_score(kitchen, weight, as_menu(run.dinners))
 }

@@ -137,42 +137,6 @@ spec fn are_costs_for(
     }
 }
 
-proof fn one_more_draw(jars: [Jar], draws: [Draw], draw: Draw, most: Int) {
-  require are_one_dinner(jars, draws, most), is_draw(jars, draw), drawn(jars, draws, draw.jar) == 0
-  claim are_one_dinner(jars, draws + [draw], most + (draw.whole + 1) * jars[draw.jar].price)
-}
-
-proof fn one_more_cost(
-  kitchen: Kitchen,
-  weight: Int,
-  shelf: Shelf,
-  costs: [Cost],
-  every_draw: [Draw],
-  cost: Cost,
-  draws: [Draw],
-) {
-  require are_costs_for(kitchen, weight, shelf, costs, every_draw),
-    costs.size < kitchen.recipes.size
-  require cost.first_draw == every_draw.size, cost.end_draw == every_draw.size + draws.size
-  require are_one_dinner(shelf.jars, draws, cost.most)
-  require is_bill_for(
-    kitchen,
-    weight,
-    shelf,
-    draws,
-    cost.fixed,
-    grams_in(kitchen, kitchen.recipes[costs.size]),
-  )
-  claim are_costs_for(kitchen, weight, shelf, costs + [cost], every_draw + draws)
-
-  unfold are_one_dinner(shelf.jars, draws, cost.most)
-  prove (every_draw + draws)[cost.first_draw..cost.end_draw] == draws
-  prove every other in costs {
-    (every_draw + draws)[other.first_draw..other.end_draw]
-      == every_draw[other.first_draw..other.end_draw]
-  }
-}
-
 proof fn zero_grams_cost_nothing(food: Ingredient, weight: Int, grams: Int) {
   require grams == 0 or food.price == 0
   claim fixed_part(food, weight, grams) == 0 and rounding_of(food, grams) == 0
@@ -183,9 +147,7 @@ proof fn empty_bill(kitchen: Kitchen, weight: Int, shelf: Shelf, grams: [Int]) {
   require every each in grams { each == 0 }
   claim is_bill_for(kitchen, weight, shelf, [], 0, grams) and are_one_dinner(shelf.jars, [], 0)
 
-  prove every food in kitchen.ingredients { fixed_part(food, weight, 0) == 0 } by {
-    zero_grams_cost_nothing(food, weight, 0)
-  }
+  prove every food in kitchen.ingredients { fixed_part(food, weight, 0) == 0 }
 }
 
 proof fn none_added_yet(
@@ -204,9 +166,6 @@ proof fn none_added_yet(
       and (spoil_weight(kitchen.ingredients[i], weight) <= 0
         or drawn(shelf.jars, draws, j + 1) == 0)
   }
-
-  unfold is_bill_for(kitchen, weight, shelf, draws, fixed, grams)
-  prove has_food(kitchen, weight, shelf, draws, i, 0)
 }
 
 proof fn grams_jar_is_fixed(jar: Jar, food: Ingredient, weight: Int, grams: Int) {
@@ -214,8 +173,6 @@ proof fn grams_jar_is_fixed(jar: Jar, food: Ingredient, weight: Int, grams: Int)
   claim fixed_part(food, weight, grams)
     == jar.certain(grams) * jar.price - spoil_weight(food, weight) * cents_of(food, grams)
 
-  unfold is_grams_jar(jar, food, weight)
-  unfold fixed_part(food, weight, grams)
   prove jar.stock.spare == food.stock / food.package
 }
 
@@ -246,7 +203,6 @@ proof fn food_is_added(
   claim is_bill_for(kitchen, weight, shelf, now.draws, now.fixed, added.with_item_at(i, grams))
 
   after = added.with_item_at(i, grams)
-  unfold is_bill_for(kitchen, weight, shelf, was.draws, was.fixed, added)
   zero_grams_cost_nothing(kitchen.ingredients[i], weight, 0)
   sum_differs_at(
     range_list(0, added.size),
@@ -254,10 +210,6 @@ proof fn food_is_added(
     k => fixed_part(kitchen.ingredients[k], weight, added[k]),
     k => fixed_part(kitchen.ingredients[k], weight, after[k]),
   )
-
-  prove every k in 0..added.size { has_food(kitchen, weight, shelf, now.draws, k, after[k]) } by {
-    prove has_food(kitchen, weight, shelf, was.draws, k, added[k])
-  }
 }
 
 // The price of what's bought for the ingredient at `i`, among the first `count` jars.
@@ -325,7 +277,6 @@ proof fn sums_are_right(
   if dinners.last() is some(last) {
     sums_are_right(kitchen, weight, food, i, dinners[..dinners.size - 1])
     unfold fixed_part(food, weight, dinner_grams(kitchen, last, i))
-    prove as_menu(dinners) == as_menu(dinners[..dinners.size - 1]) + [Size(last)]
   }
 }
 
@@ -334,9 +285,6 @@ proof fn packages_add_up(jar: Jar, food: Ingredient, weight: Int, sums: Sums) {
   require is_grams_jar(jar, food, weight), sums.are_right(food, weight)
   claim sums.certain + jar.bought(sums.grams - sums.certain * food.package)
     == scores.exact_packages(food, sums.grams)
-
-  unfold is_grams_jar(jar, food, weight)
-  unfold jar.bought(sums.grams - sums.certain * food.package)
 }
 
 // The jar of rounding pays back what rounding each portion on its own took off the waste.
@@ -348,11 +296,7 @@ proof fn rounding_is_paid_back(jar: Jar, food: Ingredient, weight: Int, sums: Su
       - sums.cents
       + jar.bought(sums.cents * food.package - sums.grams * food.price)
 
-  unfold is_rounding_jar(jar, food, weight)
   rounding = sums.cents * food.package - sums.grams * food.price
-  jar.level_is_right(rounding)
-  prove jar.stock.spare == 0
-  prove jar.spare(rounding) == 0
   cents = cents_of(food, food.stock) + packages * food.price - sums.cents + jar.bought(rounding)
   prove cents * food.package
     == (food.stock + packages * food.package - sums.grams) * food.price + jar.rest(rounding)
@@ -397,9 +341,7 @@ proof fn dinner_is_billed(kitchen: Kitchen, weight: Int, shelf: Shelf, jars: Jar
     )
     prove every i in 0..kitchen.ingredients.size { grams[i] == dinner_grams(kitchen, dinner, i) }
   } else {
-    prove every food in kitchen.ingredients { fixed_part(food, weight, 0) == 0 } by {
-      zero_grams_cost_nothing(food, weight, 0)
-    }
+    prove every food in kitchen.ingredients { fixed_part(food, weight, 0) == 0 }
   }
 }
 
@@ -440,9 +382,11 @@ proof fn food_is_drawn(
       unfold is_grams_jar(shelf.jars[j], food, weight)
       prove shelf.jars[j].stock.spare == food.stock / food.package
     } else {
+      // An ingredient only has no jar if it's free or unused.
       zero_grams_cost_nothing(food, weight, dinner_grams(kitchen, last, i))
     }
   } else {
+    // With no dinners, nothing is drawn.
     prove draws == []
   }
 }
@@ -501,14 +445,7 @@ proof fn food_is_scored(
     } else {
       keeping_food_is_scored(shelf.jars[j], food, weight, sums)
     }
-  } else {
-    unused_food_is_scored(food, weight, sums.grams)
   }
-}
-
-proof fn unused_food_is_scored(food: Ingredient, weight: Int, grams: Int) {
-  require grams == 0 or food.price == 0
-  claim scores.food_score(food, weight, grams) == stock_score(food, weight)
 }
 
 proof fn keeping_food_is_scored(jar: Jar, food: Ingredient, weight: Int, sums: Sums) {
@@ -521,7 +458,6 @@ proof fn keeping_food_is_scored(jar: Jar, food: Ingredient, weight: Int, sums: S
       + jar.price * jar.bought(sums.grams - sums.certain * food.package)
 
   packages_add_up(jar, food, weight, sums)
-  unfold is_grams_jar(jar, food, weight)
 }
 
 proof fn spoiling_food_is_scored(
@@ -596,7 +532,6 @@ proof fn dinners_are_scored(
   claim jars.score(dinners) == scores.exact_score(kitchen, weight, as_menu(dinners))
 
   prices_add_up(kitchen, weight, shelf, jars.menu_draws(dinners), shelf.jars.size)
-  unfold price_of(jars.all, jars.menu_draws(dinners))
   fixed_costs_add_up(kitchen, weight, shelf, jars, dinners)
   prove every i, food in kitchen.ingredients {
     scores.food_score(food, weight, kitchen.exact_grams(as_menu(dinners), i))
@@ -607,15 +542,9 @@ proof fn dinners_are_scored(
     food_is_scored(kitchen, weight, shelf, jars, dinners, i)
   }
 
-  foods = range_list(0, kitchen.ingredients.size)
   draws = jars.menu_draws(dinners)
   prove price_of(jars.all, draws)
     == range_list(0, shelf.jars.size).sum(j => jar_price(shelf.jars, draws, j))
-  prove scores.exact_score(kitchen, weight, as_menu(dinners)) == foods.sum(i => {
-    stock_score(kitchen.ingredients[i], weight)
-      + food_sums(kitchen, weight, kitchen.ingredients[i], i, dinners).fixed
-      + food_price(shelf, draws, i, shelf.jars.size)
-  })
 }
 
 proof fn jars_are_right(kitchen: Kitchen, weight: WasteWeight, shelf: Shelf, jars: Jars) {

@@ -67,11 +67,6 @@ proof fn fitting_are_first(kitchen: Kitchen, dinners: [Dinner], minutes: Int, ra
   require are_quickest_first(kitchen, dinners),
     rank < dinners.count(dinner => is_within(kitchen, dinner, minutes))
   claim rank < dinners.size and is_within(kitchen, dinners[rank], minutes)
-
-  if rank < dinners.size and not is_within(kitchen, dinners[rank], minutes) {
-    prove dinners[rank..].count(dinner => is_within(kitchen, dinner, minutes)) == 0
-    prove dinners == dinners[..rank] + dinners[rank..]
-  }
 }
 
 proof fn quickest_keeps_rules(choices: Choices, kitchen: Kitchen, week: [Size]) {
@@ -101,21 +96,4 @@ spec fn Choices.have_dinners(self, found: [Ranks], extras: [Dinner]) -> Bool {
     extras.slice(at * @slots.size, (at + 1) * @slots.size) is some(dinners)
       and @are_dinners(ranks, dinners)
   }
-}
-
-proof fn Choices.one_more_menu(self, found: [Ranks], at: Int, earlier: [Dinner], extras: [Dinner]) {
-  require 0 <= at < found.size,
-    earlier.size == at * @slots.size,
-    @have_dinners(found[..at], earlier)
-  require earlier.is_prefix_of(extras), @are_dinners(found[at], extras[earlier.size..])
-  claim @have_dinners(found[..at + 1], extras)
-}
-
-proof fn Choices.menu_is_in_batch(self, found: [Ranks], batch: Batch, at: Int) {
-  require 0 <= at < found.size, @have_dinners(found, batch.extras), batch.extra_count == @slots.size
-  require every core in batch.cores { core.is_empty() }
-  claim @are_dinners(found[at], batch.exact_dinners(at))
-
-  unfold batch.exact_extras(at)
-  prove batch.exact_dinners(at) == batch.exact_extras(at)
 }

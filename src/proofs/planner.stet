@@ -55,26 +55,6 @@ pub spec fn scores_extras<T: Lane>(
   }
 }
 
-pub proof fn extras_are_exact<T: Lane>(
-  terms: Terms<T>,
-  usages: [Usage<T>],
-  emitted: [Term<T>],
-  extras: [Dinner],
-  fixed: Int,
-  world: World,
-) {
-  require scores_extras(terms, usages, emitted, extras, fixed), fits(terms, usages, world)
-
-  spec sum = total(emitted, world.levels)
-    + row_total(commons(usages), terms.menu_terms(extras), world.levels)
-  claim 0 <= sum <= T.largest
-  claim sum + fixed
-    == terms.jars.menu_fixed(extras)
-      + gain_of(terms.jars.all, world.before, terms.jars.menu_draws(extras))
-
-  unfold scores_extras(terms, usages, emitted, extras, fixed)
-}
-
 // How far a menu has got. `counted` has the terms whose rows have been allowed for, `loads` how
 // much has been drawn from each jar, and `fixed` the cost that merging has revealed.
 spec data Tally<T: Lane> { counted: List<Term<T>>, loads: List<Int>, fixed: Int }
@@ -148,7 +128,6 @@ proof fn placed_is_worth<T: Lane>(
   claim term.worth(world.levels)
     == terms.jars.all[j].lane_gain(drawn(terms.jars.all, world.before, j), load)
 
-  unfold fits(terms, usages, world)
   term.is_worth_its_jars(
     terms.jars.all[j],
     load,
@@ -163,8 +142,6 @@ proof fn nothing_balances<T: Lane>(terms: Terms<T>, usages: [Usage<T>]) {
   jars.no_loads(terms.jars.all, [])
   prove every world: World {
     lane_gain_of(terms.jars.all, world.before, loads_of(terms.jars.all, [])) == 0
-  } by {
-    jars.no_loads(terms.jars.all, world.before)
   }
 }
 
@@ -197,8 +174,6 @@ proof fn still_balances<T: Lane>(
 
   claim balances(terms, usages, now_emitted, now)
 
-  unfold balances(terms, usages, emitted, tally)
-  load_changes(terms.jars.all, [], tally.loads, j, load)
   prove every world: World {
     if fits(terms, usages, world) {
       total(now_emitted, world.levels) + row_total(commons(usages), now.counted, world.levels)
@@ -207,16 +182,6 @@ proof fn still_balances<T: Lane>(
   } by {
     load_changes(terms.jars.all, world.before, tally.loads, j, load)
   }
-}
-
-proof fn has_a_load_for_each_jar<T: Lane>(
-  terms: Terms<T>,
-  usages: [Usage<T>],
-  emitted: [Term<T>],
-  tally: Tally<T>,
-) {
-  require balances(terms, usages, emitted, tally)
-  claim tally.loads.size == terms.jars.all.size
 }
 
 // A jar's first term is worth its load, whether it's emitted or in a row. So one that cancels it
@@ -236,11 +201,7 @@ proof fn own_term_is_worth<T: Lane>(terms: Terms<T>, usages: [Usage<T>], term: T
     }
   } by {
     if fits(terms, usages, world) { placed_is_worth(terms, usages, term, j, load, world) }
-    terms.jars.all[j].nothing_is_gained(drawn(terms.jars.all, world.before, j))
   }
-
-  jars.draw_is_limited(terms.jars.all, term.draw)
-  terms.jars.all[j].nothing_is_gained(0)
 }
 
 proof fn pushed_balances<T: Lane>(
@@ -258,7 +219,6 @@ proof fn pushed_balances<T: Lane>(
 
   claim balances(terms, usages, emitted + [term], tally.with_load(j, load, 0))
 
-  has_a_load_for_each_jar(terms, usages, emitted, tally)
   own_term_is_worth(terms, usages, term)
   still_balances(
     terms,
@@ -289,7 +249,6 @@ proof fn row_balances<T: Lane>(
 
   claim balances(terms, usages, emitted, tally.with_term(terms, term))
 
-  has_a_load_for_each_jar(terms, usages, emitted, tally)
   own_term_is_worth(terms, usages, term)
   still_balances(terms, usages, emitted, tally, emitted, tally.with_term(terms, term), j, load)
 }
@@ -310,11 +269,7 @@ proof fn released_balances<T: Lane>(
 
   claim balances(terms, usages, emitted + [negated], tally.with_load(j, 0, 0))
 
-  has_a_load_for_each_jar(terms, usages, emitted, tally)
   own_term_is_worth(terms, usages, term)
-  prove every world: World { negated.worth(world.levels) + term.worth(world.levels) == 0 } by {
-    negated.canceled_is_worthless(term, world.levels)
-  }
 
   still_balances(terms, usages, emitted, tally, emitted + [negated], tally.with_load(j, 0, 0), j, 0)
 }
@@ -336,7 +291,6 @@ proof fn absorbed_balances<T: Lane>(
   require fixed == terms.jars.all[j].carried(load) - terms.jars.all[j].carried(tally.load(j))
   claim balances(terms, usages, emitted.with_item_at(at, term), tally.with_load(j, load, fixed))
 
-  has_a_load_for_each_jar(terms, usages, emitted, tally)
   prove every world: World {
     if fits(terms, usages, world) {
       used = drawn(terms.jars.all, world.before, j)
@@ -379,13 +333,6 @@ proof fn counted_balances<T: Lane>(
   }
 
   claim balances(terms, usages, emitted + more, tally.with_counted(term))
-
-  unfold balances(terms, usages, emitted, tally)
-  prove every world: World {
-    total(more, world.levels) + row_total(commons(usages), [term], world.levels) == 0
-  } by {
-    if more.size == 1 { more[0].canceled_is_worthless(term, world.levels) }
-  }
 }
 
 // A jar is only left to the rows if its level is in its own column.
@@ -426,9 +373,7 @@ proof fn only_extra_balances<T: Lane>(
   more = [moved, negated][..usage.terms]
   if usage.terms == 0 {
     row_balances(terms, usages, emitted, tally, term)
-    prove emitted + more == emitted
   } else {
-    moved.moved_takes_the_same(term, terms.jars.all[term.draw.jar], load)
     pushed_balances(terms, usages, emitted, tally, moved)
     counted_balances(
       terms,
@@ -438,7 +383,6 @@ proof fn only_extra_balances<T: Lane>(
       term,
       more[1..],
     )
-    prove emitted + more == (emitted + [moved]) + more[1..]
   }
 }
 
@@ -474,9 +418,7 @@ proof fn extras_are_scored<T: Lane>(
     is_permutation(tally.counted, terms.menu_terms(extras))
   claim scores_extras(terms, usages, emitted, extras, terms.jars.menu_fixed(extras) + tally.fixed)
 
-  terms.has_valid_jars()
   has_loads_of_menu(terms, tally, tally.counted, extras)
-  unfold balances(terms, usages, emitted, tally)
   prove every world: World {
     if fits(terms, usages, world) {
       sum = total(emitted, world.levels)
@@ -487,8 +429,6 @@ proof fn extras_are_scored<T: Lane>(
     }
   } by {
     terms.jars.lane_gain_fits(world.before, extras)
-    prove row_total(commons(usages), tally.counted, world.levels)
-      == row_total(commons(usages), terms.menu_terms(extras), world.levels)
   }
 }
 
@@ -585,33 +525,6 @@ proof fn Planner.describe<T: Lane>(self, terms: Terms<T>, first: Size, j: Int) {
   claim @has_load(terms, first, j)
 }
 
-// Only what's known of the jar at `j` has changed.
-proof fn Planner.others_keep_loads<T: Lane>(
-  self,
-  now: Planner<T>,
-  terms: Terms<T>,
-  first: Size,
-  j: Int,
-) {
-  require @is_ready(terms),
-    @has_loads(terms, first),
-    0 <= j < terms.jars.all.size,
-    now.has_load(terms, first, j)
-  require now.usages == @usages,
-    now.stamp == @stamp,
-    now.marks.size == @marks.size,
-    now.terms.size == @terms.size
-  require every column, mark in @marks { column == terms.column_of[j] or now.marks[column] == mark }
-  require every i in 0..@size { @terms[i].draw.jar == j or now.terms[i] == @terms[i] }
-  require every k in 0..terms.jars.all.size { k == j or now.tally.load(k) == @tally.load(k) }
-  claim now.has_loads(terms, first)
-
-  prove every k in 0..terms.jars.all.size { now.has_load(terms, first, k) } by {
-    @describe(terms, first, k)
-    prove k == j or terms.column_of[k] != terms.column_of[j]
-  }
-}
-
 // `now` has one more term, and these marks and this tally.
 spec fn Planner.has_pushed<T: Lane>(self, now: Planner<T>, marks: [Mark], tally: Tally<T>) -> Bool {
   @size < @terms.size == now.terms.size
@@ -647,16 +560,10 @@ proof fn Planner.term_is_pushed<T: Lane>(
   require now.terms[@size].is_moved(term, @usages[column].column)
 
   claim now.is_tallied(terms, first)
-  claim if @has_only_merged(terms, first) { now.has_only_merged(terms, first) } by {
-    unfold @has_only_merged(terms, first)
-  }
+  claim if @has_only_merged(terms, first) { now.has_only_merged(terms, first) }
 
   moved = now.terms[@size]
-  @describe(terms, first, j)
-  moved.moved_takes_the_same(term, terms.jars.all[j], load)
   pushed_balances(terms, @usages, @terms[first..@size], @tally, moved)
-  prove now.terms[first..now.size] == @terms[first..@size] + [moved]
-  @others_keep_loads(now, terms, first, j)
 }
 
 proof fn Planner.term_is_absorbed<T: Lane>(
@@ -681,11 +588,8 @@ proof fn Planner.term_is_absorbed<T: Lane>(
   require fixed == terms.jars.all[j].carried(load) - terms.jars.all[j].carried(@tally.load(j))
 
   claim now.is_tallied(terms, first)
-  claim if @has_only_merged(terms, first) { now.has_only_merged(terms, first) } by {
-    unfold @has_only_merged(terms, first)
-  }
+  claim if @has_only_merged(terms, first) { now.has_only_merged(terms, first) }
 
-  @describe(terms, first, j)
   absorbed_balances(
     terms,
     @usages,
@@ -697,8 +601,6 @@ proof fn Planner.term_is_absorbed<T: Lane>(
     load,
     fixed,
   )
-  prove now.terms[first..now.size] == @terms[first..@size].with_item_at(at - first, now.terms[at])
-  @others_keep_loads(now, terms, first, j)
 }
 
 proof fn Planner.row_is_released<T: Lane>(
@@ -724,10 +626,7 @@ proof fn Planner.row_is_released<T: Lane>(
   claim now.is_tallied(terms, first)
 
   @describe(terms, first, j)
-  terms.has_valid_jars()
   released_balances(terms, @usages, @terms[first..@size], @tally, earlier, now.terms[@size])
-  prove now.terms[first..now.size] == @terms[first..@size] + [now.terms[@size]]
-  @others_keep_loads(now, terms, first, j)
 }
 
 proof fn Planner.term_is_taken_back<T: Lane>(
@@ -746,10 +645,7 @@ proof fn Planner.term_is_taken_back<T: Lane>(
 
   claim now.is_tallied(terms, first)
 
-  @describe(terms, first, term.draw.jar)
   counted_balances(terms, @usages, @terms[first..@size], @tally, term, now.terms[@size..now.size])
-  prove now.terms[first..now.size] == @terms[first..@size] + now.terms[@size..now.size]
-  @others_keep_loads(now, terms, first, term.draw.jar)
 }
 
 proof fn Planner.jar_is_marked<T: Lane>(
@@ -780,20 +676,8 @@ proof fn Planner.jar_is_marked<T: Lane>(
 
   claim now.is_tallied(terms, @size)
 
-  @describe(terms, @size, term.draw.jar)
   if not is_shared {
     row_balances(terms, @usages, @terms[@size..@size], @tally, term)
-  }
-
-  @others_keep_loads(now, terms, @size, term.draw.jar)
-}
-
-proof fn Planner.shared_is_ignored<T: Lane>(self, now: Planner<T>, terms: Terms<T>, first: Size) {
-  require @has_loads(terms, first), now == Planner { ..self, shared: now.shared }
-  claim now.has_loads(terms, first)
-
-  prove every k in 0..terms.jars.all.size { now.has_load(terms, first, k) } by {
-    @describe(terms, first, k)
   }
 }
 
@@ -819,11 +703,6 @@ spec fn Planner.has_shared<T: Lane>(self, terms: Terms<T>, count: Size, seen: [T
     and is_permutation(@tally.counted + shared_terms(terms, @shared[..count]), seen)
 }
 
-proof fn Planner.nothing_is_shared<T: Lane>(self, terms: Terms<T>) {
-  require @tally == Tally<T>.empty(terms)
-  claim @has_shared(terms, 0, [])
-}
-
 proof fn Planner.draw_is_sorted<T: Lane>(
   self,
   now: Planner<T>,
@@ -843,37 +722,10 @@ proof fn Planner.draw_is_sorted<T: Lane>(
 
   claim now.has_shared(terms, if is_shared { count + 1 } else { count }, seen + [term])
 
-  unfold @has_shared(terms, count, seen)
   waiting = shared_terms(terms, @shared[..count])
-  prove now.shared[..count] == @shared[..count]
-  prove now.tally.has_loads_of(terms, now.tally.counted)
   if is_shared {
     prove shared_terms(terms, now.shared[..count + 1]) == waiting + [term]
-    prove is_permutation(@tally.counted + (waiting + [term]), seen + [term])
-  } else {
-    prove is_permutation((@tally.counted + [term]) + waiting, seen + [term])
   }
-}
-
-proof fn Planner.shared_is_described<T: Lane>(
-  self,
-  terms: Terms<T>,
-  count: Size,
-  dinners: [Dinner],
-) {
-  require terms.has_dinners(), @has_shared(terms, count, terms.menu_terms(dinners))
-  claim count <= @shared.size and @tally.has_loads_of(terms, @tally.counted)
-  claim every term in shared_terms(terms, @shared[..count]) {
-    @is_marked(term) and terms.has_term(term)
-  }
-
-  claim is_permutation(
-    @tally.counted + shared_terms(terms, @shared[..count]),
-    terms.menu_terms(dinners),
-  )
-
-  unfold @has_shared(terms, count, terms.menu_terms(dinners))
-  terms.has_valid_jars()
 }
 
 // The next term's jar won't have more drawn from it than a lane can count.
@@ -895,12 +747,8 @@ proof fn load_fits<T: Lane>(
   claim tally.load(draw.jar) + amount(terms.jars.all, draw)
     < T.largest * terms.jars.all[draw.jar].size
 
-  terms.has_valid_jars()
   terms.jars.loads_fit(dinners, T.largest)
   terms.menu_is_taken(dinners, draw.jar)
-  prove taken(terms.jars.all, done + waiting, draw.jar)
-    == taken(terms.jars.all, terms.menu_terms(dinners), draw.jar)
-  prove waiting == waiting[..at] + [waiting[at]] + waiting[at + 1..]
   prove taken(terms.jars.all, waiting[..at], draw.jar)
       + amount(terms.jars.all, draw)
       + taken(terms.jars.all, waiting[at + 1..], draw.jar)

@@ -17,11 +17,6 @@ spec fn are_numbered(row_of: [u32]) -> Bool {
   every dinner, row in row_of { row == 0 or row == rows_before(row_of, dinner) + 1 }
 }
 
-proof fn numbering_keeps_rows(a: [u32], b: [u32]) {
-  require a.size == b.size, every dinner in 0..a.size { (a[dinner] == 0) == (b[dinner] == 0) }
-  claim every end in 0..=a.size { rows_before(a, end) == rows_before(b, end) }
-}
-
 pub spec fn row_terms<T: Lane>(kept: [Term<T>], ends: [u32], row: Int) -> [Term<T>] {
   (start, end) = (ends.get(row - 1) else 0, ends.get(row) else 0)
   if start <= end <= kept.size { kept[start..end] } else { [] }
@@ -49,32 +44,6 @@ pub spec fn Rows.are_right<T: Lane>(
   row_of: [u32],
 ) -> Bool {
   are_rows(terms, is_common, row_of, @terms, @ends)
-}
-
-proof fn one_more_row<T: Lane>(
-  terms: Terms<T>,
-  is_common: [Bool],
-  row_of: [u32],
-  dinner: Int,
-  kept: [Term<T>],
-  ends: [u32],
-  end: u32,
-) {
-  require 0 <= dinner < row_of.size, are_rows(terms, is_common, row_of[..dinner], kept, ends)
-
-  spec more = in_rows(is_common, terms.exact_terms(dinner))
-
-  require row_of[dinner] == ends.size,
-    ends.last() is some(last) and last == kept.size,
-    end == kept.size + more.size
-
-  claim are_rows(terms, is_common, row_of[..dinner + 1], kept + more, ends + [end])
-
-  prove every row in 0..ends.size {
-    row_terms(kept + more, ends + [end], row) == row_terms(kept, ends, row)
-  }
-
-  prove row_terms(kept + more, ends + [end], ends.size) == more
 }
 
 pub spec fn rows_of(row_of: [u32], dinners: [Dinner]) -> [u32] {
@@ -189,32 +158,6 @@ pub spec fn Plan.has_menu<T: Lane>(self, menu: Int) -> Bool {
   @parts.any(part => part.menus().any(each => each == menu))
 }
 
-proof fn Part.keeps_entry<T: Lane>(
-  self,
-  now: Part<T>,
-  terms: Terms<T>,
-  row_of: [u32],
-  seconds: Batch,
-  usages: [Usage<T>],
-  core_fixed: Int,
-  emitted: [Term<T>],
-  now_emitted: [Term<T>],
-  at: Int,
-) {
-  require @entries.is_prefix_of(now.entries),
-    @more_rows.is_prefix_of(now.more_rows),
-    emitted.is_prefix_of(now_emitted)
-  require @has_entry(terms, row_of, seconds, usages, core_fixed, emitted, at)
-  claim now.has_entry(terms, row_of, seconds, usages, core_fixed, now_emitted, at)
-
-  unfold @has_entry(terms, row_of, seconds, usages, core_fixed, emitted, at)
-  entry = @entries[at]
-  (start, more) = (at * seconds.more_extras(), seconds.more_extras())
-  prove now.entries[at] == entry
-  prove now_emitted[entry.first_term..entry.end_term] == emitted[entry.first_term..entry.end_term]
-  prove now.more_rows[start..start + more] == @more_rows[start..start + more]
-}
-
 proof fn Part.keeps_entries<T: Lane>(
   self,
   now: Part<T>,
@@ -233,32 +176,7 @@ proof fn Part.keeps_entries<T: Lane>(
     if @has_entry(terms, row_of, seconds, usages, core_fixed, emitted, at) {
       now.has_entry(terms, row_of, seconds, usages, core_fixed, now_emitted, at)
     }
-  } by {
-    if @has_entry(terms, row_of, seconds, usages, core_fixed, emitted, at) {
-      @keeps_entry(now, terms, row_of, seconds, usages, core_fixed, emitted, now_emitted, at)
-    }
   }
-}
-
-proof fn Part.keeps_group<T: Lane>(
-  self,
-  now: Part<T>,
-  terms: Terms<T>,
-  is_common: [Bool],
-  row_of: [u32],
-  seconds: Batch,
-  emitted: [Term<T>],
-  now_emitted: [Term<T>],
-  group: Group<T>,
-) {
-  require @entries.is_prefix_of(now.entries),
-    @more_rows.is_prefix_of(now.more_rows),
-    emitted.is_prefix_of(now_emitted)
-  require @has_group(terms, is_common, row_of, seconds, emitted, group)
-  claim now.has_group(terms, is_common, row_of, seconds, now_emitted, group)
-
-  unfold @has_group(terms, is_common, row_of, seconds, emitted, group)
-  @keeps_entries(now, terms, row_of, seconds, group.usages, group.fixed, emitted, now_emitted)
 }
 
 proof fn Part.stays_right<T: Lane>(
@@ -277,8 +195,6 @@ proof fn Part.stays_right<T: Lane>(
   require @is_right(terms, is_common, row_of, seconds, emitted)
   claim every group in @groups {
     now.has_group(terms, is_common, row_of, seconds, now_emitted, group)
-  } by {
-    @keeps_group(now, terms, is_common, row_of, seconds, emitted, now_emitted, group)
   }
 }
 
@@ -312,10 +228,4 @@ proof fn Part.group_is_added<T: Lane>(
   }
 
   claim now.is_right(terms, commons(group.usages), row_of, seconds, now_emitted)
-
-  @stays_right(now, terms, commons(group.usages), row_of, seconds, emitted, now_emitted)
-  filled.keeps_entries(
-    now, terms, row_of, seconds, group.usages, group.fixed, now_emitted, now_emitted,
-  )
-  prove now.has_group(terms, commons(group.usages), row_of, seconds, now_emitted, group)
 }

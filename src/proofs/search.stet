@@ -25,20 +25,4 @@ proof fn halves_make_a_week(truth: Truth, week: [Size], half: Size, limit: Int) 
   }
 
   claim has_a_week(truth, limit)
-
-  prove every first in 0..truth.firsts.size() {
-    every second in 0..truth.seconds.size() {
-      if is_among(truth.firsts.exact_dinners(first), week[..half])
-          and is_among(truth.seconds.exact_dinners(second), week[half..]) {
-        truth.score(first, second) <= limit
-          and not clash(truth.firsts, first, truth.seconds, second)
-      }
-    }
-  } by {
-    unfold truth.score(first, second)
-    unfold clash(truth.firsts, first, truth.seconds, second)
-    prove every dinner in week[half..] { not week[..half].has(dinner) }
-    prove as_menu(truth.firsts.exact_dinners(first) + truth.seconds.exact_dinners(second)).size
-      <= week.size
-  }
 }

@@ -76,9 +76,6 @@ pub proof fn Terms.dinner_is_right<T: Lane>(self, dinner: Dinner) {
   claim @exact_terms(dinner).size == draws.size
   claim every i, term in @exact_terms(dinner) { term.draw == draws[i] and @has_term(term) }
   claim jars.are_one_dinner(@jars.all, draws, @jars.costs[dinner].most)
-
-  unfold @has_dinners()
-  unfold @jars.is_valid()
 }
 
 // `levels` has what each column holds in one lane.
@@ -120,7 +117,6 @@ pub proof fn Term.draws_exactly<T: Lane>(self, jar: Jar, wanted: Int, used: Int)
     or jar.spare(used + wanted)
       == max(jar.spare(used) - @opened.int() + if runs_out { 0 } else { 1 }, 0)
 
-  unfold @takes(jar, wanted)
   unfold jar.gain(used, wanted)
   unfold jar.carried(wanted)
   jar.step(used, wanted / jar.size, wanted % jar.size)
@@ -137,7 +133,6 @@ pub proof fn Term.is_worth_its_jars<T: Lane>(
   claim @worth(levels) + jar.carried(wanted) == jar.gain(used, wanted)
 
   @draws_exactly(jar, wanted, used)
-  unfold @worth(levels)
 }
 
 // One lane, at some point in its scoring: the draws so far, and what's in each column.
@@ -163,16 +158,6 @@ pub spec fn Term.cancels<T: Lane>(self, other: Term<T>) -> Bool {
 
 pub spec fn Term.is_moved<T: Lane>(self, other: Term<T>, column: T) -> Bool {
   @is_like(other) and @column == column and @cents == other.cents and @price == other.price
-}
-
-pub proof fn Term.canceled_is_worthless<T: Lane>(self, other: Term<T>, levels: [Int]) {
-  require @cancels(other)
-  claim @worth(levels) + other.worth(levels) == 0
-}
-
-pub proof fn Term.moved_takes_the_same<T: Lane>(self, other: Term<T>, jar: Jar, wanted: Int) {
-  require @is_moved(other, @column), other.takes(jar, wanted)
-  claim @takes(jar, wanted)
 }
 
 // How much these terms' draws take from one jar.
@@ -212,46 +197,24 @@ pub proof fn Terms.menu_is_taken<T: Lane>(self, dinners: [Dinner], jar: Int) {
   if dinners.last() is some(last) {
     @menu_is_taken(dinners[..dinners.size - 1], jar)
     @terms_step(dinners, dinners.size - 1)
-    @jars.draws_step(dinners, dinners.size - 1)
-    if last < @spans.size { @dinner_is_right(last) } else { unfold @has_dinners() }
     taken_is_drawn(@jars.all, @exact_terms(last), @jars.dinner_draws(last), jar)
-  } else {
-    prove @jars.menu_draws(dinners) == []
   }
 }
 
 pub proof fn Terms.has_valid_jars<T: Lane>(self) {
   require @has_dinners()
   claim @jars.is_valid() and every term in @all { @has_term(term) }
-
-  unfold @has_dinners()
 }
 
 pub proof fn Terms.never_draws_twice<T: Lane>(self, dinner: Dinner, at: Int) {
   require @has_dinners(), 0 <= at < @exact_terms(dinner).size
   claim taken(@jars.all, @exact_terms(dinner)[..at], @exact_terms(dinner)[at].draw.jar) == 0
 
-  draws = @jars.dinner_draws(dinner)
   @dinner_is_right(dinner)
-  unfold jars.are_one_dinner(@jars.all, draws, @jars.costs[dinner].most)
-  taken_is_drawn(@jars.all, @exact_terms(dinner)[..at], draws[..at], draws[at].jar)
 }
 
 // An amount that may not fit in an Int.
 pub spec data Load { amount: Int }
-
-proof fn amounts_add_up(jar: Jar, had: Int, whole: Int, part: Int, largest: Int) {
-  require whole >= 0, 0 <= part < jar.size
-
-  spec more = whole * jar.size + part
-  spec carry = if had % jar.size + part >= jar.size { 1 } else { 0 }
-  claim more / jar.size == whole and more % jar.size == part
-  claim if had >= 0 {
-    (had + more) / jar.size == had / jar.size + whole + carry
-      and (had + more) % jar.size == had % jar.size + part - carry * jar.size
-      and (had + more >= largest * jar.size or (had + more) / jar.size < largest)
-  }
-}
 
 pub proof fn Terms.terms_join<T: Lane>(self, a: [Dinner], b: [Dinner]) {
   claim @menu_terms(a + b) == @menu_terms(a) + @menu_terms(b)

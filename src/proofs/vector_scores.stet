@@ -18,40 +18,6 @@ spec fn levels_in<T: Lane>(columns: [Row<T>], lane: Int) -> [Int] {
   columns.map(row => row[lane].int())
 }
 
-proof fn product_wraps<T: Lane>(a: Int, x: T, b: Int, y: T) {
-  require wraps(a, x), wraps(b, y)
-  claim wraps(a * b, x.wrapping_mul(y))
-
-  modulus = if T.largest > 0xffff_ffff { 1 << 64 } else { T.largest + 1 }
-  (i, j) = ((a - x.int()) / modulus, (b - y.int()) / modulus)
-  prove a * b == x.int() * y.int() + modulus * (i * y.int() + j * x.int() + i * j * modulus)
-}
-
-proof fn term_is_added<T: Lane>(sum: T, term: Term<T>, columns: [Row<T>], lane: Int, now: T) {
-  spec column = term.column.int()
-
-  require 0 <= lane < block_size, 0 <= column < columns.size
-  require if term.opened == 0 {
-    now == plus_one(sum, term, columns[column][lane])
-  } else {
-    column + 1 < columns.size
-      and now == plus_many(sum, term, columns[column][lane], columns[column + 1][lane])
-  }
-
-  claim wraps(sum.int() + term.worth(levels_in(columns, lane)), now)
-
-  unfold term.worth(levels_in(columns, lane))
-  if term.opened != 0 {
-    (rest, spare) = (columns[column][lane], columns[column + 1][lane])
-    product_wraps(
-      term.buys(rest.int(), spare.int()),
-      max(opened(term, rest), spare).wrapping_sub(spare),
-      term.cents,
-      term.price,
-    )
-  }
-}
-
 spec fn has_stock<T: Lane>(terms: Terms<T>, columns: [Row<T>]) -> Bool {
   columns.size == terms.columns.size and every column, row in columns {
     every level in row { level == terms.columns[column].stock }
@@ -91,17 +57,6 @@ proof fn other_lanes_stay<T: Lane>(was: [Row<T>], now: [Row<T>], start: Int, end
   }
 }
 
-proof fn stock_is_drawn<T: Lane>(terms: Terms<T>, columns: [Row<T>]) {
-  require terms.has_layout(), has_stock(terms, columns)
-  claim every lane in 0..block_size { has_drawn(terms, columns, lane, []) } by {
-    prove every j, jar in terms.jars.all {
-      holds(levels_in(columns, lane), terms.column_of[j], jar, 0)
-    } by {
-      jar.starts_at_stock()
-    }
-  }
-}
-
 // What a term finds in its columns, and what it has to leave there.
 proof fn term_is_drawable<T: Lane>(terms: Terms<T>, term: Term<T>, levels: [Int], before: [Draw]) {
   require terms.has_layout(), terms.has_term(term), terms.is_home(World { before, levels })
@@ -113,13 +68,11 @@ proof fn term_is_drawable<T: Lane>(terms: Terms<T>, term: Term<T>, levels: [Int]
   claim term.opened == 0 or 0 <= spare
   claim gain_of(terms.jars.all, before, [term.draw]) == term.buys(rest, spare) * term.price.int()
 
-  unfold terms.is_home(World { before, levels })
   term.draws_exactly(
     jar,
     jars.amount(terms.jars.all, term.draw),
     drawn(terms.jars.all, before, term.draw.jar),
   )
-  jars.draw_is_limited(terms.jars.all, term.draw)
   jars.gain_step(terms.jars.all, before, term.draw)
 }
 
@@ -151,17 +104,11 @@ proof fn term_is_drawn<T: Lane>(
 
   claim terms.is_home(World { before: before + [term.draw], levels: now })
 
-  unfold terms.is_home(World { before, levels: was })
   term.draws_exactly(
     jar,
     jars.amount(terms.jars.all, term.draw),
     drawn(terms.jars.all, before, term.draw.jar),
   )
-  prove every j, other in terms.jars.all {
-    holds(now, terms.column_of[j], other, drawn(terms.jars.all, before + [term.draw], j))
-  } by {
-    cases j == term.draw.jar
-  }
 }
 
 // A jar has its level in each of the lanes, unless one of its terms has yet to be `seen`.
@@ -193,19 +140,6 @@ proof fn nothing_is_spread<T: Lane>(
   require terms.has_layout(), start < end <= block_size, has_drawn(terms, columns, start, draws)
   require every lane in start + 1..end { has_drawn(terms, columns, lane, []) }
   claim is_spread(terms, columns, start, end, draws, [])
-
-  prove every lane in start..end {
-    every j, jar in terms.jars.all {
-      used = drawn(terms.jars.all, draws, j)
-      holds(levels_in(columns, lane), terms.column_of[j], jar, used) or lane > start and used > 0
-    }
-  } by {
-    if lane == start {
-      unfold terms.is_home(World { before: draws, levels: levels_in(columns, lane) })
-    } else {
-      unfold terms.is_home(World { before: [], levels: levels_in(columns, lane) })
-    }
-  }
 }
 
 proof fn term_is_spread<T: Lane>(
@@ -232,7 +166,6 @@ proof fn term_is_spread<T: Lane>(
 
   claim is_spread(terms, now, start, end, draws, seen + [term])
 
-  unfold is_spread(terms, was, start, end, draws, seen)
   term.draws_exactly(terms.jars.all[term.draw.jar], jars.amount(terms.jars.all, term.draw), 0)
   prove every j, jar in terms.jars.all {
     every lane in start..end {
@@ -242,7 +175,6 @@ proof fn term_is_spread<T: Lane>(
     }
   } by {
     prove holds(levels_in(was, start), terms.column_of[j], jar, drawn(terms.jars.all, draws, j))
-    cases j == term.draw.jar
   }
 }
 
@@ -259,7 +191,6 @@ proof fn core_is_spread<T: Lane>(
 
   claim every lane in start..end { has_drawn(terms, columns, lane, draws) }
 
-  unfold is_spread(terms, columns, start, end, draws, terms.menu_terms(core))
   prove every j in 0..terms.jars.all.size {
     taken(terms.jars.all, terms.menu_terms(core), j) == drawn(terms.jars.all, draws, j)
   } by {
@@ -299,19 +230,6 @@ spec fn is_written<T: Lane>(terms: Terms<T>, core_term: CoreTerm<T>, columns: [R
           or columns[to + 1][lane]
             == spare_after(term, columns[from][lane], columns[from + 1][lane]))
     }
-}
-
-proof fn stays_written<T: Lane>(
-  terms: Terms<T>,
-  core_term: CoreTerm<T>,
-  was: [Row<T>],
-  now: [Row<T>],
-) {
-  require is_written(terms, core_term, was), was.size == now.size
-  require every column in 0..min(core_term.end(), was.size) { now[column] == was[column] }
-  claim is_written(terms, core_term, now)
-
-  unfold is_written(terms, core_term, was)
 }
 
 // So a lane that's too far above the least has too high a score.
@@ -408,19 +326,6 @@ proof fn group_is_drawable<T: Lane>(
 ) {
   require is_planned(terms, plan, seconds, part, group)
   claim are_apart(group.core, terms.columns.size) and group.end_entry <= part.entries.size
-
-  unfold part.has_group(terms, plan.is_common, plan.row_of, seconds, part.terms, group)
-  plans.core_is_drawable(terms, group.usages, group.core, group.dinners)
-  prove every each in group.core {
-    each.end() - each.to == terms.jars.all[each.term.draw.jar].width()
-  } by {
-    j = each.term.draw.jar
-    each.term.draws_exactly(
-      terms.jars.all[j],
-      drawn(terms.jars.all, terms.jars.menu_draws(group.dinners), j),
-      0,
-    )
-  }
 }
 
 proof fn written_is_drawn<T: Lane>(
@@ -443,14 +348,11 @@ proof fn written_is_drawn<T: Lane>(
 
   CoreTerm { term, to } = core_term
   (j, levels) = (term.draw.jar, levels_in(columns, lane))
-  unfold is_written(terms, core_term, columns)
-  unfold terms.is_home(World { before, levels })
   term.draws_exactly(
     terms.jars.all[j],
     drawn(terms.jars.all, terms.jars.menu_draws(dinners), j),
     drawn(terms.jars.all, before, j),
   )
-  prove holds(levels, term.column.int(), terms.jars.all[j], drawn(terms.jars.all, before, j))
   prove leaves(term, terms.jars.all[j].size, levels, levels, to)
 }
 
@@ -459,20 +361,6 @@ proof fn home_is_kept<T: Lane>(terms: Terms<T>, before: [Draw], base: [Int], lev
   require terms.has_layout(), base.size == terms.columns.size, base.is_prefix_of(levels)
   require terms.is_home(World { before, levels: base })
   claim terms.is_home(World { before, levels })
-
-  unfold terms.is_home(World { before, levels: base })
-}
-
-proof fn own_worth_is_kept<T: Lane>(terms: Terms<T>, term: Term<T>, base: [Int], levels: [Int]) {
-  require terms.has_layout(),
-    terms.has_term(term),
-    base.size == terms.columns.size,
-    base.is_prefix_of(levels)
-  claim term.worth(base) == term.worth(levels)
-
-  term.draws_exactly(terms.jars.all[term.draw.jar], jars.amount(terms.jars.all, term.draw), 0)
-  unfold term.worth(base)
-  unfold term.worth(levels)
 }
 
 proof fn row_is_right<T: Lane>(
@@ -504,14 +392,7 @@ proof fn row_is_right<T: Lane>(
     rows[plan.row_of[dinner]],
   )
   terms.has_valid_jars()
-  prove every term in own { term.worth(levels_in(base, lane)) == term.worth(levels) } by {
-    own_worth_is_kept(terms, term, levels_in(base, lane), levels)
-  }
-
-  prove total(plans.in_rows(plan.is_common, own), levels_in(base, lane))
-    == row_total(plan.is_common, own, levels_in(base, lane))
-  prove row_total(plan.is_common, own, levels_in(base, lane))
-    == row_total(plan.is_common, own, levels)
+  prove every term in own { term.worth(levels_in(base, lane)) == term.worth(levels) }
 }
 
 proof fn rows_are_right<T: Lane>(
@@ -541,8 +422,6 @@ proof fn rows_are_right<T: Lane>(
     rows_are_right(terms, plan, earlier, base, rows, lane, levels)
     row_is_right(terms, plan, last, base, rows, lane, levels)
     terms.terms_step(extras, extras.size - 1)
-    prove plans.rows_of(plan.row_of, extras)
-      == plans.rows_of(plan.row_of, earlier) + [plan.row_of[last]]
   }
 }
 
@@ -578,13 +457,7 @@ proof fn entry_is_exact<T: Lane>(
   entry = part.entries[at]
   levels = levels_in(columns, lane)
   unfold part.has_group(terms, plan.is_common, plan.row_of, seconds, part.terms, group)
-  prove part.has_entry(terms, plan.row_of, seconds, group.usages, group.fixed, part.terms, at)
-  unfold part.has_entry(terms, plan.row_of, seconds, group.usages, group.fixed, part.terms, at)
   emitted = part.terms[entry.first_term..entry.end_term]
-  plans.extras_are_exact(terms, group.usages, emitted, extras, entry.fixed - group.fixed, World {
-    before,
-    levels,
-  })
 
   prove every dinner in extras { seconds.extras.has(dinner) } by {
     unfold seconds.exact_extras(entry.menu)
@@ -594,15 +467,12 @@ proof fn entry_is_exact<T: Lane>(
   chosen = plans.rows_of(plan.row_of, extras)
   if extras.is_empty() {
     unfold is_summed(row_terms(plan.rows.terms, plan.rows.ends, 0), base, rows[0])
-    prove rows[0][lane].int() == 0
   } else {
     prove chosen == [entry.row] + other_rows(part, plan.more_rows, at)
   }
 
   prove entry_total(part, plan.more_rows, at, columns, rows, lane)
-      == rows_total(chosen, rows, lane) + total(emitted, levels) by {
-    unfold entry_total(part, plan.more_rows, at, columns, rows, lane)
-  }
+    == rows_total(chosen, rows, lane) + total(emitted, levels)
 }
 
 proof fn halves_add_up(all: jars.Jars, first: [Dinner], core: [Dinner], extras: [Dinner]) {
@@ -615,9 +485,6 @@ proof fn halves_add_up(all: jars.Jars, first: [Dinner], core: [Dinner], extras: 
       + gain_of(all.all, before + all.menu_draws(core), all.menu_draws(extras))
 
   all.draws_join(first, core + extras)
-  all.draws_join(core, extras)
-  prove all.menu_draws(first + (core + extras))
-    == before + all.menu_draws(core) + all.menu_draws(extras)
 }
 
 proof fn lane_is_exact<T: Lane>(
@@ -649,12 +516,7 @@ proof fn lane_is_exact<T: Lane>(
   (before, levels) = (terms.jars.menu_draws(first), levels_in(columns, lane))
   after = before + terms.jars.menu_draws(group.dinners)
   unfold part.has_group(terms, plan.is_common, plan.row_of, seconds, part.terms, group)
-  plans.core_is_scored(terms, group.core, group.dinners, group.fixed, World {
-    before,
-    levels: levels_in(base, lane),
-  })
 
-  plans.core_is_drawable(terms, group.usages, group.core, group.dinners)
   home_is_kept(terms, before, levels_in(base, lane), levels)
   prove every core_term in group.core { core_term.is_drawn(terms.jars.all, after, levels) } by {
     written_is_drawn(terms, core_term, group.dinners, columns, lane, before)
@@ -663,8 +525,6 @@ proof fn lane_is_exact<T: Lane>(
   plans.drawn_core_fits(terms, group.usages, group.core, group.dinners, World { before, levels })
   entry_is_exact(terms, plan, seconds, part, group, at, base, columns, rows, lane, after)
   halves_add_up(terms.jars, first, group.dinners, seconds.exact_extras(part.entries[at].menu))
-  prove seconds.exact_core(part.entries[at].menu) == group.dinners
-  unfold lane_score(part, plan.more_rows, at, columns, rows, core, lane)
 }
 
 proof fn group_is_exact<T: Lane>(
@@ -706,11 +566,5 @@ proof fn group_is_exact<T: Lane>(
     lane_is_exact(
       terms, plan, truth.seconds, part, group, at, base, columns, rows, core, lane, first,
     )
-    terms.jars.gives_score(
-      truth.kitchen,
-      truth.weight,
-      first + truth.seconds.exact_dinners(part.entries[at].menu),
-    )
-    unfold truth.score(menu, part.entries[at].menu)
   }
 }
