@@ -9,7 +9,8 @@ shopping list for each half and what will remain.
     tmp/dinners demo/kitchen.txt --weeks 1 --exclude bacon --waste-weight 10
 
 `--help` lists the options. It exits with 1 if no week is possible, with 2 for a mistake in the
-command or the file, and with 3 if its output couldn't be written.
+command or the file, and with 3 if its output couldn't be written. A closed pipe, as with `| head`,
+ends it quietly.
 
 ## The kitchen file
 

@@ -64,6 +64,43 @@ test "options exclude more, and change what waste counts for" with scenarios {
   })
 }
 
+const butter_text = """
+  [ingredients]
+  Peanuts butter: 300 g for 3.00
+  CRÈME: 200 g for 1.00
+
+  [recipe Satay: 10 min]
+  peanuts butter: 100 g
+
+  [recipe Gratin: 10 min]
+  crème: 200 g
+  """
+
+test "an option excludes the ingredient with that whole name, in any case" with scenarios {
+  with_kitchen("{butter_text}\n{small_text.replace("[exclude]\npeanuts", "")}", () => {
+    weeks = run_command("kitchen -n 100 -x peanuts -x Crème").stdout
+    expect weeks.contains("Satay") and weeks.contains("Peanuts butter")
+    expect ["Peanut noodles", "peanuts", "Gratin", "CRÈME"].all(word => not weeks.contains(word))
+    expect run_command("kitchen -x peanut").exit_code == 2
+  })
+}
+
+test "stock that no dinner uses is among what remains" with scenarios {
+  with_kitchen(small_text.replace("[exclude]\npeanuts", ""), () => {
+    best = run_command("kitchen -n 1 -x pasta").stdout
+    expect best.contains("  peanuts    100       0     0   100  spoils, worth 0.25\n")
+  })
+}
+
+test "each option reaches the search" with scenarios {
+  settings = Settings { weeks: 2, menus: 30, rounds: 2, waste_weight: 7, seed: 5 }
+  expected = report.outcome_text(samples.demo(), 7, search.best_weeks(samples.demo(), settings))
+  with_kitchen(samples.demo_bytes.utf8_lossy(), () => {
+    expect run_command("kitchen --weeks 2 --menus 30 --rounds 2 --waste-weight 7 --seed 5")
+      == CommandResult { stdout: expected }
+  })
+}
+
 test "a week of one night has one shopping list" with scenarios {
   with_kitchen(small_text.replace("Tuesday: 45 min", ""), () => {
     expect run_command("kitchen -n 1").stdout.count("Buy before") == 1
@@ -79,6 +116,12 @@ test "an impossible week exits with 1" with scenarios {
     expect run_command("kitchen -x pasta -x cabbage") == refused(
       1,
       "no week is possible: 1 night has 20 min or less, and 0 allowed recipes are that quick",
+    )
+
+    scenarios.write_file("kitchen", "{small_text}\n[nights]\nFriday: 20 min\nSunday: 20 min")
+    expect run_command("kitchen -x pasta") == refused(
+      1,
+      "no week is possible: 3 nights have 20 min or less, and 1 allowed recipe is that quick",
     )
   })
 }

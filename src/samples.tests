@@ -47,7 +47,7 @@ pub fn small() -> Kitchen {
   kitchen_file.parse(small_text) catch e { panic("line {e.number} of the sample is wrong") }
 }
 
-const demo_bytes: [u8] = embed "../demo/kitchen.txt"
+pub const demo_bytes: [u8] = embed "../demo/kitchen.txt"
 
 pub fn demo() -> Kitchen {
   kitchen_file.parse(demo_bytes.utf8_lossy()) catch e {

@@ -7,11 +7,11 @@ import os
 import pathlib
 import random
 import re
+import signal
 import subprocess
 from collections import Counter, namedtuple
 
 DEMO = pathlib.Path(__file__).resolve().parent.parent / "demo" / "kitchen.txt"
-WASTE_WEIGHT = 3
 
 Food = namedtuple("Food", "package price keeps")
 Kitchen = namedtuple("Kitchen", "nights foods pantry excluded recipes")
@@ -52,7 +52,7 @@ def read_section(text):
     return title, [re.split(r" {2,}", line.strip()) for line in lines]
 
 
-def audit_week(kitchen, text):
+def audit_week(kitchen, waste_weight, text):
     """Shops and cooks as the week says, and returns its score and its set of dinners."""
     (summary, _), (_, dinners), *trips, (_, remains) = map(read_section, text.strip().split("\n\n"))
     assert [row[0] for row in dinners] == list(kitchen.nights)
@@ -92,24 +92,27 @@ def audit_week(kitchen, text):
             assert fate.startswith("spoils") and cents(fate.split()[-1]) == value
             waste += value
 
-    score = spend + WASTE_WEIGHT * waste
+    score = spend + waste_weight * waste
     assert list(map(cents, re.findall(r"\d+\.\d\d", summary))) == [spend, waste, score]
     return score, frozenset(row[1] for row in dinners)
 
 
-def audit(text, week_count, *options):
+def audit(text, week_count, *options, waste_weight=3, excluded=()):
     pathlib.Path("kitchen.txt").write_text(text)
     command = [os.environ["PROGRAM"], "kitchen.txt", "--weeks", str(week_count), *options]
+    command += ["--waste-weight", str(waste_weight), *(f"--exclude={name}" for name in excluded)]
     output = subprocess.run(command, check=True, stdout=subprocess.PIPE, text=True).stdout
     kitchen = read_kitchen(text)
-    scores, sets = zip(*(audit_week(kitchen, week) for week in output.split("\n== ")[1:]))
+    kitchen.excluded.update(excluded)
+    weeks = output.split("\n== ")[1:]
+    scores, sets = zip(*(audit_week(kitchen, waste_weight, week) for week in weeks))
     assert len(set(sets)) == len(sets) == week_count and list(scores) == sorted(scores)
 
 
-def random_kitchen(food_count, recipe_count, max_grams=1000, max_cents=900):
+def random_kitchen(food_count, recipe_count, max_grams=1000, max_cents=900, night_count=7):
     rng = random.Random(food_count)
     foods = [f"food {i}" for i in range(food_count)]
-    lines = ["[nights]"] + [f"night {i}: {rng.choice([30, 45, 60])} min" for i in range(7)]
+    lines = ["[nights]"] + [f"night {i}: {rng.choice([30, 45, 60])} min" for i in range(night_count)]
     lines.append("[ingredients]")
     for name in foods:
         size, price = rng.randint(1, max_grams), rng.randint(0, max_cents)
@@ -124,7 +127,31 @@ def random_kitchen(food_count, recipe_count, max_grams=1000, max_cents=900):
     return "\n".join(lines) + "\n"
 
 
+def audit_mixed_kitchens():
+    """Tries weeks of every length, with prices that need lanes of each width."""
+    for case in range(63):
+        max_grams, max_cents = [(20, 30), (1000, 90_000), (1_000_000, 100_000_000)][case % 3]
+        text = random_kitchen(20 + case, 80, max_grams, max_cents, night_count=1 + case % 7)
+        waste_weight = [0, 3, 100][case // 21]
+        audit(text, 4, "--menus", "300", waste_weight=waste_weight, excluded=["food 5"])
+
+
+def check_lost_output():
+    """A write that fails is reported, but a closed pipe ends it quietly, as it does other tools."""
+    command = [os.environ["PROGRAM"], DEMO]
+    with open(DEMO) as read_only:
+        run = subprocess.run(command, stdout=read_only, stderr=subprocess.PIPE)
+    assert run.returncode == 3 and b"the output is incomplete" in run.stderr, run
+
+    reading_end, writing_end = os.pipe()
+    os.close(reading_end)
+    run = subprocess.run(command, stdout=writing_end, stderr=subprocess.PIPE)
+    assert (run.returncode, run.stderr) == (-signal.SIGPIPE, b""), run
+
+
 if __name__ == "__main__":
     audit(DEMO.read_text(), 20)
     audit(random_kitchen(80, 200), 20, "--menus", "1000")
     audit(random_kitchen(30, 40, max_grams=1_000_000, max_cents=100_000_000), 5, "--menus", "500")
+    audit_mixed_kitchens()
+    check_lost_output()
