@@ -64,22 +64,44 @@ The second takes about half as long again with only AVX2, or if high prices or a
 
 ## What's proved, and what's tested
 
-**Proved,** for the kitchen as it was read:
+The proofs start from the kitchen as it was read, and end before anything is printed. They cover the
+runs that finish, so they don't rule out a panic or a search that never ends.
+
+**Proved:**
 - In a week's accounts, each ingredient's stock plus whole packages equals what the recipes use plus
   what's left, to the gram. Neither half runs short, and every package that's bought gets opened.
 - A week is accepted if and only if it has one dinner for each night, none repeated, each within
   its night's time and none with an excluded ingredient. An accepted week neither uses nor buys a
   gram of an excluded ingredient.
+- A week's spend is the price of the fewest packages that make up for the stock. Its waste is the
+  value of the leftovers that spoil, rounded up to a cent for each ingredient, and not counting
+  excluded ones. Its score is the spend plus the weight times the waste.
+- The plain scorer and the vector scorer both give a pairing exactly that score. That covers the
+  jars, the plans, lanes of 16, 32 and 64 bits, and the choice of a width that's wide enough.
+- The vector scorer only passes over a pairing if its exact score is above the limit of the moment.
+  A round never loses its best pairing that repeats no dinner and is within the round's limit.
+- The search's first limit is no lower than any week's score.
+- "No week is possible" is only said if that's true. If a week exists, at least one is found, unless
+  the kitchen is refused for having no nights, or because that first limit is too large to add up.
 
-**Checked on every run:** the search isn't proved, so each week has to be accepted as above before
-it's printed, and its score has to match the one from its accounts. Otherwise the program panics.
+**Checked on every run:** making menus and putting dinners on their nights isn't proved. So each
+week has to be accepted as above before it's printed, and the score that it was ranked by has to
+match the one from its accounts. Otherwise the program panics. Given that check, it's proved that
+the weeks come out best first.
 
 **Only tested:**
-- Vector scores equal the plain version's, in lanes of each width, on generated kitchens and at the
-  limits.
-- The menus, the best weeks and their order are those of a plain search, and a file is read or
-  refused as a plain reader does it. Both are kept in the tests.
-- A week is found whenever one exists, and small kitchens get the same best scores as trying every
-  week.
-- Reading the file, matching the names of exclusions, adding up money and printing. test/audit.py
+- Which menus are tried, the limit that later rounds use, which weeks are kept after a round's
+  best, how ties are broken, and that a week is printed only once. These are compared with a plain
+  search, and small kitchens get the same best scores as trying every week.
+- That the first limit is low enough for ordinary kitchens not to be refused, and the numbers that
+  come with "no week is possible".
+- Reading the file, which is compared with a plain reader, the options, and matching the names of
+  exclusions.
+- Printing, including that an excluded ingredient isn't listed among the leftovers. test/audit.py
   shops and cooks each printed week with code of its own, and checks the amounts and totals.
+- That nothing panics, on generated kitchens and at the limits, and that the number of cores makes
+  no difference.
+
+To read the claims, start with `best_weeks` in src/search.stet, `best_pairings` in src/pairings.stet
+and `exact_score` in src/scores.stet. The lemmas are in src/proofs/, and
+`stet doc src/plans.stet --code` prints a file without its proofs.

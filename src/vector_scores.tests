@@ -18,6 +18,7 @@ Recorder is Collector {
     expect replace(edit @found[at], pairing.score) is none
   }
 
+  // Tests aren't proved, so these two are never used.
   spec fn offered(self) -> [Pairing] { [] }
   spec fn continues(self, _was: Recorder) -> Bool { true }
 }
