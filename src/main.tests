@@ -141,6 +141,17 @@ test "a mistake in the command or the file exits with 2" with scenarios {
   })
 }
 
+test "an exclusion isn't lost in a comment that ends with an unusual line break" with scenarios {
+  line_break = each("\r", "\u{2028}")
+  text = small_text.replace("[exclude]\n", "[exclude]\n# Sam is allergic{line_break}")
+  with_kitchen(text, () => {
+    expect run_command("kitchen -n 100") == refused(
+      2,
+      "line 16, '# Sam is allergic': an unusual line break follows this, so type it again with Enter",
+    )
+  })
+}
+
 test "a kitchen whose scores might overflow exits with 2" with scenarios {
   names = List.filled_by(1000, i => "saffron {i}")
   ingredients = names.map(name => "{name}: 1 g for 1000000\n").join("")
