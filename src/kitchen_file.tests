@@ -39,6 +39,35 @@ test "reads every kind of section, with either line ending" {
   }
 }
 
+// All that Unicode counts as the end of a line. The first two are the usual ones.
+const line_breaks: List<Text> = [
+  "\n",
+  "\r\n",
+  "\r",
+  "\u{b}",
+  "\u{c}",
+  "\u{85}",
+  "\u{2028}",
+  "\u{2029}",
+]
+
+test "no line is lost, whatever comments and line breaks are around it" (seed: u32) {
+  var rng = random.new(seed), text = "", is_usual = true
+  for line in sample.lines() {
+    kind = rng.below(if rng.chance(0.1) { line_breaks.size } else { 2 })
+    is_usual = is_usual and kind < 2
+    comment = ["", "#", " # à la crème\t# [pantry] ", "\n# rice: 5 g"][rng.below(4)]
+    text.add("{line}{comment}{line_breaks[kind]}")
+  }
+
+  kitchen = parse(text) catch _ {
+    expect not is_usual
+    return
+  }
+
+  expect kitchen == parse(sample)
+}
+
 // Adds lines to the sample, and returns which of them is refused, counting from 1, and why.
 fn refusal(added: Str) -> (Int, Problem)? {
   _ = parse("{sample}\n{added}") catch e { return (e.number - sample.lines().size, e.problem) }
