@@ -21,6 +21,7 @@ pub table Problem    | message: Str {
   repeated_name      | "this name is already listed"
   too_many_nights    | "a week has only seven nights"
   empty_recipe       | "this recipe has no ingredients"
+  odd_line_break     | "an unusual line break follows this, so type it again with Enter"
 }
 
 pub data BadLine { number: Int, text: Text, problem: Problem }
@@ -57,6 +58,26 @@ fn Lines.each_line<E>(self, handle: fn(Line) fails E) {
     start = rest.start
     line = Line(start, rest.next_whole() else return)
     if not line.text.is_empty() { handle(line) }
+  }
+}
+
+// Editors differ on whether these end a line.
+fn is_odd_line_break(c: Char) -> Bool {
+  c is '\r' | '\u{b}' | '\u{c}' | '\u{85}' | '\u{2028}' | '\u{2029}'
+}
+
+// A comment runs up to an LF, so it mustn't hold what looks like another line.
+fn check_comments(file: Str) {
+  var end: Size = 0
+  loop {
+    start = end + (file[end..].find('#') else return)
+    end = start + file[start..].find_or_end('\n')
+    comment = unicode.trim(file[start..end])
+    for (at, c) in unicode.char_indices(comment) {
+      if is_odd_line_break(c) {
+        fail Line { start, text: comment[..at] }.error(:odd_line_break)
+      }
+    }
   }
 }
 
@@ -208,6 +229,7 @@ fn read_recipe(section: Section, title: Str, edit portions: Portions) -> Recipe 
 }
 
 fn read_kitchen(file: Str) -> Kitchen {
+  check_comments(file)
   sections = read_sections(file)
 
   // The other sections refer to the ingredients, so those are read first.

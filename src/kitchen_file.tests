@@ -89,6 +89,10 @@ test "a mistake is reported with its line" {
   expect refusal("[recipe Air: 5 min]") == (1, :empty_recipe)
 }
 
+test "a comment can end in an unusual line break that hides nothing" {
+  expect refusal("# the end{each(line_breaks)} \n") is none
+}
+
 test "a misspelled ingredient is refused, so that an exclusion can't silently miss" {
   expect refusal("[exclude]\npeanut") == (2, :unknown_ingredient)
   expect refusal("[pantry]\nrise: 5 g") == (2, :unknown_ingredient)

@@ -17,6 +17,17 @@ fn Line.error(self, problem: Problem) -> BadLine {
   BadLine { number: @number, text: @text, problem }
 }
 
+fn check_comments(text: Str) {
+  for index, whole_line in text.lines() {
+    at = whole_line.find('#') else continue
+    comment = unicode.trim(whole_line[at..]).char_list()
+    end = comment.find_where(c => "\r\u{b}\u{c}\u{85}\u{2028}\u{2029}".char_list().has(c))
+      else continue
+    shown = Text.from_chars(comment[..end])
+    fail BadLine { number: index + 1, text: shown, problem: :odd_line_break }
+  }
+}
+
 fn read_heading(text: Str) -> Heading? {
   inside = unicode.trim(try (try text.strip_prefix("[")).strip_suffix("]"))
   (word, rest) = inside.cut(' ')
@@ -101,6 +112,7 @@ fn read_recipe(section: Section, title: Str, positions: Positions) -> Recipe {
 
 // Sections may come in any order, and more than once.
 pub fn plain_parse(text: Str) -> Kitchen {
+  check_comments(text)
   sections = read_sections(text)
 
   // The other sections refer to the ingredients, so those are read first.
