@@ -36,6 +36,12 @@ test "prints the best week, and never mentions the excluded peanuts" with scenar
   })
 }
 
+test "a file may begin with a byte-order mark, as Windows editors write it" with scenarios {
+  with_kitchen("\u{feff}{each("", "# Our kitchen\n")}{small_text}", () => {
+    expect run_command("kitchen -n 1") == CommandResult { stdout: best_small_week }
+  })
+}
+
 const week_without_pasta = """
   Pairings scored: 2. A score is spend + 10 x waste, and lower is better.
 
