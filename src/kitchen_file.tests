@@ -176,6 +176,27 @@ test "an edited file is read or refused just as the plain reader does it" (seed:
   expect_plain_reading(text)
 }
 
+// Latin-1, the spaces and invisible marks of General Punctuation, and the few that are elsewhere.
+fn odd_chars() -> List<Char> {
+  codes = List.filled_by(0x100, i => i) + List.filled_by(0x70, i => 0x2000 + i)
+  (codes + [0x61c, 0x1680, 0x180e, 0x3000, 0xfeff, 0xfffd, 0xfffe]).map(
+    code => Char.of(u32(code)) else panic("these are all characters")
+  )
+}
+
+test "any odd character at the edge of the file or of a line is read as the plain reader does it" {
+  lines = ["[ingredients]", "rice: 5 g for 1 # dry", "[pantry]", "rice: 5 g"]
+  for c in odd_chars() {
+    for at, line in lines {
+      for changed in ["{c}{line}", "{c}{c}{line}", "{c}\n{line}", "{line}{c}", "{line}\n{c}"] {
+        var edited = lines.map(each => "{each}")
+        edited[at] = changed
+        expect_plain_reading(edited.join("\n"))
+      }
+    }
+  }
+}
+
 test "any amount is read just as the plain reader does it" {
   amount =
     each("", "0", "007", "+5", "-0", "1000000", "1000001", "9999999", "00000000005", "1 2", "1_0")
