@@ -23,6 +23,7 @@
 - A name that isn't under [ingredients] is an error, even in an exclusion, so a typo can't let an
   ingredient through. So is a night, an ingredient or a recipe that's listed twice, and a recipe
   with no ingredients.
+- The file has to be UTF-8, and may begin with a byte-order mark.
 - A line ends with LF or CR LF. If a comment has more text after another kind of line break, such as
   a lone CR, the file is refused, since that text may look like a line of its own.
 - An ingredient that's on several lines of a recipe or of the pantry is added up.

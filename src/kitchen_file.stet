@@ -5,6 +5,9 @@ import ./kitchen {
 }
 import ./values
 
+// Some editors put this invisible character at the start of a file.
+const byte_order_mark = "\u{feff}"
+
 pub table Problem    | message: Str {
   no_heading         | "expected a heading, such as [nights], before this line"
   bad_heading        | "expected [nights], [ingredients], [pantry], [exclude] or [recipe NAME: 30 min]"
@@ -274,7 +277,8 @@ fn read_kitchen(file: Str) -> Kitchen {
 }
 
 // Sections may come in any order, and more than once.
-pub fn parse(file: Str) -> Kitchen {
+pub fn parse(text: Str) -> Kitchen {
+  file = text.trim_prefix(byte_order_mark)
   read_kitchen(file) catch mistake {
     number = file[..mistake.start].count("\n") + 1
     fail BadLine { number, text: mistake.text, problem: mistake.problem }
