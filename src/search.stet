@@ -28,8 +28,22 @@ pub data Settings {
 }
 
 pub data Outcome {
-  weeks: List<Week>,  // best first
-  pairings: Int,      // how many were scored
+  weeks: List<Week>,               // best first
+  pairings: Int,                   // how many were scored
+  rounds: ProofOnly<List<Truth>>,  // the menus that each round paired
+}
+
+spec fn pairing_count(rounds: [Truth]) -> Int {
+  rounds.sum(round => round.firsts.size() * round.seconds.size())
+}
+
+// Each of the round's pairings scores at least this much, or else repeats a dinner.
+spec fn has_none_below(round: Truth, score: Int) -> Bool {
+  every first in 0..round.firsts.size() {
+    every second in 0..round.seconds.size() {
+      round.score(first, second) >= score or clash(round.firsts, first, round.seconds, second)
+    }
+  }
 }
 
 pub type Refusal = no_nights | too_costly
@@ -70,6 +84,16 @@ pub fn best_weeks(kitchen: Kitchen, settings: Settings) -> Outcome {
     }
   }
 
+  // Of all the pairings that we're told were scored, none makes a better week than the first.
+  claim if succeeds {
+    best_score = exact_score(kitchen, settings.waste_weight, result.weeks[0].dinners)
+    result.pairings == pairing_count(result.rounds) and every round in result.rounds {
+      round.kitchen == kitchen
+        and round.weight == settings.waste_weight
+        and has_none_below(round, best_score)
+    }
+  }
+
   // We're only told that no week is possible if that's true.
   claim if fails menus.TooFewDinners { .. } {
     every dinners: Menu { not keeps_rules(kitchen, dinners) }
@@ -101,20 +125,38 @@ pub fn best_weeks(kitchen: Kitchen, settings: Settings) -> Outcome {
     halves_make_a_week(truth, quickest, half, highest_score)
   }
 
+  spec var rounds = List<Truth>()
   for round in 1..=settings.rounds {
     invariant not ranking.best.is_empty()
       or round == 1 and firsts == truth.firsts and seconds == truth.seconds
+    invariant scorer.kitchen == kitchen and scorer.weight == settings.waste_weight
+    invariant pairings == pairing_count(rounds)
+    invariant ranking.best.is_empty() or ranking.best[0].score <= highest_score
+    invariant every earlier in rounds {
+      earlier.kitchen == kitchen
+        and earlier.weight == settings.waste_weight
+        and not ranking.best.is_empty()
+        and has_none_below(earlier, ranking.best[0].score)
+    }
 
+    spec paired = Truth { kitchen, weight: settings.waste_weight, firsts, seconds }
+    spec before = ranking.best
     wanted = Wanted { count: ranking.capacity, limit: min(ranking.cutoff() - 1, highest_score) }
     found = scorer.best_pairings(firsts, seconds, wanted)
     for at, pairing in found {
       invariant not ranking.best.is_empty() or at == 0 and not found.is_empty()
+      invariant before.is_empty()
+        or not ranking.best.is_empty() and ranking.best[0].score <= before[0].score
+      invariant at == 0 or ranking.best[0].score <= found[0].score
 
       dinners =
         early.arrange(firsts.dinners(pairing.first)) + late.arrange(seconds.dinners(pairing.second))
       ranking.offer(Candidate { score: pairing.score, dinners })
     }
 
+    prove ranking.best[0].score <= wanted.limit + 1
+    prove has_none_below(paired, ranking.best[0].score)
+    spec rounds = rounds + [paired]
     pairings += firsts.size() * seconds.size()
     if has_every_menu or round == settings.rounds { break }
 
@@ -125,5 +167,9 @@ pub fn best_weeks(kitchen: Kitchen, settings: Settings) -> Outcome {
   }
 
   best = ranking.best.first_items(settings.weeks)
-  Outcome { weeks: best.map(each => checked_week(kitchen, settings.waste_weight, each)), pairings }
+  Outcome {
+    weeks: best.map(each => checked_week(kitchen, settings.waste_weight, each)),
+    pairings,
+    rounds: proof_only(rounds),
+  }
 }
