@@ -277,12 +277,7 @@ fn Choices.batch_of(self, found: [Ranks]) -> Batch {
   for at, ranks in found {
     invariant batch.extras.size == at * @slots.size and @have_dinners(found[..at], batch.extras)
 
-    spec earlier = batch.extras
-    for i, rank in ranks[..@slots.size] {
-      invariant every k in 0..i { @dinners.get(ranks[k]) == batch.extras[earlier.size + k] }
-
-      batch.extras.push(@dinners[rank])
-    }
+    for rank in ranks[..@slots.size] { batch.extras.push(@dinners[rank]) }
   }
 
   batch

@@ -239,6 +239,7 @@ inline fn Planner.add_one<T: Lane>(edit self, terms: Terms<T>, dinner: Dinner) -
   proof terms.dinner_is_right(dinner)
   proof nothing_balances(terms, @usages)
   for at, term in draws {
+    // The terms that were kept make up for what the dinner's row gets wrong so far.
     invariant balances(terms, @usages, @terms[@size..size], tally)
     invariant tally.counted == draws[..at]
       and tally.fixed == 0
@@ -344,10 +345,6 @@ inline fn Planner.find_shared<T: Lane>(edit self, terms: Terms<T>, dinners: [Din
     span = terms.spans[dinner]
     proof terms.dinner_is_right(dinner)
     for position in span.start..span.end {
-      invariant @is_tallied(terms, @size)
-        and @size == old @size
-        and @follows(old self, @size)
-        and @tally.fixed == 0
       invariant @has_shared(
         terms,
         count,

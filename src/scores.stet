@@ -173,6 +173,8 @@ pub fn pair_scores(
   var scores = List<Int>()
   for a, menu in firsts {
     invariant scores.size == a * seconds.size
+
+    // The scores so far are exact.
     invariant has_scores(kitchen, weight, firsts, seconds, scores)
 
     first_used = kitchen.grams_used(menu)

@@ -129,7 +129,6 @@ pub fn best_weeks(kitchen: Kitchen, settings: Settings) -> Outcome {
   for round in 1..=settings.rounds {
     invariant not ranking.best.is_empty()
       or round == 1 and firsts == truth.firsts and seconds == truth.seconds
-    invariant scorer.kitchen == kitchen and scorer.weight == settings.waste_weight
     invariant pairings == pairing_count(rounds)
     invariant ranking.best.is_empty() or ranking.best[0].score <= highest_score
     invariant every earlier in rounds {
@@ -144,7 +143,6 @@ pub fn best_weeks(kitchen: Kitchen, settings: Settings) -> Outcome {
     wanted = Wanted { count: ranking.capacity, limit: min(ranking.cutoff() - 1, highest_score) }
     found = scorer.best_pairings(firsts, seconds, wanted)
     for at, pairing in found {
-      invariant not ranking.best.is_empty() or at == 0 and not found.is_empty()
       invariant before.is_empty()
         or not ranking.best.is_empty() and ranking.best[0].score <= before[0].score
       invariant at == 0 or ranking.best[0].score <= found[0].score

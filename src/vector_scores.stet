@@ -199,6 +199,8 @@ inline fn draw_in_lane<T: Lane>(
     for at, term in terms.of(dinner) {
       invariant done
         == before + terms.jars.menu_draws(dinners[..d]) + terms.jars.dinner_draws(dinner)[..at]
+
+      // This lane holds the levels after those draws, and no other lane has changed.
       invariant has_drawn(terms, columns, lane, done)
         and only_changes(old columns, columns, lane, lane + 1)
       invariant score

@@ -27,8 +27,4 @@ spec fn place_of(core_of: [u16], menu: Int) -> Int {
 proof fn places_differ(core_of: [u16], a: Int, b: Int) {
   require 0 <= a < b < core_of.size
   claim place_of(core_of, a) != place_of(core_of, b)
-
-  (low, high) = if core_of[a] <= core_of[b] { (a, b) } else { (b, a) }
-  core = Int(core_of[low])
-  prove count_with(core_of, core, low + 1) == count_with(core_of, core, low) + 1
 }

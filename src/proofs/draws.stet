@@ -290,12 +290,6 @@ proof fn gain_is_split(jars: [Jar], before: [Draw], draws: [Draw]) {
         + jar.lane_gain(drawn(jars, before, j), loads.get(j) else 0)
         + jar.carried(loads.get(j) else 0)
   }
-
-  prove price_of(jars, before + draws) == range_list(0, jars.size).sum(j => {
-    jars[j].price * jars[j].bought(drawn(jars, before, j))
-      + jars[j].lane_gain(drawn(jars, before, j), loads.get(j) else 0)
-      + jars[j].carried(loads.get(j) else 0)
-  })
 }
 
 pub proof fn Jars.menu_is_valid(self, dinners: [Dinner]) {

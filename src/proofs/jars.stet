@@ -477,8 +477,6 @@ proof fn spoiling_food_is_scored(
 
   packages_add_up(jar, food, weight, sums)
   rounding_is_paid_back(rounding, food, weight, sums, scores.exact_packages(food, sums.grams))
-  unfold is_grams_jar(jar, food, weight)
-  unfold is_rounding_jar(rounding, food, weight)
 }
 
 proof fn prices_add_up(kitchen: Kitchen, weight: Int, shelf: Shelf, draws: [Draw], count: Int) {

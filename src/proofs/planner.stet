@@ -749,8 +749,4 @@ proof fn load_fits<T: Lane>(
 
   terms.jars.loads_fit(dinners, T.largest)
   terms.menu_is_taken(dinners, draw.jar)
-  prove taken(terms.jars.all, waiting[..at], draw.jar)
-      + amount(terms.jars.all, draw)
-      + taken(terms.jars.all, waiting[at + 1..], draw.jar)
-    == taken(terms.jars.all, waiting, draw.jar)
 }

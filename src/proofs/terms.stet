@@ -117,8 +117,6 @@ pub proof fn Term.draws_exactly<T: Lane>(self, jar: Jar, wanted: Int, used: Int)
     or jar.spare(used + wanted)
       == max(jar.spare(used) - @opened.int() + if runs_out { 0 } else { 1 }, 0)
 
-  unfold jar.gain(used, wanted)
-  unfold jar.carried(wanted)
   jar.step(used, wanted / jar.size, wanted % jar.size)
 }
 

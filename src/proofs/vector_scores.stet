@@ -457,7 +457,6 @@ proof fn entry_is_exact<T: Lane>(
   entry = part.entries[at]
   levels = levels_in(columns, lane)
   unfold part.has_group(terms, plan.is_common, plan.row_of, seconds, part.terms, group)
-  emitted = part.terms[entry.first_term..entry.end_term]
 
   prove every dinner in extras { seconds.extras.has(dinner) } by {
     unfold seconds.exact_extras(entry.menu)
@@ -470,9 +469,6 @@ proof fn entry_is_exact<T: Lane>(
   } else {
     prove chosen == [entry.row] + other_rows(part, plan.more_rows, at)
   }
-
-  prove entry_total(part, plan.more_rows, at, columns, rows, lane)
-    == rows_total(chosen, rows, lane) + total(emitted, levels)
 }
 
 proof fn halves_add_up(all: jars.Jars, first: [Dinner], core: [Dinner], extras: [Dinner]) {
