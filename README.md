@@ -87,16 +87,17 @@ runs that finish, so they don't rule out a panic or a search that never ends.
 **Checked on every run:** making menus and putting dinners on their nights isn't proved. So each
 week has to be accepted as above before it's printed, and the score that it was ranked by has to
 match the one from its accounts. Otherwise the program panics. Given that check, it's proved that
-the weeks come out best first.
+the weeks come out best first, and that no pairing that was scored, in any round, makes a better
+week than the first.
 
 **Only tested:**
-- Which menus are tried, the limit that later rounds use, which weeks are kept after a round's
-  best, how ties are broken, and that a week is printed only once. These are compared with a plain
-  search, and small kitchens get the same best scores as trying every week.
+- Which menus are tried, that the weeks after the first are the next best, that as many are printed
+  as were asked for, how ties are broken, and that a week is printed only once. These are compared
+  with a plain search, and small kitchens get the same best scores as trying every week.
 - That the first limit is low enough for ordinary kitchens not to be refused, and the numbers that
   come with "no week is possible".
-- Reading the file, which is compared with a plain reader, the options, and matching the names of
-  exclusions.
+- Reading the file, the options, and matching the names of exclusions. The reader is compared with a
+  plain one, and has to lose no line, whatever comments and line breaks are around it.
 - Printing, including that an excluded ingredient isn't listed among the leftovers. test/audit.py
   shops and cooks each printed week with code of its own, and checks the amounts and totals.
 - That nothing panics, on generated kitchens and at the limits, and that the number of cores makes
