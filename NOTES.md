@@ -1,42 +1,43 @@
 # Open questions
-- **How is food that spoils told from food that doesn't?** SPEC.md gives no shelf lives. Here an
-  ingredient either keeps, or spoils when the week ends. No food goes off in the middle of a week.
-- **How much do leftovers count against purchases?** SPEC.md doesn't say. A week's score is what it
-  spends plus three times the value of what spoils, and the family can change the three.
-- **What about an excluded ingredient that's in the pantry?** SPEC.md says both that it never
-  appears and that every ingredient adds up. Here it's left out of the output and of the score.
-- **Should excluding "peanuts" also catch "peanut butter"?** Here names match whole, so a family
-  with an allergy has to list every ingredient that holds it, and gets no warning if they miss one.
-  The alternative is to let an ingredient say what it contains.
-- **Does food that cost nothing count as waste?** Here waste is valued at the package's price, so
-  nothing is done to use up a cabbage from the garden that's entered at 0. The alternative is to
-  count grams too, or to let the family give it a value.
+None.
 
 # Rules that must always hold
 1. Nothing that we've excluded turns up in a dinner, on a shopping list or among the leftovers.
 2. We get one dinner each night, and never the same one twice in a week.
 3. Every dinner can be cooked in the time that we have that night.
 4. For every ingredient, our stock plus the whole packages that we buy equals what we use plus what's
-   left, to the gram.
+   thrown out plus what's left, to the gram.
 5. We never run short, in either half of the week, and never buy a package that we don't open.
 6. The fast scores are exactly the plain version's.
 7. If any week can be made from our recipes, we're shown one.
+8. No dinner uses food after its last night.
+9. No other order of a printed week's dinners that fits our nights would score less.
 
 # Other rules
 - The first half gets the odd night, so a full week is four nights and then three.
 - An ingredient has one package size. Everything is weighed, so eggs and milk are given in grams.
-- Names match whole, in any case.
+- Names match in any case, but `keeps`, `lasts` and `use by` are written in lower case.
 - A name that isn't under [ingredients] is an error, even in an exclusion, so a typo can't let an
   ingredient through. So is a night, an ingredient or a recipe that's listed twice, and a recipe
   with no ingredients.
 - The file has to be UTF-8, and may begin with a byte-order mark.
 - A line ends with LF or CR LF. If a comment has more text after another kind of line break, such as
   a lone CR, the file is refused, since that text may look like a line of its own.
-- An ingredient that's on several lines of a recipe or of the pantry is added up.
-- Stock is free to use. Stock that spoils counts as waste, even if no recipe could use it.
-- Each ingredient's waste is valued at its package's price, and rounded up to a cent.
+- An ingredient that's on several lines of a recipe or of the pantry is added up. But each pantry
+  line has its own date and its own opened part, so two half packages never make a sealed one.
+- A dinner first uses the food whose last night comes soonest, and on a tie what's open. Food with
+  no last night comes after that. A package is bought only when nothing good remains, and is listed
+  for the half in which it's opened.
+- Food is thrown out after its last night. What remains after the week's final night is left, and
+  not thrown out, even if that was its last night.
+- Stock is free to use. Stock that spoils or is thrown out counts as waste, even if no recipe could
+  use it. Excluded stock stays out of the output and the score, whatever its date.
+- An ingredient's waste is its thrown and spoiled grams together, valued at its package's price and
+  rounded up to a cent once. Food that's priced at 0 is worth nothing, but is still listed.
+- Only a week that throws something out has a `Throw out` table and a `thrown` column. An
+  ingredient with anything thrown out is listed among those that spoil, with its whole waste.
 - The same dinners in another order are the same week, and are printed once. In each half, the
-  quickest dinner goes on the tightest night.
+  quickest dinner goes on the tightest night, unless another order scores less.
 - The same file and options always print the same weeks, on any number of cores.
 - Asking for more than 32 weeks changes the search, so the best week may change too. Fewer weeks are
   printed than were asked for if no more were found.
