@@ -9,6 +9,7 @@ pub const max_cents = 100_000_000
 pub type Grams = Int where 0 <= it <= max_grams
 pub type PackageGrams = Int where 1 <= it <= max_grams
 pub type Cents = Int where 0 <= it <= max_cents
+pub type Days = Int where 0 <= it <= 365
 
 pub data Night { name: Text, minutes: Size }
 
@@ -19,6 +20,25 @@ pub data Ingredient {
   stock: Grams = 0,
   keeps: Bool = false,  // Its leftovers are still good next week.
   is_excluded: Bool = false,
+  lasts: Days? = none,  // how many more nights a package is good for, after the one it's opened on
+
+  // For each night, how much of the stock has its last night by then, if no more is opened.
+  due: [Grams; max_nights] = [0; max_nights],
+} where every grams in due { grams <= stock }
+
+// Adds a pantry line. Its whole packages are sealed, and the rest is opened on the first night.
+pub fn Ingredient.add_stock(edit self, grams: Grams, use_by: Size?) {
+  require @stock + grams <= max_grams
+  claim @stock == old @stock + grams
+
+  @stock += grams
+  for night in 0..max_nights {
+    if use_by is some(last_night) and last_night <= night {
+      @due[night] += grams
+    } else if @lasts is some(days) and days <= night {
+      @due[night] += grams % @package
+    }
+  }
 }
 
 // `ingredient` is a position in the kitchen's ingredients.

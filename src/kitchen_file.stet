@@ -1,7 +1,7 @@
 // Reads the file in which the family describes their kitchen. README.md gives its format.
 import unicode
 import ./kitchen {
-  Grams, Ingredient, Kitchen, Night, PackageGrams, Portion, Recipe, max_grams, max_nights,
+  Days, Grams, Ingredient, Kitchen, Night, PackageGrams, Portion, Recipe, max_grams, max_nights,
 }
 import ./values
 
@@ -17,6 +17,10 @@ pub table Problem    | message: Str {
   bad_minutes        | "expected a time in whole minutes, as in '30 min'"
   bad_grams          | "expected a weight in whole grams, up to 1000 kg, as in '300 g' or '1.5 kg'"
   bad_price          | "expected a price from 0 to 1000000, as in '2.40'"
+  bad_days           | "expected a whole number of days from 0 to 365, as in 'lasts 2 days'"
+  keeps_and_lasts    | "an ingredient can have 'keeps' or 'lasts', but not both"
+  keeps_and_use_by   | "this ingredient keeps, so it can't have a 'use by' night"
+  unknown_night      | "this night isn't listed under [nights]"
   bad_name           | "a name can't be blank or have control characters"
   empty_package      | "a package has to hold at least 1 g"
   too_heavy          | "this ingredient adds up to more than 1000 kg"
@@ -140,16 +144,28 @@ fn read_night(line: Line) -> Night {
   Night { name, minutes: values.read_minutes(time) else fail line.error(:bad_minutes) }
 }
 
+// Reads what follows an ingredient's price. Returns none if that says that it keeps.
+fn read_life(line: Line, remark: Str) -> Days? {
+  remarks = remark.split(',').map(each => unicode.trim(each))
+  if remarks.has("keeps") and remarks.any(each => each.starts_with("lasts")) {
+    fail line.error(:keeps_and_lasts)
+  }
+
+  if unicode.trim(remark) == "keeps" { return none }
+  days = unicode.trim(remark).strip_prefix("lasts") else fail line.error(:bad_ingredient)
+  values.read_days(days) else fail line.error(:bad_days)
+}
+
 fn read_ingredient(line: Line) -> Ingredient {
   (name, value) = name_and_value(line, line.text, :bad_ingredient)
   (weight, some(rest)) = value.cut_text(" for ") else fail line.error(:bad_ingredient)
   (cost, remark) = rest.cut(',')
-  if remark is some(word) and unicode.trim(word) != "keeps" { fail line.error(:bad_ingredient) }
+  lasts = if remark is some(words) { read_life(line, words) } else { none }
 
   grams = values.read_grams(unicode.trim(weight)) else fail line.error(:bad_grams)
   package = PackageGrams.of(grams) else fail line.error(:empty_package)
   price = values.read_price(unicode.trim(cost)) else fail line.error(:bad_price)
-  Ingredient { name, package, price, keeps: remark is not none }
+  Ingredient { name, package, price, keeps: remark is not none and lasts is none, lasts }
 }
 
 // The same as `unicode.name_key` for a trimmed name, and quicker if it's ASCII.
@@ -176,8 +192,9 @@ fn Portions.find(self, line: Line, name: Str) -> Size {
   @by_key.get(name_key(name)) else fail line.error(:unknown_ingredient)
 }
 
-fn Portions.read_any(self, line: Line) -> Portion {
-  (name, weight) = name_and_value(line, line.text, :bad_portion)
+// `text` is all or part of `line`.
+fn Portions.read_any(self, line: Line, text: Str) -> Portion {
+  (name, weight) = name_and_value(line, text, :bad_portion)
   grams = values.read_grams(weight) else fail line.error(:bad_grams)
   Portion { ingredient: @find(line, name), grams }
 }
@@ -207,7 +224,7 @@ fn Portions.read(edit self, lines: Lines) {
     portion = @read_usual(whole_line) else {
       line = Line(start, whole_line)
       if line.text.is_empty() { continue }
-      @read_any(line)
+      @read_any(line, line.text)
     }
 
     edit place = @place[portion.ingredient]
@@ -229,6 +246,36 @@ fn read_recipe(section: Section, title: Str, edit portions: Portions) -> Recipe 
   recipe = Recipe { name, minutes, portions: copy portions.listed }
   portions.listed.clear()
   recipe
+}
+
+// Splits a pantry line into its amount and the night that follows "use by". Any name may have
+// commas and colons, so the line is only split after a weight.
+fn cut_use_by(text: Str) -> (Str, Str?) {
+  var start: Size = 0
+  loop {
+    comma = start + (text[start..].find(',') else return (text, none))
+    start = comma + 1
+    night = unicode.trim(text[start..]).strip_prefix("use by") else continue
+    (_, some(weight)) = text[..comma].cut_last(':') else continue
+    if values.read_grams(unicode.trim(weight)) is not none {
+      return (text[..comma], unicode.trim(night))
+    }
+  }
+}
+
+fn read_stock(line: Line, portions: Portions, nights: [Night], edit ingredients: [Ingredient]) {
+  (amount, night_name) = cut_use_by(line.text)
+  portion = portions.read_usual(amount) else portions.read_any(line, amount)
+  edit food = ingredients[portion.ingredient]
+  var use_by: Size? = none
+  if night_name is some(name) {
+    if food.keeps { fail line.error(:keeps_and_use_by) }
+    use_by = nights.find_where(night => name_key(night.name) == name_key(name))
+      else fail line.error(:unknown_night)
+  }
+
+  if food.stock + portion.grams > max_grams { fail line.error(:too_heavy) }
+  food.add_stock(portion.grams, use_by)
 }
 
 fn read_kitchen(file: Str) -> Kitchen {
@@ -269,10 +316,10 @@ fn read_kitchen(file: Str) -> Kitchen {
   }
 
   for section in sections {
-    if section.heading is :pantry { portions.read(section.lines) }
+    if section.heading is not :pantry { continue }
+    section.lines.each_line(line => read_stock(line, portions, nights, edit ingredients))
   }
 
-  for portion in portions.listed { ingredients[portion.ingredient].stock = portion.grams }
   Kitchen { nights, ingredients, recipes }
 }
 

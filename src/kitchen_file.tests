@@ -39,6 +39,36 @@ test "reads every kind of section, with either line ending" {
   }
 }
 
+const dated = """
+  [pantry]
+  milk: 1.1 kg, use by WEDNESDAY
+  milk: 300 g
+  milk: 800 g,use by  tue, 18:30  # Each line has its own opened part.
+  ham: 150 g, use by Wednesday
+
+  [nights]
+  Tue, 18:30: 20 min
+  Wednesday: 20 min
+
+  [ingredients]
+  milk: 500 g for 1, lasts 1 day
+  ham: 100 g for 2
+  """
+
+test "reads how long food lasts, and when each pantry line's food is due" {
+  foods = parse("{sample}\n{dated}").ingredients
+  (milk, ham) = (foods[3], foods[4])
+  expect (milk.lasts, milk.keeps, milk.stock) == (1, false, 2200)
+  expect milk.due == [0, 800 + 100 + 300, 2200, 2200, 2200, 2200, 2200]
+  expect ham.lasts is none and ham.due == [0, 0, 150, 150, 150, 150, 150]
+}
+
+test "an ingredient's name may hold the words of a date" {
+  name = each("ham, use by Monday", "a: b, use by Monday", "ham, lasts 2 days")
+  ham = parse("{sample}\n{name}: 5 g\n[ingredients]\n{name}: 9 g for 1").ingredients[3]
+  expect ham == Ingredient { name, package: 9, price: 100, stock: 5 }
+}
+
 // All that Unicode counts as the end of a line. The first two are the usual ones.
 const line_breaks: List<Text> = [
   "\n",
@@ -87,6 +117,21 @@ test "a mistake is reported with its line" {
   expect refusal("[pantry]\nrice") == (2, :bad_portion)
   expect refusal("[pantry]\nrice: 1000 kg") == (2, :too_heavy)
   expect refusal("[recipe Air: 5 min]") == (1, :empty_recipe)
+}
+
+test "a life or a date that makes no sense is refused" {
+  ham = "[ingredients]\nham: 100 g for 2"
+  expect refusal("{ham}, lasts {each("0 days", "1 day", "365 days")}") is none
+  expect refusal("{ham}, lasts {each("", "2", "-1 days", "366 days", "1,5 days")}")
+    == (2, :bad_days)
+  expect refusal("{ham}, {each("keeps, lasts 2 days", "lasts 2 days, keeps")}")
+    == (2, :keeps_and_lasts)
+  expect refusal("{ham}, {each("keeps, keeps", "use by Monday")}") == (2, :bad_ingredient)
+  expect refusal("[pantry]\ncream: 5 g, use by {each("", "Mon", "Tuesday")}") == (2, :unknown_night)
+  expect refusal("[pantry]\nrice: 5 g, use by Monday") == (2, :keeps_and_use_by)
+  expect refusal("[pantry]\ncream: 5 g, lasts 2 days") == (2, :bad_grams)
+  expect refusal("[pantry]\ncream: 1 g\ncream: 1000 kg, use by Monday") == (3, :too_heavy)
+  expect refusal("[recipe Soup: 5 min]\ncream: 5 g, use by Monday") == (2, :bad_grams)
 }
 
 test "a comment can end in an unusual line break that hides nothing" {
@@ -154,6 +199,10 @@ const pieces: List<Text> = [
   "999999",
   "rice",
   "RICE",
+  ",",
+  ", keeps",
+  ", lasts 2 days",
+  ", use by monday",
   "\nrice: 999900 g\n",
   "\ncream: 1 g\n",
   "\n[pantry]\n",
@@ -164,7 +213,8 @@ const pieces: List<Text> = [
 
 test "an edited file is read or refused just as the plain reader does it" (seed: u32) {
   var rng = random.new(seed)
-  var text = sample.replace("\n", if rng.chance(0.2) { "\r\n" } else { "\n" })
+  whole = if rng.chance(0.5) { sample } else { "{sample}\n{dated}" }
+  var text = whole.replace("\n", if rng.chance(0.2) { "\r\n" } else { "\n" })
   for _ in 0..rng.between(1, 3) {
     chars = text.char_list()
     at = rng.between(0, chars.size)

@@ -1,7 +1,9 @@
 // Reads the kitchen file in the plain way. The fast reader has to give the same kitchen, or blame
 // the same line for the same problem.
 import unicode
-import ./kitchen { Grams, Ingredient, Kitchen, Night, PackageGrams, Portion, Recipe, max_nights }
+import ./kitchen {
+  Days, Grams, Ingredient, Kitchen, Night, PackageGrams, Portion, Recipe, max_nights,
+}
 import ./kitchen_file { BadLine, Problem }
 import ./values
 
@@ -78,12 +80,26 @@ fn read_ingredient(line: Line) -> Ingredient {
   (name, value) = name_and_value(line, line.text, :bad_ingredient)
   (weight, some(rest)) = value.cut_text(" for ") else fail line.error(:bad_ingredient)
   (cost, remark) = rest.cut(',')
-  if remark is some(word) and unicode.trim(word) != "keeps" { fail line.error(:bad_ingredient) }
+  remarks = if remark is some(words) {
+    words.split(',').map(each => unicode.trim(each))
+  } else {
+    []
+  }
+
+  keeps = remarks.has("keeps")
+  var lasts: Days? = none
+  if keeps and remarks.any(each => each.starts_with("lasts")) { fail line.error(:keeps_and_lasts) }
+  if remarks.first() is some(first) and first.strip_prefix("lasts") is some(days) {
+    if remarks.size > 1 { fail line.error(:bad_days) }
+    lasts = values.read_days(days) else fail line.error(:bad_days)
+  } else if remarks.size != Int(keeps) {
+    fail line.error(:bad_ingredient)
+  }
 
   grams = values.read_grams(unicode.trim(weight)) else fail line.error(:bad_grams)
   package = PackageGrams.of(grams) else fail line.error(:empty_package)
   price = values.read_price(unicode.trim(cost)) else fail line.error(:bad_price)
-  Ingredient { name, package, price, keeps: remark is not none }
+  Ingredient { name, package, price, keeps, lasts }
 }
 
 fn find_ingredient(line: Line, name: Str, positions: Positions) -> Size {
@@ -108,6 +124,29 @@ fn read_recipe(section: Section, title: Str, positions: Positions) -> Recipe {
   minutes = values.read_minutes(time) else fail section.start.error(:bad_minutes)
   if section.lines.is_empty() { fail section.start.error(:empty_recipe) }
   Recipe { name, minutes, portions: read_portions(section.lines, positions) }
+}
+
+fn read_stock(line: Line, nights: [Night], positions: Positions, edit ingredients: [Ingredient]) {
+  pieces = line.text.split(',').map(piece => "{piece}")
+  end = List.filled_by(pieces.size, i => i).find_where(i => {
+    pieces[..i].join(",").cut_last(':').1 is some(weight)
+      and values.read_grams(unicode.trim(weight)) is not none
+      and unicode.trim(pieces[i]).starts_with("use by")
+  }) else pieces.size
+
+  (name, weight) = name_and_value(line, pieces[..end].join(","), :bad_portion)
+  grams = values.read_grams(weight) else fail line.error(:bad_grams)
+  edit food = ingredients[find_ingredient(line, name, positions)]
+  var use_by: Size? = none
+  if end < pieces.size {
+    if food.keeps { fail line.error(:keeps_and_use_by) }
+    key = unicode.name_key(unicode.trim(pieces[end..].join(",")).trim_prefix("use by"))
+    use_by = nights.find_where(night => unicode.name_key(night.name) == key)
+      else fail line.error(:unknown_night)
+  }
+
+  if Grams.of(food.stock + grams) is none { fail line.error(:too_heavy) }
+  food.add_stock(grams, use_by)
 }
 
 // Sections may come in any order, and more than once.
@@ -152,9 +191,7 @@ pub fn plain_parse(text: Str) -> Kitchen {
     }
   }
 
-  for portion in read_portions(pantry, positions) {
-    ingredients[portion.ingredient].stock = portion.grams
-  }
+  for line in pantry { read_stock(line, nights, positions, edit ingredients) }
 
   Kitchen { nights, ingredients, recipes }
 }
