@@ -26,6 +26,9 @@ pub data Ingredient {
   due: [Grams; max_nights] = [0; max_nights],
 } where every grams in due { grams <= stock }
 
+// Food that has no life of its own outlasts any week.
+pub fn Ingredient.life(self) -> Days { @lasts else max_nights }
+
 // Adds a pantry line. Its whole packages are sealed, and the rest is opened on the first night.
 pub fn Ingredient.add_stock(edit self, grams: Grams, use_by: Size?) {
   require @stock + grams <= max_grams
@@ -35,7 +38,7 @@ pub fn Ingredient.add_stock(edit self, grams: Grams, use_by: Size?) {
   for night in 0..max_nights {
     if use_by is some(last_night) and last_night <= night {
       @due[night] += grams
-    } else if @lasts is some(days) and days <= night {
+    } else if @life() <= night {
       @due[night] += grams % @package
     }
   }
