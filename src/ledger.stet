@@ -25,7 +25,7 @@ pub spec fn Account.is_right(self, ingredient: Ingredient, first: Int, second: I
 }
 
 // Returns the fewest packages that bring what's on hand up to what's needed.
-fn packages_needed(ingredient: Ingredient, on_hand: Size, needed: Size) -> Size {
+pub fn packages_needed(ingredient: Ingredient, on_hand: Size, needed: Size) -> Size {
   if needed <= on_hand { 0 } else { (needed - on_hand).ceil_div(ingredient.package) }
 }
 

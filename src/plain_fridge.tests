@@ -1,7 +1,7 @@
 // The rules for food that goes off, in NOTES.md's words. This keeps a date for every package, and
 // shares nothing with fridge.stet.
 import random
-import ./kitchen { Grams, Ingredient }
+import ./kitchen { Grams, Ingredient, Kitchen }
 
 pub data PantryLine { grams: Grams, use_by: Size? = none }
 
@@ -71,4 +71,38 @@ pub fn restock(edit food: Ingredient, nights: Size, edit rng: random.Rng) -> Lis
 
   for line in pantry { food.add_stock(line.grams, line.use_by) }
   pantry
+}
+
+// A kitchen whose food goes off, with the pantry's lines for each of its ingredients.
+pub data Household { kitchen: Kitchen, pantries: List<List<PantryLine>> }
+
+pub fn Household.new(take kitchen: Kitchen, seed: u32) -> Household {
+  var rng = random.new(seed), pantries = List<List<PantryLine>>()
+  nights = kitchen.nights.size
+  for edit food in kitchen.ingredients { pantries.push(restock(edit food, nights, edit rng)) }
+  Household { kitchen, pantries }
+}
+
+pub fn Household.diary(self, dinners: [Size], i: Size) -> Diary {
+  used = dinners.map(dinner => {
+    Size(@kitchen.recipes[dinner].portions.sum(each => if each.ingredient == i {
+      each.grams
+    } else {
+      0
+    }))
+  })
+
+  plain_diary(@kitchen.ingredients[i], @pantries[i], used)
+}
+
+pub fn Household.score(self, weight: Int, dinners: [Size]) -> Int {
+  var score = 0
+  for i, food in @kitchen.ingredients {
+    diary = @diary(dinners, i)
+    score += diary.bought.sum() * food.price
+    if food.keeps or food.is_excluded { continue }
+    score += weight * ((diary.thrown.sum() + diary.left) * food.price).ceil_div(food.package)
+  }
+
+  score
 }
