@@ -29,6 +29,9 @@ pub data Ingredient {
 // Food that has no life of its own outlasts any week.
 pub fn Ingredient.life(self) -> Days { @lasts else max_nights }
 
+// Returns whether any of it has a last night.
+pub fn Ingredient.ages(self) -> Bool { @lasts is not none or @due.any(grams => grams > 0) }
+
 // Adds a pantry line. Its whole packages are sealed, and the rest is opened on the first night.
 pub fn Ingredient.add_stock(edit self, grams: Grams, use_by: Size?) {
   require @stock + grams <= max_grams
@@ -54,6 +57,8 @@ pub type Menu = List<Size>
 
 // Returns how many nights are in the first half of the week. It gets the odd one.
 pub fn Kitchen.first_half_size(self) -> Size { @nights.size.ceil_div(2) }
+
+pub fn Kitchen.ages(self) -> Bool { @ingredients.any(ingredient => ingredient.ages()) }
 
 pub spec fn Recipe.exact_grams(self, ingredient: Int) -> Int {
   @portions.sum(portion => if portion.ingredient == ingredient { portion.grams } else { 0 })

@@ -2,6 +2,7 @@
 import ./batches { Batch }
 import ./jars { as_menu }
 import ./kitchen { Kitchen }
+import ./orders { Orders }
 import ./scores { exact_score }
 
 // `first` and `second` are positions in their batches.
@@ -93,6 +94,10 @@ fn Pairing.tie_break(self) -> (u32, u32, u32) { (@second / 32, @first, @second) 
 // The two batches that a round pairs.
 type Halves { firsts: read Batch, seconds: read Batch }
 
+fn Halves.dinners(self, pairing: Pairing) -> List<Size> {
+  @firsts.dinners(pairing.first) + @seconds.dinners(pairing.second)
+}
+
 fn Halves.has_dinner(self, pairing: Pairing, dinner: u32) -> Bool {
   @firsts.has(pairing.first, dinner) or @seconds.has(pairing.second, dinner)
 }
@@ -150,6 +155,12 @@ fn Leaders.is_too_late(self, pairing: Pairing) -> Bool {
   last.score == pairing.score and last.tie_break() < pairing.tie_break()
 }
 
+fn Leaders.wants(self, pairing: Pairing) -> Bool {
+  pairing.score <= @wanted.limit
+    and not @is_too_late(pairing)
+    and not @halves.repeats_a_dinner(pairing)
+}
+
 // Adds a pairing to those that are in order, unless its week comes earlier among them.
 fn Halves.insert(self, edit best: List<Pairing>, pairing: Pairing) {
   proved require are_in_order(best)
@@ -189,9 +200,7 @@ pub Leaders is Collector {
       and @wanted.limit <= old @wanted.limit
       and @continues(old self)
 
-    is_wanted = pairing.score <= @wanted.limit
-      and not @is_too_late(pairing)
-      and not @halves.repeats_a_dinner(pairing)
+    is_wanted = @wants(pairing)
     @log = proof_only(@log + [pairing])
     if not is_wanted { return }
     @halves.insert(edit @best, pairing)
@@ -215,5 +224,31 @@ pub proof fn Leaders.are_right(self, truth: Truth, limit: Int) {
     every second: u32 {
       if truth.has_pairing(self, first, second) { truth.is_matched(@best, limit, first, second) }
     }
+  }
+}
+
+// Takes a scorer's pairings, and offers each to the leaders with the penalty of its best order.
+// A penalty is never negative, so the order needn't be found for one that's unwanted without it.
+pub type Sieve { pub readonly leaders: Leaders, orders: read Orders, log: ProofOnly<List<Pairing>> }
+
+pub fn Sieve.new(orders: Orders, firsts: Batch, seconds: Batch, wanted: Wanted) -> Sieve {
+  Sieve { leaders: Leaders(firsts, seconds, wanted), orders, log: proof_only([]) }
+}
+
+pub Sieve is Collector {
+  inline fn limit(self) -> Int { @leaders.limit() }
+
+  fn offer(edit self, pairing: Pairing) {
+    @log = proof_only(@log + [pairing])
+    if not @orders.matter { return @leaders.offer(pairing) }
+    if not @leaders.wants(pairing) { return }
+    order = @orders.best(@leaders.halves.dinners(pairing), @limit() - pairing.score) else return
+    @leaders.offer(Pairing { ..pairing, score: pairing.score + order.penalty })
+  }
+
+  spec fn offered(self) -> [Pairing] { @log }
+
+  spec fn continues(self, was: Sieve) -> Bool {
+    @leaders.continues(was.leaders) and @orders == was.orders
   }
 }

@@ -1,5 +1,6 @@
 // The week's account of each ingredient. The family shops twice, once before each half of the week,
 // and the second half starts with whatever the first one left.
+import ./fridge
 import ./kitchen { Ingredient, Kitchen }
 
 pub data Account {
@@ -8,6 +9,9 @@ pub data Account {
   used: Size,             // grams, over the whole week
   carried: Size,          // grams on hand between the halves
   left: Size,             // grams on hand at the end
+
+  // Grams thrown out after each night but the final one. It's empty if the food has no last night.
+  thrown: List<Size> = [],
 }
 
 pub fn Account.packages(self) -> Size { @first_packages + @second_packages }
@@ -29,6 +33,7 @@ pub fn packages_needed(ingredient: Ingredient, on_hand: Size, needed: Size) -> S
   if needed <= on_hand { 0 } else { (needed - on_hand).ceil_div(ingredient.package) }
 }
 
+// Returns the account for a week in which none of the ingredient is thrown out.
 pub fn account(ingredient: Ingredient, first_used: Size, second_used: Size) -> Account {
   claim result.is_right(ingredient, first_used, second_used)
 
@@ -44,6 +49,16 @@ pub fn account(ingredient: Ingredient, first_used: Size, second_used: Size) -> A
   Account { first_packages, second_packages, used: first_used + second_used, carried, left }
 }
 
+// `used` has the grams for each night, and the first `half` of those are the first half's.
+fn aging_account(ingredient: Ingredient, used: [Size], half: Size) -> Account {
+  thrown = fridge.thrown_out(ingredient, used)
+
+  // The shopping is the same as if the dinners had used what's thrown out.
+  first_gone = used[..half].sum() + thrown.first_items(half).sum()
+  second_gone = used.sum() + thrown.sum() - first_gone
+  Account { ..account(ingredient, first_gone, second_gone), used: used.sum(), thrown }
+}
+
 // Returns an account for each of the kitchen's ingredients, given the dinners of each half.
 pub fn accounts(kitchen: Kitchen, first: [Size], second: [Size]) -> List<Account> {
   claim result.size == kitchen.ingredients.size
@@ -53,7 +68,15 @@ pub fn accounts(kitchen: Kitchen, first: [Size], second: [Size]) -> List<Account
 
   first_used = kitchen.grams_used(first)
   second_used = kitchen.grams_used(second)
+  nightly = if kitchen.ages() {
+    (first + second).map(each => kitchen.grams_used([each]))
+  } else {
+    []
+  }
+
   List.filled_by(kitchen.ingredients.size, i => {
-    account(kitchen.ingredients[i], first_used[i], second_used[i])
+    ingredient = kitchen.ingredients[i]
+    if not ingredient.ages() { return account(ingredient, first_used[i], second_used[i]) }
+    aging_account(ingredient, nightly.map(used => used[i]), first.size)
   })
 }

@@ -1,4 +1,6 @@
 import ./kitchen { Portion, Recipe }
+import ./plain_fridge { Household }
+import ./samples
 
 const cream = Ingredient { name: "cream", package: 300, price: 240 }
 
@@ -25,4 +27,28 @@ test "each ingredient is added up over the dinners of each half" {
     Account { first_packages: 0, second_packages: 0, used: 0, carried: 40, left: 40 },
     Account { first_packages: 2, second_packages: 1, used: 750, carried: 100, left: 150 },
   ]
+}
+
+test "a package is bought for the half that opens it, even if the last one was thrown out" {
+  expect aging_account(Ingredient { ..cream, lasts: 1 }, [100, 0, 0, 100], 2) == Account {
+    first_packages: 1,
+    second_packages: 1,
+    used: 200,
+    carried: 0,
+    left: 200,
+    thrown: [0, 200, 0],
+  }
+}
+
+test "the accounts are those of a family that dates each package" (seed: u32, nights: u8) {
+  count = 1 + nights % 7
+  house = Household(samples.any_kitchen(seed, count, count), seed)
+  dinners = List.filled_by(count, dinner => Size(dinner))
+  half = house.kitchen.first_half_size()
+  for i, found in accounts(house.kitchen, dinners[..half], dinners[half..]) {
+    diary = house.diary(dinners, i)
+    expect found.first_packages == diary.bought[..half].sum()
+    expect found.second_packages == diary.bought[half..].sum() and found.left == diary.left
+    expect diary.thrown == List.filled_by(count - 1, night => found.thrown.get(night) else 0)
+  }
 }

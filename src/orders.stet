@@ -57,10 +57,21 @@ fn Attempt.complete(edit self, week: [Size]) {
   }
 }
 
+// Puts weeks of one kitchen in order.
+pub type Orders {
+  pub readonly kitchen: read Kitchen,
+  pub readonly weight: WasteWeight,
+  pub readonly matter: Bool,  // If nothing has a last night, no order has a penalty.
+}
+
+pub fn Orders.new(kitchen: Kitchen, weight: WasteWeight) -> Orders {
+  Orders { kitchen, weight, matter: kitchen.ages() }
+}
+
 // Returns the best order that fits the nights, unless its penalty is over the limit. If the dinners
 // are in a best order already, they stay in it.
-pub fn best_order(kitchen: Kitchen, weight: WasteWeight, dinners: [Size], limit: Int) -> Order? {
-  var attempt = Attempt { kitchen, weight, start: [], best: none, limit }
+pub fn Orders.best(self, dinners: [Size], limit: Int) -> Order? {
+  var attempt = Attempt { kitchen: @kitchen, weight: @weight, start: [], best: none, limit }
   attempt.complete(dinners)
   attempt.best
 }

@@ -1,11 +1,11 @@
 // Scores every pairing of a round's first and second halves, and keeps the best.
 import ./batches { Batch }
 import ./jars { Jars }
-import ./kitchen { Kitchen }
 import ./lanes { Lane }
-import ./leaders { Leaders, Pairing, Truth, Wanted, are_in_order }
+import ./leaders { Leaders, Pairing, Sieve, Truth, Wanted, are_in_order }
+import ./orders { Orders }
 import ./plans { Plan }
-import ./scores { WasteWeight }
+import ./scores
 import ./terms { Terms, jars_fit, largest_lane, menus_fit }
 import ./vector_scores { block_size }
 
@@ -23,6 +23,7 @@ spec fn are_leaders(truth: Truth, limit: Int, blocks: [List<Pairing>]) -> Bool {
 }
 
 fn vector_block<T: Lane>(
+  orders: Orders,
   terms: Terms<T>,
   plan: Plan<T>,
   firsts: Batch,
@@ -41,14 +42,15 @@ fn vector_block<T: Lane>(
     every second in 0..seconds.size() { truth.is_matched(result, wanted.limit, first, second) }
   }
 
-  var leaders = Leaders(firsts, seconds, wanted)
-  vector_scores.score_block(terms, plan, firsts, menus, edit leaders, truth)
-  proof leaders.are_right(truth, wanted.limit)
+  var sieve = Sieve(orders, firsts, seconds, wanted)
+  vector_scores.score_block(terms, plan, firsts, menus, edit sieve, truth)
+  proof sieve.leaders.are_right(truth, wanted.limit)
 
-  leaders.best
+  sieve.leaders.best
 }
 
 fn vector_leaders<T: Lane>(
+  orders: Orders,
   terms: Terms<T>,
   firsts: Batch,
   seconds: Batch,
@@ -72,6 +74,7 @@ fn vector_leaders<T: Lane>(
     }
 
     found = vector_block(
+      orders,
       terms,
       plan,
       firsts,
@@ -87,15 +90,14 @@ fn vector_leaders<T: Lane>(
 
 // Pairs all the first halves with the second halves from `start` to `end`.
 fn plain_block(
-  kitchen: Kitchen,
-  weight: WasteWeight,
+  orders: Orders,
   firsts: Batch,
   seconds: Batch,
   start: Size,
   end: Size,
   wanted: Wanted,
 ) -> List<Pairing> {
-  spec truth = Truth { kitchen, weight, firsts, seconds }
+  spec truth = Truth { kitchen: orders.kitchen, weight: orders.weight, firsts, seconds }
   require start < end <= u32.max_value() and firsts.size() <= u32.max_value()
   claim truth.are_exact(result, wanted.limit)
   claim every first in 0..firsts.size() {
@@ -104,33 +106,32 @@ fn plain_block(
 
   first_menus = List.filled_by(firsts.size(), first => firsts.dinners(first))
   menus = List.filled_by(end - start, i => seconds.dinners(start + i))
-  var leaders = Leaders(firsts, seconds, wanted)
-  for at, score in scores.pair_scores(kitchen, weight, first_menus, menus) {
+  var sieve = Sieve(orders, firsts, seconds, wanted)
+  for at, score in scores.pair_scores(orders.kitchen, orders.weight, first_menus, menus) {
     invariant every first in 0..firsts.size() {
       every second in start..end {
         first * menus.size + second - start >= at
-          or truth.has_pairing(leaders, u32(first), u32(second))
+          or truth.has_pairing(sieve, u32(first), u32(second))
       }
     }
 
     pairing = Pairing { score, first: u32(at / menus.size), second: u32(start + at % menus.size) }
     prove score == truth.score(pairing.first, pairing.second)
 
-    if score <= leaders.limit() { leaders.offer(pairing) }
+    if score <= sieve.limit() { sieve.offer(pairing) }
   }
 
-  proof leaders.are_right(truth, wanted.limit)
-  leaders.best
+  proof sieve.leaders.are_right(truth, wanted.limit)
+  sieve.leaders.best
 }
 
 fn plain_leaders(
-  kitchen: Kitchen,
-  weight: WasteWeight,
+  orders: Orders,
   firsts: Batch,
   seconds: Batch,
   wanted: Wanted,
 ) -> List<List<Pairing>> {
-  spec truth = Truth { kitchen, weight, firsts, seconds }
+  spec truth = Truth { kitchen: orders.kitchen, weight: orders.weight, firsts, seconds }
   claim are_leaders(truth, wanted.limit, result)
 
   var blocks = List.filled(seconds.size().ceil_div(plain_block_size), List<Pairing>())
@@ -143,8 +144,7 @@ fn plain_leaders(
 
     start = block * plain_block_size
     found = plain_block(
-      kitchen,
-      weight,
+      orders,
       firsts,
       seconds,
       start,
@@ -169,17 +169,14 @@ spec fn LastTerms.are_for(self, jars: Jars?) -> Bool {
 }
 
 // `jars` is none for a kitchen that's so costly that it has to be scored in the plain way.
-pub type Scorer {
-  pub readonly kitchen: read Kitchen,
-  pub readonly weight: WasteWeight,
-  jars: Jars?,
-  terms: LastTerms,
-}
-  claim if @jars is some(jars) { jars.is_valid() and jars.gives_scores_of(@kitchen, @weight) }
+pub type Scorer { pub readonly orders: read Orders, jars: Jars?, terms: LastTerms }
+  claim if @jars is some(jars) {
+    jars.is_valid() and jars.gives_scores_of(@orders.kitchen, @orders.weight)
+  }
   claim @terms.are_for(@jars)
 
-pub fn Scorer.new(kitchen: Kitchen, weight: WasteWeight) -> Scorer {
-  Scorer { kitchen, weight, jars: Jars.new(kitchen, weight), terms: :not_made }
+pub fn Scorer.new(orders: Orders) -> Scorer {
+  Scorer { orders, jars: Jars.new(orders.kitchen, orders.weight), terms: :not_made }
 }
 
 fn LastTerms.fit(edit self, jars: Jars, largest: Int) {
@@ -199,19 +196,19 @@ fn LastTerms.fit(edit self, jars: Jars, largest: Int) {
 
 fn Scorer.leaders(edit self, firsts: Batch, seconds: Batch, wanted: Wanted) -> List<List<Pairing>> {
   claim are_leaders(
-    Truth { kitchen: @kitchen, weight: @weight, firsts, seconds },
+    Truth { kitchen: @orders.kitchen, weight: @orders.weight, firsts, seconds },
     wanted.limit,
     result,
   )
 
   if @jars is some(jars) { @terms.fit(jars, largest_lane(jars, seconds)) }
   truth: ProofOnly<Truth> =
-    proof_only(Truth { kitchen: @kitchen, weight: @weight, firsts, seconds })
+    proof_only(Truth { kitchen: @orders.kitchen, weight: @orders.weight, firsts, seconds })
   match @terms {
-    :not_made => plain_leaders(@kitchen, @weight, firsts, seconds, wanted)
-    :narrow(terms) => vector_leaders(terms, firsts, seconds, wanted, truth)
-    :wide(terms) => vector_leaders(terms, firsts, seconds, wanted, truth)
-    :widest(terms) => vector_leaders(terms, firsts, seconds, wanted, truth)
+    :not_made => plain_leaders(@orders, firsts, seconds, wanted)
+    :narrow(terms) => vector_leaders(@orders, terms, firsts, seconds, wanted, truth)
+    :wide(terms) => vector_leaders(@orders, terms, firsts, seconds, wanted, truth)
+    :widest(terms) => vector_leaders(@orders, terms, firsts, seconds, wanted, truth)
   }
 }
 
@@ -222,7 +219,7 @@ pub fn Scorer.best_pairings(
   seconds: Batch,
   wanted: Wanted,
 ) -> List<Pairing> {
-  spec truth = Truth { kitchen: old @kitchen, weight: old @weight, firsts, seconds }
+  spec truth = Truth { kitchen: old @orders.kitchen, weight: old @orders.weight, firsts, seconds }
 
   // Whichever scorer and lanes are used, each score is exact.
   claim truth.are_exact(result, wanted.limit) and are_in_order(result)

@@ -4,9 +4,9 @@ import random
 import ./kitchen { Kitchen, Menu }
 import ./menus { TooFewDinners }
 import ./ranking { Candidate, Ranking }
-import ./scores
+import ./scores { WasteWeight }
 import ./search { Settings }
-import ./weeks
+import ./weeks { Week }
 
 // The dinners that a run of nights can choose from.
 pub type PlainChoices {
@@ -133,6 +133,20 @@ pub fn PlainChoices.vary(self, parents: [Menu], count: Size, edit rng: random.Rn
   found.map(each => @menu(each))
 }
 
+// Tries every order that begins with `start`, and returns the first that scores least.
+fn best_order(kitchen: Kitchen, weight: WasteWeight, start: Menu, rest: Menu) -> Candidate? {
+  if rest.is_empty() {
+    week = try Week.of(kitchen, start)
+    return Candidate { score: scores.totals(kitchen, week.accounts).score(weight), dinners: start }
+  }
+
+  rest
+    .filter_map(
+      next => best_order(kitchen, weight, start + [next], rest.filter(each => each != next))
+    )
+    .min_by(candidate => candidate.score)
+}
+
 fn rank_pairings(
   kitchen: Kitchen,
   settings: Settings,
@@ -145,7 +159,14 @@ fn rank_pairings(
       first = firsts[at / batch.size]
       second = batch[at % batch.size]
       if first.any(dinner => second.has(dinner)) { continue }
-      ranking.offer(Candidate { score, dinners: first + second })
+      ranking.offer(
+        if kitchen.ages() {
+          best_order(kitchen, settings.waste_weight, [], first + second)
+            else panic("both halves fit")
+        } else {
+          Candidate { score, dinners: first + second }
+        }
+      )
     }
   }
 }

@@ -92,14 +92,14 @@ pub fn spend(ingredient: Ingredient, account: Account) -> Int {
   account.packages() * ingredient.price
 }
 
-// Returns the cents' worth of an ingredient that's left to spoil.
+// Returns the cents' worth of an ingredient that's thrown out or left to spoil.
 pub fn waste(ingredient: Ingredient, account: Account) -> Int {
   claim if is_settled(ingredient, account) { result == exact_waste(ingredient, account.used) }
 
   // Food that was paid for is never thrown out for free.
   claim (result > 0) == (can_spoil(ingredient) and account.left > 0 and ingredient.price > 0)
 
-  if can_spoil(ingredient) { value_of(ingredient, account.left) } else { 0 }
+  if can_spoil(ingredient) { value_of(ingredient, account.thrown.sum() + account.left) } else { 0 }
 }
 
 // A week's cents, over all of its ingredients.
@@ -197,6 +197,13 @@ fn food_bound(food: Ingredient, weight: WasteWeight, most_used: Size) -> Int {
   most_packages * food.price + weight * value_of(food, most_left)
 }
 
+// The same for what's added by replacing food that's thrown out. That's at most the stock, and then
+// a package on each night.
+fn penalty_bound(food: Ingredient, weight: WasteWeight, nights: Size) -> Int {
+  if not food.ages() { return 0 }
+  (food.stock.ceil_div(food.package) + nights) * food.price * (1 + weight)
+}
+
 // Returns a number that no score can exceed, for any dinners on the kitchen's nights.
 pub fn upper_bound(kitchen: Kitchen, weight: WasteWeight) -> i128 {
   claim result >= 0
@@ -224,6 +231,7 @@ pub fn upper_bound(kitchen: Kitchen, weight: WasteWeight) -> i128 {
     }
 
     bound += food_bound(ingredient, weight, most_used)
+    bound += penalty_bound(ingredient, weight, kitchen.nights.size)
   }
 
   bound

@@ -7,6 +7,7 @@ import ./jars { as_menu }
 import ./kitchen { Kitchen, Menu }
 import ./menus { Choices, is_among }
 import ./leaders { Truth, Wanted, clash }
+import ./orders { Orders }
 import ./pairings { Scorer }
 import ./ranking { Candidate, Ranking }
 import ./scores { WasteWeight, exact_score }
@@ -118,7 +119,8 @@ pub fn best_weeks(kitchen: Kitchen, settings: Settings) -> Outcome {
   var seconds = late.generate(settings.menus, copy quickest[half..], edit rng)
   has_every_menu = firsts.size() < settings.menus and seconds.size() < settings.menus
 
-  var scorer = Scorer(kitchen, settings.waste_weight)
+  orders = Orders(kitchen, settings.waste_weight)
+  var scorer = Scorer(orders)
   var ranking = Ranking(max(settings.weeks, parent_count)), pairings = 0
   spec truth = Truth { kitchen, weight: settings.waste_weight, firsts, seconds }
   prove has_a_week(truth, highest_score) by {
@@ -149,7 +151,9 @@ pub fn best_weeks(kitchen: Kitchen, settings: Settings) -> Outcome {
 
       dinners =
         early.arrange(firsts.dinners(pairing.first)) + late.arrange(seconds.dinners(pairing.second))
-      ranking.offer(Candidate { score: pairing.score, dinners })
+      order = orders.best(dinners, highest_score)
+        else panic("the search proposed a week that doesn't fit")
+      ranking.offer(Candidate { score: pairing.score, dinners: order.dinners })
     }
 
     prove ranking.best[0].score <= wanted.limit + 1

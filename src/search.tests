@@ -1,4 +1,5 @@
 import ./kitchen { Ingredient, Menu, Portion }
+import ./plain_fridge { Household }
 import ./plain_search { plain_best_weeks }
 import ./samples { pasta, slaw, soup }
 
@@ -57,6 +58,40 @@ test "with room for every menu, it finds the best weeks that exist" (
     == expected.first_items(5)
   expect found.all(dinners => possible.has(dinners))
   expect Set.of(found.map(dinners => dinners.sorted())).size == found.size
+}
+
+test "with room for every menu, it finds the best weeks in their best orders" (
+  seed: u32,
+  nights: u8,
+  spare_recipes: u8,
+  waste_weight: WasteWeight,
+) {
+  night_count = 1 + nights % 5
+  house = Household(samples.any_kitchen(seed, night_count, night_count + spare_recipes % 3), seed)
+  possible = samples.every_menu(house.kitchen, house.kitchen.nights)
+  if possible.is_empty() { return }
+
+  var least = Map<Menu, Int>()
+  for dinners in possible {
+    score = house.score(waste_weight, dinners)
+    edit known = least.get_or_insert(dinners.sorted(), score)
+    known = min(known, score)
+  }
+
+  found = best_weeks(house.kitchen, Settings { ..roomy, waste_weight, seed }).weeks
+  expect found.map(week => house.score(waste_weight, week.dinners))
+    == least.values().sorted().first_items(5)
+  expect Set.of(found.map(week => week.dinners.sorted())).size == found.size
+  for week in found {
+    expect possible.has(week.dinners)
+    expect house.score(waste_weight, week.dinners) == least[week.dinners.sorted()]
+  }
+}
+
+test "a week is found even if each night throws out nearly a whole package" {
+  oysters = Ingredient { name: "oysters", package: 1000, price: 900, lasts: 0 }
+  week = best_weeks(samples.one_food(oysters, [1; 7], 7), roomy).weeks[0]
+  expect week.accounts[0].packages() == 7 and week.accounts[0].thrown == [999; 6]
 }
 
 test "if any week exists, one is found even with one menu for each half" (seed: u32, recipes: u8) {
@@ -123,6 +158,24 @@ test "it finds the plain search's weeks, in the same order" (
     waste_weight,
     seed,
   })
+}
+
+test "it finds the plain search's weeks if food goes off, in the same orders" (
+  seed: u32,
+  nights: u8,
+) {
+  var kitchen = Household(samples.any_kitchen(seed, 5 - nights % 5, 12), seed).kitchen
+  if seed % 4 == 0 {
+    // This is too much for the vector scorer.
+    kitchen.ingredients.push(Ingredient {
+      name: "",
+      package: 1,
+      price: 100_000_000,
+      stock: 1_000_000,
+    })
+  }
+
+  expect_plain_weeks(kitchen, Settings { weeks: 40, menus: 7, rounds: 3, waste_weight: 100, seed })
 }
 
 test "it finds the plain search's weeks in the demo, with hundreds of menus" {
