@@ -3,7 +3,7 @@ import ./kitchen { Ingredient, Kitchen }
 import ./ledger { Account }
 import ./scores { WasteWeight }
 import ./search { Outcome }
-import ./tables { Table }
+import ./tables { Align, Table }
 import ./values { add_money, money }
 import ./weeks { Week }
 
@@ -11,6 +11,7 @@ import ./weeks { Week }
 type Fate = spoils | keeps | finished
 
 fn fate(ingredient: Ingredient, account: Account) -> Fate {
+  if account.thrown.sum() > 0 { return :spoils }
   if account.left == 0 { :finished } else if ingredient.keeps { :keeps } else { :spoils }
 }
 
@@ -47,10 +48,28 @@ fn add_shopping(edit out: Text, kitchen: Kitchen, night: Size, packages: [Size])
   add_section(edit out, "Buy before {kitchen.nights[night].name}: {amount}", rows)
 }
 
-fn add_remains_row(edit rows: Table, ingredient: Ingredient, account: Account) {
+// Returns a row for each night and ingredient that has something to throw out.
+fn thrown_rows(kitchen: Kitchen, week: Week) -> Table {
+  var rows = Table([:left, :left, :right])
+  for at, night in kitchen.nights {
+    for i, account in week.accounts {
+      grams = account.thrown.get(at) else continue
+      if grams == 0 or kitchen.ingredients[i].is_excluded { continue }
+      rows.add("after {night.name}")
+      rows.add(kitchen.ingredients[i].name)
+      rows.add_ascii((edit cell) => cell.add("{grams} g"))
+    }
+  }
+
+  rows
+}
+
+fn add_remains_row(edit rows: Table, ingredient: Ingredient, account: Account, has_thrown: Bool) {
   bought = account.packages() * ingredient.package
   rows.add(ingredient.name)
-  for grams in [ingredient.stock, bought, account.used, account.left] { rows.add_number(grams) }
+  for grams in [ingredient.stock, bought, account.used] { rows.add_number(grams) }
+  if has_thrown { rows.add_number(account.thrown.sum()) }
+  rows.add_number(account.left)
   rows.add_ascii((edit cell) => match fate(ingredient, account) {
     :spoils => {
       cell.add("spoils, worth ")
@@ -61,15 +80,17 @@ fn add_remains_row(edit rows: Table, ingredient: Ingredient, account: Account) {
   })
 }
 
-fn add_remains(edit out: Text, kitchen: Kitchen, week: Week) {
-  var rows = Table([:left, :right, :right, :right, :right, :left])
-  for heading in ["", "stock", "bought", "used", "left", ""] { rows.add(heading) }
+fn add_remains(edit out: Text, kitchen: Kitchen, week: Week, has_thrown: Bool) {
+  var amounts: List<Str> = ["stock", "bought", "used", "left"]
+  if has_thrown { amounts.insert(3, "thrown") }
+  var rows = Table([Align.left] + amounts.map(_ => Align.right) + [Align.left])
+  for heading in [""] + amounts + [""] { rows.add(heading) }
   for wanted in Fate.all {
     for i, ingredient in kitchen.ingredients {
       account = week.accounts[i]
       is_in_the_house = ingredient.stock > 0 or account.packages() > 0
       if is_in_the_house and not ingredient.is_excluded and fate(ingredient, account) == wanted {
-        add_remains_row(edit rows, ingredient, account)
+        add_remains_row(edit rows, ingredient, account, has_thrown)
       }
     }
   }
@@ -89,7 +110,9 @@ fn add_week(edit out: Text, kitchen: Kitchen, weight: WasteWeight, number: Int, 
     add_shopping(edit out, kitchen, half, week.accounts.map(account => account.second_packages))
   }
 
-  add_remains(edit out, kitchen, week)
+  thrown = thrown_rows(kitchen, week)
+  if not thrown.is_empty() { add_section(edit out, "Throw out", thrown) }
+  add_remains(edit out, kitchen, week, not thrown.is_empty())
 }
 
 pub fn outcome_text(kitchen: Kitchen, weight: WasteWeight, outcome: Outcome) -> Text {
