@@ -229,9 +229,9 @@ pub proof fn Leaders.are_right(self, truth: Truth, limit: Int) {
 
 // Takes a scorer's pairings, and offers each to the leaders with the penalty of its best order.
 // A penalty is never negative, so the order needn't be found for one that's unwanted without it.
-pub type Sieve { pub readonly leaders: Leaders, orders: read Orders, log: ProofOnly<List<Pairing>> }
+pub type Sieve { pub readonly leaders: Leaders, orders: Orders, log: ProofOnly<List<Pairing>> }
 
-pub fn Sieve.new(orders: Orders, firsts: Batch, seconds: Batch, wanted: Wanted) -> Sieve {
+pub fn Sieve.new(take orders: Orders, firsts: Batch, seconds: Batch, wanted: Wanted) -> Sieve {
   Sieve { leaders: Leaders(firsts, seconds, wanted), orders, log: proof_only([]) }
 }
 
@@ -249,6 +249,8 @@ pub Sieve is Collector {
   spec fn offered(self) -> [Pairing] { @log }
 
   spec fn continues(self, was: Sieve) -> Bool {
-    @leaders.continues(was.leaders) and @orders == was.orders
+    @leaders.continues(was.leaders)
+      and @orders.kitchen == was.orders.kitchen
+      and @orders.weight == was.orders.weight
   }
 }

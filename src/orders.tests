@@ -4,11 +4,13 @@ import ./samples
 test "two dinners that share a package are brought together, if the nights have time" {
   mince = Ingredient { name: "mince", package: 500, price: 480, lasts: 1 }
   var kitchen = samples.one_food(mince, [250, 0, 250], 3)
-  expect Orders(kitchen, 3).best([0, 1, 2], 9999) == Order { dinners: [0, 2, 1], penalty: 0 }
+  var orders = Orders(kitchen, 3)
+  expect orders.best([0, 1, 2], 9999) == Order { dinners: [0, 2, 1], penalty: 0 }
 
   (kitchen.recipes[1].minutes, kitchen.nights[1].minutes) = (30, 30)
-  expect Orders(kitchen, 3).best([1, 0, 2], 1920) == Order { dinners: [0, 1, 2], penalty: 4 * 480 }
-  expect Orders(kitchen, 3).best([1, 0, 2], 1919) is none
+  var tight = Orders(kitchen, 3)
+  expect tight.best([1, 0, 2], 1920) == Order { dinners: [0, 1, 2], penalty: 4 * 480 }
+  expect tight.best([1, 0, 2], 1919) is none
 }
 
 test "no order that fits the nights scores less than the one that's found" (
@@ -23,7 +25,7 @@ test "no order that fits the nights scores less than the one that's found" (
   base = scores.pair_scores(house.kitchen, weight, [best], [[]])[0]
   least = house.score(weight, best) - base
 
-  orders = Orders(house.kitchen, weight)
+  var orders = Orders(house.kitchen, weight)
   dinners = List.filled_by(count, dinner => Size(dinner))
   order = orders.best(dinners, each(least, 1 << 40)) else panic("one fits")
   expect possible.has(order.dinners)

@@ -169,13 +169,13 @@ spec fn LastTerms.are_for(self, jars: Jars?) -> Bool {
 }
 
 // `jars` is none for a kitchen that's so costly that it has to be scored in the plain way.
-pub type Scorer { pub readonly orders: read Orders, jars: Jars?, terms: LastTerms }
+pub type Scorer { pub readonly orders: Orders, jars: Jars?, terms: LastTerms }
   claim if @jars is some(jars) {
     jars.is_valid() and jars.gives_scores_of(@orders.kitchen, @orders.weight)
   }
   claim @terms.are_for(@jars)
 
-pub fn Scorer.new(orders: Orders) -> Scorer {
+pub fn Scorer.new(take orders: Orders) -> Scorer {
   Scorer { orders, jars: Jars.new(orders.kitchen, orders.weight), terms: :not_made }
 }
 

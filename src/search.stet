@@ -119,7 +119,7 @@ pub fn best_weeks(kitchen: Kitchen, settings: Settings) -> Outcome {
   var seconds = late.generate(settings.menus, copy quickest[half..], edit rng)
   has_every_menu = firsts.size() < settings.menus and seconds.size() < settings.menus
 
-  orders = Orders(kitchen, settings.waste_weight)
+  var orders = Orders(kitchen, settings.waste_weight)
   var scorer = Scorer(orders)
   var ranking = Ranking(max(settings.weeks, parent_count)), pairings = 0
   spec truth = Truth { kitchen, weight: settings.waste_weight, firsts, seconds }
