@@ -11,20 +11,30 @@ import ./kitchen { Ingredient }
 
 pub data Fridge {
   gone: Size,        // how many grams of the queue have been used or thrown out
-  last_night: Size,  // that of the package that was opened last
+  open_end: Size,    // where in the queue the package ends that was opened last
+  last_night: Size,  // that package's
 }
 
-pub fn Fridge.new(food: Ingredient) -> Fridge { Fridge { gone: 0, last_night: food.life() } }
+// Returns the first place from `gone` on at which a package ends.
+fn package_end(food: Ingredient, gone: Size) -> Size {
+  gone + (food.stock - gone).floor_mod(food.package)
+}
 
-// Returns what's left of the package at the front of the queue, or 0 if that's still sealed.
-fn open_grams(food: Ingredient, gone: Size) -> Size { (food.stock - gone).floor_mod(food.package) }
+pub fn Fridge.new(food: Ingredient) -> Fridge {
+  Fridge { gone: 0, open_end: package_end(food, 0), last_night: food.life() }
+}
 
 // Cooks a dinner that uses `grams`, and then throws out what has had its last night.
-pub fn Fridge.after(self, food: Ingredient, night: Size, grams: Size) -> Fridge {
-  last_night = if grams > open_grams(food, @gone) { night + food.life() } else { @last_night }
-  var gone = @gone + grams
-  if last_night <= night { gone += open_grams(food, gone) }
-  Fridge { gone: max(gone, food.due[night]), last_night }
+pub inline fn Fridge.after(self, food: Ingredient, night: Size, grams: Size) -> Fridge {
+  var gone = @gone + grams, open_end = @open_end, last_night = @last_night
+  if gone > open_end {
+    (open_end, last_night) = (package_end(food, gone), night + food.life())
+  }
+
+  if last_night <= night { gone = open_end }
+  due = food.due[night]
+  if due > gone { (gone, open_end) = (due, package_end(food, due)) }
+  Fridge { gone, open_end, last_night }
 }
 
 // Given the grams that each night uses, returns those that are thrown out after each night but the

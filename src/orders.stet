@@ -18,9 +18,6 @@ type Need { ingredient: Size, grams: [Size; max_nights] }
 // An ingredient's fridge after the nights so far, and what has been thrown out of it.
 type Progress { fridge: Fridge, thrown: Size, penalty: Int }
 
-// An ingredient whose penalty depends on the order.
-type Risk { need: Need, used: Size, progress: [Progress; max_nights + 1] }
-
 // Returns the penalty for an ingredient, if the week uses and throws out these grams of it.
 fn penalty(food: Ingredient, weight: WasteWeight, used: Size, thrown: Size) -> Int {
   more = ledger.packages_needed(food, food.stock, used + thrown)
@@ -34,7 +31,10 @@ fn fixed_penalty(food: Ingredient, weight: WasteWeight, need: Need) -> Int? {
 
   // At worst each dinner opens its own packages, as it must if they only last for that night.
   used = need.grams.sum()
-  most_gone = need.grams.sum(grams => grams.round_up(food.package))
+  most_gone = need.grams.sum(grams => {
+    if grams <= food.package { Int(grams > 0) * food.package } else { grams.round_up(food.package) }
+  })
+
   if most_gone - used < food.package { return 0 }
   if food.life() == 0 { penalty(food, weight, used, most_gone - used) } else { none }
 }
@@ -45,86 +45,92 @@ pub type Orders {
   pub readonly weight: WasteWeight,
   pub readonly matter: Bool,  // If nothing has a last night, no order has a penalty.
   places: List<Size>,         // for each ingredient, where it was last in `needs`
-  needs: List<Need>,
-  risks: List<Risk>,
 }
 
 pub fn Orders.new(kitchen: Kitchen, weight: WasteWeight) -> Orders {
-  Orders { kitchen, weight, matter: kitchen.ages(), places: [], needs: [], risks: [] }
+  Orders { kitchen, weight, matter: kitchen.ages(), places: [] }
 }
 
 // Lists what the dinners use of the ingredients that age.
-fn Orders.list_needs(edit self, dinners: [Size]) {
-  @needs.clear()
-  if not @matter { return }
+fn Orders.needs(edit self, dinners: [Size]) -> List<Need> {
+  var needs = List<Need>()
+  if not @matter { return needs }
   @places.grow_to(@kitchen.ingredients.size, 0)
+  needs.reserve(dinners.sum(dinner => @kitchen.recipes[dinner].portions.size))
   for at, dinner in dinners {
     for portion in @kitchen.recipes[dinner].portions {
       if not @kitchen.ingredients[portion.ingredient].ages() { continue }
       edit place = @places[portion.ingredient]
-      if @needs.get(place)?.ingredient != portion.ingredient {
-        place = @needs.size
-        @needs.push(Need { ingredient: portion.ingredient, grams: [0; max_nights] })
+      if place >= needs.size or needs[place].ingredient != portion.ingredient {
+        place = needs.size
+        needs.push(Need { ingredient: portion.ingredient, grams: [0; max_nights] })
       }
 
-      @needs[place].grams[at] += portion.grams
+      needs[place].grams[at] += portion.grams
     }
   }
+
+  needs
 }
 
-// Picks out the needs whose penalty depends on the order, and returns the penalty for the others.
-fn Orders.list_risks(edit self) -> Int {
-  var fixed = 0
-  @risks.clear()
-  for need in @needs {
-    food = @kitchen.ingredients[need.ingredient]
-    if fixed_penalty(food, @weight, need) is some(amount) {
-      fixed += amount
-    } else {
-      start = Progress { fridge: Fridge(food), thrown: 0, penalty: 0 }
-      @risks.push(Risk { need, used: need.grams.sum(), progress: [start; max_nights + 1] })
-    }
-  }
-
-  fixed
+// A week's dinners, with the needs whose penalty depends on their order, and the others' penalty.
+type Puzzle {
+  kitchen: read Kitchen,
+  weight: WasteWeight,
+  dinners: [Size],
+  needs: List<Need>,
+  fixed: Int,
 }
 
-// Cooks the dinner at `at` on this night. Returns what that adds to the penalty.
-fn Orders.cook(edit self, night: Size, at: Size) -> Int {
-  var added = 0
-  for edit risk in @risks {
-    food = @kitchen.ingredients[risk.need.ingredient]
-    (before, grams) = (risk.progress[night], risk.need.grams[at])
-    var now = Progress { ..before, fridge: before.fridge.after(food, night, grams) }
-    if now.fridge.gone > before.fridge.gone + grams {
-      now.thrown += now.fridge.gone - before.fridge.gone - grams
-      now.penalty = penalty(food, @weight, risk.used, now.thrown)
-      added += now.penalty - before.penalty
+fn Puzzle.new(kitchen: Kitchen, weight: WasteWeight, dinners: [Size], needs: [Need]) -> Puzzle {
+  var kept = List<Need>(), fixed = 0
+  kept.reserve(needs.size)
+  for need in needs {
+    match fixed_penalty(kitchen.ingredients[need.ingredient], weight, need) {
+      some(amount) => fixed += amount
+      none => kept.push(need)
     }
-
-    risk.progress[night + 1] = now
   }
 
-  added
+  Puzzle { kitchen, weight, dinners, needs: kept, fixed }
+}
+
+// Cooks the dinner at `at` on this night, and returns the penalty so far.
+fn Puzzle.cook(self, night: Size, at: Size, before: [Progress], edit after: [Progress]) -> Int {
+  var total = @fixed
+  for i, need in @needs {
+    (food, grams) = (@kitchen.ingredients[need.ingredient], need.grams[at])
+    var now = Progress { ..before[i], fridge: before[i].fridge.after(food, night, grams) }
+    if now.fridge.gone > before[i].fridge.gone + grams {
+      now.thrown += now.fridge.gone - before[i].fridge.gone - grams
+      now.penalty = penalty(food, @weight, need.grams.sum(), now.thrown)
+    }
+
+    after[i] = now
+    total += now.penalty
+  }
+
+  total
 }
 
 // The start of an order, the best whole one so far, and the highest penalty that's still wanted.
 type Attempt { start: Menu, best: Order?, limit: Int }
 
 // Tries each way to finish the order. Later nights can only add to the penalty so far.
-fn Orders.complete(edit self, dinners: [Size], so_far: Int, edit attempt: Attempt) {
+fn Puzzle.complete(self, progress: [Progress], so_far: Int, edit attempt: Attempt) {
   if so_far > attempt.limit { return }
   night = attempt.start.size
-  if night == dinners.size {
+  if night == @dinners.size {
     (attempt.best, attempt.limit) = (Order { dinners: attempt.start, penalty: so_far }, so_far - 1)
     return
   }
 
-  for at, dinner in dinners {
+  var next = copy progress
+  for at, dinner in @dinners {
     if attempt.start.has(dinner) or not weeks.fits(@kitchen, dinner, night) { continue }
+    total = @cook(night, at, progress, edit next)
     attempt.start.push(dinner)
-    added = @cook(night, at)
-    @complete(dinners, so_far + added, edit attempt)
+    @complete(next, total, edit attempt)
     _ = attempt.start.pop()
     if so_far > attempt.limit { return }
   }
@@ -133,9 +139,13 @@ fn Orders.complete(edit self, dinners: [Size], so_far: Int, edit attempt: Attemp
 // Returns the best order that fits the nights, unless its penalty is over the limit. If the dinners
 // are in a best order already, they stay in it.
 pub fn Orders.best(edit self, dinners: [Size], limit: Int) -> Order? {
-  @list_needs(dinners)
-  fixed = @list_risks()
+  needs = @needs(dinners)
+  puzzle = Puzzle(@kitchen, @weight, dinners, needs)
+  progress = puzzle.needs.map(need => {
+    Progress { fridge: Fridge(@kitchen.ingredients[need.ingredient]), thrown: 0, penalty: 0 }
+  })
+
   var attempt = Attempt { start: [], best: none, limit }
-  @complete(dinners, fixed, edit attempt)
+  puzzle.complete(progress, puzzle.fixed, edit attempt)
   attempt.best
 }
