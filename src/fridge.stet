@@ -16,7 +16,7 @@ pub data Fridge {
 }
 
 // Returns the first place from `gone` on at which a package ends.
-fn package_end(food: Ingredient, gone: Size) -> Size {
+pub fn package_end(food: Ingredient, gone: Size) -> Size {
   gone + (food.stock - gone).floor_mod(food.package)
 }
 

@@ -15,7 +15,8 @@ pub data Order { dinners: Menu, penalty: Int }
 // The grams of an ingredient that each of a week's dinners uses.
 type Need { ingredient: Size, grams: [Size; max_nights] }
 
-// An ingredient's fridge after the nights so far, and what has been thrown out of it.
+// An ingredient's fridge after the nights so far, what has been thrown out of it, and the least
+// that its penalty can now be.
 type Progress { fridge: Fridge, thrown: Size, penalty: Int }
 
 // Returns the penalty for an ingredient, if the week uses and throws out these grams of it.
@@ -37,6 +38,16 @@ fn fixed_penalty(food: Ingredient, weight: WasteWeight, need: Need) -> Int? {
 
   if most_gone - used < food.package { return 0 }
   if food.life() == 0 { penalty(food, weight, used, most_gone - used) } else { none }
+}
+
+// Returns a penalty that no order can get below. A package only serves so many dinners before it
+// goes off, and without this, all the orders would have to be tried to find that out.
+fn least_penalty(food: Ingredient, weight: WasteWeight, need: Need) -> Int {
+  dinners = need.grams.count(grams => grams > 0)
+  if dinners <= food.life() + 1 { return 0 }
+  least_gone = fridge.package_end(food, 1) + (dinners - 1) / (food.life() + 1) * food.package
+  used = need.grams.sum()
+  if least_gone > used { penalty(food, weight, used, least_gone - used) } else { 0 }
 }
 
 // Puts weeks of one kitchen in order.
@@ -103,7 +114,7 @@ fn Puzzle.cook(self, night: Size, at: Size, before: [Progress], edit after: [Pro
     var now = Progress { ..before[i], fridge: before[i].fridge.after(food, night, grams) }
     if now.fridge.gone > before[i].fridge.gone + grams {
       now.thrown += now.fridge.gone - before[i].fridge.gone - grams
-      now.penalty = penalty(food, @weight, need.grams.sum(), now.thrown)
+      now.penalty = max(now.penalty, penalty(food, @weight, need.grams.sum(), now.thrown))
     }
 
     after[i] = now
@@ -142,10 +153,11 @@ pub fn Orders.best(edit self, dinners: [Size], limit: Int) -> Order? {
   needs = @needs(dinners)
   puzzle = Puzzle(@kitchen, @weight, dinners, needs)
   progress = puzzle.needs.map(need => {
-    Progress { fridge: Fridge(@kitchen.ingredients[need.ingredient]), thrown: 0, penalty: 0 }
+    food = @kitchen.ingredients[need.ingredient]
+    Progress { fridge: Fridge(food), thrown: 0, penalty: least_penalty(food, @weight, need) }
   })
 
   var attempt = Attempt { start: [], best: none, limit }
-  puzzle.complete(progress, puzzle.fixed, edit attempt)
+  puzzle.complete(progress, puzzle.fixed + progress.sum(each => each.penalty), edit attempt)
   attempt.best
 }

@@ -1,3 +1,5 @@
+import random
+import ./kitchen { Grams }
 import ./plain_fridge { Household }
 import ./samples
 
@@ -13,23 +15,39 @@ test "two dinners that share a package are brought together, if the nights have 
   expect tight.best([1, 0, 2], 1919) is none
 }
 
-test "no order that fits the nights scores less than the one that's found" (
-  seed: u32,
-  nights: u8,
-  weight: WasteWeight,
-) {
-  count = 1 + nights % 5
-  house = Household(samples.any_kitchen(seed, count, count), seed)
+// The kitchen has as many recipes as nights.
+fn expect_best_order(house: Household, weight: WasteWeight) {
   possible = samples.every_menu(house.kitchen, house.kitchen.nights)
   best = possible.min_by(dinners => house.score(weight, dinners)) else return
   base = scores.pair_scores(house.kitchen, weight, [best], [[]])[0]
   least = house.score(weight, best) - base
 
   var orders = Orders(house.kitchen, weight)
-  dinners = List.filled_by(count, dinner => Size(dinner))
+  dinners = List.filled_by(best.size, dinner => Size(dinner))
   order = orders.best(dinners, each(least, 1 << 40)) else panic("one fits")
   expect possible.has(order.dinners)
   expect order.penalty == least and house.score(weight, order.dinners) == base + least
   expect orders.best(dinners, least - 1) is none
   expect orders.best(best, 1 << 40)?.dinners == best
+}
+
+test "no order that fits the nights scores less than the one that's found" (
+  seed: u32,
+  nights: u8,
+  weight: WasteWeight,
+) {
+  count = 1 + nights % 5
+  expect_best_order(Household(samples.any_kitchen(seed, count, count), seed), weight)
+}
+
+test "the same holds for a whole week that shares one food in small amounts" (seed: u32) {
+  var rng = random.new(seed)
+  food = Ingredient { name: "", package: rng.between(1, 12), price: 100 }
+  amounts = List.filled_by(7, _ => Grams(rng.below(5)))
+  var house = Household(samples.one_food(food, amounts, 7), seed)
+  for i in 0..3 {
+    (house.kitchen.recipes[i].minutes, house.kitchen.nights[2 * i].minutes) = (9, 9)
+  }
+
+  expect_best_order(house, 3)
 }
