@@ -10,7 +10,7 @@ Saturday: 90 min
 Sunday: 60 min
 
 [pantry]
-cream: 150 g
+cream: 150 g, use by Wednesday
 cabbage: 700 g
 onions: 600 g
 pasta: 500 g
@@ -20,30 +20,31 @@ rice: 0.8 kg
 peanuts
 
 # The size and price of one package. Leftovers spoil, unless the line ends with "keeps".
+# "lasts" says how long a package is good for once it's open.
 [ingredients]
-bacon: 200 g for 2.50
-beef mince: 500 g for 4.80
-chicken thighs: 600 g for 4.90
-sausages: 400 g for 3.20
-salmon: 240 g for 4.50
-tofu: 400 g for 2.20
-eggs: 360 g for 1.90
-cream: 300 g for 1.90
-yogurt: 500 g for 1.40
-feta: 200 g for 1.95
-mozzarella: 250 g for 1.80
-coconut milk: 400 g for 1.30
-passata: 700 g for 1.20
-chickpeas: 480 g for 1.40
-cabbage: 900 g for 1.30
-carrots: 1 kg for 0.90
-broccoli: 400 g for 1.10
-leeks: 500 g for 1.50
-mushrooms: 400 g for 1.60
-peppers: 450 g for 1.80
-spinach: 250 g for 1.50
-coriander: 30 g for 0.70
-tortillas: 480 g for 1.50
+bacon: 200 g for 2.50, lasts 7 days
+beef mince: 500 g for 4.80, lasts 2 days
+chicken thighs: 600 g for 4.90, lasts 2 days
+sausages: 400 g for 3.20, lasts 2 days
+salmon: 240 g for 4.50, lasts 2 days
+tofu: 400 g for 2.20, lasts 4 days
+eggs: 360 g for 1.90, lasts 21 days
+cream: 300 g for 1.90, lasts 4 days
+yogurt: 500 g for 1.40, lasts 5 days
+feta: 200 g for 1.95, lasts 5 days
+mozzarella: 250 g for 1.80, lasts 3 days
+coconut milk: 400 g for 1.30, lasts 3 days
+passata: 700 g for 1.20, lasts 5 days
+chickpeas: 480 g for 1.40, lasts 3 days
+cabbage: 900 g for 1.30, lasts 10 days
+carrots: 1 kg for 0.90, lasts 21 days
+broccoli: 400 g for 1.10, lasts 5 days
+leeks: 500 g for 1.50, lasts 7 days
+mushrooms: 400 g for 1.60, lasts 4 days
+peppers: 450 g for 1.80, lasts 5 days
+spinach: 250 g for 1.50, lasts 3 days
+coriander: 30 g for 0.70, lasts 5 days
+tortillas: 480 g for 1.50, lasts 7 days
 cheddar: 400 g for 3.40, keeps
 onions: 1 kg for 1.10, keeps
 potatoes: 2 kg for 1.80, keeps

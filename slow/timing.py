@@ -12,7 +12,8 @@ import time
 
 sys.dont_write_bytecode = True
 sys.path.append(str(pathlib.Path(__file__).resolve().parent.parent / "test"))
-from kitchens import keen_cook
+from audit import with_lives
+from kitchens import FRIDGE_LIVES, keen_cook
 
 
 def run_seeds():
@@ -22,6 +23,7 @@ def run_seeds():
     return time.perf_counter() - start, hashlib.sha256(b"".join(outputs)).hexdigest()[:16]
 
 
-pathlib.Path("kitchen.txt").write_text(keen_cook())
-seconds, digest = sorted(run_seeds() for _ in range(5))[2]
-print(f"{seconds:.3f} s for 20 seeds (the median of 5 tries), output {digest}")
+for title, text in [("no lives", keen_cook()), ("lives", with_lives(keen_cook(), FRIDGE_LIVES))]:
+    pathlib.Path("kitchen.txt").write_text(text)
+    seconds, digest = sorted(run_seeds() for _ in range(5))[2]
+    print(f"{title}: {seconds:.3f} s for 20 seeds (the median of 5 tries), output {digest}")

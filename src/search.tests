@@ -179,7 +179,14 @@ test "it finds the plain search's weeks if food goes off, in the same orders" (
 }
 
 test "it finds the plain search's weeks in the demo, with hundreds of menus" {
-  expect_plain_weeks(samples.demo(), Settings { ..roomy, weeks: 40, menus: 270, rounds: 2 })
+  // The plain search would take hours to try every order of so many weeks.
+  var kitchen = samples.demo()
+  for edit food in kitchen.ingredients { food = Ingredient { ..food, lasts: none, due: [0; 7] } }
+  expect_plain_weeks(kitchen, Settings { ..roomy, weeks: 40, menus: 270, rounds: 2 })
+}
+
+test "it finds the plain search's weeks in the demo with its fridge lives, from a few menus" {
+  expect_plain_weeks(samples.demo(), Settings { ..roomy, menus: 3, rounds: 2 })
 }
 
 test "ties go the plain search's way, even if every week is free" {

@@ -3,6 +3,9 @@
 
 This shares no code with the program, so it covers the parser and the report too.
 """
+import functools
+import itertools
+import math
 import os
 import pathlib
 import random
@@ -13,7 +16,8 @@ from collections import Counter, namedtuple
 
 DEMO = pathlib.Path(__file__).resolve().parent.parent / "demo" / "kitchen.txt"
 
-Food = namedtuple("Food", "package price keeps")
+Food = namedtuple("Food", "package price keeps lasts")
+Diary = namedtuple("Diary", "bought thrown left")
 Kitchen = namedtuple("Kitchen", "nights foods pantry excluded recipes")
 
 
@@ -27,17 +31,22 @@ def grams(text):
 
 
 def read_kitchen(text):
-    kitchen = Kitchen({}, {}, Counter(), set(), {})
+    kitchen = Kitchen({}, {}, {}, set(), {})
     for heading, body in re.findall(r"^\[(.*)\]\n([^[]*)", re.sub("#.*", "", text), re.M):
         pairs = re.findall(r"(.+): (.+)", body)
         if heading == "nights":
             kitchen.nights.update((name, int(time.split()[0])) for name, time in pairs)
         elif heading == "ingredients":
             for name, value in pairs:
-                size, price, keeps = re.fullmatch(r"(.+) for ([\d.]+)(, keeps)?", value).groups()
-                kitchen.foods[name] = Food(grams(size), cents(price), bool(keeps))
+                pattern = r"(.+) for ([\d.]+)(, keeps)?(?:, lasts (\d+) days?)?"
+                size, price, keeps, days = re.fullmatch(pattern, value).groups()
+                lasts = int(days) if days else math.inf
+                kitchen.foods[name] = Food(grams(size), cents(price), bool(keeps), lasts)
         elif heading == "pantry":
-            kitchen.pantry.update({name: grams(weight) for name, weight in pairs})
+            for name, value in pairs:
+                weight, _, night = value.partition(", use by ")
+                last_night = list(kitchen.nights).index(night) if night else math.inf
+                kitchen.pantry.setdefault(name, []).append((grams(weight), last_night))
         elif heading == "exclude":
             kitchen.excluded.update(filter(None, body.split("\n")))
         else:
@@ -52,49 +61,128 @@ def read_section(text):
     return title, [re.split(r" {2,}", line.strip()) for line in lines]
 
 
+def cook(food, pantry, needs):
+    """Returns the packages opened and the grams thrown out on each night, and the grams left."""
+    lots = []  # Each is [last night, is sealed, grams], so the one to use first is the least.
+    for weight, last_night in pantry:
+        lots.append([last_night, True, weight - weight % food.package])
+        lots.append([min(last_night, food.lasts), False, weight % food.package])
+
+    bought, thrown = [0] * len(needs), [0] * len(needs)
+    for night, need in enumerate(needs):
+        while need:
+            lots = [lot for lot in lots if lot[2]]
+            if not lots:
+                bought[night] = -(-need // food.package)
+                lots.append([math.inf, True, bought[night] * food.package])
+            lot = min(lots)
+            assert night <= lot[0], "a dinner uses food that has gone off"
+            taken = min(need, lot[2])
+            need, lot[2] = need - taken, lot[2] - taken
+            if lot[1]:
+                lots.append([min(lot[0], night + food.lasts), False, lot[2] % food.package])
+                lot[2] -= lot[2] % food.package
+        if night < len(needs) - 1:
+            thrown[night] = sum(lot[2] for lot in lots if lot[0] == night)
+            lots = [lot for lot in lots if lot[0] != night]
+    return Diary(bought, thrown, sum(lot[2] for lot in lots))
+
+
+def waste_of(food, diary):
+    return 0 if food.keeps else -(-(sum(diary.thrown) + diary.left) * food.price // food.package)
+
+
+def audit_order(kitchen, waste_weight, dinners):
+    """Tries every other order of the dinners, on the ingredients that have a last night."""
+    recipes = [kitchen.recipes[dinner] for dinner in dinners]
+    aging = [
+        name
+        for name in set().union(*(portions for _, portions in recipes))
+        if kitchen.foods[name].lasts < math.inf
+        or any(last_night < math.inf for _, last_night in kitchen.pantry.get(name, []))
+    ]
+    if not aging:
+        return
+
+    @functools.cache
+    def food_score(name, needs):
+        food = kitchen.foods[name]
+        diary = cook(food, kitchen.pantry.get(name, []), needs)
+        return sum(diary.bought) * food.price + waste_weight * waste_of(food, diary)
+
+    def score(order):
+        return sum(food_score(name, tuple(each[name] for _, each in order)) for name in aging)
+
+    printed = score(recipes)
+    for order in itertools.permutations(recipes):
+        if all(minutes <= time for (minutes, _), time in zip(order, kitchen.nights.values())):
+            assert score(order) >= printed, f"{dinners} has a better order"
+
+
 def audit_week(kitchen, waste_weight, text):
     """Shops and cooks as the week says, and returns its score and its set of dinners."""
-    (summary, _), (_, dinners), *trips, (_, remains) = map(read_section, text.strip().split("\n\n"))
-    assert [row[0] for row in dinners] == list(kitchen.nights)
-    assert len({row[1] for row in dinners}) == len(dinners), "a dinner repeats"
-
-    shopping = {re.match("Buy before (.+):", trip[0])[1]: trip for trip in trips}
-    on_hand, bought, used, spend = Counter(kitchen.pantry), Counter(), Counter(), 0
-    for night, dinner, _ in dinners:
-        title, rows = shopping.get(night, ("nothing", []))
-        assert cents(title.split()[-1]) == sum(cents(row[2]) for row in rows)
-        for name, amount, cost in rows:
-            food, count = kitchen.foods[name], int(amount.split()[0])
-            assert amount == f"{count} x {food.package} g" and cents(cost) == count * food.price
-            bought[name] += count * food.package
-            on_hand[name] += count * food.package
-            spend += cents(cost)
-
+    (summary, _), (_, rows), *trips, (_, remains) = map(read_section, text.strip().split("\n\n"))
+    nights, dinners = [row[0] for row in rows], [row[1] for row in rows]
+    assert nights == list(kitchen.nights)
+    assert len(set(dinners)) == len(dinners), "a dinner repeats"
+    for night, dinner in zip(nights, dinners):
         minutes, portions = kitchen.recipes[dinner]
         assert minutes <= kitchen.nights[night], f"{dinner} is too slow"
         assert not kitchen.excluded & set(portions), f"{dinner} has an excluded ingredient"
-        used.update(portions)
-        on_hand.subtract(portions)
-        assert min(on_hand.values()) >= 0, f"something runs out on {night}"
 
-    assert not kitchen.excluded & set(bought)
-    assert all(on_hand[name] < kitchen.foods[name].package for name in bought), "bought too much"
-    assert sorted(row[0] for row in remains[1:]) == sorted(set(on_hand) - kitchen.excluded)
+    menu = [kitchen.recipes[dinner][1] for dinner in dinners]
+    in_house = set().union(kitchen.pantry, *menu) - kitchen.excluded
+    diaries = {
+        name: cook(food, kitchen.pantry.get(name, []), [portions[name] for portions in menu])
+        for name, food in kitchen.foods.items()
+        if name in in_house
+    }
+
+    throw_out = [
+        [f"after {night}", name, f"{diary.thrown[at]} g"]
+        for at, night in enumerate(nights)
+        for name, diary in diaries.items()
+        if diary.thrown[at]
+    ]
+    if throw_out:
+        assert trips.pop() == ("Throw out", throw_out)
+
+    half, spend = (len(nights) + 1) // 2, 0
+    halves = [(0, half), (half, len(nights))][: len(nights)]
+    assert len(trips) == len(halves)
+    for (start, end), (title, rows) in zip(halves, trips):
+        expected = [
+            (name, f"{count} x {kitchen.foods[name].package} g", count * kitchen.foods[name].price)
+            for name, diary in diaries.items()
+            if (count := sum(diary.bought[start:end]))
+        ]
+        assert [(name, amount, cents(cost)) for name, amount, cost in rows] == expected
+        assert title.startswith(f"Buy before {nights[start]}: ")
+        assert cents(title.split()[-1]) == sum(cost for _, _, cost in expected)
+        spend += cents(title.split()[-1])
+
+    assert remains[0] == ["stock", "bought", "used", *["thrown"] * bool(throw_out), "left"]
+    assert sorted(row[0] for row in remains[1:]) == sorted(diaries)
 
     waste = 0
     for name, *amounts, fate in remains[1:]:
-        food, left = kitchen.foods[name], on_hand[name]
-        assert list(map(int, amounts)) == [kitchen.pantry[name], bought[name], used[name], left]
-        if left == 0 or food.keeps:
-            assert fate == ("keeps" if left else "finished")
+        food, diary = kitchen.foods[name], diaries[name]
+        stock, bought = sum(weight for weight, _ in kitchen.pantry.get(name, [])), sum(diary.bought)
+        used, thrown = sum(portions[name] for portions in menu), sum(diary.thrown)
+        expected = [stock, bought * food.package, used, *[thrown] * bool(throw_out), diary.left]
+        assert list(map(int, amounts)) == expected
+        assert stock + bought * food.package == used + thrown + diary.left
+        assert not bought or diary.left < food.package, "bought too much"
+        if thrown + diary.left == 0 or food.keeps:
+            assert fate == ("keeps" if diary.left else "finished")
         else:
-            value = -(-left * food.price // food.package)
-            assert fate.startswith("spoils") and cents(fate.split()[-1]) == value
-            waste += value
+            assert fate.startswith("spoils") and cents(fate.split()[-1]) == waste_of(food, diary)
+            waste += waste_of(food, diary)
 
     score = spend + waste_weight * waste
     assert list(map(cents, re.findall(r"\d+\.\d\d", summary))) == [spend, waste, score]
-    return score, frozenset(row[1] for row in dinners)
+    audit_order(kitchen, waste_weight, dinners)
+    return score, frozenset(dinners)
 
 
 def audit(text, week_count, *options, waste_weight=3, excluded=()):
@@ -127,13 +215,26 @@ def random_kitchen(food_count, recipe_count, max_grams=1000, max_cents=900, nigh
     return "\n".join(lines) + "\n"
 
 
+def with_lives(text, lives):
+    """Gives the food that spoils one of these lives, and adds a dated line to some of its stock."""
+    rng, kitchen = random.Random(len(text)), read_kitchen(text)
+    text = re.sub(r"(?m)for [\d.]+$", lambda m: f"{m[0]}, lasts {rng.choice(lives)} days", text)
+    lines = ["[pantry]"]
+    for name, [(weight, _)] in kitchen.pantry.items():
+        if not kitchen.foods[name].keeps and rng.random() < 0.5:
+            more = rng.randint(0, min(2 * kitchen.foods[name].package, 1_000_000 - weight))
+            lines.append(f"{name}: {more} g, use by {rng.choice(list(kitchen.nights))}")
+    return text + "\n".join(lines) + "\n"
+
+
 def audit_mixed_kitchens():
-    """Tries weeks of every length, with prices that need lanes of each width."""
+    """Tries weeks of every length, with prices that need lanes of each width, and with lives."""
     for case in range(63):
         max_grams, max_cents = [(20, 30), (1000, 90_000), (1_000_000, 100_000_000)][case % 3]
         text = random_kitchen(20 + case, 80, max_grams, max_cents, night_count=1 + case % 7)
         waste_weight = [0, 3, 100][case // 21]
-        audit(text, 4, "--menus", "300", waste_weight=waste_weight, excluded=["food 5"])
+        for each in [text, with_lives(text, range(5))]:
+            audit(each, 4, "--menus", "300", waste_weight=waste_weight, excluded=["food 5"])
 
 
 def check_lost_output():

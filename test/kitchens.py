@@ -2,6 +2,7 @@
 import random
 
 NIGHTS = dict(Monday=30, Tuesday=45, Wednesday=20, Thursday=40, Friday=60, Saturday=90, Sunday=75)
+FRIDGE_LIVES = [1, 2, 2, 3, 3, 4, 5, 7, 10, 14]
 
 
 def keen_cook(seed=1):

@@ -5,17 +5,19 @@ import subprocess
 import sys
 
 sys.dont_write_bytecode = True
-from audit import DEMO, audit, random_kitchen
-from kitchens import keen_cook, many_foods
+from audit import DEMO, audit, random_kitchen, with_lives
+from kitchens import FRIDGE_LIVES, keen_cook, many_foods
 
-audit(keen_cook(), 10)
+for text in [keen_cook(), with_lives(keen_cook(), FRIDGE_LIVES), with_lives(keen_cook(), [0, 1])]:
+    audit(text, 10)
 
-# `stet test` has only one thread, so this is where threads are tried, on the file that audit wrote.
-command = [os.environ["PROGRAM"], "kitchen.txt", "--weeks", "100"]
-outputs = {subprocess.check_output(command, env={**os.environ, "STET_CORES": n}) for n in "134"}
-assert len(outputs) == 1, "the weeks depend on the number of cores"
+    # `stet test` has only one thread, so threads are tried here, on the file that audit wrote.
+    command = [os.environ["PROGRAM"], "kitchen.txt", "--weeks", "100"]
+    outputs = {subprocess.check_output(command, env={**os.environ, "STET_CORES": n}) for n in "134"}
+    assert len(outputs) == 1, "the weeks depend on the number of cores"
 
 audit(random_kitchen(1000, 5000), 100)
+audit(with_lives(random_kitchen(1000, 5000), FRIDGE_LIVES), 5)
 audit(DEMO.read_text(), 3, "--rounds", "100")
 
 # The jars of these ingredients take more columns than a 16-bit lane can number.
