@@ -104,5 +104,5 @@ week than the first.
   no difference.
 
 To read the claims, start with `best_weeks` in src/search.stet, `best_pairings` in src/pairings.stet
-and `exact_score` in src/scores.stet. The lemmas are in src/proofs/, and
+and `base_score` in src/scores.stet. The lemmas are in src/proofs/, and
 `stet doc src/plans.stet --code` prints a file without its proofs.

@@ -3,7 +3,7 @@ import ./batches { Batch }
 import ./jars { as_menu }
 import ./kitchen { Kitchen }
 import ./orders { Orders }
-import ./scores { exact_score }
+import ./scores { base_score }
 
 // `first` and `second` are positions in their batches.
 pub data Pairing { score: Int, first: u32, second: u32 }
@@ -25,9 +25,9 @@ pub trait Collector {
 // What a round's pairings really score.
 pub spec data Truth { kitchen: Kitchen, weight: Int, firsts: Batch, seconds: Batch }
 
-pub spec fn Truth.score(self, first: Int, second: Int) -> Int {
+pub spec fn Truth.base_score(self, first: Int, second: Int) -> Int {
   opaque
-  exact_score(
+  base_score(
     @kitchen,
     @weight,
     as_menu(@firsts.exact_dinners(first) + @seconds.exact_dinners(second)),
@@ -41,13 +41,13 @@ pub spec fn Truth.goes_on<C: Collector>(self, was: C, now: C) -> Bool {
     and was.offered().is_prefix_of(now.offered())
     and every at in was.offered().size..now.offered().size {
       pairing = now.offered()[at]
-      pairing.score == @score(pairing.first, pairing.second)
+      pairing.score == @base_score(pairing.first, pairing.second)
     }
 }
 
 // The pairing has been offered, unless it scores more than the limit.
 pub spec fn Truth.has_pairing<C: Collector>(self, collector: C, first: u32, second: u32) -> Bool {
-  @score(first, second) > collector.limit()
+  @base_score(first, second) > collector.limit()
     or collector.offered().any(pairing => pairing.first == first and pairing.second == second)
 }
 
@@ -69,16 +69,16 @@ pub spec fn clash(firsts: Batch, first: Int, seconds: Batch, second: Int) -> Boo
 // Each of these has its exact score, which is within the limit, and repeats no dinner.
 pub spec fn Truth.are_exact(self, found: [Pairing], limit: Int) -> Bool {
   every pairing in found {
-    pairing.score == @score(pairing.first, pairing.second) <= limit
+    pairing.score == @base_score(pairing.first, pairing.second) <= limit
       and not clash(@firsts, pairing.first, @seconds, pairing.second)
   }
 }
 
 // One that was found is as good as this pairing, unless this is over the limit or repeats a dinner.
 pub spec fn Truth.is_matched(self, found: [Pairing], limit: Int, first: Int, second: Int) -> Bool {
-  @score(first, second) > limit
+  @base_score(first, second) > limit
     or clash(@firsts, first, @seconds, second)
-    or found.any(pairing => pairing.score <= @score(first, second))
+    or found.any(pairing => pairing.score <= @base_score(first, second))
 }
 
 pub spec fn are_in_order(pairings: [Pairing]) -> Bool {
@@ -218,7 +218,10 @@ pub Leaders is Collector {
 // So what's kept is exact, and matches any pairing that was offered or passed over.
 pub proof fn Leaders.are_right(self, truth: Truth, limit: Int) {
   require @are_for(truth, limit),
-    every pairing in @log { pairing.score == truth.score(pairing.first, pairing.second) }
+    every pairing in @log {
+      pairing.score == truth.base_score(pairing.first, pairing.second)
+    }
+
   claim truth.are_exact(@best, limit) and are_in_order(@best)
   claim every first: u32 {
     every second: u32 {

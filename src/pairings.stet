@@ -116,7 +116,7 @@ fn plain_block(
     }
 
     pairing = Pairing { score, first: u32(at / menus.size), second: u32(start + at % menus.size) }
-    prove score == truth.score(pairing.first, pairing.second)
+    prove score == truth.base_score(pairing.first, pairing.second)
 
     if score <= sieve.limit() { sieve.offer(pairing) }
   }

@@ -25,7 +25,7 @@ pub spec fn food_score(food: Ingredient, weight: Int, used: Int) -> Int {
   exact_spend(food, used) + weight * exact_waste(food, used)
 }
 
-pub spec fn exact_score(kitchen: Kitchen, weight: Int, dinners: [Size]) -> Int {
+pub spec fn base_score(kitchen: Kitchen, weight: Int, dinners: [Size]) -> Int {
   range_list(0, kitchen.ingredients.size).sum(i => {
     food_score(kitchen.ingredients[i], weight, kitchen.exact_grams(dinners, i))
   })
@@ -45,7 +45,7 @@ pub spec fn week_waste(kitchen: Kitchen, dinners: [Size]) -> Int {
 
 // A week's score is what it spends, plus the weighted value of what it wastes.
 pub proof fn score_is_spend_and_waste(kitchen: Kitchen, weight: Int, dinners: [Size]) {
-  claim exact_score(kitchen, weight, dinners)
+  claim base_score(kitchen, weight, dinners)
     == week_spend(kitchen, dinners) + weight * week_waste(kitchen, dinners)
 
   foods = kitchen.ingredients
@@ -155,7 +155,7 @@ pub spec fn has_scores(
     seconds.size > 0
       and at / seconds.size < firsts.size
       and score
-        == exact_score(kitchen, weight, firsts[at / seconds.size] + seconds[at % seconds.size])
+        == base_score(kitchen, weight, firsts[at / seconds.size] + seconds[at % seconds.size])
   }
 }
 
@@ -180,7 +180,7 @@ pub fn pair_scores(
     first_used = kitchen.grams_used(menu)
     for b, second_used in seconds_used {
       score = pair_score(kitchen, weight, first_used, second_used)
-      prove score == exact_score(kitchen, weight, menu + seconds[b])
+      prove score == base_score(kitchen, weight, menu + seconds[b])
       scores.push(score)
     }
   }
@@ -208,7 +208,7 @@ fn penalty_bound(food: Ingredient, weight: WasteWeight, nights: Size) -> Int {
 pub fn upper_bound(kitchen: Kitchen, weight: WasteWeight) -> i128 {
   claim result >= 0
   claim every dinners: Menu {
-    if dinners.size <= kitchen.nights.size { 0 <= exact_score(kitchen, weight, dinners) <= result }
+    if dinners.size <= kitchen.nights.size { 0 <= base_score(kitchen, weight, dinners) <= result }
   }
 
   most_in_a_dinner = kitchen.most_in_a_dinner()

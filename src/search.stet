@@ -10,7 +10,7 @@ import ./leaders { Truth, Wanted, clash }
 import ./orders { Orders }
 import ./pairings { Scorer }
 import ./ranking { Candidate, Ranking }
-import ./scores { WasteWeight, exact_score }
+import ./scores { WasteWeight, base_score }
 import ./weeks { Week, keeps_rules }
 
 // How many of the best weeks are kept from round to round, unless more are to be printed.
@@ -42,7 +42,7 @@ spec fn pairing_count(rounds: [Truth]) -> Int {
 spec fn has_none_below(round: Truth, score: Int) -> Bool {
   every first in 0..round.firsts.size() {
     every second in 0..round.seconds.size() {
-      round.score(first, second) >= score or clash(round.firsts, first, round.seconds, second)
+      round.base_score(first, second) >= score or clash(round.firsts, first, round.seconds, second)
     }
   }
 }
@@ -53,7 +53,7 @@ pub type Refusal = no_nights | too_costly
 fn checked_week(kitchen: Kitchen, weight: WasteWeight, candidate: Candidate) -> Week {
   claim result.dinners == candidate.dinners and keeps_rules(kitchen, result.dinners)
   claim scores.are_accounts_of(kitchen, result.dinners, result.accounts)
-  claim candidate.score == exact_score(kitchen, weight, result.dinners)
+  claim candidate.score == base_score(kitchen, weight, result.dinners)
 
   week =
     Week.of(kitchen, candidate.dinners) else panic("the search proposed a week that breaks a rule")
@@ -79,15 +79,15 @@ pub fn best_weeks(kitchen: Kitchen, settings: Settings) -> Outcome {
   claim if succeeds {
     every j, later in result.weeks {
       every i in 0..j {
-        exact_score(kitchen, settings.waste_weight, result.weeks[i].dinners)
-          <= exact_score(kitchen, settings.waste_weight, later.dinners)
+        base_score(kitchen, settings.waste_weight, result.weeks[i].dinners)
+          <= base_score(kitchen, settings.waste_weight, later.dinners)
       }
     }
   }
 
   // Of all the pairings that we're told were scored, none makes a better week than the first.
   claim if succeeds {
-    best_score = exact_score(kitchen, settings.waste_weight, result.weeks[0].dinners)
+    best_score = base_score(kitchen, settings.waste_weight, result.weeks[0].dinners)
     result.pairings == pairing_count(result.rounds) and every round in result.rounds {
       round.kitchen == kitchen
         and round.weight == settings.waste_weight

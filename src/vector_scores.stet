@@ -530,7 +530,7 @@ inline fn Hit.offer<T: Lane, C: Collector>(
   truth: ProofOnly<Truth>,
 ) {
   proved require menus.size <= block_size and every lane, menu in menus {
-    score = truth.score(menu, entry.menu)
+    score = truth.base_score(menu, entry.menu)
     score == core.exact[lane] + entry.fixed + @sums[lane].int()
       and (@has_lane(lane) or score > collector.limit())
   }
@@ -581,7 +581,7 @@ inline fn score_group<T: Lane, C: Collector>(
   proved require every at in group.first_entry..group.end_entry {
     every lane, menu in menus {
       lane_score(part, more_rows, at, columns, rows, core, lane)
-        == truth.score(menu, part.entries[at].menu)
+        == truth.base_score(menu, part.entries[at].menu)
     }
   }
 

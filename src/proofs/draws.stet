@@ -161,7 +161,7 @@ pub spec fn as_menu(dinners: [Dinner]) -> [Size] { dinners.map(dinner => Size(di
 pub spec fn Jars.gives_scores_of(self, kitchen: Kitchen, weight: Int) -> Bool {
   opaque
   every run: Run {
-    @score(run.dinners) == scores.exact_score(kitchen, weight, as_menu(run.dinners))
+    @score(run.dinners) == scores.base_score(kitchen, weight, as_menu(run.dinners))
   }
 }
 

@@ -527,7 +527,7 @@ proof fn dinners_are_scored(
   dinners: [Dinner],
 ) {
   require jars.are_for(kitchen, weight, shelf)
-  claim jars.score(dinners) == scores.exact_score(kitchen, weight, as_menu(dinners))
+  claim jars.score(dinners) == scores.base_score(kitchen, weight, as_menu(dinners))
 
   prices_add_up(kitchen, weight, shelf, jars.menu_draws(dinners), shelf.jars.size)
   fixed_costs_add_up(kitchen, weight, shelf, jars, dinners)
@@ -550,7 +550,7 @@ proof fn jars_are_right(kitchen: Kitchen, weight: WasteWeight, shelf: Shelf, jar
   claim jars.is_valid() and jars.gives_scores_of(kitchen, weight)
 
   prove every run: Run {
-    jars.score(run.dinners) == scores.exact_score(kitchen, weight, as_menu(run.dinners))
+    jars.score(run.dinners) == scores.base_score(kitchen, weight, as_menu(run.dinners))
   } by {
     dinners_are_scored(kitchen, weight, shelf, jars, run.dinners)
   }

@@ -5,7 +5,8 @@ part of search
 spec fn has_a_week(truth: Truth, limit: Int) -> Bool {
   any first in 0..truth.firsts.size() {
     any second in 0..truth.seconds.size() {
-      truth.score(first, second) <= limit and not clash(truth.firsts, first, truth.seconds, second)
+      truth.base_score(first, second) <= limit
+        and not clash(truth.firsts, first, truth.seconds, second)
     }
   }
 }
@@ -21,7 +22,7 @@ proof fn halves_make_a_week(truth: Truth, week: [Size], half: Size, limit: Int) 
   }
 
   require every dinners: Menu {
-    dinners.size > week.size or exact_score(truth.kitchen, truth.weight, dinners) <= limit
+    dinners.size > week.size or base_score(truth.kitchen, truth.weight, dinners) <= limit
   }
 
   claim has_a_week(truth, limit)

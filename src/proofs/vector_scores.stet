@@ -555,7 +555,7 @@ proof fn group_is_exact<T: Lane>(
   claim every at in group.first_entry..group.end_entry {
     every lane, menu in menus {
       lane_score(part, plan.more_rows, at, columns, rows, core, lane)
-        == truth.score(menu, part.entries[at].menu)
+        == truth.base_score(menu, part.entries[at].menu)
     }
   } by {
     first = truth.firsts.exact_dinners(menu)
