@@ -37,6 +37,14 @@ pub fn Ingredient.add_stock(edit self, grams: Grams, use_by: Size?) {
   require @stock + grams <= max_grams
   claim @stock == old @stock + grams
 
+  // All of the line is due by its date, and its opened part by the end of its life.
+  claim every night, due in @due {
+    is_past_date = use_by is some(last_night) and last_night <= night
+    is_past_life = @lasts is some(days) and days <= night
+    due - (old @due)[night]
+      == if is_past_date { grams } else if is_past_life { grams % @package } else { 0 }
+  }
+
   @stock += grams
   for night in 0..max_nights {
     if use_by is some(last_night) and last_night <= night {
@@ -69,6 +77,13 @@ pub spec fn Kitchen.exact_grams(self, dinners: [Size], ingredient: Int) -> Int {
   dinners.sum(dinner => {
     if dinner < @recipes.size { @recipes[dinner].exact_grams(ingredient) } else { 0 }
   })
+}
+
+// The same for each of the dinners in turn.
+pub spec fn Kitchen.nightly_grams(self, dinners: [Size], ingredient: Int) -> [Int] {
+  claim result.sum() == @exact_grams(dinners, ingredient) and every grams in result { grams >= 0 }
+
+  dinners.map(dinner => @exact_grams([dinner], ingredient))
 }
 
 // Returns the grams that the dinners use of each of the kitchen's ingredients.

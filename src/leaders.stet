@@ -34,7 +34,20 @@ pub spec fn Truth.base_score(self, first: Int, second: Int) -> Int {
   )
 }
 
-// The collector has only been offered exact scores since it `was`, and its limit hasn't risen.
+// What the pairing's dinners score in their best order.
+pub spec fn Truth.best_score(self, first: Int, second: Int) -> Int {
+  opaque
+
+  claim result >= @base_score(first, second)
+
+  @base_score(first, second) + orders.best_penalty(@kitchen, @weight, @dinners(first, second))
+}
+
+pub spec fn Truth.dinners(self, first: Int, second: Int) -> [Size] {
+  as_menu(@firsts.exact_dinners(first) + @seconds.exact_dinners(second))
+}
+
+// The collector has only been offered exact base scores since it `was`, and its limit hasn't risen.
 pub spec fn Truth.goes_on<C: Collector>(self, was: C, now: C) -> Bool {
   now.continues(was)
     and now.limit() <= was.limit()
@@ -45,7 +58,7 @@ pub spec fn Truth.goes_on<C: Collector>(self, was: C, now: C) -> Bool {
     }
 }
 
-// The pairing has been offered, unless it scores more than the limit.
+// The pairing has been offered, unless its base score is over the limit.
 pub spec fn Truth.has_pairing<C: Collector>(self, collector: C, first: u32, second: u32) -> Bool {
   @base_score(first, second) > collector.limit()
     or collector.offered().any(pairing => pairing.first == first and pairing.second == second)
@@ -66,19 +79,20 @@ pub spec fn clash(firsts: Batch, first: Int, seconds: Batch, second: Int) -> Boo
   seconds.exact_dinners(second).any(dinner => firsts.exact_dinners(first).has(dinner))
 }
 
-// Each of these has its exact score, which is within the limit, and repeats no dinner.
+// Each of these has the exact score of its best order, which is within the limit, and repeats no
+// dinner.
 pub spec fn Truth.are_exact(self, found: [Pairing], limit: Int) -> Bool {
   every pairing in found {
-    pairing.score == @base_score(pairing.first, pairing.second) <= limit
+    pairing.score == @best_score(pairing.first, pairing.second) <= limit
       and not clash(@firsts, pairing.first, @seconds, pairing.second)
   }
 }
 
 // One that was found is as good as this pairing, unless this is over the limit or repeats a dinner.
 pub spec fn Truth.is_matched(self, found: [Pairing], limit: Int, first: Int, second: Int) -> Bool {
-  @base_score(first, second) > limit
+  @best_score(first, second) > limit
     or clash(@firsts, first, @seconds, second)
-    or found.any(pairing => pairing.score <= @base_score(first, second))
+    or found.any(pairing => pairing.score <= @best_score(first, second))
 }
 
 pub spec fn are_in_order(pairings: [Pairing]) -> Bool {
@@ -135,10 +149,6 @@ pub type Leaders {
       or not @best.is_empty() and @best[0].score <= pairing.score
   }
 
-pub spec fn Leaders.are_for(self, truth: Truth, limit: Int) -> Bool {
-  @halves.firsts == truth.firsts and @halves.seconds == truth.seconds and @first_limit == limit
-}
-
 pub fn Leaders.new(firsts: Batch, seconds: Batch, wanted: Wanted) -> Leaders {
   Leaders {
     halves: Halves { firsts, seconds },
@@ -191,69 +201,100 @@ fn Halves.insert(self, edit best: List<Pairing>, pairing: Pairing) {
   best.insert(at, pairing)
 }
 
-pub Leaders is Collector {
-  inline fn limit(self) -> Int { @wanted.limit }
+// Pairings can be offered in any order, with the same result.
+pub fn Leaders.offer(edit self, pairing: Pairing) {
+  claim @log == old @log + [pairing] and @wanted.limit <= old @wanted.limit and @continues(old self)
+  claim (old @best).is_empty() or not @best.is_empty() and @best[0].score <= (old @best)[0].score
 
-  // Pairings can be offered in any order, with the same result.
-  fn offer(edit self, pairing: Pairing) {
-    claim @log == old @log + [pairing]
-      and @wanted.limit <= old @wanted.limit
-      and @continues(old self)
-
-    is_wanted = @wants(pairing)
-    @log = proof_only(@log + [pairing])
-    if not is_wanted { return }
-    @halves.insert(edit @best, pairing)
-    @best.truncate(@wanted.count)
-    if @best.size == @wanted.count { @wanted.limit = @best[@best.size - 1].score }
-  }
-
-  spec fn offered(self) -> [Pairing] { @log }
-
-  spec fn continues(self, was: Leaders) -> Bool {
-    @halves == was.halves and @first_limit == was.first_limit
-  }
+  is_wanted = @wants(pairing)
+  @log = proof_only(@log + [pairing])
+  if not is_wanted { return }
+  @halves.insert(edit @best, pairing)
+  @best.truncate(@wanted.count)
+  if @best.size == @wanted.count { @wanted.limit = @best[@best.size - 1].score }
 }
 
-// So what's kept is exact, and matches any pairing that was offered or passed over.
-pub proof fn Leaders.are_right(self, truth: Truth, limit: Int) {
-  require @are_for(truth, limit),
-    every pairing in @log {
-      pairing.score == truth.base_score(pairing.first, pairing.second)
-    }
+pub spec fn Leaders.offered(self) -> [Pairing] { @log }
 
-  claim truth.are_exact(@best, limit) and are_in_order(@best)
-  claim every first: u32 {
-    every second: u32 {
-      if truth.has_pairing(self, first, second) { truth.is_matched(@best, limit, first, second) }
-    }
-  }
+pub spec fn Leaders.continues(self, was: Leaders) -> Bool {
+  @halves == was.halves and @first_limit == was.first_limit
 }
 
 // Takes a scorer's pairings, and offers each to the leaders with the penalty of its best order.
 // A penalty is never negative, so the order needn't be found for one that's unwanted without it.
 pub type Sieve { pub readonly leaders: Leaders, orders: Orders, log: ProofOnly<List<Pairing>> }
+  claim if @truth().are_bases(@log) { @truth().is_sifted(@log, @leaders) }
+
+spec fn Sieve.truth(self) -> Truth {
+  Truth {
+    kitchen: @orders.kitchen,
+    weight: @orders.weight,
+    firsts: @leaders.halves.firsts,
+    seconds: @leaders.halves.seconds,
+  }
+}
+
+pub spec fn Truth.are_bases(self, log: [Pairing]) -> Bool {
+  every pairing in log { pairing.score == @base_score(pairing.first, pairing.second) }
+}
+
+// The leaders have only been offered exact scores, and they match every pairing of the log's.
+spec fn Truth.is_sifted(self, log: [Pairing], leaders: Leaders) -> Bool {
+  (every each in leaders.log { each.score == @best_score(each.first, each.second) })
+    and every each in log {
+      score = @best_score(each.first, each.second)
+      score > leaders.first_limit
+        or clash(@firsts, each.first, @seconds, each.second)
+        or not leaders.best.is_empty() and leaders.best[0].score <= score
+    }
+}
+
+pub spec fn Sieve.is_for(self, truth: Truth, limit: Int) -> Bool {
+  @truth() == truth and @leaders.first_limit == limit
+}
 
 pub fn Sieve.new(take orders: Orders, firsts: Batch, seconds: Batch, wanted: Wanted) -> Sieve {
   Sieve { leaders: Leaders(firsts, seconds, wanted), orders, log: proof_only([]) }
 }
 
 pub Sieve is Collector {
-  inline fn limit(self) -> Int { @leaders.limit() }
+  inline fn limit(self) -> Int { @leaders.wanted.limit }
 
   fn offer(edit self, pairing: Pairing) {
+    claim @log == old @log + [pairing]
+      and @leaders.wanted.limit <= old @leaders.wanted.limit
+      and @continues(old self)
+
+    spec truth = @truth()
+    spec best =
+      orders.best_penalty(truth.kitchen, truth.weight, truth.dinners(pairing.first, pairing.second))
+    prove truth.best_score(pairing.first, pairing.second)
+      == truth.base_score(pairing.first, pairing.second) + best
     @log = proof_only(@log + [pairing])
     if not @orders.matter { return @leaders.offer(pairing) }
     if not @leaders.wants(pairing) { return }
-    order = @orders.best(@leaders.halves.dinners(pairing), @limit() - pairing.score) else return
+    dinners = @leaders.halves.dinners(pairing)
+    prove dinners == truth.dinners(pairing.first, pairing.second)
+    order = @orders.best(dinners, @leaders.wanted.limit - pairing.score) else return
     @leaders.offer(Pairing { ..pairing, score: pairing.score + order.penalty })
   }
 
   spec fn offered(self) -> [Pairing] { @log }
 
   spec fn continues(self, was: Sieve) -> Bool {
-    @leaders.continues(was.leaders)
-      and @orders.kitchen == was.orders.kitchen
-      and @orders.weight == was.orders.weight
+    @truth() == was.truth() and @leaders.first_limit == was.leaders.first_limit
+  }
+}
+
+// So what's kept is exact, and matches any pairing that was offered or passed over.
+pub proof fn Sieve.is_right(self, truth: Truth, limit: Int) {
+  require @is_for(truth, limit), truth.are_bases(@log)
+  claim truth.are_exact(@leaders.best, limit) and are_in_order(@leaders.best)
+  claim every first: u32 {
+    every second: u32 {
+      if truth.has_pairing(self, first, second) {
+        truth.is_matched(@leaders.best, limit, first, second)
+      }
+    }
   }
 }

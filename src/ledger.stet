@@ -1,6 +1,6 @@
 // The week's account of each ingredient. The family shops twice, once before each half of the week,
 // and the second half starts with whatever the first one left.
-import ./fridge
+import ./fridge { as_ints, exact_cooked, exact_gone }
 import ./kitchen { Ingredient, Kitchen }
 
 pub data Account {
@@ -16,26 +16,58 @@ pub data Account {
 
 pub fn Account.packages(self) -> Size { @first_packages + @second_packages }
 
-// Says what has to be true of an account, if the halves of the week use these amounts.
+// Says what has to be true of an account, if the halves of the week use or throw out these grams.
 pub spec fn Account.is_right(self, ingredient: Ingredient, first: Int, second: Int) -> Bool {
   bought = (@first_packages + @second_packages) * ingredient.package
   first_on_hand = ingredient.stock + @first_packages * ingredient.package
 
-  balances = @used == first + second and ingredient.stock + bought == @used + @left
+  balances = @used + @thrown.sum() == first + second
+    and ingredient.stock + bought == @used + @thrown.sum() + @left
   first_half_has_enough = first_on_hand >= first and @carried == first_on_hand - first
   opens_every_package = (@first_packages == 0 or @carried < ingredient.package)
     and (@second_packages == 0 or @left < ingredient.package)
   balances and first_half_has_enough and opens_every_package
 }
 
+// The grams that the first nights have used or thrown out.
+pub spec fn Account.gone(self, used: [Int], nights: Int) -> Int {
+  if 0 <= nights <= used.size {
+    used[..nights].sum() + @thrown[..min(nights, @thrown.size)].sum()
+  } else {
+    0
+  }
+}
+
+// Says all that has to be true of it, if each night uses these grams and the first half has `half`.
+pub spec fn Account.follows(self, ingredient: Ingredient, used: [Int], half: Size) -> Bool {
+  first = @gone(used, half)
+  adds_up = @used == used.sum()
+    and @thrown.sum() == fridge.exact_thrown(ingredient, used)
+    and @is_right(ingredient, first, @used + @thrown.sum() - first)
+
+  // Before each dinner, just the food that's past its last night has been thrown out.
+  keeps_dates = every night in 0..used.size {
+    @gone(used, night) == exact_gone(ingredient, used[..night])
+  }
+
+  // The first half's packages are opened by its dinners, and not just thrown out.
+  first_on_hand = ingredient.stock + @first_packages * ingredient.package
+  opens_every_package = half <= used.size
+    and (@first_packages == 0
+      or first_on_hand - exact_cooked(ingredient, used[..half]) < ingredient.package)
+  adds_up and keeps_dates and opens_every_package
+}
+
 // Returns the fewest packages that bring what's on hand up to what's needed.
 pub fn packages_needed(ingredient: Ingredient, on_hand: Size, needed: Size) -> Size {
+  claim result == max(needed - on_hand, 0).ceil_div(ingredient.package)
+
   if needed <= on_hand { 0 } else { (needed - on_hand).ceil_div(ingredient.package) }
 }
 
 // Returns the account for a week in which none of the ingredient is thrown out.
 pub fn account(ingredient: Ingredient, first_used: Size, second_used: Size) -> Account {
-  claim result.is_right(ingredient, first_used, second_used)
+  claim result.is_right(ingredient, first_used, second_used) and result.thrown.is_empty()
 
   // Nothing is bought that the pantry could have supplied.
   claim if first_used + second_used <= ingredient.stock {
@@ -51,32 +83,70 @@ pub fn account(ingredient: Ingredient, first_used: Size, second_used: Size) -> A
 
 // `used` has the grams for each night, and the first `half` of those are the first half's.
 fn aging_account(ingredient: Ingredient, used: [Size], half: Size) -> Account {
+  claim result.follows(ingredient, as_ints(used), half)
+
   thrown = fridge.thrown_out(ingredient, used)
+  spec exact = as_ints(used)
+  prove every nights in 0..=used.size {
+    exact[..nights] == as_ints(used[..nights]) and exact[..nights].sum() == used[..nights].sum()
+  }
+
+  prove used.sum() + thrown.sum() == exact_cooked(ingredient, exact)
 
   // The shopping is the same as if the dinners had used what's thrown out.
   first_gone = used[..half].sum() + thrown.first_items(half).sum()
   second_gone = used.sum() + thrown.sum() - first_gone
-  Account { ..account(ingredient, first_gone, second_gone), used: used.sum(), thrown }
+  shopping = account(ingredient, first_gone, second_gone)
+  prove first_gone == exact_gone(ingredient, exact[..half])
+    or first_gone == exact_cooked(ingredient, exact[..half])
+  proof fridge.opened_by_a_dinner(ingredient, exact[..half], shopping.first_packages)
+  Account { ..shopping, used: used.sum(), thrown }
+}
+
+proof fn ageless_account_follows(food: Ingredient, used: [Int], half: Size, found: Account) {
+  require fridge.are_grams(used), not food.ages(), half <= used.size, found.thrown.is_empty()
+  require found.is_right(food, used[..half].sum(), used[half..].sum())
+  claim found.follows(food, used, half)
+
+  fridge.ageless_food_stays(food, used)
+  fridge.ageless_food_stays(food, used[..half])
+  prove every night in 0..used.size {
+    found.gone(used, night) == exact_gone(food, used[..night])
+  } by {
+    fridge.ageless_food_stays(food, used[..night])
+  }
 }
 
 // Returns an account for each of the kitchen's ingredients, given the dinners of each half.
 pub fn accounts(kitchen: Kitchen, first: [Size], second: [Size]) -> List<Account> {
   claim result.size == kitchen.ingredients.size
   claim every i, ingredient in kitchen.ingredients {
-    result[i].is_right(ingredient, kitchen.exact_grams(first, i), kitchen.exact_grams(second, i))
+    result[i].follows(ingredient, kitchen.nightly_grams(first + second, i), first.size)
   }
 
   first_used = kitchen.grams_used(first)
   second_used = kitchen.grams_used(second)
-  nightly = if kitchen.ages() {
-    (first + second).map(each => kitchen.grams_used([each]))
-  } else {
-    []
+  dinners = first + second
+  nightly = if kitchen.ages() { dinners.map(dinner => kitchen.grams_used([dinner])) } else { [] }
+  var found = List<Account>()
+  found.reserve(kitchen.ingredients.size)
+  for i, ingredient in kitchen.ingredients {
+    invariant found.size == i and every k in 0..i {
+      found[k].follows(kitchen.ingredients[k], kitchen.nightly_grams(dinners, k), first.size)
+    }
+
+    spec exact = kitchen.nightly_grams(dinners, i)
+    if ingredient.ages() {
+      used = nightly.map(each => each[i])
+      prove as_ints(used) == exact
+      found.push(aging_account(ingredient, used, first.size))
+    } else {
+      found.push(account(ingredient, first_used[i], second_used[i]))
+      prove exact[..first.size] == kitchen.nightly_grams(first, i)
+      prove exact[first.size..] == kitchen.nightly_grams(second, i)
+      proof ageless_account_follows(ingredient, exact, first.size, found[i])
+    }
   }
 
-  List.filled_by(kitchen.ingredients.size, i => {
-    ingredient = kitchen.ingredients[i]
-    if not ingredient.ages() { return account(ingredient, first_used[i], second_used[i]) }
-    aging_account(ingredient, nightly.map(used => used[i]), first.size)
-  })
+  found
 }

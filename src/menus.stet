@@ -37,9 +37,11 @@ pub spec fn Choices.has(self, dinner: Int) -> Bool {
   @rank_of.get(dinner) is some(rank) and @dinners.get(rank) is some(found) and found == dinner
 }
 
-// A batch's menu has no more dinners than `menu`, and no others.
+// A batch's menu has all the dinners of `menu`, and no others.
 pub spec fn is_among(dinners: [Dinner], menu: [Size]) -> Bool {
-  dinners.size <= menu.size and every dinner in dinners { menu.has(Size(dinner)) }
+  dinners.size == menu.size
+    and (every dinner in dinners { menu.has(Size(dinner)) })
+    and every dinner in menu { dinners.any(each => each == dinner) }
 }
 
 // Covers the kitchen's nights from `start` up to but not including `end`.
@@ -154,6 +156,9 @@ fn replaced(ranks: Ranks, at: Size, rank: Rank) -> Ranks {
 fn Choices.ranks(self, menu: [Size]) -> Ranks {
   claim menu.size <= 4
     and every rank in result[..menu.size] { menu.any(dinner => @rank_of.get(dinner) == rank) }
+  claim every dinner in menu {
+    result[..menu.size].any(rank => @rank_of.get(dinner) == rank)
+  }
 
   var ranks = [no_rank; 4]
   for i, dinner in menu {

@@ -4,11 +4,39 @@
 // only matters where food that's thrown out has to be replaced. Each package that's bought for that
 // adds its price to the spend and to the waste, and we call what they add to the score
 // the *penalty*.
-import ./fridge { Fridge }
-import ./kitchen { Ingredient, Kitchen, Menu, max_nights }
+part proofs/orders
+
+import ./fridge { Fridge, as_ints, exact_gone }
+import ./kitchen { Ingredient, Kitchen, Menu, Portion, max_nights }
 import ./ledger
-import ./scores { WasteWeight }
+import ./scores { WasteWeight, base_score, food_penalty, penalty_for, week_penalty, week_score }
 import ./weeks
+
+// `start` puts some of these dinners on the first nights, none twice, and each has the time it
+// needs.
+spec fn is_start_of(kitchen: Kitchen, dinners: [Size], start: [Size]) -> Bool {
+  start.size <= kitchen.nights.size and every night, dinner in start {
+    dinners.has(dinner)
+      and not start[..night].has(dinner)
+      and dinner < kitchen.recipes.size
+      and kitchen.recipes[dinner].minutes <= kitchen.nights[night].minutes
+  }
+}
+
+// `order` is an order of these dinners that fits the nights.
+pub spec fn is_order_of(kitchen: Kitchen, dinners: [Size], order: [Size]) -> Bool {
+  order.size == dinners.size and is_start_of(kitchen, dinners, order)
+}
+
+// No other order of these dinners that fits the nights scores less.
+pub spec fn is_best_order(kitchen: Kitchen, weight: Int, dinners: [Size]) -> Bool {
+  opaque
+  every order: Menu {
+    if is_order_of(kitchen, dinners, order) {
+      week_score(kitchen, weight, dinners) <= week_score(kitchen, weight, order)
+    }
+  }
+}
 
 pub data Order { dinners: Menu, penalty: Int }
 
@@ -21,13 +49,22 @@ type Progress { fridge: Fridge, thrown: Size, penalty: Int }
 
 // Returns the penalty for an ingredient, if the week uses and throws out these grams of it.
 fn penalty(food: Ingredient, weight: WasteWeight, used: Size, thrown: Size) -> Int {
+  claim result == food_penalty(food, weight, used, used + thrown)
+
   more = ledger.packages_needed(food, food.stock, used + thrown)
     - ledger.packages_needed(food, food.stock, used)
+  prove more == scores.exact_packages(food, used + thrown) - scores.exact_packages(food, used)
   more * food.price * if scores.can_spoil(food) { 1 + weight } else { 1 }
 }
 
 // Returns an ingredient's penalty, if it's easy to see that every order has the same.
 fn fixed_penalty(food: Ingredient, weight: WasteWeight, need: Need) -> Int? {
+  claim every used: List<Int> {
+    if result is some(amount) and need.is_like(used) { amount == penalty_of(food, weight, used) }
+  } by {
+    if food.stock == 0 and need.is_like(used) { own_packages_fix_it(food, weight, need, used) }
+  }
+
   if food.stock > 0 { return none }
 
   // At worst each dinner opens its own packages, as it must if they only last for that night.
@@ -36,6 +73,7 @@ fn fixed_penalty(food: Ingredient, weight: WasteWeight, need: Need) -> Int? {
     if grams <= food.package { Int(grams > 0) * food.package } else { grams.round_up(food.package) }
   })
 
+  prove most_gone == as_ints(need.grams).sum(grams => fridge.exact_end(food, grams))
   if most_gone - used < food.package { return 0 }
   if food.life() == 0 { penalty(food, weight, used, most_gone - used) } else { none }
 }
@@ -43,10 +81,18 @@ fn fixed_penalty(food: Ingredient, weight: WasteWeight, need: Need) -> Int? {
 // Returns a penalty that no order can get below. A package only serves so many dinners before it
 // goes off, and without this, all the orders would have to be tried to find that out.
 fn least_penalty(food: Ingredient, weight: WasteWeight, need: Need) -> Int {
+  claim result >= 0
+  claim every used: List<Int> {
+    if need.is_like(used) { result <= penalty_of(food, weight, used) }
+  } by {
+    if need.is_like(used) { few_dinners_share(food, weight, need, used) }
+  }
+
   dinners = need.grams.count(grams => grams > 0)
   if dinners <= food.life() + 1 { return 0 }
   least_gone = fridge.package_end(food, 1) + (dinners - 1) / (food.life() + 1) * food.package
   used = need.grams.sum()
+  proof scores.penalty_grows(food, weight, used, used, least_gone)
   if least_gone > used { penalty(food, weight, used, least_gone - used) } else { 0 }
 }
 
@@ -55,32 +101,63 @@ pub type Orders {
   pub readonly kitchen: read Kitchen,
   pub readonly weight: WasteWeight,
   pub readonly matter: Bool,  // If nothing has a last night, no order has a penalty.
-  places: List<Size>,         // for each ingredient, where it was last in `needs`
+  places: List<Size>,         // for each ingredient, where it was last in a list of needs
 }
+  claim @matter == @kitchen.ages()
 
 pub fn Orders.new(kitchen: Kitchen, weight: WasteWeight) -> Orders {
   Orders { kitchen, weight, matter: kitchen.ages(), places: [] }
 }
 
-// Lists what the dinners use of the ingredients that age.
-fn Orders.needs(edit self, dinners: [Size]) -> List<Need> {
-  var needs = List<Need>()
-  if not @matter { return needs }
-  @places.grow_to(@kitchen.ingredients.size, 0)
-  needs.reserve(dinners.sum(dinner => @kitchen.recipes[dinner].portions.size))
-  for at, dinner in dinners {
-    for portion in @kitchen.recipes[dinner].portions {
-      if not @kitchen.ingredients[portion.ingredient].ages() { continue }
-      edit place = @places[portion.ingredient]
-      if place >= needs.size or needs[place].ingredient != portion.ingredient {
-        place = needs.size
-        needs.push(Need { ingredient: portion.ingredient, grams: [0; max_nights] })
-      }
+inline fn add_portion(edit needs: List<Need>, edit places: [Size], at: Size, portion: Portion) {
+  proved require are_placed(needs, places)
+  claim are_placed(needs, places)
+  claim every need in needs {
+    need.ingredient == portion.ingredient or is_listed(old needs, old places, need.ingredient)
+  }
 
-      needs[place].grams[at] += portion.grams
+  claim every i in 0..places.size {
+    every other in 0..max_nights {
+      listed_grams(needs, places, i, other)
+        == listed_grams(old needs, old places, i, other)
+          + if i == portion.ingredient and other == at { portion.grams } else { 0 }
     }
   }
 
+  edit place = places[portion.ingredient]
+  if place >= needs.size or needs[place].ingredient != portion.ingredient {
+    place = needs.size
+    needs.push(Need { ingredient: portion.ingredient, grams: [0; max_nights] })
+  }
+
+  needs[place].grams[at] += portion.grams
+}
+
+// Lists what the dinners use of the ingredients that age. `places` is scratch space.
+fn list_needs(kitchen: Kitchen, dinners: [Size], edit places: [Size]) -> List<Need> {
+  require dinners.size <= max_nights and places.size == kitchen.ingredients.size
+  claim are_needs(kitchen, dinners, result)
+
+  var needs = List<Need>()
+  needs.reserve(dinners.sum(dinner => kitchen.recipes[dinner].portions.size))
+  for at, dinner in dinners {
+    invariant are_placed(needs, places)
+      and every need in needs { kitchen.ingredients[need.ingredient].ages() }
+    invariant has_listed(kitchen, dinners[..at], [], needs, places)
+
+    portions = kitchen.recipes[dinner].portions
+    for p, portion in portions {
+      invariant are_placed(needs, places)
+        and every need in needs { kitchen.ingredients[need.ingredient].ages() }
+      invariant has_listed(kitchen, dinners[..at], portions[..p], needs, places)
+
+      if kitchen.ingredients[portion.ingredient].ages() {
+        add_portion(edit needs, edit places, at, portion)
+      }
+    }
+  }
+
+  proof needs_are_listed(kitchen, dinners, needs, places)
   needs
 }
 
@@ -94,31 +171,106 @@ type Puzzle {
 }
 
 fn Puzzle.new(kitchen: Kitchen, weight: WasteWeight, dinners: [Size], needs: [Need]) -> Puzzle {
+  proved require are_needs(kitchen, dinners, needs)
+  claim result.is_right()
+    and result.kitchen == kitchen
+    and result.weight == weight
+    and result.dinners == dinners
+
   var kept = List<Need>(), fixed = 0
   kept.reserve(needs.size)
-  for need in needs {
-    match fixed_penalty(kitchen.ingredients[need.ingredient], weight, need) {
+  for at, need in needs {
+    invariant every each in kept { each.is_for(kitchen, dinners) }
+    invariant every order: Menu {
+      if is_order_of(kitchen, dinners, order) {
+        fixed + penalties(kitchen, weight, order, kept)
+          == penalties(kitchen, weight, order, needs[..at])
+      }
+    }
+
+    found = fixed_penalty(kitchen.ingredients[need.ingredient], weight, need)
+    prove every order: Menu {
+      if is_order_of(kitchen, dinners, order) and found is some(amount) {
+        amount == penalty_for(kitchen, weight, order, need.ingredient)
+      }
+    } by {
+      if is_order_of(kitchen, dinners, order) {
+        need_is_like(kitchen, weight, dinners, order, need)
+      }
+    }
+
+    match found {
       some(amount) => fixed += amount
       none => kept.push(need)
     }
   }
 
+  prove every order: Menu {
+    if is_order_of(kitchen, dinners, order) {
+      week_penalty(kitchen, weight, order) == penalties(kitchen, weight, order, needs)
+    }
+  } by {
+    needs_are_all(kitchen, weight, dinners, order, needs)
+  }
+
   Puzzle { kitchen, weight, dinners, needs: kept, fixed }
 }
 
-// Cooks the dinner at `at` on this night, and returns the penalty so far.
-fn Puzzle.cook(self, night: Size, at: Size, before: [Progress], edit after: [Progress]) -> Int {
+// Returns how things stand before the first night.
+fn Puzzle.begin(self, need: Need) -> Progress {
+  proved require need.is_for(@kitchen, @dinners)
+  claim @has_reached(need, [], result)
+
+  food = @kitchen.ingredients[need.ingredient]
+  least = least_penalty(food, @weight, need)
+  prove every order: Menu {
+    if is_order_of(@kitchen, @dinners, order) {
+      least <= penalty_for(@kitchen, @weight, order, need.ingredient)
+    }
+  } by {
+    need_is_like(@kitchen, @weight, @dinners, order, need)
+  }
+
+  proof scores.penalty_grows(food, @weight, need.grams.sum(), 0, 0)
+  prove @kitchen.nightly_grams([], need.ingredient) == []
+  Progress { fridge: Fridge(food), thrown: 0, penalty: least }
+}
+
+// Cooks the dinner at `at` on the night after those of `start`.
+inline fn Puzzle.advance(self, need: Need, before: Progress, start: [Size], at: Size) -> Progress {
+  proved require need.is_for(@kitchen, @dinners)
+    and @has_reached(need, start, before)
+    and at < @dinners.size
+  claim @has_reached(need, start + [@dinners[at]], result)
+
+  (food, grams) = (@kitchen.ingredients[need.ingredient], need.grams[at])
+  var now = Progress { ..before, fridge: before.fridge.after(food, start.size, grams) }
+  prove now.fridge.used == @kitchen.nightly_grams(start + [@dinners[at]], need.ingredient)
+  if now.fridge.gone > before.fridge.gone + grams {
+    now.thrown += now.fridge.gone - before.fridge.gone - grams
+    used = need.grams.sum()
+    proof scores.penalty_grows(food, @weight, used, used + before.thrown, used + now.thrown)
+    now.penalty = max(now.penalty, penalty(food, @weight, used, now.thrown))
+  }
+
+  now
+}
+
+// The same for every need. Returns the penalty so far.
+fn Puzzle.cook(self, before: [Progress], start: [Size], at: Size, edit after: [Progress]) -> Int {
+  proved require @is_right()
+    and @is_at(start, before)
+    and at < @dinners.size
+    and after.size == before.size
+  claim @is_at(start + [@dinners[at]], after) and result == @so_far(after)
+
   var total = @fixed
   for i, need in @needs {
-    (food, grams) = (@kitchen.ingredients[need.ingredient], need.grams[at])
-    var now = Progress { ..before[i], fridge: before[i].fridge.after(food, night, grams) }
-    if now.fridge.gone > before[i].fridge.gone + grams {
-      now.thrown += now.fridge.gone - before[i].fridge.gone - grams
-      now.penalty = max(now.penalty, penalty(food, @weight, need.grams.sum(), now.thrown))
-    }
+    invariant total == @so_far(after[..i])
+    invariant every k in 0..i { @has_reached(@needs[k], start + [@dinners[at]], after[k]) }
 
-    after[i] = now
-    total += now.penalty
+    after[i] = @advance(need, before[i], start, at)
+    total += after[i].penalty
   }
 
   total
@@ -129,6 +281,13 @@ type Attempt { start: Menu, best: Order?, limit: Int }
 
 // Tries each way to finish the order. Later nights can only add to the penalty so far.
 fn Puzzle.complete(self, progress: [Progress], so_far: Int, edit attempt: Attempt) {
+  spec start = (old attempt).start
+  proved require @is_right() and @is_at(attempt.start, progress) and so_far == @so_far(progress)
+  proved require is_start_of(@kitchen, @dinners, attempt.start) and @has_best(attempt)
+  claim attempt.start == start and @has_best(attempt) and attempt.goes_on(old attempt)
+  claim @rules_out(start, attempt.limit)
+
+  proof penalty_only_grows(self, start, progress)
   if so_far > attempt.limit { return }
   night = attempt.start.size
   if night == @dinners.size {
@@ -138,26 +297,44 @@ fn Puzzle.complete(self, progress: [Progress], so_far: Int, edit attempt: Attemp
 
   var next = copy progress
   for at, dinner in @dinners {
+    invariant attempt.start == start and @has_best(attempt) and attempt.goes_on(old attempt)
+    invariant next.size == progress.size
+    invariant every k in 0..at {
+      not is_start_of(@kitchen, @dinners, start + [@dinners[k]])
+        or @rules_out(start + [@dinners[k]], attempt.limit)
+    }
+
+    proof next_dinner(@kitchen, @dinners, start, dinner)
     if attempt.start.has(dinner) or not weeks.fits(@kitchen, dinner, night) { continue }
-    total = @cook(night, at, progress, edit next)
+    total = @cook(progress, attempt.start, at, edit next)
     attempt.start.push(dinner)
     @complete(next, total, edit attempt)
     _ = attempt.start.pop()
     if so_far > attempt.limit { return }
   }
+
+  proof every_next_is_ruled_out(self, start, attempt.limit)
 }
 
 // Returns the best order that fits the nights, unless its penalty is over the limit. If the dinners
 // are in a best order already, they stay in it.
 pub fn Orders.best(edit self, dinners: [Size], limit: Int) -> Order? {
-  needs = @needs(dinners)
-  puzzle = Puzzle(@kitchen, @weight, dinners, needs)
-  progress = puzzle.needs.map(need => {
-    food = @kitchen.ingredients[need.ingredient]
-    Progress { fridge: Fridge(food), thrown: 0, penalty: least_penalty(food, @weight, need) }
-  })
+  claim @kitchen == old @kitchen and @weight == old @weight
+  claim if result is some(order) {
+    is_order_of(@kitchen, dinners, order.dinners)
+      and is_best_order(@kitchen, @weight, order.dinners)
+      and order.penalty == week_penalty(@kitchen, @weight, order.dinners)
+      and order.penalty == best_penalty(@kitchen, @weight, dinners) <= limit
+  }
 
+  claim if result is none and @matter { best_penalty(@kitchen, @weight, dinners) > limit }
+
+  if @matter { @places.grow_to(@kitchen.ingredients.size, 0) }
+  needs = if @matter { list_needs(@kitchen, dinners, edit @places) } else { [] }
+  puzzle = Puzzle(@kitchen, @weight, dinners, needs)
+  progress = puzzle.needs.map(need => puzzle.begin(need))
   var attempt = Attempt { start: [], best: none, limit }
   puzzle.complete(progress, puzzle.fixed + progress.sum(each => each.penalty), edit attempt)
+  proof best_is_found(puzzle, attempt)
   attempt.best
 }

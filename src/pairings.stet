@@ -33,6 +33,7 @@ fn vector_block<T: Lane>(
   truth: ProofOnly<Truth>,
 ) -> List<Pairing> {
   proved require terms.is_valid() and terms.jars.gives_scores_of(truth.kitchen, truth.weight)
+  proved require truth.kitchen == orders.kitchen and truth.weight == orders.weight
   proved require truth.firsts == firsts
     and truth.seconds == seconds
     and plan.is_right(terms, seconds)
@@ -44,7 +45,7 @@ fn vector_block<T: Lane>(
 
   var sieve = Sieve(orders, firsts, seconds, wanted)
   vector_scores.score_block(terms, plan, firsts, menus, edit sieve, truth)
-  proof sieve.leaders.are_right(truth, wanted.limit)
+  proof sieve.is_right(truth, wanted.limit)
 
   sieve.leaders.best
 }
@@ -59,6 +60,7 @@ fn vector_leaders<T: Lane>(
 ) -> List<List<Pairing>> {
   proved require terms.is_valid() and menus_fit(terms.jars, seconds, T.largest)
   proved require terms.jars.gives_scores_of(truth.kitchen, truth.weight)
+  proved require truth.kitchen == orders.kitchen and truth.weight == orders.weight
   proved require truth.firsts == firsts and truth.seconds == seconds
   claim are_leaders(truth, wanted.limit, result)
 
@@ -121,7 +123,7 @@ fn plain_block(
     if score <= sieve.limit() { sieve.offer(pairing) }
   }
 
-  proof sieve.leaders.are_right(truth, wanted.limit)
+  proof sieve.is_right(truth, wanted.limit)
   sieve.leaders.best
 }
 
@@ -234,7 +236,8 @@ pub fn Scorer.best_pairings(
   spec new = leaders
   for b, block in blocks {
     for at, pairing in block {
-      invariant truth.goes_on(new, leaders) and every k in 0..b {
+      invariant leaders.continues(new) and truth.are_exact(leaders.offered(), wanted.limit)
+      invariant every k in 0..b {
         every each in blocks[k] { leaders.offered().has(each) }
       }
 

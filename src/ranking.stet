@@ -28,6 +28,8 @@ pub fn Ranking.offer(edit self, candidate: Candidate) {
     not @best.is_empty() and @best[0].score <= first.score
   }
 
+  claim every each in @best { each == candidate or (old @best).has(each) }
+
   if candidate.score >= @cutoff() { return }
   is_known = @best.any(other => {
     other.score == candidate.score and other.dinners.all(dinner => candidate.dinners.has(dinner))

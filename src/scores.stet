@@ -1,4 +1,7 @@
 // What a pair of menus scores, worked out in the plain way. A lower score is better.
+part proofs/scores
+
+import ./fridge { exact_gone, exact_thrown }
 import ./kitchen { Ingredient, Kitchen, Menu }
 import ./ledger { Account }
 
@@ -16,13 +19,55 @@ pub spec fn exact_spend(food: Ingredient, used: Int) -> Int {
   exact_packages(food, used) * food.price
 }
 
-pub spec fn exact_waste(food: Ingredient, used: Int) -> Int {
-  left = food.stock + exact_packages(food, used) * food.package - used
-  if food.keeps or food.is_excluded { 0 } else { (left * food.price).ceil_div(food.package) }
+// What's thrown out has to be bought too.
+pub spec fn exact_waste(food: Ingredient, used: Int, thrown: Int) -> Int {
+  left = food.stock + exact_packages(food, used + thrown) * food.package - used - thrown
+  if food.keeps or food.is_excluded {
+    0
+  } else {
+    ((thrown + left) * food.price).ceil_div(food.package)
+  }
 }
 
+// The grams of an ingredient that are thrown out, if the dinners are cooked in this order.
+pub spec fn week_thrown(kitchen: Kitchen, dinners: [Size], i: Int) -> Int {
+  if kitchen.ingredients.get(i) is some(food) {
+    exact_thrown(food, kitchen.nightly_grams(dinners, i))
+  } else {
+    0
+  }
+}
+
+pub spec fn week_spend(kitchen: Kitchen, dinners: [Size]) -> Int {
+  range_list(0, kitchen.ingredients.size).sum(i => {
+    exact_spend(
+      kitchen.ingredients[i],
+      kitchen.exact_grams(dinners, i) + week_thrown(kitchen, dinners, i),
+    )
+  })
+}
+
+pub spec fn week_waste(kitchen: Kitchen, dinners: [Size]) -> Int {
+  range_list(0, kitchen.ingredients.size).sum(i => {
+    exact_waste(
+      kitchen.ingredients[i],
+      kitchen.exact_grams(dinners, i),
+      week_thrown(kitchen, dinners, i),
+    )
+  })
+}
+
+// A week's score is what it spends, plus the weighted value of what it wastes.
+pub spec fn week_score(kitchen: Kitchen, weight: Int, dinners: [Size]) -> Int {
+  opaque
+  week_spend(kitchen, dinners) + weight * week_waste(kitchen, dinners)
+}
+
+// The *base score* is what a week would score if nothing were thrown out, so it's the same in any
+// order. The *penalty* is the rest of its score.
+
 pub spec fn food_score(food: Ingredient, weight: Int, used: Int) -> Int {
-  exact_spend(food, used) + weight * exact_waste(food, used)
+  exact_spend(food, used) + weight * exact_waste(food, used, 0)
 }
 
 pub spec fn base_score(kitchen: Kitchen, weight: Int, dinners: [Size]) -> Int {
@@ -31,30 +76,26 @@ pub spec fn base_score(kitchen: Kitchen, weight: Int, dinners: [Size]) -> Int {
   })
 }
 
-pub spec fn week_spend(kitchen: Kitchen, dinners: [Size]) -> Int {
-  range_list(0, kitchen.ingredients.size).sum(i => {
-    exact_spend(kitchen.ingredients[i], kitchen.exact_grams(dinners, i))
-  })
+// The penalty for an ingredient, if `gone` grams of it are used or thrown out.
+pub spec fn food_penalty(food: Ingredient, weight: Int, used: Int, gone: Int) -> Int {
+  opaque
+  more = exact_packages(food, gone) - exact_packages(food, used)
+  more * food.price * if food.keeps or food.is_excluded { 1 } else { 1 + weight }
 }
 
-pub spec fn week_waste(kitchen: Kitchen, dinners: [Size]) -> Int {
-  range_list(0, kitchen.ingredients.size).sum(i => {
-    exact_waste(kitchen.ingredients[i], kitchen.exact_grams(dinners, i))
-  })
-}
-
-// A week's score is what it spends, plus the weighted value of what it wastes.
-pub proof fn score_is_spend_and_waste(kitchen: Kitchen, weight: Int, dinners: [Size]) {
-  claim base_score(kitchen, weight, dinners)
-    == week_spend(kitchen, dinners) + weight * week_waste(kitchen, dinners)
-
-  foods = kitchen.ingredients
-  sum_scaled(
-    range_list(0, foods.size),
+pub spec fn penalty_for(kitchen: Kitchen, weight: Int, dinners: [Size], i: Int) -> Int {
+  opaque
+  food = kitchen.ingredients.get(i) else return 0
+  food_penalty(
+    food,
     weight,
-    i => exact_waste(foods[i], kitchen.exact_grams(dinners, i)),
-    i => weight * exact_waste(foods[i], kitchen.exact_grams(dinners, i)),
+    kitchen.exact_grams(dinners, i),
+    exact_gone(food, kitchen.nightly_grams(dinners, i)),
   )
+}
+
+pub spec fn week_penalty(kitchen: Kitchen, weight: Int, dinners: [Size]) -> Int {
+  range_list(0, kitchen.ingredients.size).sum(i => penalty_for(kitchen, weight, dinners, i))
 }
 
 // Nobody pays for a package that isn't needed, and nothing runs short.
@@ -75,29 +116,37 @@ fn value_of(ingredient: Ingredient, grams: Size) -> Int {
 // The account balances, and has no package that wasn't needed.
 pub spec fn is_settled(food: Ingredient, account: Account) -> Bool {
   packages = account.first_packages + account.second_packages
-  packages == exact_packages(food, account.used)
-    and account.left == food.stock + packages * food.package - account.used
+  gone = account.used + account.thrown.sum()
+  packages == exact_packages(food, gone)
+    and account.left == food.stock + packages * food.package - gone
 }
 
 pub spec fn are_accounts_of(kitchen: Kitchen, dinners: [Size], accounts: [Account]) -> Bool {
   accounts.size == kitchen.ingredients.size and every i, food in kitchen.ingredients {
-    accounts[i].used == kitchen.exact_grams(dinners, i) and is_settled(food, accounts[i])
+    accounts[i].used == kitchen.exact_grams(dinners, i)
+      and accounts[i].thrown.sum() == week_thrown(kitchen, dinners, i)
+      and is_settled(food, accounts[i])
   }
 }
 
 // Returns the cents spent on an ingredient.
 pub fn spend(ingredient: Ingredient, account: Account) -> Int {
-  claim if is_settled(ingredient, account) { result == exact_spend(ingredient, account.used) }
+  claim if is_settled(ingredient, account) {
+    result == exact_spend(ingredient, account.used + account.thrown.sum())
+  }
 
   account.packages() * ingredient.price
 }
 
 // Returns the cents' worth of an ingredient that's thrown out or left to spoil.
 pub fn waste(ingredient: Ingredient, account: Account) -> Int {
-  claim if is_settled(ingredient, account) { result == exact_waste(ingredient, account.used) }
+  claim if is_settled(ingredient, account) {
+    result == exact_waste(ingredient, account.used, account.thrown.sum())
+  }
 
   // Food that was paid for is never thrown out for free.
-  claim (result > 0) == (can_spoil(ingredient) and account.left > 0 and ingredient.price > 0)
+  claim (result > 0)
+    == (can_spoil(ingredient) and account.thrown.sum() + account.left > 0 and ingredient.price > 0)
 
   if can_spoil(ingredient) { value_of(ingredient, account.thrown.sum() + account.left) } else { 0 }
 }
@@ -136,7 +185,11 @@ fn pair_score(
 
   var score = 0
   for i, ingredient in kitchen.ingredients {
+    invariant score == range_list(0, i)
+      .sum(k => food_score(kitchen.ingredients[k], weight, first_used[k] + second_used[k]))
+
     account = ledger.account(ingredient, first_used[i], second_used[i])
+    prove account.thrown.sum() == 0 and is_settled(ingredient, account)
     score += spend(ingredient, account) + weight * waste(ingredient, account)
   }
 
@@ -200,6 +253,8 @@ fn food_bound(food: Ingredient, weight: WasteWeight, most_used: Size) -> Int {
 // The same for what's added by replacing food that's thrown out. That's at most the stock, and then
 // a package on each night.
 fn penalty_bound(food: Ingredient, weight: WasteWeight, nights: Size) -> Int {
+  claim result == most_penalty(food, weight, nights) >= 0
+
   if not food.ages() { return 0 }
   (food.stock.ceil_div(food.package) + nights) * food.price * (1 + weight)
 }
@@ -211,15 +266,27 @@ pub fn upper_bound(kitchen: Kitchen, weight: WasteWeight) -> i128 {
     if dinners.size <= kitchen.nights.size { 0 <= base_score(kitchen, weight, dinners) <= result }
   }
 
+  claim every dinners: Menu {
+    if dinners.size <= kitchen.nights.size { week_score(kitchen, weight, dinners) <= result }
+  } by {
+    score_is_base_and_penalty(kitchen, weight, dinners)
+    if dinners.size <= kitchen.nights.size { penalty_is_limited(kitchen, weight, dinners) }
+  }
+
   most_in_a_dinner = kitchen.most_in_a_dinner()
   var bound: i128 = 0
   for i, ingredient in kitchen.ingredients {
+    invariant 0
+      <= range_list(0, i)
+        .sum(k => most_penalty(kitchen.ingredients[k], weight, kitchen.nights.size))
+      <= bound
     invariant every dinners: Menu {
       if dinners.size <= kitchen.nights.size {
         0
           <= range_list(0, i)
             .sum(k => food_score(kitchen.ingredients[k], weight, kitchen.exact_grams(dinners, k)))
-          <= bound
+          <= bound - range_list(0, i)
+            .sum(k => most_penalty(kitchen.ingredients[k], weight, kitchen.nights.size))
       }
     }
 

@@ -7,10 +7,10 @@ import ./jars { as_menu }
 import ./kitchen { Kitchen, Menu }
 import ./menus { Choices, is_among }
 import ./leaders { Truth, Wanted, clash }
-import ./orders { Orders }
+import ./orders { Orders, is_best_order, is_order_of }
 import ./pairings { Scorer }
 import ./ranking { Candidate, Ranking }
-import ./scores { WasteWeight, base_score }
+import ./scores { WasteWeight, week_score }
 import ./weeks { Week, keeps_rules }
 
 // How many of the best weeks are kept from round to round, unless more are to be printed.
@@ -38,11 +38,12 @@ spec fn pairing_count(rounds: [Truth]) -> Int {
   rounds.sum(round => round.firsts.size() * round.seconds.size())
 }
 
-// Each of the round's pairings scores at least this much, or else repeats a dinner.
+// Each of the round's pairings scores at least this much in its best order, or else repeats a
+// dinner.
 spec fn has_none_below(round: Truth, score: Int) -> Bool {
   every first in 0..round.firsts.size() {
     every second in 0..round.seconds.size() {
-      round.base_score(first, second) >= score or clash(round.firsts, first, round.seconds, second)
+      round.best_score(first, second) >= score or clash(round.firsts, first, round.seconds, second)
     }
   }
 }
@@ -53,11 +54,10 @@ pub type Refusal = no_nights | too_costly
 fn checked_week(kitchen: Kitchen, weight: WasteWeight, candidate: Candidate) -> Week {
   claim result.dinners == candidate.dinners and keeps_rules(kitchen, result.dinners)
   claim scores.are_accounts_of(kitchen, result.dinners, result.accounts)
-  claim candidate.score == base_score(kitchen, weight, result.dinners)
+  claim candidate.score == week_score(kitchen, weight, result.dinners)
 
   week =
     Week.of(kitchen, candidate.dinners) else panic("the search proposed a week that breaks a rule")
-  proof scores.score_is_spend_and_waste(kitchen, weight, week.dinners)
   if scores.totals(kitchen, week.accounts).score(weight) != candidate.score {
     panic("the search's score differs from the week's accounts")
   }
@@ -75,19 +75,24 @@ pub fn best_weeks(kitchen: Kitchen, settings: Settings) -> Outcome {
     }
   }
 
+  // No other order of a week's dinners that fits the nights would score less.
+  claim if succeeds {
+    every week in result.weeks { is_best_order(kitchen, settings.waste_weight, week.dinners) }
+  }
+
   // The best comes first.
   claim if succeeds {
     every j, later in result.weeks {
       every i in 0..j {
-        base_score(kitchen, settings.waste_weight, result.weeks[i].dinners)
-          <= base_score(kitchen, settings.waste_weight, later.dinners)
+        week_score(kitchen, settings.waste_weight, result.weeks[i].dinners)
+          <= week_score(kitchen, settings.waste_weight, later.dinners)
       }
     }
   }
 
   // Of all the pairings that we're told were scored, none makes a better week than the first.
   claim if succeeds {
-    best_score = base_score(kitchen, settings.waste_weight, result.weeks[0].dinners)
+    best_score = week_score(kitchen, settings.waste_weight, result.weeks[0].dinners)
     result.pairings == pairing_count(result.rounds) and every round in result.rounds {
       round.kitchen == kitchen
         and round.weight == settings.waste_weight
@@ -124,13 +129,14 @@ pub fn best_weeks(kitchen: Kitchen, settings: Settings) -> Outcome {
   var ranking = Ranking(max(settings.weeks, parent_count)), pairings = 0
   spec truth = Truth { kitchen, weight: settings.waste_weight, firsts, seconds }
   prove has_a_week(truth, highest_score) by {
-    halves_make_a_week(truth, quickest, half, highest_score)
+    halves_make_a_week(truth, settings.waste_weight, quickest, half, highest_score)
   }
 
   spec var rounds = List<Truth>()
   for round in 1..=settings.rounds {
     invariant not ranking.best.is_empty()
       or round == 1 and firsts == truth.firsts and seconds == truth.seconds
+    invariant are_best_orders(kitchen, settings.waste_weight, ranking.best)
     invariant pairings == pairing_count(rounds)
     invariant ranking.best.is_empty() or ranking.best[0].score <= highest_score
     invariant every earlier in rounds {
@@ -147,6 +153,7 @@ pub fn best_weeks(kitchen: Kitchen, settings: Settings) -> Outcome {
     for at, pairing in found {
       invariant before.is_empty()
         or not ranking.best.is_empty() and ranking.best[0].score <= before[0].score
+      invariant are_best_orders(kitchen, settings.waste_weight, ranking.best)
       invariant at == 0 or ranking.best[0].score <= found[0].score
 
       dinners =

@@ -1,5 +1,6 @@
 // The rules that a week has to keep. Only this module can make a Week, and only a Week is printed,
 // so the search that proposes the dinners needn't be trusted.
+import ./fridge
 import ./kitchen { Kitchen, Menu, Recipe }
 import ./ledger { Account }
 import ./scores
@@ -57,9 +58,11 @@ pub fn Week.of(kitchen: Kitchen, dinners: [Size]) -> Week? {
 
   claim if result is some(week) {
     every i, ingredient in kitchen.ingredients {
-      first = kitchen.exact_grams(dinners[..kitchen.first_half_size()], i)
-      second = kitchen.exact_grams(dinners[kitchen.first_half_size()..], i)
-      week.accounts[i].is_right(ingredient, first, second)
+      week.accounts[i].follows(
+        ingredient,
+        kitchen.nightly_grams(dinners, i),
+        kitchen.first_half_size(),
+      )
     }
   }
 
@@ -78,5 +81,16 @@ pub fn Week.of(kitchen: Kitchen, dinners: [Size]) -> Week? {
 
   if not is_valid(kitchen, dinners) { return none }
   half = kitchen.first_half_size()
-  Week { dinners, accounts: ledger.accounts(kitchen, dinners[..half], dinners[half..]) }
+  accounts = ledger.accounts(kitchen, dinners[..half], dinners[half..])
+  prove dinners[..half] + dinners[half..] == dinners
+  prove every i, ingredient in kitchen.ingredients {
+    if ingredient.is_excluded {
+      accounts[i].used == 0 and accounts[i].thrown.sum() <= ingredient.stock
+    }
+  } by {
+    prove kitchen.exact_grams(dinners, i) == 0
+    fridge.unused_food_is_stock(ingredient, kitchen.nightly_grams(dinners, i))
+  }
+
+  Week { dinners, accounts }
 }
