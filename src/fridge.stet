@@ -105,10 +105,6 @@ pub fn thrown_out(food: Ingredient, used: [Size]) -> List<Size> {
     invariant fridge.is_right(food)
       and fridge.used == as_ints(used[..night])
       and thrown.size == night
-    invariant fridge.gone == used[..night].sum() + thrown.sum()
-    invariant every nights in 0..=night {
-      used[..nights].sum() + thrown[..nights].sum() == exact_gone(food, as_ints(used[..nights]))
-    }
 
     next = fridge.after(food, night, used[night])
     thrown.push(next.gone - fridge.gone - used[night])

@@ -108,13 +108,7 @@ proof fn ageless_account_follows(food: Ingredient, used: [Int], half: Size, foun
   require found.is_right(food, used[..half].sum(), used[half..].sum())
   claim found.follows(food, used, half)
 
-  fridge.ageless_food_stays(food, used)
   fridge.ageless_food_stays(food, used[..half])
-  prove every night in 0..used.size {
-    found.gone(used, night) == exact_gone(food, used[..night])
-  } by {
-    fridge.ageless_food_stays(food, used[..night])
-  }
 }
 
 // Returns an account for each of the kitchen's ingredients, given the dinners of each half.

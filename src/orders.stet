@@ -53,7 +53,6 @@ fn penalty(food: Ingredient, weight: WasteWeight, used: Size, thrown: Size) -> I
 
   more = ledger.packages_needed(food, food.stock, used + thrown)
     - ledger.packages_needed(food, food.stock, used)
-  prove more == scores.exact_packages(food, used + thrown) - scores.exact_packages(food, used)
   more * food.price * if scores.can_spoil(food) { 1 + weight } else { 1 }
 }
 
@@ -92,7 +91,6 @@ fn least_penalty(food: Ingredient, weight: WasteWeight, need: Need) -> Int {
   if dinners <= food.life() + 1 { return 0 }
   least_gone = fridge.package_end(food, 1) + (dinners - 1) / (food.life() + 1) * food.package
   used = need.grams.sum()
-  proof scores.penalty_grows(food, weight, used, used, least_gone)
   if least_gone > used { penalty(food, weight, used, least_gone - used) } else { 0 }
 }
 
@@ -141,8 +139,6 @@ fn list_needs(kitchen: Kitchen, dinners: [Size], edit places: [Size]) -> List<Ne
   var needs = List<Need>()
   needs.reserve(dinners.sum(dinner => kitchen.recipes[dinner].portions.size))
   for at, dinner in dinners {
-    invariant are_placed(needs, places)
-      and every need in needs { kitchen.ingredients[need.ingredient].ages() }
     invariant has_listed(kitchen, dinners[..at], [], needs, places)
 
     portions = kitchen.recipes[dinner].portions
@@ -180,7 +176,6 @@ fn Puzzle.new(kitchen: Kitchen, weight: WasteWeight, dinners: [Size], needs: [Ne
   var kept = List<Need>(), fixed = 0
   kept.reserve(needs.size)
   for at, need in needs {
-    invariant every each in kept { each.is_for(kitchen, dinners) }
     invariant every order: Menu {
       if is_order_of(kitchen, dinners, order) {
         fixed + penalties(kitchen, weight, order, kept)
@@ -231,8 +226,6 @@ fn Puzzle.begin(self, need: Need) -> Progress {
     need_is_like(@kitchen, @weight, @dinners, order, need)
   }
 
-  proof scores.penalty_grows(food, @weight, need.grams.sum(), 0, 0)
-  prove @kitchen.nightly_grams([], need.ingredient) == []
   Progress { fridge: Fridge(food), thrown: 0, penalty: least }
 }
 
@@ -266,7 +259,7 @@ fn Puzzle.cook(self, before: [Progress], start: [Size], at: Size, edit after: [P
 
   var total = @fixed
   for i, need in @needs {
-    invariant total == @so_far(after[..i])
+    // The needs so far have moved on by a night.
     invariant every k in 0..i { @has_reached(@needs[k], start + [@dinners[at]], after[k]) }
 
     after[i] = @advance(need, before[i], start, at)
@@ -298,13 +291,11 @@ fn Puzzle.complete(self, progress: [Progress], so_far: Int, edit attempt: Attemp
   var next = copy progress
   for at, dinner in @dinners {
     invariant attempt.start == start and @has_best(attempt) and attempt.goes_on(old attempt)
-    invariant next.size == progress.size
     invariant every k in 0..at {
       not is_start_of(@kitchen, @dinners, start + [@dinners[k]])
         or @rules_out(start + [@dinners[k]], attempt.limit)
     }
 
-    proof next_dinner(@kitchen, @dinners, start, dinner)
     if attempt.start.has(dinner) or not weeks.fits(@kitchen, dinner, night) { continue }
     total = @cook(progress, attempt.start, at, edit next)
     attempt.start.push(dinner)

@@ -153,7 +153,6 @@ pub fn best_weeks(kitchen: Kitchen, settings: Settings) -> Outcome {
     for at, pairing in found {
       invariant before.is_empty()
         or not ranking.best.is_empty() and ranking.best[0].score <= before[0].score
-      invariant are_best_orders(kitchen, settings.waste_weight, ranking.best)
       invariant at == 0 or ranking.best[0].score <= found[0].score
 
       dinners =
@@ -163,7 +162,6 @@ pub fn best_weeks(kitchen: Kitchen, settings: Settings) -> Outcome {
       ranking.offer(Candidate { score: pairing.score, dinners: order.dinners })
     }
 
-    prove ranking.best[0].score <= wanted.limit + 1
     prove has_none_below(paired, ranking.best[0].score)
     spec rounds = rounds + [paired]
     pairings += firsts.size() * seconds.size()

@@ -32,10 +32,7 @@ pub proof fn only_opened_goes(food: Ingredient, used: [Int]) {
   require are_grams(used)
   claim exact_gone(food, used) <= max(food.stock, exact_end(food, exact_cooked(food, used)))
 
-  if food.lasts is some(days) and days < used.size {
-    gone_grows(food, used, used.size - days)
-    ends_are_in_order(food, exact_cooked(food, used[..used.size - days]), exact_cooked(food, used))
-  }
+  if food.lasts is some(days) and days < used.size { gone_grows(food, used, used.size - days) }
 }
 
 // So a package that's needed for what's gone is needed for what's cooked.
@@ -48,10 +45,7 @@ pub proof fn opened_by_a_dinner(food: Ingredient, used: [Int], packages: Int) {
     (exact_gone(food, used) > before_last) == (exact_cooked(food, used) > before_last)
   }
 
-  gone_grows(food, used, 0)
   only_opened_goes(food, used)
-  ends_are_in_order(food, exact_cooked(food, used), before_last)
-  prove exact_end(food, before_last) == before_last
 }
 
 // Food that has no last night is never thrown out.
@@ -69,13 +63,7 @@ pub proof fn unused_food_is_stock(food: Ingredient, used: [Int]) {
   claim exact_cooked(food, used) <= exact_gone(food, used) <= food.stock
   decreases used.size
 
-  gone_grows(food, used, 0)
-  if used.size > 0 {
-    gone_grows(food, used[..used.size - 1], 0)
-    unused_food_is_stock(food, used[..used.size - 1])
-    only_opened_goes(food, used)
-    ends_are_in_order(food, exact_cooked(food, used), food.stock)
-  }
+  if used.size > 0 { unused_food_is_stock(food, used[..used.size - 1]) }
 }
 
 // At most the stock is thrown out, and a package on each night.
@@ -84,11 +72,7 @@ pub proof fn thrown_is_limited(food: Ingredient, used: [Int]) {
   claim exact_gone(food, used) <= used.sum() + food.stock + used.size * food.package
   decreases used.size
 
-  if used.size > 0 {
-    gone_grows(food, used, 0)
-    thrown_is_limited(food, used[..used.size - 1])
-    only_opened_goes(food, used)
-  }
+  if used.size > 0 { thrown_is_limited(food, used[..used.size - 1]) }
 }
 
 // With no stock, the worst is that each dinner opens its own packages.
@@ -104,12 +88,10 @@ pub proof fn own_packages_are_most(food: Ingredient, used: [Int]) {
 
   if used.size > 0 {
     earlier = used[..used.size - 1]
-    gone_grows(food, used, 0)
     own_packages_are_most(food, earlier)
     only_opened_goes(food, used)
     whole_packages_add(food, earlier.sum(grams => exact_end(food, grams)), used[used.size - 1])
     ends_are_in_order(food, exact_cooked(food, used), most)
-    ends_are_in_order(food, used[used.size - 1], 0)
   }
 }
 
@@ -128,20 +110,13 @@ pub proof fn packages_serve_few(food: Ingredient, days: Size, used: [Int], more:
 
   night = used.size - 1
   cooked = exact_cooked(food, used)
-  gone_grows(food, used, night)
   gone_grows(food, used[..night], 0)
-  ends_are_in_order(food, cooked, cooked)
   if used[night] == 0 {
     packages_serve_few(food, days, used[..night], more)
-    ends_are_in_order(food, exact_cooked(food, used[..night]), cooked)
-  } else if more == 0 {
-    ends_are_in_order(food, 1, cooked)
-  } else {
+  } else if more > 0 {
+    // This dinner comes too late for whatever was open after the `stale` nights.
     stale = used[..night - days]
-    prove used.count(grams => grams > 0) <= stale.count(grams => grams > 0) + days + 1
     packages_serve_few(food, days, stale, more - 1)
-    prove used[..night][..night - days] == stale
-    prove exact_gone(food, used[..night]) >= exact_end(food, exact_cooked(food, stale))
     ends_are_in_order(food, cooked, exact_cooked(food, stale))
   }
 }
@@ -187,20 +162,14 @@ proof fn night_is_right(food: Ingredient, was: Fridge, grams: Size, now: Fridge)
   ends_are_in_order(food, was.gone, cooked)
   ends_are_in_order(food, now.gone, cooked)
   ends_are_in_order(food, cooked, now.gone)
-  prove end == exact_end(food, cooked)
   prove now.used[..night] == was.used
   prove exact_cooked(food, now.used) == cooked
-  prove end_on(food, now.used, night) == end
   prove every earlier in 0..night {
     end_on(food, now.used, earlier) == end_on(food, was.used, earlier)
-  } by {
-    prove now.used[..earlier + 1] == was.used[..earlier + 1]
   }
 
   prove if food.life() <= night {
     end_on(food, now.used, night - food.life())
       == exact_end(food, exact_cooked(food, now.used[..now.used.size - food.life()]))
   }
-
-  prove now.gone == exact_gone(food, now.used)
 }

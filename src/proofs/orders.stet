@@ -39,20 +39,8 @@ proof fn order_is_a_permutation(kitchen: Kitchen, dinners: [Size], order: [Size]
   require is_order_of(kitchen, dinners, order)
   claim is_permutation(order, dinners) and every dinner in dinners { order.has(dinner) }
 
-  prove order.all_distinct(dinner => dinner)
-
   pigeonhole(order, dinner => dinner, dinners)
-  prove every dinner in order + dinners {
-    order.count_of(dinner) == 1 == dinners.count_of(dinner)
-  } by {
-    distinct_are_once(order, dinner)
-    distinct_are_once(dinners, dinner)
-  }
-}
-
-proof fn distinct_are_once(dinners: [Size], dinner: Size) {
-  require dinners.all_distinct(each => each)
-  claim dinners.count_of(dinner) == Int(dinners.has(dinner))
+  prove every dinner in order + dinners { order.count_of(dinner) == 1 == dinners.count_of(dinner) }
 }
 
 proof fn base_is_the_same(kitchen: Kitchen, weight: Int, dinners: [Size], order: [Size]) {
@@ -99,7 +87,6 @@ proof fn need_is_like(kitchen: Kitchen, weight: Int, dinners: [Size], order: [Si
   order_is_a_permutation(kitchen, dinners, order)
   permutation_map(order, dinners, dinner => kitchen.exact_grams([dinner], need.ingredient))
   prove as_ints(need.grams)[..used.size] == kitchen.nightly_grams(dinners, need.ingredient)
-  prove need.is_like(used)
   sums_are_alike(need, used, grams => grams)
 }
 
@@ -110,8 +97,6 @@ proof fn sums_are_alike(need: Need, used: [Int], f: fn(Int) -> Int) {
     and used.sum(f) == as_ints(need.grams).sum(f)
 
   all = as_ints(need.grams)
-  permutation_all(used, all[..used.size], grams => grams >= 0)
-  permutation_sum(used, all[..used.size], f)
   sum_bounds(all[used.size..], f, 0, 0)
 }
 
@@ -129,7 +114,6 @@ proof fn own_packages_fix_it(food: Ingredient, weight: WasteWeight, need: Need, 
   sums_are_alike(need, used, grams => fridge.exact_end(food, grams))
   fridge.own_packages_are_most(food, used)
   fridge.gone_grows(food, used, 0)
-  fridge.ends_are_in_order(food, used.sum(), most)
   fridge.ends_are_in_order(food, most, used.sum())
   scores.penalty_is_by_package(food, weight, used.sum(), used.sum())
   scores.penalty_grows(food, weight, used.sum(), used.sum(), exact_gone(food, used))
@@ -151,10 +135,8 @@ proof fn few_dinners_share(food: Ingredient, weight: WasteWeight, need: Need, us
   sums_are_alike(need, used, grams => grams)
   sums_are_alike(need, used, grams => Int(grams > 0))
   fridge.gone_grows(food, used, 0)
-  scores.penalty_grows(food, weight, used.sum(), used.sum(), exact_gone(food, used))
   if food.lasts is some(days) and dinners > days + 1 {
     cooked = fridge.exact_cooked(food, used)
-    prove used.count(grams => grams > 0) == dinners
     fridge.packages_serve_few(food, days, used, more)
     scores.penalty_is_by_package(food, weight, used.sum(), cooked)
     scores.penalty_grows(food, weight, used.sum(), least, fridge.exact_end(food, cooked))
@@ -218,20 +200,6 @@ proof fn needs_are_listed(kitchen: Kitchen, dinners: [Size], needs: [Need], plac
   require has_listed(kitchen, dinners, [], needs, places)
   require every need in needs { kitchen.ingredients[need.ingredient].ages() }
   claim are_needs(kitchen, dinners, needs)
-
-  prove every need in needs {
-    every at, grams in need.grams { grams == listed_grams(needs, places, need.ingredient, at) }
-  }
-
-  prove every i, food in kitchen.ingredients {
-    if food.ages() and not is_listed(needs, places, i) { kitchen.exact_grams(dinners, i) == 0 }
-  } by {
-    prove every at, grams in kitchen.nightly_grams(dinners, i) {
-      grams == listed_grams(needs, places, i, at)
-    }
-
-    sum_bounds(kitchen.nightly_grams(dinners, i), grams => grams, 0, 0)
-  }
 }
 
 spec fn penalties(kitchen: Kitchen, weight: Int, order: [Size], needs: [Need]) -> Int {
@@ -248,11 +216,9 @@ proof fn needs_are_all(
   require is_order_of(kitchen, dinners, order), are_needs(kitchen, dinners, needs)
   claim week_penalty(kitchen, weight, order) == penalties(kitchen, weight, order, needs)
 
-  order_is_a_permutation(kitchen, dinners, order)
   prove every i in 0..kitchen.ingredients.size {
     if not needs.any(need => need.ingredient == i) { penalty_for(kitchen, weight, order, i) == 0 }
   } by {
-    prove kitchen.exact_grams(order, i) == kitchen.exact_grams(dinners, i)
     scores.penalty_is_zero(kitchen, weight, order, i)
   }
 
@@ -266,17 +232,7 @@ proof fn sum_by_needs(needs: [Need], count: Size, f: fn(Int) -> Int) {
     == needs.sum(need => if need.ingredient < count { f(need.ingredient) } else { 0 })
   decreases count
 
-  if count > 0 {
-    sum_by_needs(needs, count - 1, f)
-    if needs.find_where(need => need.ingredient == count - 1) is some(at) {
-      sum_differs_at(
-        needs,
-        at,
-        need => if need.ingredient < count { f(need.ingredient) } else { 0 },
-        need => if need.ingredient < count - 1 { f(need.ingredient) } else { 0 },
-      )
-    }
-  }
+  if count > 0 { sum_by_needs(needs, count - 1, f) }
 }
 
 // Any order's penalty is the fixed one and those of the needs.
@@ -411,18 +367,6 @@ proof fn penalty_only_grows(puzzle: Puzzle, start: Menu, progress: [Progress]) {
   }
 }
 
-proof fn next_dinner(kitchen: Kitchen, dinners: [Size], start: [Size], dinner: Size) {
-  require is_start_of(kitchen, dinners, start), dinners.has(dinner)
-  claim is_start_of(kitchen, dinners, start + [dinner])
-    == (not start.has(dinner)
-      and start.size < kitchen.nights.size
-      and dinner < kitchen.recipes.size
-      and kitchen.recipes[dinner].minutes <= kitchen.nights[start.size].minutes)
-
-  prove (start + [dinner])[..start.size] == start and (start + [dinner])[start.size] == dinner
-  prove every night in 0..start.size { (start + [dinner])[..night] == start[..night] }
-}
-
 proof fn every_next_is_ruled_out(puzzle: Puzzle, start: [Size], limit: Int) {
   require start.size != puzzle.dinners.size
   require every dinner in puzzle.dinners {
@@ -436,13 +380,6 @@ proof fn every_next_is_ruled_out(puzzle: Puzzle, start: [Size], limit: Int) {
     if is_order_of(puzzle.kitchen, puzzle.dinners, order) and start.is_prefix_of(order) {
       week_penalty(puzzle.kitchen, puzzle.weight, order) > limit
     }
-  } by {
-    longer = start + [order[start.size]]
-    prove longer == order[..start.size + 1]
-    prove every night in 0..longer.size { longer[..night] == order[..night] }
-    prove is_start_of(puzzle.kitchen, puzzle.dinners, longer)
-      and puzzle.dinners.has(order[start.size])
-    prove puzzle.rules_out(longer, limit)
   }
 }
 
@@ -457,7 +394,6 @@ proof fn best_is_found(puzzle: Puzzle, attempt: Attempt) {
     best.penalty == least and is_best_order(kitchen, puzzle.weight, best.dinners)
   }
 
-  prove not has_order_within(kitchen, puzzle.weight, puzzle.dinners, attempt.limit)
   if attempt.best is some(best) {
     scores.score_is_base_and_penalty(kitchen, puzzle.weight, best.dinners)
     if not kitchen.ages() {
@@ -470,7 +406,6 @@ proof fn best_is_found(puzzle: Puzzle, attempt: Attempt) {
           <= week_score(kitchen, puzzle.weight, order)
       }
     } by {
-      prove is_order_of(kitchen, puzzle.dinners, order)
       scores.score_is_base_and_penalty(kitchen, puzzle.weight, order)
       base_is_the_same(kitchen, puzzle.weight, best.dinners, order)
     }

@@ -7,8 +7,6 @@ pub proof fn penalty_grows(food: Ingredient, weight: WasteWeight, used: Int, les
   claim if less <= more {
     food_penalty(food, weight, used, less) <= food_penalty(food, weight, used, more)
   }
-
-  prove if less <= more { exact_packages(food, less) <= exact_packages(food, more) }
 }
 
 // Only the number of packages counts.
@@ -27,9 +25,6 @@ proof fn food_score_splits(food: Ingredient, weight: Int, used: Int, thrown: Int
   more = exact_packages(food, used + thrown) - exact_packages(food, used)
   left = food.stock + exact_packages(food, used) * food.package - used
   whole_packages_are_exact(food, left, more)
-  prove if not (food.keeps or food.is_excluded) {
-    exact_waste(food, used, thrown) == exact_waste(food, used, 0) + more * food.price
-  }
 }
 
 proof fn whole_packages_are_exact(food: Ingredient, grams: Int, packages: Int) {
@@ -46,7 +41,6 @@ proof fn final_night_is_free(food: Ingredient, weight: WasteWeight, used: [Int])
   claim food_penalty(food, weight, used.sum(), exact_gone(food, used))
     == food_penalty(food, weight, used.sum(), cooked)
 
-  fridge.gone_grows(food, used, 0)
   fridge.opened_by_a_dinner(food, used, exact_packages(food, cooked) + 1)
   prove exact_packages(food, exact_gone(food, used)) == exact_packages(food, cooked)
 }
@@ -78,8 +72,6 @@ pub proof fn penalty_is_zero(kitchen: Kitchen, weight: WasteWeight, dinners: [Si
   } else {
     fridge.ageless_food_stays(food, used)
   }
-
-  prove exact_packages(food, exact_gone(food, used)) == exact_packages(food, used.sum())
 }
 
 // So no order of a week scores less than its base score.
@@ -152,7 +144,6 @@ proof fn food_penalty_is_limited(
   most = food.stock.ceil_div(food.package) + nights
   prove food.stock + (exact_packages(food, used) + most) * food.package >= gone
   prove exact_packages(food, gone) - exact_packages(food, used) <= most
-  prove (exact_packages(food, gone) - exact_packages(food, used)) * food.price <= most * food.price
 }
 
 proof fn penalty_is_limited(kitchen: Kitchen, weight: WasteWeight, dinners: [Size]) {

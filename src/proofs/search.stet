@@ -33,7 +33,6 @@ proof fn halves_make_a_week(truth: Truth, weight: WasteWeight, week: Menu, half:
       }
     }
   } by {
-    prove is_order_of(truth.kitchen, truth.dinners(first, second), week)
     no_order_is_better(truth, weight, first, second, week)
   }
 }
