@@ -103,6 +103,21 @@ pub proof fn packages_are_fewest(food: Ingredient, used: Size, packages: Size) {
   claim (food.stock + packages * food.package >= used) == (packages >= exact_packages(food, used))
 }
 
+// Nobody eats from a package that was bought too long ago. Once the stock has run out, the packages
+// bought for tonight and the `days` nights before it hold all that tonight's dinner uses.
+pub proof fn old_packages_are_never_needed(food: Ingredient, days: Size, used: [Int]) {
+  require fridge.are_grams(used), food.lasts == days, used.size > days + 1
+
+  spec too_old = exact_packages(food, fridge.exact_cooked(food, used[..used.size - 1 - days]))
+  spec bought = exact_packages(food, fridge.exact_cooked(food, used))
+  claim if too_old > 0 or food.stock == 0 {
+    used[used.size - 1] <= (bought - too_old) * food.package
+  }
+
+  fridge.gone_grows(food, used[..used.size - 1 - days], 0)
+  prove used[..used.size - 1][..used.size - 1 - days] == used[..used.size - 1 - days]
+}
+
 // An excluded ingredient doesn't count, since no choice of dinners could save it.
 pub fn can_spoil(ingredient: Ingredient) -> Bool {
   not ingredient.keeps and not ingredient.is_excluded
