@@ -1,8 +1,8 @@
 # Dinners That Finish the Package
 
-A command that plans a week of dinners so that opened packages get used up. It makes a few thousand
-menus for each half of the week, scores every pairing with SIMD, and prints the best weeks with a
-shopping list for each half and what will remain.
+A command that plans a week of dinners so that opened packages get used up before they go off. It
+makes a few thousand menus for each half of the week, scores every pairing with SIMD, and prints the
+best weeks with a shopping list for each half, what to throw out and what will remain.
 
     stet build -o tmp/dinners
     tmp/dinners demo/kitchen.txt
@@ -21,13 +21,13 @@ Copy demo/kitchen.txt, or start from this. Sections can come in any order, and `
     Tuesday: 45 min
 
     [ingredients]                    # the size and price of one package
-    cream: 300 g for 2.40
+    cream: 300 g for 2.40, lasts 2 days
     cabbage: 900 g for 1.80
     pasta: 1 kg for 1.50, keeps      # leftovers that keep aren't waste
     peanuts: 200 g for 0.50
 
     [pantry]                         # what you have already
-    cabbage: 400 g
+    cabbage: 400 g, use by Tuesday
 
     [exclude]                        # recipes that use these are never chosen
     peanuts
@@ -40,27 +40,53 @@ Copy demo/kitchen.txt, or start from this. Sections can come in any order, and `
     pasta: 400 g
     cream: 200 g
 
+**Names match whole, so excluding peanuts doesn't exclude peanut butter.** A family with an allergy
+must list each ingredient that holds it.
+
+Food that's priced at 0 is never waste. To have food from the garden used up, give it its shop price
+and put it in the pantry.
+
+### Food that goes off
+
+- An ingredient may end with `, lasts 2 days` (or `day`; 0 to 365) in place of `, keeps`. A package
+  that's opened on Monday is then good through Wednesday, its last night. Sealed packages don't age.
+  With neither phrase, it's good all week, and what's left then spoils.
+- Each listed night counts as the day after the one before, whatever its name. If you list Monday and
+  then Thursday, food is only one day older on Thursday.
+- On each pantry line, whole packages are sealed, and the rest counts as opened on the first night.
+- A pantry line may end with `, use by Tuesday`, naming a listed night in any case. That's the last
+  night for that line's food, unless opening it gives an earlier one. Food that keeps can't have one.
+
 ## How weeks are chosen
 
-A week's score is what it spends, plus three times (`--waste-weight`) the value of what's left to
-spoil. The first round pairs up to 4,000 random menus for each half (`--menus`). Each later round
+A week's score is what it spends, plus three times (`--waste-weight`) the value of what's thrown out
+or left to spoil. Food that's thrown out may have to be bought again, so each week is scored and
+printed in its best order, which may move dinners from one half to the other.
+
+The first round pairs up to 4,000 random menus for each half (`--menus`). Each later round
 (`--rounds`) changes a dinner in the halves of the best weeks so far, and pairs those. If each half
 has fewer possible menus than `--menus`, every week is tried. Otherwise a better one may exist, and
 another `--seed` may find it.
 
 ## Speed
 
-Every pairing is scored exactly, 256 at a time. src/jars.stet explains how a score is added up with
-no division, and src/plans.stet how menus that have dinners in common share that work.
+The vectors give every pairing its *base score*, 256 at a time. That's what it would score if nothing
+were thrown out, and no order can beat it. src/jars.stet explains how it's added up with no division,
+and src/plans.stet how menus that have dinners in common share that work. If the base score is low
+enough for the pairing to be among the best, src/orders.stet finds its best order and its full score.
 
-| On four cores with AVX-512 | Time | Memory |
-|-|-|-|
-| The demo | 13 ms | 3 MB |
-| 500 recipes and 250 ingredients, for the best 10 weeks | 24 ms | 6 MB |
-| 5,000 recipes and 1,000 ingredients | 100 ms | 28 MB |
+| On four cores with AVX-512 | With no lives | With ordinary fridge lives | Memory |
+|-|-|-|-|
+| The demo | 13 ms | 30 ms | 3 MB |
+| 500 recipes and 250 ingredients, for the best 10 weeks | 24 ms | 70 ms | 7 MB |
+| 5,000 recipes and 1,000 ingredients | 100 ms | 260 ms | 29 MB |
 
-The second takes about half as long again with only AVX2, or if high prices or a high
+With no lives, the second takes about half as long again with only AVX2, or if high prices or a high
 `--waste-weight` need more than 16 bits for a lane. slow/timing.py times it.
+
+It's slower if even the best weeks have to replace a lot of food, since the base score then rules out
+fewer pairings. If everything lasts 0 or 1 days, or every recipe takes a little of one such food,
+500 recipes have taken from 0.2 to 16 s.
 
 ## What's proved, and what's tested
 
@@ -69,28 +95,37 @@ runs that finish, so they don't rule out a panic or a search that never ends.
 
 **Proved:**
 - In a week's accounts, each ingredient's stock plus whole packages equals what the recipes use plus
-  what's left, to the gram. Neither half runs short, and every package that's bought gets opened.
+  what's thrown out plus what's left, to the gram. Neither half runs short, and every package that's
+  bought gets opened by a dinner.
+- No dinner uses food after its last night. Before each dinner, the stock that's due and every
+  package that has been open too long are gone, and nothing else has been thrown out. This takes an
+  ingredient's food to be used in one fixed order, which is only tested (see below).
+- No other order of a printed week's dinners that fits the nights would score less.
 - A week is accepted if and only if it has one dinner for each night, none repeated, each within
   its night's time and none with an excluded ingredient. An accepted week neither uses nor buys a
   gram of an excluded ingredient.
-- A week's spend is the price of the fewest packages that make up for the stock. Its waste is the
-  value of the leftovers that spoil, rounded up to a cent for each ingredient, and not counting
-  excluded ones. Its score is the spend plus the weight times the waste.
-- The plain scorer and the vector scorer both give a pairing exactly that score. That covers the
+- A week's spend is the price of the fewest packages that make up for the stock, given what's used
+  and thrown out. Its waste is the value of what's thrown out and of the leftovers that spoil,
+  rounded up to a cent once for each ingredient, and not counting excluded ones. Its score is the
+  spend plus the weight times the waste.
+- The plain scorer and the vector scorer both give a pairing exactly its base score. That covers the
   jars, the plans, lanes of 16, 32 and 64 bits, and the choice of a width that's wide enough.
-- The vector scorer only passes over a pairing if its exact score is above the limit of the moment.
-  A round never loses its best pairing that repeats no dinner and is within the round's limit.
+- A pairing that's kept has exactly the score of its best order. A scorer only passes over one if
+  every order of it scores above the limit of the moment. A round never loses its best pairing that
+  repeats no dinner and is within the round's limit.
 - The search's first limit is no lower than any week's score.
 - "No week is possible" is only said if that's true. If a week exists, at least one is found, unless
   the kitchen is refused for having no nights, or because that first limit is too large to add up.
 
-**Checked on every run:** making menus and putting dinners on their nights isn't proved. So each
-week has to be accepted as above before it's printed, and the score that it was ranked by has to
-match the one from its accounts. Otherwise the program panics. Given that check, it's proved that
-the weeks come out best first, and that no pairing that was scored, in any round, makes a better
-week than the first.
+**Checked on every run:** making menus isn't proved. So each week has to be accepted as above before
+it's printed, and the score that it was ranked by has to match the one from its accounts. Otherwise
+the program panics. Given that check, it's proved that the weeks come out best first, and that no
+pairing that was scored, in any round and in any order, makes a better week than the first.
 
 **Only tested:**
+- That the fixed order in src/fridge.stet is the same as using the food whose last night comes
+  soonest, and on a tie what's open. It's compared with two models that keep a date for each package
+  or lot, src/plain_fridge.tests and test/audit.py.
 - Which menus are tried, that the weeks after the first are the next best, that as many are printed
   as were asked for, how ties are broken, and that a week is printed only once. These are compared
   with a plain search, and small kitchens get the same best scores as trying every week.
@@ -99,10 +134,11 @@ week than the first.
 - Reading the file, the options, and matching the names of exclusions. The reader is compared with a
   plain one, and has to lose no line, whatever comments and line breaks are around it.
 - Printing, including that an excluded ingredient isn't listed among the leftovers. test/audit.py
-  shops and cooks each printed week with code of its own, and checks the amounts and totals.
+  shops and cooks each printed week with code of its own, checks the amounts, the totals and what's
+  thrown out, and tries every other order.
 - That nothing panics, on generated kitchens and at the limits, and that the number of cores makes
   no difference.
 
-To read the claims, start with `best_weeks` in src/search.stet, `best_pairings` in src/pairings.stet
-and `base_score` in src/scores.stet. The lemmas are in src/proofs/, and
-`stet doc src/plans.stet --code` prints a file without its proofs.
+To read the claims, start with `best_weeks` in src/search.stet, `best_pairings` in src/pairings.stet,
+`week_score` in src/scores.stet and `exact_gone` in src/fridge.stet. The lemmas are in src/proofs/,
+and `stet doc src/plans.stet --code` prints a file without its proofs.

@@ -1,4 +1,4 @@
-// Restates a week's score in a form that vectors can add up, since it needs no division.
+// Restates a week's base score in a form that vectors can add up, since it needs no division.
 //
 // A *jar* is something that dinners draw from. When it runs out, a full one is bought. If a week
 // uses U grams of an ingredient with a stock of S, it buys `n = max(0, ceil((U - S) / P))` packages

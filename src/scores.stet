@@ -211,7 +211,7 @@ fn pair_score(
   score
 }
 
-// These are the scores of the first so many pairings.
+// These are the base scores of the first so many pairings.
 pub spec fn has_scores(
   kitchen: Kitchen,
   weight: Int,
@@ -227,7 +227,8 @@ pub spec fn has_scores(
   }
 }
 
-// Scores every pairing. The score of `firsts[a]` with `seconds[b]` is at `a * seconds.size + b`.
+// Gives every pairing its base score. That of `firsts[a]` with `seconds[b]` is at
+// `a * seconds.size + b`.
 pub fn pair_scores(
   kitchen: Kitchen,
   weight: WasteWeight,

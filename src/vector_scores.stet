@@ -629,7 +629,7 @@ pub fn score_block<T: Lane, C: Collector>(
   proved require terms.is_valid() and terms.jars.gives_scores_of(truth.kitchen, truth.weight)
   proved require plan.is_right(terms, truth.seconds) and firsts == truth.firsts
 
-  // Each pairing that's offered has its exact score, and all the others score more than the limit.
+  // Each pairing that's offered has its exact base score, and all the others are over the limit.
   claim truth.goes_on(old collector, collector)
   claim every second: u32 {
     if plan.has_menu(second) { truth.has_offered(collector, menus, second) }
