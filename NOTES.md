@@ -1,9 +1,12 @@
 # Open questions
-None.
+- Does food age on a night out? The ticket doesn't say. We take it that it does, since each listed
+  night is a day, and rule 8 would otherwise be broken. So marking a night as out can give other
+  plans than deleting its line did.
 
 # Rules that must always hold
 1. Nothing that we've excluded turns up in a dinner, on a shopping list or among the leftovers.
-2. We get one dinner each night, and never the same one twice in a week.
+2. We get one dinner on each night that we're home, none on a night out, and never the same one
+   twice in a week.
 3. Every dinner can be cooked in the time that we have that night.
 4. For every ingredient, our stock plus the whole packages that we buy equals what we use plus what's
    thrown out plus what's left, to the gram.
@@ -12,11 +15,20 @@ None.
 7. If any week can be made from our recipes, we're shown one.
 8. No dinner uses food after its last night.
 9. No other order of a printed week's dinners that fits our nights would score less.
+10. `--out Wednesday` prints the same plans as writing `Wednesday: out` in the file.
 
 # Other rules
-- The first half gets the odd night, so a full week is four nights and then three.
+- The halves are made from the nights on which we cook, and the first half gets the odd dinner. So a
+  full week is four dinners and then three. Menus, pairings and the nights in "no week is possible"
+  are counted as for a file with only those nights.
+- Each shopping list is headed by the first night of its half on which we cook. A week with one
+  dinner has one list.
+- A night out is still a listed night: it counts toward the seven, a `use by` may name it, and food
+  may be thrown out after it. It's the week's first or final night if it's listed first or last.
+- `--out` changes nothing for a night that's already out. It's refused for a night that isn't
+  listed, and so is a week in which we're out every night.
 - An ingredient has one package size. Everything is weighed, so eggs and milk are given in grams.
-- Names match in any case, but `keeps`, `lasts` and `use by` are written in lower case.
+- Names match in any case, but `keeps`, `lasts`, `use by` and `out` are written in lower case.
 - A name that isn't under [ingredients] is an error, even in an exclusion, so a typo can't let an
   ingredient through. So is a night, an ingredient or a recipe that's listed twice, and a recipe
   with no ingredients.
