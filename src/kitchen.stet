@@ -11,7 +11,10 @@ pub type PackageGrams = Int where 1 <= it <= max_grams
 pub type Cents = Int where 0 <= it <= max_cents
 pub type Days = Int where 0 <= it <= 365
 
-pub data Night { name: Text, minutes: Size }
+// `minutes` is the time that we have to cook, or none if we're out.
+pub data Night { name: Text, minutes: Size? }
+
+pub fn Night.is_out(self) -> Bool { @minutes is none }
 
 pub data Ingredient {
   name: Text,
@@ -60,11 +63,17 @@ pub data Portion { ingredient: Size, grams: Grams }
 pub data Recipe { name: Text, minutes: Size, portions: List<Portion> }
 pub data Kitchen { nights: List<Night>, ingredients: List<Ingredient>, recipes: List<Recipe> }
 
-// The dinners for a run of nights, in order, as positions in the kitchen's recipes.
+// The dinners for a run of nights, in order, as positions in the kitchen's recipes. A night out has
+// no place in it.
 pub type Menu = List<Size>
 
-// Returns how many nights are in the first half of the week. It gets the odd one.
-pub fn Kitchen.first_half_size(self) -> Size { @nights.size.ceil_div(2) }
+pub fn Kitchen.dinner_count(self) -> Size { @nights.count(night => not night.is_out()) }
+
+// Returns how many dinners are in the first half of the week. It gets the odd one.
+pub fn Kitchen.first_half_size(self) -> Size { @dinner_count().ceil_div(2) }
+
+// Returns the minutes that we have for each of the week's dinners.
+pub fn Kitchen.cooking_times(self) -> List<Size> { @nights.filter_map(night => night.minutes) }
 
 pub fn Kitchen.ages(self) -> Bool { @ingredients.any(ingredient => ingredient.ages()) }
 

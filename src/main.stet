@@ -69,6 +69,7 @@ fn main() -> u8 {
         complain(2, "can't exclude '{unknown.name}', which isn't listed under [ingredients]")
       }
       Refusal(:no_nights) => complain(2, "no nights are listed under [nights]")
+      Refusal(:out_every_night) => complain(2, "we're out every night, so there's nothing to plan")
       Refusal(:too_costly) => complain(2, "the prices and weights are too large to add up")
     }
   }

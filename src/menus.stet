@@ -1,4 +1,4 @@
-// Proposes menus for part of the week.
+// Proposes menus for part of the week. Only the nights on which we cook are counted here.
 //
 // A dinner that fits one night fits every night that has more time. So a set of dinners fits a set
 // of nights exactly if it does with the quickest on the tightest night, the next quickest on the
@@ -44,9 +44,9 @@ pub spec fn is_among(dinners: [Dinner], menu: [Size]) -> Bool {
     and every dinner in menu { dinners.any(each => each == dinner) }
 }
 
-// Covers the kitchen's nights from `start` up to but not including `end`.
+// Covers the week's dinners from `start` up to but not including `end`.
 pub fn Choices.new(kitchen: Kitchen, start: Size, end: Size) -> Choices {
-  claim if start == 0 and end == kitchen.nights.size { result.is_whole_week(kitchen) }
+  claim if start == 0 and end == kitchen.dinner_count() { result.is_whole_week(kitchen) }
   claim result.night_count() == max(end - start, 0)
   claim every dinner, recipe in kitchen.recipes {
     if weeks.has_nothing_excluded(kitchen, recipe) { result.has(dinner) }
@@ -66,6 +66,7 @@ pub fn Choices.new(kitchen: Kitchen, start: Size, end: Size) -> Choices {
     rank_of[dinner] = Rank(rank)
   }
 
+  times = kitchen.cooking_times()
   var slots = List<Slot>()
   for night in start..end {
     invariant slots.size == night - start
@@ -73,8 +74,8 @@ pub fn Choices.new(kitchen: Kitchen, start: Size, end: Size) -> Choices {
       every i, slot in slots { slot.night == i and slot.is_right(kitchen, dinners) }
     }
 
-    fitting = dinners.count(dinner => weeks.fits(kitchen, dinner, night))
-    slots.push(Slot { night: night - start, minutes: kitchen.nights[night].minutes, fitting })
+    fitting = dinners.count(dinner => weeks.fits(kitchen.recipes[dinner], times[night]))
+    slots.push(Slot { night: night - start, minutes: times[night], fitting })
   }
 
   Choices { dinners, rank_of, slots: slots.sorted_by(slot => slot.minutes) }
@@ -87,7 +88,7 @@ pub fn quickest_week(kitchen: Kitchen) -> Menu {
     every dinners: Menu { not weeks.keeps_rules(kitchen, dinners) }
   }
 
-  choices = Choices(kitchen, 0, kitchen.nights.size)
+  choices = Choices(kitchen, 0, kitchen.dinner_count())
   prove every dinners: Menu {
     every rank, slot in choices.slots {
       if weeks.keeps_rules(kitchen, dinners) { rank < slot.fitting }

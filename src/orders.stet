@@ -15,11 +15,11 @@ import ./weeks
 // `start` puts some of these dinners on the first nights, none twice, and each has the time it
 // needs.
 spec fn is_start_of(kitchen: Kitchen, dinners: [Size], start: [Size]) -> Bool {
-  start.size <= kitchen.nights.size and every night, dinner in start {
+  start.size <= kitchen.dinner_count() and every at, dinner in start {
     dinners.has(dinner)
-      and not start[..night].has(dinner)
+      and not start[..at].has(dinner)
       and dinner < kitchen.recipes.size
-      and kitchen.recipes[dinner].minutes <= kitchen.nights[night].minutes
+      and kitchen.recipes[dinner].minutes <= kitchen.cooking_times()[at]
   }
 }
 
@@ -288,6 +288,7 @@ fn Puzzle.complete(self, progress: [Progress], so_far: Int, edit attempt: Attemp
     return
   }
 
+  minutes = @kitchen.cooking_times()[night]
   var next = copy progress
   for at, dinner in @dinners {
     invariant attempt.start == start and @has_best(attempt) and attempt.goes_on(old attempt)
@@ -296,7 +297,7 @@ fn Puzzle.complete(self, progress: [Progress], so_far: Int, edit attempt: Attemp
         or @rules_out(start + [@dinners[k]], attempt.limit)
     }
 
-    if attempt.start.has(dinner) or not weeks.fits(@kitchen, dinner, night) { continue }
+    if attempt.start.has(dinner) or not weeks.fits(@kitchen.recipes[dinner], minutes) { continue }
     total = @cook(progress, attempt.start, at, edit next)
     attempt.start.push(dinner)
     @complete(next, total, edit attempt)

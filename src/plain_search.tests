@@ -29,8 +29,9 @@ pub fn PlainChoices.new(kitchen: Kitchen, start: Size, end: Size) -> PlainChoice
 
   var slots = List<Slot>()
   for night in start..end {
-    fitting = dinners.count(dinner => weeks.fits(kitchen, dinner, night))
-    slots.push(Slot { night: night - start, minutes: kitchen.nights[night].minutes, fitting })
+    minutes = kitchen.nights[night].minutes else panic("we cook on each of these nights")
+    fitting = dinners.count(dinner => weeks.fits(kitchen.recipes[dinner], minutes))
+    slots.push(Slot { night: night - start, minutes, fitting })
   }
 
   PlainChoices { dinners, slots: slots.sorted_by(slot => slot.minutes) }
@@ -173,10 +174,12 @@ fn rank_pairings(
 
 // Returns the dinners of the best weeks, and how many pairings were scored.
 pub fn plain_best_weeks(kitchen: Kitchen, settings: Settings) -> (List<Menu>, Int) {
-  quickest = PlainChoices(kitchen, 0, kitchen.nights.size).quickest()
-  half = kitchen.first_half_size()
-  early = PlainChoices(kitchen, 0, half)
-  late = PlainChoices(kitchen, half, kitchen.nights.size)
+  // Menus are made as for a file with only the nights on which we cook.
+  home = Kitchen { ..kitchen, nights: kitchen.nights.filter(night => night.minutes is not none) }
+  quickest = PlainChoices(home, 0, home.nights.size).quickest()
+  half = (home.nights.size + 1) / 2
+  early = PlainChoices(home, 0, half)
+  late = PlainChoices(home, half, home.nights.size)
   var rng = random.new(settings.seed)
   var firsts = early.generate(settings.menus, edit rng)
   var seconds = late.generate(settings.menus, edit rng)

@@ -24,9 +24,10 @@ fn add_dinners(edit out: Text, kitchen: Kitchen, week: Week) {
   var rows = Table([:left, :left, :right])
   for i, night in kitchen.nights {
     recipe = kitchen.recipes[week.dinners[i]]
+    minutes = kitchen.cooking_times()[i]
     rows.add(night.name)
     rows.add(recipe.name)
-    rows.add_ascii((edit cell) => cell.add("{recipe.minutes} of {night.minutes} min"))
+    rows.add_ascii((edit cell) => cell.add("{recipe.minutes} of {minutes} min"))
   }
 
   add_section(edit out, "Dinners", rows)

@@ -93,6 +93,18 @@ pub fn any_kitchen(seed: u32, night_count: Size, recipe_count: Size) -> Kitchen 
   Kitchen { nights, ingredients, recipes }
 }
 
+// Puts nights out before, among or after the kitchen's nights, if its week has room for them.
+pub fn with_nights_out(take kitchen: Kitchen, seed: u32) -> Kitchen {
+  var rng = random.new(~seed)
+  room = 7 - kitchen.nights.size
+  for i in 0..rng.between(min(room, 1), room) {
+    night = Night { name: "outing {i}", minutes: none }
+    kitchen.nights.insert(rng.between(0, kitchen.nights.size), night)
+  }
+
+  kitchen
+}
+
 // A kitchen with one ingredient, and a recipe for each of these amounts of it.
 pub fn one_food(food: Ingredient, amounts: [Grams], nights: Size) -> Kitchen {
   Kitchen {
@@ -107,10 +119,11 @@ pub fn one_food(food: Ingredient, amounts: [Grams], nights: Size) -> Kitchen {
 // Lists every menu for these nights, in every order, by trying each recipe on each night.
 pub fn every_menu(kitchen: Kitchen, nights: [Night]) -> List<Menu> {
   night = nights.last() else return [[]]
+  minutes = night.minutes else return every_menu(kitchen, nights[..nights.size - 1])
   var menus = List<Menu>()
   for earlier in every_menu(kitchen, nights[..nights.size - 1]) {
     for dinner, recipe in kitchen.recipes {
-      if recipe.minutes > night.minutes or earlier.has(dinner) { continue }
+      if recipe.minutes > minutes or earlier.has(dinner) { continue }
       if recipe.portions.any(each => kitchen.ingredients[each.ingredient].is_excluded) { continue }
       var menu = copy earlier
       menu.push(dinner)

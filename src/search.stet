@@ -48,7 +48,7 @@ spec fn has_none_below(round: Truth, score: Int) -> Bool {
   }
 }
 
-pub type Refusal = no_nights | too_costly
+pub type Refusal = no_nights | out_every_night | too_costly
 
 // The search is never trusted: each week that it returns has its rules and its score checked.
 fn checked_week(kitchen: Kitchen, weight: WasteWeight, candidate: Candidate) -> Week {
@@ -106,11 +106,14 @@ pub fn best_weeks(kitchen: Kitchen, settings: Settings) -> Outcome {
   }
 
   claim (fails Refusal.no_nights) == kitchen.nights.is_empty()
+  claim (fails Refusal.out_every_night)
+    == (not kitchen.nights.is_empty() and every night in kitchen.nights { night.minutes is none })
   claim if fails Refusal.too_costly {
     scores.upper_bound(kitchen, settings.waste_weight) >= Int.max_value()
   }
 
   if kitchen.nights.is_empty() { fail Refusal.no_nights }
+  if kitchen.dinner_count() == 0 { fail Refusal.out_every_night }
   highest_score = Int.of(scores.upper_bound(kitchen, settings.waste_weight)) else Int.max_value()
   if highest_score == Int.max_value() { fail Refusal.too_costly }
 
@@ -118,7 +121,7 @@ pub fn best_weeks(kitchen: Kitchen, settings: Settings) -> Outcome {
   quickest = menus.quickest_week(kitchen)
   half = kitchen.first_half_size()
   early = Choices(kitchen, 0, half)
-  late = Choices(kitchen, half, kitchen.nights.size)
+  late = Choices(kitchen, half, kitchen.dinner_count())
   var rng = random.new(settings.seed)
   var firsts = early.generate(settings.menus, copy quickest[..half], edit rng)
   var seconds = late.generate(settings.menus, copy quickest[half..], edit rng)

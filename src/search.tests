@@ -104,6 +104,12 @@ test "a kitchen with no nights is refused" {
   expect best_weeks(Kitchen { ..samples.small(), nights: [] }, roomy) fails Refusal.no_nights
 }
 
+test "so is one in which we're out every night" {
+  var kitchen = samples.small()
+  for edit night in kitchen.nights { night.minutes = none }
+  expect best_weeks(kitchen, roomy) fails Refusal.out_every_night
+}
+
 test "a kitchen whose scores might overflow is refused" {
   var kitchen = samples.small()
   saffron = Ingredient { name: "saffron", package: 1, price: 100_000_000, stock: 1_000_000 }
@@ -158,6 +164,11 @@ test "it finds the plain search's weeks, in the same order" (
     waste_weight,
     seed,
   })
+}
+
+test "it finds the plain search's weeks around nights out" (seed: u32, nights: u8, recipes: u8) {
+  kitchen = samples.any_kitchen(seed, 6 - nights % 6, 20 - recipes % 20)
+  expect_plain_weeks(samples.with_nights_out(kitchen, seed), Settings { ..roomy, menus: 20, seed })
 }
 
 test "it finds the plain search's weeks if food goes off, in the same orders" (

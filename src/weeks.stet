@@ -23,16 +23,14 @@ pub fn is_allowed(kitchen: Kitchen, recipe: Recipe) -> Bool {
   recipe.portions.all(portion => not kitchen.ingredients[portion.ingredient].is_excluded)
 }
 
-pub fn fits(kitchen: Kitchen, dinner: Size, night: Size) -> Bool {
-  kitchen.recipes[dinner].minutes <= kitchen.nights[night].minutes
-}
+pub fn fits(recipe: Recipe, minutes: Size) -> Bool { recipe.minutes <= minutes }
 
 // The rules in SPEC.md's words. This shares nothing with the code that tests them.
 pub spec fn keeps_rules(kitchen: Kitchen, dinners: [Size]) -> Bool {
-  dinners.size == kitchen.nights.size and every night, dinner in dinners {
+  dinners.size == kitchen.dinner_count() and every at, dinner in dinners {
     dinner < kitchen.recipes.size
-      and kitchen.recipes[dinner].minutes <= kitchen.nights[night].minutes
-      and not dinners[..night].has(dinner)
+      and kitchen.recipes[dinner].minutes <= kitchen.cooking_times()[at]
+      and not dinners[..at].has(dinner)
       and has_nothing_excluded(kitchen, kitchen.recipes[dinner])
   }
 }
@@ -40,9 +38,10 @@ pub spec fn keeps_rules(kitchen: Kitchen, dinners: [Size]) -> Bool {
 fn is_valid(kitchen: Kitchen, dinners: [Size]) -> Bool {
   claim result == keeps_rules(kitchen, dinners)
 
-  if dinners.size != kitchen.nights.size { return false }
-  for night, dinner in dinners {
-    if not fits(kitchen, dinner, night) or dinners[..night].has(dinner) { return false }
+  if dinners.size != kitchen.dinner_count() { return false }
+  times = kitchen.cooking_times()
+  for at, dinner in dinners {
+    if not fits(kitchen.recipes[dinner], times[at]) or dinners[..at].has(dinner) { return false }
     if not is_allowed(kitchen, kitchen.recipes[dinner]) { return false }
   }
 

@@ -1,3 +1,4 @@
+import ./kitchen { Night }
 import ./samples { noodles, pasta, slaw, soup }
 
 test "a week that keeps the rules gets its accounts" {
@@ -11,4 +12,12 @@ test "a week that breaks a rule is refused" {
   expect Week.of(samples.small(), [slaw, slaw]) is none     // a repeat
   expect Week.of(samples.small(), [soup, pasta]) is none    // too slow for Monday
   expect Week.of(samples.small(), [pasta]) is none          // nothing on Tuesday
+}
+
+test "a night out gets no dinner, and the other nights keep their own times" {
+  var kitchen = samples.small()
+  kitchen.nights.insert(each(0..=2), Night { name: "Friday", minutes: none })
+  expect Week.of(kitchen, [pasta, soup]) is not none
+  expect Week.of(kitchen, [soup, pasta]) is none
+  expect Week.of(kitchen, [pasta, slaw, soup]) is none
 }

@@ -28,13 +28,13 @@ spec fn is_within(kitchen: Kitchen, dinner: Int, minutes: Int) -> Bool {
 }
 
 spec fn Slot.is_right(self, kitchen: Kitchen, dinners: [Dinner]) -> Bool {
-  @night < kitchen.nights.size
-    and @minutes == kitchen.nights[@night].minutes
+  @night < kitchen.dinner_count()
+    and @minutes == kitchen.cooking_times()[@night]
     and @fitting == dinners.count(dinner => is_within(kitchen, dinner, @minutes))
 }
 
 spec fn Choices.is_whole_week(self, kitchen: Kitchen) -> Bool {
-  @slots.size == kitchen.nights.size
+  @slots.size == kitchen.dinner_count()
     and are_quickest_first(kitchen, @dinners)
     and are_allowed_dinners(kitchen, @dinners)
     and every j, slot in @slots {
