@@ -75,6 +75,27 @@ pub fn Kitchen.first_half_size(self) -> Size { @dinner_count().ceil_div(2) }
 // Returns the minutes that we have for each of the week's dinners.
 pub fn Kitchen.cooking_times(self) -> List<Size> { @nights.filter_map(night => night.minutes) }
 
+// Returns the night on which a week's dinner at this position is cooked, or none if it has fewer.
+pub fn Kitchen.night_of(self, at: Size) -> Size? {
+  var earlier = 0
+  for night, each in @nights {
+    if each.is_out() { continue }
+    if earlier == at { return night }
+    earlier += 1
+  }
+
+  none
+}
+
+// Returns the night before which we shop for the second half, or the week's end if we never do.
+pub fn Kitchen.second_half_start(self) -> Size { @night_of(@first_half_size()) else @nights.size }
+
+// Returns which of a week's dinners is cooked on this night, or none if we're out.
+pub fn Kitchen.dinner_on(self, dinners: [Size], night: Size) -> Size? {
+  if @nights[night].is_out() { return none }
+  dinners[@nights[..night].count(earlier => not earlier.is_out())]
+}
+
 pub fn Kitchen.ages(self) -> Bool { @ingredients.any(ingredient => ingredient.ages()) }
 
 pub spec fn Recipe.exact_grams(self, ingredient: Int) -> Int {
@@ -88,11 +109,23 @@ pub spec fn Kitchen.exact_grams(self, dinners: [Size], ingredient: Int) -> Int {
   })
 }
 
-// The same for each of the dinners in turn.
-pub spec fn Kitchen.nightly_grams(self, dinners: [Size], ingredient: Int) -> [Int] {
-  claim result.sum() == @exact_grams(dinners, ingredient) and every grams in result { grams >= 0 }
+// How many of the nights before this one we cook on.
+pub spec fn Kitchen.dinners_before(self, night: Int) -> Int {
+  @nights[..night.clamp(0, @nights.size)].count(each => each.minutes is not none)
+}
 
-  dinners.map(dinner => @exact_grams([dinner], ingredient))
+// The amount of one ingredient that each listed night uses. A night out is a day like any other,
+// on which nothing is used.
+pub spec fn Kitchen.nightly_grams(self, dinners: [Size], ingredient: Int) -> [Int] {
+  claim result.size == @nights.size and every grams in result { grams >= 0 }
+
+  range_list(0, @nights.size).map(night => {
+    if @nights[night].minutes is not none and dinners.get(@dinners_before(night)) is some(dinner) {
+      @exact_grams([dinner], ingredient)
+    } else {
+      0
+    }
+  })
 }
 
 // Returns the grams that the dinners use of each of the kitchen's ingredients.

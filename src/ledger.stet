@@ -111,34 +111,41 @@ proof fn ageless_account_follows(food: Ingredient, used: [Int], half: Size, foun
   fridge.ageless_food_stays(food, used[..half])
 }
 
-// Returns an account for each of the kitchen's ingredients, given the dinners of each half.
-pub fn accounts(kitchen: Kitchen, first: [Size], second: [Size]) -> List<Account> {
+// Returns the grams of each ingredient that each listed night uses.
+fn grams_by_night(kitchen: Kitchen, dinners: [Size]) -> List<List<Size>> {
+  List.filled_by(kitchen.nights.size, night => match kitchen.dinner_on(dinners, night) {
+    some(dinner) => kitchen.grams_used([dinner])
+    none => kitchen.grams_used([])
+  })
+}
+
+// Returns an account for each of the kitchen's ingredients, given the week's dinners.
+pub fn accounts(kitchen: Kitchen, dinners: [Size]) -> List<Account> {
+  require dinners.size == kitchen.dinner_count()
   claim result.size == kitchen.ingredients.size
   claim every i, ingredient in kitchen.ingredients {
-    result[i].follows(ingredient, kitchen.nightly_grams(first + second, i), first.size)
+    result[i].follows(ingredient, kitchen.nightly_grams(dinners, i), kitchen.second_half_start())
   }
 
-  first_used = kitchen.grams_used(first)
-  second_used = kitchen.grams_used(second)
-  dinners = first + second
-  nightly = if kitchen.ages() { dinners.map(dinner => kitchen.grams_used([dinner])) } else { [] }
+  first_used = kitchen.grams_used(dinners[..kitchen.first_half_size()])
+  second_used = kitchen.grams_used(dinners[kitchen.first_half_size()..])
+  half = kitchen.second_half_start()
+  nightly = if kitchen.ages() { grams_by_night(kitchen, dinners) } else { [] }
   var found = List<Account>()
   found.reserve(kitchen.ingredients.size)
   for i, ingredient in kitchen.ingredients {
     invariant found.size == i and every k in 0..i {
-      found[k].follows(kitchen.ingredients[k], kitchen.nightly_grams(dinners, k), first.size)
+      found[k].follows(kitchen.ingredients[k], kitchen.nightly_grams(dinners, k), half)
     }
 
     spec exact = kitchen.nightly_grams(dinners, i)
     if ingredient.ages() {
       used = nightly.map(each => each[i])
       prove as_ints(used) == exact
-      found.push(aging_account(ingredient, used, first.size))
+      found.push(aging_account(ingredient, used, half))
     } else {
       found.push(account(ingredient, first_used[i], second_used[i]))
-      prove exact[..first.size] == kitchen.nightly_grams(first, i)
-      prove exact[first.size..] == kitchen.nightly_grams(second, i)
-      proof ageless_account_follows(ingredient, exact, first.size, found[i])
+      proof ageless_account_follows(ingredient, exact, half, found[i])
     }
   }
 

@@ -167,7 +167,7 @@ type Puzzle {
 }
 
 fn Puzzle.new(kitchen: Kitchen, weight: WasteWeight, dinners: [Size], needs: [Need]) -> Puzzle {
-  proved require are_needs(kitchen, dinners, needs)
+  proved require are_needs(kitchen, dinners, needs) and dinners.size == kitchen.dinner_count()
   claim result.is_right()
     and result.kitchen == kitchen
     and result.weight == weight
@@ -214,7 +214,7 @@ fn Puzzle.new(kitchen: Kitchen, weight: WasteWeight, dinners: [Size], needs: [Ne
 // Returns how things stand before the first night.
 fn Puzzle.begin(self, need: Need) -> Progress {
   proved require need.is_for(@kitchen, @dinners)
-  claim @has_reached(need, [], result)
+  claim @has_reached(need, [], 0, result)
 
   food = @kitchen.ingredients[need.ingredient]
   least = least_penalty(food, @weight, need)
@@ -229,16 +229,25 @@ fn Puzzle.begin(self, need: Need) -> Progress {
   Progress { fridge: Fridge(food), thrown: 0, penalty: least }
 }
 
-// Cooks the dinner at `at` on the night after those of `start`.
-inline fn Puzzle.advance(self, need: Need, before: Progress, start: [Size], at: Size) -> Progress {
+// Goes through the night after those of `start`, with the dinner at `at`, or none if we're out.
+inline fn Puzzle.advance(
+  self,
+  need: Need,
+  before: Progress,
+  start: ProofOnly<Menu>,
+  night: Size,
+  at: Size?,
+) -> Progress {
   proved require need.is_for(@kitchen, @dinners)
-    and @has_reached(need, start, before)
-    and at < @dinners.size
-  claim @has_reached(need, start + [@dinners[at]], result)
+    and @has_reached(need, start, night, before)
+    and @is_next(start, night, at)
+  claim @has_reached(need, @extended(start, at), night + 1, result)
 
-  (food, grams) = (@kitchen.ingredients[need.ingredient], need.grams[at])
-  var now = Progress { ..before, fridge: before.fridge.after(food, start.size, grams) }
-  prove now.fridge.used == @kitchen.nightly_grams(start + [@dinners[at]], need.ingredient)
+  food = @kitchen.ingredients[need.ingredient]
+  grams = if at is some(dinner) { need.grams[dinner] } else { 0 }
+  var now = Progress { ..before, fridge: before.fridge.after(food, night, grams) }
+  prove now.fridge.used
+    == @kitchen.nightly_grams(@extended(start, at), need.ingredient)[..night + 1]
   if now.fridge.gone > before.fridge.gone + grams {
     now.thrown += now.fridge.gone - before.fridge.gone - grams
     used = need.grams.sum()
@@ -250,19 +259,28 @@ inline fn Puzzle.advance(self, need: Need, before: Progress, start: [Size], at: 
 }
 
 // The same for every need. Returns the penalty so far.
-fn Puzzle.cook(self, before: [Progress], start: [Size], at: Size, edit after: [Progress]) -> Int {
+fn Puzzle.advance_all(
+  self,
+  before: [Progress],
+  start: ProofOnly<Menu>,
+  night: Size,
+  at: Size?,
+  edit after: [Progress],
+) -> Int {
   proved require @is_right()
-    and @is_at(start, before)
-    and at < @dinners.size
+    and @is_at(start, night, before)
+    and @is_next(start, night, at)
     and after.size == before.size
-  claim @is_at(start + [@dinners[at]], after) and result == @so_far(after)
+  claim @is_at(@extended(start, at), night + 1, after) and result == @so_far(after)
 
   var total = @fixed
   for i, need in @needs {
     // The needs so far have moved on by a night.
-    invariant every k in 0..i { @has_reached(@needs[k], start + [@dinners[at]], after[k]) }
+    invariant every k in 0..i {
+      @has_reached(@needs[k], @extended(start, at), night + 1, after[k])
+    }
 
-    after[i] = @advance(need, before[i], start, at)
+    after[i] = @advance(need, before[i], start, night, at)
     total += after[i].penalty
   }
 
@@ -272,24 +290,30 @@ fn Puzzle.cook(self, before: [Progress], start: [Size], at: Size, edit after: [P
 // The start of an order, the best whole one so far, and the highest penalty that's still wanted.
 type Attempt { start: Menu, best: Order?, limit: Int }
 
-// Tries each way to finish the order. Later nights can only add to the penalty so far.
-fn Puzzle.complete(self, progress: [Progress], so_far: Int, edit attempt: Attempt) {
+// Tries each way to finish the order from `night` on. Later nights can only add to the penalty.
+fn Puzzle.complete(self, night: Size, progress: [Progress], so_far: Int, edit attempt: Attempt) {
   spec start = (old attempt).start
-  proved require @is_right() and @is_at(attempt.start, progress) and so_far == @so_far(progress)
+  proved require @is_right()
+    and @is_at(attempt.start, night, progress)
+    and so_far == @so_far(progress)
   proved require is_start_of(@kitchen, @dinners, attempt.start) and @has_best(attempt)
   claim attempt.start == start and @has_best(attempt) and attempt.goes_on(old attempt)
   claim @rules_out(start, attempt.limit)
 
-  proof penalty_only_grows(self, start, progress)
+  proof penalty_only_grows(self, start, night, progress)
   if so_far > attempt.limit { return }
-  night = attempt.start.size
-  if night == @dinners.size {
+  if night == @kitchen.nights.size {
     (attempt.best, attempt.limit) = (Order { dinners: attempt.start, penalty: so_far }, so_far - 1)
     return
   }
 
-  minutes = @kitchen.cooking_times()[night]
   var next = copy progress
+  minutes = @kitchen.nights[night].minutes else {
+    // Food ages while we're out.
+    total = @advance_all(progress, proof_only(start), night, none, edit next)
+    return @complete(night + 1, next, total, edit attempt)
+  }
+
   for at, dinner in @dinners {
     invariant attempt.start == start and @has_best(attempt) and attempt.goes_on(old attempt)
     invariant every k in 0..at {
@@ -298,9 +322,9 @@ fn Puzzle.complete(self, progress: [Progress], so_far: Int, edit attempt: Attemp
     }
 
     if attempt.start.has(dinner) or not weeks.fits(@kitchen.recipes[dinner], minutes) { continue }
-    total = @cook(progress, attempt.start, at, edit next)
+    total = @advance_all(progress, proof_only(start), night, at, edit next)
     attempt.start.push(dinner)
-    @complete(next, total, edit attempt)
+    @complete(night + 1, next, total, edit attempt)
     _ = attempt.start.pop()
     if so_far > attempt.limit { return }
   }
@@ -311,6 +335,7 @@ fn Puzzle.complete(self, progress: [Progress], so_far: Int, edit attempt: Attemp
 // Returns the best order that fits the nights, unless its penalty is over the limit. If the dinners
 // are in a best order already, they stay in it.
 pub fn Orders.best(edit self, dinners: [Size], limit: Int) -> Order? {
+  require dinners.size == @kitchen.dinner_count()
   claim @kitchen == old @kitchen and @weight == old @weight
   claim if result is some(order) {
     is_order_of(@kitchen, dinners, order.dinners)
@@ -326,7 +351,7 @@ pub fn Orders.best(edit self, dinners: [Size], limit: Int) -> Order? {
   puzzle = Puzzle(@kitchen, @weight, dinners, needs)
   progress = puzzle.needs.map(need => puzzle.begin(need))
   var attempt = Attempt { start: [], best: none, limit }
-  puzzle.complete(progress, puzzle.fixed + progress.sum(each => each.penalty), edit attempt)
+  puzzle.complete(0, progress, puzzle.fixed + progress.sum(each => each.penalty), edit attempt)
   proof best_is_found(puzzle, attempt)
   attempt.best
 }

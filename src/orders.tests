@@ -1,5 +1,5 @@
 import random
-import ./kitchen { Grams }
+import ./kitchen { Grams, Night }
 import ./plain_fridge { Household }
 import ./samples
 
@@ -15,7 +15,15 @@ test "two dinners that share a package are brought together, if the nights have 
   expect tight.best([1, 0, 2], 1919) is none
 }
 
-// The kitchen has as many recipes as nights.
+test "a package isn't shared across a night out that it doesn't outlast" {
+  mince = Ingredient { name: "mince", package: 500, price: 480, lasts: 1 }
+  var kitchen = samples.one_food(mince, [250, 250, 0], 3)
+  kitchen.nights.insert(1, Night { name: "", minutes: none })
+  var orders = Orders(kitchen, 3)
+  expect orders.best([0, 1, 2], 9999) == Order { dinners: [2, 0, 1], penalty: 0 }
+}
+
+// The kitchen has as many recipes as dinners.
 fn expect_best_order(house: Household, weight: WasteWeight) {
   possible = samples.every_menu(house.kitchen, house.kitchen.nights)
   best = possible.min_by(dinners => house.score(weight, dinners)) else return
@@ -37,7 +45,8 @@ test "no order that fits the nights scores less than the one that's found" (
   weight: WasteWeight,
 ) {
   count = 1 + nights % 5
-  expect_best_order(Household(samples.any_kitchen(seed, count, count), seed), weight)
+  kitchen = samples.any_kitchen(seed, count, count)
+  expect_best_order(Household(each(kitchen, samples.with_nights_out(kitchen, seed)), seed), weight)
 }
 
 test "the same holds for a whole week that shares one food in small amounts" (seed: u32) {
@@ -50,4 +59,12 @@ test "the same holds for a whole week that shares one food in small amounts" (se
   }
 
   expect_best_order(house, 3)
+}
+
+test "and for a week with nights out that does" (seed: u32) {
+  var rng = random.new(seed)
+  food = Ingredient { name: "", package: rng.between(1, 12), price: 100 }
+  amounts = List.filled_by(rng.between(2, 5), _ => Grams(rng.below(5)))
+  kitchen = samples.with_nights_out(samples.one_food(food, amounts, amounts.size), seed)
+  expect_best_order(Household(kitchen, seed), 3)
 }

@@ -84,13 +84,17 @@ pub fn Household.new(take kitchen: Kitchen, seed: u32) -> Household {
 }
 
 pub fn Household.diary(self, dinners: [Size], i: Size) -> Diary {
-  used = dinners.map(dinner => {
+  var used = dinners.map(dinner => {
     Size(@kitchen.recipes[dinner].portions.sum(each => if each.ingredient == i {
       each.grams
     } else {
       0
     }))
   })
+
+  for at, night in @kitchen.nights {
+    if night.minutes is none { used.insert(at, 0) }
+  }
 
   plain_diary(@kitchen.ingredients[i], @pantries[i], used)
 }

@@ -279,14 +279,16 @@ fn penalty_bound(food: Ingredient, weight: WasteWeight, nights: Size) -> Int {
 pub fn upper_bound(kitchen: Kitchen, weight: WasteWeight) -> i128 {
   claim result >= 0
   claim every dinners: Menu {
-    if dinners.size <= kitchen.nights.size { 0 <= base_score(kitchen, weight, dinners) <= result }
+    if dinners.size <= kitchen.dinner_count() {
+      0 <= base_score(kitchen, weight, dinners) <= result
+    }
   }
 
   claim every dinners: Menu {
-    if dinners.size <= kitchen.nights.size { week_score(kitchen, weight, dinners) <= result }
+    if dinners.size <= kitchen.dinner_count() { week_score(kitchen, weight, dinners) <= result }
   } by {
     score_is_base_and_penalty(kitchen, weight, dinners)
-    if dinners.size <= kitchen.nights.size { penalty_is_limited(kitchen, weight, dinners) }
+    if dinners.size <= kitchen.dinner_count() { penalty_is_limited(kitchen, weight, dinners) }
   }
 
   most_in_a_dinner = kitchen.most_in_a_dinner()
@@ -297,7 +299,7 @@ pub fn upper_bound(kitchen: Kitchen, weight: WasteWeight) -> i128 {
         .sum(k => most_penalty(kitchen.ingredients[k], weight, kitchen.nights.size))
       <= bound
     invariant every dinners: Menu {
-      if dinners.size <= kitchen.nights.size {
+      if dinners.size <= kitchen.dinner_count() {
         0
           <= range_list(0, i)
             .sum(k => food_score(kitchen.ingredients[k], weight, kitchen.exact_grams(dinners, k)))
@@ -306,9 +308,11 @@ pub fn upper_bound(kitchen: Kitchen, weight: WasteWeight) -> i128 {
       }
     }
 
-    most_used = most_in_a_dinner[i] * kitchen.nights.size
+    most_used = most_in_a_dinner[i] * kitchen.dinner_count()
     prove every dinners: Menu {
-      if dinners.size <= kitchen.nights.size { 0 <= kitchen.exact_grams(dinners, i) <= most_used }
+      if dinners.size <= kitchen.dinner_count() {
+        0 <= kitchen.exact_grams(dinners, i) <= most_used
+      }
     } by {
       kitchen.grams_are_limited(dinners, i, most_in_a_dinner[i])
     }

@@ -67,7 +67,8 @@ test "with room for every menu, it finds the best weeks in their best orders" (
   waste_weight: WasteWeight,
 ) {
   night_count = 1 + nights % 5
-  house = Household(samples.any_kitchen(seed, night_count, night_count + spare_recipes % 3), seed)
+  kitchen = samples.any_kitchen(seed, night_count, night_count + spare_recipes % 3)
+  house = Household(each(kitchen, samples.with_nights_out(kitchen, seed)), seed)
   possible = samples.every_menu(house.kitchen, house.kitchen.nights)
   if possible.is_empty() { return }
 

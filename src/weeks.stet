@@ -60,7 +60,7 @@ pub fn Week.of(kitchen: Kitchen, dinners: [Size]) -> Week? {
       week.accounts[i].follows(
         ingredient,
         kitchen.nightly_grams(dinners, i),
-        kitchen.first_half_size(),
+        kitchen.second_half_start(),
       )
     }
   }
@@ -79,9 +79,7 @@ pub fn Week.of(kitchen: Kitchen, dinners: [Size]) -> Week? {
   }
 
   if not is_valid(kitchen, dinners) { return none }
-  half = kitchen.first_half_size()
-  accounts = ledger.accounts(kitchen, dinners[..half], dinners[half..])
-  prove dinners[..half] + dinners[half..] == dinners
+  accounts = ledger.accounts(kitchen, dinners)
   prove every i, ingredient in kitchen.ingredients {
     if ingredient.is_excluded {
       accounts[i].used == 0 and accounts[i].thrown.sum() <= ingredient.stock

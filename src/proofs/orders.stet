@@ -237,11 +237,14 @@ proof fn sum_by_needs(needs: [Need], count: Size, f: fn(Int) -> Int) {
 
 // Any order's penalty is the fixed one and those of the needs.
 spec fn Puzzle.is_right(self) -> Bool {
-  (every need in @needs { need.is_for(@kitchen, @dinners) }) and every order: Menu {
-    if is_order_of(@kitchen, @dinners, order) {
-      week_penalty(@kitchen, @weight, order) == @fixed + penalties(@kitchen, @weight, order, @needs)
+  @dinners.size == @kitchen.dinner_count()
+    and (every need in @needs { need.is_for(@kitchen, @dinners) })
+    and every order: Menu {
+      if is_order_of(@kitchen, @dinners, order) {
+        week_penalty(@kitchen, @weight, order)
+          == @fixed + penalties(@kitchen, @weight, order, @needs)
+      }
     }
-  }
 }
 
 spec fn Puzzle.is_unavoidable(self, need: Need, least: Int) -> Bool {
@@ -253,10 +256,16 @@ spec fn Puzzle.is_unavoidable(self, need: Need, least: Int) -> Bool {
 }
 
 // The penalty is that for what has been thrown out, unless more than that is unavoidable.
-spec fn Puzzle.has_reached(self, need: Need, start: [Size], progress: Progress) -> Bool {
+spec fn Puzzle.has_reached(
+  self,
+  need: Need,
+  start: [Size],
+  night: Int,
+  progress: Progress,
+) -> Bool {
   opaque
   food = @kitchen.ingredients.get(need.ingredient) else return false
-  used = @kitchen.nightly_grams(start, need.ingredient)
+  used = @kitchen.nightly_grams(start, need.ingredient).slice(0, night) else return false
   so_far = food_penalty(food, @weight, need.grams.sum(), need.grams.sum() + progress.thrown)
   progress.fridge.is_right(food)
     and progress.fridge.used == used
@@ -265,9 +274,24 @@ spec fn Puzzle.has_reached(self, need: Need, start: [Size], progress: Progress) 
       or progress.penalty > so_far and @is_unavoidable(need, progress.penalty))
 }
 
-spec fn Puzzle.is_at(self, start: [Size], progress: [Progress]) -> Bool {
-  progress.size == @needs.size
-    and every i, need in @needs { @has_reached(need, start, progress[i]) }
+// The nights before `night` have passed, and `start` has their dinners.
+spec fn Puzzle.is_at(self, start: [Size], night: Int, progress: [Progress]) -> Bool {
+  0 <= night <= @kitchen.nights.size
+    and start.size == @kitchen.dinners_before(night)
+    and progress.size == @needs.size
+    and every i, need in @needs { @has_reached(need, start, night, progress[i]) }
+}
+
+// `night` comes next, and `at` is one of the dinners unless we're out then.
+spec fn Puzzle.is_next(self, start: [Size], night: Size, at: Size?) -> Bool {
+  night < @kitchen.nights.size
+    and start.size == @kitchen.dinners_before(night)
+    and (at is none) == (@kitchen.nights[night].minutes is none)
+    and if at is some(dinner) { dinner < @dinners.size }
+}
+
+spec fn Puzzle.extended(self, start: [Size], at: Size?) -> [Size] {
+  if at is some(i) and @dinners.get(i) is some(dinner) { start + [dinner] } else { start }
 }
 
 spec fn Puzzle.so_far(self, progress: [Progress]) -> Int {
@@ -299,21 +323,25 @@ proof fn need_only_grows(
   puzzle: Puzzle,
   need: Need,
   start: [Size],
+  night: Size,
   progress: Progress,
   order: Menu,
 ) {
   spec whole = penalty_for(puzzle.kitchen, puzzle.weight, order, need.ingredient)
 
-  require need.is_for(puzzle.kitchen, puzzle.dinners), puzzle.has_reached(need, start, progress)
+  require need.is_for(puzzle.kitchen, puzzle.dinners),
+    puzzle.has_reached(need, start, night, progress)
+  require start.size == puzzle.kitchen.dinners_before(night)
   require is_order_of(puzzle.kitchen, puzzle.dinners, order), start.is_prefix_of(order)
 
-  claim progress.penalty <= whole and (start != order or progress.penalty == whole)
+  claim progress.penalty <= whole
+    and (night < puzzle.kitchen.nights.size or progress.penalty == whole)
 
   food = puzzle.kitchen.ingredients[need.ingredient]
   used = puzzle.kitchen.nightly_grams(order, need.ingredient)
   need_is_like(puzzle.kitchen, puzzle.weight, puzzle.dinners, order, need)
-  prove used[..start.size] == puzzle.kitchen.nightly_grams(start, need.ingredient)
-  fridge.gone_grows(food, used, start.size)
+  prove used[..night] == puzzle.kitchen.nightly_grams(start, need.ingredient)[..night]
+  fridge.gone_grows(food, used, night)
   scores.penalty_grows(
     food,
     puzzle.weight,
@@ -326,6 +354,7 @@ proof fn need_only_grows(
 proof fn order_only_grows(
   puzzle: Puzzle,
   start: [Size],
+  night: Size,
   progress: [Progress],
   order: Menu,
   count: Size,
@@ -333,24 +362,25 @@ proof fn order_only_grows(
   spec so_far = progress[..count].sum(each => each.penalty)
   spec whole = penalties(puzzle.kitchen, puzzle.weight, order, puzzle.needs[..count])
 
-  require puzzle.is_at(start, progress), count <= progress.size
+  require puzzle.is_at(start, night, progress), count <= progress.size
   require every need in puzzle.needs { need.is_for(puzzle.kitchen, puzzle.dinners) }
   require is_order_of(puzzle.kitchen, puzzle.dinners, order), start.is_prefix_of(order)
 
-  claim so_far <= whole and (start != order or so_far == whole)
+  claim so_far <= whole and (night < puzzle.kitchen.nights.size or so_far == whole)
 
   decreases count
 
   if count > 0 {
-    order_only_grows(puzzle, start, progress, order, count - 1)
-    need_only_grows(puzzle, puzzle.needs[count - 1], start, progress[count - 1], order)
+    order_only_grows(puzzle, start, night, progress, order, count - 1)
+    need_only_grows(puzzle, puzzle.needs[count - 1], start, night, progress[count - 1], order)
   }
 }
 
-proof fn penalty_only_grows(puzzle: Puzzle, start: Menu, progress: [Progress]) {
-  require puzzle.is_right(), puzzle.is_at(start, progress)
+proof fn penalty_only_grows(puzzle: Puzzle, start: Menu, night: Size, progress: [Progress]) {
+  require puzzle.is_right(), puzzle.is_at(start, night, progress)
   claim puzzle.rules_out(start, puzzle.so_far(progress) - 1)
-  claim if is_order_of(puzzle.kitchen, puzzle.dinners, start) {
+  claim if night == puzzle.kitchen.nights.size
+      and is_order_of(puzzle.kitchen, puzzle.dinners, start) {
     week_penalty(puzzle.kitchen, puzzle.weight, start) == puzzle.so_far(progress)
   }
 
@@ -359,11 +389,11 @@ proof fn penalty_only_grows(puzzle: Puzzle, start: Menu, progress: [Progress]) {
       week_penalty(puzzle.kitchen, puzzle.weight, order) >= puzzle.so_far(progress)
     }
   } by {
-    order_only_grows(puzzle, start, progress, order, progress.size)
+    order_only_grows(puzzle, start, night, progress, order, progress.size)
   }
 
   if is_order_of(puzzle.kitchen, puzzle.dinners, start) {
-    order_only_grows(puzzle, start, progress, start, progress.size)
+    order_only_grows(puzzle, start, night, progress, start, progress.size)
   }
 }
 
