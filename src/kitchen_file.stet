@@ -141,6 +141,7 @@ fn name_and_value(line: Line, text: Str, problem: Problem) -> (Str, Str) {
 
 fn read_night(line: Line) -> Night {
   (name, time) = name_and_value(line, line.text, :bad_night)
+  if time == "out" { return Night { name, minutes: none } }
   Night { name, minutes: values.read_minutes(time) else fail line.error(:bad_minutes) }
 }
 

@@ -150,10 +150,20 @@ test "a name can't be listed twice, even in another case" {
   expect refusal("[recipe rice Pudding: 5 min]\nrice: 5 g") == (1, :repeated_name)
 }
 
+test "a night may be out, in lower case and in place of a time" {
+  expect parse("{sample}\n[nights]\nTuesday:{each("out", "  out  # at Grandma's")}").nights[1]
+    == Night { name: "Tuesday", minutes: none }
+  expect refusal("[nights]\nTuesday: {each("Out", "OUT", "out 5 min", "5 min, out", "")}")
+    == (2, :bad_minutes)
+  expect refusal("[recipe Soup: out]\nrice: 5 g") == (1, :bad_minutes)
+  expect refusal("[nights]\nMONDAY: out") == (2, :repeated_name)
+}
+
 test "a week has up to seven nights" {
-  six_more = "[nights]\n" + List.filled_by(6, i => "night {i}: 5 min\n").join("")
+  time = each("5 min", "out")
+  six_more = "[nights]\n" + List.filled_by(6, i => "night {i}: {time}\n").join("")
   expect refusal(six_more) is none
-  expect refusal(six_more + "another: 5 min") == (8, :too_many_nights)
+  expect refusal(six_more + "another: {each("5 min", "out")}") == (8, :too_many_nights)
 }
 
 test "a damaged file is read or refused, and never panics" (position: u16, new_byte: u8?) {
@@ -206,6 +216,8 @@ const pieces: List<Text> = [
   "\nrice: 999900 g\n",
   "\ncream: 1 g\n",
   "\n[pantry]\n",
+  "\n[nights]\nFriday: out\n",
+  ": out",
   "\n\u{2003}[exclude]\n",
   "\n[recipe Soup: 5 min]\n",
   "\n[ingredients]\nCrème [b]: 2: 5 g for 1\n[pantry]\nCRÈME [B]: 2: 5 g\n",

@@ -530,3 +530,145 @@ test "a bad life or date exits with 2, and names its line" with scenarios {
     )
   })
 }
+
+const night_out_text = """
+  [nights]
+  Monday: 20 min
+  Tuesday: out
+  Wednesday: 30 min
+  [ingredients]
+  cream: 300 g for 2.40
+  cabbage: 900 g for 1.80
+  bacon: 200 g for 2.50
+  pasta: 1 kg for 1.50, keeps
+  [pantry]
+  cabbage: 450 g
+  [recipe Creamy pasta: 20 min]
+  pasta: 400 g
+  cream: 200 g
+  [recipe Cabbage soup: 30 min]
+  cabbage: 450 g
+  cream: 100 g
+  [recipe Bacon and cabbage: 25 min]
+  cabbage: 400 g
+  bacon: 150 g
+  """
+
+const night_out_weeks = """
+  Pairings scored: 3. A score is spend + 3 x waste, and lower is better.
+
+  == Choice 1: spend 3.90, waste 0.00, score 3.90 ==
+
+  Dinners
+    Monday     Creamy pasta  20 of 20 min
+    Tuesday    out
+    Wednesday  Cabbage soup  30 of 30 min
+
+  Buy before Monday: 3.90
+    cream   1 x 300 g  2.40
+    pasta  1 x 1000 g  1.50
+
+  Buy before Wednesday: nothing
+
+  What will remain, in grams
+             stock  bought  used  left
+    pasta        0    1000   400   600  keeps
+    cream        0     300   300     0  finished
+    cabbage    450       0   450     0  finished
+
+  == Choice 2: spend 6.40, waste 1.53, score 10.99 ==
+
+  Dinners
+    Monday     Creamy pasta       20 of 20 min
+    Tuesday    out
+    Wednesday  Bacon and cabbage  25 of 30 min
+
+  Buy before Monday: 3.90
+    cream   1 x 300 g  2.40
+    pasta  1 x 1000 g  1.50
+
+  Buy before Wednesday: 2.50
+    bacon  1 x 200 g  2.50
+
+  What will remain, in grams
+             stock  bought  used  left
+    cream        0     300   200   100  spoils, worth 0.80
+    cabbage    450       0   400    50  spoils, worth 0.10
+    bacon        0     200   150    50  spoils, worth 0.63
+    pasta        0    1000   400   600  keeps
+
+  """
+
+test "a night out keeps its place, and has no dinner and no shopping list" with scenarios {
+  with_kitchen(night_out_text, () => {
+    expect run_command("kitchen -n 2") == CommandResult { stdout: night_out_weeks }
+  })
+}
+
+test "a night out can't be listed twice" with scenarios {
+  with_kitchen(night_out_text.replace("Wednesday", "tuesday"), () => {
+    expect run_command("kitchen")
+      == refused(2, "line 4, 'tuesday: 30 min': this name is already listed")
+  })
+}
+
+const aging_text = """
+  [nights]
+  Monday: out
+  Tuesday: 10 min
+  Wednesday: out
+  Thursday: 20 min
+  Friday: out
+  [ingredients]
+  mince: 500 g for 4.00, lasts 1 day
+  cream: 300 g for 3.00, lasts 0 days
+  eggs: 300 g for 3.00
+  [pantry]
+  cream: 100 g
+  eggs: 100 g, use by Wednesday
+  eggs: 100 g, use by Friday
+  [recipe Tacos: 10 min]
+  mince: 250 g
+  [recipe Meatballs: 20 min]
+  mince: 250 g
+  cream: 200 g
+  """
+
+const aging_weeks = """
+  Pairings scored: 2. A score is spend + 3 x waste, and lower is better.
+
+  == Choice 1: spend 11.00, waste 8.00, score 35.00 ==
+
+  Dinners
+    Monday     out
+    Tuesday    Tacos      10 of 10 min
+    Wednesday  out
+    Thursday   Meatballs  20 of 20 min
+    Friday     out
+
+  Buy before Tuesday: 4.00
+    mince  1 x 500 g  4.00
+
+  Buy before Thursday: 7.00
+    mince  1 x 500 g  4.00
+    cream  1 x 300 g  3.00
+
+  Throw out
+    after Monday     cream  100 g
+    after Wednesday  mince  250 g
+    after Wednesday  eggs   100 g
+    after Thursday   cream  100 g
+
+  What will remain, in grams
+           stock  bought  used  thrown  left
+    mince      0    1000   500     250   250  spoils, worth 4.00
+    cream    100     300   200     200     0  spoils, worth 2.00
+    eggs     200       0     0     100   100  spoils, worth 2.00
+
+  """
+
+test "food ages on a night out, even the week's first or final one" with scenarios {
+  with_kitchen(aging_text, () => {
+    expect run_command("kitchen") == CommandResult { stdout: aging_weeks }
+  })
+}

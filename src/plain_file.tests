@@ -73,7 +73,9 @@ fn name_and_value(line: Line, text: Str, problem: Problem) -> (Text, Text) {
 
 fn read_night(line: Line) -> Night {
   (name, time) = name_and_value(line, line.text, :bad_night)
-  Night { name, minutes: values.read_minutes(time) else fail line.error(:bad_minutes) }
+  minutes = values.read_minutes(time)
+  if minutes is none and time != "out" { fail line.error(:bad_minutes) }
+  Night { name, minutes }
 }
 
 fn read_ingredient(line: Line) -> Ingredient {

@@ -23,18 +23,25 @@ fn add_section(edit out: Text, title: Str, rows: Table) {
 fn add_dinners(edit out: Text, kitchen: Kitchen, week: Week) {
   var rows = Table([:left, :left, :right])
   for i, night in kitchen.nights {
-    recipe = kitchen.recipes[week.dinners[i]]
-    minutes = kitchen.cooking_times()[i]
     rows.add(night.name)
-    rows.add(recipe.name)
-    rows.add_ascii((edit cell) => cell.add("{recipe.minutes} of {minutes} min"))
+    if kitchen.dinner_on(week.dinners, i) is some(dinner) {
+      recipe = kitchen.recipes[dinner]
+      minutes = night.minutes else panic("a night out has no dinner")
+      rows.add(recipe.name)
+      rows.add_ascii((edit cell) => cell.add("{recipe.minutes} of {minutes} min"))
+    } else {
+      rows.add("out")
+      rows.add("")
+    }
   }
 
   add_section(edit out, "Dinners", rows)
 }
 
+// Adds the list for the half that begins with the dinner at `start`, unless it has no dinners.
 // `packages` has the number to buy of each of the kitchen's ingredients.
-fn add_shopping(edit out: Text, kitchen: Kitchen, night: Size, packages: [Size]) {
+fn add_shopping(edit out: Text, kitchen: Kitchen, start: Size, packages: [Size]) {
+  night = kitchen.night_of(start) else return
   var rows = Table([:left, :right, :right]), total = 0
   for i, ingredient in kitchen.ingredients {
     if packages[i] == 0 { continue }
@@ -105,11 +112,8 @@ fn add_week(edit out: Text, kitchen: Kitchen, weight: WasteWeight, number: Int, 
   out.add("\n== Choice {number}: {summary}, score {money(totals.score(weight))} ==\n")
   add_dinners(edit out, kitchen, week)
   add_shopping(edit out, kitchen, 0, week.accounts.map(account => account.first_packages))
-
   half = kitchen.first_half_size()
-  if half < kitchen.nights.size {
-    add_shopping(edit out, kitchen, half, week.accounts.map(account => account.second_packages))
-  }
+  add_shopping(edit out, kitchen, half, week.accounts.map(account => account.second_packages))
 
   thrown = thrown_rows(kitchen, week)
   if not thrown.is_empty() { add_section(edit out, "Throw out", thrown) }
