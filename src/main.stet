@@ -14,6 +14,7 @@ data Options {
   file: cli.File,
   weeks: WeekCount = 3,           // how many of the best weeks to print
   exclude: List<Text>,            // also exclude this ingredient
+  out: List<Text>,                // plan no dinner for this night
   waste_weight: WasteWeight = 3,  // how many times its price spoiled food counts for
   menus: MenuCount = 4000,        // how many menus to make for each half of the week
   rounds: RoundCount = 10,        // how many times to make menus and pair them
@@ -21,10 +22,11 @@ data Options {
 }
 
 Options is cli.Cli {
-  file as "KITCHEN", weeks as "-n --weeks", exclude as "-x --exclude NAME"
+  file as "KITCHEN", weeks as "-n --weeks", exclude as "-x --exclude NAME", out as "--out NIGHT"
 }
 
 type UnknownExclusion { name: Text }
+type UnknownNight { name: Text }
 
 fn exclude(edit kitchen: Kitchen, name: Str) {
   key = unicode.name_key(name)
@@ -33,9 +35,18 @@ fn exclude(edit kitchen: Kitchen, name: Str) {
   kitchen.ingredients[at].is_excluded = true
 }
 
+// Leaves the kitchen as if the night's line had said "out".
+fn mark_out(edit kitchen: Kitchen, name: Str) {
+  key = unicode.name_key(name)
+  edit night = kitchen.nights.first_where(each => unicode.name_key(each.name) == key)
+    else fail UnknownNight { name }
+  night.minutes = none
+}
+
 fn plan(options: Options) -> Text {
   var kitchen = kitchen_file.parse(io.read_text(options.file.path()))
   for name in options.exclude { exclude(edit kitchen, name) }
+  for name in options.out { mark_out(edit kitchen, name) }
 
   settings = Settings {
     weeks: options.weeks,
@@ -67,6 +78,9 @@ fn main() -> u8 {
       BadLine(line) => complain(2, "line {line.number}, '{line.text}': {line.problem.message}")
       UnknownExclusion(unknown) => {
         complain(2, "can't exclude '{unknown.name}', which isn't listed under [ingredients]")
+      }
+      UnknownNight(unknown) => {
+        complain(2, "can't be out on '{unknown.name}', which isn't listed under [nights]")
       }
       Refusal(:no_nights) => complain(2, "no nights are listed under [nights]")
       Refusal(:out_every_night) => complain(2, "we're out every night, so there's nothing to plan")

@@ -672,3 +672,234 @@ test "food ages on a night out, even the week's first or final one" with scenari
     expect run_command("kitchen") == CommandResult { stdout: aging_weeks }
   })
 }
+
+const twice_out_text = """
+  [nights]
+  Monday: 40 min
+  Tuesday: 25 min
+  Wednesday: 20 min
+  Thursday: 35 min
+  Friday: 30 min
+  Saturday: 90 min
+  Sunday: 45 min
+  [ingredients]
+  cream: 300 g for 2.40
+  cabbage: 900 g for 1.80
+  bacon: 200 g for 2.50
+  pasta: 1 kg for 1.50, keeps
+  [recipe Creamy pasta: 20 min]
+  pasta: 400 g
+  cream: 200 g
+  [recipe Cabbage soup: 30 min]
+  cabbage: 450 g
+  cream: 100 g
+  [recipe Bacon and cabbage: 25 min]
+  cabbage: 400 g
+  bacon: 150 g
+  [recipe Pasta bake: 45 min]
+  pasta: 500 g
+  bacon: 50 g
+  cream: 150 g
+  [recipe Cabbage rolls: 60 min]
+  cabbage: 600 g
+  bacon: 200 g
+  """
+
+const twice_out_weeks = """
+  Pairings scored: 10. A score is spend + 3 x waste, and lower is better.
+
+  == Choice 1: spend 14.90, waste 1.90, score 20.60 ==
+
+  Dinners
+    Monday     out
+    Tuesday    Bacon and cabbage  25 of 25 min
+    Wednesday  Creamy pasta       20 of 20 min
+    Thursday   out
+    Friday     Cabbage soup       30 of 30 min
+    Saturday   Cabbage rolls      60 of 90 min
+    Sunday     Pasta bake         45 of 45 min
+
+  Buy before Tuesday: 8.20
+    cream     1 x 300 g  2.40
+    cabbage   1 x 900 g  1.80
+    bacon     1 x 200 g  2.50
+    pasta    1 x 1000 g  1.50
+
+  Buy before Saturday: 6.70
+    cream    1 x 300 g  2.40
+    cabbage  1 x 900 g  1.80
+    bacon    1 x 200 g  2.50
+
+  What will remain, in grams
+             stock  bought  used  left
+    cream        0     600   450   150  spoils, worth 1.20
+    cabbage      0    1800  1450   350  spoils, worth 0.70
+    pasta        0    1000   900   100  keeps
+    bacon        0     400   400     0  finished
+
+  """
+
+test "--out can be repeated, in any case, and the first half gets the odd dinner" with scenarios {
+  with_kitchen(twice_out_text, () => {
+    expect run_command("kitchen --out monday --out THURSDAY")
+      == CommandResult { stdout: twice_out_weeks }
+  })
+}
+
+const one_dinner_text = """
+  [nights]
+  Friday: out
+  Saturday: 45 min
+  Sunday: out   # at Grandma's
+  [ingredients]
+  cream: 300 g for 2.40
+  cabbage: 900 g for 1.80
+  bacon: 200 g for 2.50
+  pasta: 1 kg for 1.50, keeps
+  [pantry]
+  cream: 150 g
+  [recipe Creamy pasta: 20 min]
+  pasta: 400 g
+  cream: 200 g
+  [recipe Pasta bake: 45 min]
+  pasta: 500 g
+  bacon: 50 g
+  cream: 150 g
+  """
+
+const one_dinner_weeks = """
+  Pairings scored: 2. A score is spend + 3 x waste, and lower is better.
+
+  == Choice 1: spend 4.00, waste 1.88, score 9.64 ==
+
+  Dinners
+    Friday    out
+    Saturday  Pasta bake  45 of 45 min
+    Sunday    out
+
+  Buy before Saturday: 4.00
+    bacon   1 x 200 g  2.50
+    pasta  1 x 1000 g  1.50
+
+  What will remain, in grams
+           stock  bought  used  left
+    bacon      0     200    50   150  spoils, worth 1.88
+    pasta      0    1000   500   500  keeps
+    cream    150       0   150     0  finished
+
+  """
+
+test "a night that's already out stays out, and one dinner has one list" with scenarios {
+  with_kitchen(one_dinner_text, () => {
+    expect run_command("kitchen --out Friday -n 1") == CommandResult { stdout: one_dinner_weeks }
+  })
+}
+
+const tight_night_text = """
+  [nights]
+  Monday: 30 min
+  Tuesday: 20 min
+  Wednesday: 5 min
+  Thursday: 60 min
+  [ingredients]
+  cream: 300 g for 2.40
+  cabbage: 900 g for 1.80
+  bacon: 200 g for 2.50
+  pasta: 1 kg for 1.50, keeps
+  [pantry]
+  bacon: 100 g
+  [recipe Creamy pasta: 20 min]
+  pasta: 400 g
+  cream: 200 g
+  [recipe Cabbage soup: 30 min]
+  cabbage: 450 g
+  cream: 100 g
+  [recipe Bacon and cabbage: 25 min]
+  cabbage: 400 g
+  bacon: 150 g
+  [recipe Pasta bake: 45 min]
+  pasta: 500 g
+  bacon: 50 g
+  cream: 150 g
+  [recipe Cabbage rolls: 60 min]
+  cabbage: 450 g
+  """
+
+const tight_night_weeks = """
+  Pairings scored: 3. A score is spend + 3 x waste, and lower is better.
+
+  == Choice 1: spend 5.70, waste 0.00, score 5.70 ==
+
+  Dinners
+    Monday     Cabbage soup   30 of 30 min
+    Tuesday    Creamy pasta   20 of 20 min
+    Wednesday  out
+    Thursday   Cabbage rolls  60 of 60 min
+
+  Buy before Monday: 5.70
+    cream     1 x 300 g  2.40
+    cabbage   1 x 900 g  1.80
+    pasta    1 x 1000 g  1.50
+
+  Buy before Thursday: nothing
+
+  What will remain, in grams
+             stock  bought  used  left
+    pasta        0    1000   400   600  keeps
+    cream        0     300   300     0  finished
+    cabbage      0     900   900     0  finished
+
+  """
+
+test "a night that no recipe is quick enough for can be out" with scenarios {
+  with_kitchen(tight_night_text, () => {
+    expect run_command("kitchen --out Wednesday -x bacon")
+      == CommandResult { stdout: tight_night_weeks }
+  })
+}
+
+test "only the nights on which we cook count toward an impossible week" with scenarios {
+  nights = "Tuesday: 20 min\nWednesday: 20 min\nThursday: out"
+  with_kitchen(night_out_text.replace("Tuesday: out\nWednesday: 30 min", nights), () => {
+    expect run_command("kitchen --out Tuesday") == refused(
+      1,
+      "no week is possible: 2 nights have 20 min or less, and 1 allowed recipe is that quick",
+    )
+  })
+}
+
+test "being out on a night that isn't listed, or on every night, exits with 2" with scenarios {
+  with_kitchen(night_out_text, () => {
+    name = each("Friday", "Mon")
+    expect run_command("kitchen --out {name}")
+      == refused(2, "can't be out on '{name}', which isn't listed under [nights]")
+
+    nothing_to_plan = refused(2, "we're out every night, so there's nothing to plan")
+    expect run_command("kitchen --out Monday --out Wednesday") == nothing_to_plan
+    scenarios.write_file("kitchen", night_out_text.replace("Wednesday: 30 min", ""))
+    expect run_command("kitchen --out Monday") == nothing_to_plan
+    scenarios.write_file("kitchen", "[nights]\nMonday: out")
+    expect run_command("kitchen") == nothing_to_plan
+  })
+}
+
+test "--out prints what writing 'out' does, for any choice of nights" with scenarios {
+  var written = copy dated_text, options = ""
+  for line in dated_text.lines()[1..5] {
+    if each(true, false) { continue }
+    name = line.cut(':').0
+    written = written.replace(line, "{name}: out")
+    options.add(" --out {name.upper_ascii()}")
+  }
+
+  with_kitchen(dated_text, () => {
+    marked = run_command("kitchen{options}")
+    expect marked.exit_code == if written.count(": out") == 4 { 2 } else { 0 }
+    scenarios.write_file("kitchen", written)
+    expect run_command("kitchen") == marked and run_command("kitchen{options}") == marked
+  })
+}
+
+test "--help lists --out" with scenarios {
+  with_kitchen("", () => { expect run_command("--help").stdout.contains("--out NIGHT") })
+}
