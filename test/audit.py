@@ -35,7 +35,8 @@ def read_kitchen(text):
     for heading, body in re.findall(r"^\[(.*)\]\n([^[]*)", re.sub("#.*", "", text), re.M):
         pairs = re.findall(r"(.+): (.+)", body)
         if heading == "nights":
-            kitchen.nights.update((name, int(time.split()[0])) for name, time in pairs)
+            for name, time in pairs:
+                kitchen.nights[name] = None if time == "out" else int(time.split()[0])
         elif heading == "ingredients":
             for name, value in pairs:
                 pattern = r"(.+) for ([\d.]+)(, keeps)?(?:, lasts (\d+) days?)?"
@@ -92,6 +93,12 @@ def waste_of(food, diary):
     return 0 if food.keeps else -(-(sum(diary.thrown) + diary.left) * food.price // food.package)
 
 
+def by_night(kitchen, portions):
+    """Given each dinner's portions, returns each listed night's. A night out uses nothing."""
+    rest = iter(portions)
+    return [Counter() if time is None else next(rest) for time in kitchen.nights.values()]
+
+
 def audit_order(kitchen, waste_weight, dinners):
     """Tries every other order of the dinners, on the ingredients that have a last night."""
     recipes = [kitchen.recipes[dinner] for dinner in dinners]
@@ -111,26 +118,32 @@ def audit_order(kitchen, waste_weight, dinners):
         return sum(diary.bought) * food.price + waste_weight * waste_of(food, diary)
 
     def score(order):
-        return sum(food_score(name, tuple(each[name] for _, each in order)) for name in aging)
+        menu = by_night(kitchen, (portions for _, portions in order))
+        return sum(food_score(name, tuple(each[name] for each in menu)) for name in aging)
 
     printed = score(recipes)
+    times = [time for time in kitchen.nights.values() if time is not None]
     for order in itertools.permutations(recipes):
-        if all(minutes <= time for (minutes, _), time in zip(order, kitchen.nights.values())):
+        if all(minutes <= time for (minutes, _), time in zip(order, times)):
             assert score(order) >= printed, f"{dinners} has a better order"
 
 
 def audit_week(kitchen, waste_weight, text):
     """Shops and cooks as the week says, and returns its score and its set of dinners."""
     (summary, _), (_, rows), *trips, (_, remains) = map(read_section, text.strip().split("\n\n"))
-    nights, dinners = [row[0] for row in rows], [row[1] for row in rows]
+    nights = [row[0] for row in rows]
     assert nights == list(kitchen.nights)
+    home = [at for at, night in enumerate(nights) if kitchen.nights[night] is not None]
+    assert all(row[1:] == ["out"] for at, row in enumerate(rows) if at not in home)
+    dinners = [rows[at][1] for at in home]
     assert len(set(dinners)) == len(dinners), "a dinner repeats"
-    for night, dinner in zip(nights, dinners):
+    for night, dinner, time in (rows[at] for at in home):
         minutes, portions = kitchen.recipes[dinner]
+        assert time == f"{minutes} of {kitchen.nights[night]} min"
         assert minutes <= kitchen.nights[night], f"{dinner} is too slow"
         assert not kitchen.excluded & set(portions), f"{dinner} has an excluded ingredient"
 
-    menu = [kitchen.recipes[dinner][1] for dinner in dinners]
+    menu = by_night(kitchen, (kitchen.recipes[dinner][1] for dinner in dinners))
     in_house = set().union(kitchen.pantry, *menu) - kitchen.excluded
     diaries = {
         name: cook(food, kitchen.pantry.get(name, []), [portions[name] for portions in menu])
@@ -147,17 +160,17 @@ def audit_week(kitchen, waste_weight, text):
     if throw_out:
         assert trips.pop() == ("Throw out", throw_out)
 
-    half, spend = (len(nights) + 1) // 2, 0
-    halves = [(0, half), (half, len(nights))][: len(nights)]
+    odd_half, spend = (len(home) + 1) // 2, 0
+    halves = [home[:odd_half], home[odd_half:]][: len(home)]
     assert len(trips) == len(halves)
-    for (start, end), (title, rows) in zip(halves, trips):
+    for half, (title, rows) in zip(halves, trips):
         expected = [
             (name, f"{count} x {kitchen.foods[name].package} g", count * kitchen.foods[name].price)
             for name, diary in diaries.items()
-            if (count := sum(diary.bought[start:end]))
+            if (count := sum(diary.bought[at] for at in half))
         ]
         assert [(name, amount, cents(cost)) for name, amount, cost in rows] == expected
-        assert title.startswith(f"Buy before {nights[start]}: ")
+        assert title.startswith(f"Buy before {nights[half[0]]}: ")
         assert cents(title.split()[-1]) == sum(cost for _, _, cost in expected)
         spend += cents(title.split()[-1])
 
@@ -195,6 +208,17 @@ def audit(text, week_count, *options, waste_weight=3, excluded=()):
     weeks = output.split("\n== ")[1:]
     scores, sets = zip(*(audit_week(kitchen, waste_weight, week) for week in weeks))
     assert len(set(sets)) == len(sets) == week_count and list(scores) == sorted(scores)
+    return output
+
+
+def audit_nights_out(text, nights, week_count, *options):
+    """Audits the file with these nights written as out, and expects the same plans from --out."""
+    written = re.sub(rf"(?m)^({'|'.join(nights)}): \d+ min$", r"\1: out", text)
+    output = audit(written, week_count, *options)
+    pathlib.Path("kitchen.txt").write_text(text)
+    command = [os.environ["PROGRAM"], "kitchen.txt", "--weeks", str(week_count), *options]
+    command += [f"--out={night.upper()}" for night in nights]
+    assert subprocess.check_output(command, text=True) == output
 
 
 def random_kitchen(food_count, recipe_count, max_grams=1000, max_cents=900, night_count=7):
@@ -237,6 +261,14 @@ def audit_mixed_kitchens():
             audit(each, 4, "--menus", "300", waste_weight=waste_weight, excluded=["food 5"])
 
 
+def audit_every_way_to_be_out():
+    """Tries each choice of one to six nights out of seven, with food that goes off."""
+    for count in range(1, 7):
+        for case, nights in enumerate(itertools.combinations(range(7), count)):
+            text = with_lives(random_kitchen(10 + case, 80), range(5))
+            audit_nights_out(text, [f"night {i}" for i in nights], 4, "--menus", "300")
+
+
 def check_lost_output():
     """A write that fails is reported, but a closed pipe ends it quietly, as it does other tools."""
     command = [os.environ["PROGRAM"], DEMO]
@@ -255,4 +287,5 @@ if __name__ == "__main__":
     audit(random_kitchen(80, 200), 20, "--menus", "1000")
     audit(random_kitchen(30, 40, max_grams=1_000_000, max_cents=100_000_000), 5, "--menus", "500")
     audit_mixed_kitchens()
+    audit_every_way_to_be_out()
     check_lost_output()

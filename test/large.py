@@ -5,10 +5,11 @@ import subprocess
 import sys
 
 sys.dont_write_bytecode = True
-from audit import DEMO, audit, random_kitchen, with_lives
+from audit import DEMO, audit, audit_nights_out, random_kitchen, with_lives
 from kitchens import FRIDGE_LIVES, keen_cook, many_foods
 
 for text in [keen_cook(), with_lives(keen_cook(), FRIDGE_LIVES), with_lives(keen_cook(), [0, 1])]:
+    audit_nights_out(text, ["Wednesday"], 10)
     audit(text, 10)
 
     # `stet test` has only one thread, so threads are tried here, on the file that audit wrote.
@@ -18,6 +19,7 @@ for text in [keen_cook(), with_lives(keen_cook(), FRIDGE_LIVES), with_lives(keen
 
 audit(random_kitchen(1000, 5000), 100)
 audit(with_lives(random_kitchen(1000, 5000), FRIDGE_LIVES), 5)
+audit_nights_out(with_lives(random_kitchen(1000, 5000), FRIDGE_LIVES), ["night 3"], 5)
 audit(DEMO.read_text(), 3, "--rounds", "100")
 
 # The jars of these ingredients take more columns than a 16-bit lane can number.
