@@ -99,12 +99,19 @@ pub type Orders {
   pub readonly kitchen: read Kitchen,
   pub readonly weight: WasteWeight,
   pub readonly matter: Bool,  // If nothing has a last night, no order has a penalty.
-  places: List<Size>,         // for each ingredient, where it was last in a list of needs
+  pub readonly dinner_count: Size,
+  places: List<Size>,  // for each ingredient, where it was last in a list of needs
 }
-  claim @matter == @kitchen.ages()
+  claim @matter == @kitchen.ages() and @dinner_count == @kitchen.dinner_count()
 
 pub fn Orders.new(kitchen: Kitchen, weight: WasteWeight) -> Orders {
-  Orders { kitchen, weight, matter: kitchen.ages(), places: [] }
+  Orders {
+    kitchen,
+    weight,
+    matter: kitchen.ages(),
+    dinner_count: kitchen.dinner_count(),
+    places: [],
+  }
 }
 
 inline fn add_portion(edit needs: List<Need>, edit places: [Size], at: Size, portion: Portion) {
@@ -335,7 +342,7 @@ fn Puzzle.complete(self, night: Size, progress: [Progress], so_far: Int, edit at
 // Returns the best order that fits the nights, unless its penalty is over the limit. If the dinners
 // are in a best order already, they stay in it.
 pub fn Orders.best(edit self, dinners: [Size], limit: Int) -> Order? {
-  require dinners.size == @kitchen.dinner_count()
+  require dinners.size == @dinner_count
   claim @kitchen == old @kitchen and @weight == old @weight
   claim if result is some(order) {
     is_order_of(@kitchen, dinners, order.dinners)
