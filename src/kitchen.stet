@@ -1,4 +1,5 @@
 // What the family tells us: their nights, what the shop sells, what they have and what they cook.
+part proofs/kitchen
 
 pub const max_nights = 7
 
@@ -73,12 +74,23 @@ pub fn Kitchen.dinner_count(self) -> Size { @nights.count(night => not night.is_
 pub fn Kitchen.first_half_size(self) -> Size { @dinner_count().ceil_div(2) }
 
 // Returns the minutes that we have for each of the week's dinners.
-pub fn Kitchen.cooking_times(self) -> List<Size> { @nights.filter_map(night => night.minutes) }
+pub fn Kitchen.cooking_times(self) -> List<Size> {
+  claim result.size == @dinner_count()
+
+  @nights.filter_map(night => night.minutes)
+}
 
 // Returns the night on which a week's dinner at this position is cooked, or none if it has fewer.
 pub fn Kitchen.night_of(self, at: Size) -> Size? {
+  claim (result is not none) == (at < @dinner_count())
+  claim if result is some(night) {
+    night < @nights.size and @nights[night].minutes is not none and @dinners_before(night) == at
+  }
+
   var earlier = 0
   for night, each in @nights {
+    invariant earlier == @dinners_before(night) <= at
+
     if each.is_out() { continue }
     if earlier == at { return night }
     earlier += 1
@@ -88,10 +100,17 @@ pub fn Kitchen.night_of(self, at: Size) -> Size? {
 }
 
 // Returns the night before which we shop for the second half, or the week's end if we never do.
-pub fn Kitchen.second_half_start(self) -> Size { @night_of(@first_half_size()) else @nights.size }
+pub fn Kitchen.second_half_start(self) -> Size {
+  claim result <= @nights.size and @dinners_before(result) == @first_half_size()
+
+  @night_of(@first_half_size()) else @nights.size
+}
 
 // Returns which of a week's dinners is cooked on this night, or none if we're out.
 pub fn Kitchen.dinner_on(self, dinners: [Size], night: Size) -> Size? {
+  claim night < @nights.size and (result is none) == (@nights[night].minutes is none)
+  claim result is none or result == dinners.get(@dinners_before(night))
+
   if @nights[night].is_out() { return none }
   dinners[@nights[..night].count(earlier => not earlier.is_out())]
 }
@@ -117,6 +136,8 @@ pub spec fn Kitchen.dinners_before(self, night: Int) -> Int {
 // The amount of one ingredient that each listed night uses. A night out is a day like any other,
 // on which nothing is used.
 pub spec fn Kitchen.nightly_grams(self, dinners: [Size], ingredient: Int) -> [Int] {
+  opaque
+
   claim result.size == @nights.size and every grams in result { grams >= 0 }
 
   range_list(0, @nights.size).map(night => {

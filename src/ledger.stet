@@ -113,6 +113,11 @@ proof fn ageless_account_follows(food: Ingredient, used: [Int], half: Size, foun
 
 // Returns the grams of each ingredient that each listed night uses.
 fn grams_by_night(kitchen: Kitchen, dinners: [Size]) -> List<List<Size>> {
+  claim result.size == kitchen.nights.size and every night, used in result {
+    used.size == kitchen.ingredients.size
+      and every i, grams in used { grams == kitchen.nightly_grams(dinners, i)[night] }
+  }
+
   List.filled_by(kitchen.nights.size, night => match kitchen.dinner_on(dinners, night) {
     some(dinner) => kitchen.grams_used([dinner])
     none => kitchen.grams_used([])
@@ -145,6 +150,11 @@ pub fn accounts(kitchen: Kitchen, dinners: [Size]) -> List<Account> {
       found.push(aging_account(ingredient, used, half))
     } else {
       found.push(account(ingredient, first_used[i], second_used[i]))
+      proof kitchen.week_adds_up(dinners, i)
+      proof kitchen.nights_add_up(dinners, i, half, grams => grams)
+      prove exact[..half].sum() == first_used[i]
+      prove first_used[i] + second_used[i] == kitchen.exact_grams(dinners, i)
+      prove exact[half..].sum() == second_used[i]
       proof ageless_account_follows(ingredient, exact, half, found[i])
     }
   }

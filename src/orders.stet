@@ -59,9 +59,13 @@ fn penalty(food: Ingredient, weight: WasteWeight, used: Size, thrown: Size) -> I
 // Returns an ingredient's penalty, if it's easy to see that every order has the same.
 fn fixed_penalty(food: Ingredient, weight: WasteWeight, need: Need) -> Int? {
   claim every used: List<Int> {
-    if result is some(amount) and need.is_like(used) { amount == penalty_of(food, weight, used) }
+    if result is some(amount) and need.is_like(food, used) {
+      amount == penalty_of(food, weight, used)
+    }
   } by {
-    if food.stock == 0 and need.is_like(used) { own_packages_fix_it(food, weight, need, used) }
+    if food.stock == 0 and need.is_like(food, used) {
+      own_packages_fix_it(food, weight, need, used)
+    }
   }
 
   if food.stock > 0 { return none }
@@ -82,9 +86,9 @@ fn fixed_penalty(food: Ingredient, weight: WasteWeight, need: Need) -> Int? {
 fn least_penalty(food: Ingredient, weight: WasteWeight, need: Need) -> Int {
   claim result >= 0
   claim every used: List<Int> {
-    if need.is_like(used) { result <= penalty_of(food, weight, used) }
+    if need.is_like(food, used) { result <= penalty_of(food, weight, used) }
   } by {
-    if need.is_like(used) { few_dinners_share(food, weight, need, used) }
+    if need.is_like(food, used) { few_dinners_share(food, weight, need, used) }
   }
 
   dinners = need.grams.count(grams => grams > 0)
@@ -253,6 +257,7 @@ inline fn Puzzle.advance(
   food = @kitchen.ingredients[need.ingredient]
   grams = if at is some(dinner) { need.grams[dinner] } else { 0 }
   var now = Progress { ..before, fridge: before.fridge.after(food, night, grams) }
+  proof @kitchen.starts_alike(start, @extended(start, at), need.ingredient, night)
   prove now.fridge.used
     == @kitchen.nightly_grams(@extended(start, at), need.ingredient)[..night + 1]
   if now.fridge.gone > before.fridge.gone + grams {
@@ -314,6 +319,7 @@ fn Puzzle.complete(self, night: Size, progress: [Progress], so_far: Int, edit at
     return
   }
 
+  proof @kitchen.dinners_go_on(night)
   var next = copy progress
   minutes = @kitchen.nights[night].minutes else {
     // Food ages while we're out.

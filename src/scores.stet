@@ -287,8 +287,10 @@ pub fn upper_bound(kitchen: Kitchen, weight: WasteWeight) -> i128 {
   claim every dinners: Menu {
     if dinners.size <= kitchen.dinner_count() { week_score(kitchen, weight, dinners) <= result }
   } by {
-    score_is_base_and_penalty(kitchen, weight, dinners)
-    if dinners.size <= kitchen.dinner_count() { penalty_is_limited(kitchen, weight, dinners) }
+    if dinners.size <= kitchen.dinner_count() {
+      score_is_base_and_penalty(kitchen, weight, dinners)
+      penalty_is_limited(kitchen, weight, dinners)
+    }
   }
 
   most_in_a_dinner = kitchen.most_in_a_dinner()

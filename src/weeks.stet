@@ -35,6 +35,21 @@ pub spec fn keeps_rules(kitchen: Kitchen, dinners: [Size]) -> Bool {
   }
 }
 
+// What that means on the calendar: we get one dinner on each night that we're home, in the time
+// that we have then, none on a night out, and never the same one twice.
+pub proof fn nights_are_served(kitchen: Kitchen, dinners: [Size], night: Size, other: Size) {
+  require keeps_rules(kitchen, dinners), night < kitchen.nights.size, other < kitchen.nights.size
+  claim match kitchen.nights[night].minutes {
+    none => kitchen.dinner_on(dinners, night) is none
+    some(minutes) => kitchen.dinner_on(dinners, night) is some(dinner)
+      and kitchen.recipes[dinner].minutes <= minutes
+      and (other == night or kitchen.dinner_on(dinners, other) != dinner)
+  }
+
+  kitchen.dinners_go_on(night)
+  kitchen.dinners_go_on(other)
+}
+
 fn is_valid(kitchen: Kitchen, dinners: [Size]) -> Bool {
   claim result == keeps_rules(kitchen, dinners)
 
@@ -80,6 +95,12 @@ pub fn Week.of(kitchen: Kitchen, dinners: [Size]) -> Week? {
 
   if not is_valid(kitchen, dinners) { return none }
   accounts = ledger.accounts(kitchen, dinners)
+  prove every i in 0..kitchen.ingredients.size {
+    kitchen.nightly_grams(dinners, i).sum() == kitchen.exact_grams(dinners, i)
+  } by {
+    kitchen.week_adds_up(dinners, i)
+  }
+
   prove every i, ingredient in kitchen.ingredients {
     if ingredient.is_excluded {
       accounts[i].used == 0 and accounts[i].thrown.sum() <= ingredient.stock

@@ -66,12 +66,15 @@ spec fn Need.is_for(self, kitchen: Kitchen, dinners: [Size]) -> Bool {
     }
 }
 
-// `used` has the same amounts in some order, and leaves out the spare places.
-spec fn Need.is_like(self, used: [Int]) -> Bool {
+// `used` has the totals that it would with the same amounts on any nights, and nothing on the rest.
+spec fn Need.is_like(self, food: Ingredient, used: [Int]) -> Bool {
   opaque
-  used.size <= max_nights
-    and is_permutation(used, as_ints(@grams)[..used.size])
-    and every at in used.size..max_nights { @grams[at] == 0 }
+  fridge.are_grams(used)
+    and used.sum() == @grams.sum()
+    and used.count(grams => grams > 0) == @grams.count(grams => grams > 0)
+    and (food.stock > 0
+      or used.sum(grams => fridge.exact_end(food, grams))
+        == as_ints(@grams).sum(grams => fridge.exact_end(food, grams)))
 }
 
 proof fn need_is_like(kitchen: Kitchen, weight: Int, dinners: [Size], order: [Size], need: Need) {
@@ -79,39 +82,50 @@ proof fn need_is_like(kitchen: Kitchen, weight: Int, dinners: [Size], order: [Si
 
   require is_order_of(kitchen, dinners, order), need.is_for(kitchen, dinners)
 
-  claim need.is_like(used) and used.sum() == need.grams.sum()
-  claim used.size <= max_nights and every grams in used { 0 <= grams <= 1 << 56 }
+  claim need.is_like(kitchen.ingredients[need.ingredient], used) and used.sum() == need.grams.sum()
   claim penalty_for(kitchen, weight, order, need.ingredient)
     == penalty_of(kitchen.ingredients[need.ingredient], weight, used)
 
-  order_is_a_permutation(kitchen, dinners, order)
-  permutation_map(order, dinners, dinner => kitchen.exact_grams([dinner], need.ingredient))
-  prove as_ints(need.grams)[..used.size] == kitchen.nightly_grams(dinners, need.ingredient)
-  sums_are_alike(need, used, grams => grams)
+  food = kitchen.ingredients[need.ingredient]
+  kitchen.week_adds_up(order, need.ingredient)
+  sums_are_alike(kitchen, dinners, order, need, grams => grams)
+  sums_are_alike(kitchen, dinners, order, need, grams => Int(grams > 0))
+  if food.stock == 0 {
+    sums_are_alike(kitchen, dinners, order, need, grams => fridge.exact_end(food, grams))
+  }
 }
 
-proof fn sums_are_alike(need: Need, used: [Int], f: fn(Int) -> Int) {
-  require need.is_like(used), f(0) == 0
-  claim fridge.are_grams(used)
-    and used.size <= max_nights
-    and used.sum(f) == as_ints(need.grams).sum(f)
+proof fn sums_are_alike(
+  kitchen: Kitchen,
+  dinners: [Size],
+  order: [Size],
+  need: Need,
+  f: fn(Int) -> Int,
+) {
+  require is_order_of(kitchen, dinners, order), need.is_for(kitchen, dinners), f(0) == 0
+  claim kitchen.nightly_grams(order, need.ingredient).sum(f) == as_ints(need.grams).sum(f)
 
   all = as_ints(need.grams)
-  sum_bounds(all[used.size..], f, 0, 0)
+  kitchen.nights_add_up(order, need.ingredient, kitchen.nights.size, f)
+  order_is_a_permutation(kitchen, dinners, order)
+  prove kitchen.nightly_grams(order, need.ingredient).sum(f)
+    == order.sum(dinner => f(kitchen.exact_grams([dinner], need.ingredient)))
+  prove order.sum(dinner => f(kitchen.exact_grams([dinner], need.ingredient)))
+    == dinners.sum(dinner => f(kitchen.exact_grams([dinner], need.ingredient)))
+  prove all[..dinners.size] == dinners.map(dinner => kitchen.exact_grams([dinner], need.ingredient))
+  sum_bounds(all[dinners.size..], f, 0, 0)
 }
 
 proof fn own_packages_fix_it(food: Ingredient, weight: WasteWeight, need: Need, used: [Int]) {
   spec most = as_ints(need.grams).sum(grams => fridge.exact_end(food, grams))
 
-  require need.is_like(used), food.stock == 0
+  require need.is_like(food, used), food.stock == 0
 
   claim if most - need.grams.sum() < food.package { penalty_of(food, weight, used) == 0 }
   claim if food.lasts == 0 {
     penalty_of(food, weight, used) == food_penalty(food, weight, need.grams.sum(), most)
   }
 
-  sums_are_alike(need, used, grams => grams)
-  sums_are_alike(need, used, grams => fridge.exact_end(food, grams))
   fridge.own_packages_are_most(food, used)
   fridge.gone_grows(food, used, 0)
   fridge.ends_are_in_order(food, most, used.sum())
@@ -125,15 +139,13 @@ proof fn few_dinners_share(food: Ingredient, weight: WasteWeight, need: Need, us
   spec more = (dinners - 1) / (food.life() + 1)
   spec least = fridge.exact_end(food, 1) + more * food.package
 
-  require need.is_like(used)
+  require need.is_like(food, used)
 
   claim penalty_of(food, weight, used) >= 0
   claim if dinners > food.life() + 1 {
     food_penalty(food, weight, need.grams.sum(), least) <= penalty_of(food, weight, used)
   }
 
-  sums_are_alike(need, used, grams => grams)
-  sums_are_alike(need, used, grams => Int(grams > 0))
   fridge.gone_grows(food, used, 0)
   if food.lasts is some(days) and dinners > days + 1 {
     cooked = fridge.exact_cooked(food, used)
@@ -340,7 +352,7 @@ proof fn need_only_grows(
   food = puzzle.kitchen.ingredients[need.ingredient]
   used = puzzle.kitchen.nightly_grams(order, need.ingredient)
   need_is_like(puzzle.kitchen, puzzle.weight, puzzle.dinners, order, need)
-  prove used[..night] == puzzle.kitchen.nightly_grams(start, need.ingredient)[..night]
+  puzzle.kitchen.starts_alike(start, order, need.ingredient, night)
   fridge.gone_grows(food, used, night)
   scores.penalty_grows(
     food,

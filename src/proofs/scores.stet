@@ -51,8 +51,10 @@ pub proof fn penalty_is_never_negative(
   dinners: [Size],
   i: Int,
 ) {
+  require dinners.size <= kitchen.dinner_count()
   claim penalty_for(kitchen, weight, dinners, i) >= 0
 
+  kitchen.week_adds_up(dinners, i)
   if kitchen.ingredients.get(i) is some(food) {
     used = kitchen.nightly_grams(dinners, i)
     fridge.gone_grows(food, used, 0)
@@ -62,10 +64,11 @@ pub proof fn penalty_is_never_negative(
 
 // There's no penalty for food that has no last night, or that no dinner uses.
 pub proof fn penalty_is_zero(kitchen: Kitchen, weight: WasteWeight, dinners: [Size], i: Size) {
-  require i < kitchen.ingredients.size
+  require i < kitchen.ingredients.size, dinners.size <= kitchen.dinner_count()
   require not kitchen.ingredients[i].ages() or kitchen.exact_grams(dinners, i) == 0
   claim penalty_for(kitchen, weight, dinners, i) == 0
 
+  kitchen.week_adds_up(dinners, i)
   (food, used) = (kitchen.ingredients[i], kitchen.nightly_grams(dinners, i))
   if food.ages() {
     fridge.unused_food_is_stock(food, used)
@@ -76,6 +79,7 @@ pub proof fn penalty_is_zero(kitchen: Kitchen, weight: WasteWeight, dinners: [Si
 
 // So no order of a week scores less than its base score.
 pub proof fn score_is_base_and_penalty(kitchen: Kitchen, weight: WasteWeight, dinners: [Size]) {
+  require dinners.size <= kitchen.dinner_count()
   claim week_score(kitchen, weight, dinners)
     == base_score(kitchen, weight, dinners) + week_penalty(kitchen, weight, dinners)
   claim week_penalty(kitchen, weight, dinners) >= 0
@@ -92,7 +96,7 @@ pub proof fn score_is_base_and_penalty(kitchen: Kitchen, weight: WasteWeight, di
 proof fn first_foods_split(kitchen: Kitchen, weight: WasteWeight, dinners: [Size], count: Size) {
   spec foods = kitchen.ingredients
 
-  require count <= foods.size
+  require count <= foods.size, dinners.size <= kitchen.dinner_count()
 
   claim range_list(0, count).sum(
     i => exact_spend(foods[i], kitchen.exact_grams(dinners, i) + week_thrown(kitchen, dinners, i))
@@ -118,6 +122,7 @@ proof fn first_foods_split(kitchen: Kitchen, weight: WasteWeight, dinners: [Size
       kitchen.exact_grams(dinners, i),
       week_thrown(kitchen, dinners, i),
     )
+    kitchen.week_adds_up(dinners, i)
     final_night_is_free(foods[i], weight, kitchen.nightly_grams(dinners, i))
   }
 }
@@ -149,7 +154,7 @@ proof fn food_penalty_is_limited(
 proof fn penalty_is_limited(kitchen: Kitchen, weight: WasteWeight, dinners: [Size]) {
   spec foods = kitchen.ingredients
 
-  require dinners.size <= kitchen.nights.size
+  require dinners.size <= kitchen.dinner_count()
 
   claim week_penalty(kitchen, weight, dinners)
     <= range_list(0, foods.size).sum(i => most_penalty(foods[i], weight, kitchen.nights.size))
@@ -159,6 +164,7 @@ proof fn penalty_is_limited(kitchen: Kitchen, weight: WasteWeight, dinners: [Siz
   } by {
     used = kitchen.nightly_grams(dinners, i)
     if food.ages() {
+      kitchen.week_adds_up(dinners, i)
       fridge.thrown_is_limited(food, used)
       food_penalty_is_limited(food, weight, used.sum(), exact_gone(food, used), kitchen.nights.size)
     } else {
