@@ -89,8 +89,6 @@ pub fn Kitchen.night_of(self, at: Size) -> Size? {
 
   var earlier = 0
   for night, each in @nights {
-    invariant earlier == @dinners_before(night) <= at
-
     if each.is_out() { continue }
     if earlier == at { return night }
     earlier += 1

@@ -47,7 +47,6 @@ pub proof fn nights_are_served(kitchen: Kitchen, dinners: [Size], night: Size, o
   }
 
   kitchen.dinners_go_on(night)
-  kitchen.dinners_go_on(other)
 }
 
 fn is_valid(kitchen: Kitchen, dinners: [Size]) -> Bool {

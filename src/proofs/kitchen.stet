@@ -62,8 +62,5 @@ pub proof fn Kitchen.starts_alike(
   claim @nightly_grams(dinners, ingredient)[..nights] == @nightly_grams(start, ingredient)[..nights]
   decreases nights
 
-  if nights > 0 {
-    @dinners_go_on(nights - 1)
-    @starts_alike(start, dinners, ingredient, nights - 1)
-  }
+  if nights > 0 { @starts_alike(start, dinners, ingredient, nights - 1) }
 }
