@@ -7,6 +7,7 @@ best weeks with a shopping list for each half, what to throw out and what will r
     stet build -o tmp/dinners
     tmp/dinners demo/kitchen.txt
     tmp/dinners demo/kitchen.txt --weeks 1 --exclude bacon --waste-weight 10
+    tmp/dinners demo/kitchen.txt --out Wednesday
 
 `--help` lists the options. It exits with 1 if no week is possible, with 2 for a mistake in the
 command or the file, and with 3 if its output couldn't be written. A closed pipe, as with `| head`,
@@ -19,6 +20,7 @@ Copy demo/kitchen.txt, or start from this. Sections can come in any order, and `
     [nights]                         # one to seven, in order, with the time that you have
     Monday: 20 min
     Tuesday: 45 min
+    Wednesday: out                   # no dinner is planned
 
     [ingredients]                    # the size and price of one package
     cream: 300 g for 2.40, lasts 2 days
@@ -45,6 +47,15 @@ must list each ingredient that holds it.
 
 Food that's priced at 0 is never waste. To have food from the garden used up, give it its shop price
 and put it in the pantry.
+
+### Nights out
+
+Write `Wednesday: out` in place of that night's time, or pass `--out Wednesday` for one run. The
+option matches the name in any case, and can be repeated. Either way, the night keeps its place in
+the plan and gets no dinner, and the halves are made from the nights on which you cook.
+
+**Food still ages on a night out,** as it wouldn't if you deleted the line. Cream that's opened on
+Tuesday and lasts 1 day is thrown out after Wednesday, whether or not you're home.
 
 ### Food that goes off
 
@@ -97,13 +108,14 @@ runs that finish, so they don't rule out a panic or a search that never ends.
 - In a week's accounts, each ingredient's stock plus whole packages equals what the recipes use plus
   what's thrown out plus what's left, to the gram. Neither half runs short, and every package that's
   bought gets opened by a dinner.
-- No dinner uses food after its last night. Before each dinner, the stock that's due and every
-  package that has been open too long are gone, and nothing else has been thrown out. This takes an
-  ingredient's food to be used in one fixed order, which is only tested (see below).
+- No dinner uses food after its last night, and nights out count toward that. Before each dinner,
+  the stock that's due and every package that has been open too long are gone, and nothing else has
+  been thrown out. This takes an ingredient's food to be used in one fixed order, which is only
+  tested (see below).
 - No other order of a printed week's dinners that fits the nights would score less.
-- A week is accepted if and only if it has one dinner for each night, none repeated, each within
-  its night's time and none with an excluded ingredient. An accepted week neither uses nor buys a
-  gram of an excluded ingredient.
+- A week is accepted if and only if it has one dinner for each night that you're home and none for a
+  night out, none repeated, each within its night's time and none with an excluded ingredient. An
+  accepted week neither uses nor buys a gram of an excluded ingredient.
 - A week's spend is the price of the fewest packages that make up for the stock, given what's used
   and thrown out. Its waste is the value of what's thrown out and of the leftovers that spoil,
   rounded up to a cent once for each ingredient, and not counting excluded ones. Its score is the
@@ -115,7 +127,8 @@ runs that finish, so they don't rule out a panic or a search that never ends.
   repeats no dinner and is within the round's limit.
 - The search's first limit is no lower than any week's score.
 - "No week is possible" is only said if that's true. If a week exists, at least one is found, unless
-  the kitchen is refused for having no nights, or because that first limit is too large to add up.
+  the kitchen is refused for having no nights or only nights out, or because that first limit is too
+  large to add up.
 
 **Checked on every run:** making menus isn't proved. So each week has to be accepted as above before
 it's printed, and the score that it was ranked by has to match the one from its accounts. Otherwise
@@ -133,6 +146,9 @@ pairing that was scored, in any round and in any order, makes a better week than
   come with "no week is possible".
 - Reading the file, the options, and matching the names of exclusions. The reader is compared with a
   plain one, and has to lose no line, whatever comments and line breaks are around it.
+- That `--out` prints the same plans as `out` in the file, which test/audit.py tries for every choice
+  of one to six nights out of seven.
+- Which half gets the odd dinner, and which night heads each shopping list.
 - Printing, including that an excluded ingredient isn't listed among the leftovers. test/audit.py
   shops and cooks each printed week with code of its own, checks the amounts, the totals and what's
   thrown out, and tries every other order.
@@ -140,5 +156,6 @@ pairing that was scored, in any round and in any order, makes a better week than
   no difference.
 
 To read the claims, start with `best_weeks` in src/search.stet, `best_pairings` in src/pairings.stet,
-`week_score` in src/scores.stet and `exact_gone` in src/fridge.stet. The lemmas are in src/proofs/,
-and `stet doc src/plans.stet --code` prints a file without its proofs.
+`week_score` in src/scores.stet, `exact_gone` in src/fridge.stet and `nights_are_served` in
+src/weeks.stet. The lemmas are in src/proofs/, and `stet doc src/plans.stet --code` prints a file
+without its proofs.

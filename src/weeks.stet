@@ -25,7 +25,8 @@ pub fn is_allowed(kitchen: Kitchen, recipe: Recipe) -> Bool {
 
 pub fn fits(recipe: Recipe, minutes: Size) -> Bool { recipe.minutes <= minutes }
 
-// The rules in SPEC.md's words. This shares nothing with the code that tests them.
+// The rules in SPEC.md's words. With the code that tests them, this shares only the count and the
+// times of the dinners, and `nights_are_served` ties those to the listed nights.
 pub spec fn keeps_rules(kitchen: Kitchen, dinners: [Size]) -> Bool {
   dinners.size == kitchen.dinner_count() and every at, dinner in dinners {
     dinner < kitchen.recipes.size
