@@ -101,58 +101,54 @@ fewer pairings. If everything lasts 0 or 1 days, or every recipe takes a little 
 
 ## What's proved, and what's tested
 
-The proofs start from the kitchen as it was read, and end before anything is printed. They cover the
-runs that finish, so they don't rule out a panic or a search that never ends.
+The proofs have three limits:
+- They start after the file and the options have been read, and end before anything is printed.
+- They cover the runs that finish, so they don't rule out a crash or a very long search.
+- They treat each ingredient as a queue: the stock, soonest last night first, and then each package
+  as it's bought. That this is the same as giving every package its own date is only tested. What's
+  thrown out depends on it, and so do the shopping, the scores and the best order.
 
 **Proved:**
-- In a week's accounts, each ingredient's stock plus whole packages equals what the recipes use plus
-  what's thrown out plus what's left, to the gram. Neither half runs short, and every package that's
-  bought gets opened by a dinner.
-- No dinner uses food after its last night, and nights out count toward that. Before each dinner,
-  the stock that's due and every package that has been open too long are gone, and nothing else has
-  been thrown out. This takes an ingredient's food to be used in one fixed order, which is only
-  tested (see below).
+- For each ingredient, stock plus whole packages equals what's used plus what's thrown out plus
+  what's left, to the gram.
+- Neither half of the week runs short, and a dinner opens every package that's bought.
+- No dinner uses food after its last night, and nothing is thrown out sooner. Nights out count as
+  days.
+- A week's spend is the price of the fewest packages that it needs. Its waste is the value of what's
+  thrown out or left to spoil, rounded up to a cent for each ingredient, and leaves out excluded
+  stock. Its score is the spend plus the waste weight times the waste.
 - No other order of a printed week's dinners that fits the nights would score less.
-- A week is accepted if and only if it has one dinner for each night that you're home and none for a
-  night out, none repeated, each within its night's time and none with an excluded ingredient. An
-  accepted week neither uses nor buys a gram of an excluded ingredient.
-- A week's spend is the price of the fewest packages that make up for the stock, given what's used
-  and thrown out. Its waste is the value of what's thrown out and of the leftovers that spoil,
-  rounded up to a cent once for each ingredient, and not counting excluded ones. Its score is the
-  spend plus the weight times the waste.
-- The plain scorer and the vector scorer both give a pairing exactly its base score. That covers the
-  jars, the plans, lanes of 16, 32 and 64 bits, and the choice of a width that's wide enough.
-- A pairing that's kept has exactly the score of its best order. A scorer only passes over one if
-  every order of it scores above the limit of the moment. A round never loses its best pairing that
-  repeats no dinner and is within the round's limit.
-- The search's first limit is no lower than any week's score.
+- The fast (SIMD) scorer and the plain one give a pairing exactly the same base score. The fast one
+  only skips pairings that score too much to be kept.
 - "No week is possible" is only said if that's true. If a week exists, at least one is found, unless
-  the kitchen is refused for having no nights or only nights out, or because that first limit is too
-  large to add up.
+  the kitchen is refused for having no night to cook on, or prices and weights too large to add up.
 
-**Checked on every run:** making menus isn't proved. So each week has to be accepted as above before
-it's printed, and the score that it was ranked by has to match the one from its accounts. Otherwise
-the program panics. Given that check, it's proved that the weeks come out best first, and that no
-pairing that was scored, in any round and in any order, makes a better week than the first.
+**Checked on every run:** making menus isn't proved, so each week is checked before it's printed.
+The checks are proved right, and if one fails the program crashes and prints no plan.
+- There's one dinner on each night that you're home, none on a night out, and none twice.
+- Each dinner fits its night's time.
+- No excluded ingredient is used or bought.
+- The week was ranked by its true score. Given that, it's proved that the weeks come out best first,
+  and that no pairing that was tried beats the first week, in any order. A week that wasn't tried
+  may be better.
 
 **Only tested:**
-- That the fixed order in src/fridge.stet is the same as using the food whose last night comes
-  soonest, and on a tie what's open. It's compared with two models that keep a date for each package
-  or lot, src/plain_fridge.tests and test/audit.py.
+- Reading the file and the options, including which ingredient an exclusion names. The reader is
+  compared with a plain one, and has to lose no line, whatever comments and line breaks are around it.
+- That `--out` prints the same plans as `out` in the file, which test/audit.py tries for every choice
+  of one to six nights out of seven.
+- The queue described above. It's compared with two models that keep a date for each package or lot,
+  src/plain_fridge.tests and test/audit.py.
 - Which menus are tried, that the weeks after the first are the next best, that as many are printed
   as were asked for, how ties are broken, and that a week is printed only once. These are compared
   with a plain search, and small kitchens get the same best scores as trying every week.
-- That the first limit is low enough for ordinary kitchens not to be refused, and the numbers that
-  come with "no week is possible".
-- Reading the file, the options, and matching the names of exclusions. The reader is compared with a
-  plain one, and has to lose no line, whatever comments and line breaks are around it.
-- That `--out` prints the same plans as `out` in the file, which test/audit.py tries for every choice
-  of one to six nights out of seven.
+- That ordinary prices and weights aren't refused as too large, and the numbers that come with "no
+  week is possible".
 - Which half gets the odd dinner, and which night heads each shopping list.
 - Printing, including that an excluded ingredient isn't listed among the leftovers. test/audit.py
   shops and cooks each printed week with code of its own, checks the amounts, the totals and what's
   thrown out, and tries every other order.
-- That nothing panics, on generated kitchens and at the limits, and that the number of cores makes
+- That nothing crashes, on generated kitchens and at the limits, and that the number of cores makes
   no difference.
 
 To read the claims, start with `best_weeks` in src/search.stet, `best_pairings` in src/pairings.stet,
