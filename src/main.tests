@@ -903,3 +903,71 @@ test "--out prints what writing 'out' does, for any choice of nights" with scena
 test "--help lists --out" with scenarios {
   with_kitchen("", () => { expect run_command("--help").stdout.contains("--out NIGHT") })
 }
+
+const roast_text = """
+  [nights]
+  Monday: 30 min
+  [ingredients]
+  beef: 1 kg for 9.00
+  rice: 1 kg for 1.80, keeps
+  [recipe Fried rice: 20 min]
+  rice: 300 g
+  """
+
+fn expect_refused_line(number: Int, line: Str) {
+  run = run_command("kitchen")
+  expect run.exit_code == 2 and run.stdout.is_empty()
+  expect run.stderr.starts_with("dinners: line {number}, '{line}': ")
+}
+
+test "a recipe's time isn't read from the end of one that has a colon" with scenarios {
+  heading = each("[recipe Roast: 1:30 min]", "[recipe Roast 1:30 min]")
+  with_kitchen("{roast_text}\n{heading}\nbeef: 1 kg", () => expect_refused_line(8, heading))
+}
+
+test "two nights on a line aren't taken for one" with scenarios {
+  line = "Monday: out, Tuesday: 30 min"
+  with_kitchen(roast_text.replace("Monday: 30 min", line), () => expect_refused_line(2, line))
+}
+
+const colons_text = """
+  [nights]
+  Monday:20 min
+  Day 2: 40 min   # home by 18:30
+  [ingredients]
+  beef: 1 kg for 9.00
+  rice: 1 kg for 1.80, keeps
+  [recipe Curry: Thai style: 30 min]
+  beef: 600 g
+  rice: 300 g
+  [recipe Soup 2: 20 min]
+  beef: 400 g
+  """
+
+const colons_weeks = """
+  Pairings scored: 2. A score is spend + 3 x waste, and lower is better.
+
+  == Choice 1: spend 10.80, waste 0.00, score 10.80 ==
+
+  Dinners
+    Monday  Soup 2             20 of 20 min
+    Day 2   Curry: Thai style  30 of 40 min
+
+  Buy before Monday: 9.00
+    beef  1 x 1000 g  9.00
+
+  Buy before Day 2: 1.80
+    rice  1 x 1000 g  1.80
+
+  What will remain, in grams
+          stock  bought  used  left
+    rice      0    1000   300   700  keeps
+    beef      0    1000  1000     0  finished
+
+  """
+
+test "a name may end in a digit, and a recipe's may have a colon before a word" with scenarios {
+  with_kitchen(colons_text, () => {
+    expect run_command("kitchen") == CommandResult { stdout: colons_weeks }
+  })
+}
