@@ -15,6 +15,7 @@ pub table Problem    | message: Str {
   bad_ingredient     | "expected an ingredient, as in 'cream: 300 g for 2.40' or 'rice: 1 kg for 2.20, keeps'"
   bad_portion        | "expected an amount, as in 'cream: 150 g'"
   bad_minutes        | "expected a time in whole minutes, as in '30 min'"
+  unclear_time       | "a colon makes the time unclear: expected one name and one time in whole minutes, as in 'NAME: 90 min'"
   bad_grams          | "expected a weight in whole grams, up to 1000 kg, as in '300 g' or '1.5 kg'"
   bad_price          | "expected a price from 0 to 1000000, as in '2.40'"
   bad_days           | "expected a whole number of days from 0 to 365, as in 'lasts 2 days'"

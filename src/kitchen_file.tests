@@ -43,11 +43,11 @@ const dated = """
   [pantry]
   milk: 1.1 kg, use by WEDNESDAY
   milk: 300 g
-  milk: 800 g,use by  tue, 18:30  # Each line has its own opened part.
+  milk: 800 g,use by  tue, 18.30  # Each line has its own opened part.
   ham: 150 g, use by Wednesday
 
   [nights]
-  Tue, 18:30: 20 min
+  Tue, 18.30: 20 min
   Wednesday: 20 min
 
   [ingredients]
@@ -265,6 +265,28 @@ test "any amount is read just as the plain reader does it" {
   expect_plain_reading(
     "{sample}\n[recipe Soup: 5 min]\n{each("rice", "", "r")}:{each("", " ")}{amount} g"
   )
+}
+
+test "no time is read from just the end of what was written" {
+  gap = each("", " ", "\u{a0}")
+  hours = each("1", "01", "1 h", "1.5", "\u{ff11}")
+  time = "{hours}{gap}:{each("", " ")}30 min"
+  expect refusal("[recipe Roast:{gap}{time}]\nrice: 5 g") == (1, :unclear_time)
+  expect refusal("[nights]\nFriday:{gap}{each(time, "out, Sunday: 30 min", "5 min: out")}")
+    == (2, :unclear_time)
+}
+
+test "any colons, digits and spaces before a time are read as the plain reader does it" {
+  var names: List<Text> = [""]
+  for _ in 0..4 {
+    names = names.flat_map(name => ["a", "1", "\u{663}", ":", " ", "\u{a0}"].map(c => "{name}{c}"))
+  }
+
+  ending = each(":30 min", ": 30 min", ":out")
+  for name in names {
+    expect_plain_reading("[nights]\n{name}{ending}")
+    expect_plain_reading("[ingredients]\nrice: 5 g for 1\n[recipe {name}{ending}]\nrice: 5 g")
+  }
 }
 
 test "an ASCII name has the usual key" {

@@ -71,7 +71,23 @@ fn name_and_value(line: Line, text: Str, problem: Problem) -> (Text, Text) {
   (name, unicode.trim(after))
 }
 
+// Writes each digit as 0 and each space as an underscore, and keeps the colons.
+fn shape(text: Str) -> Text {
+  Text.from_chars(text.char_list().map(c => {
+    if c == ':' {
+      ':'
+    } else if unicode.is_digit(c) {
+      '0'
+    } else if c.is_space() {
+      '_'
+    } else {
+      'a'
+    }
+  }))
+}
+
 fn read_night(line: Line) -> Night {
+  if line.text.count(":") > 1 or shape(line.text).contains("0:0") { fail line.error(:unclear_time) }
   (name, time) = name_and_value(line, line.text, :bad_night)
   minutes = values.read_minutes(time)
   if minutes is none and time != "out" { fail line.error(:bad_minutes) }
@@ -122,6 +138,11 @@ fn read_portions(lines: [Line], positions: Positions) -> List<Portion> {
 }
 
 fn read_recipe(section: Section, title: Str, positions: Positions) -> Recipe {
+  before_last_colon = shape(title).cut_last(':').0.replace("_", "")
+  if before_last_colon.contains(":0") or shape(title).contains("0:0") {
+    fail section.start.error(:unclear_time)
+  }
+
   (name, time) = name_and_value(section.start, title, :bad_heading)
   minutes = values.read_minutes(time) else fail section.start.error(:bad_minutes)
   if section.lines.is_empty() { fail section.start.error(:empty_recipe) }
