@@ -7,7 +7,7 @@
 1. Nothing that we've excluded turns up in a dinner, on a shopping list or among the leftovers.
 2. We get one dinner on each night that we're home, none on a night out, and never the same one
    twice in a week.
-3. Every dinner can be cooked in the time that we have that night.
+3. Every dinner can be cooked in the time that we have that night, as we wrote both times.
 4. For every ingredient, our stock plus the whole packages that we buy equals what we use plus what's
    thrown out plus what's left, to the gram.
 5. We never run short, in either half of the week, and never buy a package that we don't open.
@@ -32,6 +32,8 @@
 - A name that isn't under [ingredients] is an error, even in an exclusion, so a typo can't let an
   ingredient through. So is a night, an ingredient or a recipe that's listed twice, and a recipe
   with no ingredients.
+- In the rule for colons and times, a digit is one of any script, and a space is one of any kind. A
+  colon in a comment doesn't count.
 - The file has to be UTF-8, and may begin with a byte-order mark.
 - A line ends with LF or CR LF. If a comment has more text after another kind of line break, such as
   a lone CR, the file is refused, since that text may look like a line of its own.

@@ -48,6 +48,16 @@ must list each ingredient that holds it.
 Food that's priced at 0 is never waste. To have food from the garden used up, give it its shop price
 and put it in the pantry.
 
+### Times
+
+A time is in whole minutes, so an hour and a half is `90 min`. So that `1:30 min` is never taken for
+30 min, a line is refused unless both of these hold:
+- A night's line has just one colon. In a recipe's heading, only the last colon has a digit after it,
+  spaces aside.
+- In neither does a colon stand directly between two digits.
+
+So `[recipe Curry: Thai style: 30 min]` and `[recipe Soup 2: 30 min]` are fine.
+
 ### Nights out
 
 Write `Wednesday: out` in place of that night's time, or pass `--out Wednesday` for one run. The

@@ -140,8 +140,24 @@ fn name_and_value(line: Line, text: Str, problem: Problem) -> (Str, Str) {
   (name, unicode.trim(after))
 }
 
+fn starts_with_digit(text: Str) -> Bool { text.chars.first() is some(c) and unicode.is_digit(c) }
+
+// Splits "name: time" at its last colon, unless a colon might be inside the time, as in "1:30 min".
+fn name_and_time(line: Line, text: Str, problem: Problem) -> (Str, Str) {
+  if text.cut_last(':') is (before, some(after)) {
+    is_in_a_number = starts_with_digit(after)
+      and not unicode.split_suffix_where(before, unicode.is_digit).1.is_empty()
+    starts_earlier = before.cut(':').1 is some(rest)
+      and rest.split(':').any(part => starts_with_digit(unicode.trim(part)))
+    if is_in_a_number or starts_earlier { fail line.error(:unclear_time) }
+  }
+
+  name_and_value(line, text, problem)
+}
+
 fn read_night(line: Line) -> Night {
-  (name, time) = name_and_value(line, line.text, :bad_night)
+  if line.text.count(":") > 1 { fail line.error(:unclear_time) }
+  (name, time) = name_and_time(line, line.text, :bad_night)
   if time == "out" { return Night { name, minutes: none } }
   Night { name, minutes: values.read_minutes(time) else fail line.error(:bad_minutes) }
 }
@@ -241,7 +257,7 @@ fn Portions.read(edit self, lines: Lines) {
 }
 
 fn read_recipe(section: Section, title: Str, edit portions: Portions) -> Recipe {
-  (name, time) = name_and_value(section.start, title, :bad_heading)
+  (name, time) = name_and_time(section.start, title, :bad_heading)
   minutes = values.read_minutes(time) else fail section.start.error(:bad_minutes)
   portions.read(section.lines)
   if portions.listed.is_empty() { fail section.start.error(:empty_recipe) }
@@ -250,8 +266,8 @@ fn read_recipe(section: Section, title: Str, edit portions: Portions) -> Recipe 
   recipe
 }
 
-// Splits a pantry line into its amount and the night that follows "use by". Any name may have
-// commas and colons, so the line is only split after a weight.
+// Splits a pantry line into its amount and the night that follows "use by". A food's name may
+// have commas and colons, so the line is only split after a weight.
 fn cut_use_by(text: Str) -> (Str, Str?) {
   var start: Size = 0
   loop {
