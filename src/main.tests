@@ -971,3 +971,25 @@ test "a name may end in a digit, and a recipe's may have a colon before a word" 
     expect run_command("kitchen") == CommandResult { stdout: colons_weeks }
   })
 }
+
+test "an excluded food isn't served under a second name that looks the same" with scenarios {
+  twin = each("peanut  butter", "Pea\u{200b}nut\u{a0}butter")
+  text = """
+    [nights]
+    Monday: 30 min
+    [ingredients]
+    peanut butter: 200 g for 1.00
+    rice: 1 kg for 1.80, keeps
+    {twin}: 200 g for 1.00
+    [exclude]
+    peanut butter
+    [recipe Satay: 20 min]
+    {twin}: 200 g
+    [recipe Fried rice: 20 min]
+    rice: 300 g
+    """
+  with_kitchen(text, () => {
+    expect run_command("kitchen")
+      == refused(2, "line 6, '{twin}: 200 g for 1.00': this name is already listed")
+  })
+}
