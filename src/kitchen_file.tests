@@ -1,5 +1,5 @@
 import random
-import ./plain_file { plain_parse }
+import ./plain_file { plain_parse, unseen }
 
 const sample = """
   # The ingredients needn't come first.
@@ -150,6 +150,42 @@ test "a name can't be listed twice, even in another case" {
   expect refusal("[recipe rice Pudding: 5 min]\nrice: 5 g") == (1, :repeated_name)
 }
 
+// Scatters spaces and invisible marks through a name, and changes the case of some of its letters.
+fn disguised(name: Str, edit rng: random.Rng) -> Text {
+  var chars = name.char_list().map(c => if rng.chance(0.2) { unicode.upper_char(c) } else { c })
+  marks = unseen.char_list()
+  for _ in 0..rng.below(4) {
+    chars.insert(rng.between(0, chars.size), marks[rng.below(marks.size)])
+  }
+
+  Text.from_chars(chars)
+}
+
+test "no food is listed under two names that differ only in what can't be seen" (seed: u32) {
+  var rng = random.new(seed)
+  (first, second) = each(
+    ("peanut butter", "peanutbutter"),
+    ("soy", "soy"),
+    ("crème fraîche", "cre\u{300}me frai\u{302}che"),
+  )
+
+  names = [disguised(first, edit rng), "ham", disguised(second, edit rng)]
+  expect refusal(names.map(name => "[ingredients]\n{name}: 5 g for 1\n").join(""))
+    == (6, :repeated_name)
+}
+
+test "a name is still only found as it's spaced under [ingredients]" {
+  butter = "[ingredients]\npeanut butter: 5 g for 1"
+  name = each("peanutbutter", "peanut  butter", "peanut\u{a0}butter", "pea\u{200b}nut butter")
+  expect refusal("{butter}\n[exclude]\n{name}") == (4, :unknown_ingredient)
+  expect refusal("{butter}\n{each("[pantry]", "[recipe Satay: 5 min]")}\n{name}: 5 g")
+    == (4, :unknown_ingredient)
+}
+
+test "nights and recipes that are spaced differently are still different" {
+  expect refusal("[nights]\nMon day: 5 min\n[recipe Ricepudding: 5 min]\nrice: 5 g") is none
+}
+
 test "a night may be out, in lower case and in place of a time" {
   expect parse("{sample}\n[nights]\nTuesday:{each("out", "  out  # at Grandma's")}").nights[1]
     == Night { name: "Tuesday", minutes: none }
@@ -256,6 +292,12 @@ test "any odd character at the edge of the file or of a line is read as the plai
         expect_plain_reading(edited.join("\n"))
       }
     }
+  }
+}
+
+test "any odd character in a food's second name is read as the plain reader does it" {
+  for c in odd_chars() {
+    expect_plain_reading("[ingredients]\nham: 5 g for 1\nh{c}am: 5 g for 1")
   }
 }
 

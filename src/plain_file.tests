@@ -172,6 +172,20 @@ fn read_stock(line: Line, nights: [Night], positions: Positions, edit ingredient
   food.add_stock(grams, use_by)
 }
 
+// Every kind of space that a name can hold, and the invisible marks.
+pub const unseen: Text = " \u{a0}\u{1680}\u{202f}\u{205f}\u{3000}"
+  + "\u{2000}\u{2001}\u{2002}\u{2003}\u{2004}\u{2005}\u{2006}\u{2007}\u{2008}\u{2009}\u{200a}"
+  + "\u{ad}\u{200b}\u{200c}\u{200d}\u{2060}\u{feff}"
+
+fn looks_the_same(a: Str, b: Str) -> Bool {
+  var a_seen = "{a}", b_seen = "{b}"
+  for c in unseen.chars {
+    (a_seen, b_seen) = (a_seen.replace("{c}", ""), b_seen.replace("{c}", ""))
+  }
+
+  unicode.name_key(a_seen) == unicode.name_key(b_seen)
+}
+
 // Sections may come in any order, and more than once.
 pub fn plain_parse(text: Str) -> Kitchen {
   check_comments(text)
@@ -184,7 +198,10 @@ pub fn plain_parse(text: Str) -> Kitchen {
     for line in section.lines {
       ingredient = read_ingredient(line)
       key = unicode.name_key(ingredient.name)
-      if positions.has(key) { fail line.error(:repeated_name) }
+      if positions.has(key) or ingredients.any(each => looks_the_same(each.name, ingredient.name)) {
+        fail line.error(:repeated_name)
+      }
+
       positions[key] = ingredients.size
       ingredients.push(ingredient)
     }
