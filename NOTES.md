@@ -4,7 +4,8 @@
   plans than deleting its line did.
 
 # Rules that must always hold
-1. Nothing that we've excluded turns up in a dinner, on a shopping list or among the leftovers.
+1. Nothing that we've excluded turns up in a dinner, on a shopping list or among the leftovers, even
+   under a second name that differs only in its spaces or in the invisible marks that README.md lists.
 2. We get one dinner on each night that we're home, none on a night out, and never the same one
    twice in a week.
 3. Every dinner can be cooked in the time that we have that night, as we wrote both times.

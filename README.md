@@ -45,6 +45,11 @@ Copy demo/kitchen.txt, or start from this. Sections can come in any order, and `
 **Names match whole, so excluding peanuts doesn't exclude peanut butter.** A family with an allergy
 must list each ingredient that holds it.
 
+Two names under [ingredients] are refused if they differ only in case, in spaces of any kind, or in
+the invisible marks U+00AD, U+200B to U+200D, U+2060 and U+FEFF. **Names that look alike in other ways
+are different foods,** as with a Cyrillic `а` for a Latin `a`, so excluding one doesn't exclude the
+other. A recipe, a pantry line or an exclusion has to space a name just as the list does.
+
 Food that's priced at 0 is never waste. To have food from the garden used up, give it its shop price
 and put it in the pantry.
 

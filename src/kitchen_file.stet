@@ -191,9 +191,24 @@ fn name_key(name: Str) -> Text {
   if name.bytes.is_ascii() { name.lower_ascii() } else { unicode.name_key(name) }
 }
 
+fn is_unseen(c: Char) -> Bool {
+  c.is_space() or c is '\u{ad}' | '\u{200b}'..='\u{200d}' | '\u{2060}' | '\u{feff}'
+}
+
+// Names have the same look if they match without their spaces and invisible marks.
+fn look(name: Str) -> Text {
+  var seen = ""
+  for c in name.chars {
+    if not is_unseen(c) { seen.push_char(c) }
+  }
+
+  name_key(seen)
+}
+
 // Finds the ingredients by name, and adds up portions of them.
 type Portions {
   by_key: Map<Text, Size> = Map(),
+  looks: Set<Text> = Set(),
   by_spelling: Map<List<u8>, Size> = Map(),  // each name as it's written under [ingredients]
   listed: List<Portion> = [],                // the portions so far
   place: List<Size> = [],                    // for each ingredient, where it was last in `listed`
@@ -202,6 +217,9 @@ type Portions {
 fn Portions.add_ingredient(edit self, line: Line, name: Str) {
   position = @place.size
   if @by_key.get_or_insert(name_key(name), position) != position { fail line.error(:repeated_name) }
+
+  // Otherwise a food that's excluded under one name could be served under the other.
+  if not @looks.add(look(name)) { fail line.error(:repeated_name) }
   @by_spelling[copy name.bytes] = position
   @place.push(0)
 }
