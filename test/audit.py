@@ -269,9 +269,9 @@ def audit_every_way_to_be_out():
             audit_nights_out(text, [f"night {i}" for i in nights], 4, "--menus", "300")
 
 
-def check_lost_output():
+def check_lost_output(*arguments):
     """A write that fails is reported, but a closed pipe ends it quietly, as it does other tools."""
-    command = [os.environ["PROGRAM"], DEMO]
+    command = [os.environ["PROGRAM"], *arguments]
     with open(DEMO) as read_only:
         run = subprocess.run(command, stdout=read_only, stderr=subprocess.PIPE)
     assert run.returncode == 3 and b"the output is incomplete" in run.stderr, run
@@ -288,4 +288,5 @@ if __name__ == "__main__":
     audit(random_kitchen(30, 40, max_grams=1_000_000, max_cents=100_000_000), 5, "--menus", "500")
     audit_mixed_kitchens()
     audit_every_way_to_be_out()
-    check_lost_output()
+    check_lost_output(DEMO)
+    check_lost_output("--help")
