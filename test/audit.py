@@ -272,9 +272,11 @@ def audit_every_way_to_be_out():
 def check_lost_output(*arguments):
     """A write that fails is reported, but a closed pipe ends it quietly, as it does other tools."""
     command = [os.environ["PROGRAM"], *arguments]
-    with open(DEMO) as read_only:
-        run = subprocess.run(command, stdout=read_only, stderr=subprocess.PIPE)
-    assert run.returncode == 3 and b"the output is incomplete" in run.stderr, run
+    for redirection in ["1</dev/null", ">/dev/full", ">&-"]:
+        shell = ["sh", "-c", f'exec "$@" {redirection}', "sh"]
+        run = subprocess.run(shell + command, stderr=subprocess.PIPE)
+        assert run.returncode == 3, run
+        assert re.fullmatch(b"dinners: the output is incomplete: .*\n", run.stderr), run
 
     reading_end, writing_end = os.pipe()
     os.close(reading_end)
@@ -288,5 +290,5 @@ if __name__ == "__main__":
     audit(random_kitchen(30, 40, max_grams=1_000_000, max_cents=100_000_000), 5, "--menus", "500")
     audit_mixed_kitchens()
     audit_every_way_to_be_out()
-    check_lost_output(DEMO)
-    check_lost_output("--help")
+    for arguments in [[DEMO], [DEMO, "--weeks", "100"], ["--help"], ["-h"], [DEMO, "-n", "1", "-h"]]:
+        check_lost_output(*arguments)
