@@ -10,8 +10,8 @@ best weeks with a shopping list for each half, what to throw out and what will r
     tmp/dinners demo/kitchen.txt --out Wednesday
 
 `--help` lists the options. It exits with 1 if no week is possible, with 2 for a mistake in the
-command or the file, and with 3 if its output couldn't be written. A closed pipe, as with `| head`,
-ends it quietly.
+command or the file, and with 3 if a plan or the help couldn't be written. A closed pipe, as with
+`| head`, ends it quietly.
 
 ## The kitchen file
 

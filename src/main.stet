@@ -69,8 +69,18 @@ fn complain(exit_code: u8, message: Str) -> u8 {
   io.report(exit_code, "dinners: {system.unquoted_line(message)}")
 }
 
+// Writes all that a run prints, and returns its exit code.
+fn finish_with(text: Str) -> u8 {
+  io.with_stdout(add => add(text)) catch e { return complain(3, "the output is incomplete: {e}") }
+  0
+}
+
 fn main() -> u8 {
-  options = cli.read<Options>("dinners") catch e { return cli.report(e) }
+  options = cli.read<Options>("dinners", prints_help: false) catch e {
+    if e.reason is not :help { return cli.report(e) }
+    return finish_with(e.help.map(line => "{line}\n").join(""))
+  }
+
   text = plan(options) catch e {
     return match e {
       TooFewDinners(shortage) => complain(1, shortage_text(shortage))
@@ -88,6 +98,5 @@ fn main() -> u8 {
     }
   }
 
-  io.with_stdout(add => add(text)) catch e { return complain(3, "the output is incomplete: {e}") }
-  0
+  finish_with(text)
 }
