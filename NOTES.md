@@ -1,8 +1,3 @@
-# Open questions
-- Does food age on a night out? The ticket doesn't say. We take it that it does, since each listed
-  night is a day, and rule 8 would otherwise be broken. So marking a night as out can give other
-  plans than deleting its line did.
-
 # Rules that must always hold
 1. Nothing that we've excluded turns up in a dinner, on a shopping list or among the leftovers, even
    under a second name that differs only in its spaces or in the invisible marks that README.md lists.
