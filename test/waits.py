@@ -1,0 +1,77 @@
+#!/usr/bin/env python3
+"""Times the built program, $PROGRAM, on kitchens in which even the best weeks replace some food."""
+import os
+import pathlib
+import random
+import re
+import resource
+import subprocess
+import sys
+
+sys.dont_write_bytecode = True
+from audit import DEMO
+
+PLANS = pathlib.Path(__file__).resolve().parent / "plans"
+
+# Five seconds on each of four cores. Unlike the clock's time, this doesn't grow on a busy machine.
+CPU_SECONDS = 20
+
+FULL_FRIDGE = [
+    ("tofu", 1200, "Wednesday"),
+    ("eggs", 1440, "Wednesday"),
+    ("broccoli", 1200, "Thursday"),
+    ("cream", 1200, "Thursday"),
+    ("tortillas", 960, "Tuesday"),
+]
+
+
+def demo_times(count):
+    """The demo, with its recipes so many times over."""
+    text = DEMO.read_text()
+    recipes = text[text.index("[recipe") :]
+    return text + "".join(recipes.replace("[recipe ", f"[recipe {i} ") for i in range(1, count))
+
+
+def with_parmesan(text, package, amount=lambda: 20):
+    text = re.sub(r"(?m)^\[recipe.*\n", lambda m: f"{m[0]}parmesan: {amount()} g\n", text)
+    return f"{text}[ingredients]\nparmesan: {package}\n"
+
+
+def with_pantry(text, lines):
+    dated = (f"{name}: {grams} g, use by {night}\n" for name, grams, night in lines)
+    return f"{text}[pantry]\n{''.join(dated)}"
+
+
+def plan_quickly(title, text, *options):
+    pathlib.Path("kitchen.txt").write_text(text)
+    run = subprocess.run(
+        [os.environ["PROGRAM"], "kitchen.txt", *options],
+        stdout=subprocess.PIPE,
+        text=True,
+        env={**os.environ, "STET_CORES": "4"},
+        preexec_fn=lambda: resource.setrlimit(resource.RLIMIT_CPU, (CPU_SECONDS, CPU_SECONDS)),
+    )
+    assert run.returncode == 0, f"{title} took too long, or failed: {run.returncode}"
+    return run.stdout
+
+
+def expect_plan(name, text, *options):
+    assert plan_quickly(name, text, *options) == (PLANS / f"{name}.txt").read_text(), name
+
+
+def check_known_kitchens():
+    rng, package = random.Random(1), "500 g for 12.00"
+    dated = with_pantry(demo_times(1), [("parmesan", 400, "Saturday")])
+    expect_plan("dated_parmesan", with_parmesan(dated, package))
+    expect_plan("uneven_parmesan", with_parmesan(dated, package, lambda: rng.randint(10, 40)))
+    expect_plan("full_fridge", with_pantry(demo_times(16), FULL_FRIDGE))
+
+    package += ", lasts 5 days"
+    amounts = [15, 30, 10, 20, 10, 25, 25, 25, 40, 25, 15, 10, 25, 10, 25]
+    amounts += [25, 30, 10, 40, 25, 20, 40, 15, 30, 10, 20, 10, 10, 10, 40]
+    uneven = with_parmesan(demo_times(1), package, lambda: amounts.pop(0))
+    expect_plan("night_out", uneven, "--out", "Wednesday")
+    expect_plan("night_out_twice_over", with_parmesan(demo_times(2), package), "--out", "Wednesday")
+
+
+check_known_kitchens()
