@@ -9,9 +9,10 @@ import subprocess
 import sys
 
 sys.dont_write_bytecode = True
-from audit import DEMO
+from audit import DEMO, audit_week, read_kitchen
 
 PLANS = pathlib.Path(__file__).resolve().parent / "plans"
+NIGHTS = list(read_kitchen(DEMO.read_text()).nights)
 
 # Five seconds on each of four cores. Unlike the clock's time, this doesn't grow on a busy machine.
 CPU_SECONDS = 20
@@ -34,6 +35,7 @@ def demo_times(count):
 
 def with_parmesan(text, package, amount=lambda: 20):
     text = re.sub(r"(?m)^\[recipe.*\n", lambda m: f"{m[0]}parmesan: {amount()} g\n", text)
+    text = text.replace("parmesan: 0 g\n", "")
     return f"{text}[ingredients]\nparmesan: {package}\n"
 
 
@@ -74,4 +76,44 @@ def check_known_kitchens():
     expect_plan("night_out_twice_over", with_parmesan(demo_times(2), package), "--out", "Wednesday")
 
 
+def any_parmesan(rng, lives):
+    low, high = rng.choice([(20, 20), (35, 35), (10, 40), (5, 60), (30, 80)])
+    share = rng.choice([1, 1, 1, 0.9])
+    package = f"{rng.choice([250, 500, 1000])} g for {rng.randint(5, 20)}.00{rng.choice(lives)}"
+    text = demo_times(rng.randint(1, 2))
+    return with_parmesan(text, package, lambda: rng.randint(low, high) * (rng.random() < share))
+
+
+def dated_staple(rng):
+    text = any_parmesan(rng, ["", "", ", lasts 3 days"])
+    return with_pantry(text, [("parmesan", rng.randint(100, 900), rng.choice(NIGHTS[:6]))])
+
+
+def short_lived_staple(rng):
+    return any_parmesan(rng, [f", lasts {days} days" for days in range(1, 6)])
+
+
+def full_fridge(rng):
+    lines = [
+        (name, rng.randint(grams // 2, grams * 3 // 2), rng.choice(NIGHTS[:5]))
+        for name, grams, _ in FULL_FRIDGE
+    ]
+    return with_pantry(demo_times(16), lines)
+
+
+def check_drawn_kitchens():
+    """Tries other amounts, prices, dates, lives and nights out."""
+    for seed in range(12):
+        for draw in [dated_staple, short_lived_staple, full_fridge]:
+            rng = random.Random(seed)
+            text = draw(rng)
+            for night in rng.sample(NIGHTS, seed % 3):
+                text = re.sub(rf"(?m)^{night}: \d+ min$", f"{night}: out", text)
+            weeks = plan_quickly(f"{draw.__name__} {seed}", text).split("\n== ")[1:]
+            assert len(weeks) == 3
+            for week in weeks:
+                audit_week(read_kitchen(text), 3, week)
+
+
+check_drawn_kitchens()
 check_known_kitchens()
