@@ -6,6 +6,7 @@
 // the *penalty*.
 part proofs/orders
 
+import ./floors { Floors }
 import ./fridge { Fridge, as_ints, exact_gone }
 import ./kitchen { Ingredient, Kitchen, Menu, Portion, max_nights }
 import ./ledger
@@ -104,9 +105,11 @@ pub type Orders {
   pub readonly weight: WasteWeight,
   pub readonly matter: Bool,  // If nothing has a last night, no order has a penalty.
   pub readonly dinner_count: Size,
+  floors: Floors,
   places: List<Size>,  // for each ingredient, where it was last in a list of needs
 }
   claim @matter == @kitchen.ages() and @dinner_count == @kitchen.dinner_count()
+  claim @floors.kitchen == @kitchen and @floors.weight == @weight
 
 pub fn Orders.new(kitchen: Kitchen, weight: WasteWeight) -> Orders {
   Orders {
@@ -115,6 +118,7 @@ pub fn Orders.new(kitchen: Kitchen, weight: WasteWeight) -> Orders {
     matter: kitchen.ages(),
     dinner_count: kitchen.dinner_count(),
     places: [],
+    floors: Floors(kitchen, weight),
   }
 }
 
@@ -359,6 +363,7 @@ pub fn Orders.best(edit self, dinners: [Size], limit: Int) -> Order? {
 
   claim if result is none and @matter { best_penalty(@kitchen, @weight, dinners) > limit }
 
+  if @floors.rule_out(dinners, limit) { return none }
   if @matter { @places.grow_to(@kitchen.ingredients.size, 0) }
   needs = if @matter { list_needs(@kitchen, dinners, edit @places) } else { [] }
   puzzle = Puzzle(@kitchen, @weight, dinners, needs)

@@ -27,6 +27,24 @@ pub proof fn gone_grows(food: Ingredient, used: [Int], nights: Int) {
   }
 }
 
+// Nor does using more on any night.
+pub proof fn more_use_more_gone(food: Ingredient, less: [Int], more: [Int]) {
+  require less.size == more.size, every night, grams in less { grams <= more[night] }
+  claim exact_cooked(food, less) <= exact_cooked(food, more)
+  claim exact_gone(food, less) <= exact_gone(food, more)
+  decreases less.size
+
+  if less.size > 0 {
+    more_use_more_gone(food, less[..less.size - 1], more[..more.size - 1])
+  }
+
+  if food.lasts is some(days) and days < less.size {
+    opened = less.size - days
+    if days > 0 { more_use_more_gone(food, less[..opened], more[..opened]) }
+    ends_are_in_order(food, exact_cooked(food, less[..opened]), exact_cooked(food, more[..opened]))
+  }
+}
+
 // Only stock is ever thrown out unopened.
 pub proof fn only_opened_goes(food: Ingredient, used: [Int]) {
   require are_grams(used)

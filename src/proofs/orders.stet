@@ -35,7 +35,7 @@ pub proof fn best_is_least(kitchen: Kitchen, weight: WasteWeight, dinners: [Size
   base_is_the_same(kitchen, weight, dinners, order)
 }
 
-proof fn order_is_a_permutation(kitchen: Kitchen, dinners: [Size], order: [Size]) {
+pub proof fn order_is_a_permutation(kitchen: Kitchen, dinners: [Size], order: [Size]) {
   require is_order_of(kitchen, dinners, order)
   claim is_permutation(order, dinners) and every dinner in dinners { order.has(dinner) }
 

@@ -1,0 +1,254 @@
+// Why no order of a week has a penalty below its floor.
+part of floors
+
+// Each order of the dinners that fits the nights has a penalty over the limit.
+pub spec fn is_over(kitchen: Kitchen, weight: Int, dinners: [Size], limit: Int) -> Bool {
+  every order: Menu {
+    if is_order_of(kitchen, dinners, order) { week_penalty(kitchen, weight, order) > limit }
+  }
+}
+
+// The nights of `used` begin with at least what those of `start` use. Then so many dinners use at
+// least `grams`, and the other nights use nothing.
+spec fn goes_on_from(
+  kitchen: Kitchen,
+  start: [Int],
+  grams: Int,
+  dinners: Int,
+  used: [Int],
+) -> Bool {
+  opaque
+  start.size <= used.size == kitchen.nights.size
+    and used[start.size..].sum(each => Int(each > 0)) == dinners
+    and every night, each in used {
+      if night < start.size {
+        each >= start[night]
+      } else {
+        each == 0 or each >= grams and kitchen.nights[night].minutes is not none
+      }
+    }
+}
+
+proof fn next_night_is_tried(
+  kitchen: Kitchen,
+  food: Ingredient,
+  start: [Int],
+  grams: Size,
+  dinners: Size,
+  used: [Int],
+) {
+  require goes_on_from(kitchen, start, grams, dinners, used)
+  claim if start.size >= kitchen.nights.size {
+    dinners == 0
+      and exact_packages(food, exact_gone(food, start))
+        <= exact_packages(food, exact_gone(food, used))
+  } else {
+    goes_on_from(kitchen, start + [0], grams, dinners, used)
+      or dinners > 0
+        and kitchen.nights[start.size].minutes is not none
+        and goes_on_from(kitchen, start + [Int(grams)], grams, dinners - 1, used)
+  }
+
+  if start.size == used.size {
+    fridge.more_use_more_gone(food, start, used)
+  } else {
+    prove used[start.size..] == [used[start.size]] + used[start.size + 1..]
+  }
+}
+
+spec fn dinners_using(kitchen: Kitchen, i: Int, dinners: [Size]) -> Int {
+  dinners.sum(dinner => Int(kitchen.exact_grams([dinner], i) > 0))
+}
+
+// The packages of an ingredient that are bought, if the dinners are cooked in this order.
+spec fn bought(kitchen: Kitchen, i: Int, order: [Size]) -> Int {
+  food = kitchen.ingredients.get(i) else return 0
+  exact_packages(food, exact_gone(food, kitchen.nightly_grams(order, i)))
+}
+
+// Any week in which `count` dinners use the ingredient buys at least these packages.
+spec fn has_to_buy(kitchen: Kitchen, i: Int, count: Int, packages: Int) -> Bool {
+  opaque
+  every order: Menu {
+    if order.size == kitchen.dinner_count() and dinners_using(kitchen, i, order) == count {
+      packages <= bought(kitchen, i, order)
+    }
+  }
+}
+
+proof fn week_is_tried(kitchen: Kitchen, i: Size, least: Size, order: [Size]) {
+  require order.size == kitchen.dinner_count()
+  require every recipe in kitchen.recipes {
+    recipe.exact_grams(i) == 0 or least <= recipe.exact_grams(i) <= max_grams
+  }
+
+  claim goes_on_from(
+    kitchen,
+    [],
+    least,
+    dinners_using(kitchen, i, order),
+    kitchen.nightly_grams(order, i),
+  )
+  claim every grams in kitchen.nightly_grams(order, i) { grams <= max_grams }
+
+  kitchen.nights_add_up(order, i, kitchen.nights.size, grams => Int(grams > 0))
+}
+
+proof fn every_week_buys(kitchen: Kitchen, i: Size, least: Size, count: Size, packages: Size) {
+  require i < kitchen.ingredients.size
+  require every recipe in kitchen.recipes {
+    recipe.exact_grams(i) == 0 or least <= recipe.exact_grams(i) <= max_grams
+  }
+
+  require every used: List<Int> {
+    if goes_on_from(kitchen, [], least, count, used) {
+      packages <= exact_packages(kitchen.ingredients[i], exact_gone(kitchen.ingredients[i], used))
+    }
+  }
+
+  claim has_to_buy(kitchen, i, count, packages)
+
+  prove every order: Menu {
+    if order.size == kitchen.dinner_count() and dinners_using(kitchen, i, order) == count {
+      packages <= bought(kitchen, i, order)
+    }
+  } by {
+    week_is_tried(kitchen, i, least, order)
+  }
+}
+
+spec fn Watched.is_right(self, kitchen: Kitchen, weight: Int) -> Bool {
+  food = kitchen.ingredients.get(@ingredient) else return false
+  @price == food.price * (if food.keeps or food.is_excluded { 1 } else { 1 + weight })
+    and @grams.size == kitchen.recipes.size
+    and (every r, recipe in kitchen.recipes { @grams[r] == recipe.exact_grams(@ingredient) })
+    and (every count, packages in @fewest { has_to_buy(kitchen, @ingredient, count, packages) })
+}
+
+spec fn are_watched(kitchen: Kitchen, weight: Int, foods: [Watched]) -> Bool {
+  foods.all_distinct(food => food.ingredient)
+    and every food in foods { food.is_right(kitchen, weight) }
+}
+
+// The packages that the dinners need if nothing is thrown out.
+spec fn base_packages(kitchen: Kitchen, i: Int, dinners: [Size]) -> Int {
+  food = kitchen.ingredients.get(i) else return 0
+  exact_packages(food, kitchen.exact_grams(dinners, i))
+}
+
+// Any order that buys these packages has at least their penalty.
+proof fn packages_are_paid_for(
+  watched: Watched,
+  kitchen: Kitchen,
+  weight: Int,
+  dinners: [Size],
+  order: [Size],
+  packages: Int,
+) {
+  spec i = watched.ingredient
+
+  require watched.is_right(kitchen, weight), is_order_of(kitchen, dinners, order)
+  require packages <= bought(kitchen, i, order)
+
+  claim (packages - base_packages(kitchen, i, dinners)) * watched.price
+    <= penalty_for(kitchen, weight, order, i)
+
+  orders.order_is_a_permutation(kitchen, dinners, order)
+  prove kitchen.exact_grams(order, i) == kitchen.exact_grams(dinners, i)
+  prove penalty_for(kitchen, weight, order, i)
+    == (bought(kitchen, i, order) - base_packages(kitchen, i, dinners)) * watched.price
+}
+
+proof fn floor_is_right(
+  watched: Watched,
+  kitchen: Kitchen,
+  weight: Int,
+  dinners: [Size],
+  packages: Size,
+) {
+  spec i = watched.ingredient
+
+  require watched.is_right(kitchen, weight), dinners.size == kitchen.dinner_count()
+  require packages == base_packages(kitchen, i, dinners)
+    or watched.fewest.get(dinners_using(kitchen, i, dinners)) == packages
+
+  claim every order: Menu {
+    if is_order_of(kitchen, dinners, order) {
+      (packages - base_packages(kitchen, i, dinners)) * watched.price
+        <= penalty_for(kitchen, weight, order, i)
+    }
+  } by {
+    if is_order_of(kitchen, dinners, order) {
+      orders.order_is_a_permutation(kitchen, dinners, order)
+      kitchen.week_adds_up(order, i)
+      fridge.gone_grows(kitchen.ingredients[i], kitchen.nightly_grams(order, i), 0)
+      prove dinners_using(kitchen, i, order) == dinners_using(kitchen, i, dinners)
+      packages_are_paid_for(watched, kitchen, weight, dinners, order, packages)
+    }
+  }
+}
+
+// In any order, these foods' penalties come to at least the floor and the tolls.
+spec fn is_floor(
+  kitchen: Kitchen,
+  weight: Int,
+  dinners: [Size],
+  foods: [Watched],
+  floor: Int,
+) -> Bool {
+  every order: Menu {
+    if is_order_of(kitchen, dinners, order) {
+      floor <= foods.sum(food => penalty_for(kitchen, weight, order, food.ingredient))
+    }
+  }
+}
+
+proof fn some_are_less_than_all(foods: [Watched], count: Size, f: fn(Int) -> Int) {
+  require foods.all_distinct(food => food.ingredient), every i in 0..count { f(i) >= 0 }
+  claim foods.sum(food => if food.ingredient < count { f(food.ingredient) } else { 0 })
+    <= range_list(0, count).sum(f)
+  decreases count
+
+  if count > 0 {
+    some_are_less_than_all(foods, count - 1, f)
+    one_is_added(foods, count - 1, f)
+  }
+}
+
+proof fn one_is_added(foods: [Watched], i: Size, f: fn(Int) -> Int) {
+  require foods.all_distinct(food => food.ingredient)
+  claim foods.sum(food => if food.ingredient < i + 1 { f(food.ingredient) } else { 0 })
+    == foods.sum(food => if food.ingredient < i { f(food.ingredient) } else { 0 })
+      + if foods.any(food => food.ingredient == i) { f(i) } else { 0 }
+  decreases foods.size
+
+  if foods.size > 0 { one_is_added(foods[..foods.size - 1], i, f) }
+}
+
+// The other foods can only add to that.
+proof fn week_pays_it(
+  kitchen: Kitchen,
+  weight: WasteWeight,
+  dinners: [Size],
+  foods: [Watched],
+  floor: Int,
+) {
+  require are_watched(kitchen, weight, foods), is_floor(kitchen, weight, dinners, foods, floor)
+  claim every order: Menu {
+    if is_order_of(kitchen, dinners, order) { floor <= week_penalty(kitchen, weight, order) }
+  } by {
+    if is_order_of(kitchen, dinners, order) {
+      prove every i in 0..kitchen.ingredients.size {
+        penalty_for(kitchen, weight, order, i) >= 0
+      } by {
+        scores.penalty_is_never_negative(kitchen, weight, order, i)
+      }
+
+      some_are_less_than_all(
+        foods,
+        kitchen.ingredients.size,
+        i => penalty_for(kitchen, weight, order, i),
+      )
+    }
+  }
+}
