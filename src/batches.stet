@@ -63,6 +63,14 @@ pub fn Batch.dinners(self, menu: Size) -> List<Size> {
   (@core(menu) + @extras_of(menu)).map(dinner => Size(dinner))
 }
 
+// The same, but it adds them to a list.
+pub inline fn Batch.add_dinners(self, menu: Size, edit dinners: List<Size>) {
+  claim dinners == old dinners + @exact_dinners(menu).map(dinner => Size(dinner))
+
+  for dinner in @core(menu) { dinners.push(dinner) }
+  for dinner in @extras_of(menu) { dinners.push(dinner) }
+}
+
 pub fn Batch.has(self, menu: Size, dinner: Dinner) -> Bool {
   @core(menu).has(dinner) or @extras_of(menu).has(dinner)
 }

@@ -108,10 +108,6 @@ fn Pairing.tie_break(self) -> (u32, u32, u32) { (@second / 32, @first, @second) 
 // The two batches that a round pairs.
 type Halves { firsts: read Batch, seconds: read Batch }
 
-fn Halves.dinners(self, pairing: Pairing) -> List<Size> {
-  @firsts.dinners(pairing.first) + @seconds.dinners(pairing.second)
-}
-
 fn Halves.has_dinner(self, pairing: Pairing, dinner: u32) -> Bool {
   @firsts.has(pairing.first, dinner) or @seconds.has(pairing.second, dinner)
 }
@@ -222,7 +218,12 @@ pub spec fn Leaders.continues(self, was: Leaders) -> Bool {
 
 // Takes a scorer's pairings, and offers each to the leaders with the penalty of its best order.
 // A penalty is never negative, so the order needn't be found for one that's unwanted without it.
-pub type Sieve { pub readonly leaders: Leaders, orders: Orders, log: ProofOnly<List<Pairing>> }
+pub type Sieve {
+  pub readonly leaders: Leaders,
+  orders: Orders,
+  dinners: List<Size>,  // scratch space
+  log: ProofOnly<List<Pairing>>,
+}
   claim if @truth().are_bases(@log) { @truth().is_sifted(@log, @leaders) }
 
 spec fn Sieve.truth(self) -> Truth {
@@ -254,7 +255,7 @@ pub spec fn Sieve.is_for(self, truth: Truth, limit: Int) -> Bool {
 }
 
 pub fn Sieve.new(take orders: Orders, firsts: Batch, seconds: Batch, wanted: Wanted) -> Sieve {
-  Sieve { leaders: Leaders(firsts, seconds, wanted), orders, log: proof_only([]) }
+  Sieve { leaders: Leaders(firsts, seconds, wanted), orders, dinners: [], log: proof_only([]) }
 }
 
 pub Sieve is Collector {
@@ -273,9 +274,11 @@ pub Sieve is Collector {
     @log = proof_only(@log + [pairing])
     if not @orders.matter { return @leaders.offer(pairing) }
     if not @leaders.wants(pairing) { return }
-    dinners = @leaders.halves.dinners(pairing)
-    prove dinners == truth.dinners(pairing.first, pairing.second)
-    order = @orders.best(dinners, @leaders.wanted.limit - pairing.score) else return
+    @dinners.clear()
+    @leaders.halves.firsts.add_dinners(pairing.first, edit @dinners)
+    @leaders.halves.seconds.add_dinners(pairing.second, edit @dinners)
+    prove @dinners == truth.dinners(pairing.first, pairing.second)
+    order = @orders.best(@dinners, @leaders.wanted.limit - pairing.score) else return
     @leaders.offer(Pairing { ..pairing, score: pairing.score + order.penalty })
   }
 
