@@ -5,11 +5,13 @@
 // are *watched*, and what they're sure to add is a *floor* under the penalty.
 part proofs/floors
 
+import cpu/simd512
 import ./fridge { Fridge, exact_gone }
 import ./kitchen { Grams, Ingredient, Kitchen, Menu, max_grams, max_nights }
 import ./ledger { packages_needed }
 import ./orders { is_order_of }
 import ./scores { WasteWeight, exact_packages, penalty_for, week_penalty }
+import ./tolls { Amounts, Deadline, Tolls, grams_on, is_in_time, is_route }
 import ./weeks
 
 // Each one takes time in every week, whether or not that uses it.
@@ -48,11 +50,35 @@ fn fewest_packages(
   min(tonight, without else tonight)
 }
 
+// `grams` of the stock can only be used by the week's first `dinners`.
+type Date { grams: Grams, dinners: Size }
+
+// Returns the stock's dates that a dinner comes after. The first leaves each dinner most to use.
+fn dates_of(kitchen: Kitchen, food: Ingredient) -> List<Date> {
+  claim every date in result { date.is_right(kitchen, food) }
+
+  var dates = List<Date>(), dinners: Size = 0
+  for night, each in kitchen.nights {
+    invariant dinners == kitchen.dinners_before(night)
+    invariant every date in dates { date.is_right(kitchen, food) }
+
+    if each.is_out() { continue }
+    if night > 0 and food.due[night - 1] > (dates.last()?.grams else 0) {
+      dates.push(Date { grams: food.due[night - 1], dinners })
+    }
+
+    dinners += 1
+  }
+
+  dates.sorted_by(date => -date.grams / (date.dinners + 1))
+}
+
 type Watched {
   ingredient: Size,
   price: Size,         // what each extra package adds to the penalty
   grams: List<Grams>,  // for each of the kitchen's recipes
   fewest: List<Size>,  // the packages to buy, for each number of dinners that use it
+  dates: List<Date>,
 }
 
 // Returns none if no recipe uses the ingredient, or one uses too much of it for a vector's lanes.
@@ -82,31 +108,38 @@ fn Watched.of(kitchen: Kitchen, weight: WasteWeight, ingredient: Size) -> Watche
   }
 
   price = food.price * if scores.can_spoil(food) { 1 + weight } else { 1 }
-  Watched { ingredient, price, grams, fewest }
+  Watched { ingredient, price, grams, fewest, dates: dates_of(kitchen, food) }
 }
 
-// Returns the penalty that the food has in any order.
+// Returns the penalty that the food has in any order, and charges tolls for what one of its dates
+// adds to that.
 inline fn Watched.floor(
   self,
   kitchen: Kitchen,
   weight: ProofOnly<WasteWeight>,
   dinners: [Size],
+  turn: Size,
+  edit tolls: Tolls,
 ) -> Int {
   require dinners.size <= max_nights
   proved require @is_right(kitchen, weight) and dinners.size == kitchen.dinner_count()
   claim every order: Menu {
     if is_order_of(kitchen, dinners, order) {
-      result <= penalty_for(kitchen, weight, order, @ingredient)
+      result + tolls.paid(route_of(dinners, order)) - (old tolls).paid(route_of(dinners, order))
+        <= penalty_for(kitchen, weight, order, @ingredient)
     }
   }
 
   food = kitchen.ingredients[@ingredient]
-  var used: Size = 0, count: Size = 0
+  var amounts: Amounts = [0; max_nights], used: Size = 0, count: Size = 0
   for at, dinner in dinners {
-    invariant used == kitchen.exact_grams(dinners[..at], @ingredient)
+    invariant are_amounts(kitchen, @ingredient, dinners[..at], amounts)
+    invariant used == kitchen.exact_grams(dinners[..at], @ingredient) == amounts.sum()
+      and used <= at * max_grams
     invariant count == dinners_using(kitchen, @ingredient, dinners[..at])
 
     grams = @grams[dinner]
+    amounts[at] = u32(grams)
     used += grams
     count += Int(grams > 0)
   }
@@ -114,6 +147,22 @@ inline fn Watched.floor(
   base = packages_needed(food, food.stock, used)
   packages = max(base, @fewest[count])
   proof floor_is_right(self, kitchen, weight, dinners, packages)
+  if @dates.get(min(turn, @dates.size - 1)) is some(date) {
+    // What those packages and the rest of the stock can't supply has to be used by the date.
+    early = used - packages * food.package - (food.stock - date.grams)
+    if early > 0 {
+      deadline = Deadline {
+        dinners: u32(date.dinners),
+        grams: u32(early),
+        package: food.package,
+        price: @price,
+      }
+
+      proof deadline_is_right(self, kitchen, weight, dinners, packages, amounts, date, deadline)
+      tolls.add(deadline, amounts)
+    }
+  }
+
   (packages - base) * @price
 }
 
@@ -132,7 +181,7 @@ fn worth_watching(kitchen: Kitchen) -> List<Size> {
   found = List.filled_by(uses.size, i => Size(i)).filter(i => {
     food = kitchen.ingredients[i]
     is_staple = food.life() + 1 < kitchen.nights.size and 2 * uses[i] >= allowed
-    is_staple or food.due.any(grams => grams > 0)
+    is_staple or not dates_of(kitchen, food).is_empty()
   })
 
   found.sorted_by(i => -uses[i] * kitchen.ingredients[i].price)
@@ -142,8 +191,10 @@ pub type Floors {
   pub readonly kitchen: read Kitchen,
   pub readonly weight: WasteWeight,
   foods: Frozen<List<Watched>>,
+  times: List<Size>,  // for each of the week's dinners
+  turns: Size,        // enough for each date of each food to have one
 }
-  claim are_watched(@kitchen, @weight, @foods.value)
+  claim are_watched(@kitchen, @weight, @foods.value) and @times == @kitchen.cooking_times()
 
 pub fn Floors.new(kitchen: Kitchen, weight: WasteWeight) -> Floors {
   claim result.kitchen == kitchen and result.weight == weight
@@ -157,21 +208,38 @@ pub fn Floors.new(kitchen: Kitchen, weight: WasteWeight) -> Floors {
     if Watched.of(kitchen, weight, ingredient) is some(food) { foods.push(food) }
   }
 
-  Floors { kitchen, weight, foods: Frozen.of(foods) }
+  turns = foods.map(food => max(food.dates.size, 1)).max() else 0
+  Floors { kitchen, weight, foods: Frozen.of(foods), times: kitchen.cooking_times(), turns }
 }
 
 // Returns true only if each order of the dinners that fits the nights has a penalty over the limit.
-pub fn Floors.rule_out(self, dinners: [Size], limit: Int) -> Bool {
-  proved require dinners.size == @kitchen.dinner_count()
+pub simd fn Floors.rule_out(self, dinners: [Size], limit: Int) -> Bool {
+  require dinners.size == @times.size
   claim if result { is_over(@kitchen, @weight, dinners, limit) }
 
-  var floor = 0
-  for at, food in @foods.value {
-    invariant is_floor(@kitchen, @weight, dinners, @foods.value[..at], floor)
+  simd512.enable()
 
-    floor += food.floor(@kitchen, proof_only(@weight), dinners)
-    proof week_pays_it(@kitchen, @weight, dinners, @foods.value[..at + 1], floor)
-    if floor > limit { return true }
+  // One package may make up for two of a food's dates, so their tolls can't be added together.
+  for turn in 0..@turns {
+    var floor = 0, tolls = Tolls()
+    for at, food in @foods.value {
+      invariant is_floor(@kitchen, @weight, dinners, @foods.value[..at], floor, tolls)
+
+      floor += food.floor(@kitchen, proof_only(@weight), dinners, turn, edit tolls)
+      proof week_pays_it(@kitchen, @weight, dinners, @foods.value[..at + 1], floor, tolls)
+      if floor > limit { return true }
+    }
+
+    var minutes = [Size(0); max_nights]
+    for at, dinner in dinners {
+      invariant are_minutes(@kitchen, dinners[..at], minutes)
+
+      minutes[at] = @kitchen.recipes[dinner].minutes
+    }
+
+    proof week_pays_it(@kitchen, @weight, dinners, @foods.value, floor, tolls)
+    proof routes_are_in_time(@kitchen, dinners, minutes)
+    if tolls.are_over(minutes, @times, limit - floor) { return true }
   }
 
   false

@@ -117,12 +117,19 @@ proof fn every_week_buys(kitchen: Kitchen, i: Size, least: Size, count: Size, pa
   }
 }
 
+spec fn Date.is_right(self, kitchen: Kitchen, food: Ingredient) -> Bool {
+  any night in 1..kitchen.nights.size {
+    food.due.get(night - 1) == @grams and kitchen.dinners_before(night) == @dinners
+  }
+}
+
 spec fn Watched.is_right(self, kitchen: Kitchen, weight: Int) -> Bool {
   food = kitchen.ingredients.get(@ingredient) else return false
   @price == food.price * (if food.keeps or food.is_excluded { 1 } else { 1 + weight })
     and @grams.size == kitchen.recipes.size
     and (every r, recipe in kitchen.recipes { @grams[r] == recipe.exact_grams(@ingredient) })
     and (every count, packages in @fewest { has_to_buy(kitchen, @ingredient, count, packages) })
+    and every date in @dates { date.is_right(kitchen, food) }
 }
 
 spec fn are_watched(kitchen: Kitchen, weight: Int, foods: [Watched]) -> Bool {
@@ -188,6 +195,150 @@ proof fn floor_is_right(
   }
 }
 
+// Where each of an order's dinners is among the week's.
+spec fn route_of(dinners: [Size], order: [Size]) -> [Size] {
+  opaque
+
+  claim result.size == order.size
+
+  order.map(dinner => Size.of(dinners.find(dinner) else 0) else 0)
+}
+
+proof fn route_is_right(kitchen: Kitchen, dinners: [Size], order: [Size]) {
+  spec route = route_of(dinners, order)
+
+  require is_order_of(kitchen, dinners, order), dinners.size <= max_nights
+
+  claim every k, at in route { at < dinners.size and dinners[at] == order[k] }
+  claim is_route(route)
+}
+
+spec fn are_minutes(kitchen: Kitchen, dinners: [Size], minutes: [Size; max_nights]) -> Bool {
+  every at, dinner in dinners {
+    dinner < kitchen.recipes.size and minutes.get(at) == kitchen.recipes[dinner].minutes
+  }
+}
+
+proof fn routes_are_in_time(kitchen: Kitchen, dinners: [Size], minutes: [Size; max_nights]) {
+  require dinners.size == kitchen.dinner_count() <= max_nights
+  require are_minutes(kitchen, dinners, minutes)
+  claim every order: Menu {
+    if is_order_of(kitchen, dinners, order) {
+      is_in_time(route_of(dinners, order), minutes, kitchen.cooking_times())
+    }
+  } by {
+    if is_order_of(kitchen, dinners, order) { route_is_right(kitchen, dinners, order) }
+  }
+}
+
+spec fn are_amounts(kitchen: Kitchen, i: Int, dinners: [Size], amounts: Amounts) -> Bool {
+  every at, grams in amounts {
+    grams == if at < dinners.size { kitchen.exact_grams([dinners[at]], i) } else { 0 }
+  }
+}
+
+// All that's used after a date comes on top of the stock that was due by then.
+proof fn late_use_is_extra(kitchen: Kitchen, i: Size, date: Date, order: [Size]) {
+  require i < kitchen.ingredients.size, order.size == kitchen.dinner_count()
+  require date.is_right(kitchen, kitchen.ingredients[i])
+  claim date.dinners <= order.size
+    and date.grams + kitchen.exact_grams(order, i) - kitchen.exact_grams(order[..date.dinners], i)
+      <= exact_gone(kitchen.ingredients[i], kitchen.nightly_grams(order, i))
+
+  (food, used) = (kitchen.ingredients[i], kitchen.nightly_grams(order, i))
+  kitchen.week_adds_up(order, i)
+  prove every night in 1..kitchen.nights.size {
+    if food.due.get(night - 1) == date.grams and kitchen.dinners_before(night) == date.dinners {
+      date.dinners <= order.size
+        and date.grams + used.sum() - kitchen.exact_grams(order[..date.dinners], i)
+          <= exact_gone(food, used)
+    }
+  } by {
+    kitchen.dinners_go_on(night)
+    kitchen.nights_add_up(order, i, night, grams => grams)
+    fridge.gone_grows(food, used, night)
+  }
+}
+
+proof fn missed_is_bought(food: Ingredient, gone: Int, packages: Size, missed: Int) {
+  require missed > 0, gone >= food.stock + packages * food.package + missed
+  claim packages + missed.ceil_div(food.package) <= exact_packages(food, gone)
+}
+
+proof fn deadline_is_right(
+  watched: Watched,
+  kitchen: Kitchen,
+  weight: Int,
+  dinners: [Size],
+  packages: Size,
+  amounts: Amounts,
+  date: Date,
+  deadline: Deadline,
+) {
+  spec i = watched.ingredient
+
+  require watched.is_right(kitchen, weight), dinners.size == kitchen.dinner_count() <= max_nights
+  require are_amounts(kitchen, i, dinners, amounts), date.is_right(kitchen, kitchen.ingredients[i])
+  require deadline.dinners == date.dinners, deadline.price == watched.price
+  require deadline.package == kitchen.ingredients[i].package
+  require deadline.grams
+    == kitchen.exact_grams(dinners, i)
+      - packages * deadline.package
+      - kitchen.ingredients[i].stock
+      + date.grams
+
+  claim every order: Menu {
+    if is_order_of(kitchen, dinners, order) {
+      owed = deadline.owed(amounts, route_of(dinners, order))
+      is_route(route_of(dinners, order))
+        and (owed == 0
+          or (packages - base_packages(kitchen, i, dinners)) * watched.price + owed
+            <= penalty_for(kitchen, weight, order, i))
+    }
+  } by {
+    if is_order_of(kitchen, dinners, order) {
+      route_is_right(kitchen, dinners, order)
+      late_use_is_extra(kitchen, i, date, order)
+      route_uses_the_same(kitchen, i, dinners, order, amounts, date.dinners)
+      missed = deadline.grams - kitchen.exact_grams(order[..date.dinners], i)
+      if missed > 0 {
+        orders.order_is_a_permutation(kitchen, dinners, order)
+        prove kitchen.exact_grams(order, i) == kitchen.exact_grams(dinners, i)
+        food = kitchen.ingredients[i]
+        missed_is_bought(food, exact_gone(food, kitchen.nightly_grams(order, i)), packages, missed)
+        packages_are_paid_for(
+          watched,
+          kitchen,
+          weight,
+          dinners,
+          order,
+          packages + missed.ceil_div(deadline.package),
+        )
+      }
+    }
+  }
+}
+
+proof fn route_uses_the_same(
+  kitchen: Kitchen,
+  i: Size,
+  dinners: [Size],
+  order: [Size],
+  amounts: Amounts,
+  count: Size,
+) {
+  require is_order_of(kitchen, dinners, order), count <= dinners.size <= max_nights
+  require are_amounts(kitchen, i, dinners, amounts)
+  claim grams_on(route_of(dinners, order)[..count], amounts)
+    == kitchen.exact_grams(order[..count], i)
+  decreases count
+
+  route_is_right(kitchen, dinners, order)
+  if count > 0 {
+    route_uses_the_same(kitchen, i, dinners, order, amounts, count - 1)
+  }
+}
+
 // In any order, these foods' penalties come to at least the floor and the tolls.
 spec fn is_floor(
   kitchen: Kitchen,
@@ -195,10 +346,12 @@ spec fn is_floor(
   dinners: [Size],
   foods: [Watched],
   floor: Int,
+  tolls: Tolls,
 ) -> Bool {
   every order: Menu {
     if is_order_of(kitchen, dinners, order) {
-      floor <= foods.sum(food => penalty_for(kitchen, weight, order, food.ingredient))
+      floor + tolls.paid(route_of(dinners, order))
+        <= foods.sum(food => penalty_for(kitchen, weight, order, food.ingredient))
     }
   }
 }
@@ -232,10 +385,14 @@ proof fn week_pays_it(
   dinners: [Size],
   foods: [Watched],
   floor: Int,
+  tolls: Tolls,
 ) {
-  require are_watched(kitchen, weight, foods), is_floor(kitchen, weight, dinners, foods, floor)
+  require are_watched(kitchen, weight, foods),
+    is_floor(kitchen, weight, dinners, foods, floor, tolls)
   claim every order: Menu {
-    if is_order_of(kitchen, dinners, order) { floor <= week_penalty(kitchen, weight, order) }
+    if is_order_of(kitchen, dinners, order) {
+      floor + tolls.paid(route_of(dinners, order)) <= week_penalty(kitchen, weight, order)
+    }
   } by {
     if is_order_of(kitchen, dinners, order) {
       prove every i in 0..kitchen.ingredients.size {
