@@ -60,7 +60,6 @@ fn dates_of(kitchen: Kitchen, food: Ingredient) -> List<Date> {
   var dates = List<Date>(), dinners: Size = 0
   for night, each in kitchen.nights {
     invariant dinners == kitchen.dinners_before(night)
-    invariant every date in dates { date.is_right(kitchen, food) }
 
     if each.is_out() { continue }
     if night > 0 and food.due[night - 1] > (dates.last()?.grams else 0) {
@@ -98,9 +97,6 @@ fn Watched.of(kitchen: Kitchen, weight: WasteWeight, ingredient: Size) -> Watche
   least = try grams.filter(each => each > 0).min()
   var fewest = List<Size>()
   for dinners in 0..kitchen.dinner_count() + 1 {
-    invariant fewest.size == dinners
-    invariant every count, packages in fewest { has_to_buy(kitchen, ingredient, count, packages) }
-
     packages = fewest_packages(kitchen, food, least, Fridge(food), 0, dinners)
       else panic("we cook on that many nights")
     proof every_week_buys(kitchen, ingredient, least, dinners, packages)
@@ -133,7 +129,6 @@ inline fn Watched.floor(
   food = kitchen.ingredients[@ingredient]
   var amounts: Amounts = [0; max_nights], used: Size = 0, count: Size = 0
   for at, dinner in dinners {
-    invariant are_amounts(kitchen, @ingredient, dinners[..at], amounts)
     invariant used == kitchen.exact_grams(dinners[..at], @ingredient) == amounts.sum()
       and used <= at * max_grams
     invariant count == dinners_using(kitchen, @ingredient, dinners[..at])
@@ -202,7 +197,6 @@ pub fn Floors.new(kitchen: Kitchen, weight: WasteWeight) -> Floors {
   chosen = worth_watching(kitchen)
   var foods = List<Watched>()
   for at, ingredient in chosen.first_items(max_watched) {
-    invariant are_watched(kitchen, weight, foods)
     invariant every food in foods { chosen[..at].has(food.ingredient) }
 
     if Watched.of(kitchen, weight, ingredient) is some(food) { foods.push(food) }
@@ -223,6 +217,7 @@ pub simd fn Floors.rule_out(self, dinners: [Size], limit: Int) -> Bool {
   for turn in 0..@turns {
     var floor = 0, tolls = Tolls()
     for at, food in @foods.value {
+      // In any order, the foods so far add at least the floor and that order's tolls.
       invariant is_floor(@kitchen, @weight, dinners, @foods.value[..at], floor, tolls)
 
       floor += food.floor(@kitchen, proof_only(@weight), dinners, turn, edit tolls)

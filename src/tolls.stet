@@ -53,7 +53,7 @@ inline fn Deadline.toll(self, used: u32, parts_in_a_gram: u32) -> u32 {
 pub type Tolls { by_set: [u32; set_count] }
 
 pub inline fn Tolls.new() -> Tolls {
-  claim every route: List<Size> { result.paid(route) == 0 } by { nothing_is_paid(result, route) }
+  claim every route: List<Size> { result.paid(route) == 0 }
 
   Tolls { by_set: [0; set_count] }
 }
@@ -102,16 +102,8 @@ inline fn fares_before(fares: Fares, fits: [Bool; max_nights]) -> [[u32; width];
 
   var least = [[unreachable; width]; vectors]
   for at in 0..max_nights {
-    invariant every set in 0..set_count {
-      is_least(least[set / width][set % width], fares, fits, set, at)
-    }
-
     barred = if fits[at] { u32(0) } else { unreachable }
     for v in 0..vectors {
-      invariant every set in 0..set_count {
-        is_least(least[set / width][set % width], fares, fits, set, at + Int(set < v * width))
-      }
-
       for k in 0..width {
         invariant every set in 0..set_count {
           is_least(least[set / width][set % width], fares, fits, set, at + Int(set < v * width + k))
@@ -139,8 +131,6 @@ inline fn Tolls.step(self, edit fares: Fares, fits: [Bool; max_nights], size: u3
     invariant @have_fares(fares, before, lowest, size, v * width)
 
     for k in 0..width {
-      invariant @have_fares(fares, before, lowest, size, v * width + k)
-
       set = v * width + k
       toll = if set_sizes[set] == size { @by_set[set] } else { unreachable }
       fare = min(before[v][k], ~toll) +% toll
@@ -167,6 +157,7 @@ pub inline fn Tolls.are_over(self, minutes: [Size; max_nights], times: [Size], l
   var fares: Fares = [unreachable; margin + set_count]
   fares[margin] = @by_set[0]
   for night, time in times {
+    // No order has paid less, on the nights so far, than the fare of the set that it has cooked.
     invariant @are_fares(fares, minutes, times, night)
 
     var fits = [false; max_nights]

@@ -49,11 +49,7 @@ proof fn next_night_is_tried(
         and goes_on_from(kitchen, start + [Int(grams)], grams, dinners - 1, used)
   }
 
-  if start.size == used.size {
-    fridge.more_use_more_gone(food, start, used)
-  } else {
-    prove used[start.size..] == [used[start.size]] + used[start.size + 1..]
-  }
+  if start.size == used.size { fridge.more_use_more_gone(food, start, used) }
 }
 
 spec fn dinners_using(kitchen: Kitchen, i: Int, dinners: [Size]) -> Int {
@@ -161,7 +157,6 @@ proof fn packages_are_paid_for(
     <= penalty_for(kitchen, weight, order, i)
 
   orders.order_is_a_permutation(kitchen, dinners, order)
-  prove kitchen.exact_grams(order, i) == kitchen.exact_grams(dinners, i)
   prove penalty_for(kitchen, weight, order, i)
     == (bought(kitchen, i, order) - base_packages(kitchen, i, dinners)) * watched.price
 }
@@ -226,8 +221,6 @@ proof fn routes_are_in_time(kitchen: Kitchen, dinners: [Size], minutes: [Size; m
     if is_order_of(kitchen, dinners, order) {
       is_in_time(route_of(dinners, order), minutes, kitchen.cooking_times())
     }
-  } by {
-    if is_order_of(kitchen, dinners, order) { route_is_right(kitchen, dinners, order) }
   }
 }
 
@@ -303,7 +296,6 @@ proof fn deadline_is_right(
       missed = deadline.grams - kitchen.exact_grams(order[..date.dinners], i)
       if missed > 0 {
         orders.order_is_a_permutation(kitchen, dinners, order)
-        prove kitchen.exact_grams(order, i) == kitchen.exact_grams(dinners, i)
         food = kitchen.ingredients[i]
         missed_is_bought(food, exact_gone(food, kitchen.nightly_grams(order, i)), packages, missed)
         packages_are_paid_for(

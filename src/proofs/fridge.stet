@@ -41,7 +41,6 @@ pub proof fn more_use_more_gone(food: Ingredient, less: [Int], more: [Int]) {
   if food.lasts is some(days) and days < less.size {
     opened = less.size - days
     if days > 0 { more_use_more_gone(food, less[..opened], more[..opened]) }
-    ends_are_in_order(food, exact_cooked(food, less[..opened]), exact_cooked(food, more[..opened]))
   }
 }
 

@@ -70,17 +70,13 @@ proof fn halves_add_up(v: Size, k: Size, amounts: Amounts) {
 
 proof fn one_more(set: Size, at: Size, amounts: Amounts) {
   require set < set_count, at < max_nights, not has(set, at)
-  claim set + bit(at) < set_count by { cases at }
-  claim set_sizes[set + bit(at)] == set_sizes[set] + 1 by { cases at }
+  claim set + bit(at) < set_count
+  claim set_sizes[set + bit(at)] == set_sizes[set] + 1
   claim every other in 0..max_nights {
     has(set + bit(at), other) == (has(set, other) or other == at)
-  } by {
-    cases at
   }
 
-  claim exact_grams_in(set + bit(at), amounts) == exact_grams_in(set, amounts) + amounts[at] by {
-    cases at
-  }
+  claim exact_grams_in(set + bit(at), amounts) == exact_grams_in(set, amounts) + amounts[at]
 }
 
 proof fn set_is_right(route: [Size], amounts: Amounts) {
@@ -96,14 +92,6 @@ proof fn set_is_right(route: [Size], amounts: Amounts) {
   }
 }
 
-proof fn nothing_is_paid(tolls: Tolls, route: [Size]) {
-  require every toll in tolls.by_set { toll == 0 }
-  claim tolls.paid(route) == 0
-  decreases route.size
-
-  if route.size > 0 { nothing_is_paid(tolls, route[..route.size - 1]) }
-}
-
 // A route passes through just one set of each size.
 proof fn toll_is_paid_once(
   was: Tolls,
@@ -117,8 +105,6 @@ proof fn toll_is_paid_once(
   decreases route.size
 
   set_is_right(route, amounts)
-  prove deadline.toll_of(amounts, set_of(route))
-    == if route.size == deadline.dinners { deadline.owed(amounts, route) } else { 0 }
   if route.size > 0 {
     toll_is_paid_once(was, now, deadline, amounts, route[..route.size - 1])
   }
@@ -189,7 +175,6 @@ proof fn fares_go_on(
     }
   } by {
     set_is_right(route, [0; max_nights])
-    prove is_in_time(route[..night], minutes, times)
   }
 }
 
@@ -217,8 +202,6 @@ proof fn every_route_pays(
     }
   } by {
     if route.size == times.size and is_in_time(route, minutes, times) {
-      prove is_in_time(route[..size], minutes, times)
-      set_is_right(route[..size], [0; max_nights])
       paid_grows(tolls, route, size)
     }
   }
