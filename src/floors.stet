@@ -17,6 +17,9 @@ import ./weeks
 // Each one takes time in every week, whether or not that uses it.
 const max_watched = 32
 
+// If a package adds more than this to a score, its tolls might wrap, and so be of no use.
+const max_price = 1 << 24
+
 // Returns the fewest packages to buy, if so many more dinners use `grams` each, from `night` on.
 // It's none if we cook on too few nights.
 fn fewest_packages(
@@ -80,13 +83,15 @@ type Watched {
   dates: List<Date>,
 }
 
-// Returns none if no recipe uses the ingredient, or one uses too much of it for a vector's lanes.
+// Returns none if no recipe uses the ingredient, or its numbers are too large for a vector's lanes.
 fn Watched.of(kitchen: Kitchen, weight: WasteWeight, ingredient: Size) -> Watched? {
   claim if result is some(watched) {
     watched.ingredient == ingredient and watched.is_right(kitchen, weight)
   }
 
   food = kitchen.ingredients[ingredient]
+  price = food.price * if scores.can_spoil(food) { 1 + weight } else { 1 }
+  if price > max_price { return none }
   var grams = List<Grams>()
   for recipe in kitchen.recipes {
     total = recipe.portions.sum(each => if each.ingredient == ingredient { each.grams } else { 0 })
@@ -103,7 +108,6 @@ fn Watched.of(kitchen: Kitchen, weight: WasteWeight, ingredient: Size) -> Watche
     fewest.push(packages)
   }
 
-  price = food.price * if scores.can_spoil(food) { 1 + weight } else { 1 }
   Watched { ingredient, price, grams, fewest, dates: dates_of(kitchen, food) }
 }
 
@@ -176,7 +180,7 @@ fn worth_watching(kitchen: Kitchen) -> List<Size> {
   found = List.filled_by(uses.size, i => Size(i)).filter(i => {
     food = kitchen.ingredients[i]
     is_staple = food.life() + 1 < kitchen.nights.size and 2 * uses[i] >= allowed
-    is_staple or not dates_of(kitchen, food).is_empty()
+    is_staple or 100 * uses[i] >= allowed and not dates_of(kitchen, food).is_empty()
   })
 
   found.sorted_by(i => -uses[i] * kitchen.ingredients[i].price)

@@ -50,7 +50,8 @@ inline fn Deadline.toll(self, used: u32, parts_in_a_gram: u32) -> u32 {
   packages *% u32.wrap(@price)
 }
 
-pub type Tolls { by_set: [u32; set_count] }
+// `most` is what an order would pay if it used none of the food in time.
+pub type Tolls { by_set: [u32; set_count], most: Int = 0 }
 
 pub inline fn Tolls.new() -> Tolls {
   claim every route: List<Size> { result.paid(route) == 0 }
@@ -69,6 +70,7 @@ pub inline fn Tolls.add(edit self, deadline: Deadline, amounts: Amounts) {
   }
 
   parts_in_a_gram = package_parts / u32(deadline.package)
+  @most += deadline.toll(0, parts_in_a_gram)
   var low = [u32(0); width]
   for k in 0..width { low[k] = grams_in(u32(k), amounts) }
   for v in 0..vectors {
@@ -154,6 +156,7 @@ pub inline fn Tolls.are_over(self, minutes: [Size; max_nights], times: [Size], l
     }
   }
 
+  if @most <= limit { return false }
   var fares: Fares = [unreachable; margin + set_count]
   fares[margin] = @by_set[0]
   for night, time in times {
