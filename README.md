@@ -110,9 +110,22 @@ enough for the pairing to be among the best, src/orders.stet finds its best orde
 With no lives, the second takes about half as long again with only AVX2, or if high prices or a high
 `--waste-weight` need more than 16 bits for a lane. slow/timing.py times it.
 
-It's slower if even the best weeks have to replace a lot of food, since the base score then rules out
-fewer pairings. If everything lasts 0 or 1 days, or every recipe takes a little of one such food,
-500 recipes have taken from 0.2 to 16 s.
+It's slower if even the best weeks have to replace food, since the base score then rules out fewer
+pairings. So before any order is tried, src/floors.stet works out what a week has to buy again in
+every order, because of dated stock or a short-lived food that's in most recipes.
+
+| With the demo's recipes, and other amounts, dates and nights out | Recipes | Longest seen |
+|-|-|-|
+| Nearly every recipe takes some of a food that has a date or a short life | 60 | 1 s |
+| The same | 480 | 2 s |
+| Five foods have several packages to use by a date | 480 | 2 s |
+| Up to twelve foods do | 480 | 4 s |
+| **Five foods do, and each has two different dates** | 480 | **6 s** |
+| **All 23 foods that spoil do** | 480 | **9 s** |
+
+The last two kinds can take over five seconds. So might a kitchen whose costly foods are left out of
+that reckoning. It takes at most 32 foods, and none that's in under one recipe in a hundred, or whose
+package adds over 167,772.16 to a score. test/waits.py times the first and third kinds.
 
 ## What's proved, and what's tested
 
@@ -135,6 +148,8 @@ The proofs have three limits:
 - No other order of a printed week's dinners that fits the nights would score less.
 - The fast (SIMD) scorer and the plain one give a pairing exactly the same base score. The fast one
   only skips pairings that score too much to be kept.
+- A pairing is only ruled out without trying its orders if each one that fits the nights would score
+  too much to be kept.
 - "No week is possible" is only said if that's true. If a week exists, at least one is found, unless
   the kitchen is refused for having no night to cook on, or prices and weights too large to add up.
 
@@ -159,6 +174,7 @@ The checks are proved right, and if one fails the program crashes and prints no 
   with a plain search, and small kitchens get the same best scores as trying every week.
 - That ordinary prices and weights aren't refused as too large, and the numbers that come with "no
   week is possible".
+- How long a run takes.
 - Which half gets the odd dinner, and which night heads each shopping list.
 - Printing, including that an excluded ingredient isn't listed among the leftovers. test/audit.py
   shops and cooks each printed week with code of its own, checks the amounts, the totals and what's
