@@ -148,8 +148,8 @@ The proofs have three limits:
 - No other order of a printed week's dinners that fits the nights would score less.
 - The fast (SIMD) scorer and the plain one give a pairing exactly the same base score. The fast one
   only skips pairings that score too much to be kept.
-- A pairing is only ruled out without trying its orders if each one that fits the nights would score
-  too much to be kept.
+- A week is only ruled out for what it has to buy again if each order that fits the nights would
+  score too much to be kept.
 - "No week is possible" is only said if that's true. If a week exists, at least one is found, unless
   the kitchen is refused for having no night to cook on, or prices and weights too large to add up.
 
