@@ -14,43 +14,39 @@
 10. `--out Wednesday` prints the same plans as writing `Wednesday: out` in the file.
 
 # Other rules
-- The halves are made from the nights on which we cook, and the first half gets the odd dinner. So a
-  full week is four dinners and then three. Menus, pairings and the nights in "no week is possible"
-  are counted as for a file with only those nights.
-- Each shopping list is headed by the first night of its half on which we cook. A week with one
-  dinner has one list.
-- A night out is still a listed night: it counts toward the seven, a `use by` may name it, and food
-  may be thrown out after it. It's the week's first or final night if it's listed first or last.
-- `--out` changes nothing for a night that's already out. It's refused for a night that isn't
+- **Halves and nights out.** The first half gets the odd dinner, so a full week is four dinners and
+  then three, and a week with one dinner has one shopping list. Each list is headed by the first night
+  of its half on which we cook. A night out isn't counted in the menus, the pairings or the nights of
+  "no week is possible". Otherwise it's a night like any other: it counts toward the seven, it can be
+  the week's first or final night, and a `use by` may name it.
+- **`--out`** changes nothing for a night that's already out. It's refused for a night that isn't
   listed, and so is a week in which we're out every night.
-- An ingredient has one package size. Everything is weighed, so eggs and milk are given in grams.
-- Names match in any case, but `keeps`, `lasts`, `use by` and `out` are written in lower case.
-- A name that isn't under [ingredients] is an error, even in an exclusion, so a typo can't let an
-  ingredient through. So is a night, an ingredient or a recipe that's listed twice, and a recipe
-  with no ingredients.
-- In the rule for colons and times, a digit is one of any script, and a space is one of any kind. A
-  colon in a comment doesn't count.
-- The file has to be UTF-8, and may begin with a byte-order mark.
-- A line ends with LF or CR LF. If a comment has more text after another kind of line break, such as
-  a lone CR, the file is refused, since that text may look like a line of its own.
-- An ingredient that's on several lines of a recipe or of the pantry is added up. But each pantry
-  line has its own date and its own opened part, so two half packages never make a sealed one.
-- A dinner first uses the food whose last night comes soonest, and on a tie what's open. Food with
-  no last night comes after that. A package is bought only when nothing good remains, and is listed
-  for the half in which it's opened.
-- Food is thrown out after its last night. What remains after the week's final night is left, and
-  not thrown out, even if that was its last night.
-- Stock is free to use. Stock that spoils or is thrown out counts as waste, even if no recipe could
-  use it. Excluded stock stays out of the output and the score, whatever its date.
-- An ingredient's waste is its thrown and spoiled grams together, valued at its package's price and
-  rounded up to a cent once. Food that's priced at 0 is worth nothing, but is still listed.
-- Only a week that throws something out has a `Throw out` table and a `thrown` column. An
-  ingredient with anything thrown out is listed among those that spoil, with its whole waste.
-- The same dinners in another order are the same week, and are printed once. In each half, the
-  quickest dinner goes on the tightest night, unless another order scores less.
-- The same file and options always print the same weeks, on any number of cores.
-- Asking for more than 32 weeks changes the search, so the best week may change too. Fewer weeks are
-  printed than were asked for if no more were found.
-- A weight is at most 1000 kg, and a price at most 1,000,000.00. If a week's score might pass
-  2^52 cents, the plain version scores it, which is slower. If it might pass 2^63 cents, the kitchen
-  is refused.
+- **Names** match in any case, but `keeps`, `lasts`, `use by` and `out` are written in lower case. A
+  food that isn't under [ingredients] is refused, even in an exclusion, so a typo can't let it
+  through. So is a night or a recipe that's listed twice, and a recipe with no ingredients.
+- **Amounts.** Everything is weighed, even eggs and milk, and an ingredient has one package size. One
+  that's on several lines of a recipe or of the pantry is added up, but two half packages never make a
+  sealed one.
+- **Colons.** In README.md's rule for times, a digit is one of any script, and a space is one of any
+  kind. A colon in a comment doesn't count.
+- **Text.** The file has to be UTF-8, and may begin with a byte-order mark. A line ends with LF or
+  CR LF. If a comment has more text after another kind of line break, such as a lone CR, the file is
+  refused, since that text may look like a line of its own.
+- **What's used first.** A dinner first uses the food whose last night comes soonest, and on a tie
+  what's open. Food with no last night comes after that. A package is bought only when nothing good
+  remains, and is listed for the half in which it's opened.
+- **Waste.** Food is thrown out after its last night, unless that's the week's final night, when it's
+  left to spoil. An ingredient's waste is those two amounts together, valued at its package's price and
+  rounded up to a cent once. Stock is free to use but counts as waste in the same way, even if no recipe
+  could use it. Excluded stock stays out of the output and the score, whatever its date.
+- **How waste is shown.** Only a week that throws something out has a `Throw out` table and a `thrown`
+  column. An ingredient with anything thrown out is listed among those that spoil, with its whole waste.
+  Food that's priced at 0 is listed like any other.
+- **Which weeks are printed.** The same dinners in another order are the same week, and are printed
+  once. In each half, the quickest dinner goes on the tightest night, unless another order scores less.
+  The same file and options always print the same weeks, on any number of cores.
+- **`--weeks`.** Asking for more than 32 changes the search, so the best week may change too. Fewer
+  are printed than were asked for if no more were found.
+- **Limits.** A weight is at most 1000 kg, and a price at most 1,000,000.00. If a week's score might
+  pass 2^52 cents, the plain version scores it, which is slower. If it might pass 2^63 cents, the
+  kitchen is refused.
