@@ -1,6 +1,9 @@
 // These tests run the real main on a simulated machine.
 import server/scenarios { CommandResult, run_command }
-import ./end_to_end/kitchens { dated_text }
+import ./end_to_end/kitchens {
+  bacon_and_cabbage, cabbage_soup, creamy_pasta, dated_text, four_foods, night_out_text, pasta_bake,
+  plain_rolls, rolls_with_bacon,
+}
 import ./samples { small_text }
 
 // Runs the command on a file that has this text.
@@ -224,29 +227,6 @@ test "a bad life or date exits with 2, and names its line" with scenarios {
   })
 }
 
-const night_out_text = """
-  [nights]
-  Monday: 20 min
-  Tuesday: out
-  Wednesday: 30 min
-  [ingredients]
-  cream: 300 g for 2.40
-  cabbage: 900 g for 1.80
-  bacon: 200 g for 2.50
-  pasta: 1 kg for 1.50, keeps
-  [pantry]
-  cabbage: 450 g
-  [recipe Creamy pasta: 20 min]
-  pasta: 400 g
-  cream: 200 g
-  [recipe Cabbage soup: 30 min]
-  cabbage: 450 g
-  cream: 100 g
-  [recipe Bacon and cabbage: 25 min]
-  cabbage: 400 g
-  bacon: 150 g
-  """
-
 const night_out_weeks = """
   Pairings scored: 3. A score is spend + 3 x waste, and lower is better.
 
@@ -366,37 +346,19 @@ test "food ages on a night out, even the week's first or final one" with scenari
   })
 }
 
-const twice_out_text = """
-  [nights]
-  Monday: 40 min
-  Tuesday: 25 min
-  Wednesday: 20 min
-  Thursday: 35 min
-  Friday: 30 min
-  Saturday: 90 min
-  Sunday: 45 min
-  [ingredients]
-  cream: 300 g for 2.40
-  cabbage: 900 g for 1.80
-  bacon: 200 g for 2.50
-  pasta: 1 kg for 1.50, keeps
-  [recipe Creamy pasta: 20 min]
-  pasta: 400 g
-  cream: 200 g
-  [recipe Cabbage soup: 30 min]
-  cabbage: 450 g
-  cream: 100 g
-  [recipe Bacon and cabbage: 25 min]
-  cabbage: 400 g
-  bacon: 150 g
-  [recipe Pasta bake: 45 min]
-  pasta: 500 g
-  bacon: 50 g
-  cream: 150 g
-  [recipe Cabbage rolls: 60 min]
-  cabbage: 600 g
-  bacon: 200 g
-  """
+const twice_out_text = four_foods(
+  [
+    "Monday: 40 min",
+    "Tuesday: 25 min",
+    "Wednesday: 20 min",
+    "Thursday: 35 min",
+    "Friday: 30 min",
+    "Saturday: 90 min",
+    "Sunday: 45 min",
+  ],
+  pantry: "",
+  recipes: [creamy_pasta, cabbage_soup, bacon_and_cabbage, pasta_bake, rolls_with_bacon],
+)
 
 const twice_out_weeks = """
   Pairings scored: 10. A score is spend + 3 x waste, and lower is better.
@@ -439,26 +401,11 @@ test "--out can be repeated, in any case, and the first half gets the odd dinner
   })
 }
 
-const one_dinner_text = """
-  [nights]
-  Friday: out
-  Saturday: 45 min
-  Sunday: out   # at Grandma's
-  [ingredients]
-  cream: 300 g for 2.40
-  cabbage: 900 g for 1.80
-  bacon: 200 g for 2.50
-  pasta: 1 kg for 1.50, keeps
-  [pantry]
-  cream: 150 g
-  [recipe Creamy pasta: 20 min]
-  pasta: 400 g
-  cream: 200 g
-  [recipe Pasta bake: 45 min]
-  pasta: 500 g
-  bacon: 50 g
-  cream: 150 g
-  """
+const one_dinner_text = four_foods(
+  ["Friday: out", "Saturday: 45 min", "Sunday: out   # at Grandma's"],
+  pantry: "cream: 150 g",
+  recipes: [creamy_pasta, pasta_bake],
+)
 
 const one_dinner_weeks = """
   Pairings scored: 2. A score is spend + 3 x waste, and lower is better.
@@ -488,35 +435,11 @@ test "a night that's already out stays out, and one dinner has one list" with sc
   })
 }
 
-const tight_night_text = """
-  [nights]
-  Monday: 30 min
-  Tuesday: 20 min
-  Wednesday: 5 min
-  Thursday: 60 min
-  [ingredients]
-  cream: 300 g for 2.40
-  cabbage: 900 g for 1.80
-  bacon: 200 g for 2.50
-  pasta: 1 kg for 1.50, keeps
-  [pantry]
-  bacon: 100 g
-  [recipe Creamy pasta: 20 min]
-  pasta: 400 g
-  cream: 200 g
-  [recipe Cabbage soup: 30 min]
-  cabbage: 450 g
-  cream: 100 g
-  [recipe Bacon and cabbage: 25 min]
-  cabbage: 400 g
-  bacon: 150 g
-  [recipe Pasta bake: 45 min]
-  pasta: 500 g
-  bacon: 50 g
-  cream: 150 g
-  [recipe Cabbage rolls: 60 min]
-  cabbage: 450 g
-  """
+const tight_night_text = four_foods(
+  ["Monday: 30 min", "Tuesday: 20 min", "Wednesday: 5 min", "Thursday: 60 min"],
+  pantry: "bacon: 100 g",
+  recipes: [creamy_pasta, cabbage_soup, bacon_and_cabbage, pasta_bake, plain_rolls],
+)
 
 const tight_night_weeks = """
   Pairings scored: 3. A score is spend + 3 x waste, and lower is better.
