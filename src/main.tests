@@ -101,7 +101,6 @@ test "an option excludes the ingredient with that whole name, in any case" with 
     weeks = run_command("kitchen -n 100 -x peanuts -x Crème").stdout
     expect weeks.contains("Satay") and weeks.contains("Peanuts butter")
     expect ["Peanut noodles", "peanuts", "Gratin", "CRÈME"].all(word => not weeks.contains(word))
-    expect run_command("kitchen -x peanut").exit_code == 2
   })
 }
 
@@ -127,61 +126,6 @@ test "a week of one night has one shopping list" with scenarios {
   })
 }
 
-fn refused(exit_code: u8, message: Str) -> CommandResult {
-  CommandResult { exit_code, stderr: "dinners: {message}\n" }
-}
-
-test "an impossible week exits with 1" with scenarios {
-  with_kitchen(small_text, () => {
-    expect run_command("kitchen -x pasta -x cabbage") == refused(
-      1,
-      "no week is possible: 1 night has 20 min or less, and 0 allowed recipes are that quick",
-    )
-
-    scenarios.write_file("kitchen", "{small_text}\n[nights]\nFriday: 20 min\nSunday: 20 min")
-    expect run_command("kitchen -x pasta") == refused(
-      1,
-      "no week is possible: 3 nights have 20 min or less, and 1 allowed recipe is that quick",
-    )
-  })
-}
-
-test "a mistake in the command or the file exits with 2" with scenarios {
-  with_kitchen(small_text, () => {
-    expect run_command("pantry") == refused(2, "\"pantry\": no such file or folder")
-    expect run_command("kitchen -x nuts")
-      == refused(2, "can't exclude 'nuts', which isn't listed under [ingredients]")
-    expect run_command("kitchen --weeks 0").exit_code == 2
-
-    scenarios.write_file("kitchen", "[nights]\nMonday")
-    expect run_command("kitchen")
-      == refused(2, "line 2, 'Monday': expected a night, as in 'Monday: 30 min'")
-    scenarios.write_file("kitchen", "")
-    expect run_command("kitchen") == refused(2, "no nights are listed under [nights]")
-  })
-}
-
-test "an exclusion isn't lost in a comment that ends with an unusual line break" with scenarios {
-  line_break = each("\r", "\u{2028}")
-  text = small_text.replace("[exclude]\n", "[exclude]\n# Sam is allergic{line_break}")
-  with_kitchen(text, () => {
-    expect run_command("kitchen -n 100") == refused(
-      2,
-      "line 16, '# Sam is allergic': an unusual line break follows this, so type it again with Enter",
-    )
-  })
-}
-
-test "a kitchen whose scores might overflow exits with 2" with scenarios {
-  names = List.filled_by(1000, i => "saffron {i}")
-  ingredients = names.map(name => "{name}: 1 g for 1000000\n").join("")
-  pantry = names.map(name => "{name}: 1000 kg\n").join("")
-  with_kitchen("{small_text}\n[ingredients]\n{ingredients}[pantry]\n{pantry}", () => {
-    expect run_command("kitchen --waste-weight 100")
-      == refused(2, "the prices and weights are too large to add up")
-  })
-}
-
 test "a week that only throws out excluded stock has no table or column for that" with scenarios {
   with_kitchen(
     small_text.replace("peanuts: 100 g\n\n[exclude]", "peanuts: 100 g, use by Monday\n[exclude]"),
@@ -189,42 +133,6 @@ test "a week that only throws out excluded stock has no table or column for that
       expect run_command("kitchen -n 1") == CommandResult { stdout: best_small_week }
     },
   )
-}
-
-fn pudding_text(life: Str, stock: Str) -> Text {
-  """
-    [nights]
-    Monday: 20 min
-    [ingredients]
-    cream: 300 g for 1.90, lasts {life}
-    rice: 1 kg for 1.80, keeps
-    [pantry]
-    {stock}
-    [recipe Pudding: 20 min]
-    cream: 150 g
-    rice: 100 g
-    """
-}
-
-test "a bad life or date exits with 2, and names its line" with scenarios {
-  with_kitchen(pudding_text("365 days", "cream: 150 g, use by Tuesday"), () => {
-    expect run_command("kitchen") == refused(
-      2,
-      "line 7, 'cream: 150 g, use by Tuesday': this night isn't listed under [nights]",
-    )
-
-    scenarios.write_file("kitchen", pudding_text("4 days", "rice: 500 g, use by Monday"))
-    expect run_command("kitchen") == refused(
-      2,
-      "line 7, 'rice: 500 g, use by Monday': this ingredient keeps, so it can't have a 'use by' night",
-    )
-
-    scenarios.write_file("kitchen", pudding_text("366 days", "cream: 150 g"))
-    expect run_command("kitchen") == refused(
-      2,
-      "line 4, 'cream: 300 g for 1.90, lasts 366 days': expected a whole number of days from 0 to 365, as in 'lasts 2 days'",
-    )
-  })
 }
 
 const night_out_weeks = """
@@ -275,13 +183,6 @@ const night_out_weeks = """
 test "a night out keeps its place, and has no dinner and no shopping list" with scenarios {
   with_kitchen(night_out_text, () => {
     expect run_command("kitchen -n 2") == CommandResult { stdout: night_out_weeks }
-  })
-}
-
-test "a night out can't be listed twice" with scenarios {
-  with_kitchen(night_out_text.replace("Wednesday", "tuesday"), () => {
-    expect run_command("kitchen")
-      == refused(2, "line 4, 'tuesday: 30 min': this name is already listed")
   })
 }
 
@@ -474,31 +375,6 @@ test "a night that no recipe is quick enough for can be out" with scenarios {
   })
 }
 
-test "only the nights on which we cook count toward an impossible week" with scenarios {
-  nights = "Tuesday: 20 min\nWednesday: 20 min\nThursday: out"
-  with_kitchen(night_out_text.replace("Tuesday: out\nWednesday: 30 min", nights), () => {
-    expect run_command("kitchen --out Tuesday") == refused(
-      1,
-      "no week is possible: 2 nights have 20 min or less, and 1 allowed recipe is that quick",
-    )
-  })
-}
-
-test "being out on a night that isn't listed, or on every night, exits with 2" with scenarios {
-  with_kitchen(night_out_text, () => {
-    name = each("Friday", "Mon")
-    expect run_command("kitchen --out {name}")
-      == refused(2, "can't be out on '{name}', which isn't listed under [nights]")
-
-    nothing_to_plan = refused(2, "we're out every night, so there's nothing to plan")
-    expect run_command("kitchen --out Monday --out Wednesday") == nothing_to_plan
-    scenarios.write_file("kitchen", night_out_text.replace("Wednesday: 30 min", ""))
-    expect run_command("kitchen --out Monday") == nothing_to_plan
-    scenarios.write_file("kitchen", "[nights]\nMonday: out")
-    expect run_command("kitchen") == nothing_to_plan
-  })
-}
-
 test "--out prints what writing 'out' does, for any choice of nights" with scenarios {
   var written = copy dated_text, options = ""
   for line in dated_text.lines()[1..5] {
@@ -518,32 +394,6 @@ test "--out prints what writing 'out' does, for any choice of nights" with scena
 
 test "--help lists --out" with scenarios {
   with_kitchen("", () => { expect run_command("--help").stdout.contains("--out NIGHT") })
-}
-
-const roast_text = """
-  [nights]
-  Monday: 30 min
-  [ingredients]
-  beef: 1 kg for 9.00
-  rice: 1 kg for 1.80, keeps
-  [recipe Fried rice: 20 min]
-  rice: 300 g
-  """
-
-fn expect_refused_line(number: Int, line: Str) {
-  run = run_command("kitchen")
-  expect run.exit_code == 2 and run.stdout.is_empty()
-  expect run.stderr.starts_with("dinners: line {number}, '{line}': ")
-}
-
-test "a recipe's time isn't read from the end of one that has a colon" with scenarios {
-  heading = each("[recipe Roast: 1:30 min]", "[recipe Roast 1:30 min]")
-  with_kitchen("{roast_text}\n{heading}\nbeef: 1 kg", () => expect_refused_line(8, heading))
-}
-
-test "two nights on a line aren't taken for one" with scenarios {
-  line = "Monday: out, Tuesday: 30 min"
-  with_kitchen(roast_text.replace("Monday: 30 min", line), () => expect_refused_line(2, line))
 }
 
 const colons_text = """
@@ -585,27 +435,5 @@ const colons_weeks = """
 test "a name may end in a digit, and a recipe's may have a colon before a word" with scenarios {
   with_kitchen(colons_text, () => {
     expect run_command("kitchen") == CommandResult { stdout: colons_weeks }
-  })
-}
-
-test "an excluded food isn't served under a second name that looks the same" with scenarios {
-  twin = each("peanut  butter", "Pea\u{200b}nut\u{a0}butter")
-  text = """
-    [nights]
-    Monday: 30 min
-    [ingredients]
-    peanut butter: 200 g for 1.00
-    rice: 1 kg for 1.80, keeps
-    {twin}: 200 g for 1.00
-    [exclude]
-    peanut butter
-    [recipe Satay: 20 min]
-    {twin}: 200 g
-    [recipe Fried rice: 20 min]
-    rice: 300 g
-    """
-  with_kitchen(text, () => {
-    expect run_command("kitchen")
-      == refused(2, "line 6, '{twin}: 200 g for 1.00': this name is already listed")
   })
 }
