@@ -24,6 +24,14 @@ test "an option excludes the ingredient with that whole name, in any case" with 
   expect ["Peanut noodles", "peanuts", "Gratin", "CRÈME"].all(word => not weeks.contains(word))
 }
 
+test "an option excludes a food with an accent, and accented names line up" with scenarios {
+  expect run_on(accents_text, "-x JALAPEÑOS") == CommandResult { stdout: accents_weeks }
+}
+
+test "with a waste weight of 0, the cheapest week comes first" with scenarios {
+  expect run_on(slaw_text, "--waste-weight 0") == CommandResult { stdout: slaw_weeks }
+}
+
 test "each option reaches the search" with scenarios {
   settings = Settings { weeks: 2, menus: 30, rounds: 2, waste_weight: 7, seed: 5 }
   expected = report.outcome_text(samples.demo(), 7, search.best_weeks(samples.demo(), settings))
@@ -71,4 +79,84 @@ const butter_text = """
 
   [recipe Gratin: 10 min]
   crème: 200 g
+  """
+
+const accents_text = """
+  [nights]
+  Sábado: 20 min
+  Domingo: 45 min
+  [ingredients]
+  crème fraîche: 200 g for 1.60
+  jalapeños: 100 g for 0.90
+  pickled jalapeños: 200 g for 1.40, keeps
+  [recipe Salsa: 10 min]
+  jalapeños: 100 g
+  [recipe Nachos: 20 min]
+  pickled jalapeños: 50 g
+  crème fraîche: 80 g
+  [recipe Soufflé: 45 min]
+  crème fraîche: 100 g
+  """
+
+const accents_weeks = """
+  Pairings scored: 2. A score is spend + 3 x waste, and lower is better.
+
+  == Choice 1: spend 3.00, waste 0.16, score 3.48 ==
+
+  Dinners
+    Sábado   Nachos   20 of 20 min
+    Domingo  Soufflé  45 of 45 min
+
+  Buy before Sábado: 3.00
+    crème fraîche      1 x 200 g  1.60
+    pickled jalapeños  1 x 200 g  1.40
+
+  Buy before Domingo: nothing
+
+  What will remain, in grams
+                       stock  bought  used  left
+    crème fraîche          0     200   180    20  spoils, worth 0.16
+    pickled jalapeños      0     200    50   150  keeps
+
+  """
+
+const slaw_text = """
+  [nights]
+  Monday: 30 min
+  [ingredients]
+  cabbage: 900 g for 1.80
+  tofu: 400 g for 2.20
+  [recipe Slaw: 10 min]
+  cabbage: 200 g
+  [recipe Baked tofu: 30 min]
+  tofu: 400 g
+  """
+
+const slaw_weeks = """
+  Pairings scored: 2. A score is spend + 0 x waste, and lower is better.
+
+  == Choice 1: spend 1.80, waste 1.40, score 1.80 ==
+
+  Dinners
+    Monday  Slaw  10 of 30 min
+
+  Buy before Monday: 1.80
+    cabbage  1 x 900 g  1.80
+
+  What will remain, in grams
+             stock  bought  used  left
+    cabbage      0     900   200   700  spoils, worth 1.40
+
+  == Choice 2: spend 2.20, waste 0.00, score 2.20 ==
+
+  Dinners
+    Monday  Baked tofu  30 of 30 min
+
+  Buy before Monday: 2.20
+    tofu  1 x 400 g  2.20
+
+  What will remain, in grams
+          stock  bought  used  left
+    tofu      0     400   400     0  finished
+
   """

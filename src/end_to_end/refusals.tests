@@ -84,6 +84,11 @@ test "a night with no time exits with 2, and names its line" with scenarios {
     == refused(2, "line 2, 'Monday': expected a night, as in 'Monday: 30 min'")
 }
 
+test "a recipe with no ingredients exits with 2, and names its heading" with scenarios {
+  expect run_on("{small_text}\n[recipe Toast: 5 min]\n")
+    == refused(2, "line 32, '[recipe Toast: 5 min]': this recipe has no ingredients")
+}
+
 test "a night out can't be listed twice" with scenarios {
   expect run_on(night_out_text.replace("Wednesday", "tuesday"))
     == refused(2, "line 4, 'tuesday: 30 min': this name is already listed")

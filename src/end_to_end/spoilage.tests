@@ -30,6 +30,11 @@ test "waste is rounded up once, and excluded stock isn't thrown out" with scenar
     == CommandResult { stdout: rounded_weeks }
 }
 
+test "two half tubs age and a sealed one doesn't, and long-lived leftovers are waste"
+    with scenarios {
+  expect run_on(half_tubs_text) == CommandResult { stdout: half_tubs_weeks }
+}
+
 // The kitchens and their plans, in the order of the tests.
 
 const replaced_text = """
@@ -281,5 +286,59 @@ const rounded_weeks = """
     mussels      0    1800  1680     100    20  spoils, worth 0.67
     cream        0     300   150       0   150  spoils, worth 0.95
     cabbage    540       0     0     450    90  spoils, worth 0.78
+
+  """
+
+const half_tubs_text = """
+  [nights]
+  Monday: 10 min
+  Tuesday: 20 min
+  Wednesday: 30 min
+  [ingredients]
+  cream: 300 g for 2.40, lasts 1 day
+  yogurt: 300 g for 1.20, lasts 1 day
+  parsley: 50 g for 0, lasts 0 days
+  eggs: 360 g for 1.90, lasts 365 days
+  [pantry]
+  cream: 150 g
+  cream: 150 g
+  yogurt: 300 g
+  [recipe Scrambled eggs: 10 min]
+  eggs: 240 g
+  parsley: 10 g
+  [recipe Omelette: 20 min]
+  eggs: 300 g
+  [recipe Korma: 30 min]
+  cream: 300 g
+  yogurt: 300 g
+  """
+
+const half_tubs_weeks = """
+  Pairings scored: 3. A score is spend + 3 x waste, and lower is better.
+
+  == Choice 1: spend 6.20, waste 3.35, score 16.25 ==
+
+  Dinners
+    Monday     Scrambled eggs  10 of 10 min
+    Tuesday    Omelette        20 of 20 min
+    Wednesday  Korma           30 of 30 min
+
+  Buy before Monday: 3.80
+    parsley   1 x 50 g  0.00
+    eggs     2 x 360 g  3.80
+
+  Buy before Wednesday: 2.40
+    cream  1 x 300 g  2.40
+
+  Throw out
+    after Monday   parsley   40 g
+    after Tuesday  cream    300 g
+
+  What will remain, in grams
+             stock  bought  used  thrown  left
+    cream      300     300   300     300     0  spoils, worth 2.40
+    parsley      0      50    10      40     0  spoils, worth 0.00
+    eggs         0     720   540       0   180  spoils, worth 0.95
+    yogurt     300       0   300       0     0  finished
 
   """
