@@ -45,7 +45,7 @@ fn with_dates(take kitchen: Kitchen, seed: u32) -> Household {
   Household { kitchen, pantries }
 }
 
-test "it's exact for foods whose dates compete for the first nights" (
+test "the floor is exact for foods whose dates compete for the first nights" (
   seed: u32,
   nights: u8,
   weight: WasteWeight,
@@ -58,7 +58,7 @@ test "it's exact for foods whose dates compete for the first nights" (
   )
 }
 
-test "and for a whole week of those" {
+test "the floor is exact for seven dinners whose dated foods compete" {
   seed = u32(each(0..20))
   expect_exact_floor(with_dates(samples.any_kitchen(seed, 7, 7), seed), 3)
 }

@@ -36,7 +36,7 @@ test "drawing from the jars gives the plain score" (
   expect_plain_score(samples.any_kitchen(seed, 7, 9), weight, picks.map(pick => Size(pick % 9)))
 }
 
-test "amounts and prices of any size are exact, or else refused" (
+test "jars give the plain score for amounts and prices of any size, or else aren't made" (
   package: PackageGrams,
   price: Cents,
   stock: Grams,
@@ -50,7 +50,7 @@ test "amounts and prices of any size are exact, or else refused" (
   if fits { expect_plain_score(kitchen, weight, [0, 1, 1, 0, 1, 0, 0]) }
 }
 
-test "the dearest food that's accepted is exact" {
+test "jars give the plain score for the dearest food that they accept" {
   saffron = Ingredient { name: "", package: 1, price: 100_000_000, stock: each(0, 300_000) }
   expect_plain_score(samples.one_food(saffron, [1_000_000], 7), 100, [0, 0, 0, 0, 0, 0, 0])
   too_dear = Ingredient { ..saffron, stock: 1_000_000 }

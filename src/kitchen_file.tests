@@ -26,7 +26,7 @@ const sample = """
   rice: 30 g
   """
 
-test "reads every kind of section, with either line ending" {
+test "every kind of section is read, with either line ending" {
   portions = [Portion { ingredient: 0, grams: 150 }, Portion { ingredient: 1, grams: 150 }]
   expect parse(sample.replace("\n", each("\n", "\r\n"))) == Kitchen {
     nights: [Night { name: "Monday", minutes: 45 }],
@@ -55,7 +55,7 @@ const dated = """
   ham: 100 g for 2
   """
 
-test "reads how long food lasts, and when each pantry line's food is due" {
+test "the reader finds how long food lasts, and when each pantry line's food is due" {
   foods = parse("{sample}\n{dated}").ingredients
   (milk, ham) = (foods[3], foods[4])
   expect (milk.lasts, milk.keeps, milk.stock) == (1, false, 2200)

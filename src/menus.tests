@@ -11,7 +11,7 @@ test "the quickest dinner goes on the tightest night" {
   expect Choices(kitchen, 0, 2).quickest() == [pasta, slaw]
 }
 
-test "says which nights are short of dinners" {
+test "if no menu exists, the failure says which nights are short of dinners" {
   var kitchen = samples.small()
   for edit night in kitchen.nights { night.minutes = 19 }
   expect Choices(kitchen, 0, 2).quickest() fails TooFewDinners {
@@ -21,7 +21,7 @@ test "says which nights are short of dinners" {
   }
 }
 
-test "generates different valid menus, and misses none if there's room" (
+test "generated menus are valid and different, and none is missed if there's room" (
   seed: u32,
   nights: u8,
   recipes: u8,
@@ -59,7 +59,7 @@ test "variations are valid, and change at most one dinner" (seed: u32, nights: u
   expect Set.of(varied.map(menu => menu.sorted())).size == varied.size
 }
 
-test "it gives the plain version's menus, and draws the same random numbers" (
+test "generated and varied menus are the plain version's, from the same random numbers" (
   seed: u32,
   nights: u8,
   recipes: u8,

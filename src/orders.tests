@@ -49,7 +49,7 @@ test "no order that fits the nights scores less than the one that's found" (
   expect_best_order(Household(each(kitchen, samples.with_nights_out(kitchen, seed)), seed), weight)
 }
 
-test "the same holds for a whole week that shares one food in small amounts" (seed: u32) {
+test "the best order is found for a whole week that shares one food in small amounts" (seed: u32) {
   var rng = random.new(seed)
   food = Ingredient { name: "", package: rng.between(1, 12), price: 100 }
   amounts = List.filled_by(7, _ => Grams(rng.below(5)))
@@ -61,7 +61,7 @@ test "the same holds for a whole week that shares one food in small amounts" (se
   expect_best_order(house, 3)
 }
 
-test "and for a week with nights out that does" (seed: u32) {
+test "the best order is found around nights out, for dinners that share one food" (seed: u32) {
   var rng = random.new(seed)
   food = Ingredient { name: "", package: rng.between(1, 12), price: 100 }
   amounts = List.filled_by(rng.between(2, 5), _ => Grams(rng.below(5)))

@@ -40,7 +40,7 @@ pub fn Ranking.offer(edit self, candidate: Candidate) {
   @best.truncate(@capacity)
 }
 
-test "keeps the lowest scores, earliest first, and each set of dinners once" {
+test "a ranking keeps the lowest scores, earliest first, and each set of dinners once" {
   var ranking = Ranking(3)
   ranking.offer(Candidate { score: 9, dinners: [0, 1] })
   ranking.offer(Candidate { score: 5, dinners: [0, 2] })

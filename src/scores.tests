@@ -26,7 +26,7 @@ test "a week scores the same however it's split, and stays within the bound" (
   expect 0 <= whole[0] <= upper_bound(kitchen, weight)
 }
 
-test "the bound holds for a recipe that lists an ingredient twice, and for a large stock" {
+test "the upper bound holds for a recipe that lists an ingredient twice, and for a large stock" {
   food = Ingredient { name: "", package: 10, price: 100, stock: each(0, 1000) }
   var kitchen = samples.one_food(food, [11, 0], 2)
   kitchen.recipes[0].portions.push(kitchen.recipes[0].portions[0])

@@ -36,7 +36,7 @@ fn model_score(kitchen: Kitchen, weight: Int, dinners: Menu) -> Int {
   score
 }
 
-test "with room for every menu, it finds the best weeks that exist" (
+test "with room for every menu, the search finds the best weeks that exist" (
   seed: u32,
   nights: u8,
   spare_recipes: u8,
@@ -60,7 +60,7 @@ test "with room for every menu, it finds the best weeks that exist" (
   expect Set.of(found.map(dinners => dinners.sorted())).size == found.size
 }
 
-test "with room for every menu, it finds the best weeks in their best orders" (
+test "with room for every menu, the search finds the best weeks in their best orders" (
   seed: u32,
   nights: u8,
   spare_recipes: u8,
@@ -105,7 +105,7 @@ test "a kitchen with no nights is refused" {
   expect best_weeks(Kitchen { ..samples.small(), nights: [] }, roomy) fails Refusal.no_nights
 }
 
-test "so is one in which we're out every night" {
+test "a kitchen in which we're out every night is refused" {
   var kitchen = samples.small()
   for edit night in kitchen.nights { night.minutes = none }
   expect best_weeks(kitchen, roomy) fails Refusal.out_every_night
@@ -150,7 +150,7 @@ fn expect_plain_weeks(kitchen: Kitchen, settings: Settings) {
   expect (outcome.weeks.map(week => week.dinners), outcome.pairings) == plain
 }
 
-test "it finds the plain search's weeks, in the same order" (
+test "the weeks are the plain search's, in the same order" (
   seed: u32,
   nights: u8,
   recipes: u8,
@@ -167,12 +167,12 @@ test "it finds the plain search's weeks, in the same order" (
   })
 }
 
-test "it finds the plain search's weeks around nights out" (seed: u32, nights: u8, recipes: u8) {
+test "the weeks are the plain search's around nights out" (seed: u32, nights: u8, recipes: u8) {
   kitchen = samples.any_kitchen(seed, 6 - nights % 6, 20 - recipes % 20)
   expect_plain_weeks(samples.with_nights_out(kitchen, seed), Settings { ..roomy, menus: 20, seed })
 }
 
-test "it finds the plain search's weeks if food goes off, in the same orders" (
+test "the weeks are the plain search's if food goes off, in the same orders" (
   seed: u32,
   nights: u8,
 ) {
@@ -190,14 +190,14 @@ test "it finds the plain search's weeks if food goes off, in the same orders" (
   expect_plain_weeks(kitchen, Settings { weeks: 40, menus: 7, rounds: 3, waste_weight: 100, seed })
 }
 
-test "it finds the plain search's weeks in the demo, with hundreds of menus" {
+test "the weeks are the plain search's in the demo, with hundreds of menus" {
   // The plain search would take hours to try every order of so many weeks.
   var kitchen = samples.demo()
   for edit food in kitchen.ingredients { food = Ingredient { ..food, lasts: none, due: [0; 7] } }
   expect_plain_weeks(kitchen, Settings { ..roomy, weeks: 40, menus: 270, rounds: 2 })
 }
 
-test "it finds the plain search's weeks in the demo with its fridge lives, from a few menus" {
+test "the weeks are the plain search's in the demo with its fridge lives, from a few menus" {
   expect_plain_weeks(samples.demo(), Settings { ..roomy, menus: 3, rounds: 2 })
 }
 
@@ -207,7 +207,7 @@ test "ties go the plain search's way, even if every week is free" {
   expect_plain_weeks(kitchen, Settings { ..roomy, weeks: 100, menus: each(3, 40, 270), rounds: 2 })
 }
 
-test "it finds the plain search's weeks at any prices" {
+test "the weeks are the plain search's at any prices" {
   var kitchen = samples.any_kitchen(each(1, 2, 3), 7, 30)
   scale = each(100, 100_000)
   for edit food in kitchen.ingredients { food.price *= scale }

@@ -18,7 +18,7 @@ const cells: List<Text> = [
   "",
 ]
 
-test "it lines up cells as format_table does" (seed: u32) {
+test "a table lines up cells as format_table does" (seed: u32) {
   var rng = random.new(seed)
   alignments =
     List.filled_by(rng.between(2, 6), _ => if rng.chance(0.5) { Align.left } else { Align.right })

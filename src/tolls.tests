@@ -11,7 +11,7 @@ test "of two foods that are due on the first night, the cheaper is bought again"
   expect tolls.are_over([20; 7], [30, 30], 219) and not tolls.are_over([20; 7], [30, 30], 220)
 }
 
-test "the dearer one is, if its dinner is too slow for that night" {
+test "the dearer of two dated foods is bought again if its dinner is too slow for the first night" {
   tolls = tofu_and_cream()
   minutes: [Size; 7] = [20, 45, 0, 0, 0, 0, 0]
   expect tolls.are_over(minutes, [30, 60], 379) and not tolls.are_over(minutes, [30, 60], 380)

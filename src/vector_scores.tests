@@ -97,7 +97,7 @@ test "a core may have more menus than fit in a part" {
   expect_plain_scores(samples.any_kitchen(1, 7, 12), 3, firsts, any_batch(edit rng, 1700, 3))
 }
 
-test "every small amount, stock and package" {
+test "vector scores are exact for every small amount, stock and package" {
   amounts = List.filled_by(20, grams => Grams(grams))
   menus = batch_of(List.filled_by(20, dinner => [Dinner(dinner)]))
   for package in 1..=9 {
@@ -108,7 +108,7 @@ test "every small amount, stock and package" {
   }
 }
 
-test "amounts and prices of any size are exact" (
+test "vector scores are exact for amounts and prices of any size" (
   package: PackageGrams,
   price: Cents,
   stock: Grams,
@@ -125,7 +125,7 @@ test "amounts and prices of any size are exact" (
   }
 }
 
-test "the largest amounts, in the smallest and largest packages" {
+test "vector scores are exact for the largest amounts, in the smallest and largest packages" {
   package = each(1, 2, 3, 0xffff, 0x1_0000, 1 << 19, (1 << 19) + 1, max_grams)
   food = Ingredient { name: "", package, price: 400, stock: each(0, max_grams) }
   firsts = batch_of([[0, 0, 0, 0], [0, 0, 0, 1]])
