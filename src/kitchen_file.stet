@@ -142,48 +142,63 @@ fn name_and_value(line: Line, text: Str, problem: Problem) -> (Str, Str) {
 
 fn starts_with_digit(text: Str) -> Bool { text.chars.first() is some(c) and unicode.is_digit(c) }
 
-// Splits "name: time" at its last colon, unless a colon might be inside the time, as in "1:30 min".
-fn name_and_time(line: Line, text: Str, problem: Problem) -> (Str, Str) {
-  if text.cut_last(':') is (before, some(after)) {
-    is_in_a_number = starts_with_digit(after)
-      and not unicode.split_suffix_where(before, unicode.is_digit).1.is_empty()
-    starts_earlier = before.cut(':').1 is some(rest)
-      and rest.split(':').any(part => starts_with_digit(unicode.trim(part)))
-    if is_in_a_number or starts_earlier { fail line.error(:unclear_time) }
-  }
+// What a "name: time" belongs to, and the problem if it has no colon.
+table Timed | no_colon: Problem {
+  night     | :bad_night
+  recipe    | :bad_heading
+}
 
-  name_and_value(line, text, problem)
+// The time is read from after the last colon, so that colon mustn't be inside it, as in "1:30 min".
+// Only a recipe's name may have colons of its own, and not where a time could start.
+fn has_unclear_time(text: Str, timed: Timed) -> Bool {
+  (before, some(after)) = text.cut_last(':') else return false
+  is_between_digits = starts_with_digit(after)
+    and not unicode.split_suffix_where(before, unicode.is_digit).1.is_empty()
+  if is_between_digits { return true }
+
+  (_, some(after_first_colon)) = before.cut(':') else return false
+  match timed {
+    :night => true
+    :recipe => after_first_colon.split(':').any(part => starts_with_digit(unicode.trim(part)))
+  }
+}
+
+// Splits "name: time", which is all or part of `line`.
+fn name_and_time(line: Line, text: Str, timed: Timed) -> (Str, Str) {
+  if has_unclear_time(text, timed) { fail line.error(:unclear_time) }
+  name_and_value(line, text, timed.no_colon)
 }
 
 fn read_night(line: Line) -> Night {
-  if line.text.count(":") > 1 { fail line.error(:unclear_time) }
-  (name, time) = name_and_time(line, line.text, :bad_night)
+  (name, time) = name_and_time(line, line.text, :night)
   if time == "out" { return Night { name, minutes: none } }
   Night { name, minutes: values.read_minutes(time) else fail line.error(:bad_minutes) }
 }
 
-// Reads what follows an ingredient's price. Returns none if that says that it keeps.
-fn read_life(line: Line, remark: Str) -> Days? {
+// What may follow an ingredient's price.
+type Life { keeps: Bool = false, lasts: Days? = none }
+
+fn read_life(line: Line, remark: Str) -> Life {
   remarks = remark.split(',').map(each => unicode.trim(each))
   if remarks.has("keeps") and remarks.any(each => each.starts_with("lasts")) {
     fail line.error(:keeps_and_lasts)
   }
 
-  if unicode.trim(remark) == "keeps" { return none }
+  if unicode.trim(remark) == "keeps" { return Life { keeps: true } }
   days = unicode.trim(remark).strip_prefix("lasts") else fail line.error(:bad_ingredient)
-  values.read_days(days) else fail line.error(:bad_days)
+  Life { lasts: values.read_days(days) else fail line.error(:bad_days) }
 }
 
 fn read_ingredient(line: Line) -> Ingredient {
   (name, value) = name_and_value(line, line.text, :bad_ingredient)
   (weight, some(rest)) = value.cut_text(" for ") else fail line.error(:bad_ingredient)
   (cost, remark) = rest.cut(',')
-  lasts = if remark is some(words) { read_life(line, words) } else { none }
+  life = if remark is some(words) { read_life(line, words) } else { Life {} }
 
   grams = values.read_grams(unicode.trim(weight)) else fail line.error(:bad_grams)
   package = PackageGrams.of(grams) else fail line.error(:empty_package)
   price = values.read_price(unicode.trim(cost)) else fail line.error(:bad_price)
-  Ingredient { name, package, price, keeps: remark is not none and lasts is none, lasts }
+  Ingredient { name, package, price, keeps: life.keeps, lasts: life.lasts }
 }
 
 // The same as `unicode.name_key` for a trimmed name, and quicker if it's ASCII.
@@ -275,7 +290,7 @@ fn Portions.read(edit self, lines: Lines) {
 }
 
 fn read_recipe(section: Section, title: Str, edit portions: Portions) -> Recipe {
-  (name, time) = name_and_time(section.start, title, :bad_heading)
+  (name, time) = name_and_time(section.start, title, :recipe)
   minutes = values.read_minutes(time) else fail section.start.error(:bad_minutes)
   portions.read(section.lines)
   if portions.listed.is_empty() { fail section.start.error(:empty_recipe) }
