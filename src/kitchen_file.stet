@@ -3,6 +3,7 @@ import unicode
 import ./kitchen {
   Days, Grams, Ingredient, Kitchen, Night, PackageGrams, Portion, Recipe, max_grams, max_nights,
 }
+import ./names { FoodNames, name_key }
 import ./values
 
 // Some editors put this invisible character at the start of a file.
@@ -201,57 +202,16 @@ fn read_ingredient(line: Line) -> Ingredient {
   Ingredient { name, package, price, keeps: life.keeps, lasts: life.lasts }
 }
 
-// The same as `unicode.name_key` for a trimmed name, and quicker if it's ASCII.
-fn name_key(name: Str) -> Text {
-  if name.bytes.is_ascii() { name.lower_ascii() } else { unicode.name_key(name) }
-}
-
-fn is_unseen(c: Char) -> Bool {
-  c.is_space() or c is '\u{ad}' | '\u{200b}'..='\u{200d}' | '\u{2060}' | '\u{feff}'
-}
-
-// Names have the same look if they match without their spaces and invisible marks.
-fn look(name: Str) -> Text {
-  var seen = ""
-  for c in name.chars {
-    if not is_unseen(c) { seen.push_char(c) }
-  }
-
-  name_key(seen)
-}
-
-// Finds the ingredients by name, and adds up portions of them.
-type Portions {
-  by_key: Map<Text, Size> = Map(),
-  looks: Set<Text> = Set(),
-  by_spelling: Map<List<u8>, Size> = Map(),  // each name as it's written under [ingredients]
-  listed: List<Portion> = [],                // the portions so far
-  place: List<Size> = [],                    // for each ingredient, where it was last in `listed`
-}
-
-fn Portions.add_ingredient(edit self, line: Line, name: Str) {
-  position = @place.size
-  if @by_key.get_or_insert(name_key(name), position) != position { fail line.error(:repeated_name) }
-
-  // Otherwise a food that's excluded under one name could be served under the other.
-  if not @looks.add(look(name)) { fail line.error(:repeated_name) }
-  @by_spelling[copy name.bytes] = position
-  @place.push(0)
-}
-
-fn Portions.find(self, line: Line, name: Str) -> Size {
-  @by_key.get(name_key(name)) else fail line.error(:unknown_ingredient)
-}
-
 // `text` is all or part of `line`.
-fn Portions.read_any(self, line: Line, text: Str) -> Portion {
+fn read_portion(line: Line, text: Str, foods: FoodNames) -> Portion {
   (name, weight) = name_and_value(line, text, :bad_portion)
   grams = values.read_grams(weight) else fail line.error(:bad_grams)
-  Portion { ingredient: @find(line, name), grams }
+  ingredient = foods.find(name) else fail line.error(:unknown_ingredient)
+  Portion { ingredient, grams }
 }
 
 // Most of a large file's lines are just like "cream: 150 g". Returns none for any other.
-inline fn Portions.read_usual(self, whole_line: [u8]) -> Portion? {
+inline fn read_usual_portion(whole_line: [u8], foods: FoodNames) -> Portion? {
   var end = whole_line.size - Int(whole_line.ends_with("\r"))
   if end < 5 or whole_line[end - 1] != 'g' or whole_line[end - 2] != ' ' { return none }
   end -= 2
@@ -263,40 +223,55 @@ inline fn Portions.read_usual(self, whole_line: [u8]) -> Portion? {
   }
 
   if scale == 1 or whole_line[end - 1] != ' ' or whole_line[end - 2] != ':' { return none }
-  Portion { ingredient: try @by_spelling.get(whole_line[..end - 2]), grams: try Grams.of(grams) }
+  Portion { ingredient: try foods.find_exact(whole_line[..end - 2]), grams: try Grams.of(grams) }
 }
 
-// An ingredient that's on several lines is added up.
-fn Portions.read(edit self, lines: Lines) {
+// One recipe's running total of each ingredient. All the recipes use the same Tally in turn, since
+// `places` is as long as the list of ingredients.
+type Tally {
+  portions: List<Portion>,
+  places: List<Size>,  // for each ingredient, where it was last in `portions`
+}
+
+fn Tally.new(ingredient_count: Size) -> Tally {
+  Tally { portions: [], places: List.filled(ingredient_count, Size(0)) }
+}
+
+// Returns false if the ingredient's total would be too heavy.
+inline fn Tally.add(edit self, portion: Portion) -> Bool {
+  edit place = @places[portion.ingredient]
+  if edit @portions.get(place) is some(total) and total.ingredient == portion.ingredient {
+    total.grams = Grams.of(total.grams + portion.grams) else return false
+  } else {
+    place = @portions.size
+    @portions.push(portion)
+  }
+
+  true
+}
+
+fn read_portions(lines: Lines, foods: FoodNames, edit tally: Tally) -> List<Portion> {
+  tally.portions.clear()
   var rest = lines
   loop {
     start = rest.start
-    whole_line = rest.next_whole() else return
-    portion = @read_usual(whole_line) else {
+    whole_line = rest.next_whole() else return copy tally.portions
+    portion = read_usual_portion(whole_line, foods) else {
       line = Line(start, whole_line)
       if line.text.is_empty() { continue }
-      @read_any(line, line.text)
+      read_portion(line, line.text, foods)
     }
 
-    edit place = @place[portion.ingredient]
-    if edit @listed.get(place) is some(total) and total.ingredient == portion.ingredient {
-      total.grams =
-        Grams.of(total.grams + portion.grams) else fail Line(start, whole_line).error(:too_heavy)
-    } else {
-      place = @listed.size
-      @listed.push(portion)
-    }
+    if not tally.add(portion) { fail Line(start, whole_line).error(:too_heavy) }
   }
 }
 
-fn read_recipe(section: Section, title: Str, edit portions: Portions) -> Recipe {
+fn read_recipe(section: Section, title: Str, foods: FoodNames, edit tally: Tally) -> Recipe {
   (name, time) = name_and_time(section.start, title, :recipe)
   minutes = values.read_minutes(time) else fail section.start.error(:bad_minutes)
-  portions.read(section.lines)
-  if portions.listed.is_empty() { fail section.start.error(:empty_recipe) }
-  recipe = Recipe { name, minutes, portions: copy portions.listed }
-  portions.listed.clear()
-  recipe
+  portions = read_portions(section.lines, foods, edit tally)
+  if portions.is_empty() { fail section.start.error(:empty_recipe) }
+  Recipe { name, minutes, portions }
 }
 
 // Splits a pantry line into its amount and the night that follows "use by". A food's name may
@@ -314,9 +289,9 @@ fn cut_use_by(text: Str) -> (Str, Str?) {
   }
 }
 
-fn read_stock(line: Line, portions: Portions, nights: [Night], edit ingredients: [Ingredient]) {
+fn read_stock(line: Line, foods: FoodNames, nights: [Night], edit ingredients: [Ingredient]) {
   (amount, night_name) = cut_use_by(line.text)
-  portion = portions.read_usual(amount) else portions.read_any(line, amount)
+  portion = read_usual_portion(amount, foods) else read_portion(line, amount, foods)
   edit food = ingredients[portion.ingredient]
   var use_by: Size? = none
   if night_name is some(name) {
@@ -334,23 +309,24 @@ fn read_kitchen(file: Str) -> Kitchen {
   sections = read_sections(file)
 
   // The other sections refer to the ingredients, so those are read first.
-  var ingredients = List<Ingredient>(), portions = Portions {}
+  var ingredients = List<Ingredient>(), foods = FoodNames()
   for section in sections {
     if section.heading is not :ingredients { continue }
     section.lines.each_line(line => {
       ingredient = read_ingredient(line)
-      portions.add_ingredient(line, ingredient.name)
+      if not foods.add(ingredient.name) { fail line.error(:repeated_name) }
       ingredients.push(ingredient)
     })
   }
 
-  var nights = List<Night>(), recipes = List<Recipe>()
+  var nights = List<Night>(), recipes = List<Recipe>(), tally = Tally(ingredients.size)
   var night_names = Set<Text>(), recipe_names = Set<Text>()
   for section in sections {
     match section.heading {
       :ingredients | :pantry => {}
       :exclude => section.lines.each_line(line => {
-        ingredients[portions.find(line, line.text)].is_excluded = true
+        at = foods.find(line.text) else fail line.error(:unknown_ingredient)
+        ingredients[at].is_excluded = true
       })
       :nights => section.lines.each_line(line => {
         night = read_night(line)
@@ -359,7 +335,7 @@ fn read_kitchen(file: Str) -> Kitchen {
         nights.push(night)
       })
       :recipe(title) => {
-        recipe = read_recipe(section, title, edit portions)
+        recipe = read_recipe(section, title, foods, edit tally)
         if not recipe_names.add(name_key(recipe.name)) { fail section.start.error(:repeated_name) }
         recipes.push(recipe)
       }
@@ -368,7 +344,7 @@ fn read_kitchen(file: Str) -> Kitchen {
 
   for section in sections {
     if section.heading is not :pantry { continue }
-    section.lines.each_line(line => read_stock(line, portions, nights, edit ingredients))
+    section.lines.each_line(line => read_stock(line, foods, nights, edit ingredients))
   }
 
   Kitchen { nights, ingredients, recipes }

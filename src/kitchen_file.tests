@@ -330,8 +330,3 @@ test "any colons, digits and spaces before a time are read as the plain reader d
     expect_plain_reading("[ingredients]\nrice: 5 g for 1\n[recipe {name}{ending}]\nrice: 5 g")
   }
 }
-
-test "an ASCII name has the usual key" {
-  name = "a{Char(u8(each(0..128)))}Z"
-  expect name_key(name) == unicode.name_key(name)
-}
