@@ -289,72 +289,98 @@ fn cut_use_by(text: Str) -> (Str, Str?) {
   }
 }
 
-fn read_stock(line: Line, foods: FoodNames, nights: [Night], edit ingredients: [Ingredient]) {
+// A file's kitchen. The file's own lines and the command's options both name its foods and nights
+// through this, so that a name means the same in each.
+pub type KitchenFile { pub readonly kitchen: Kitchen, foods: FoodNames }
+
+fn KitchenFile.find_night(self, name: Str) -> Size? {
+  key = name_key(name)
+  @kitchen.nights.find_where(night => name_key(night.name) == key)
+}
+
+// Returns false if no food has this name.
+pub fn KitchenFile.exclude(edit self, name: Str) -> Bool {
+  at = @foods.find(name) else return false
+  @kitchen.ingredients[at].is_excluded = true
+  true
+}
+
+// Leaves the kitchen as if the night's line had said "out". Returns false if it has no such line.
+pub fn KitchenFile.mark_out(edit self, name: Str) -> Bool {
+  at = @find_night(name) else return false
+  @kitchen.nights[at].minutes = none
+  true
+}
+
+fn KitchenFile.add_ingredient(edit self, line: Line) {
+  ingredient = read_ingredient(line)
+  if not @foods.add(ingredient.name) { fail line.error(:repeated_name) }
+  @kitchen.ingredients.push(ingredient)
+}
+
+fn KitchenFile.add_night(edit self, line: Line) {
+  night = read_night(line)
+  if @find_night(night.name) is not none { fail line.error(:repeated_name) }
+  if @kitchen.nights.size == max_nights { fail line.error(:too_many_nights) }
+  @kitchen.nights.push(night)
+}
+
+fn KitchenFile.add_stock(edit self, line: Line) {
   (amount, night_name) = cut_use_by(line.text)
-  portion = read_usual_portion(amount, foods) else read_portion(line, amount, foods)
-  edit food = ingredients[portion.ingredient]
+  portion = read_usual_portion(amount, @foods) else read_portion(line, amount, @foods)
   var use_by: Size? = none
   if night_name is some(name) {
-    if food.keeps { fail line.error(:keeps_and_use_by) }
-    use_by = nights.find_where(night => name_key(night.name) == name_key(name))
-      else fail line.error(:unknown_night)
+    if @kitchen.ingredients[portion.ingredient].keeps { fail line.error(:keeps_and_use_by) }
+    use_by = @find_night(name) else fail line.error(:unknown_night)
   }
 
+  edit food = @kitchen.ingredients[portion.ingredient]
   if food.stock + portion.grams > max_grams { fail line.error(:too_heavy) }
   food.add_stock(portion.grams, use_by)
 }
 
-fn read_kitchen(file: Str) -> Kitchen {
-  check_comments(file)
-  sections = read_sections(file)
+fn read_file(text: Str) -> KitchenFile {
+  check_comments(text)
+  sections = read_sections(text)
+  kitchen = Kitchen { nights: [], ingredients: [], recipes: [] }
+  var file = KitchenFile { kitchen, foods: FoodNames() }
 
   // The other sections refer to the ingredients, so those are read first.
-  var ingredients = List<Ingredient>(), foods = FoodNames()
   for section in sections {
-    if section.heading is not :ingredients { continue }
-    section.lines.each_line(line => {
-      ingredient = read_ingredient(line)
-      if not foods.add(ingredient.name) { fail line.error(:repeated_name) }
-      ingredients.push(ingredient)
-    })
+    if section.heading is :ingredients {
+      section.lines.each_line(line => file.add_ingredient(line))
+    }
   }
 
-  var nights = List<Night>(), recipes = List<Recipe>(), tally = Tally(ingredients.size)
-  var night_names = Set<Text>(), recipe_names = Set<Text>()
+  var recipe_names = Set<Text>(), tally = Tally(file.kitchen.ingredients.size)
   for section in sections {
     match section.heading {
       :ingredients | :pantry => {}
+      :nights => section.lines.each_line(line => file.add_night(line))
       :exclude => section.lines.each_line(line => {
-        at = foods.find(line.text) else fail line.error(:unknown_ingredient)
-        ingredients[at].is_excluded = true
-      })
-      :nights => section.lines.each_line(line => {
-        night = read_night(line)
-        if not night_names.add(name_key(night.name)) { fail line.error(:repeated_name) }
-        if nights.size == max_nights { fail line.error(:too_many_nights) }
-        nights.push(night)
+        if not file.exclude(line.text) { fail line.error(:unknown_ingredient) }
       })
       :recipe(title) => {
-        recipe = read_recipe(section, title, foods, edit tally)
+        recipe = read_recipe(section, title, file.foods, edit tally)
         if not recipe_names.add(name_key(recipe.name)) { fail section.start.error(:repeated_name) }
-        recipes.push(recipe)
+        file.kitchen.recipes.push(recipe)
       }
     }
   }
 
+  // The pantry refers to the nights too, so it's read last.
   for section in sections {
-    if section.heading is not :pantry { continue }
-    section.lines.each_line(line => read_stock(line, foods, nights, edit ingredients))
+    if section.heading is :pantry { section.lines.each_line(line => file.add_stock(line)) }
   }
 
-  Kitchen { nights, ingredients, recipes }
+  file
 }
 
 // Sections may come in any order, and more than once.
-pub fn parse(text: Str) -> Kitchen {
-  file = text.trim_prefix(byte_order_mark)
-  read_kitchen(file) catch mistake {
-    number = file[..mistake.start].count("\n") + 1
+pub fn parse(whole_text: Str) -> KitchenFile {
+  text = whole_text.trim_prefix(byte_order_mark)
+  read_file(text) catch mistake {
+    number = text[..mistake.start].count("\n") + 1
     fail BadLine { number, text: mistake.text, problem: mistake.problem }
   }
 }

@@ -1,6 +1,8 @@
 import random
 import ./plain_file { plain_parse, unseen }
 
+fn kitchen_in(text: Str) -> Kitchen { parse(text).kitchen }
+
 const sample = """
   # The ingredients needn't come first.
   [recipe Rice pudding: 40 min]
@@ -28,7 +30,7 @@ const sample = """
 
 test "every kind of section is read, with either line ending" {
   portions = [Portion { ingredient: 0, grams: 150 }, Portion { ingredient: 1, grams: 150 }]
-  expect parse(sample.replace("\n", each("\n", "\r\n"))) == Kitchen {
+  expect kitchen_in(sample.replace("\n", each("\n", "\r\n"))) == Kitchen {
     nights: [Night { name: "Monday", minutes: 45 }],
     ingredients: [
       Ingredient { name: "cream", package: 300, price: 240 },
@@ -56,7 +58,7 @@ const dated = """
   """
 
 test "the reader finds how long food lasts, and when each pantry line's food is due" {
-  foods = parse("{sample}\n{dated}").ingredients
+  foods = kitchen_in("{sample}\n{dated}").ingredients
   (milk, ham) = (foods[3], foods[4])
   expect (milk.lasts, milk.keeps, milk.stock) == (1, false, 2200)
   expect milk.due == [0, 800 + 100 + 300, 2200, 2200, 2200, 2200, 2200]
@@ -65,7 +67,7 @@ test "the reader finds how long food lasts, and when each pantry line's food is 
 
 test "an ingredient's name may hold the words of a date" {
   name = each("ham, use by Monday", "a: b, use by Monday", "ham, lasts 2 days")
-  ham = parse("{sample}\n{name}: 5 g\n[ingredients]\n{name}: 9 g for 1").ingredients[3]
+  ham = kitchen_in("{sample}\n{name}: 5 g\n[ingredients]\n{name}: 9 g for 1").ingredients[3]
   expect ham == Ingredient { name, package: 9, price: 100, stock: 5 }
 }
 
@@ -90,22 +92,22 @@ test "no line is lost, whatever comments and line breaks are around it" (seed: u
     text.add("{line}{comment}{line_breaks[kind]}")
   }
 
-  kitchen = parse(text) catch _ {
+  kitchen = kitchen_in(text) catch _ {
     expect not is_usual
     return
   }
 
-  expect kitchen == parse(sample)
+  expect kitchen == kitchen_in(sample)
 }
 
 // Adds lines to the sample, and returns which of them is refused, counting from 1, and why.
 fn refusal(added: Str) -> (Int, Problem)? {
-  _ = parse("{sample}\n{added}") catch e { return (e.number - sample.lines().size, e.problem) }
+  _ = kitchen_in("{sample}\n{added}") catch e { return (e.number - sample.lines().size, e.problem) }
   none
 }
 
 test "a mistake is reported with its line" {
-  expect parse("\nMonday: 30 min") fails BadLine { number: 2, problem: :no_heading, .. }
+  expect kitchen_in("\nMonday: 30 min") fails BadLine { number: 2, problem: :no_heading, .. }
   expect refusal(each("[fridge]", "[nights", "[recipe]", "[recipe Soup]")) == (1, :bad_heading)
   expect refusal("[nights]\nTuesday") == (2, :bad_night)
   expect refusal("[nights]\nTuesday: soon") == (2, :bad_minutes)
@@ -187,7 +189,7 @@ test "nights and recipes that are spaced differently are still different" {
 }
 
 test "a night may be out, in lower case and in place of a time" {
-  expect parse("{sample}\n[nights]\nTuesday:{each("out", "  out  # at Grandma's")}").nights[1]
+  expect kitchen_in("{sample}\n[nights]\nTuesday:{each("out", "  out  # at Grandma's")}").nights[1]
     == Night { name: "Tuesday", minutes: none }
   expect refusal("[nights]\nTuesday: {each("Out", "OUT", "out 5 min", "5 min, out", "")}")
     == (2, :bad_minutes)
@@ -206,12 +208,12 @@ test "a damaged file is read or refused, and never panics" (position: u16, new_b
   var input = copy sample.bytes
   at = Int(position) % input.size
   if new_byte is some(byte) { input[at] = byte } else { input.truncate(at) }
-  _ = parse(input.utf8_lossy()) catch e { expect 1 <= e.number <= sample.lines().size + 1 }
+  _ = kitchen_in(input.utf8_lossy()) catch e { expect 1 <= e.number <= sample.lines().size + 1 }
 }
 
 fn expect_plain_reading(text: Str) {
   plain = plain_parse(text) catch plain_error {
-    _ = parse(text) catch error {
+    _ = kitchen_in(text) catch error {
       expect error == plain_error
       return
     }
@@ -219,7 +221,7 @@ fn expect_plain_reading(text: Str) {
     panic("only the plain reader refuses this")
   }
 
-  expect parse(text) == plain
+  expect kitchen_in(text) == plain
 }
 
 const pieces: List<Text> = [

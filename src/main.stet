@@ -1,7 +1,6 @@
 import cli
 import io
 import system
-import unicode
 import ./kitchen { Kitchen }
 import ./kitchen_file { BadLine }
 import ./menus { TooFewDinners }
@@ -28,26 +27,21 @@ Options is cli.Cli {
 type UnknownExclusion { name: Text }
 type UnknownNight { name: Text }
 
-fn exclude(edit kitchen: Kitchen, name: Str) {
-  key = unicode.name_key(name)
-  at = kitchen.ingredients.find_where(ingredient => unicode.name_key(ingredient.name) == key)
-    else fail UnknownExclusion { name }
-  kitchen.ingredients[at].is_excluded = true
-}
+fn read_kitchen(options: Options) -> Kitchen {
+  var file = kitchen_file.parse(io.read_text(options.file.path()))
+  for name in options.exclude {
+    if not file.exclude(name) { fail UnknownExclusion { name } }
+  }
 
-// Leaves the kitchen as if the night's line had said "out".
-fn mark_out(edit kitchen: Kitchen, name: Str) {
-  key = unicode.name_key(name)
-  edit night = kitchen.nights.first_where(each => unicode.name_key(each.name) == key)
-    else fail UnknownNight { name }
-  night.minutes = none
+  for name in options.out {
+    if not file.mark_out(name) { fail UnknownNight { name } }
+  }
+
+  file.kitchen
 }
 
 fn plan(options: Options) -> Text {
-  var kitchen = kitchen_file.parse(io.read_text(options.file.path()))
-  for name in options.exclude { exclude(edit kitchen, name) }
-  for name in options.out { mark_out(edit kitchen, name) }
-
+  kitchen = read_kitchen(options)
   settings = Settings {
     weeks: options.weeks,
     menus: options.menus,

@@ -24,6 +24,11 @@ test "an option excludes the ingredient with that whole name, in any case" with 
   expect ["Peanut noodles", "peanuts", "Gratin", "CRÈME"].all(word => not weeks.contains(word))
 }
 
+test "an option's name may have spaces around it" with scenarios {
+  run = run_on(small_text, "-x pasta --out Monday")
+  expect run.exit_code == 0 and run_on(small_text, "-x ' pasta ' --out ' Monday '") == run
+}
+
 test "an option excludes a food with an accent, and accented names line up" with scenarios {
   expect run_on(accents_text, "-x JALAPEÑOS") == CommandResult { stdout: accents_weeks }
 }

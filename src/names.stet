@@ -1,9 +1,9 @@
 // Decides which names are the same, and finds a food by its name.
 import unicode
 
-// The same as `unicode.name_key` for a trimmed name, and quicker if it's ASCII.
+// Names match if they have the same key. This gives `unicode.name_key`, but is quicker for ASCII.
 pub fn name_key(name: Str) -> Text {
-  if name.bytes.is_ascii() { name.lower_ascii() } else { unicode.name_key(name) }
+  if name.bytes.is_ascii() { unicode.trim(name).lower_ascii() } else { unicode.name_key(name) }
 }
 
 fn is_unseen(c: Char) -> Bool {

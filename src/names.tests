@@ -1,5 +1,6 @@
 test "an ASCII name has the usual key" {
-  name = "a{Char(u8(each(0..128)))}Z"
+  c = Char(u8(each(0..128)))
+  name = each("a{c}Z", "{c}aZ{c}")
   expect name_key(name) == unicode.name_key(name)
 }
 

@@ -44,13 +44,15 @@ pub const slaw = 2
 pub const noodles = 3
 
 pub fn small() -> Kitchen {
-  kitchen_file.parse(small_text) catch e { panic("line {e.number} of the sample is wrong") }
+  (kitchen_file.parse(small_text).kitchen) catch e {
+    panic("line {e.number} of the sample is wrong")
+  }
 }
 
 pub const demo_bytes: [u8] = embed "../demo/kitchen.txt"
 
 pub fn demo() -> Kitchen {
-  kitchen_file.parse(demo_bytes.utf8_lossy()) catch e {
+  (kitchen_file.parse(demo_bytes.utf8_lossy()).kitchen) catch e {
     panic("line {e.number} of the demo is wrong")
   }
 }
