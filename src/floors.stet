@@ -90,7 +90,7 @@ fn Watched.of(kitchen: Kitchen, weight: WasteWeight, ingredient: Size) -> Watche
   }
 
   food = kitchen.ingredients[ingredient]
-  price = food.price * if scores.can_spoil(food) { 1 + weight } else { 1 }
+  price = scores.package_score(food, weight)
   if price > max_price { return none }
   var grams = List<Grams>()
   for recipe in kitchen.recipes {

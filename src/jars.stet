@@ -87,7 +87,7 @@ fn Shelf.add(edit self, kitchen: Kitchen, weight: WasteWeight, i: Size) {
   food = kitchen.ingredients[i]
   spoils = weight_of(food, weight)
   @jar_of[i] = u32(@jars.size)
-  @jars.push(Jar(food.package, (1 + spoils) * food.price, food.stock))
+  @jars.push(Jar(food.package, scores.package_score(food, weight), food.stock))
   @food_in = proof_only(@food_in + [i])
   if spoils > 0 {
     @jars.push(Jar(food.package, spoils, rounded_value(food, food.stock).1))

@@ -54,7 +54,7 @@ fn penalty(food: Ingredient, weight: WasteWeight, used: Size, thrown: Size) -> I
 
   more = ledger.packages_needed(food, food.stock, used + thrown)
     - ledger.packages_needed(food, food.stock, used)
-  more * food.price * if scores.can_spoil(food) { 1 + weight } else { 1 }
+  more * scores.package_score(food, weight)
 }
 
 // Returns an ingredient's penalty, if it's easy to see that every order has the same.

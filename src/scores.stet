@@ -123,6 +123,12 @@ pub fn can_spoil(ingredient: Ingredient) -> Bool {
   not ingredient.keeps and not ingredient.is_excluded
 }
 
+// Returns what one more package adds to a score, if no more of the food is used: its price, and
+// that much more waste. `pair_scores` doesn't use this, since it checks the code that does.
+pub inline fn package_score(food: Ingredient, weight: WasteWeight) -> Size {
+  food.price * if can_spoil(food) { 1 + weight } else { 1 }
+}
+
 // Returns what these grams cost at the package's price, rounded up to a cent.
 fn value_of(ingredient: Ingredient, grams: Size) -> Int {
   (grams * ingredient.price).ceil_div(ingredient.package)
