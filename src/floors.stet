@@ -3,6 +3,9 @@
 // If even the best weeks have a penalty, millions of pairings have a base score that's low enough.
 // That's nearly always down to a few foods, which have dated stock or are in most recipes. Those
 // are *watched*, and what they're sure to add is a *floor* under the penalty.
+//
+// `least_penalty` in orders.stet is a bound too, but is no help with so many pairings. It needs
+// each week's foods to be listed first, and it knows nothing of dates or nights out.
 part proofs/floors
 
 import cpu/simd512
@@ -16,6 +19,14 @@ import ./weeks
 
 // Each one takes time in every week, whether or not that uses it.
 const max_watched = 32
+
+// A short-lived food is watched if at least this share of the allowed recipes use it. With fewer,
+// good weeks can do without it, or use it on nights that are close together.
+const staple_percent = 50
+
+// Dated stock is free until it goes off, so the best base scores seek out even the few recipes that
+// use it. It's watched if at least this share do.
+const dated_percent = 1
 
 // If a package adds more than this to a score, its tolls might wrap, and so be of no use.
 const max_price = 1 << 24
@@ -56,7 +67,12 @@ fn fewest_packages(
 // `grams` of the stock can only be used by the week's first `dinners`.
 type Date { grams: Grams, dinners: Size }
 
-// Returns the stock's dates that a dinner comes after. The first leaves each dinner most to use.
+// Returns roughly the grams that each dinner would have to use to finish the stock in time. One is
+// added because a date may come before any dinner.
+fn Date.urgency(self) -> Int { @grams / (@dinners + 1) }
+
+// Returns the stock's dates that a dinner comes after. The most urgent is first, since it's the
+// likeliest to rule a week out.
 fn dates_of(kitchen: Kitchen, food: Ingredient) -> List<Date> {
   claim every date in result { date.is_right(kitchen, food) }
 
@@ -72,7 +88,7 @@ fn dates_of(kitchen: Kitchen, food: Ingredient) -> List<Date> {
     dinners += 1
   }
 
-  dates.sorted_by(date => -date.grams / (date.dinners + 1))
+  dates.sorted_by(date => -date.urgency())
 }
 
 type Watched {
@@ -165,6 +181,8 @@ inline fn Watched.floor(
   (packages - base) * @price
 }
 
+fn has_share(count: Int, total: Int, percent: Int) -> Bool { 100 * count >= percent * total }
+
 // Returns the ingredients to watch, with those that are likely to cost most first.
 fn worth_watching(kitchen: Kitchen) -> List<Size> {
   claim result.all_distinct(i => i)
@@ -179,8 +197,9 @@ fn worth_watching(kitchen: Kitchen) -> List<Size> {
 
   found = List.filled_by(uses.size, i => Size(i)).filter(i => {
     food = kitchen.ingredients[i]
-    is_staple = food.life() + 1 < kitchen.nights.size and 2 * uses[i] >= allowed
-    is_staple or 100 * uses[i] >= allowed and not dates_of(kitchen, food).is_empty()
+    is_short_lived = food.life() + 1 < kitchen.nights.size
+    is_short_lived and has_share(uses[i], allowed, staple_percent)
+      or has_share(uses[i], allowed, dated_percent) and not dates_of(kitchen, food).is_empty()
   })
 
   found.sorted_by(i => -uses[i] * kitchen.ingredients[i].price)

@@ -84,6 +84,9 @@ fn fixed_penalty(food: Ingredient, weight: WasteWeight, need: Need) -> Int? {
 
 // Returns a penalty that no order can get below. A package only serves so many dinners before it
 // goes off, and without this, all the orders would have to be tried to find that out.
+//
+// floors.stet doesn't replace this. It only watches a few foods, and only turns away whole weeks.
+// This covers each food of the week, and helps to cut short the orders of a week that gets through.
 fn least_penalty(food: Ingredient, weight: WasteWeight, need: Need) -> Int {
   claim result >= 0
   claim every used: List<Int> {
