@@ -127,24 +127,24 @@ fn Watched.of(kitchen: Kitchen, weight: WasteWeight, ingredient: Size) -> Watche
   Watched { ingredient, price, grams, fewest, dates: dates_of(kitchen, food) }
 }
 
-// Returns the penalty that the food has in any order, and charges tolls for what one of its dates
-// adds to that.
-inline fn Watched.floor(
+// What a week's dinners ask of a watched food, in any order.
+type Demand {
+  amounts: Amounts,
+  used: Size,      // their total
+  packages: Size,  // no order buys fewer
+  floor: Int,      // the penalty for buying those
+}
+
+inline fn Watched.demand(
   self,
   kitchen: Kitchen,
   weight: ProofOnly<WasteWeight>,
   dinners: [Size],
-  turn: Size,
-  edit tolls: Tolls,
-) -> Int {
+) -> Demand {
   require dinners.size <= max_nights
   proved require @is_right(kitchen, weight) and dinners.size == kitchen.dinner_count()
-  claim every order: Menu {
-    if is_order_of(kitchen, dinners, order) {
-      result + tolls.paid(route_of(dinners, order)) - (old tolls).paid(route_of(dinners, order))
-        <= penalty_for(kitchen, weight, order, @ingredient)
-    }
-  }
+  claim result.is_for(self, kitchen, dinners)
+  claim is_unavoidable(kitchen, weight, dinners, @ingredient, result.floor)
 
   food = kitchen.ingredients[@ingredient]
   var amounts: Amounts = [0; max_nights], used: Size = 0, count: Size = 0
@@ -162,24 +162,51 @@ inline fn Watched.floor(
   base = packages_needed(food, food.stock, used)
   packages = max(base, @fewest[count])
   proof floor_is_right(self, kitchen, weight, dinners, packages)
-  if @dates.get(min(turn, @dates.size - 1)) is some(date) {
-    // What those packages and the rest of the stock can't supply has to be used by the date.
-    early = used - packages * food.package - (food.stock - date.grams)
-    if early > 0 {
-      deadline = Deadline {
-        dinners: u32(date.dinners),
-        grams: u32(early),
-        package: food.package,
-        price: @price,
-      }
+  Demand { amounts, used, packages, floor: (packages - base) * @price }
+}
 
-      proof deadline_is_right(self, kitchen, weight, dinners, packages, amounts, date, deadline)
-      tolls.add(deadline, amounts)
+// Charges for what one of the food's dates adds to the demand's floor, which depends on the order.
+inline fn Watched.charge_tolls(
+  self,
+  kitchen: Kitchen,
+  weight: ProofOnly<WasteWeight>,
+  dinners: ProofOnly<Menu>,
+  demand: Demand,
+  date: Date,
+  edit tolls: Tolls,
+) {
+  proved require @is_right(kitchen, weight) and dinners.size == kitchen.dinner_count()
+  proved require demand.is_for(self, kitchen, dinners) and @dates.has(date)
+  proved require is_unavoidable(kitchen, weight, dinners, @ingredient, demand.floor)
+  claim every order: Menu {
+    if is_order_of(kitchen, dinners, order) {
+      route = route_of(dinners, order)
+      demand.floor + tolls.paid(route) - (old tolls).paid(route)
+        <= penalty_for(kitchen, weight, order, @ingredient)
     }
   }
 
-  (packages - base) * @price
+  // What the demand's packages and the rest of the stock can't supply has to be used by the date.
+  food = kitchen.ingredients[@ingredient]
+  early = demand.used - demand.packages * food.package - (food.stock - date.grams)
+  if early <= 0 { return }
+  deadline = Deadline {
+    dinners: u32(date.dinners),
+    grams: u32(early),
+    package: food.package,
+    price: @price,
+  }
+
+  proof deadline_is_right(
+    self, kitchen, weight, dinners, demand.packages, demand.amounts, date, deadline,
+  )
+  tolls.add(deadline, demand.amounts)
 }
+
+// One package may make up for two of a food's dates, so their tolls can't be added together.
+// Instead a week is tried in *turns*, each with one date of each food. A food that runs out repeats
+// its last.
+inline fn Watched.date_for(self, turn: Size) -> Date? { @dates.get(min(turn, @dates.size - 1)) }
 
 fn has_share(count: Int, total: Int, percent: Int) -> Bool { 100 * count >= percent * total }
 
@@ -236,14 +263,25 @@ pub simd fn Floors.rule_out(self, dinners: [Size], limit: Int) -> Bool {
 
   simd512.enable()
 
-  // One package may make up for two of a food's dates, so their tolls can't be added together.
   for turn in 0..@turns {
     var floor = 0, tolls = Tolls()
     for at, food in @foods.value {
       // In any order, the foods so far add at least the floor and that order's tolls.
       invariant is_floor(@kitchen, @weight, dinners, @foods.value[..at], floor, tolls)
 
-      floor += food.floor(@kitchen, proof_only(@weight), dinners, turn, edit tolls)
+      demand = food.demand(@kitchen, proof_only(@weight), dinners)
+      floor += demand.floor
+      if food.date_for(turn) is some(date) {
+        food.charge_tolls(
+          @kitchen,
+          proof_only(@weight),
+          proof_only(dinners),
+          demand,
+          date,
+          edit tolls,
+        )
+      }
+
       proof week_pays_it(@kitchen, @weight, dinners, @foods.value[..at + 1], floor, tolls)
       if floor > limit { return true }
     }

@@ -139,6 +139,22 @@ spec fn base_packages(kitchen: Kitchen, i: Int, dinners: [Size]) -> Int {
   exact_packages(food, kitchen.exact_grams(dinners, i))
 }
 
+spec fn Demand.is_for(self, watched: Watched, kitchen: Kitchen, dinners: [Size]) -> Bool {
+  i = watched.ingredient
+  dinners.size <= max_nights
+    and are_amounts(kitchen, i, dinners, @amounts)
+    and @used == kitchen.exact_grams(dinners, i) == @amounts.sum()
+    and @used <= max_nights * max_grams
+    and @floor == (@packages - base_packages(kitchen, i, dinners)) * watched.price
+}
+
+// In each order of the dinners that fits the nights, the ingredient has at least this penalty.
+spec fn is_unavoidable(kitchen: Kitchen, weight: Int, dinners: [Size], i: Int, least: Int) -> Bool {
+  every order: Menu {
+    if is_order_of(kitchen, dinners, order) { least <= penalty_for(kitchen, weight, order, i) }
+  }
+}
+
 // Any order that buys these packages has at least their penalty.
 proof fn packages_are_paid_for(
   watched: Watched,
