@@ -14,6 +14,7 @@ import ./kitchen { Grams, Ingredient, Kitchen, Menu, max_grams, max_nights }
 import ./ledger { packages_needed }
 import ./orders { is_order_of }
 import ./scores { WasteWeight, exact_packages, penalty_for, week_penalty }
+import ./sums { sum_by_key }
 import ./tolls { Amounts, Deadline, Tolls, grams_on, is_in_time, is_route }
 import ./weeks
 

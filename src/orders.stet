@@ -11,6 +11,7 @@ import ./fridge { Fridge, as_ints, exact_gone }
 import ./kitchen { Ingredient, Kitchen, Menu, Portion, max_nights }
 import ./ledger
 import ./scores { WasteWeight, base_score, food_penalty, penalty_for, week_penalty, week_score }
+import ./sums { sum_by_key }
 import ./weeks
 
 // `start` puts some of these dinners on the first nights, none twice, and each has the time it

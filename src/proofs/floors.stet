@@ -364,28 +364,6 @@ spec fn is_floor(
   }
 }
 
-proof fn some_are_less_than_all(foods: [Watched], count: Size, f: fn(Int) -> Int) {
-  require foods.all_distinct(food => food.ingredient), every i in 0..count { f(i) >= 0 }
-  claim foods.sum(food => if food.ingredient < count { f(food.ingredient) } else { 0 })
-    <= range_list(0, count).sum(f)
-  decreases count
-
-  if count > 0 {
-    some_are_less_than_all(foods, count - 1, f)
-    one_is_added(foods, count - 1, f)
-  }
-}
-
-proof fn one_is_added(foods: [Watched], i: Size, f: fn(Int) -> Int) {
-  require foods.all_distinct(food => food.ingredient)
-  claim foods.sum(food => if food.ingredient < i + 1 { f(food.ingredient) } else { 0 })
-    == foods.sum(food => if food.ingredient < i { f(food.ingredient) } else { 0 })
-      + if foods.any(food => food.ingredient == i) { f(i) } else { 0 }
-  decreases foods.size
-
-  if foods.size > 0 { one_is_added(foods[..foods.size - 1], i, f) }
-}
-
 // The other foods can only add to that.
 proof fn week_pays_it(
   kitchen: Kitchen,
@@ -409,8 +387,9 @@ proof fn week_pays_it(
         scores.penalty_is_never_negative(kitchen, weight, order, i)
       }
 
-      some_are_less_than_all(
+      sum_by_key(
         foods,
+        food => food.ingredient,
         kitchen.ingredients.size,
         i => penalty_for(kitchen, weight, order, i),
       )

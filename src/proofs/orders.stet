@@ -234,17 +234,12 @@ proof fn needs_are_all(
     scores.penalty_is_zero(kitchen, weight, order, i)
   }
 
-  sum_by_needs(needs, kitchen.ingredients.size, i => penalty_for(kitchen, weight, order, i))
-}
-
-proof fn sum_by_needs(needs: [Need], count: Size, f: fn(Int) -> Int) {
-  require needs.all_distinct(need => need.ingredient)
-  require every i in 0..count { f(i) == 0 or needs.any(need => need.ingredient == i) }
-  claim range_list(0, count).sum(f)
-    == needs.sum(need => if need.ingredient < count { f(need.ingredient) } else { 0 })
-  decreases count
-
-  if count > 0 { sum_by_needs(needs, count - 1, f) }
+  sum_by_key(
+    needs,
+    need => need.ingredient,
+    kitchen.ingredients.size,
+    i => penalty_for(kitchen, weight, order, i),
+  )
 }
 
 // Any order's penalty is the fixed one and those of the needs.
