@@ -1,9 +1,7 @@
 // Keeps the best of the pairings that a scorer offers it.
 import ./batches { Batch }
-import ./jars { as_menu }
-import ./kitchen { Kitchen }
 import ./orders { Orders }
-import ./scores { base_score }
+import ./truth { Truth, clash }
 
 // `first` and `second` are positions in their batches.
 pub data Pairing { score: Int, first: u32, second: u32 }
@@ -20,79 +18,6 @@ pub trait Collector {
 
   // Nothing else about it has changed since it `was`.
   spec continues(self, was: Self) -> Bool
-}
-
-// What a round's pairings really score.
-pub spec data Truth { kitchen: Kitchen, weight: Int, firsts: Batch, seconds: Batch }
-
-pub spec fn Truth.base_score(self, first: Int, second: Int) -> Int {
-  opaque
-  base_score(
-    @kitchen,
-    @weight,
-    as_menu(@firsts.exact_dinners(first) + @seconds.exact_dinners(second)),
-  )
-}
-
-// What the pairing's dinners score in their best order.
-pub spec fn Truth.best_score(self, first: Int, second: Int) -> Int {
-  opaque
-
-  claim result >= @base_score(first, second)
-
-  @base_score(first, second) + orders.best_penalty(@kitchen, @weight, @dinners(first, second))
-}
-
-pub spec fn Truth.dinners(self, first: Int, second: Int) -> [Size] {
-  as_menu(@firsts.exact_dinners(first) + @seconds.exact_dinners(second))
-}
-
-// The collector has only been offered exact base scores since it `was`, and its limit hasn't risen.
-pub spec fn Truth.goes_on<C: Collector>(self, was: C, now: C) -> Bool {
-  now.continues(was)
-    and now.limit() <= was.limit()
-    and was.offered().is_prefix_of(now.offered())
-    and every at in was.offered().size..now.offered().size {
-      pairing = now.offered()[at]
-      pairing.score == @base_score(pairing.first, pairing.second)
-    }
-}
-
-// The pairing has been offered, unless its base score is over the limit.
-pub spec fn Truth.has_pairing<C: Collector>(self, collector: C, first: u32, second: u32) -> Bool {
-  @base_score(first, second) > collector.limit()
-    or collector.offered().any(pairing => pairing.first == first and pairing.second == second)
-}
-
-pub spec fn Truth.has_offered<C: Collector>(
-  self,
-  collector: C,
-  firsts: [u32],
-  second: u32,
-) -> Bool {
-  every first in firsts { @has_pairing(collector, first, second) }
-}
-
-// The two menus have a dinner in common.
-pub spec fn clash(firsts: Batch, first: Int, seconds: Batch, second: Int) -> Bool {
-  opaque
-  seconds.exact_dinners(second).any(dinner => firsts.exact_dinners(first).has(dinner))
-}
-
-// Each of these has the exact score of its best order, which is within the limit, and repeats no
-// dinner.
-pub spec fn Truth.are_exact(self, found: [Pairing], limit: Int) -> Bool {
-  every pairing in found {
-    pairing.score == @best_score(pairing.first, pairing.second) <= limit
-      and not clash(@firsts, pairing.first, @seconds, pairing.second)
-  }
-}
-
-// One that was found is as good as this pairing, unless this is over the limit or repeats a dinner.
-pub spec fn Truth.is_matched(self, found: [Pairing], limit: Int, first: Int, second: Int) -> Bool {
-  @best_score(first, second) > limit
-    or clash(@firsts, first, @seconds, second)
-    or found.any(pairing => pairing.score <= @best_score(first, second))
 }
 
 pub spec fn are_in_order(pairings: [Pairing]) -> Bool {
@@ -224,7 +149,7 @@ pub type Sieve {
   dinners: List<Size>,  // scratch space
   log: ProofOnly<List<Pairing>>,
 }
-  claim if @truth().are_bases(@log) { @truth().is_sifted(@log, @leaders) }
+  claim if @truth().are_bases(@log) { is_sifted(@truth(), @log, @leaders) }
 
 spec fn Sieve.truth(self) -> Truth {
   Truth {
@@ -235,17 +160,13 @@ spec fn Sieve.truth(self) -> Truth {
   }
 }
 
-pub spec fn Truth.are_bases(self, log: [Pairing]) -> Bool {
-  every pairing in log { pairing.score == @base_score(pairing.first, pairing.second) }
-}
-
 // The leaders have only been offered exact scores, and they match every pairing of the log's.
-spec fn Truth.is_sifted(self, log: [Pairing], leaders: Leaders) -> Bool {
-  (every each in leaders.log { each.score == @best_score(each.first, each.second) })
+spec fn is_sifted(truth: Truth, log: [Pairing], leaders: Leaders) -> Bool {
+  (every each in leaders.log { each.score == truth.best_score(each.first, each.second) })
     and every each in log {
-      score = @best_score(each.first, each.second)
+      score = truth.best_score(each.first, each.second)
       score > leaders.first_limit
-        or clash(@firsts, each.first, @seconds, each.second)
+        or clash(truth.firsts, each.first, truth.seconds, each.second)
         or not leaders.best.is_empty() and leaders.best[0].score <= score
     }
 }

@@ -2,11 +2,12 @@
 import ./batches { Batch }
 import ./jars { Jars }
 import ./lanes { Lane }
-import ./leaders { Leaders, Pairing, Sieve, Truth, Wanted, are_in_order }
+import ./leaders { Leaders, Pairing, Sieve, Wanted, are_in_order }
 import ./orders { Orders }
 import ./plans { Plan }
 import ./scores
 import ./terms { Terms, jars_fit, largest_lane, menus_fit }
+import ./truth { Truth }
 import ./vector_scores { block_size }
 
 // How many second halves the plain scorer takes at a time.

@@ -6,11 +6,12 @@ import random
 import ./jars { as_menu }
 import ./kitchen { Kitchen, Menu }
 import ./menus { Choices, is_among }
-import ./leaders { Truth, Wanted, clash }
+import ./leaders { Wanted }
 import ./orders { Orders, is_best_order, is_order_of }
 import ./pairings { Scorer }
 import ./ranking { Candidate, Ranking }
 import ./scores { WasteWeight, week_score }
+import ./truth { Truth, clash }
 import ./weeks { Week, keeps_rules }
 
 // How many of the best weeks are kept from round to round, unless more are to be printed.

@@ -7,9 +7,10 @@ import cpu/simd512
 import ./batches { Batch, Dinner }
 import ./jars { Draw, drawn, gain_of, price_of }
 import ./lanes { Lane, wrapped, wraps }
-import ./leaders { Collector, Pairing, Truth }
+import ./leaders { Collector, Pairing }
 import ./plans { CoreTerm, Entry, Group, Part, Plan, Rows, core_terms, row_terms, row_total }
 import ./terms { Term, Terms, World, holds, level, taken, total }
+import ./truth { Truth }
 
 // How many first halves are scored at once. With AVX-512, their sums stay in eight registers.
 pub const block_size = 256
