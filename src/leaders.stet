@@ -3,8 +3,16 @@ import ./batches { Batch }
 import ./orders { Orders }
 import ./truth { Truth, clash }
 
-// `first` and `second` are positions in their batches.
+// A pairing as a scorer finds it, before its order is known. `first` and `second` are positions in
+// their batches.
+pub data BasePairing { base_score: Int, first: u32, second: u32 }
+
+// A pairing with its full score.
 pub data Pairing { score: Int, first: u32, second: u32 }
+
+inline fn BasePairing.with_penalty(self, penalty: Int) -> Pairing {
+  Pairing { score: @base_score + penalty, first: @first, second: @second }
+}
 
 // Which pairings to keep: the best `count` different weeks that score at most `limit`.
 pub data Wanted { count: Int, limit: Int } where count >= 1
@@ -13,8 +21,8 @@ pub data Wanted { count: Int, limit: Int } where count >= 1
 pub trait Collector {
   // The highest score that's still wanted.
   limit(self) -> Int
-  offer(edit self, pairing: Pairing)
-  spec offered(self) -> [Pairing]
+  offer(edit self, pairing: BasePairing)
+  spec offered(self) -> [BasePairing]
 
   // Nothing else about it has changed since it `was`.
   spec continues(self, was: Self) -> Bool
@@ -147,7 +155,7 @@ pub type Sieve {
   pub readonly leaders: Leaders,
   orders: Orders,
   dinners: List<Size>,  // scratch space
-  log: ProofOnly<List<Pairing>>,
+  log: ProofOnly<List<BasePairing>>,
 }
   claim if @truth().are_bases(@log) { is_sifted(@truth(), @log, @leaders) }
 
@@ -161,7 +169,7 @@ spec fn Sieve.truth(self) -> Truth {
 }
 
 // The leaders have only been offered exact scores, and they match every pairing of the log's.
-spec fn is_sifted(truth: Truth, log: [Pairing], leaders: Leaders) -> Bool {
+spec fn is_sifted(truth: Truth, log: [BasePairing], leaders: Leaders) -> Bool {
   (every each in leaders.log { each.score == truth.best_score(each.first, each.second) })
     and every each in log {
       score = truth.best_score(each.first, each.second)
@@ -182,7 +190,7 @@ pub fn Sieve.new(take orders: Orders, firsts: Batch, seconds: Batch, wanted: Wan
 pub Sieve is Collector {
   inline fn limit(self) -> Int { @leaders.wanted.limit }
 
-  fn offer(edit self, pairing: Pairing) {
+  fn offer(edit self, pairing: BasePairing) {
     claim @log == old @log + [pairing]
       and @leaders.wanted.limit <= old @leaders.wanted.limit
       and @continues(old self)
@@ -193,17 +201,18 @@ pub Sieve is Collector {
     prove truth.best_score(pairing.first, pairing.second)
       == truth.base_score(pairing.first, pairing.second) + best
     @log = proof_only(@log + [pairing])
-    if not @orders.matter { return @leaders.offer(pairing) }
-    if not @leaders.wants(pairing) { return }
+    at_best = pairing.with_penalty(0)
+    if not @orders.matter { return @leaders.offer(at_best) }
+    if not @leaders.wants(at_best) { return }
     @dinners.clear()
     @leaders.halves.firsts.add_dinners(pairing.first, edit @dinners)
     @leaders.halves.seconds.add_dinners(pairing.second, edit @dinners)
     prove @dinners == truth.dinners(pairing.first, pairing.second)
-    order = @orders.best(@dinners, @leaders.wanted.limit - pairing.score) else return
-    @leaders.offer(Pairing { ..pairing, score: pairing.score + order.penalty })
+    order = @orders.best(@dinners, @leaders.wanted.limit - pairing.base_score) else return
+    @leaders.offer(pairing.with_penalty(order.penalty))
   }
 
-  spec fn offered(self) -> [Pairing] { @log }
+  spec fn offered(self) -> [BasePairing] { @log }
 
   spec fn continues(self, was: Sieve) -> Bool {
     @truth() == was.truth() and @leaders.first_limit == was.leaders.first_limit

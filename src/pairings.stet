@@ -2,7 +2,7 @@
 import ./batches { Batch }
 import ./jars { Jars }
 import ./lanes { Lane }
-import ./leaders { Leaders, Pairing, Sieve, Wanted, are_in_order }
+import ./leaders { BasePairing, Leaders, Pairing, Sieve, Wanted, are_in_order }
 import ./orders { Orders }
 import ./plans { Plan }
 import ./scores
@@ -110,7 +110,7 @@ fn plain_block(
   first_menus = List.filled_by(firsts.size(), first => firsts.dinners(first))
   menus = List.filled_by(end - start, i => seconds.dinners(start + i))
   var sieve = Sieve(orders, firsts, seconds, wanted)
-  for at, score in scores.pair_scores(orders.kitchen, orders.weight, first_menus, menus) {
+  for at, base_score in scores.pair_scores(orders.kitchen, orders.weight, first_menus, menus) {
     invariant every first in 0..firsts.size() {
       every second in start..end {
         first * menus.size + second - start >= at
@@ -118,10 +118,15 @@ fn plain_block(
       }
     }
 
-    pairing = Pairing { score, first: u32(at / menus.size), second: u32(start + at % menus.size) }
-    prove score == truth.base_score(pairing.first, pairing.second)
+    pairing = BasePairing {
+      base_score,
+      first: u32(at / menus.size),
+      second: u32(start + at % menus.size),
+    }
 
-    if score <= sieve.limit() { sieve.offer(pairing) }
+    prove base_score == truth.base_score(pairing.first, pairing.second)
+
+    if base_score <= sieve.limit() { sieve.offer(pairing) }
   }
 
   proof sieve.is_right(truth, wanted.limit)

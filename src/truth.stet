@@ -3,7 +3,7 @@
 import ./batches { Batch }
 import ./jars { as_menu }
 import ./kitchen { Kitchen }
-import ./leaders { Collector, Pairing }
+import ./leaders { BasePairing, Collector, Pairing }
 import ./orders
 import ./scores { base_score }
 
@@ -33,8 +33,10 @@ pub spec fn Truth.dinners(self, first: Int, second: Int) -> [Size] {
 }
 
 // Each of these has its exact base score.
-pub spec fn Truth.are_bases(self, log: [Pairing]) -> Bool {
-  every pairing in log { pairing.score == @base_score(pairing.first, pairing.second) }
+pub spec fn Truth.are_bases(self, log: [BasePairing]) -> Bool {
+  every pairing in log {
+    pairing.base_score == @base_score(pairing.first, pairing.second)
+  }
 }
 
 // The collector has only been offered exact base scores since it `was`, and its limit hasn't risen.
@@ -44,7 +46,7 @@ pub spec fn Truth.goes_on<C: Collector>(self, was: C, now: C) -> Bool {
     and was.offered().is_prefix_of(now.offered())
     and every at in was.offered().size..now.offered().size {
       pairing = now.offered()[at]
-      pairing.score == @base_score(pairing.first, pairing.second)
+      pairing.base_score == @base_score(pairing.first, pairing.second)
     }
 }
 

@@ -1,4 +1,4 @@
-// Gives the same scores as `scores.pair_scores`, with one first half in each vector lane.
+// Gives the same base scores as `scores.pair_scores`, with one first half in each vector lane.
 // jars.stet explains the arithmetic, and plans.stet how second halves share their work.
 part proofs/vector_scores
 
@@ -7,7 +7,7 @@ import cpu/simd512
 import ./batches { Batch, Dinner }
 import ./jars { Draw, drawn, gain_of, price_of }
 import ./lanes { Lane, wrapped, wraps }
-import ./leaders { Collector, Pairing }
+import ./leaders { BasePairing, Collector }
 import ./plans { CoreTerm, Entry, Group, Part, Plan, Rows, core_terms, row_terms, row_total }
 import ./terms { Term, Terms, World, holds, level, taken, total }
 import ./truth { Truth }
@@ -555,9 +555,9 @@ inline fn Hit.offer<T: Lane, C: Collector>(
 
       lane = v * width + masks.first_set_bit(left)
       left = masks.clear_first_set_bit(left)
-      score = core.exact[lane] + entry.fixed + @sums[lane].int()
-      if score <= collector.limit() {
-        collector.offer(Pairing { score, first: menus[lane], second: entry.menu })
+      base_score = core.exact[lane] + entry.fixed + @sums[lane].int()
+      if base_score <= collector.limit() {
+        collector.offer(BasePairing { base_score, first: menus[lane], second: entry.menu })
       }
     }
   }

@@ -13,13 +13,13 @@ type Recorder { highest: Int, second_count: Size, found: List<Int?> }
 Recorder is Collector {
   fn limit(self) -> Int { @highest }
 
-  fn offer(edit self, pairing: Pairing) {
+  fn offer(edit self, pairing: BasePairing) {
     at = Int(pairing.first) * @second_count + pairing.second
-    expect replace(edit @found[at], pairing.score) is none
+    expect replace(edit @found[at], pairing.base_score) is none
   }
 
   // Tests aren't proved, so these two are never used.
-  spec fn offered(self) -> [Pairing] { [] }
+  spec fn offered(self) -> [BasePairing] { [] }
   spec fn continues(self, _was: Recorder) -> Bool { true }
 }
 
