@@ -164,41 +164,45 @@ fn plain_leaders(
   blocks
 }
 
-// The terms that the last round used. The next one usually needs lanes of the same width.
-type LastTerms = not_made | narrow(Terms<u16>) | wide(Terms<u32>) | widest(Terms<Int>)
+// A kitchen's terms, for lanes of one width.
+type SizedTerms = narrow(Terms<u16>) | wide(Terms<u32>) | widest(Terms<Int>)
 
-spec fn LastTerms.are_for(self, jars: Jars?) -> Bool {
+spec fn SizedTerms.are_for(self, jars: Jars?) -> Bool {
   match self {
-    :not_made => true
     :narrow(terms) => terms.is_valid() and jars == terms.jars
     :wide(terms) => terms.is_valid() and jars == terms.jars
     :widest(terms) => terms.is_valid() and jars == terms.jars
   }
 }
 
-// `jars` is none for a kitchen that's so costly that it has to be scored in the plain way.
-pub type Scorer { pub readonly orders: Orders, jars: Jars?, terms: LastTerms }
+pub type Scorer {
+  pub readonly orders: Orders,
+  jars: Jars?,              // none if the kitchen is so costly that it needs the plain scorer
+  last_terms: SizedTerms?,  // kept since the next round usually needs lanes of the same width
+}
   claim if @jars is some(jars) {
     jars.is_valid() and jars.gives_scores_of(@orders.kitchen, @orders.weight)
   }
-  claim @terms.are_for(@jars)
+  claim if @last_terms is some(terms) { terms.are_for(@jars) }
 
 pub fn Scorer.new(take orders: Orders) -> Scorer {
-  Scorer { orders, jars: Jars.new(orders.kitchen, orders.weight), terms: :not_made }
+  Scorer { orders, jars: Jars.new(orders.kitchen, orders.weight), last_terms: none }
 }
 
-fn LastTerms.fit(edit self, jars: Jars, largest: Int) {
-  proved require @are_for(jars) and jars.is_valid() and jars_fit(jars, largest)
-  claim @are_for(jars) and self is not :not_made
-  claim if self is :narrow(_) { largest <= u16.max_value() }
-  claim if self is :wide(_) { largest <= u32.max_value() }
+// Returns terms for the narrowest lanes that hold `largest`. It reuses `last` if that has them.
+fn sized_terms(jars: Jars, largest: Int, take last: SizedTerms?) -> SizedTerms {
+  proved require jars.is_valid() and jars_fit(jars, largest)
+  proved require if last is some(terms) { terms.are_for(jars) }
+  claim result.are_for(jars)
+  claim if result is :narrow(_) { largest <= u16.max_value() }
+  claim if result is :wide(_) { largest <= u32.max_value() }
 
   if largest <= u16.max_value() {
-    if self is not :narrow(_) { self = :narrow(Terms<u16>.new(jars)) }
+    :narrow(if take last is some(:narrow(terms)) { terms } else { Terms<u16>.new(jars) })
   } else if largest <= u32.max_value() {
-    if self is not :wide(_) { self = :wide(Terms<u32>.new(jars)) }
-  } else if self is not :widest(_) {
-    self = :widest(Terms<Int>.new(jars))
+    :wide(if take last is some(:wide(terms)) { terms } else { Terms<u32>.new(jars) })
+  } else {
+    :widest(if take last is some(:widest(terms)) { terms } else { Terms<Int>.new(jars) })
   }
 }
 
@@ -209,15 +213,18 @@ fn Scorer.leaders(edit self, firsts: Batch, seconds: Batch, wanted: Wanted) -> L
     result,
   )
 
-  if @jars is some(jars) { @terms.fit(jars, largest_lane(jars, seconds)) }
+  jars = @jars else return plain_leaders(@orders, firsts, seconds, wanted)
+  sized = sized_terms(jars, largest_lane(jars, seconds), @last_terms.take())
   truth: ProofOnly<Truth> =
     proof_only(Truth { kitchen: @orders.kitchen, weight: @orders.weight, firsts, seconds })
-  match @terms {
-    :not_made => plain_leaders(@orders, firsts, seconds, wanted)
+  blocks = match sized {
     :narrow(terms) => vector_leaders(@orders, terms, firsts, seconds, wanted, truth)
     :wide(terms) => vector_leaders(@orders, terms, firsts, seconds, wanted, truth)
     :widest(terms) => vector_leaders(@orders, terms, firsts, seconds, wanted, truth)
   }
+
+  @last_terms = sized
+  blocks
 }
 
 // Returns the wanted pairings that repeat no dinner, best first.
