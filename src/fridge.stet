@@ -32,7 +32,7 @@ pub spec fn exact_gone(food: Ingredient, used: [Int]) -> Int {
   max(exact_cooked(food, used), max(food.due.get(night) else 0, stale))
 }
 
-// The same just after the last night's dinner, before anything more is thrown out.
+// The same just after dinner on the latest of those nights, before anything more is thrown out.
 pub spec fn exact_cooked(food: Ingredient, used: [Int]) -> Int {
   decreases (used.size, 0)
 
@@ -43,7 +43,7 @@ pub spec fn exact_cooked(food: Ingredient, used: [Int]) -> Int {
   }
 }
 
-// What has been thrown out before the last night's dinner.
+// What has been thrown out before dinner on the latest of those nights.
 pub spec fn exact_thrown(food: Ingredient, used: [Int]) -> Int {
   exact_cooked(food, used) - used.sum()
 }

@@ -20,8 +20,9 @@ pub type Choices {
   slots: List<Slot>,      // the nights, tightest first
 }
 
-// A night, which has time for the first `fitting` of the dinners. `night` is its place in a menu.
-type Slot { night: Size, minutes: Size, fitting: Size }
+// A night, which has time for the first `fitting` of the dinners. `position` is its place in a
+// menu.
+type Slot { position: Size, minutes: Size, fitting: Size }
 
 // A position in `Choices.dinners`.
 type Rank = u32
@@ -30,7 +31,7 @@ const no_rank = u32.max_value()
 // A rank for each slot of a half week, in rising order, and then `no_rank` in any spare places.
 type Ranks = [Rank; 4]
 
-pub spec fn Choices.night_count(self) -> Int { @slots.size }
+pub spec fn Choices.menu_size(self) -> Int { @slots.size }
 
 // It's one of the dinners to choose from.
 pub spec fn Choices.has(self, dinner: Int) -> Bool {
@@ -47,7 +48,7 @@ pub spec fn is_among(dinners: [Dinner], menu: [Size]) -> Bool {
 // Covers the week's dinners from `start` up to but not including `end`.
 pub fn Choices.new(kitchen: Kitchen, start: Size, end: Size) -> Choices {
   claim if start == 0 and end == kitchen.dinner_count() { result.is_whole_week(kitchen) }
-  claim result.night_count() == max(end - start, 0)
+  claim result.menu_size() == max(end - start, 0)
   claim every dinner, recipe in kitchen.recipes {
     if weeks.has_nothing_excluded(kitchen, recipe) { result.has(dinner) }
   }
@@ -68,14 +69,14 @@ pub fn Choices.new(kitchen: Kitchen, start: Size, end: Size) -> Choices {
 
   times = kitchen.cooking_times()
   var slots = List<Slot>()
-  for night in start..end {
-    invariant slots.size == night - start
+  for at in start..end {
+    invariant slots.size == at - start
     invariant if start == 0 {
-      every i, slot in slots { slot.night == i and slot.is_right(kitchen, dinners) }
+      every i, slot in slots { slot.position == i and slot.is_right(kitchen, dinners) }
     }
 
-    fitting = dinners.count(dinner => weeks.fits(kitchen.recipes[dinner], times[night]))
-    slots.push(Slot { night: night - start, minutes: times[night], fitting })
+    fitting = dinners.count(dinner => weeks.fits(kitchen.recipes[dinner], times[at]))
+    slots.push(Slot { position: at - start, minutes: times[at], fitting })
   }
 
   Choices { dinners, rank_of, slots: slots.sorted_by(slot => slot.minutes) }
@@ -110,18 +111,18 @@ pub fn Choices.arrange(self, dinners: [Size]) -> Menu {
 // The same for dinners that are in order, quickest first.
 fn Choices.fill_slots(self, dinners: [Size]) -> Menu {
   claim result.size == @slots.size
-  claim if @slots.all_distinct(slot => slot.night) {
-    every i, dinner in dinners { i < @slots.size and result.get(@slots[i].night) == dinner }
+  claim if @slots.all_distinct(slot => slot.position) {
+    every i, dinner in dinners { i < @slots.size and result.get(@slots[i].position) == dinner }
   }
 
   var menu = List.filled(@slots.size, Size(0))
-  for i, dinner in dinners { menu[@slots[i].night] = dinner }
+  for i, dinner in dinners { menu[@slots[i].position] = dinner }
   menu
 }
 
 // Returns the menu of the quickest dinners. If that doesn't fit the nights, then no menu does.
 pub fn Choices.quickest(self) -> Menu {
-  claim if succeeds and @slots.all_distinct(slot => slot.night) { @is_quickest(result) }
+  claim if succeeds and @slots.all_distinct(slot => slot.position) { @is_quickest(result) }
   claim if fails {
     any rank, slot in @slots { rank >= slot.fitting }
   }
@@ -244,7 +245,7 @@ fn Choices.draw(self, count: Size, edit rng: random.Rng) -> List<Ranks> {
 pub fn Choices.generate(self, count: Size, required: Menu?, edit rng: random.Rng) -> Batch {
   require @slots.size <= 4
   claim if required is some(menu)
-      and menu.size == @night_count()
+      and menu.size == @menu_size()
       and menu.all(dinner => @has(dinner)) {
     any at in 0..result.size() { is_among(result.exact_dinners(at), menu) }
   }
@@ -264,7 +265,7 @@ pub fn Choices.generate(self, count: Size, required: Menu?, edit rng: random.Rng
   if required is some(menu) and not found.has(@ranks(menu)) { found[0] = @ranks(menu) }
   batch = @batch_of(found)
   proof if required is some(menu)
-      and menu.size == @night_count()
+      and menu.size == @menu_size()
       and menu.all(dinner => @has(dinner)) {
     if found.find(@ranks(menu)) is some(at) { prove is_among(batch.exact_dinners(at), menu) }
   }

@@ -14,8 +14,9 @@ pub type PlainChoices {
   slots: List<Slot>,    // the nights, tightest first
 }
 
-// A night, which has time for the first `fitting` of the dinners. `night` is its place in a menu.
-type Slot { night: Size, minutes: Size, fitting: Size }
+// A night, which has time for the first `fitting` of the dinners. `position` is its place in a
+// menu.
+type Slot { position: Size, minutes: Size, fitting: Size }
 
 // A position in `PlainChoices.dinners` for each slot, in rising order.
 type Ranks = List<Size>
@@ -31,7 +32,7 @@ pub fn PlainChoices.new(kitchen: Kitchen, start: Size, end: Size) -> PlainChoice
   for night in start..end {
     minutes = kitchen.nights[night].minutes else panic("we cook on each of these nights")
     fitting = dinners.count(dinner => weeks.fits(kitchen.recipes[dinner], minutes))
-    slots.push(Slot { night: night - start, minutes, fitting })
+    slots.push(Slot { position: night - start, minutes, fitting })
   }
 
   PlainChoices { dinners, slots: slots.sorted_by(slot => slot.minutes) }
@@ -39,7 +40,7 @@ pub fn PlainChoices.new(kitchen: Kitchen, start: Size, end: Size) -> PlainChoice
 
 fn PlainChoices.menu(self, ranks: [Size]) -> Menu {
   var menu = List.filled(@slots.size, Size(0))
-  for i, slot in @slots { menu[slot.night] = @dinners[ranks[i]] }
+  for i, slot in @slots { menu[slot.position] = @dinners[ranks[i]] }
   menu
 }
 

@@ -17,7 +17,8 @@ pub fn Ranking.cutoff(self) -> Int {
   if @best.size < @capacity { Int.max_value() } else { @best[@capacity - 1].score }
 }
 
-// The same dinners on other nights have the same score, and don't count as another week.
+// The same dinners on other nights don't count as another week. Each week has to be offered with
+// the score of its best order, so that a repeat can only be among the ties.
 pub fn Ranking.offer(edit self, candidate: Candidate) {
   // The best score so far is never lost.
   claim if candidate.score < Int.max_value() {

@@ -159,17 +159,17 @@ pub inline fn Tolls.are_over(self, minutes: [Size; max_nights], times: [Size], l
   if @most <= limit { return false }
   var fares: Fares = [unreachable; margin + set_count]
   fares[margin] = @by_set[0]
-  for night, time in times {
-    // No order has paid less, on the nights so far, than the fare of the set that it has cooked.
-    invariant @are_fares(fares, minutes, times, night)
+  for cooked, time in times {
+    // No order has paid less, for its dinners so far, than the fare of the set that it has cooked.
+    invariant @are_fares(fares, minutes, times, cooked)
 
     var fits = [false; max_nights]
     for at in 0..max_nights { fits[at] = (at < times.size) & (minutes[at] <= time) }
     spec was = fares
-    lowest = @step(edit fares, fits, u32(night + 1))
-    proof fares_go_on(self, was, fares, fits, minutes, times, night)
+    lowest = @step(edit fares, fits, u32(cooked + 1))
+    proof fares_go_on(self, was, fares, fits, minutes, times, cooked)
     if lowest > limit {
-      proof every_route_pays(self, fares, minutes, times, night + 1, lowest)
+      proof every_route_pays(self, fares, minutes, times, cooked + 1, lowest)
       return true
     }
   }

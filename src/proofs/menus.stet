@@ -28,8 +28,8 @@ spec fn is_within(kitchen: Kitchen, dinner: Int, minutes: Int) -> Bool {
 }
 
 spec fn Slot.is_right(self, kitchen: Kitchen, dinners: [Dinner]) -> Bool {
-  @night < kitchen.dinner_count()
-    and @minutes == kitchen.cooking_times()[@night]
+  @position < kitchen.dinner_count()
+    and @minutes == kitchen.cooking_times()[@position]
     and @fitting == dinners.count(dinner => is_within(kitchen, dinner, @minutes))
 }
 
@@ -39,7 +39,7 @@ spec fn Choices.is_whole_week(self, kitchen: Kitchen) -> Bool {
     and are_allowed_dinners(kitchen, @dinners)
     and every j, slot in @slots {
       slot.is_right(kitchen, @dinners) and every i in 0..j {
-        @slots[i].minutes <= slot.minutes and @slots[i].night != slot.night
+        @slots[i].minutes <= slot.minutes and @slots[i].position != slot.position
       }
     }
 }
@@ -54,12 +54,12 @@ proof fn slot_has_enough(choices: Choices, kitchen: Kitchen, week: [Size], rank:
   minutes = choices.slots[rank].minutes
   quick =
     choices.dinners.filter(dinner => is_within(kitchen, dinner, minutes)).map(dinner => Int(dinner))
-  pigeonhole(choices.slots[..rank + 1], slot => Int(week.get(slot.night) else 0), quick)
+  pigeonhole(choices.slots[..rank + 1], slot => Int(week.get(slot.position) else 0), quick)
 }
 
 spec fn Choices.is_quickest(self, menu: [Size]) -> Bool {
   menu.size == @slots.size <= @dinners.size and every rank, slot in @slots {
-    rank < slot.fitting and slot.night < menu.size and menu[slot.night] == @dinners[rank]
+    rank < slot.fitting and slot.position < menu.size and menu[slot.position] == @dinners[rank]
   }
 }
 
@@ -73,15 +73,15 @@ proof fn quickest_keeps_rules(choices: Choices, kitchen: Kitchen, week: [Size]) 
   require choices.is_whole_week(kitchen), choices.is_quickest(week)
   claim weeks.keeps_rules(kitchen, week)
 
-  pigeonhole_in_range(choices.slots, slot => Int(slot.night), 0, week.size)
+  pigeonhole_in_range(choices.slots, slot => Int(slot.position), 0, week.size)
   prove every rank, slot in choices.slots {
     is_within(kitchen, choices.dinners[rank], slot.minutes)
   } by {
     fitting_are_first(kitchen, choices.dinners, slot.minutes, rank)
   }
 
-  prove every night in 0..week.size {
-    every earlier in 0..night { week[earlier] != week[night] }
+  prove every position in 0..week.size {
+    every earlier in 0..position { week[earlier] != week[position] }
   }
 }
 

@@ -155,22 +155,22 @@ proof fn fares_go_on(
   fits: [Bool; max_nights],
   minutes: [Size; max_nights],
   times: [Size],
-  night: Size,
+  cooked: Size,
 ) {
-  require night < times.size, tolls.are_fares(was, minutes, times, night)
+  require cooked < times.size, tolls.are_fares(was, minutes, times, cooked)
   require every at in 0..max_nights {
-    fits[at] == (at < times.size and minutes[at] <= times[night])
+    fits[at] == (at < times.size and minutes[at] <= times[cooked])
   }
 
   require every set in 0..set_count {
-    set_sizes[set] != night + 1
+    set_sizes[set] != cooked + 1
       or is_least(Int(now[margin + set]) - tolls.by_set[set], was, fits, set, max_nights)
   }
 
-  claim tolls.are_fares(now, minutes, times, night + 1)
+  claim tolls.are_fares(now, minutes, times, cooked + 1)
 
   prove every route: List<Size> {
-    if route.size == night + 1 and is_in_time(route, minutes, times) {
+    if route.size == cooked + 1 and is_in_time(route, minutes, times) {
       now.get(margin + set_of(route)) is some(fare) and fare <= tolls.paid(route)
     }
   } by {
