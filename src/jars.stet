@@ -40,11 +40,6 @@ pub type Jars {
   pub readonly every_draw: List<Draw>,
 }
 
-// A dinner never draws twice from one jar.
-pub fn Jars.draws(self, dinner: Dinner) -> [Draw] {
-  @every_draw[@costs[dinner].first_draw..@costs[dinner].end_draw]
-}
-
 // Returns the most that these dinners' draws can add to a score.
 pub inline fn Jars.most(self, dinners: [Dinner]) -> Int {
   claim result == @menu_most(dinners)

@@ -15,14 +15,15 @@ fn expect_plain_score(kitchen: Kitchen, weight: WasteWeight, dinners: Menu) {
   jars = Jars.new(kitchen, weight) else panic("these scores are far from overflowing")
   var score = jars.constant, levels = jars.all.map(jar => jar.stock)
   for dinner in dinners {
+    cost = jars.costs[dinner]
     var bought = 0
-    for draw in jars.draws(Dinner(dinner)) {
+    for draw in jars.every_draw[cost.first_draw..cost.end_draw] {
       jar = jars.all[draw.jar]
       bought += Int(levels[draw.jar].draw(jar.size, draw)) * jar.price
     }
 
-    expect bought <= jars.costs[dinner].most
-    score += jars.costs[dinner].fixed + bought
+    expect bought <= cost.most
+    score += cost.fixed + bought
   }
 
   expect [score] == scores.pair_scores(kitchen, weight, [dinners], [[]])

@@ -34,9 +34,12 @@ pub spec fn are_in_order(pairings: [Pairing]) -> Bool {
   }
 }
 
-// Orders pairings that have the same score. Any order would do, but another would change which
-// weeks are printed.
-fn Pairing.tie_break(self) -> (u32, u32, u32) { (@second / 32, @first, @second) }
+// A tie goes to the pairing that the plain search comes to first. That takes the second halves in
+// blocks of this size, and pairs each first half with a whole block. Any size would do, but another
+// would change which weeks are printed, and `tie_block_size` in plain_search.tests has to match.
+const tie_block_size = 32
+
+fn Pairing.tie_break(self) -> (u32, u32, u32) { (@second / tie_block_size, @first, @second) }
 
 // The two batches that a round pairs.
 type Halves { firsts: read Batch, seconds: read Batch }

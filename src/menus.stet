@@ -7,7 +7,7 @@ part proofs/menus
 
 import random
 import ./batches { Batch, Dinner }
-import ./kitchen { Kitchen, Menu }
+import ./kitchen { Kitchen, Menu, max_nights }
 import ./weeks
 
 // No week exists: `nights` nights have at most `minutes`, and only `dinners` are that quick.
@@ -24,12 +24,15 @@ pub type Choices {
 // menu.
 type Slot { position: Size, minutes: Size, fitting: Size }
 
+// The most dinners that half a week can have.
+const max_slots = (max_nights + 1) / 2
+
 // A position in `Choices.dinners`.
 type Rank = u32
 const no_rank = u32.max_value()
 
 // A rank for each slot of a half week, in rising order, and then `no_rank` in any spare places.
-type Ranks = [Rank; 4]
+type Ranks = [Rank; max_slots]
 
 pub spec fn Choices.menu_size(self) -> Int { @slots.size }
 
@@ -137,7 +140,7 @@ pub fn Choices.quickest(self) -> Menu {
   @fill_slots(@dinners[..@slots.size].map(dinner => Size(dinner)))
 }
 
-// These two run for every random draw, so they're written to need no branches.
+// These two run for every random draw, so they're written out for four slots, with no branches.
 inline fn in_order(ranks: Ranks) -> Ranks {
   (a, b) = (min(ranks[0], ranks[1]), max(ranks[0], ranks[1]))
   (c, d) = (min(ranks[2], ranks[3]), max(ranks[2], ranks[3]))
@@ -156,15 +159,15 @@ fn replaced(ranks: Ranks, at: Size, rank: Rank) -> Ranks {
 }
 
 fn Choices.ranks(self, menu: [Size]) -> Ranks {
-  claim menu.size <= 4
+  claim menu.size <= max_slots
     and every rank in result[..menu.size] { menu.any(dinner => @rank_of.get(dinner) == rank) }
   claim every dinner in menu {
     result[..menu.size].any(rank => @rank_of.get(dinner) == rank)
   }
 
-  var ranks = [no_rank; 4]
+  var ranks = [no_rank; max_slots]
   for i, dinner in menu {
-    invariant i <= 4 and every k in 0..4 {
+    invariant i <= max_slots and every k in 0..max_slots {
       if k < i { @rank_of.get(menu[k]) == ranks[k] } else { ranks[k] == no_rank }
     }
 
@@ -205,8 +208,8 @@ fn Choices.list_ranks(self, edit ranks: Ranks, filled: Size, edit found: List<Ra
 
 // This only ends if some menu exists.
 inline fn Choices.random_ranks(self, edit rng: random.Rng) -> Ranks {
-  var ranks = [no_rank; 4]
-  for i in 0..4 {
+  var ranks = [no_rank; max_slots]
+  for i in 0..max_slots {
     if i >= @slots.size { continue }
     var rank = Rank(rng.below(@slots[i].fitting))
     while has_rank(ranks, rank) { rank = Rank(rng.below(@slots[i].fitting)) }
@@ -243,7 +246,7 @@ fn Choices.draw(self, count: Size, edit rng: random.Rng) -> List<Ranks> {
 // Returns `count` menus with different sets of dinners, or all that exist if there aren't so many.
 // If there's a `required` menu, it's among them.
 pub fn Choices.generate(self, count: Size, required: Menu?, edit rng: random.Rng) -> Batch {
-  require @slots.size <= 4
+  require @slots.size <= max_slots
   claim if required is some(menu)
       and menu.size == @menu_size()
       and menu.all(dinner => @has(dinner)) {
@@ -254,7 +257,7 @@ pub fn Choices.generate(self, count: Size, required: Menu?, edit rng: random.Rng
   plenty = 2 * count + 1
   var found = List<Ranks>()
   if @menu_count(plenty) < plenty {
-    var ranks = [no_rank; 4]
+    var ranks = [no_rank; max_slots]
     @list_ranks(edit ranks, 0, edit found)
     rng.shuffle(edit found)
     found.truncate(count)
@@ -274,7 +277,7 @@ pub fn Choices.generate(self, count: Size, required: Menu?, edit rng: random.Rng
 }
 
 fn Choices.batch_of(self, found: [Ranks]) -> Batch {
-  require @slots.size <= 4
+  require @slots.size <= max_slots
   claim result.size() == found.size
   claim every at, ranks in found { @are_dinners(ranks, result.exact_dinners(at)) }
 
@@ -294,7 +297,7 @@ fn Choices.batch_of(self, found: [Ranks]) -> Batch {
 type Core { ranks: Ranks, fitting: Size }
 
 // A menu to vary. `cores[i]` is the position of the core that's left without `ranks[i]`.
-type Parent { ranks: Ranks, cores: [u16; 4] }
+type Parent { ranks: Ranks, cores: [u16; max_slots] }
 
 // The new dinner has to go no later than the first slot that the core's dinners are too slow for.
 fn Choices.core(self, ranks: Ranks) -> Core {
@@ -307,7 +310,7 @@ fn Choices.core(self, ranks: Ranks) -> Core {
 fn Choices.split(self, menus: [Menu]) -> (List<Parent>, List<Core>) {
   var positions = Map<Ranks, u16>()
   parents = menus.map(menu => {
-    var parent = Parent { ranks: @ranks(menu), cores: [0; 4] }
+    var parent = Parent { ranks: @ranks(menu), cores: [0; max_slots] }
     for i in 0..@slots.size {
       next = u16(positions.size)
       parent.cores[i] = positions.get_or_insert(replaced(parent.ranks, i, no_rank), next)
@@ -340,7 +343,7 @@ fn Variations.try_changes(
   edit attempts: Size,
   edit shared_rng: random.Rng,
 ) -> Ranks? {
-  require parents.size > 0, 1 <= slot_count <= 4, is_in_a_parent.size > 0
+  require parents.size > 0, 1 <= slot_count <= max_slots, is_in_a_parent.size > 0
   require @core_of.size == @ranks.size
 
   // These copies can stay in registers.
@@ -374,7 +377,7 @@ fn Variations.try_changes(
 // Returns up to `count` menus that are like `menus`: those themselves, and then others that have
 // one dinner changed. They have to be menus that these choices gave.
 pub fn Choices.vary(self, menus: [Menu], count: Size, edit rng: random.Rng) -> Batch {
-  require not menus.is_empty(), @slots.size <= 4
+  require not menus.is_empty(), @slots.size <= max_slots
 
   if @slots.is_empty() { return Batch { ..Batch(0), core_of: [0] } }
   (parents, cores) = @split(menus)

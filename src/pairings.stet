@@ -10,7 +10,7 @@ import ./terms { Terms, jars_fit, largest_lane, menus_fit }
 import ./truth { Truth }
 import ./vector_scores { block_size }
 
-// How many second halves the plain scorer takes at a time.
+// How many second halves the plain scorer takes at a time. It has no effect on ties.
 const plain_block_size = 32
 
 // The blocks' leaders have exact scores, and every pairing is matched by one of them.

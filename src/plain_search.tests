@@ -149,6 +149,10 @@ fn best_order(kitchen: Kitchen, weight: WasteWeight, start: Menu, rest: Menu) ->
     .min_by(candidate => candidate.score)
 }
 
+// A tie goes to the week that's offered first, so this has to match `tie_block_size` in
+// leaders.stet. It isn't imported, so that a test fails if that changes.
+const tie_block_size = 32
+
 fn rank_pairings(
   kitchen: Kitchen,
   settings: Settings,
@@ -156,7 +160,7 @@ fn rank_pairings(
   seconds: [Menu],
   edit ranking: Ranking,
 ) {
-  for batch in seconds.chunks(32) {
+  for batch in seconds.chunks(tie_block_size) {
     for at, score in scores.pair_scores(kitchen, settings.waste_weight, firsts, batch) {
       first = firsts[at / batch.size]
       second = batch[at % batch.size]
@@ -173,6 +177,9 @@ fn rank_pairings(
   }
 }
 
+// This has to match `parent_count` in search.stet.
+const parent_count = 32
+
 // Returns the dinners of the best weeks, and how many pairings were scored.
 pub fn plain_best_weeks(kitchen: Kitchen, settings: Settings) -> (List<Menu>, Int) {
   // Menus are made as for a file with only the nights on which we cook.
@@ -188,7 +195,7 @@ pub fn plain_best_weeks(kitchen: Kitchen, settings: Settings) -> (List<Menu>, In
   if not seconds.has(quickest[half..]) { seconds[0] = quickest[half..] }
   has_every_menu = firsts.size < settings.menus and seconds.size < settings.menus
 
-  var ranking = Ranking(max(settings.weeks, 32)), pairings = 0
+  var ranking = Ranking(max(settings.weeks, parent_count)), pairings = 0
   for round in 1..=settings.rounds {
     rank_pairings(kitchen, settings, firsts, seconds, edit ranking)
     pairings += firsts.size * seconds.size

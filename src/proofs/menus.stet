@@ -86,7 +86,7 @@ proof fn quickest_keeps_rules(choices: Choices, kitchen: Kitchen, week: [Size]) 
 }
 
 spec fn Choices.are_dinners(self, ranks: Ranks, dinners: [Dinner]) -> Bool {
-  dinners.size == @slots.size <= 4
+  dinners.size == @slots.size <= max_slots
     and every i, dinner in dinners { @dinners.get(ranks[i]) == dinner }
 }
 
