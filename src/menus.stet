@@ -322,7 +322,7 @@ fn Choices.split(self, menus: [Menu]) -> (List<Parent>, List<Core>) {
   (parents, positions.map((ranks, _) => @core(ranks)))
 }
 
-// The variations that have been found, as cores and the ranks that were added to them.
+// The different menus that have been found, as cores and the ranks that were added to them.
 type Variations {
   core_of: List<u16>,
   ranks: List<Rank>,
@@ -331,48 +331,84 @@ type Variations {
   // A bit for each core and rank, which is set if they don't fit the nights or have been tried.
   closed: List<u64>,
   words_for_a_core: u32,
+
+  // Two cores can only give the same menu if each gains a dinner of the other's. So only the few
+  // menus that are made of the parents' dinners have to be looked up.
+  is_in_a_parent: List<Bool>,  // for each rank
+  of_parents_dinners: Set<Ranks>,
 }
 
-// Tries random changes to the parents until it runs out of `attempts`, or of room. It also stops
-// after a change that gives a dinner of any parent's, and returns that without counting it.
+// Makes room for `count` menus, and closes the ranks that are too slow for each core.
+fn Variations.new(cores: [Core], rank_count: Size, count: Size) -> Variations {
+  words = rank_count / 64 + 1
+  var closed = List.filled(cores.size * words, u64(0))
+  for i, core in cores {
+    edit bits = closed.chunk(i, words)
+    bits[core.fitting / 64..].fill(u64.max_value())
+    bits[core.fitting / 64] = u64.max_value() <<% (core.fitting % 64)
+  }
+
+  Variations {
+    core_of: List.filled(count, u16(0)),
+    ranks: List.filled(count, Rank(0)),
+    size: 0,
+    closed,
+    words_for_a_core: u32(words),
+    is_in_a_parent: List.filled(rank_count, false),
+    of_parents_dinners: Set(),
+  }
+}
+
+// Adds each parent once, from as many as there's room for.
+fn Variations.add_parents(edit self, parents: [Parent], slot_count: Size) {
+  for i, parent in parents {
+    for rank in parent.ranks[..slot_count] { @is_in_a_parent[rank] = true }
+    if i < @ranks.size and @of_parents_dinners.add(parent.ranks) {
+      (@core_of[@size], @ranks[@size]) = (parent.cores[0], parent.ranks[0])
+      @size += 1
+    }
+  }
+}
+
+// Tries random changes to the parents, and adds the menus that are new, until it runs out of
+// `attempts` or of room.
 fn Variations.try_changes(
   edit self,
   parents: [Parent],
   slot_count: Size,
-  is_in_a_parent: [Bool],
-  edit attempts: Size,
+  attempts: Size,
   edit shared_rng: random.Rng,
-) -> Ranks? {
-  require parents.size > 0, 1 <= slot_count <= max_slots, is_in_a_parent.size > 0
+) {
+  require parents.size > 0, 1 <= slot_count <= max_slots, @is_in_a_parent.size > 0
   require @core_of.size == @ranks.size
 
   // These copies can stay in registers.
-  var rng = shared_rng, size = @size, left = attempts, doubtful: Ranks? = none
+  var rng = shared_rng, size = @size, left = attempts
   while left > 0 and size < @ranks.size {
     left -= 1
     parent = parents[rng.below(parents.size)]
-    rank = rng.below(is_in_a_parent.size)
-    if is_in_a_parent[rank] and has_rank(parent.ranks, Rank(rank)) { continue }
+    rank = rng.below(@is_in_a_parent.size)
+    if @is_in_a_parent[rank] and has_rank(parent.ranks, Rank(rank)) { continue }
     slot = rng.below(slot_count)
     core = parent.cores[slot]
 
     edit word = @closed[Int(core) * @words_for_a_core + (rank >> 6)]
-    is_new = Int((~word >> (rank & 63)) & 1)
+    var is_new = Int((~word >> (rank & 63)) & 1)
     word |= u64(1) << (rank & 63)
+    if @is_in_a_parent[rank] and is_new == 1 {
+      is_new = Int(@of_parents_dinners.add(replaced(parent.ranks, slot, Rank(rank))))
+    }
 
     // Whether a menu is new can't be predicted, so it's always written, and only then counted.
     (@core_of[size], @ranks[size]) = (core, Rank(rank))
-    if is_in_a_parent[rank] and is_new == 1 {
-      doubtful = replaced(parent.ranks, slot, Rank(rank))
-      break
-    }
-
     size += is_new
   }
 
-  (shared_rng, @size, attempts) = (rng, size, left)
-  doubtful
+  (shared_rng, @size) = (rng, size)
 }
+
+// A change may be too slow or a repeat, and too few may exist, so the attempts are limited.
+const attempts_for_a_menu = 3
 
 // Returns up to `count` menus that are like `menus`: those themselves, and then others that have
 // one dinner changed. They have to be menus that these choices gave.
@@ -381,36 +417,9 @@ pub fn Choices.vary(self, menus: [Menu], count: Size, edit rng: random.Rng) -> B
 
   if @slots.is_empty() { return Batch { ..Batch(0), core_of: [0] } }
   (parents, cores) = @split(menus)
-  words = @dinners.size / 64 + 1
-  var found = Variations {
-    core_of: List.filled(count, u16(0)),
-    ranks: List.filled(count, Rank(0)),
-    size: 0,
-    closed: List.filled(cores.size * words, u64(0)),
-    words_for_a_core: u32(words),
-  }
-
-  for i, core in cores {
-    edit closed = found.closed.chunk(i, words)
-    closed[core.fitting / 64..].fill(u64.max_value())
-    closed[core.fitting / 64] = u64.max_value() <<% (core.fitting % 64)
-  }
-
-  // Two cores can only give the same menu if each gains a dinner of the other's. So only the few
-  // menus that are made of the parents' dinners have to be looked up.
-  var of_parents_dinners = Set<Ranks>(), is_in_a_parent = List.filled(@dinners.size, false)
-  for i, parent in parents {
-    for rank in parent.ranks[..@slots.size] { is_in_a_parent[rank] = true }
-    if i >= count { continue }
-    (found.core_of[found.size], found.ranks[found.size]) = (parent.cores[0], parent.ranks[0])
-    found.size += Int(of_parents_dinners.add(parent.ranks))
-  }
-
-  var attempts: Size = 3 * count
-  while found.try_changes(parents, @slots.size, is_in_a_parent, edit attempts, edit rng)
-      is some(ranks) {
-    found.size += Int(of_parents_dinners.add(ranks))
-  }
+  var found = Variations(cores, @dinners.size, count)
+  found.add_parents(parents, @slots.size)
+  found.try_changes(parents, @slots.size, attempts_for_a_menu * count, edit rng)
 
   found.core_of.truncate(found.size)
   Batch {
