@@ -4,9 +4,7 @@
 It also prints a digest of the output, which tuning mustn't change. Run it in an empty folder.
 """
 import hashlib
-import os
 import pathlib
-import subprocess
 import sys
 import time
 
@@ -14,16 +12,16 @@ sys.dont_write_bytecode = True
 sys.path.append(str(pathlib.Path(__file__).resolve().parent.parent / "test"))
 from audit import with_lives
 from kitchens import FRIDGE_LIVES, keen_cook
+from program import kitchen_file, output_of
 
 
-def run_seeds():
-    command = [os.environ["PROGRAM"], "kitchen.txt", "--weeks", "10", "--seed"]
+def run_seeds(path):
     start = time.perf_counter()
-    outputs = [subprocess.check_output([*command, str(seed)]) for seed in range(1, 21)]
-    return time.perf_counter() - start, hashlib.sha256(b"".join(outputs)).hexdigest()[:16]
+    outputs = [output_of(path, "--weeks", 10, "--seed", seed) for seed in range(1, 21)]
+    return time.perf_counter() - start, hashlib.sha256("".join(outputs).encode()).hexdigest()[:16]
 
 
 for title, text in [("no lives", keen_cook()), ("lives", with_lives(keen_cook(), FRIDGE_LIVES))]:
-    pathlib.Path("kitchen.txt").write_text(text)
-    seconds, digest = sorted(run_seeds() for _ in range(5))[2]
+    path = kitchen_file(text)
+    seconds, digest = sorted(run_seeds(path) for _ in range(5))[2]
     print(f"{title}: {seconds:.3f} s for 20 seeds (the median of 5 tries), output {digest}")

@@ -11,8 +11,11 @@ import pathlib
 import random
 import re
 import signal
-import subprocess
+import sys
 from collections import Counter, namedtuple
+
+sys.dont_write_bytecode = True
+from program import kitchen_file, output_of, run
 
 DEMO = pathlib.Path(__file__).resolve().parent.parent / "demo" / "kitchen.txt"
 
@@ -199,10 +202,8 @@ def audit_week(kitchen, waste_weight, text):
 
 
 def audit(text, week_count, *options, waste_weight=3, excluded=()):
-    pathlib.Path("kitchen.txt").write_text(text)
-    command = [os.environ["PROGRAM"], "kitchen.txt", "--weeks", str(week_count), *options]
-    command += ["--waste-weight", str(waste_weight), *(f"--exclude={name}" for name in excluded)]
-    output = subprocess.run(command, check=True, stdout=subprocess.PIPE, text=True).stdout
+    options += ("--waste-weight", waste_weight, *(f"--exclude={name}" for name in excluded))
+    output = output_of(kitchen_file(text), "--weeks", week_count, *options)
     kitchen = read_kitchen(text)
     kitchen.excluded.update(excluded)
     weeks = output.split("\n== ")[1:]
@@ -215,10 +216,8 @@ def audit_nights_out(text, nights, week_count, *options):
     """Audits the file with these nights written as out, and expects the same plans from --out."""
     written = re.sub(rf"(?m)^({'|'.join(nights)}): \d+ min$", r"\1: out", text)
     output = audit(written, week_count, *options)
-    pathlib.Path("kitchen.txt").write_text(text)
-    command = [os.environ["PROGRAM"], "kitchen.txt", "--weeks", str(week_count), *options]
-    command += [f"--out={night.upper()}" for night in nights]
-    assert subprocess.check_output(command, text=True) == output
+    outs = [f"--out={night.upper()}" for night in nights]
+    assert output_of(kitchen_file(text), "--weeks", week_count, *options, *outs) == output
 
 
 def random_kitchen(food_count, recipe_count, max_grams=1000, max_cents=900, night_count=7):
@@ -271,17 +270,15 @@ def audit_every_way_to_be_out():
 
 def check_lost_output(*arguments):
     """A write that fails is reported, but a closed pipe ends it quietly, as it does other tools."""
-    command = [os.environ["PROGRAM"], *arguments]
     for redirection in ["1</dev/null", ">/dev/full", ">&-"]:
-        shell = ["sh", "-c", f'exec "$@" {redirection}', "sh"]
-        run = subprocess.run(shell + command, stderr=subprocess.PIPE)
-        assert run.returncode == 3, run
-        assert re.fullmatch(b"dinners: the output is incomplete: .*\n", run.stderr), run
+        process = run(*arguments, redirection=redirection)
+        assert process.returncode == 3, process
+        assert re.fullmatch(b"dinners: the output is incomplete: .*\n", process.stderr), process
 
     reading_end, writing_end = os.pipe()
     os.close(reading_end)
-    run = subprocess.run(command, stdout=writing_end, stderr=subprocess.PIPE)
-    assert (run.returncode, run.stderr) == (-signal.SIGPIPE, b""), run
+    process = run(*arguments, stdout=writing_end)
+    assert (process.returncode, process.stderr) == (-signal.SIGPIPE, b""), process
 
 
 if __name__ == "__main__":

@@ -1,20 +1,18 @@
 #!/usr/bin/env python3
 """Audits the built program on a large and a huge cookbook, and with the most weeks and rounds."""
-import os
-import subprocess
 import sys
 
 sys.dont_write_bytecode = True
 from audit import DEMO, audit, audit_nights_out, random_kitchen, with_lives
 from kitchens import FRIDGE_LIVES, keen_cook, many_foods
+from program import kitchen_file, output_of
 
 for text in [keen_cook(), with_lives(keen_cook(), FRIDGE_LIVES), with_lives(keen_cook(), [0, 1])]:
     audit_nights_out(text, ["Wednesday"], 10)
     audit(text, 10)
 
-    # `stet test` has only one thread, so threads are tried here, on the file that audit wrote.
-    command = [os.environ["PROGRAM"], "kitchen.txt", "--weeks", "100"]
-    outputs = {subprocess.check_output(command, env={**os.environ, "STET_CORES": n}) for n in "134"}
+    # `stet test` has only one thread, so threads are tried here.
+    outputs = {output_of(kitchen_file(text), "--weeks", 100, cores=cores) for cores in [1, 3, 4]}
     assert len(outputs) == 1, "the weeks depend on the number of cores"
 
 audit(random_kitchen(1000, 5000), 100)

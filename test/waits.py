@@ -1,15 +1,13 @@
 #!/usr/bin/env python3
 """Times the built program, $PROGRAM, on kitchens in which even the best weeks replace some food."""
-import os
 import pathlib
 import random
 import re
-import resource
-import subprocess
 import sys
 
 sys.dont_write_bytecode = True
 from audit import DEMO, audit_week, read_kitchen
+from program import kitchen_file, run
 
 PLANS = pathlib.Path(__file__).resolve().parent / "plans"
 NIGHTS = list(read_kitchen(DEMO.read_text()).nights)
@@ -45,16 +43,9 @@ def with_pantry(text, lines):
 
 
 def plan_quickly(title, text, *options):
-    pathlib.Path("kitchen.txt").write_text(text)
-    run = subprocess.run(
-        [os.environ["PROGRAM"], "kitchen.txt", *options],
-        stdout=subprocess.PIPE,
-        text=True,
-        env={**os.environ, "STET_CORES": "4"},
-        preexec_fn=lambda: resource.setrlimit(resource.RLIMIT_CPU, (CPU_SECONDS, CPU_SECONDS)),
-    )
-    assert run.returncode == 0, f"{title} took too long, or failed: {run.returncode}"
-    return run.stdout
+    process = run(kitchen_file(text), *options, cores=4, cpu_seconds=CPU_SECONDS)
+    assert process.returncode == 0, f"{title} took too long, or failed: {process}"
+    return process.stdout.decode()
 
 
 def expect_plan(name, text, *options):
