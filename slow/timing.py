@@ -10,8 +10,7 @@ import time
 
 sys.dont_write_bytecode = True
 sys.path.append(str(pathlib.Path(__file__).resolve().parent.parent / "test"))
-from audit import with_lives
-from kitchens import FRIDGE_LIVES, keen_cook
+from kitchens import FRIDGE_LIVES, keen_cook, with_lives
 from program import kitchen_file, output_of
 
 

@@ -1,63 +1,18 @@
-#!/usr/bin/env python3
-"""Runs the built program, $PROGRAM, and checks each week that it prints against the kitchen file.
+"""Checks each week that the built program prints against its kitchen file.
 
 This shares no code with the program, so it covers the parser and the report too.
 """
 import functools
 import itertools
 import math
-import os
-import pathlib
-import random
 import re
-import signal
-import sys
 from collections import Counter, namedtuple
 
-sys.dont_write_bytecode = True
-from program import kitchen_file, output_of, run
+from kitchens import with_nights_out
+from program import kitchen_file, output_of
+from reader import cents, read_kitchen
 
-DEMO = pathlib.Path(__file__).resolve().parent.parent / "demo" / "kitchen.txt"
-
-Food = namedtuple("Food", "package price keeps lasts")
 Diary = namedtuple("Diary", "bought thrown left")
-Kitchen = namedtuple("Kitchen", "nights foods pantry excluded recipes")
-
-
-def cents(text):
-    return 0 if text == "nothing" else int(text.replace(".", ""))
-
-
-def grams(text):
-    number, unit = text.split()
-    return round(float(number) * {"g": 1, "kg": 1000}[unit])
-
-
-def read_kitchen(text):
-    kitchen = Kitchen({}, {}, {}, set(), {})
-    for heading, body in re.findall(r"^\[(.*)\]\n([^[]*)", re.sub("#.*", "", text), re.M):
-        pairs = re.findall(r"(.+): (.+)", body)
-        if heading == "nights":
-            for name, time in pairs:
-                kitchen.nights[name] = None if time == "out" else int(time.split()[0])
-        elif heading == "ingredients":
-            for name, value in pairs:
-                pattern = r"(.+) for ([\d.]+)(, keeps)?(?:, lasts (\d+) days?)?"
-                size, price, keeps, days = re.fullmatch(pattern, value).groups()
-                lasts = int(days) if days else math.inf
-                kitchen.foods[name] = Food(grams(size), cents(price), bool(keeps), lasts)
-        elif heading == "pantry":
-            for name, value in pairs:
-                weight, _, night = value.partition(", use by ")
-                last_night = list(kitchen.nights).index(night) if night else math.inf
-                kitchen.pantry.setdefault(name, []).append((grams(weight), last_night))
-        elif heading == "exclude":
-            kitchen.excluded.update(filter(None, body.split("\n")))
-        else:
-            title, minutes = re.fullmatch(r"recipe (.+): (\d+) min", heading).groups()
-            portions = Counter({name: grams(weight) for name, weight in pairs})
-            kitchen.recipes[title] = (int(minutes), portions)
-    return kitchen
 
 
 def read_section(text):
@@ -214,78 +169,6 @@ def audit(text, week_count, *options, waste_weight=3, excluded=()):
 
 def audit_nights_out(text, nights, week_count, *options):
     """Audits the file with these nights written as out, and expects the same plans from --out."""
-    written = re.sub(rf"(?m)^({'|'.join(nights)}): \d+ min$", r"\1: out", text)
-    output = audit(written, week_count, *options)
+    output = audit(with_nights_out(text, nights), week_count, *options)
     outs = [f"--out={night.upper()}" for night in nights]
     assert output_of(kitchen_file(text), "--weeks", week_count, *options, *outs) == output
-
-
-def random_kitchen(food_count, recipe_count, max_grams=1000, max_cents=900, night_count=7):
-    rng = random.Random(food_count)
-    foods = [f"food {i}" for i in range(food_count)]
-    lines = ["[nights]"] + [f"night {i}: {rng.choice([30, 45, 60])} min" for i in range(night_count)]
-    lines.append("[ingredients]")
-    for name in foods:
-        size, price = rng.randint(1, max_grams), rng.randint(0, max_cents)
-        lines.append(f"{name}: {size} g for {price / 100:.2f}{rng.choice(['', '', ', keeps'])}")
-    lines.append("[pantry]")
-    lines += [f"{name}: {rng.randint(1, max_grams)} g" for name in foods[::5]]
-    lines += ["[exclude]", foods[0], foods[1]]
-    for i in range(recipe_count):
-        lines.append(f"[recipe dinner {i}: {rng.randint(10, 60)} min]")
-        for name in rng.sample(foods, rng.randint(3, 9)):
-            lines.append(f"{name}: {rng.randint(1, max_grams)} g")
-    return "\n".join(lines) + "\n"
-
-
-def with_lives(text, lives):
-    """Gives the food that spoils one of these lives, and adds a dated line to some of its stock."""
-    rng, kitchen = random.Random(len(text)), read_kitchen(text)
-    text = re.sub(r"(?m)for [\d.]+$", lambda m: f"{m[0]}, lasts {rng.choice(lives)} days", text)
-    lines = ["[pantry]"]
-    for name, [(weight, _)] in kitchen.pantry.items():
-        if not kitchen.foods[name].keeps and rng.random() < 0.5:
-            more = rng.randint(0, min(2 * kitchen.foods[name].package, 1_000_000 - weight))
-            lines.append(f"{name}: {more} g, use by {rng.choice(list(kitchen.nights))}")
-    return text + "\n".join(lines) + "\n"
-
-
-def audit_mixed_kitchens():
-    """Tries weeks of every length, with prices that need lanes of each width, and with lives."""
-    for case in range(63):
-        max_grams, max_cents = [(20, 30), (1000, 90_000), (1_000_000, 100_000_000)][case % 3]
-        text = random_kitchen(20 + case, 80, max_grams, max_cents, night_count=1 + case % 7)
-        waste_weight = [0, 3, 100][case // 21]
-        for each in [text, with_lives(text, range(5))]:
-            audit(each, 4, "--menus", "300", waste_weight=waste_weight, excluded=["food 5"])
-
-
-def audit_every_way_to_be_out():
-    """Tries each choice of one to six nights out of seven, with food that goes off."""
-    for count in range(1, 7):
-        for case, nights in enumerate(itertools.combinations(range(7), count)):
-            text = with_lives(random_kitchen(10 + case, 80), range(5))
-            audit_nights_out(text, [f"night {i}" for i in nights], 4, "--menus", "300")
-
-
-def check_lost_output(*arguments):
-    """A write that fails is reported, but a closed pipe ends it quietly, as it does other tools."""
-    for redirection in ["1</dev/null", ">/dev/full", ">&-"]:
-        process = run(*arguments, redirection=redirection)
-        assert process.returncode == 3, process
-        assert re.fullmatch(b"dinners: the output is incomplete: .*\n", process.stderr), process
-
-    reading_end, writing_end = os.pipe()
-    os.close(reading_end)
-    process = run(*arguments, stdout=writing_end)
-    assert (process.returncode, process.stderr) == (-signal.SIGPIPE, b""), process
-
-
-if __name__ == "__main__":
-    audit(DEMO.read_text(), 20)
-    audit(random_kitchen(80, 200), 20, "--menus", "1000")
-    audit(random_kitchen(30, 40, max_grams=1_000_000, max_cents=100_000_000), 5, "--menus", "500")
-    audit_mixed_kitchens()
-    audit_every_way_to_be_out()
-    for arguments in [[DEMO], [DEMO, "--weeks", "100"], ["--help"], ["-h"], [DEMO, "-n", "1", "-h"]]:
-        check_lost_output(*arguments)

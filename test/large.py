@@ -3,8 +3,8 @@
 import sys
 
 sys.dont_write_bytecode = True
-from audit import DEMO, audit, audit_nights_out, random_kitchen, with_lives
-from kitchens import FRIDGE_LIVES, keen_cook, many_foods
+from audit import audit, audit_nights_out
+from kitchens import DEMO, FRIDGE_LIVES, keen_cook, many_foods, random_kitchen, with_lives
 from program import kitchen_file, output_of
 
 for text in [keen_cook(), with_lives(keen_cook(), FRIDGE_LIVES), with_lives(keen_cook(), [0, 1])]:

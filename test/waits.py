@@ -6,8 +6,10 @@ import re
 import sys
 
 sys.dont_write_bytecode = True
-from audit import DEMO, audit_week, read_kitchen
+from audit import audit_week
+from kitchens import DEMO, with_nights_out
 from program import kitchen_file, run
+from reader import read_kitchen
 
 PLANS = pathlib.Path(__file__).resolve().parent / "plans"
 NIGHTS = list(read_kitchen(DEMO.read_text()).nights)
@@ -97,9 +99,7 @@ def check_drawn_kitchens():
     for seed in range(12):
         for draw in [dated_staple, short_lived_staple, full_fridge]:
             rng = random.Random(seed)
-            text = draw(rng)
-            for night in rng.sample(NIGHTS, seed % 3):
-                text = re.sub(rf"(?m)^{night}: \d+ min$", f"{night}: out", text)
+            text = with_nights_out(draw(rng), rng.sample(NIGHTS, seed % 3))
             weeks = plan_quickly(f"{draw.__name__} {seed}", text).split("\n== ")[1:]
             assert len(weeks) == 3
             for week in weeks:
