@@ -25,6 +25,13 @@ FULL_FRIDGE = [
     ("tortillas", 960, "Tuesday"),
 ]
 
+# The grams in each of the demo's thirty recipes, from a kitchen that was reported as slow with a
+# night out. They follow no rule, but plans/night_out.txt is the plan for just these.
+REPORTED_PARMESAN = [
+    15, 30, 10, 20, 10, 25, 25, 25, 40, 25, 15, 10, 25, 10, 25,
+    25, 30, 10, 40, 25, 20, 40, 15, 30, 10, 20, 10, 10, 10, 40,
+]
+
 
 def demo_times(count):
     """The demo, with its recipes so many times over."""
@@ -62,9 +69,8 @@ def check_known_kitchens():
     expect_plan("full_fridge", with_pantry(demo_times(16), FULL_FRIDGE))
 
     package += ", lasts 5 days"
-    amounts = [15, 30, 10, 20, 10, 25, 25, 25, 40, 25, 15, 10, 25, 10, 25]
-    amounts += [25, 30, 10, 40, 25, 20, 40, 15, 30, 10, 20, 10, 10, 10, 40]
-    uneven = with_parmesan(demo_times(1), package, lambda: amounts.pop(0))
+    amounts = iter(REPORTED_PARMESAN)
+    uneven = with_parmesan(demo_times(1), package, lambda: next(amounts))
     expect_plan("night_out", uneven, "--out", "Wednesday")
     expect_plan("night_out_twice_over", with_parmesan(demo_times(2), package), "--out", "Wednesday")
 
