@@ -1,46 +1,134 @@
 # Dinners That Finish the Package
 
-A command that plans a week of dinners so that opened packages get used up before they go off. It
-makes a few thousand menus for each half of the week, scores every pairing with SIMD, and prints the
-best weeks with a shopping list for each half, what to throw out and what will remain.
+Half a tub of cream and most of a cabbage get thrown out every week in a busy household. This command
+plans a week of dinners that use up the packages that they open. You tell it your recipes, what the
+shop sells, what's in your pantry and how long you have to cook each night. It prints the best weeks
+that it finds, each with its shopping lists and what will be left over.
+
+## Plan a week
+
+You describe your kitchen in a text file. This one, demo/small.txt, has three nights to plan.
+
+```text
+[nights]                         # the time that you have to cook
+Monday: 20 min
+Tuesday: 45 min
+Wednesday: 30 min
+
+[ingredients]                    # the size and price of one package
+cream: 300 g for 2.40, lasts 1 day
+cabbage: 900 g for 1.80
+bacon: 200 g for 2.00
+spinach: 250 g for 1.50
+pasta: 1 kg for 1.50, keeps
+peanuts: 200 g for 0.50
+
+[pantry]                         # what you have already
+spinach: 150 g, use by Monday
+
+[exclude]                        # what must never be served
+peanuts
+
+[recipe Creamy pasta: 20 min]    # amounts for the whole family
+pasta: 400 g
+cream: 200 g
+spinach: 100 g
+
+[recipe Cabbage soup: 40 min]
+cabbage: 450 g
+cream: 100 g
+
+[recipe Bacon and cabbage: 25 min]
+cabbage: 450 g
+bacon: 150 g
+
+[recipe Carbonara: 20 min]
+pasta: 400 g
+bacon: 100 g
+cream: 100 g
+
+[recipe Peanut noodles: 10 min]
+pasta: 400 g
+peanuts: 100 g
+```
+
+From the top of this project, build the program and ask for the best week.
 
     stet build -o tmp/dinners
-    tmp/dinners demo/kitchen.txt
-    tmp/dinners demo/kitchen.txt --weeks 1 --exclude bacon --waste-weight 10
-    tmp/dinners demo/kitchen.txt --out Wednesday
+    tmp/dinners demo/small.txt --weeks 1
 
-`--help` lists the options. It exits with 1 if no week is possible, with 2 for a mistake in the
+It prints this plan.
+
+```text
+Pairings scored: 15. A score is spend + 3 x waste, and lower is better.
+
+== Choice 1: spend 7.70, waste 0.80, score 10.10 ==
+
+Dinners
+  Monday     Creamy pasta       20 of 20 min
+  Tuesday    Cabbage soup       40 of 45 min
+  Wednesday  Bacon and cabbage  25 of 30 min
+
+Buy before Monday: 5.70
+  cream     1 x 300 g  2.40
+  cabbage   1 x 900 g  1.80
+  pasta    1 x 1000 g  1.50
+
+Buy before Wednesday: 2.00
+  bacon  1 x 200 g  2.00
+
+Throw out
+  after Monday  spinach  50 g
+
+What will remain, in grams
+           stock  bought  used  thrown  left
+  bacon        0     200   150       0    50  spoils, worth 0.50
+  spinach    150       0   100      50     0  spoils, worth 0.30
+  pasta        0    1000   400       0   600  keeps
+  cream        0     300   300       0     0  finished
+  cabbage      0     900   900       0     0  finished
+```
+
+### How to read the plan
+
+- **The score** says how good a week is, and lower is better. It's what you spend, plus three times
+  the *waste*, which is the value of the food that's thrown out or left to spoil. Here that's
+  7.70 + 3 x 0.80 = 10.10.
+- **Pairings scored** says how much was tried. A *pairing* is a menu for the first half of the week
+  with a menu for the second half.
+- **Dinners** gives each night's recipe, with the minutes that it takes and the minutes that you
+  have. The pasta and the soup finish one tub of cream, and the last two dinners finish the cabbage.
+- **Buy before** is the shopping list for each half of the week, in whole packages. There's no spinach
+  on it, since the pantry has enough.
+- **Throw out** lists any food that goes off during the week.
+- **What will remain** accounts for each gram. The stock and what's bought add up to what's used,
+  thrown out and left. The bacon and the spinach make up the 0.80 of waste. The pasta keeps, so it
+  isn't waste.
+
+To plan your own week, copy that file and change it. Or start from demo/kitchen.txt, which has seven
+nights and thirty recipes.
+
+### Options
+
+| Option | What it does |
+|-|-|
+| `--weeks 5` | It prints the five best weeks that it finds, in place of three. |
+| `--exclude bacon` | It excludes one more ingredient for this run. You can repeat it. |
+| `--out Wednesday` | It plans no dinner for that night. You can repeat it. |
+| `--waste-weight 10` | It counts waste ten times in a score, in place of three. |
+
+`--help` lists them all. The program exits with 1 if no week is possible, with 2 for a mistake in the
 command or the file, and with 3 if a plan or the help couldn't be written. A closed pipe, as with
 `| head`, ends it quietly.
 
 ## The kitchen file
 
-Copy demo/kitchen.txt, or start from this. Sections can come in any order, and `#` begins a comment.
+List one to seven nights, in order. Sections can come in any order, and `#` begins a comment. Times
+are in whole minutes, so an hour and a half is `90 min`.
 
-    [nights]                         # one to seven, in order, with the time that you have
-    Monday: 20 min
-    Tuesday: 45 min
-    Wednesday: out                   # no dinner is planned
+### Allergies
 
-    [ingredients]                    # the size and price of one package
-    cream: 300 g for 2.40, lasts 2 days
-    cabbage: 900 g for 1.80
-    pasta: 1 kg for 1.50, keeps      # leftovers that keep aren't waste
-    peanuts: 200 g for 0.50
-
-    [pantry]                         # what you have already
-    cabbage: 400 g, use by Tuesday
-
-    [exclude]                        # recipes that use these are never chosen
-    peanuts
-
-    [recipe Cabbage soup: 40 min]    # amounts for the whole family
-    cabbage: 400 g
-    cream: 100 g
-
-    [recipe Creamy pasta: 20 min]
-    pasta: 400 g
-    cream: 200 g
+A recipe that uses an ingredient under [exclude] is never chosen.
 
 **Names match whole, so excluding peanuts doesn't exclude peanut butter.** A family with an allergy
 must list each ingredient that holds it.
