@@ -14,11 +14,11 @@
 10. `--out Wednesday` prints the same plans as writing `Wednesday: out` in the file.
 
 # Other rules
-- **Halves and nights out.** The first half gets the odd dinner, so a full week is four dinners and
-  then three, and a week with one dinner has one shopping list. Each list is headed by the first night
-  of its half on which we cook. A night out isn't counted in the menus, the pairings or the nights of
-  "no week is possible". Otherwise it's a night like any other: it counts toward the seven, it can be
-  the week's first or final night, and a `use by` may name it.
+- **Halves and nights out.** A full week is four dinners and then three, and a week with one dinner has
+  one shopping list. Each list is headed by the first night of its half on which we cook. A night out
+  isn't counted in the menus, the pairings or the nights of "no week is possible". Otherwise it's a
+  night like any other: it counts toward the seven, it can be the week's first or final night, and a
+  `use by` may name it.
 - **`--out`** changes nothing for a night that's already out. It's refused for a night that isn't
   listed, and so is a week in which we're out every night.
 - **Names** match in any case, but `keeps`, `lasts`, `use by` and `out` are written in lower case. A
