@@ -7,18 +7,5 @@ pub proof fn sum_by_key<T: Exact>(items: [T], key: fn(T) -> Size, count: Size, f
     == range_list(0, count).sum(i => if items.any(item => key(item) == i) { f(i) } else { 0 })
   decreases count
 
-  if count > 0 {
-    sum_by_key(items, key, count - 1, f)
-    one_is_added(items, key, count - 1, f)
-  }
-}
-
-proof fn one_is_added<T: Exact>(items: [T], key: fn(T) -> Size, i: Size, f: fn(Int) -> Int) {
-  require items.all_distinct(key)
-  claim items.sum(item => if key(item) < i + 1 { f(key(item)) } else { 0 })
-    == items.sum(item => if key(item) < i { f(key(item)) } else { 0 })
-      + if items.any(item => key(item) == i) { f(i) } else { 0 }
-  decreases items.size
-
-  if items.size > 0 { one_is_added(items[..items.size - 1], key, i, f) }
+  if count > 0 { sum_by_key(items, key, count - 1, f) }
 }
